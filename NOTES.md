@@ -1,0 +1,28 @@
+# Notes
+
+## Open questions about the spec
+Each has the answer that the app gives today.
+- **What orders the list?** The order in which families were entered. There's no priority for staff children or for siblings of pupils, and nobody can move a family.
+- **May the registrar offer out of turn?** No. They can offer what the walk proposes, to any of the proposed families and in any order, and nothing else.
+- **Are places saved up for a family that's passed over?** No. They go to the next family that fits, so a large family can be passed over many times.
+- **Does a family that declines stay on the list?** The children in that offer leave it, and any sibling who was still waiting stays. A family that declines a partial offer can instead wait for every place at once, at the same position.
+- **Is there a list for each school year?** No. There's one list, and one number of places for each grade from Pre-K to Grade 12.
+
+## Rules that must always hold
+1. A family that wants to stay together is offered every place at once, or none.
+2. No grade has more children offered or accepted than it has places, however many offers are made at the same time.
+3. A family that's passed over keeps its position. A new family joins at the end.
+4. A declined offer frees all of its places.
+5. Nobody is offered a place that a family ahead of them could take now.
+6. Every change to a family or to the places is recorded with who made it, and that record is never altered.
+7. Each person does only their own job:
+
+| Who | May |
+|-|-|
+| A visitor | Sign in, and see nothing else. Nobody joins without an invitation, and families have no accounts. |
+| An admissions officer | See every family, offer and grade. Enter and correct families, and withdraw one that holds no place. |
+| The registrar | Do all that, and set the places, make offers, take them back, record answers, withdraw any family, put one back, and invite or disable officers. |
+| An admin | Do all that, and give out roles. An admin can demote or disable another. |
+
+## Other rules
+- The registrar enters each grade's places for new pupils. Its free places are those less the ones offered or accepted, so the number can't be set below what's taken.
