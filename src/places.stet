@@ -19,6 +19,25 @@ export mutation set(
   change: Edit<List<GradePlaces>>,
 ) -> List<GradePlaces> {
   access.check_registrar(tx, :set_places)
-  for wanted in change.over(saved_places(db)) { db.places.put(Int(wanted.grade), wanted.places) }
+  for wanted in change.over(saved_places(db)) {
+    invariant db.history.size() >= (old db).history.size()
+    invariant identical(db.places, (old db).places) or db.history.size() > (old db).history.size()
+
+    set_grade(edit db, tx, wanted.grade, wanted.places)
+  }
+
   saved_places(db)
+}
+
+fn set_grade(edit db: State, tx: Tx, grade: Grade, places: PlaceCount) {
+  (previous, taken) = (db.places_in(grade), db.taken_in(grade))
+  if places == previous { return }
+  if places < taken {
+    fail calls.invalid(
+      "{grade.label} has {taken.with_noun("place", "places")} offered or accepted, so it can't go down to {places}."
+    )
+  }
+
+  db.places.put(Int(grade), places)
+  db.record(tx, none, "Changed the places in {grade.label} from {previous} to {places}.")
 }

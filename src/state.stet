@@ -3,6 +3,7 @@
 import server/members
 import server/saved_state
 import server/store
+import ../share/family { Family, places_held }
 import ../share/grades { Grade, PlaceCount }
 import ./roles { Role }
 
@@ -10,16 +11,48 @@ import ./roles { Role }
 pub type UserName = Text
   where not it.is_blank() and it.char_count() <= 100, "Enter a name of up to 100 characters."
 
+// One line of the history. `family` is none for a change to the places.
+pub data Entry { at: Moment, author_id: Text, family: Int?, text: Text }
+
+pub data EntryIndexes { family: store.Index<Int> }
+
+pub EntryIndexes is store.Indexes<Int, Entry> {
+  fn add_keys(edit self, _number: Int, entry: Entry) {
+    if entry.family is some(number) { @family.add(number) }
+  }
+}
+
 pub type State {
   // By user id. Show these to others, and not email addresses.
   pub names: store.Table<Text, UserName> = store.Table(),
   // Each grade's places for new pupils, taken or not, by its position in `Grade.all`.
   pub places: store.Table<Int, PlaceCount> = store.Table(),
+  pub families: store.Table<Int, Family> = store.Table(),                              // by number
+  pub history: store.Table<Int, Entry, store.InMemory, EntryIndexes> = store.Table(),  // from 1
 }
 
 pub State is store.Tables
 
 pub fn State.places_in(self, grade: Grade) -> PlaceCount { @places.get(Int(grade)) else 0 }
+
+// This is counted from the children each time, so there's no total to fall out of step.
+pub fn State.taken_in(self, grade: Grade) -> Int {
+  claim result == @families.entries().sum(((_, it)) => places_held(it.children, grade))
+
+  @families.all().to_list().sum(((_, it)) => places_held(it.children, grade))
+}
+
+pub fn State.free_in(self, grade: Grade) -> Int { @places_in(grade) - @taken_in(grade) }
+
+pub fn State.record(edit self, tx: saved_state.Tx, family: Int?, text: Str) {
+  @history.insert(@history.size() + 1, Entry { at: tx.now, author_id: tx.user_id, family, text })
+}
+
+// Saves a family, along with a line of history that says what changed.
+pub fn State.save_family(edit self, tx: saved_state.Tx, family: Family, what_changed: Str) {
+  @families.put(family.number, Family { ..family, revision: family.revision + 1 })
+  @record(tx, family.number, what_changed)
+}
 
 pub const database = saved_state.Database<State>.new()
 
@@ -42,7 +75,7 @@ pub State is saved_state.Stored {
   // This runs after every change, whichever mutation, job or sign-up made it. If a rule is broken,
   // nothing is saved.
   fn rules(before: State, after: State, edit tx: saved_state.Tx) {
-    State { names, places } = after
+    State { names, places, families, history } = after
     is_registrar = tx.role >= Role.registrar.rank()
 
     only_own_name = names.all_changes(before.names, (member_id, _, _) => member_id == tx.user_id)
@@ -51,5 +84,46 @@ pub State is saved_state.Stored {
     same_places = places.all_changes(before.places, (_, _, _) => false)
     kept_places = tx.keeps_rule("only the registrar sets the places", is_registrar or same_places)
     proved require kept_places
+
+    same_offers = families.all_changes(before.families, (_, old_family, new_family) => {
+      (old_family?.places() else []) == (new_family?.places() else [])
+    })
+
+    kept_offers = tx.keeps_rule(
+      "only the registrar gives, confirms or frees a place",
+      is_registrar or same_offers,
+    )
+    proved require kept_offers
+
+    in_order = families.all_changes(before.families, (number, old_family, new_family) => {
+      new_family is not none and (old_family is not none or number == before.families.size() + 1)
+    })
+
+    kept_order = tx.keeps_rule("a family keeps its number, and a new one gets the next", in_order)
+    proved require kept_order
+
+    same_families = families.all_changes(before.families, (_, _, _) => false)
+    is_recorded = (same_families and same_places) or history.size() > before.history.size()
+    kept_record = tx.keeps_rule("every change is recorded", is_recorded)
+    proved require kept_record
+
+    is_honest = history.all_changes(before.history, (_, old_entry, new_entry) => {
+      old_entry is none and new_entry?.author_id == tx.user_id
+    })
+
+    kept_history = tx.keeps_rule("the history is only added to, in one's own name", is_honest)
+    proved require kept_history
+  }
+
+  fn invariants(before: State, after: State, edit checks: saved_state.Checks) {
+    together =
+      after.families.all_changes(before.families, (_, _, family) => { family?.is_split() != true })
+    kept_together = checks.keeps_rule("a family that stays together is never split", together)
+    proved require kept_together
+
+    // A start compares the rows with an empty school, so no grade can be overfilled to begin with.
+    fits = Grade.all.all(grade => after.free_in(grade) >= 0 or before.free_in(grade) < 0)
+    kept_fits = checks.keeps_rule("no grade is overfilled", fits)
+    proved require kept_fits
   }
 }

@@ -1,10 +1,30 @@
 // These tests break each rule on purpose. The mutations never do, so nothing else would notice if a
 // rule were weakened or removed.
+import ../share/family { Status, family_of }
+
+// Grade 1 has two places, and one is offered. The second family has twins in that grade.
+fn school() -> State {
+  var db = State {}
+  db.places.put(Int(Grade.g1), 2)
+  db.families.put(1, family_of(1, [:g1], status: :offered))
+  db.families.put(2, family_of(2, [:g1, :g1]))
+  db.history.put(1, entry_by("ann"))
+  db
+}
+
+fn entry_by(author_id: Str) -> Entry {
+  Entry { at: Moment.epoch(), author_id, family: none, text: "" }
+}
+
+fn set_status(edit db: State, number: Int, child: Int, status: Status) {
+  _ = db.families.update(number, it => { it.children[child].status = status })
+}
 
 // Returns the name of the rule that stops Ann from making this edit, if any does.
-fn broken_rule(role: Role, make_edit: fn(edit State)) -> Text? {
-  before = State {}
+fn broken_rule(role: Role, is_recorded: Bool = true, make_edit: fn(edit State)) -> Text? {
+  before = school()
   var after = copy before, tx = saved_state.fake_tx("ann", Moment.epoch(), role.rank())
+  if is_recorded { after.record(tx, none, "") }
   make_edit(edit after)
   saved_state.run_rules(before, after, edit tx)
   tx.broken_rule.map(rule => "{rule.text()}")
@@ -20,4 +40,50 @@ test "an officer can't set someone else's name" {
 test "only the registrar sets the places" {
   expect broken_rule(:officer, db => db.places.put(0, 5)) == "only the registrar sets the places"
   expect broken_rule(each(Role.registrar, Role.admin), db => db.places.put(0, 5)) is none
+}
+
+test "only the registrar gives, confirms or frees a place" {
+  rule = "only the registrar gives, confirms or frees a place"
+  status = each(Status.waiting, Status.accepted, Status.declined, Status.withdrawn)
+  expect broken_rule(:officer, db => set_status(edit db, 1, 0, status)) == rule
+  expect broken_rule(:registrar, db => set_status(edit db, 1, 0, status)) is none
+  expect broken_rule(:officer, db => db.families.put(3, family_of(3, [:g1], status: :offered)))
+    == rule
+}
+
+test "a family keeps its number, and a new one gets the next" {
+  rule = "a family keeps its number, and a new one gets the next"
+  expect broken_rule(:officer, db => db.families.put(3, family_of(3, [:g1]))) is none
+  number = each(0, 4)
+  expect broken_rule(:admin, db => db.families.put(number, family_of(number, [:g1]))) == rule
+  expect broken_rule(:admin, db => db.families.remove(2)) == rule
+}
+
+test "every change is recorded" {
+  rule = "every change is recorded"
+  expect broken_rule(:admin, is_recorded: false, db => db.places.put(0, 5)) == rule
+  expect broken_rule(:admin, is_recorded: false, db => set_status(edit db, 1, 0, :accepted)) == rule
+}
+
+test "the history is only added to, in one's own name" {
+  rule = "the history is only added to, in one's own name"
+  expect broken_rule(:admin, db => db.history.remove(1)) == rule
+  expect broken_rule(:admin, db => db.history.put(1, Entry { ..entry_by("ann"), text: "x" }))
+    == rule
+  expect broken_rule(:admin, db => db.history.put(3, entry_by("bo"))) == rule
+}
+
+test "a family that stays together is never split" {
+  expect broken_rule(:admin, db => set_status(edit db, 2, each(0, 1), :offered))
+    == "a family that stays together is never split"
+}
+
+test "no grade is overfilled" {
+  rule = "no grade is overfilled"
+  status = each(Status.offered, Status.accepted)
+  expect broken_rule(:admin, db => db.families.put(2, family_of(2, [:g1, :g1], status: status)))
+    == rule
+  expect broken_rule(:admin, db => db.families.put(2, family_of(2, [:g1], status: status))) is none
+  expect broken_rule(:admin, db => db.places.put(Int(Grade.g1), 0)) == rule
+  expect broken_rule(:admin, db => db.places.put(Int(Grade.g1), 1)) is none
 }

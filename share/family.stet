@@ -1,0 +1,49 @@
+// A family's application, and where each of its children stands.
+import time
+import ./grades { Grade }
+
+pub type Name = Text
+  where not it.is_blank() and it.char_count() <= 80, "Enter a name of up to 80 characters."
+
+pub table Status | label: Str {
+  waiting        | "Waiting"
+  offered        | "Offered"
+  accepted       | "Accepted"
+  declined       | "Declined"
+  withdrawn      | "Withdrawn"
+}
+
+// `id` only tells a child from its siblings.
+pub data Child { key id: Int, name: Name, grade: Grade, status: Status = :waiting }
+
+// A place is taken from the moment that it's offered.
+pub fn Child.has_place(self) -> Bool { @status is :offered | :accepted }
+
+// Applications are numbered from 1 as they're entered, and that's the order of the list. `reply_by`
+// is for the latest offer. `revision` goes up with every change, so that a decision from an
+// outdated screen can be refused.
+pub data Family {
+  key number: Int,
+  name: Name,
+  accepts_partial: Bool,
+  children: List<Child>,
+  entered_at: Moment,
+  reply_by: time.Date? = none,
+  revision: Int = 0,
+}
+
+pub fn Family.has(self, status: Status) -> Bool { @children.any(child => child.status == status) }
+
+// Which child has which place, and whether it's accepted. Correcting a name doesn't change this.
+pub fn Family.places(self) -> List<(Int, Grade, Status)> {
+  @children.filter(child => child.has_place()).map(child => (child.id, child.grade, child.status))
+}
+
+pub fn places_held(children: [Child], grade: Grade) -> Int {
+  children.count(child => child.grade == grade and child.has_place())
+}
+
+// Whether the family wants to stay together, and yet its children don't all stand alike.
+pub fn Family.is_split(self) -> Bool {
+  not @accepts_partial and @children.any(child => child.status != @children[0].status)
+}
