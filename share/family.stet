@@ -1,4 +1,5 @@
 // A family's application, and where each of its children stands.
+import json { Json }
 import time
 import ./grades { Grade }
 
@@ -13,11 +14,14 @@ pub table Status | label: Str {
   withdrawn      | "Withdrawn"
 }
 
-// `id` only tells a child from its siblings.
-pub data Child { key id: Int, name: Name, grade: Grade, status: Status = :waiting }
+// This only tells a child from its siblings. The form picks it.
+pub type ChildId = u32
+
+pub data Child { key id: ChildId, name: Name, grade: Grade, status: Status = :waiting }
 
 // A place is taken from the moment that it's offered.
 pub fn Child.has_place(self) -> Bool { @status is :offered | :accepted }
+pub fn Child.has_left(self) -> Bool { @status is :declined | :withdrawn }
 
 // Applications are numbered from 1 as they're entered, and that's the order of the list. `reply_by`
 // is for the latest offer. `revision` goes up with every change, so that a decision from an
@@ -31,6 +35,9 @@ pub data Family {
   reply_by: time.Date? = none,
   revision: Int = 0,
 }
+
+// The page is sent a family whole. No mutation takes one.
+pub Family is Json
 
 pub fn Family.has(self, status: Status) -> Bool { @children.any(child => child.status == status) }
 

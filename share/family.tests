@@ -5,8 +5,13 @@ pub fn family_of(
   accepts_partial: Bool = false,
   status: Status = :waiting,
 ) -> Family {
-  children =
-    List.filled_by(wanted.size, id => Child { id, name: "Child {id}", grade: wanted[id], status })
+  children = List.filled_by(wanted.size, id => Child {
+    id: u32(id),
+    name: "Child {id}",
+    grade: wanted[id],
+    status,
+  })
+
   Family { number, name: "Family {number}", accepts_partial, children, entered_at: Moment.epoch() }
 }
 

@@ -1,7 +1,10 @@
 // Who may see and do what. Everyone who can sign in works in admissions, and may read everything.
 import calls
-import server/backend { Tx }
+import server/backend { Tx, User }
+import server/private_rows
+import ../share/family { Family }
 import ./roles { Role }
+import ./state { Contact, State }
 
 // What an admissions officer may not do.
 pub table Duty | wording: Str {
@@ -15,4 +18,19 @@ pub fn check_registrar(tx: Tx, duty: Duty) {
   if not is_registrar(tx.role) {
     fail calls.forbidden("Only the registrar can {duty.wording}.")
   }
+}
+
+// ## Reading
+// Each of these takes a User, which a visitor's request doesn't have.
+
+// Every family, in the order of the list.
+pub fn families(db: State, _user: User) -> List<Family> { db.families.all().values() }
+
+pub fn family(db: State, _user: User, number: Int) -> Family {
+  db.families.get(number) else fail calls.not_found("There's no application {number}.")
+}
+
+pub fn contact(db: State, _user: User, number: Int) -> Contact {
+  stored = db.contacts.get(number) else fail calls.not_found("There's no application {number}.")
+  stored.read(private_rows.read_as(state.office)) else panic("the office owns every contact")
 }

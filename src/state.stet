@@ -1,15 +1,22 @@
 // What the server saves, and the rules that it follows. Rows are held in memory, and each change is
 // synced to a log on disk before the reply is sent.
+import email { Email }
 import server/members
+import server/private_rows { Private }
 import server/saved_state
 import server/store
-import ../share/family { Family, places_held }
+import ../share/family { Family, Name, places_held }
 import ../share/grades { Grade, PlaceCount }
 import ./roles { Role }
 
 // A form shows the message that follows each `where`.
 pub type UserName = Text
   where not it.is_blank() and it.char_count() <= 100, "Enter a name of up to 100 characters."
+
+pub type Phone = Text where it.char_count() <= 40, "Keep the number to 40 characters."
+pub type Notes = Text where it.char_count() <= 2_000, "Keep the notes to 2,000 characters."
+
+pub data Contact { parent: Name, email: Email, phone: Phone, notes: Notes }
 
 // One line of the history. `family` is none for a change to the places.
 pub data Entry { at: Moment, author_id: Text, family: Int?, text: Text }
@@ -28,6 +35,7 @@ pub type State {
   // Each grade's places for new pupils, taken or not, by its position in `Grade.all`.
   pub places: store.Table<Int, PlaceCount> = store.Table(),
   pub families: store.Table<Int, Family> = store.Table(),                              // by number
+  pub contacts: store.Table<Int, Private<Contact>> = store.Table(),                    // by family
   pub history: store.Table<Int, Entry, store.InMemory, EntryIndexes> = store.Table(),  // from 1
 }
 
@@ -54,6 +62,13 @@ pub fn State.save_family(edit self, tx: saved_state.Tx, family: Family, what_cha
   @record(tx, family.number, what_changed)
 }
 
+// Every private row belongs to the admissions office as a whole.
+pub const office = "admissions"
+
+pub fn State.save_contact(edit self, number: Int, contact: Contact) {
+  @contacts.put(number, Private(office, contact))
+}
+
 pub const database = saved_state.Database<State>.new()
 
 // Users sign in with an email address that they've shown is theirs. Their session is in a cookie.
@@ -75,7 +90,7 @@ pub State is saved_state.Stored {
   // This runs after every change, whichever mutation, job or sign-up made it. If a rule is broken,
   // nothing is saved.
   fn rules(before: State, after: State, edit tx: saved_state.Tx) {
-    State { names, places, families, history } = after
+    State { names, places, families, contacts, history } = after
     is_registrar = tx.role >= Role.registrar.rank()
 
     only_own_name = names.all_changes(before.names, (member_id, _, _) => member_id == tx.user_id)
@@ -103,7 +118,9 @@ pub State is saved_state.Stored {
     proved require kept_order
 
     same_families = families.all_changes(before.families, (_, _, _) => false)
-    is_recorded = (same_families and same_places) or history.size() > before.history.size()
+    same_contacts = contacts.all_changes(before.contacts, (_, _, _) => false)
+    is_recorded =
+      (same_families and same_contacts and same_places) or history.size() > before.history.size()
     kept_record = tx.keeps_rule("every change is recorded", is_recorded)
     proved require kept_record
 

@@ -1,0 +1,83 @@
+// What an officer types about a family. It has no status and no number, so no form can set those.
+import calls
+import email { Email }
+import unicode
+import server/backend { User }
+import ../share/family { Child, ChildId, Family, Name }
+import ../share/grades { Grade }
+import ./access
+import ./state { Contact, Notes, Phone, State }
+
+pub data ChildDetails { key id: ChildId, name: Name, grade: Grade }
+
+pub type Children = List<ChildDetails> where 1 <= it.size <= 20, "Enter from 1 to 20 children."
+
+pub data Details {
+  name: Name,
+  accepts_partial: Bool,
+  children: Children,
+  parent: Name,
+  email: Email,
+  phone: Phone,
+  notes: Notes,
+}
+
+pub fn Details.new(family: Family, contact: Contact) -> Details {
+  Contact { parent, email, phone, notes } = contact
+  children = family.children.map(it => ChildDetails { id: it.id, name: it.name, grade: it.grade })
+  Details {
+    name: family.name,
+    accepts_partial: family.accepts_partial,
+    children,
+    parent,
+    email,
+    phone,
+    notes,
+  }
+}
+
+pub fn Details.contact(self) -> Contact {
+  Contact { parent: @parent, email: @email, phone: @phone, notes: @notes }
+}
+
+pub fn ChildDetails.waiting(self) -> Child { Child { id: @id, name: @name, grade: @grade } }
+
+// A child who is entered twice could hold two places. An email address alone doesn't show that two
+// applications are the same, since one relocation agent may write for several families.
+pub fn check_no_duplicate(db: State, user: User, family: Family, contact: Contact) {
+  for i, child in family.children {
+    if family.children[..i].any(
+      other => other.id == child.id or is_same_name(other.name, child.name)
+    ) {
+      fail calls.invalid("{child.name} is in this family twice.")
+    }
+  }
+
+  for other in db.families.all().values() {
+    if other.number == family.number { continue }
+    if not is_same_name("{access.contact(db, user, other.number).email}", "{contact.email}") {
+      continue
+    }
+
+    if child_in_both(family, other) is some(name) {
+      fail calls.invalid(
+        "{name} is already in application {other.number}, with this email address."
+      )
+    }
+  }
+}
+
+fn child_in_both(family: Family, other: Family) -> Text? {
+  for child in family.children {
+    if child.has_left() { continue }
+    if other.children.any(it => not it.has_left() and is_same_name(it.name, child.name)) {
+      return child.name
+    }
+  }
+
+  none
+}
+
+fn is_same_name(first: Str, second: Str) -> Bool {
+  unicode.name_key(first) == unicode.name_key(second)
+}

@@ -1,0 +1,31 @@
+// Entering families, and looking them up.
+import server/backend { Tx, User }
+import ../share/family { Family }
+import ./access
+import ./details { Details, check_no_duplicate }
+import ./state { Contact, State }
+
+pub data FamilyFile { family: Family, details: Details }
+
+export query all(user: User, db: State) -> List<Family> { access.families(db, user) }
+
+export query one(user: User, db: State, number: Int) -> FamilyFile {
+  family = access.family(db, user, number)
+  FamilyFile { family, details: Details(family, access.contact(db, user, number)) }
+}
+
+// Puts a family at the end of the list, and returns its number.
+export mutation add(user: User, edit db: State, edit tx: Tx, entered: Details) -> Int {
+  family = Family {
+    number: db.families.size() + 1,
+    name: entered.name,
+    accepts_partial: entered.accepts_partial,
+    children: entered.children.map(child => child.waiting()),
+    entered_at: tx.now,
+  }
+
+  check_no_duplicate(db, user, family, entered.contact())
+  db.save_family(tx, family, "Added the family to the waiting list.")
+  db.save_contact(family.number, entered.contact())
+  family.number
+}
