@@ -27,7 +27,9 @@ pub fn check_registrar(tx: Tx, duty: Duty) {
 pub fn families(db: State, _user: User) -> List<Family> { db.families.all().values() }
 
 pub fn family(db: State, _user: User, number: Int) -> Family {
-  db.families.get(number) else fail calls.not_found("There's no application {number}.")
+  saved = db.families.get(number) else fail calls.not_found("There's no application {number}.")
+  if saved.number != number { panic("a family is saved under its own number") }
+  saved
 }
 
 pub fn contact(db: State, _user: User, number: Int) -> Contact {

@@ -1,6 +1,7 @@
 // Entering families, and looking them up.
 import server/backend { Tx, User }
-import ../share/family { Family }
+import ../share/family { Family, places_held }
+import ../share/grades { Grade }
 import ./access
 import ./details { Details, check_no_duplicate }
 import ./state { Contact, State }
@@ -16,16 +17,20 @@ export query one(user: User, db: State, number: Int) -> FamilyFile {
 
 // Puts a family at the end of the list, and returns its number.
 export mutation add(user: User, edit db: State, edit tx: Tx, entered: Details) -> Int {
+  number = db.families.size() + 1
+  if db.families.has(number) { panic("families are numbered from 1, with no gaps") }
+
   family = Family {
-    number: db.families.size() + 1,
+    number,
     name: entered.name,
     accepts_partial: entered.accepts_partial,
     children: entered.children.map(child => child.waiting()),
     entered_at: tx.now,
   }
 
+  prove every grade: Grade { places_held(family.children, grade) == 0 }
   check_no_duplicate(db, user, family, entered.contact())
   db.save_family(tx, family, "Added the family to the waiting list.")
-  db.save_contact(family.number, entered.contact())
-  family.number
+  db.save_contact(number, entered.contact())
+  number
 }

@@ -58,6 +58,12 @@ pub fn State.record(edit self, tx: saved_state.Tx, family: Int?, text: Str) {
 
 // Saves a family, along with a line of history that says what changed.
 pub fn State.save_family(edit self, tx: saved_state.Tx, family: Family, what_changed: Str) {
+  spec previous = (old self).families.row(family.number)
+  claim every grade: Grade {
+    given_up = if previous is some(it) { places_held(it.children, grade) } else { 0 }
+    @taken_in(grade) == (old self).taken_in(grade) - given_up + places_held(family.children, grade)
+  }
+
   @families.put(family.number, Family { ..family, revision: family.revision + 1 })
   @record(tx, family.number, what_changed)
 }

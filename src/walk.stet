@@ -1,0 +1,142 @@
+// The walk down the waiting list. Each family in turn is proposed what it can take of the places
+// that those ahead of it have left.
+import ../share/family { Child, Family, places_held }
+import ../share/grades { Grade }
+
+// How many places are free in each grade.
+pub data Vacancies { counts: [Size; 15] = [0; 15] }
+
+expect Vacancies {}.counts.size == Grade.all.size
+
+pub fn Vacancies.of(self, grade: Grade) -> Size { @counts[Int(grade)] }
+pub fn Vacancies.set(edit self, grade: Grade, count: Size) { @counts[Int(grade)] = count }
+
+// `free` is what's left when the walk reaches the family, and `children` is how its children would
+// stand once the proposed offer was made.
+pub data Turn { family: Family, free: Vacancies, children: List<Child> }
+
+// A grade that has fewer places left than a family needs in it.
+pub data Shortage { key grade: Grade, needed: Int, left: Int }
+
+pub fn places_needed(children: [Child], grade: Grade) -> Int {
+  children.count(child => child.grade == grade and child.status is :waiting)
+}
+
+fn fits_whole(family: Family, free: Vacancies) -> Bool {
+  Grade.all.all(grade => places_needed(family.children, grade) <= free.of(grade))
+}
+
+// The rule that the walk follows, for claims to compare it with.
+spec fn places_due(family: Family, free: Vacancies, grade: Grade) -> Int {
+  all_fit = every other: Grade { places_needed(family.children, other) <= free.of(other) }
+  if family.accepts_partial or all_fit {
+    min(places_needed(family.children, grade), free.of(grade))
+  } else {
+    0
+  }
+}
+
+spec fn Turn.places_given(self, grade: Grade) -> Int {
+  places_held(@children, grade) - places_held(@family.children, grade)
+}
+
+// A family is given its due, out of all that the families ahead of it weren't given.
+spec fn Turn.is_fair(self, ahead: [Turn], at_start: Vacancies) -> Bool {
+  every grade: Grade {
+    @free.of(grade) == at_start.of(grade) - ahead.sum(it => it.places_given(grade))
+      and @free.of(grade) <= at_start.of(grade)
+      and @places_given(grade) == places_due(@family, @free, grade)
+  }
+}
+
+// Returns the family's children, with an offer for each that can have one, and takes those places
+// out of `free`.
+pub fn offer_places(family: Family, edit free: Vacancies) -> List<Child> {
+  claim every grade: Grade {
+    places_held(result, grade)
+        == places_held(family.children, grade) + places_due(family, old free, grade)
+      and free.of(grade) == (old free).of(grade) - places_due(family, old free, grade)
+  }
+
+  // All that can happen to a child is that it goes from waiting to offered.
+  claim result.size == family.children.size
+  claim every i, child in family.children {
+    result[i] == child
+      or (child.status is :waiting and result[i] == Child { ..child, status: :offered })
+  }
+
+  // A family that stays together never has one child offered a place while another is left waiting.
+  claim family.accepts_partial
+    or result == family.children
+    or every child in result { child.status is not :waiting }
+
+  if not family.accepts_partial and not fits_whole(family, free) { return family.children }
+
+  var children = List<Child>()
+  for at, child in family.children {
+    invariant every grade: Grade {
+      given = min(places_needed(family.children[..at], grade), (old free).of(grade))
+      places_held(children, grade) == places_held(family.children[..at], grade) + given
+        and free.of(grade) == (old free).of(grade) - given
+    }
+
+    invariant family.accepts_partial or every done in children { done.status is not :waiting }
+
+    prove if child.status is :waiting {
+      places_needed(family.children[..at], child.grade)
+        < places_needed(family.children, child.grade)
+    }
+
+    if child.status is :waiting and free.of(child.grade) > 0 {
+      free.set(child.grade, free.of(child.grade) - 1)
+      children.push(Child { ..child, status: :offered })
+    } else {
+      children.push(child)
+    }
+  }
+
+  children
+}
+
+pub fn walk(families: [Family], free: Vacancies) -> List<Turn> {
+  // Every family has one turn, in the order of the list.
+  claim result.size == families.size and every i, turn in result { turn.family == families[i] }
+  claim every i, turn in result { turn.is_fair(result[..i], free) }
+
+  // If every proposal were offered at once, no grade would be overfilled.
+  claim every grade: Grade {
+    result.sum(turn => turn.places_given(grade)) <= free.of(grade)
+  }
+
+  var turns = List<Turn>(), left = copy free
+  for family in families {
+    invariant every grade: Grade {
+      left.of(grade) == free.of(grade) - turns.sum(it => it.places_given(grade))
+        and left.of(grade) <= free.of(grade)
+    }
+
+    invariant every i, turn in turns { turn.is_fair(turns[..i], free) }
+
+    at_its_turn = copy left
+    children = offer_places(family, edit left)
+    turns.push(Turn { family, free: at_its_turn, children })
+  }
+
+  turns
+}
+
+// The children who would be offered a place.
+pub fn Turn.proposed(self) -> List<Child> {
+  @family.children.filter(child => not @children.has(child))
+}
+
+// The grades that keep some or all of the family waiting.
+pub fn Turn.shortages(self) -> List<Shortage> {
+  Grade.all
+    .map(grade => Shortage {
+      grade,
+      needed: places_needed(@family.children, grade),
+      left: @free.of(grade),
+    })
+    .filter(it => it.needed > it.left)
+}

@@ -1,0 +1,91 @@
+import ../share/family { family_of }
+
+// One free place for each time that a grade is listed.
+pub fn vacancies(places: [Grade]) -> Vacancies {
+  var free = Vacancies {}
+  for grade in places { free.set(grade, free.of(grade) + 1) }
+  free
+}
+
+// The ids of the children who are proposed in each family, as in "0 1".
+fn proposals(families: [Family], places: [Grade]) -> List<Text> {
+  walk(families, vacancies(places)).map(turn => turn.proposed().map(it => "{it.id}").join(" "))
+}
+
+test "a family that doesn't fit is passed over, and its places go to the next" {
+  families = [family_of(1, [:g1, :g2, :g3]), family_of(2, [:g1, :g2]), family_of(3, [:g1])]
+  expect proposals(families, [:g1, :g2]) == ["", "0 1", ""]
+  expect proposals(families, [:g1, :g2, :g3]) == ["0 1 2", "", ""]
+  expect proposals(families, []) == ["", "", ""]
+  expect proposals([], [:g1]).is_empty()
+}
+
+test "twins need two places, unless the family would accept a partial offer" {
+  expect proposals([family_of(1, [:g1, :g1])], [:g1]) == [""]
+  expect proposals([family_of(1, [:g1, :g1])], [:g1, :g1]) == ["0 1"]
+  expect proposals([family_of(1, [:g1, :g1], accepts_partial: true)], [:g1]) == ["0"]
+}
+
+test "a child keeps its turn while a sibling's offer is open" {
+  var first = family_of(1, [:g1, :g2], accepts_partial: true)
+  first.children[0].status = :offered
+  expect proposals([first, family_of(2, [:g2]), family_of(3, [:g1])], [:g1, :g2]) == ["1", "", "0"]
+}
+
+test "a shortage is counted after the families ahead have had their turn" {
+  turns =
+    walk([family_of(1, [:g1]), family_of(2, [:g3, :g1, :g1, :g2])], vacancies([:g1, :g1, :g2]))
+  expect turns[0].shortages().is_empty()
+  expect turns[1].shortages()
+    == [Shortage { grade: :g1, needed: 2, left: 1 }, Shortage { grade: :g3, needed: 1, left: 0 }]
+}
+
+// ## Generated lists
+// These use only three grades, so that families compete for them.
+
+pub type BusyGrade = Grade where Int(it) < 3
+pub data Applicant { first: BusyGrade, siblings: [BusyGrade?; 3], accepts_partial: Bool }
+
+pub fn families_of(applicants: [Applicant]) -> List<Family> {
+  List.filled_by(applicants.size, i => {
+    var wanted: List<Grade> = [applicants[i].first]
+    for sibling in applicants[i].siblings { wanted.push(sibling else continue) }
+    family_of(i + 1, wanted, accepts_partial: applicants[i].accepts_partial)
+  })
+}
+
+test "the walk agrees with handing out chairs one at a time" (
+  applicants: List<Applicant>,
+  places: List<BusyGrade>,
+) {
+  families = families_of(applicants)
+  var chairs = List<Grade>()
+  for grade in places { chairs.push(grade) }
+  proposed = proposals(families, chairs)
+  for i, family in families {
+    var left = copy chairs, seated = List<Text>()
+    for child in family.children {
+      _ = left.remove(left.find(child.grade) else continue)
+      seated.push("{child.id}")
+    }
+
+    is_taken = family.accepts_partial or seated.size == family.children.size
+    if is_taken { chairs = left } else { seated.clear() }
+    expect proposed[i] == seated.join(" ")
+  }
+}
+
+// This is why the registrar may make the proposed offers in any order.
+test "making one proposed offer changes no other proposal" (
+  applicants: List<Applicant>,
+  places: List<BusyGrade>,
+) {
+  (families, free) = (families_of(applicants), vacancies(places))
+  turns = walk(families, free)
+  for i, turn in turns {
+    var (offered, left) = (copy families, copy free)
+    offered[i].children = turn.children
+    for child in turn.proposed() { left.set(child.grade, left.of(child.grade) - 1) }
+    expect walk(offered, left).map(it => it.children) == turns.map(it => it.children)
+  }
+}
