@@ -1,5 +1,6 @@
 import email { Email }
 import tasks
+import test_tabs { css }
 import server/scenarios { TestClient, anonymous, kill, start }
 import ../share/grades { Grade }
 import ./account { joined }
@@ -81,5 +82,53 @@ test "a visitor can't read or enter a family" {
     expect anonymous().send(Server.families.all()) fails e and e.kind is :signed_out
     expect anonymous().send(Server.families.one(1)) fails e and e.kind is :signed_out
     expect enter(anonymous(), "Rossi", [("Gia", :g1)]) fails e and e.kind is :signed_out
+  })
+}
+
+// ## Through the page
+
+test "an officer enters a family once, even if the reply is lost" with test_tabs {
+  play(() => {
+    omar = joined("omar")
+    tab = omar.open_tab("/families")
+    expect tab.is_visible("No family has been entered yet.")
+    tab.click("Add a family")
+    tab.type("Family name", "Haddad")
+    tab.type("Parent or guardian", "Rana Haddad")
+    tab.type("Email", "rana@example.org")
+    for i, (name, grade) in [(" ", "Grade 3"), ("Oops", "KG 1"), ("Sami", "KG 2")] {
+      if i > 0 { tab.click("Add a child") }
+      tab.type("Name of child {i + 1}", name)
+      tab.type("Grade of child {i + 1}", grade)
+    }
+
+    tab.click("Remove child 2")
+    tab.click("The family would accept a partial offer")
+    tab.click("Add to the list")
+    expect tab.is_visible("Enter a name of up to 80 characters.")
+    tab.type("Name of child 1", "Lina")
+    tab.set_network(:lost_reply(1))
+    tab.click("Add to the list")
+    scenarios.wait(45s)
+    expect tab.address() == "/families/1"
+    expect tab.texts(css(".child")) == ["Lina G3", "Sami KG2"]
+    expect tab.texts(css(".contact p")) == ["Rana Haddad", "rana@example.org"]
+    expect tab.is_visible("Application 1 · Entered Mar 1, 2027 · Accepts a partial offer")
+    expect omar.send(Server.families.all()).size == 1
+  })
+}
+
+test "a family can be found by a child's name" with test_tabs {
+  play(() => {
+    omar = joined("omar")
+    enter(omar, "Rossi", [("Gia", :g1)])
+    enter(omar, "Haddad", [("Lina", :g1)])
+    tab = omar.open_tab("/families")
+    expect tab.texts(css(".family-name")) == ["Haddad", "Rossi"]
+    tab.type(css("input[type=search]"), "gia")
+    scenarios.wait(1s)
+    expect tab.texts(css(".family-name")) == ["Rossi"]
+    tab.visit("/families/3")
+    expect tab.is_visible("There's no application 3.")
   })
 }

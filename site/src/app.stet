@@ -4,6 +4,9 @@ import calls { CallError }
 import site
 import ./layout { Entrance }
 import ./account_screen
+import ./families_screen
+import ./family_form
+import ./family_screen
 import ./people_screen
 import ./places_screen
 import ./reset_screens

@@ -4,6 +4,7 @@ import icons { Icon }
 import router
 import widgets/dialog
 import widgets/toasts
+import widgets/tooltips
 import ../../src/account
 import ./sign_in { SignInAgain }
 
@@ -42,6 +43,7 @@ pub view Shell(children: view()) in Layout {
       <a class="brand" href="/"><Icon name={icons.school}/>"All the Children"</a>
       <nav>
         <NavLink section=""><Icon name={icons.armchair}/>"Places"</NavLink>
+        <NavLink section="families"><Icon name={icons.users}/>"Families"</NavLink>
         if @me.is_registrar {
           <NavLink section="people"><Icon name={icons.id_card}/>"People"</NavLink>
         }
@@ -58,6 +60,7 @@ pub view Shell(children: view()) in Layout {
   </div>
   <dialog.ConfirmDialog/>
   <toasts.ToastList/>
+  <tooltips.Tooltips/>
 }
 
 view NavLink(section: Str, children: view()) {

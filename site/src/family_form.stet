@@ -1,0 +1,110 @@
+// The form in which an officer enters a family.
+import editing { Draft }
+import icons { Icon }
+import router
+import ../../share/grades { Grade }
+import ../../src/details { ChildDetails, Details }
+import ../../src/families
+import ./layout { Field, Shell }
+
+view NewFamilyScreen() at "/families/new" in Shell {
+  var draft = Draft<Details>.blank().preset((edit new) => new.children.add().id.set(0))
+
+  <title>"Add a family"</title>
+  <hgroup>
+    <h1>"Add a family"</h1>
+    <p>"They join the end of the waiting list."</p>
+  </hgroup>
+  <form
+    class="card family-form"
+    edits={edit @draft}
+    key={1}
+    on.submit={
+      number = await Server.families.add(form)
+      router.push("/families/{number}")
+    }
+  >
+    <FamilyFields draft={edit @draft}/>
+    <footer>
+      <button class="primary">"Add to the list"</button>
+      <button type="button" on.click={router.push("/")}>"Cancel"</button>
+    </footer>
+  </form>
+}
+
+view FamilyFields(edit draft: Draft<Details>) {
+  <div class="pair">
+    <Field label="Family name" value={edit @draft.name} required autofocus autocomplete="off"/>
+    <Field label="Parent or guardian" value={edit @draft.parent} required autocomplete="off"/>
+    <Field label="Email" type="email" value={edit @draft.email} required autocomplete="off"/>
+    <Field
+      label="Phone"
+      type="tel"
+      value={edit @draft.phone}
+      placeholder="Optional"
+      autocomplete="off"
+    />
+  </div>
+  <fieldset>
+    <legend>"Children"</legend>
+    for i, child in @draft.children {
+      <ChildFields
+        child={edit @draft.children[i]}
+        number={i + 1}
+        can_remove={@draft.children.size > 1}
+        on.remove={_ = @draft.children.remove(i)}
+      />
+    }
+    <div>
+      <button type="button" on.click={@draft.children.add().id.set(u32(Random.below(1 << 32)))}>
+        <Icon name={icons.plus}/>"Add a child"
+      </button>
+    </div>
+  </fieldset>
+  <fieldset>
+    <legend>"If there's room for only some of them"</legend>
+    <label>
+      <input type="checkbox" checked={edit @draft.accepts_partial}/>
+      "The family would accept a partial offer"
+    </label>
+    <small class="muted">"Otherwise it's offered every place at once, or none."</small>
+  </fieldset>
+  <div>
+    <label>
+      "Notes"
+      <textarea
+        value={edit @draft.notes}
+        placeholder="Where they're moving from, and when"
+      ></textarea>
+    </label>
+  </div>
+}
+
+view ChildFields(edit child: Draft<ChildDetails>, number: Int, can_remove: Bool, on.remove) {
+  <div class="child-fields">
+    <div>
+      <input
+        aria-label="Name of child {number}"
+        placeholder="Child's name"
+        value={edit @child.name}
+        required
+        autocomplete="off"
+      />
+    </div>
+    <div>
+      <select aria-label="Grade of child {number}" value={edit @child.grade} required>
+        <option value="">"Grade…"</option>
+        for grade in Grade.all { <option value={grade.name}>{grade.label}</option> }
+      </select>
+    </div>
+    <button
+      type="button"
+      class="ghost icon"
+      aria-label="Remove child {number}"
+      disabled={not can_remove}
+      on.click={on.remove()}
+    >
+      <Icon name={icons.x}/>
+    </button>
+  </div>
+}

@@ -1,0 +1,41 @@
+// Everything about one family.
+import locale
+import ../../src/details { Details }
+import ../../src/families
+import ./children { ChildChips, preference }
+import ./layout { Shell }
+
+view FamilyScreen(number: Int) at "/families/{number}" in Shell {
+  live file = await Server.families.one(number)
+  live family = @file.family
+
+  <title>"The {@family.name} family"</title>
+  <header>
+    <hgroup>
+      <h1>"The {@family.name} family"</h1>
+      <p>
+        "Application {number} · Entered {locale.moment_date(@family.entered_at)} · {preference(@family.accepts_partial)}"
+      </p>
+    </hgroup>
+  </header>
+  <div class="with-aside">
+    <div class="stack">
+      <section class="card stack">
+        <h2>"Children"</h2><ChildChips shown={@family.children}/>
+      </section>
+    </div>
+    <aside class="stack"><ContactCard contact={@file.details}/></aside>
+  </div>
+}
+
+view ContactCard(contact: Details) {
+  <section class="card stack contact">
+    <h2>"Contact"</h2>
+    <div>
+      <p><b>{contact.parent}</b></p>
+      <p><a href="mailto:{contact.email}">"{contact.email}"</a></p>
+      if not contact.phone.is_blank() { <p>{contact.phone}</p> }
+    </div>
+    if not contact.notes.is_blank() { <p class="notes">{contact.notes}</p> }
+  </section>
+}
