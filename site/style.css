@@ -26,6 +26,22 @@
   .with-aside { grid-template-columns: minmax(0, 1fr) }
 }
 
+/* The waiting list */
+.grades { display: grid; grid-auto-flow: column; grid-auto-columns: minmax(4.4rem, 1fr); gap: .35rem; overflow-x: auto; padding: 2px }
+.grade {
+  display: grid; justify-items: center; justify-content: center; gap: 0; padding: .5rem .2rem; font-size: .8rem;
+  color: var(--muted-foreground); border: 1px solid var(--border); border-radius: var(--radius);
+}
+.grade > span:first-child { font-weight: 600; color: var(--foreground) }
+.grade b { font-size: 1.35rem }
+.grade.has-room b { color: var(--go) }
+.grade.blocks { background: var(--stop-tint); border-color: transparent }
+.grade.blocks small { color: var(--stop); font-weight: 600 }
+.grade[aria-pressed=true] { box-shadow: 0 0 0 2px var(--primary) }
+.position { font-size: 1.1rem; font-weight: 600; color: var(--muted-foreground) }
+.titled, .outcome { display: grid; justify-items: start }
+.titled small, .outcome small { color: var(--muted-foreground); white-space: nowrap }
+
 /* Children */
 .children { display: flex; flex-wrap: wrap; gap: .3rem; margin: 0; padding: 0; list-style: none }
 .child {

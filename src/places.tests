@@ -8,7 +8,7 @@ with scenarios
 test "the registrar sets a grade's places, but not to less than none" with test_tabs {
   play(() => {
     registrar = signed_in("admin")
-    tab = registrar.open_tab("/")
+    tab = registrar.open_tab("/places")
     tab.type("Places in KG 1", "-1")
     tab.click("Save places")
     expect tab.is_visible("Enter a number from 0 to 999.")

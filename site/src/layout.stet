@@ -42,7 +42,8 @@ pub view Shell(children: view()) in Layout {
     <header>
       <a class="brand" href="/"><Icon name={icons.school}/>"All the Children"</a>
       <nav>
-        <NavLink section=""><Icon name={icons.armchair}/>"Places"</NavLink>
+        <NavLink section=""><Icon name={icons.list_ordered}/>"List"</NavLink>
+        <NavLink section="places"><Icon name={icons.armchair}/>"Places"</NavLink>
         <NavLink section="families"><Icon name={icons.users}/>"Families"</NavLink>
         if @me.is_registrar {
           <NavLink section="people"><Icon name={icons.id_card}/>"People"</NavLink>

@@ -5,7 +5,7 @@ import ../../src/account
 import ../../src/places
 import ./layout { Field, Shell }
 
-view PlacesScreen() at "/" in Shell {
+view PlacesScreen() at "/places" in Shell {
   live me = await Server.account.me()
   live saved = await Server.places.list()
   var draft = Draft.of(@saved)

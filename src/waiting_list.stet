@@ -1,0 +1,67 @@
+// The waiting list, with what the walk proposes for each family. Nothing here is saved, so it can't
+// disagree with the families and the places.
+import server/backend { User }
+import ../share/family { Child, Family, Status }
+import ../share/grades { Grade }
+import ./access
+import ./state { State }
+import ./walk { Shortage, Turn, Vacancies, walk }
+
+pub fn vacancies(db: State) -> Vacancies {
+  claim every grade: Grade { result.of(grade) == db.free_in(grade) }
+
+  var free = Vacancies {}
+  for grade in Grade.all { free.set(grade, db.free_in(grade)) }
+  free
+}
+
+// A family with an open offer is still on the list, since the offer may be taken back.
+pub fn listed_families(db: State, user: User) -> List<Family> {
+  access.families(db, user).filter(family => family.has(:waiting) or family.has(:offered))
+}
+
+pub fn turns(db: State, user: User) -> List<Turn> { walk(listed_families(db, user), vacancies(db)) }
+
+pub data Line { position: Int, family: Family, proposed: List<Child>, shortages: List<Shortage> }
+
+export query lines(user: User, db: State) -> List<Line> {
+  walked = turns(db, user)
+  List.filled_by(walked.size, i => {
+    turn = walked[i]
+    Line {
+      position: i + 1,
+      family: turn.family,
+      proposed: turn.proposed(),
+      shortages: turn.shortages(),
+    }
+  })
+}
+
+// `blocked` counts the families that are short of a place in this grade.
+pub data GradeTotals {
+  key grade: Grade,
+  places: Int,
+  accepted: Int,
+  offered: Int,
+  free: Int,
+  waiting: Int,
+  blocked: Int,
+}
+
+export query by_grade(user: User, db: State) -> List<GradeTotals> {
+  children = access.families(db, user).flat_map(family => family.children)
+  shortages = turns(db, user).flat_map(turn => turn.shortages())
+  Grade.all.map(grade => GradeTotals {
+    grade,
+    places: db.places_in(grade),
+    accepted: count_in(children, grade, :accepted),
+    offered: count_in(children, grade, :offered),
+    free: db.free_in(grade),
+    waiting: count_in(children, grade, :waiting),
+    blocked: shortages.count(shortage => shortage.grade == grade),
+  })
+}
+
+fn count_in(children: [Child], grade: Grade, status: Status) -> Int {
+  children.count(child => child.grade == grade and child.status == status)
+}

@@ -1,0 +1,62 @@
+import test_tabs { css }
+import server/scenarios
+import ./account { joined }
+import ./main { play }
+import ./school { at_school, listed, set_places }
+
+with scenarios
+
+test "the list shows who fits, and which grade blocks the rest" with test_tabs {
+  at_school((_, omar) => {
+    tab = omar.open_tab("/")
+    expect tab.is_visible("6 families on the list. 3 can be offered places now, for 4 children.")
+    expect tab.texts(css(".position")) == ["1", "2", "3", "4", "5", "6"]
+    expect tab.texts(css("td .family-name"))
+      == ["Okafor", "Haddad", "Rossi", "Lindqvist", "Tanaka", "Mehta"]
+    expect tab.texts(css(".outcome .status"))
+      == ["Everyone fits", "Passed over", "Some fit", "Passed over", "Everyone fits", "Passed over"]
+    expect tab.texts(css(".outcome small")) == [
+      "Grade 3 goes to those ahead",
+      "Grade 9 is full",
+      "Grade 1 has only 1 of the 2 places",
+      "Grade 9 is full",
+    ]
+    expect tab.texts(css("td .mark-fits")) == ["Ada G3", "Chidi KG1", "Gia G1", "Yuki G5"]
+    expect tab.texts(css("td .mark-blocked"))
+      == ["Lina G3", "Marco G9", "Elsa G1", "Nils G1", "Arjun G9"]
+    expect tab.texts(css("td .mark-held_back")) == ["Sami G5", "Noor KG2", "Diya G7"]
+  })
+}
+
+test "each grade shows its free places, and narrows the list when it's chosen" with test_tabs {
+  at_school((_, omar) => {
+    tab = omar.open_tab("/")
+    expect tab.texts(css(".grade.blocks"))
+      == ["G1 2 free blocks 1", "G3 1 free blocks 1", "G9 0 free blocks 2"]
+    tab.click("G5 1 free 2 waiting")
+    expect tab.texts(css(".position")) == ["2", "5"]
+    tab.click("Waiting for Grade 5")
+    expect tab.count(css(".position")) == 6
+  })
+}
+
+test "a new school's list says how to begin" with test_tabs {
+  play(() => {
+    tab = joined("omar").open_tab("/")
+    expect tab.is_visible("No family is waiting.") and tab.is_visible("set the places")
+  })
+}
+
+test "a family that was passed over comes first once it fits" {
+  at_school((rita, _) => {
+    set_places(rita, [(:g3, 2)])
+    expect listed(rita) == [
+      "1 Okafor: Ada Chidi",
+      "2 Haddad: Lina Sami Noor",
+      "3 Rossi: Gia",
+      "4 Lindqvist:",
+      "5 Tanaka:",
+      "6 Mehta:",
+    ]
+  })
+}
