@@ -29,3 +29,6 @@ Each has the answer that the app gives today.
 - A child can't be in two applications under the same email address, unless it has left one of them.
 - If there's one place for two siblings whose family accepts a partial offer, it goes to the one entered first.
 - Positions count the families that are waiting or have an open offer.
+- Several offers that are confirmed together are all made, or none is.
+- An offer has a deadline, from today in Dubai to a year on. The app sends nothing to families.
+- If a place opens for a waiting sibling while a partial offer is open, offering it adds it to that offer, under the new deadline.

@@ -41,6 +41,14 @@ pub Family is Json
 
 pub fn Family.has(self, status: Status) -> Bool { @children.any(child => child.status == status) }
 
+pub fn Family.children_who(self, status: Status) -> List<Child> {
+  @children.filter(child => child.status == status)
+}
+
+pub fn names_and_grades(children: [Child]) -> Text {
+  children.map(child => "{child.name} ({child.grade.label})").join(", ")
+}
+
 // Which child has which place, and whether it's accepted. Correcting a name doesn't change this.
 pub fn Family.places(self) -> List<(Int, Grade, Status)> {
   @children.filter(child => child.has_place()).map(child => (child.id, child.grade, child.status))

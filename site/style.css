@@ -22,6 +22,10 @@
 .with-aside { display: grid; grid-template-columns: minmax(0, 1fr) 19rem; gap: 1.5rem; align-items: start }
 .short-form { max-width: 30rem }
 
+@media (width >= 70rem) {
+  .shell > header { padding-inline: max(2.5rem, 50% - 41.5rem) }
+}
+
 @media (width < 70rem) {
   .with-aside { grid-template-columns: minmax(0, 1fr) }
 }
@@ -39,6 +43,8 @@
 .grade.blocks small { color: var(--stop); font-weight: 600 }
 .grade[aria-pressed=true] { box-shadow: 0 0 0 2px var(--primary) }
 .position { font-size: 1.1rem; font-weight: 600; color: var(--muted-foreground) }
+.offered { --gap: .3rem }
+td dialog { white-space: normal; text-align: start }
 .titled, .outcome { display: grid; justify-items: start }
 .titled small, .outcome small { color: var(--muted-foreground); white-space: nowrap }
 

@@ -9,6 +9,7 @@ import ./state { Contact, State }
 // What an admissions officer may not do.
 pub table Duty | wording: Str {
   set_places   | "set the places"
+  make_offers  | "make or change an offer"
 }
 
 // An admin can do all that the registrar can.

@@ -4,6 +4,7 @@ import server/http
 import ./account
 import ./account_mail
 import ./families
+import ./offers
 import ./people
 import ./places
 import ./reset
@@ -21,6 +22,7 @@ pub fn config() -> http.Config {
 pub fn add(edit router: backend.Router) {
   account.add_routes(edit router)
   families.add_routes(edit router)
+  offers.add_routes(edit router)
   people.add_routes(edit router)
   places.add_routes(edit router)
   reset.add_routes(edit router)

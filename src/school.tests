@@ -9,6 +9,7 @@
 //   6 Mehta        G9, G7          Passed over, since Grade 9 has no places.
 import calls { Edit }
 import server/scenarios { TestClient }
+import ../share/family { Status }
 import ../share/grades { Grade, PlaceCount }
 import ./families { enter }
 import ./main { play }
@@ -41,4 +42,13 @@ pub fn listed(client: TestClient) -> List<Text> {
   client.send(Server.waiting_list.lines()).map(line => {
     "{line.position} {line.family.name}:{line.proposed.map(it => " {it.name}").join("")}"
   })
+}
+
+pub fn statuses(client: TestClient, number: Int) -> List<Status> {
+  client.send(Server.families.one(number)).family.children.map(child => child.status)
+}
+
+pub fn free_in(client: TestClient, asked: [Grade]) -> List<Int> {
+  totals = client.send(Server.waiting_list.by_grade())
+  asked.map(grade => totals[Int(grade)].free)
 }

@@ -1,12 +1,15 @@
 // The first screen: the free places, and the waiting list with what each family can be offered.
 import icons { Icon }
 import ../../share/grades { Grade }
+import ../../src/account
 import ../../src/waiting_list { GradeTotals, Line }
 import ./layout { Shell }
 import ./list_table { ListTable }
+import ./offer_button { OfferButton }
 
 // `grade` narrows the list to the families that are waiting for a place in it.
 view ListScreen(edit grade: Grade? = none) at "/" in Shell {
+  live me = await Server.account.me()
   live lines = await Server.waiting_list.lines()
   live totals = await Server.waiting_list.by_grade()
   live shown = @lines.filter(
@@ -21,6 +24,9 @@ view ListScreen(edit grade: Grade? = none) at "/" in Shell {
       <p>{summary(@lines)}</p>
     </hgroup>
     <a class="button" href="/families/new"><Icon name={icons.plus}/>"Add a family"</a>
+    if @me.is_registrar {
+      <OfferButton class="primary" lines={@lines} label="Offer to all who fit"/>
+    }
   </header>
   if @totals.all(it => it.places == 0) {
     <p class="alert">
@@ -43,7 +49,7 @@ view ListScreen(edit grade: Grade? = none) at "/" in Shell {
     }
   </div>
   <div class="with-aside">
-    <ListTable lines={@shown} totals={@totals} grade={edit @grade}/>
+    <ListTable lines={@shown} totals={@totals} grade={edit @grade} may_offer={@me.is_registrar}/>
   </div>
 }
 

@@ -6,6 +6,7 @@ import extra/data_table { FilterOption, column }
 import ../../share/grades { Grade }
 import ../../src/waiting_list { GradeTotals, Line }
 import ./children { Mark, MarkIcon, preference }
+import ./offer_button { OfferButton }
 import ./outcome { MarkedChildren, Outcome, OutcomeNote, outcome_of }
 
 // What the table searches and filters by. `index` finds the Line to draw.
@@ -24,7 +25,12 @@ fn Row.new(index: Int, line: Line) -> Row {
   }
 }
 
-pub view ListTable(lines: List<Line>, totals: List<GradeTotals>, edit grade: Grade?) {
+pub view ListTable(
+  lines: List<Line>,
+  totals: List<GradeTotals>,
+  edit grade: Grade?,
+  may_offer: Bool,
+) {
   live rows = List.filled_by(lines.size, i => Row(i, lines[i]))
   live columns = [
     column("position", "#", sortable: false, cell_class: "card-top"),
@@ -34,6 +40,7 @@ pub view ListTable(lines: List<Line>, totals: List<GradeTotals>, edit grade: Gra
       value: it.name,
       label: it.label,
     })),
+    data_table.actions_column("Offer", width: 88),
   ]
   live table = data_table.table(@rows, row => "{lines[row.index].family.number}", @columns)
 
@@ -54,7 +61,15 @@ pub view ListTable(lines: List<Line>, totals: List<GradeTotals>, edit grade: Gra
           "position" => <span class="position">"{line.position}"</span>
           "name" => <FamilyName line={line}/>
           "children" => <MarkedChildren line={line}/>
-          else => <OutcomeNote line={line} totals={totals}/>
+          "outcome" => <OutcomeNote line={line} totals={totals}/>
+          else => if may_offer {
+            <OfferButton
+              class="small"
+              lines={[line]}
+              label="Offer"
+              aria-label="Offer to {line.family.name}"
+            />
+          }
         }
       }
     </data_table.Table>

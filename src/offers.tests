@@ -1,0 +1,135 @@
+import calls { ExportCall }
+import tasks
+import test_tabs { css }
+import server/scenarios { TestClient, anonymous, becomes_true, wait }
+import ./account
+import ./families
+import ./people
+import ./school { at_school, free_in, listed, set_places, statuses }
+
+with scenarios
+
+pub fn march(day: Int) -> time.Date { time.Date.of(2027, 3, day) else panic("that's a date") }
+
+// The call that offers these families what the list proposes for them now.
+fn offering(client: TestClient, numbers: [Int], reply_by: time.Date = march(8)) -> ExportCall<()> {
+  lines = client.send(Server.waiting_list.lines()).filter(line => numbers.has(line.family.number))
+  seen = lines.map(line => Proposal {
+    number: line.family.number,
+    revision: line.family.revision,
+    children: line.proposed.map(it => it.id),
+  })
+
+  Server.offers.make(Seen.of(seen), reply_by)
+}
+
+pub fn offer(registrar: TestClient, numbers: [Int], reply_by: time.Date = march(8)) {
+  registrar.send(offering(registrar, numbers, reply_by))
+}
+
+test "an offer further down the list leaves the places of those ahead" {
+  at_school((rita, omar) => {
+    families.enter(omar, "Silva", [("Ana", :g3), ("Rui", :g7)], accepts_partial: true)
+    offer(rita, [7])
+    expect statuses(rita, 7) == [:waiting, :offered]
+    expect listed(rita)[0] == "1 Okafor: Ada Chidi"
+  })
+}
+
+test "nobody can offer part of a family that stays together, or jump the list" {
+  at_school((rita, _) => {
+    forgeries: List<(Int, List<ChildId>)> = [
+      (1, [0]),
+      (2, [0, 1, 2]),
+      (2, [1, 2]),
+      (2, []),
+      (3, [0, 1]),
+      (9, [0]),
+    ]
+    for (number, children) in forgeries {
+      forged = Server.offers.make(Seen.of([Proposal { number, revision: 1, children }]), march(8))
+      expect rita.send(forged) fails e and e.code == "changed_elsewhere"
+    }
+  })
+}
+
+test "only the registrar can make an offer" {
+  at_school((_, omar) => {
+    expect offer(omar, [1]) fails e
+      and e.message == "Only the registrar can make or change an offer."
+    expect anonymous().send(offering(omar, [1])) fails e and e.kind is :signed_out
+  })
+}
+
+test "of several offers that race for the last place, one is made" {
+  at_school((rita, _) => {
+    // Each of these was proposed when it was seen, and each needs the one place in Grade 5.
+    to_tanaka = offering(rita, [5])
+    set_places(rita, [(:g3, 2)])
+    racing = [to_tanaka, offering(rita, [2]), offering(rita, [1, 2])]
+    registrars = [copy rita, account.signed_in("admin"), people.invited("ravi", :registrar).0]
+    simulate(only: [], () => {
+      replies = tasks.map_index(3, i => registrars[i].post_call(racing[i]))
+      expect replies.count(reply => reply.status() == 200) == 1
+      expect statuses(rita, 2) == [:offered, :offered, :offered] and statuses(rita, 5) == [:waiting]
+      expect free_in(rita, [:g5]) == [0]
+    })
+  })
+}
+
+test "offers are saved whole and once, even if the server crashes or its disk fails" {
+  at_school((rita, _) => {
+    (same_call, call) = (rita.with_header("idempotency-key", "k1"), offering(rita, [1, 3]))
+    _ = simulate(() => same_call.post_call(call))
+    same_call.send(call)
+    expect free_in(rita, [:kg1, :g1, :g3]) == [1, 1, 0]
+  })
+}
+
+test "a deadline has to be from today in Dubai to a year on" {
+  at_school((rita, _) => {
+    offer(rita, [1], march(1))
+    wait(11h)  // It's now past midnight in Dubai, though not in UTC.
+    expect offer(rita, [3], march(1)) fails e and e.message == "That date has already passed."
+    expect offer(rita, [3], time.Date { ..march(8), year: 2072 }) fails e
+      and e.message == "Choose a date within a year."
+  })
+}
+
+// ## Through the page
+
+test "the registrar offers to one family and then to the rest, as an officer watches"
+    with test_tabs {
+  at_school((rita, omar) => {
+    (tab, watching) = (rita.open_tab("/"), omar.open_tab("/"))
+    expect not watching.is_visible("Offer to Okafor")
+      and not watching.is_visible("Offer to all who fit")
+    tab.click("Offer to Okafor")
+    expect tab.is_visible("Offer 2 places") and tab.value("Answer by") == "2027-03-08"
+    tab.click("Confirm the offer")
+    expect tab.texts(css("td .mark-offered")) == ["Ada G3", "Chidi KG1"]
+    expect tab.is_visible("Grade 3 is full")
+
+    tab.click("Offer to all who fit")
+    expect tab.texts(css("dialog .mark-fits")) == ["Gia G1", "Yuki G5"]
+    tab.click("Confirm the offer")
+    expect becomes_true(
+      15s,
+      () => watching.is_visible("6 families on the list. None can be offered a place now."),
+    )
+  })
+}
+
+test "an offer that has grown while its dialog was open has to be confirmed again" with test_tabs {
+  at_school((rita, _) => {
+    tab = rita.open_tab("/")
+    tab.click("Offer to Rossi")
+    set_places(account.signed_in("admin"), [(:g9, 1)])
+    expect becomes_true(15s, () => tab.is_visible("Offer 2 places"))
+    tab.click("Confirm the offer")
+    expect tab.has_text(css("body"), "has changed since")
+      and statuses(rita, 3) == [:waiting, :waiting]
+    tab.click("Confirm the offer")
+    expect statuses(rita, 3) == [:offered, :offered]
+  })
+}
