@@ -32,3 +32,5 @@ Each has the answer that the app gives today.
 - Several offers that are confirmed together are all made, or none is.
 - An offer has a deadline, from today in Dubai to a year on. The app sends nothing to families.
 - If a place opens for a waiting sibling while a partial offer is open, offering it adds it to that offer, under the new deadline.
+- An overdue offer holds its places until the registrar records an answer, so a late acceptance still counts. "No reply" is a decline, and can only be recorded after the deadline.
+- An offer that's taken back frees its places, and the family waits at the same position.

@@ -39,10 +39,19 @@ pub data Family {
 // The page is sent a family whole. No mutation takes one.
 pub Family is Json
 
+// Stands for a family as someone saw it when they made a decision.
+pub data Version { key number: Int, revision: Int }
+
+pub fn Family.version(self) -> Version { Version { number: @number, revision: @revision } }
+
 pub fn Family.has(self, status: Status) -> Bool { @children.any(child => child.status == status) }
 
 pub fn Family.children_who(self, status: Status) -> List<Child> {
   @children.filter(child => child.status == status)
+}
+
+pub fn Family.is_overdue(self, today: time.Date) -> Bool {
+  @has(:offered) and @reply_by is some(day) and day < today
 }
 
 pub fn names_and_grades(children: [Child]) -> Text {

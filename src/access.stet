@@ -1,15 +1,16 @@
 // Who may see and do what. Everyone who can sign in works in admissions, and may read everything.
-import calls
+import calls { Seen }
 import server/backend { Tx, User }
 import server/private_rows
-import ../share/family { Family }
+import ../share/family { Family, Version }
 import ./roles { Role }
 import ./state { Contact, State }
 
 // What an admissions officer may not do.
-pub table Duty | wording: Str {
-  set_places   | "set the places"
-  make_offers  | "make or change an offer"
+pub table Duty   | wording: Str {
+  set_places     | "set the places"
+  make_offers    | "make or change an offer"
+  record_answers | "record an answer"
 }
 
 // An admin can do all that the registrar can.
@@ -30,6 +31,13 @@ pub fn families(db: State, _user: User) -> List<Family> { db.families.all().valu
 pub fn family(db: State, _user: User, number: Int) -> Family {
   saved = db.families.get(number) else fail calls.not_found("There's no application {number}.")
   if saved.number != number { panic("a family is saved under its own number") }
+  saved
+}
+
+// Refuses a decision if the family has changed since it was shown.
+pub fn family_as_seen(db: State, user: User, seen: Seen<Version>) -> Family {
+  saved = family(db, user, seen.value.number)
+  seen.check_unchanged(saved.version())
   saved
 }
 

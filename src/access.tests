@@ -14,6 +14,7 @@ test "each route keeps users apart" with scenarios {
     :shared("/_calls/account/join"),
     :shared("/_calls/reset/*"),
     :shared("/_calls/places/list"),
+    :shared("/_calls/answers/awaited"),
     :shared("/_calls/waiting_list/*"),
     :shared("/_calls/families/*"),
   ])
@@ -54,6 +55,7 @@ fn set_up_users(name: Str) -> Customer {
     staff_only: [
       "/_calls/people/*",
       "/_calls/offers/*",
+      "/_calls/answers/* except /_calls/answers/awaited",
       "/_calls/places/* except /_calls/places/list",
     ],
     refused: [(signed_out, "/_calls/account/me"), (clerk, only_for_admins)],

@@ -4,7 +4,7 @@ import time
 import zone
 import server/backend { Tx, User }
 import ../share/deadlines { latest_deadline, school_day }
-import ../share/family { ChildId, Family, names_and_grades }
+import ../share/family { ChildId, Family, Version, names_and_grades }
 import ../share/grades { Grade }
 import ./access
 import ./state { State }
@@ -56,6 +56,20 @@ fn offer_to(edit db: State, tx: Tx, user: User, chosen: Set<Int>, reply_by: time
     who = names_and_grades(offered.children_who(:offered))
     db.save_family(tx, offered, "Made an offer for {who}, to be answered by {in_words(reply_by)}.")
   }
+}
+
+export mutation move_deadline(
+  user: User,
+  edit db: State,
+  edit tx: Tx,
+  seen: Seen<Version>,
+  reply_by: time.Date,
+) {
+  access.check_registrar(tx, :make_offers)
+  family = access.family_as_seen(db, user, seen)
+  if not family.has(:offered) { fail calls.invalid("This family has no open offer.") }
+  check_deadline(reply_by, tx.now)
+  db.save_family(tx, Family { ..family, reply_by }, "Moved the deadline to {in_words(reply_by)}.")
 }
 
 fn check_deadline(reply_by: time.Date, now: Moment) {

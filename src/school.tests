@@ -7,9 +7,9 @@
 //   4 Lindqvist    G1, G1          Passed over, since the Rossis leave only one place.
 //   5 Tanaka       G5              Fits, in the place that the Haddads can't use.
 //   6 Mehta        G9, G7          Passed over, since Grade 9 has no places.
-import calls { Edit }
+import calls { Edit, Seen }
 import server/scenarios { TestClient }
-import ../share/family { Status }
+import ../share/family { Status, Version }
 import ../share/grades { Grade, PlaceCount }
 import ./families { enter }
 import ./main { play }
@@ -51,4 +51,8 @@ pub fn statuses(client: TestClient, number: Int) -> List<Status> {
 pub fn free_in(client: TestClient, asked: [Grade]) -> List<Int> {
   totals = client.send(Server.waiting_list.by_grade())
   asked.map(grade => totals[Int(grade)].free)
+}
+
+pub fn version_of(client: TestClient, number: Int) -> Seen<Version> {
+  Seen.of(client.send(Server.families.one(number)).family.version())
 }
