@@ -48,6 +48,11 @@ td dialog { white-space: normal; text-align: start }
 .titled, .outcome { display: grid; justify-items: start }
 .titled small, .outcome small { color: var(--muted-foreground); white-space: nowrap }
 
+/* Offers */
+.offers { display: grid; grid-template-columns: repeat(auto-fill, minmax(min(21rem, 100%), 1fr)); gap: 1rem }
+.offers .card { display: flex; flex-direction: column }
+.offers .children { margin-bottom: auto }
+
 /* Children */
 .children { display: flex; flex-wrap: wrap; gap: .3rem; margin: 0; padding: 0; list-style: none }
 .child {

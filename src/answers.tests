@@ -1,4 +1,5 @@
 import tasks
+import test_tabs { css }
 import server/scenarios { TestClient, kill, start, wait }
 import ./account { signed_in }
 import ./offers { march, offer }
@@ -105,5 +106,48 @@ test "only the registrar records an answer, or moves an open offer's deadline" {
       and e.kind is :forbidden
     expect rita.send(Server.offers.move_deadline(version_of(rita, 2), march(9))) fails e
       and e.kind is :invalid
+  })
+}
+
+// ## Through the page
+
+test "offers are listed by deadline, and the registrar records their answers" with test_tabs {
+  at_school((rita, omar) => {
+    offer(rita, [1], march(9))
+    offer(rita, [3], march(4))
+    tab = rita.open_tab("/offers")
+    expect tab.is_visible("2 offers are open, holding 3 places.")
+    expect tab.texts(css(".family-name")) == ["Rossi", "Okafor"]
+    expect tab.texts(css(".deadline")) == ["Due Mar 4, 2027", "Due Mar 9, 2027"]
+    expect not omar.open_tab("/offers").is_visible("Accepted by Rossi")
+
+    tab.click("Accepted by Rossi")
+    tab.click("Record it")
+    tab.click("Declined by Okafor")
+    expect tab.has_text(css("dialog"), "The offer is for Ada (Grade 3), Chidi (KG 1).")
+    tab.click("Record it")
+    expect tab.is_visible("No family owes you an answer.")
+    expect statuses(rita, 1) == [:declined, :declined]
+      and statuses(rita, 3) == [:accepted, :waiting]
+  })
+}
+
+test "an open screen notices a deadline pass, and the registrar moves it" with test_tabs {
+  at_school((rita, _) => {
+    offer(rita, [1], march(1))
+    wait(10h + 55m)
+    tab = rita.open_tab("/offers")
+    expect tab.is_visible("Due today")
+    wait(7m)
+    expect tab.is_visible("Was due Mar 1, 2027")
+    tab.click("More for Okafor")
+    expect tab.texts(css("[role=menuitem]"))
+      == ["Move the deadline", "No reply", "Take the offer back"]
+    tab.click("Move the deadline")
+    tab.click("Save")
+    expect tab.is_visible("That date has already passed.")
+    tab.type("Answer by", "2027-03-05")
+    tab.click("Save")
+    expect tab.is_visible("Due Mar 5, 2027")
   })
 }

@@ -8,6 +8,7 @@ import ./families_screen
 import ./family_form
 import ./family_screen
 import ./list_screen
+import ./offers_screen
 import ./people_screen
 import ./places_screen
 import ./reset_screens

@@ -43,6 +43,7 @@ pub view Shell(children: view()) in Layout {
       <a class="brand" href="/"><Icon name={icons.school}/>"All the Children"</a>
       <nav>
         <NavLink section=""><Icon name={icons.list_ordered}/>"List"</NavLink>
+        <NavLink section="offers"><Icon name={icons.mail}/>"Offers"</NavLink>
         <NavLink section="places"><Icon name={icons.armchair}/>"Places"</NavLink>
         <NavLink section="families"><Icon name={icons.users}/>"Families"</NavLink>
         if @me.is_registrar {
