@@ -1,9 +1,11 @@
 // How many new pupils each grade can take.
-import calls { Edit }
+import calls { Edit, Seen }
 import server/backend { Tx, User }
 import ../share/grades { Grade, PlaceCount }
 import ./access
+import ./openings { Opening }
 import ./state { State }
+import ./waiting_list
 
 pub data GradePlaces { key grade: Grade, places: PlaceCount }
 
@@ -27,6 +29,18 @@ export mutation set(
   }
 
   saved_places(db)
+}
+
+// Adds the place only if it would still do what the registrar was shown.
+export mutation add_one(user: User, edit db: State, edit tx: Tx, seen: Seen<Opening>) {
+  access.check_registrar(tx, :set_places)
+  grade = seen.value.grade
+  seen.check_unchanged(
+    Opening(waiting_list.listed_families(db, user), waiting_list.vacancies(db), grade)
+  )
+  places = PlaceCount.of(db.places_in(grade) + 1)
+    else fail calls.invalid("{grade.label} can't have any more places.")
+  set_grade(edit db, tx, grade, places)
 }
 
 fn set_grade(edit db: State, tx: Tx, grade: Grade, places: PlaceCount) {

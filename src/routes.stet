@@ -6,6 +6,7 @@ import ./account_mail
 import ./answers
 import ./families
 import ./offers
+import ./openings
 import ./people
 import ./places
 import ./reset
@@ -25,6 +26,7 @@ pub fn add(edit router: backend.Router) {
   answers.add_routes(edit router)
   families.add_routes(edit router)
   offers.add_routes(edit router)
+  openings.add_routes(edit router)
   people.add_routes(edit router)
   places.add_routes(edit router)
   reset.add_routes(edit router)

@@ -2,16 +2,19 @@
 import icons { Icon }
 import ../../share/grades { Grade }
 import ../../src/account
+import ../../src/openings
 import ../../src/waiting_list { GradeTotals, Line }
 import ./layout { Shell }
 import ./list_table { ListTable }
 import ./offer_button { OfferButton }
+import ./openings_panel { OpeningsPanel }
 
 // `grade` narrows the list to the families that are waiting for a place in it.
 view ListScreen(edit grade: Grade? = none) at "/" in Shell {
   live me = await Server.account.me()
   live lines = await Server.waiting_list.lines()
   live totals = await Server.waiting_list.by_grade()
+  live found = await Server.openings.list()
   live shown = @lines.filter(
     line => @grade is none
       or line.family.children.any(it => it.grade == @grade and it.status is :waiting)
@@ -50,6 +53,7 @@ view ListScreen(edit grade: Grade? = none) at "/" in Shell {
   </div>
   <div class="with-aside">
     <ListTable lines={@shown} totals={@totals} grade={edit @grade} may_offer={@me.is_registrar}/>
+    <OpeningsPanel found={@found} may_add={@me.is_registrar}/>
   </div>
 }
 

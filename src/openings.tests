@@ -1,0 +1,58 @@
+import calls { Seen }
+import test_tabs { css }
+import server/scenarios
+import ../share/family { family_of }
+import ./places
+import ./school { at_school, free_in }
+import ./walk { vacancies }
+
+test "a place that admits an only child, or that isn't enough, is no opening" {
+  families = [family_of(1, [:g1]), family_of(2, [:g2, :g3]), family_of(3, [:g4, :g4])]
+  expect for_siblings(families, vacancies([])).is_empty()
+}
+
+test "a place that would go to someone further ahead doesn't count for the siblings behind" {
+  expect for_siblings([family_of(1, [:g1]), family_of(2, [:g1, :g2])], vacancies([:g2])).is_empty()
+}
+
+test "an opening can admit fewer children than it displaces" {
+  families = [family_of(1, [:g1, :g2]), family_of(2, [:g2, :g3, :g4])]
+  found = for_siblings(families, vacancies([:g2, :g3, :g4]))
+  expect found.map(it => (it.grade, it.gain)) == [(Grade.g1, -1)]
+}
+
+test "the opening that admits the most comes first" {
+  families = [family_of(1, [:g1, :g2]), family_of(2, [:g3, :g4, :g5])]
+  found = for_siblings(families, vacancies([:g2, :g4, :g5]))
+  expect found.map(it => (it.grade, it.gain)) == [(Grade.g3, 3), (Grade.g1, 2)]
+}
+
+test "only the registrar adds the place, and two presses add just one" with scenarios {
+  at_school((rita, omar) => {
+    adding = Server.places.add_one(Seen.of(omar.send(Server.openings.list())[0]))
+    expect omar.send(adding) fails e and e.kind is :forbidden
+    rita.send(adding)
+    expect rita.send(adding) fails e and e.code == "changed_elsewhere"
+    expect free_in(rita, [:g1]) == [3]
+  })
+}
+
+test "the list shows what one more place would do, and adding it does that"
+    with scenarios, test_tabs {
+  at_school((rita, omar) => {
+    tab = rita.open_tab("/")
+    expect tab.texts(css(".opening h3")) == ["+1 in Grade 1", "+1 in Grade 3", "+1 in Grade 9"]
+    expect tab.texts(css(".opening .badge"))
+      == ["2 more children", "2 more children", "1 more child"]
+    expect tab.texts(css(".opening p"))
+      == ["Admits Lindqvist", "Admits Haddad", "Passes over Tanaka", "Admits Rossi"]
+    expect tab.texts(css(".opening .mark-fits"))
+      == ["Elsa G1", "Nils G1", "Lina G3", "Sami G5", "Noor KG2", "Marco G9"]
+    expect not omar.open_tab("/").is_visible("Add the place to Grade 3")
+
+    tab.click("Add the place to Grade 3")
+    tab.click("Add it")
+    expect tab.texts(css("td .mark-fits"))
+      == ["Ada G3", "Chidi KG1", "Lina G3", "Sami G5", "Noor KG2", "Gia G1"]
+  })
+}
