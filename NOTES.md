@@ -35,3 +35,4 @@ Each has the answer that the app gives today.
 - An overdue offer holds its places until the registrar records an answer, so a late acceptance still counts. "No reply" is a decline, and can only be recorded after the deadline.
 - An offer that's taken back frees its places, and the family waits at the same position.
 - "One more place" lists each grade where one would admit siblings together, or let a child join a sibling. It also names whoever would then be passed over, so the gain can be none, or less.
+- A correction keeps the family's position. It can't move or remove a child who holds a place, or add a child to a family that's no longer on the list.

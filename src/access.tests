@@ -14,6 +14,7 @@ test "each route keeps users apart" with scenarios {
     :shared("/_calls/account/join"),
     :shared("/_calls/reset/*"),
     :shared("/_calls/places/list"),
+    :shared("/_calls/corrections/save"),
     :shared("/_calls/openings/list"),
     :shared("/_calls/answers/awaited"),
     :shared("/_calls/waiting_list/*"),

@@ -4,6 +4,7 @@ import server/http
 import ./account
 import ./account_mail
 import ./answers
+import ./corrections
 import ./families
 import ./offers
 import ./openings
@@ -24,6 +25,7 @@ pub fn config() -> http.Config {
 pub fn add(edit router: backend.Router) {
   account.add_routes(edit router)
   answers.add_routes(edit router)
+  corrections.add_routes(edit router)
   families.add_routes(edit router)
   offers.add_routes(edit router)
   openings.add_routes(edit router)

@@ -1,8 +1,9 @@
-// The form in which an officer enters a family.
+// The forms in which an officer enters a family, and corrects one.
 import editing { Draft }
 import icons { Icon }
 import router
 import ../../share/grades { Grade }
+import ../../src/corrections
 import ../../src/details { ChildDetails, Details }
 import ../../src/families
 import ./layout { Field, Shell }
@@ -28,6 +29,32 @@ view NewFamilyScreen() at "/families/new" in Shell {
     <footer>
       <button class="primary">"Add to the list"</button>
       <button type="button" on.click={router.push("/")}>"Cancel"</button>
+    </footer>
+  </form>
+}
+
+view EditFamilyScreen(number: Int) at "/families/{number}/edit" in Shell {
+  live file = await Server.families.one(number)
+  var draft = Draft.of(@file.details)
+
+  <title>"Edit the {@file.family.name} family"</title>
+  <hgroup>
+    <h1>"Edit the {@file.family.name} family"</h1>
+    <p>"A correction doesn't change their position."</p>
+  </hgroup>
+  <form
+    class="card family-form"
+    edits={edit @draft}
+    key={number}
+    on.submit={
+      await Server.corrections.save(number, form)
+      router.push("/families/{number}")
+    }
+  >
+    <FamilyFields draft={edit @draft}/>
+    <footer>
+      <button class="primary">"Save"</button>
+      <button type="button" on.click={router.push("/families/{number}")}>"Cancel"</button>
     </footer>
   </form>
 }

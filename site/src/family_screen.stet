@@ -17,6 +17,7 @@ view FamilyScreen(number: Int) at "/families/{number}" in Shell {
         "Application {number} · Entered {locale.moment_date(@family.entered_at)} · {preference(@family.accepts_partial)}"
       </p>
     </hgroup>
+    <a class="button" href="/families/{number}/edit">"Edit"</a>
   </header>
   <div class="with-aside">
     <div class="stack">

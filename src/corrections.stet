@@ -1,0 +1,82 @@
+// Correcting a family that's already entered. It keeps its position.
+import calls { Edit }
+import server/backend { Tx, User }
+import ../share/family { Child, Family, names_and_grades }
+import ./access
+import ./details { Details, check_no_duplicate }
+import ./state { State }
+
+export mutation save(
+  user: User,
+  edit db: State,
+  edit tx: Tx,
+  number: Int,
+  change: Edit<Details>,
+) -> Details {
+  saved = access.family(db, user, number)
+  previous = Details(saved, access.contact(db, user, number))
+  typed = change.over(previous)
+  if typed == previous { return typed }
+
+  family = corrected(saved, typed)
+  check_correction(saved, family)
+  check_no_duplicate(db, user, family, typed.contact())
+  db.save_family(
+    tx,
+    family,
+    describe(saved, family, is_contact_changed: typed.contact() != previous.contact()),
+  )
+  db.save_contact(number, typed.contact())
+  typed
+}
+
+// Each child keeps its saved status, and a new one is waiting.
+fn corrected(saved: Family, typed: Details) -> Family {
+  children = typed.children.map(child => {
+    status = saved.children.first_where(it => it.id == child.id)?.status else :waiting
+    Child { ..child.waiting(), status }
+  })
+
+  Family { ..saved, name: typed.name, accepts_partial: typed.accepts_partial, children }
+}
+
+fn check_correction(saved: Family, family: Family) {
+  if family.places() != saved.places() {
+    fail calls.invalid(
+      "A child who holds a place can't be removed or change grade. Ask the registrar to free the place first."
+    )
+  }
+
+  has_new_child = family.children.any(child => not saved.children.any(it => it.id == child.id))
+  if has_new_child and not saved.has(:waiting) and not saved.has(:offered) {
+    fail calls.invalid(
+      "This family is no longer on the list, so a new child needs a new application."
+    )
+  }
+
+  if family.is_split() {
+    fail calls.invalid(
+      "That would split an all-or-none family, since its children wouldn't all stand alike. Ask the registrar to return them to waiting first."
+    )
+  }
+}
+
+fn describe(saved: Family, family: Family, is_contact_changed: Bool) -> Text {
+  var changes = List<Text>()
+  if family.name != saved.name {
+    changes.push("Changed the name from {saved.name} to {family.name}.")
+  }
+
+  if family.children != saved.children {
+    (previous, current) = (names_and_grades(saved.children), names_and_grades(family.children))
+    changes.push("Changed the children from {previous} to {current}.")
+  }
+
+  if family.accepts_partial != saved.accepts_partial {
+    would = if family.accepts_partial { "would" } else { "wouldn't" }
+    changes.push("Noted that the family {would} accept a partial offer.")
+  }
+
+  if is_contact_changed { changes.push("Changed the contact details or notes.") }
+  changes.join(" ")
+}
