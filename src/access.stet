@@ -11,6 +11,7 @@ pub table Duty   | wording: Str {
   set_places     | "set the places"
   make_offers    | "make or change an offer"
   record_answers | "record an answer"
+  put_back       | "put a family back on the list"
 }
 
 // An admin can do all that the registrar can.
@@ -20,6 +21,13 @@ pub fn check_registrar(tx: Tx, duty: Duty) {
   if not is_registrar(tx.role) {
     fail calls.forbidden("Only the registrar can {duty.wording}.")
   }
+}
+
+// Returns why someone of this rank may not withdraw the family, or none if they may.
+pub fn withdrawal_refusal(rank: Int, saved: Family) -> Text? {
+  if saved.children.all(child => child.has_left()) { return "This family has already left." }
+  if is_registrar(rank) or saved.places().is_empty() { return none }
+  "Only the registrar can withdraw a family that holds a place."
 }
 
 // ## Reading

@@ -14,6 +14,7 @@ test "each route keeps users apart" with scenarios {
     :shared("/_calls/account/join"),
     :shared("/_calls/reset/*"),
     :shared("/_calls/places/list"),
+    :shared("/_calls/leaving/withdraw"),
     :shared("/_calls/corrections/save"),
     :shared("/_calls/openings/list"),
     :shared("/_calls/answers/awaited"),
@@ -57,6 +58,7 @@ fn set_up_users(name: Str) -> Customer {
     staff_only: [
       "/_calls/people/*",
       "/_calls/offers/*",
+      "/_calls/leaving/put_back",
       "/_calls/answers/* except /_calls/answers/awaited",
       "/_calls/places/* except /_calls/places/list",
     ],

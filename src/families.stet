@@ -6,13 +6,17 @@ import ./access
 import ./details { Details, check_no_duplicate }
 import ./state { Contact, State }
 
-pub data FamilyFile { family: Family, details: Details }
+pub data FamilyFile { family: Family, details: Details, may_withdraw: Bool }
 
 export query all(user: User, db: State) -> List<Family> { access.families(db, user) }
 
 export query one(user: User, db: State, number: Int) -> FamilyFile {
   family = access.family(db, user, number)
-  FamilyFile { family, details: Details(family, access.contact(db, user, number)) }
+  FamilyFile {
+    family,
+    details: Details(family, access.contact(db, user, number)),
+    may_withdraw: access.withdrawal_refusal(user.role, family) is none,
+  }
 }
 
 // Puts a family at the end of the list, and returns its number.

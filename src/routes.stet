@@ -6,6 +6,7 @@ import ./account_mail
 import ./answers
 import ./corrections
 import ./families
+import ./leaving
 import ./offers
 import ./openings
 import ./people
@@ -27,6 +28,7 @@ pub fn add(edit router: backend.Router) {
   answers.add_routes(edit router)
   corrections.add_routes(edit router)
   families.add_routes(edit router)
+  leaving.add_routes(edit router)
   offers.add_routes(edit router)
   openings.add_routes(edit router)
   people.add_routes(edit router)

@@ -1,11 +1,14 @@
 // Everything about one family.
 import locale
+import ../../src/account
 import ../../src/details { Details }
 import ../../src/families
 import ./children { ChildChips, preference }
 import ./layout { Shell }
+import ./leaving_buttons { LeavingButtons }
 
 view FamilyScreen(number: Int) at "/families/{number}" in Shell {
+  live me = await Server.account.me()
   live file = await Server.families.one(number)
   live family = @file.family
 
@@ -18,6 +21,11 @@ view FamilyScreen(number: Int) at "/families/{number}" in Shell {
       </p>
     </hgroup>
     <a class="button" href="/families/{number}/edit">"Edit"</a>
+    <LeavingButtons
+      family={@family}
+      may_withdraw={@file.may_withdraw}
+      is_registrar={@me.is_registrar}
+    />
   </header>
   <div class="with-aside">
     <div class="stack">

@@ -1,0 +1,41 @@
+// Withdrawing a family, and putting one back after a mistake. No family is ever deleted.
+import calls { Seen }
+import server/backend { Tx, User }
+import ../share/family { Child, Family, Version, names_and_grades }
+import ./access
+import ./details { check_no_duplicate }
+import ./state { State }
+
+// This frees every place that the family holds, even one that it has accepted.
+export mutation withdraw(user: User, edit db: State, edit tx: Tx, seen: Seen<Version>) {
+  family = access.family_as_seen(db, user, seen)
+  if access.withdrawal_refusal(tx.role, family) is some(reason) { fail calls.forbidden(reason) }
+
+  children = family.children.map(child => if child.has_left() {
+    child
+  } else {
+    Child { ..child, status: :withdrawn }
+  })
+
+  db.save_family(tx, Family { ..family, children }, "Withdrew the family's application.")
+}
+
+// The children who declined or were withdrawn wait again, in the family's original turn.
+export mutation put_back(user: User, edit db: State, edit tx: Tx, seen: Seen<Version>) {
+  access.check_registrar(tx, :put_back)
+  saved = access.family_as_seen(db, user, seen)
+  returning = saved.children.filter(child => child.has_left())
+  if returning.is_empty() {
+    fail calls.invalid("No child in this family has declined or been withdrawn.")
+  }
+
+  children = saved.children.map(child => if child.has_left() {
+    Child { ..child, status: :waiting }
+  } else {
+    child
+  })
+
+  family = Family { ..saved, children }
+  check_no_duplicate(db, user, family, access.contact(db, user, family.number))
+  db.save_family(tx, family, "Put {names_and_grades(returning)} back on the list.")
+}

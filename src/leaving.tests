@@ -1,0 +1,55 @@
+import test_tabs { css }
+import server/scenarios
+import ./answers { record_answer }
+import ./families { enter }
+import ./offers { offer }
+import ./school { at_school, free_in, listed, version_of }
+
+with scenarios
+
+test "an officer withdraws a waiting family, and only the registrar can put it back"
+    with test_tabs {
+  at_school((rita, omar) => {
+    at_first = listed(omar)
+    officers = omar.open_tab("/families/1")
+    officers.click("Withdraw")
+    officers.click("Withdraw them")
+    expect listed(omar)[0] == "1 Haddad: Lina Sami Noor"
+    expect not officers.is_visible("Put back on the list")
+    expect omar.send(Server.leaving.put_back(version_of(omar, 1))) fails e and e.kind is :forbidden
+    expect rita.send(Server.leaving.withdraw(version_of(rita, 1))) fails e
+      and e.message == "This family has already left."
+
+    registrars = rita.open_tab("/families/1")
+    registrars.click("Put back on the list")
+    registrars.click("Put them back")
+    expect listed(omar) == at_first
+    expect rita.send(Server.leaving.put_back(version_of(rita, 1))) fails e and e.kind is :invalid
+  })
+}
+
+test "only the registrar withdraws a family that holds places, which frees them" with test_tabs {
+  at_school((rita, omar) => {
+    offer(rita, [1])
+    if each(false, true) { record_answer(rita, 1, :accepted) }
+    expect not omar.open_tab("/families/1").is_visible("Withdraw")
+    expect omar.send(Server.leaving.withdraw(version_of(omar, 1))) fails e
+      and e.message == "Only the registrar can withdraw a family that holds a place."
+
+    tab = rita.open_tab("/families/1")
+    tab.click("Withdraw")
+    expect tab.has_text(css("dialog"), "That frees the 2 places that they hold.")
+    tab.click("Withdraw them")
+    expect free_in(rita, [:kg1, :g3]) == [2, 1]
+  })
+}
+
+test "a family that has applied again joins the end, and can't be put back as well" {
+  at_school((rita, omar) => {
+    omar.send(Server.leaving.withdraw(version_of(omar, 5)))
+    enter(omar, "Tanaka", [("Yuki", :g5)])
+    expect listed(omar)[5] == "6 Tanaka: Yuki"
+    expect rita.send(Server.leaving.put_back(version_of(rita, 5))) fails e
+      and e.message.starts_with("Yuki is already in application 7")
+  })
+}
