@@ -75,7 +75,9 @@ td dialog { white-space: normal; text-align: start }
 .pair { display: grid; grid-template-columns: repeat(auto-fit, minmax(15rem, 1fr)); gap: 1rem }
 .child-fields { display: grid; grid-template-columns: 1fr minmax(7rem, 25%) auto; gap: .5rem; align-items: start }
 .child-fields :is(input, select) { width: 100% }
-.contact { overflow-wrap: anywhere }
+.standing .child { font-size: 1rem; padding: .3rem .8rem }
+.standing .row:empty { display: none }
+.contact, .events { overflow-wrap: anywhere }
 .notes { white-space: pre-wrap; color: var(--muted-foreground) }
 
 /* Signing in */

@@ -14,6 +14,7 @@ test "each route keeps users apart" with scenarios {
     :shared("/_calls/account/join"),
     :shared("/_calls/reset/*"),
     :shared("/_calls/places/list"),
+    :shared("/_calls/history/*"),
     :shared("/_calls/leaving/withdraw"),
     :shared("/_calls/corrections/save"),
     :shared("/_calls/openings/list"),

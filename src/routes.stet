@@ -6,6 +6,7 @@ import ./account_mail
 import ./answers
 import ./corrections
 import ./families
+import ./history
 import ./leaving
 import ./offers
 import ./openings
@@ -28,6 +29,7 @@ pub fn add(edit router: backend.Router) {
   answers.add_routes(edit router)
   corrections.add_routes(edit router)
   families.add_routes(edit router)
+  history.add_routes(edit router)
   leaving.add_routes(edit router)
   offers.add_routes(edit router)
   openings.add_routes(edit router)

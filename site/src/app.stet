@@ -7,6 +7,7 @@ import ./account_screen
 import ./families_screen
 import ./family_form
 import ./family_screen
+import ./history_screen
 import ./list_screen
 import ./offers_screen
 import ./people_screen

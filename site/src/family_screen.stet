@@ -1,15 +1,25 @@
 // Everything about one family.
 import locale
+import ../../share/family { Family }
 import ../../src/account
 import ../../src/details { Details }
 import ../../src/families
+import ../../src/history
+import ../../src/waiting_list { GradeTotals, Line }
 import ./children { ChildChips, preference }
+import ./history_screen { Events }
 import ./layout { Shell }
 import ./leaving_buttons { LeavingButtons }
+import ./offer_button { OfferButton }
+import ./open_offer { AnswerButtons, Deadline }
+import ./outcome { MarkedChildren, OutcomeNote }
 
 view FamilyScreen(number: Int) at "/families/{number}" in Shell {
   live me = await Server.account.me()
   live file = await Server.families.one(number)
+  live lines = await Server.waiting_list.lines()
+  live totals = await Server.waiting_list.by_grade()
+  live events = await Server.history.of_family(number)
   live family = @file.family
 
   <title>"The {@family.name} family"</title>
@@ -29,12 +39,42 @@ view FamilyScreen(number: Int) at "/families/{number}" in Shell {
   </header>
   <div class="with-aside">
     <div class="stack">
+      <section class="card stack standing">
+        if @lines.first_where(it => it.family.number == number) is some(line) {
+          <h2>"Position {line.position} of {@lines.size}"</h2>
+          <OnTheList line={line} totals={@totals} is_registrar={@me.is_registrar}/>
+        } else {
+          <OffTheList family={@family}/>
+        }
+      </section>
       <section class="card stack">
-        <h2>"Children"</h2><ChildChips shown={@family.children}/>
+        <h2>"History"</h2>
+        <Events events={@events} names_family={false}/>
       </section>
     </div>
     <aside class="stack"><ContactCard contact={@file.details}/></aside>
   </div>
+}
+
+view OnTheList(line: Line, totals: [GradeTotals], is_registrar: Bool) {
+  <MarkedChildren line={line}/>
+  <OutcomeNote line={line} totals={totals}/>
+  <div class="row">
+    if is_registrar {
+      <OfferButton class="primary" lines={[line]} label="Make the offer"/>
+    }
+    if line.family.has(:offered) {
+      if is_registrar { <AnswerButtons family={line.family}/> }
+      <Deadline family={line.family}/>
+    }
+  </div>
+}
+
+view OffTheList(family: Family) {
+  <h2>
+    if family.has(:accepted) { "Admitted" } else { "No longer on the list" }
+  </h2>
+  <ChildChips shown={family.children}/>
 }
 
 view ContactCard(contact: Details) {

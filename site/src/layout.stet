@@ -46,6 +46,7 @@ pub view Shell(children: view()) in Layout {
         <NavLink section="offers"><Icon name={icons.mail}/>"Offers"</NavLink>
         <NavLink section="places"><Icon name={icons.armchair}/>"Places"</NavLink>
         <NavLink section="families"><Icon name={icons.users}/>"Families"</NavLink>
+        <NavLink section="history"><Icon name={icons.scroll_text}/>"History"</NavLink>
         if @me.is_registrar {
           <NavLink section="people"><Icon name={icons.id_card}/>"People"</NavLink>
         }
