@@ -53,6 +53,17 @@ td dialog { white-space: normal; text-align: start }
 .offers .card { display: flex; flex-direction: column }
 .offers .children { margin-bottom: auto }
 
+/* Places */
+.places { max-width: none; grid-template-columns: minmax(0, 1fr) }
+.places input { width: 5rem; text-align: end }
+.places td { padding-block: .25rem }
+.places > footer { position: sticky; bottom: 0; padding-bottom: 1rem; background: var(--background); z-index: 3 }
+.use { display: flex; width: 12rem; height: .6rem; overflow: hidden; border-radius: 1rem; background: var(--muted) }
+.key { display: inline-block; width: .65rem; height: .65rem; margin-inline-end: .4rem; border-radius: 50% }
+i.accepted { background: var(--primary) }
+i.on-offer { background: #e0a422 }
+i.free { background: #6fc191 }
+
 /* Children */
 .children { display: flex; flex-wrap: wrap; gap: .3rem; margin: 0; padding: 0; list-style: none }
 .child {

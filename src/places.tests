@@ -1,7 +1,10 @@
-import test_tabs
+import test_tabs { css }
 import server/scenarios { anonymous }
 import ./account { joined, signed_in }
+import ./answers { record_answer }
 import ./main { play }
+import ./offers { offer }
+import ./school { at_school, set_places }
 
 with scenarios
 
@@ -27,5 +30,35 @@ test "an officer can read the places but not set them, and a visitor can do neit
     expect officer.send(setting) fails e and e.message == "Only the registrar can set the places."
     expect anonymous().send(setting) fails e and e.kind is :signed_out
     expect anonymous().send(Server.places.list()) fails e and e.kind is :signed_out
+  })
+}
+
+test "the screen adds up how each grade's places are used" with test_tabs {
+  at_school((rita, omar) => {
+    set_places(rita, [(:g1, 7)])
+    offer(rita, [1, 3, 4])
+    record_answer(rita, 3, :accepted)
+    tab = omar.open_tab("/places")
+    expect tab.texts(css(".stats dd")) == ["14", "1", "4", "9", "7"]
+    rows = tab.texts(css("td")).chunks(8).map(cells => cells.join("|"))
+    expect rows[3] == "Grade 1|7||1|2|4|0|0"
+    expect rows[5] == "Grade 3|1||0|1|0|1|1"
+    expect rows[7] == "Grade 5|1||0|0|1|2|0"
+    for (part, size) in [("accepted", 1), ("on-offer", 2), ("free", 4)] {
+      style = tab.attribute(css("tbody tr:nth-child(4) .{part}"), "style") else ""
+      expect style.contains("flex-grow: {size}")
+    }
+
+    expect not tab.is_visible("Save places")
+  })
+}
+
+test "places that were typed before an offer went out can't overfill the grade" with test_tabs {
+  at_school((rita, _) => {
+    tab = rita.open_tab("/places")
+    tab.type("Places in Grade 3", "0")
+    offer(signed_in("admin"), [1])
+    tab.click("Save places")
+    expect tab.is_visible("Grade 3 has 1 place offered or accepted, so it can't go down to 0.")
   })
 }
