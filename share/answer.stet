@@ -43,6 +43,10 @@ pub fn Answer.applied_to(self, family: Family) -> Family {
     }
   }
 
+  claim every grade: Grade {
+    places_held(result.children, grade) <= places_held(family.children, grade)
+  }
+
   claim every child in result.children { child.status is not :offered }
 
   children = family.children.map(child => if child.status is :offered {

@@ -60,6 +60,10 @@ pub fn names_and_grades(children: [Child]) -> Text {
 
 // Which child has which place, and whether it's accepted. Correcting a name doesn't change this.
 pub fn Family.places(self) -> List<(Int, Grade, Status)> {
+  claim every grade: Grade {
+    result.count(place => place.1 == grade) == places_held(@children, grade)
+  }
+
   @children.filter(child => child.has_place()).map(child => (child.id, child.grade, child.status))
 }
 

@@ -38,7 +38,9 @@ pub fn families(db: State, _user: User) -> List<Family> { db.families.all().valu
 
 pub fn family(db: State, _user: User, number: Int) -> Family {
   saved = db.families.get(number) else fail calls.not_found("There's no application {number}.")
-  if saved.number != number { panic("a family is saved under its own number") }
+
+  // The rules' proofs start from any stored rows at all, so they rely on this.
+  if saved.number != number or saved.is_split() { panic("a stored family is damaged") }
   saved
 }
 

@@ -1,7 +1,8 @@
 // Withdrawing a family, and putting one back after a mistake. No family is ever deleted.
 import calls { Seen }
 import server/backend { Tx, User }
-import ../share/family { Child, Family, Version, names_and_grades }
+import ../share/family { Child, Family, Version, names_and_grades, places_held }
+import ../share/grades { Grade }
 import ./access
 import ./details { check_no_duplicate }
 import ./state { State }
@@ -17,6 +18,7 @@ export mutation withdraw(user: User, edit db: State, edit tx: Tx, seen: Seen<Ver
     Child { ..child, status: :withdrawn }
   })
 
+  prove every grade: Grade { places_held(children, grade) == 0 }
   db.save_family(tx, Family { ..family, children }, "Withdrew the family's application.")
 }
 
@@ -34,6 +36,10 @@ export mutation put_back(user: User, edit db: State, edit tx: Tx, seen: Seen<Ver
   } else {
     child
   })
+
+  prove every grade: Grade {
+    places_held(children, grade) == places_held(saved.children, grade)
+  }
 
   family = Family { ..saved, children }
   check_no_duplicate(db, user, family, access.contact(db, user, family.number))

@@ -46,7 +46,10 @@ fn proposals(db: State, user: User) -> List<Proposal> {
 fn offer_to(edit db: State, tx: Tx, user: User, chosen: Set<Int>, reply_by: time.Date) {
   var left = waiting_list.vacancies(db)
   for number in db.families.all().keys() {
-    invariant every grade: Grade { left.of(grade) <= db.free_in(grade) }
+    invariant every grade: Grade { left.of(grade) <= db.room(grade) }
+    invariant db.history.size() >= (old db).history.size()
+    invariant identical(db.families, (old db).families)
+      or db.history.size() > (old db).history.size()
 
     family = access.family(db, user, number)
     children = offer_places(family, edit left)

@@ -43,14 +43,27 @@ pub State is store.Tables
 
 pub fn State.places_in(self, grade: Grade) -> PlaceCount { @places.get(Int(grade)) else 0 }
 
+// For claims: how many children hold a place in a grade, and how many more could.
+pub spec fn State.holders(self, grade: Grade) -> Int {
+  @families.entries().sum(((_, it)) => places_held(it.children, grade))
+}
+
+pub spec fn State.room(self, grade: Grade) -> Int {
+  (@places.row(Int(grade)) else 0) - @holders(grade)
+}
+
 // This is counted from the children each time, so there's no total to fall out of step.
 pub fn State.taken_in(self, grade: Grade) -> Int {
-  claim result == @families.entries().sum(((_, it)) => places_held(it.children, grade))
+  claim result == @holders(grade)
 
   @families.all().to_list().sum(((_, it)) => places_held(it.children, grade))
 }
 
-pub fn State.free_in(self, grade: Grade) -> Int { @places_in(grade) - @taken_in(grade) }
+pub fn State.free_in(self, grade: Grade) -> Int {
+  claim result == @room(grade)
+
+  @places_in(grade) - @taken_in(grade)
+}
 
 pub fn State.record(edit self, tx: saved_state.Tx, family: Int?, text: Str) {
   @history.insert(@history.size() + 1, Entry { at: tx.now, author_id: tx.user_id, family, text })
@@ -58,10 +71,11 @@ pub fn State.record(edit self, tx: saved_state.Tx, family: Int?, text: Str) {
 
 // Saves a family, along with a line of history that says what changed.
 pub fn State.save_family(edit self, tx: saved_state.Tx, family: Family, what_changed: Str) {
+  claim @history.size() == (old self).history.size() + 1
   spec previous = (old self).families.row(family.number)
   claim every grade: Grade {
     given_up = if previous is some(it) { places_held(it.children, grade) } else { 0 }
-    @taken_in(grade) == (old self).taken_in(grade) - given_up + places_held(family.children, grade)
+    @holders(grade) == (old self).holders(grade) - given_up + places_held(family.children, grade)
   }
 
   @families.put(family.number, Family { ..family, revision: family.revision + 1 })

@@ -8,7 +8,7 @@ import ./state { State }
 import ./walk { Shortage, Turn, Vacancies, walk }
 
 pub fn vacancies(db: State) -> Vacancies {
-  claim every grade: Grade { result.of(grade) == db.free_in(grade) }
+  claim every grade: Grade { result.of(grade) == db.room(grade) }
 
   var free = Vacancies {}
   for grade in Grade.all { free.set(grade, db.free_in(grade)) }
