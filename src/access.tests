@@ -1,13 +1,17 @@
+import calls { Edit, Seen }
 import server/access_test { Customer }
-import server/scenarios { anonymous }
+import server/scenarios { TestClient, anonymous }
 import server/two_worlds
 import ./account { joined, signed_in }
+import ./families { details_of, enter }
 import ./main { play }
+import ./offers { Proposal, march }
+import ./openings { Opening }
 import ./people { invited }
+import ./places
 
 // This fails if a user can see or change what's another's, or use what's only for staff. It finds
-// each export by itself, so keep it when you replace the example. If the app is meant to share
-// something, list that here.
+// each export by itself. The whole office works on the same families, so those routes are shared.
 test "each route keeps users apart" with scenarios {
   set_time_limit(5m)
   access_test.run(play, set_up_users, [
@@ -25,8 +29,7 @@ test "each route keeps users apart" with scenarios {
 }
 
 // The test above lets a `:shared` route send anything. This one plays a scene twice, changing only
-// a secret, and fails if any route then sends an outsider something different. Copy it for each
-// thing that your app hides, such as a private title or a bid.
+// a secret, and fails if any route then sends an outsider something different.
 test "only staff can tell what a member's email address is" with scenarios {
   set_time_limit(5m)
   two_worlds.run(play, worlds => {
@@ -37,13 +40,39 @@ test "only staff can tell what a member's email address is" with scenarios {
       () => admin.post_call(Server.people.invite("Ann", "ann@example.com", :officer)),
       () => admin.post_call(Server.people.invite("Ann", "amy@example.com", :officer)),
     )
+    try_decisions([bo, anonymous()])
   })
+}
+
+test "a visitor can't tell that a family has applied" with scenarios {
+  set_time_limit(5m)
+  two_worlds.run(play, worlds => {
+    omar = joined("omar")
+    adding = Server.families.add(details_of("Haddad", [("Lina", :g1)]))
+    _ = worlds.secretly(owner: omar, outsiders: [anonymous()], () => omar.post_call(adding))
+    try_decisions([anonymous()])
+  })
+}
+
+// Makes the calls whose arguments two_worlds can't make up.
+fn try_decisions(outsiders: [TestClient]) {
+  opening = Opening { grade: :g1, admitted: [], displaced: [], gain: 0 }
+  proposal = Proposal { number: 1, revision: 1, children: [0] }
+  for outsider in outsiders {
+    expect outsider.send(Server.places.set(Edit.of([], []))) fails _
+    expect outsider.send(Server.places.add_one(Seen.of(opening))) fails _
+    expect outsider.send(Server.offers.make(Seen.of([proposal]), march(8))) fails _
+  }
 }
 
 // List what a lower role may use after `except`, so that a route that's added later is refused too.
 const only_for_admins = """
   /_calls/people/* except /_calls/people/list /_calls/people/invite /_calls/people/withdraw
   /_calls/people/set_disabled
+  """
+
+const only_when_signed_in = """
+  /_calls/* except /_calls/account/join /_calls/account/sign_in /_calls/reset/* /_calls/sign_out
   """
 
 // This is called for each of two users, on one server. If the test can't make an export work, it
@@ -53,6 +82,7 @@ fn set_up_users(name: Str) -> Customer {
   expect signed_out.post("/_calls/sign_out", "").status() == 204
   ((clerk, _), (leaver, leaver_id)) =
     (invited("clerk-{name}", :registrar), invited("left-{name}", :registrar))
+  enter(user, name, [(name, :g1)])
   Customer {
     people: [user],
     staff: [copy admin, copy clerk],  // They may see every user's data.
@@ -63,7 +93,7 @@ fn set_up_users(name: Str) -> Customer {
       "/_calls/answers/* except /_calls/answers/awaited",
       "/_calls/places/* except /_calls/places/list",
     ],
-    refused: [(signed_out, "/_calls/account/me"), (clerk, only_for_admins)],
+    refused: [(signed_out, only_when_signed_in), (clerk, only_for_admins)],
     leavers: [(leaver, admin.new_call(Server.people.set_disabled(leaver_id, true)))],
   }
 }
