@@ -1,0 +1,85 @@
+#!/usr/bin/env python3
+"""Runs a list of 2,000 families through the built server, and offers every place in one call."""
+import http.client
+import json
+import os
+import random
+import subprocess
+import tempfile
+import time
+import uuid
+from datetime import date, timedelta
+
+FAMILIES = 2000
+PLACES = 100
+GRADES = ["pre_k", "kg1", "kg2"] + [f"g{n}" for n in range(1, 13)]
+ADMIN = {"email": "admin@example.com", "password": "a-long-test-password"}
+headers = {"content-type": "application/json", "origin": os.environ["URL"]}
+
+
+def call(name, **arguments):
+    connection = http.client.HTTPConnection("127.0.0.1", int(os.environ["PORT"]), timeout=60)
+    once = {"idempotency-key": str(uuid.uuid4())}
+    connection.request("POST", f"/_calls/{name}", json.dumps(arguments), headers | once)
+    reply = connection.getresponse()
+    body = reply.read()
+    connection.close()
+    assert reply.status < 300, (name, reply.status, body)
+    if cookies := reply.headers.get_all("set-cookie"):
+        headers["cookie"] = "; ".join(cookie.split(";")[0] for cookie in cookies)
+    return json.loads(body or "null")
+
+
+def timed(name, **arguments):
+    start = time.monotonic()
+    result = call(name, **arguments)
+    print(f"{name}: {(time.monotonic() - start) * 1000:.0f} ms")
+    return result
+
+
+def sign_in():
+    for _ in range(300):
+        try:
+            return call("account/sign_in", **ADMIN)
+        except ConnectionRefusedError:
+            time.sleep(0.1)
+    raise TimeoutError("the server didn't start")
+
+
+def enter_families():
+    draw = random.Random(1)
+    for n in range(FAMILIES):
+        grades = draw.choices(GRADES, k=draw.randint(1, 4))
+        call("families/add", entered={
+            "name": f"Family {n}", "accepts_partial": n % 4 == 0,
+            "children": [{"id": i, "name": f"Child {i}", "grade": g} for i, g in enumerate(grades)],
+            "parent": "A parent", "email": f"family{n}@example.org", "phone": "", "notes": "",
+        })
+
+
+def offer_everything():
+    wanted = [{"grade": grade, "places": PLACES} for grade in GRADES]
+    timed("places/set", change={"was": call("places/list"), "now": wanted})
+    timed("openings/list")
+    proposals = [
+        {"number": line["family"]["number"], "revision": line["family"]["revision"],
+         "children": [child["id"] for child in line["proposed"]]}
+        for line in timed("waiting_list/lines") if line["proposed"]
+    ]
+    timed("offers/make", seen=proposals, reply_by=str(date.today() + timedelta(days=7)))
+
+
+with tempfile.TemporaryDirectory() as folder:
+    settings = {"ADMIN_EMAIL": ADMIN["email"], "ADMIN_PASSWORD": ADMIN["password"]}
+    server = subprocess.Popen(
+        [os.environ["PROGRAM"]], cwd=folder, env=os.environ | settings, stderr=subprocess.DEVNULL
+    )
+    try:
+        sign_in()
+        enter_families()
+        offer_everything()
+        offered = [totals["offered"] for totals in timed("waiting_list/by_grade")]
+        assert offered == [PLACES] * len(GRADES), offered
+    finally:
+        server.terminate()
+        server.wait()
