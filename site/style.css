@@ -11,7 +11,6 @@
   --stop-tint: light-dark(#fde9e5, #3d1a15);
   --pending: light-dark(#7d5200, #f2c667);
   --pending-tint: light-dark(#fdf0cf, #382a0b);
-  --sand: light-dark(#faf6ee, #201d18);
 }
 
 /* The frame */
@@ -42,11 +41,12 @@
 .grade.blocks { background: var(--stop-tint); border-color: transparent }
 .grade.blocks small { color: var(--stop); font-weight: 600 }
 .grade[aria-pressed=true] { box-shadow: 0 0 0 2px var(--primary) }
-.position { font-size: 1.1rem; font-weight: 600; color: var(--muted-foreground) }
+.titled { grid-template-columns: auto 1fr; column-gap: .75rem }
+.position { grid-row: span 2; align-self: center; min-width: 1.5rem; font-size: 1.1rem; font-weight: 600; color: var(--muted-foreground) }
 .offered { --gap: .3rem }
 td dialog { white-space: normal; text-align: start }
 .titled, .outcome { display: grid; justify-items: start }
-.titled small, .outcome small { color: var(--muted-foreground); white-space: nowrap }
+.titled small, .outcome small { color: var(--muted-foreground); font-weight: 400; white-space: nowrap }
 
 /* Offers */
 .offers { display: grid; grid-template-columns: repeat(auto-fill, minmax(min(21rem, 100%), 1fr)); gap: 1rem }
@@ -57,12 +57,22 @@ td dialog { white-space: normal; text-align: start }
 .places { max-width: none; grid-template-columns: minmax(0, 1fr) }
 .places input { width: 5rem; text-align: end }
 .places td { padding-block: .25rem }
-.places > footer { position: sticky; bottom: 0; padding-bottom: 1rem; background: var(--background); z-index: 3 }
 .use { display: flex; width: 12rem; height: .6rem; overflow: hidden; border-radius: 1rem; background: var(--muted) }
 .key { display: inline-block; width: .65rem; height: .65rem; margin-inline-end: .4rem; border-radius: 50% }
 i.accepted { background: var(--primary) }
 i.on-offer { background: #e0a422 }
 i.free { background: #6fc191 }
+
+/* On a phone, the bottom of the window belongs to the navigation. */
+@media (width >= 60rem) {
+  .places > footer { position: sticky; bottom: 0; padding-bottom: 1rem; background: var(--background); z-index: 3 }
+  .places input { scroll-margin-bottom: 6rem }
+}
+
+@media (width < 40rem) {
+  .stats { grid-template-columns: repeat(3, 1fr) }
+  .outcome small { white-space: normal }
+}
 
 /* Children */
 .children { display: flex; flex-wrap: wrap; gap: .3rem; margin: 0; padding: 0; list-style: none }
@@ -93,6 +103,8 @@ i.free { background: #6fc191 }
 
 /* Signing in */
 .entrance { max-width: 28rem; padding-top: 10vh }
+.entrance > :is(h1, p) { text-align: center }
+.entrance h1 { font-size: 1.35rem }
 .entrance > hgroup { display: grid; justify-items: center; text-align: center }
 .entrance > hgroup svg { width: 3rem; height: 3rem; color: var(--primary-text) }
 .entrance .wordmark { font: 600 1.9rem var(--font-heading); color: var(--foreground) }

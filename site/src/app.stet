@@ -2,7 +2,7 @@
 // import that file here.
 import calls { CallError }
 import site
-import ./layout { Entrance }
+import ./layout { Layout, Masthead }
 import ./account_screen
 import ./families_screen
 import ./family_form
@@ -20,12 +20,15 @@ const config = site.Config {}
 
 // This takes a screen's place if there's no such address, or if a query that the screen awaits is
 // refused.
-view ErrorPage(error: CallError) at else in Entrance {
-  // If a session has just ended, the layout is already offering a sign-in.
-  if error.kind is :signed_out and not Server.session_ended {
-    <SignInForm/>
-  } else {
-    <h1>{error.message}</h1>
-    <a href="/">"Go to the list"</a>
-  }
+view ErrorPage(error: CallError) at else in Layout {
+  <Masthead>
+    // If a session has just ended, the layout is already offering a sign-in.
+    if error.kind is :signed_out and not Server.session_ended {
+      <SignInForm/>
+      <p class="muted">"No account? Ask the registrar to invite you."</p>
+    } else {
+      <h1>{error.message}</h1>
+      <p><a href="/">"Go to the waiting list"</a></p>
+    }
+  </Masthead>
 }

@@ -30,12 +30,14 @@ view FamilyScreen(number: Int) at "/families/{number}" in Shell {
         "Application {number} · Entered {locale.moment_date(@family.entered_at)} · {preference(@family.accepts_partial)}"
       </p>
     </hgroup>
-    <a class="button" href="/families/{number}/edit">"Edit"</a>
-    <LeavingButtons
-      family={@family}
-      may_withdraw={@file.may_withdraw}
-      is_registrar={@me.is_registrar}
-    />
+    <div class="row">
+      <a class="button" href="/families/{number}/edit">"Edit"</a>
+      <LeavingButtons
+        family={@family}
+        may_withdraw={@file.may_withdraw}
+        is_registrar={@me.is_registrar}
+      />
+    </div>
   </header>
   <div class="with-aside">
     <div class="stack">

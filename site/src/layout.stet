@@ -21,7 +21,9 @@ pub view Layout(children: view()) {
 }
 
 // Goes around the screens that a visitor can see.
-pub view Entrance(children: view()) in Layout {
+pub view Entrance(children: view()) in Layout { <Masthead>children()</Masthead> }
+
+pub view Masthead(children: view()) {
   <main class="flow narrow entrance">
     <hgroup>
       <Icon name={icons.school}/>

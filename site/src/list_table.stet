@@ -10,19 +10,13 @@ import ./offer_button { OfferButton }
 import ./outcome { MarkedChildren, Outcome, OutcomeNote, outcome_of }
 
 // What the table searches and filters by. `index` finds the Line to draw.
-data Row { index: Int, position: Int, name: Text, children: List<Text>, outcome: Outcome }
+data Row { index: Int, name: Text, children: List<Text>, outcome: Outcome }
 
 Row is fields.Fields
 
 fn Row.new(index: Int, line: Line) -> Row {
   children = line.family.children.map(child => Text(child.name))
-  Row {
-    index,
-    position: line.position,
-    name: line.family.name,
-    children,
-    outcome: outcome_of(line),
-  }
+  Row { index, name: line.family.name, children, outcome: outcome_of(line) }
 }
 
 pub view ListTable(
@@ -33,8 +27,7 @@ pub view ListTable(
 ) {
   live rows = List.filled_by(lines.size, i => Row(i, lines[i]))
   live columns = [
-    column("position", "#", sortable: false, cell_class: "card-top"),
-    column("name", "Family", sortable: false, cell_class: "wrap card-top"),
+    column("name", "Family", sortable: false, cell_class: "wrap"),
     column("children", "Children", sortable: false, cell_class: "wrap"),
     column("outcome", "Outcome", sortable: false, options: Outcome.all.map(it => FilterOption {
       value: it.name,
@@ -58,7 +51,6 @@ pub view ListTable(
       view cell(row, field) {
         line = lines.get(row.index) else return
         match field {
-          "position" => <span class="position">"{line.position}"</span>
           "name" => <FamilyName line={line}/>
           "children" => <MarkedChildren line={line}/>
           "outcome" => <OutcomeNote line={line} totals={totals}/>
@@ -80,6 +72,7 @@ pub view ListTable(
 
 view FamilyName(line: Line) {
   <div class="titled">
+    <span class="position">"{line.position}"</span>
     <a class="family-name" href="/families/{line.family.number}">{line.family.name}</a>
     <small>{preference(line.family.accepts_partial)}</small>
   </div>

@@ -68,10 +68,10 @@ view PlacesTable(rows: List<Row>, edit draft: Draft<List<GradePlaces>>, may_edit
   live columns = [
     column("grade", "Grade"),
     column("places", "Places"),
-    column("use", "In use", has_data: false),
     column("accepted", "Accepted"),
     column("offered", "Offered"),
     column("free", "Free"),
+    column("use", "In use", has_data: false),
     column("waiting", "Children waiting"),
     column("blocked", "Families blocked"),
   ]
