@@ -6,6 +6,8 @@ import ../share/grades { Grade }
 import ./account { joined }
 import ./details { ChildDetails }
 import ./main { play }
+import ./offers { offer }
+import ./school { at_school }
 
 with scenarios
 
@@ -130,5 +132,16 @@ test "a family can be found by a child's name" with test_tabs {
     expect tab.texts(css(".family-name")) == ["Rossi"]
     tab.visit("/families/3")
     expect tab.is_visible("There's no application 3.")
+  })
+}
+
+test "a family whose children stand differently is found under each status" with test_tabs {
+  at_school((rita, omar) => {
+    offer(rita, [1, 3])
+    tab = omar.open_tab("/families")
+    expect tab.is_visible("Waiting, Offered")
+    tab.click("Filter by Status")
+    tab.click(css("input[aria-label=Offered]"))
+    expect tab.texts(css(".family-name")) == ["Okafor", "Rossi"]
   })
 }

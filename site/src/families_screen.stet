@@ -8,12 +8,12 @@ import ../../src/families
 import ./children { ChildChips }
 import ./layout { Shell }
 
-data Row { number: Int, name: Text, children: List<Child>, status: Text, entered_at: Moment }
+data Row { number: Int, name: Text, children: List<Child>, status: List<Text>, entered_at: Moment }
 
 Row is fields.Fields
 
 fn Row.new(family: Family) -> Row {
-  status = Status.all.filter(it => family.has(it)).map(it => Text(it.label)).join(", ")
+  status = Status.all.filter(it => family.has(it)).map(it => Text(it.label))
   Row {
     number: family.number,
     name: family.name,
@@ -48,6 +48,7 @@ view FamiliesScreen() at "/families" in Shell {
       match field {
         "name" => <a class="row-link family-name" href="/families/{row.number}">{row.name}</a>
         "children" => <ChildChips shown={row.children}/>
+        "status" => "{row.status.join(", ")}"
         "entered_at" => "{locale.moment_date(row.entered_at)}"
         else => "{@table.cell_text(row, field)}"
       }
