@@ -133,3 +133,18 @@ test "an offer that has grown while its dialog was open has to be confirmed agai
     expect statuses(rita, 3) == [:offered, :offered]
   })
 }
+
+test "the drafted email says who has an offer, who still waits, and the deadline" with test_tabs {
+  at_school((rita, omar) => {
+    offer(rita, [3])
+    expect not omar.open_tab("/families/1").is_visible("Draft the offer email")
+    var link = omar.open_tab("/families/3").attribute("Draft the offer email", "href") else ""
+    for (code, plain) in [("%20", " "), ("%28", "("), ("%29", ")"), ("%2C", ","), ("%40", "@")] {
+      link = link.replace(code, plain)
+    }
+
+    expect link.starts_with("mailto:rossi@example.org?")
+    expect link.contains("admission to Gia (Grade 1).") and link.contains("keep Marco (Grade 9) on")
+    expect link.ends_with("by Mar 8, 2027.")
+  })
+}

@@ -1,6 +1,7 @@
 // Everything about one family.
 import locale
-import ../../share/family { Family }
+import time
+import ../../share/family { Family, names_and_grades }
 import ../../src/account
 import ../../src/details { Details }
 import ../../src/families
@@ -54,7 +55,7 @@ view FamilyScreen(number: Int) at "/families/{number}" in Shell {
         <Events events={@events} names_family={false}/>
       </section>
     </div>
-    <aside class="stack"><ContactCard contact={@file.details}/></aside>
+    <aside class="stack"><ContactCard family={@family} contact={@file.details}/></aside>
   </div>
 }
 
@@ -79,7 +80,7 @@ view OffTheList(family: Family) {
   <ChildChips shown={family.children}/>
 }
 
-view ContactCard(contact: Details) {
+view ContactCard(family: Family, contact: Details) {
   <section class="card stack contact">
     <h2>"Contact"</h2>
     <div>
@@ -88,5 +89,28 @@ view ContactCard(contact: Details) {
       if not contact.phone.is_blank() { <p>{contact.phone}</p> }
     </div>
     if not contact.notes.is_blank() { <p class="notes">{contact.notes}</p> }
+    if family.has(:offered) and family.reply_by is some(day) {
+      <a
+        class="button"
+        href="mailto:{contact.email}?subject={subject}&body={offer_letter(family, contact.parent, day)}"
+      >
+        "Draft the offer email"
+      </a>
+    }
   </section>
+}
+
+const subject = "Your offer from our school"
+
+fn offer_letter(family: Family, parent: Str, reply_by: time.Date) -> Text {
+  var parts: List<Text> = [
+    "Dear {parent},",
+    "We're delighted to offer admission to {names_and_grades(family.children_who(:offered))}.",
+  ]
+  if family.has(:waiting) {
+    parts.push("We'll keep {names_and_grades(family.children_who(:waiting))} on the waiting list.")
+  }
+
+  parts.push("Please let us have your answer by {locale.date(reply_by)}.")
+  parts.join("\r\n\r\n")
 }

@@ -71,6 +71,6 @@ view DeadlineField() {
 
   <Field label="Answer by" name="reply_by" type="date" value="{@usual}" required/>
   <small class="muted">
-    "The places are held until you record an answer. The app doesn't tell the family."
+    "The places are held until you record an answer. Nothing is sent, but each family's page can draft the email."
   </small>
 }
