@@ -1,8 +1,9 @@
 import test_tabs { css }
 import server/scenarios
 import ./account { joined }
+import ./leaving
 import ./main { play }
-import ./school { at_school, listed, set_places }
+import ./school { at_school, listed, set_places, version_of }
 
 with scenarios
 
@@ -58,5 +59,24 @@ test "a family that was passed over comes first once it fits" {
       "5 Tanaka:",
       "6 Mehta:",
     ]
+  })
+}
+
+test "a search keeps each family's true position, and its own offer" with test_tabs {
+  at_school((rita, _) => {
+    rita.send(Server.leaving.withdraw(version_of(rita, 4)))
+    tab = rita.open_tab("/")
+    tab.type("Search", "yuki")
+    scenarios.wait(1s)
+    expect tab.texts(css(".position")) == ["4"]
+    tab.click("Offer to Tanaka")
+    tab.click("Confirm the offer")
+    expect tab.texts(css("td .mark-offered")) == ["Yuki G5"]
+    expect tab.texts(css(".outcome .status")) == ["Offer open"]
+
+    tab.visit("/families/5")
+    expect tab.is_visible("Position 4 of 5")
+    tab.visit("/?grade=g5")
+    expect tab.texts(css("td .family-name")) == ["Haddad"]
   })
 }
