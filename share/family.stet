@@ -46,6 +46,9 @@ pub fn Family.version(self) -> Version { Version { number: @number, revision: @r
 
 pub fn Family.has(self, status: Status) -> Bool { @children.any(child => child.status == status) }
 
+// A family with an open offer is still on the list, since the offer may be taken back.
+pub fn Family.is_listed(self) -> Bool { @has(:waiting) or @has(:offered) }
+
 pub fn Family.children_who(self, status: Status) -> List<Child> {
   @children.filter(child => child.status == status)
 }

@@ -12,6 +12,7 @@ pub table Duty   | wording: Str {
   make_offers    | "make or change an offer"
   record_answers | "record an answer"
   put_back       | "put a family back on the list"
+  correct_leaver | "change or remove a child who has declined or been withdrawn"
 }
 
 // An admin can do all that the registrar can.
@@ -28,6 +29,14 @@ pub fn withdrawal_refusal(rank: Int, saved: Family) -> Text? {
   if saved.children.all(child => child.has_left()) { return "This family has already left." }
   if is_registrar(rank) or saved.places().is_empty() { return none }
   "Only the registrar can withdraw a family that holds a place."
+}
+
+// A child who has left could be entered again, in the family's original turn, once its row had been
+// removed or renamed. That would put it back on the list, which is the registrar's decision.
+pub fn check_may_correct(tx: Tx, saved: Family, corrected: Family) {
+  if saved.children.any(child => child.has_left() and not corrected.children.has(child)) {
+    check_registrar(tx, :correct_leaver)
+  }
 }
 
 // ## Reading

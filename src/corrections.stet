@@ -20,6 +20,7 @@ export mutation save(
 
   family = corrected(saved, typed)
   check_correction(saved, family)
+  access.check_may_correct(tx, saved, family)
   check_no_duplicate(db, user, family, typed.contact())
   db.save_family(
     tx,
@@ -48,7 +49,7 @@ fn check_correction(saved: Family, family: Family) {
   }
 
   has_new_child = family.children.any(child => not saved.children.any(it => it.id == child.id))
-  if has_new_child and not saved.has(:waiting) and not saved.has(:offered) {
+  if has_new_child and not saved.is_listed() {
     fail calls.invalid(
       "This family is no longer on the list, so a new child needs a new application."
     )

@@ -55,6 +55,30 @@ test "a new child can't take the position of a family that has left the list" {
   })
 }
 
+test "an officer can't undo a decline by entering the child again" {
+  at_school((rita, omar) => {
+    offer(rita, [3])
+    record_answer(rita, 3, :declined)
+    again = ChildDetails { id: 9, name: "Gia", grade: :g1 }
+    refusal = "Only the registrar can change or remove a child who has declined or been withdrawn."
+    expect correct(omar, 3, it => { it.children[0] = again }) fails e and e.message == refusal
+
+    // Nor can they make way for it, so as to add it in a second correction.
+    expect correct(omar, 3, it => { _ = it.children.remove(0) }) fails e and e.message == refusal
+    expect correct(omar, 3, it => { it.children[0].name = "Old" }) fails e and e.message == refusal
+    expect correct(omar, 3, it => it.children.push(again)) fails e
+      and e.message == "Gia is in this family twice."
+    expect correct(omar, 3, it => { it.children[1].name = "Gia" }) fails e
+      and e.message == "Gia is in this family twice."
+    expect statuses(omar, 3) == [:declined, :waiting]
+
+    // The rest of the family is still theirs to correct, and the registrar can correct anyone.
+    correct(omar, 3, it => { it.children[1].grade = :g7 })
+    correct(rita, 3, it => { it.children[0].name = "Giada" })
+    expect listed(omar)[2] == "3 Rossi: Marco" and statuses(omar, 3) == [:declined, :waiting]
+  })
+}
+
 test "a family can't be left with no children, or with two that have the same id" {
   at_school((_, omar) => {
     expect correct(omar, 1, it => { it.children[1].id = 0 }) fails e and e.kind is :invalid

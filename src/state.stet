@@ -130,6 +130,19 @@ pub State is saved_state.Stored {
     )
     proved require kept_offers
 
+    nobody_returns = families.all_changes(before.families, (_, old_family, new_family) => {
+      was = old_family else return true
+      now = new_family else return true
+      was.children.all(child => not child.has_left() or now.children.has(child))
+        and (was.is_listed() or not now.is_listed())
+    })
+
+    kept_leavers = tx.keeps_rule(
+      "only the registrar undoes a decline or a withdrawal",
+      is_registrar or nobody_returns,
+    )
+    proved require kept_leavers
+
     in_order = families.all_changes(before.families, (number, old_family, new_family) => {
       new_family is not none and (old_family is not none or number == before.families.size() + 1)
     })

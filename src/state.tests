@@ -1,13 +1,17 @@
 // These tests break each rule on purpose. The mutations never do, so nothing else would notice if a
 // rule were weakened or removed.
-import ../share/family { Status, family_of }
+import ../share/family { Child, Status, family_of }
 
-// Grade 1 has two places, and one is offered. The second family has twins in that grade.
+// Grade 1 has two places, and one is offered. The second family has twins in that grade. The third
+// has declined for one child while another waits, and the fourth has been withdrawn.
 fn school() -> State {
   var db = State {}
   db.places.put(Int(Grade.g1), 2)
   db.families.put(1, family_of(1, [:g1], status: :offered))
   db.families.put(2, family_of(2, [:g1, :g1]))
+  db.families.put(3, family_of(3, [:g1, :g2], accepts_partial: true))
+  set_status(edit db, 3, 0, :declined)
+  db.families.put(4, family_of(4, [:g1], accepts_partial: true, status: :withdrawn))
   db.history.put(1, entry_by("ann"))
   db
 }
@@ -16,8 +20,12 @@ fn entry_by(author_id: Str) -> Entry {
   Entry { at: Moment.epoch(), author_id, family: none, text: "" }
 }
 
+fn change(edit db: State, number: Int, make_edit: fn(edit Family)) {
+  _ = db.families.update(number, make_edit)
+}
+
 fn set_status(edit db: State, number: Int, child: Int, status: Status) {
-  _ = db.families.update(number, it => { it.children[child].status = status })
+  change(edit db, number, it => { it.children[child].status = status })
 }
 
 // Returns the name of the rule that stops Ann from making this edit, if any does.
@@ -47,14 +55,30 @@ test "only the registrar gives, confirms or frees a place" {
   status = each(Status.waiting, Status.accepted, Status.declined, Status.withdrawn)
   expect broken_rule(:officer, db => set_status(edit db, 1, 0, status)) == rule
   expect broken_rule(:registrar, db => set_status(edit db, 1, 0, status)) is none
-  expect broken_rule(:officer, db => db.families.put(3, family_of(3, [:g1], status: :offered)))
+  expect broken_rule(:officer, db => db.families.put(5, family_of(5, [:g1], status: :offered)))
     == rule
+}
+
+test "only the registrar undoes a decline or a withdrawal" {
+  role = each(Role.officer, Role.registrar)
+  rule: Text? = if role is :officer {
+    "only the registrar undoes a decline or a withdrawal"
+  } else {
+    none
+  }
+
+  again = Child { id: 9, name: "Again", grade: :g1 }
+  expect broken_rule(role, db => set_status(edit db, each(3, 4), 0, :waiting)) == rule
+  expect broken_rule(role, db => change(edit db, 3, it => { it.children[0] = again })) == rule
+  expect broken_rule(role, db => change(edit db, 3, it => { it.children[0].name = "Old" })) == rule
+  expect broken_rule(role, db => change(edit db, 4, it => it.children.push(again))) == rule
+  expect broken_rule(role, db => change(edit db, 3, it => it.children.push(again))) is none
 }
 
 test "a family keeps its number, and a new one gets the next" {
   rule = "a family keeps its number, and a new one gets the next"
-  expect broken_rule(:officer, db => db.families.put(3, family_of(3, [:g1]))) is none
-  number = each(0, 4)
+  expect broken_rule(:officer, db => db.families.put(5, family_of(5, [:g1]))) is none
+  number = each(0, 6)
   expect broken_rule(:admin, db => db.families.put(number, family_of(number, [:g1]))) == rule
   expect broken_rule(:admin, db => db.families.remove(2)) == rule
 }

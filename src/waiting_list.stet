@@ -15,9 +15,8 @@ pub fn vacancies(db: State) -> Vacancies {
   free
 }
 
-// A family with an open offer is still on the list, since the offer may be taken back.
 pub fn listed_families(db: State, user: User) -> List<Family> {
-  access.families(db, user).filter(family => family.has(:waiting) or family.has(:offered))
+  access.families(db, user).filter(family => family.is_listed())
 }
 
 pub fn turns(db: State, user: User) -> List<Turn> { walk(listed_families(db, user), vacancies(db)) }
