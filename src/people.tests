@@ -5,6 +5,7 @@ import ./main { play }
 import ./people
 import ./reset
 import ./roles { Role }
+import ./families
 
 // Returns someone whom the admin has invited, and their account's id.
 pub fn invited(name: Str, role: Role = :officer) -> (TestClient, Text) {
@@ -56,5 +57,46 @@ test "an admin can disable another, even the first, but not themselves" with sce
     ann.send(Server.people.set_disabled(id_of(ann, "admin"), true))
     expect first.send(Server.people.list()) fails e and e.kind is :signed_out
     expect ann.send(Server.people.set_disabled(ann_id, true)) fails e and e.kind is :forbidden
+  })
+}
+
+// The history shows each author's current name, so a new one would alter who did what.
+test "an invitation can't rename, demote or remove someone who has joined" with scenarios {
+  play(() => {
+    ((ann, _), (_, bo_id), admin) = (invited("ann", :registrar), invited("bo"), signed_in("admin"))
+    everyone = admin.send(Server.people.list())
+    for staff in [ann, copy admin] {
+      for email in ["bo@example.com", "BO@example.com", "ann@example.com", "admin@example.com"] {
+        expect staff.send(Server.people.invite("Other", email, :officer)) fails e
+          and e.status == 409
+      }
+
+      expect staff.send(Server.people.withdraw(bo_id)) fails e and e.status == 409
+    }
+
+    expect admin.send(Server.people.list()) == everyone
+  })
+}
+
+test "a registrar can't take over or withdraw the invitation of an equal or an admin"
+    with scenarios {
+  play(() => {
+    ((ann, _), admin) = (invited("ann", :registrar), signed_in("admin"))
+    admin.send(Server.people.invite("cy", "cy@example.com", each(Role.registrar, Role.admin)))
+    everyone = admin.send(Server.people.list())
+    expect ann.send(Server.people.invite("Other", "cy@example.com", :officer)) fails e
+      and e.kind is :forbidden
+    expect ann.send(Server.people.withdraw(id_of(ann, "cy"))) fails e and e.kind is :forbidden
+    expect admin.send(Server.people.list()) == everyone
+  })
+}
+
+test "a registrar invites an officer, and disables them" with scenarios {
+  play(() => {
+    ((ann, _), (bo, bo_id)) = (invited("ann", :registrar), invited("bo"))
+    ann.send(Server.people.invite("cy", "cy@example.com", :officer))
+    ann.send(Server.people.set_disabled(bo_id, true))
+    expect ann.send(Server.people.list()).any(it => it.name == "cy" and it.is_invited)
+    expect bo.send(Server.families.all()) fails e and e.kind is :signed_out
   })
 }

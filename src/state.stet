@@ -130,6 +130,22 @@ pub State is saved_state.Stored {
     )
     proved require kept_offers
 
+    same_answers = families.all_changes(before.families, (_, old_family, new_family) => {
+      now = new_family else return true
+      was = old_family else return now.reply_by is none and not now.has(:declined)
+      now.reply_by == was.reply_by
+        and now.children.all(
+          child => child.status is not :declined
+            or was.children.any(it => it.id == child.id and it.status is :declined)
+        )
+    })
+
+    kept_answers = tx.keeps_rule(
+      "only the registrar sets a deadline or records a decline",
+      is_registrar or same_answers,
+    )
+    proved require kept_answers
+
     nobody_returns = families.all_changes(before.families, (_, old_family, new_family) => {
       was = old_family else return true
       now = new_family else return true
@@ -156,6 +172,12 @@ pub State is saved_state.Stored {
       (same_families and same_contacts and same_places) or history.size() > before.history.size()
     kept_record = tx.keeps_rule("every change is recorded", is_recorded)
     proved require kept_record
+
+    // A proof can't tell that a signed-in user has an id, so this one is only checked.
+    tx.guard_rule(
+      "a visitor changes nothing",
+      tx.user_id != "" or history.size() == before.history.size(),
+    )
 
     is_honest = history.all_changes(before.history, (_, old_entry, new_entry) => {
       old_entry is none and new_entry?.author_id == tx.user_id

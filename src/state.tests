@@ -1,5 +1,6 @@
 // These tests break each rule on purpose. The mutations never do, so nothing else would notice if a
 // rule were weakened or removed.
+import time
 import ../share/family { Child, Status, family_of }
 
 // Grade 1 has two places, and one is offered. The second family has twins in that grade. The third
@@ -29,13 +30,22 @@ fn set_status(edit db: State, number: Int, child: Int, status: Status) {
 }
 
 // Returns the name of the rule that stops Ann from making this edit, if any does.
-fn broken_rule(role: Role, is_recorded: Bool = true, make_edit: fn(edit State)) -> Text? {
+fn broken_rule(
+  role: Role,
+  user_id: Str = "ann",
+  is_recorded: Bool = true,
+  make_edit: fn(edit State),
+) -> Text? {
   before = school()
-  var after = copy before, tx = saved_state.fake_tx("ann", Moment.epoch(), role.rank())
+  var after = copy before, tx = saved_state.fake_tx(user_id, Moment.epoch(), role.rank())
   if is_recorded { after.record(tx, none, "") }
   make_edit(edit after)
   saved_state.run_rules(before, after, edit tx)
   tx.broken_rule.map(rule => "{rule.text()}")
+}
+
+fn unless_registrar(role: Role, rule: Str) -> Text? {
+  if role is :officer { rule } else { none }
 }
 
 test "an officer can't set someone else's name" {
@@ -59,14 +69,19 @@ test "only the registrar gives, confirms or frees a place" {
     == rule
 }
 
+test "only the registrar sets a deadline or records a decline" {
+  role = each(Role.officer, Role.registrar)
+  rule = unless_registrar(role, "only the registrar sets a deadline or records a decline")
+  day = time.date(Moment.epoch())
+  expect broken_rule(role, db => change(edit db, 1, it => { it.reply_by = day })) == rule
+  expect broken_rule(role, db => set_status(edit db, 3, 1, :declined)) == rule
+  expect broken_rule(role, db => db.families.put(5, family_of(5, [:g1], status: :declined))) == rule
+  expect broken_rule(role, db => set_status(edit db, 3, 1, :withdrawn)) is none
+}
+
 test "only the registrar undoes a decline or a withdrawal" {
   role = each(Role.officer, Role.registrar)
-  rule: Text? = if role is :officer {
-    "only the registrar undoes a decline or a withdrawal"
-  } else {
-    none
-  }
-
+  rule = unless_registrar(role, "only the registrar undoes a decline or a withdrawal")
   again = Child { id: 9, name: "Again", grade: :g1 }
   expect broken_rule(role, db => set_status(edit db, each(3, 4), 0, :waiting)) == rule
   expect broken_rule(role, db => change(edit db, 3, it => { it.children[0] = again })) == rule
@@ -87,6 +102,11 @@ test "every change is recorded" {
   rule = "every change is recorded"
   expect broken_rule(:admin, is_recorded: false, db => db.places.put(0, 5)) == rule
   expect broken_rule(:admin, is_recorded: false, db => set_status(edit db, 1, 0, :accepted)) == rule
+}
+
+test "a visitor changes nothing" {
+  expect broken_rule(:officer, user_id: "", db => db.families.put(5, family_of(5, [:g1])))
+    == "a visitor changes nothing"
 }
 
 test "the history is only added to, in one's own name" {
