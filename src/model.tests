@@ -1,0 +1,375 @@
+// A slow, plain admissions office, written from NOTES.md. It calls none of the code that it checks.
+// Generated steps are taken in both, and then everything that the screens are sent is compared.
+import calls { Edit, Seen }
+import time
+import server/backend { Tx, fake_user }
+import server/saved_state
+import ../share/answer { Answer }
+import ../share/family { ChildId, Status, Version }
+import ../share/grades { Grade }
+import ./answers
+import ./corrections
+import ./details { ChildDetails, Children }
+import ./families { FamilyFile, details_of }
+import ./history
+import ./leaving
+import ./offers { Proposal }
+import ./openings { Siblings }
+import ./places { GradePlaces }
+import ./roles { Role }
+import ./state { State }
+import ./waiting_list
+import ./walk { Applicant, BusyGrade, families_of }
+
+const busy_grades = [Grade.pre_k, Grade.kg1, Grade.kg2]
+
+// Which family, or which child. It's counted round those that there are.
+type Pick = Int where 0 <= it < 12
+type Few = Int where 0 <= it <= 4
+
+type Correction =
+  | change_mind
+  | add_child(BusyGrade)
+  | remove_child(Pick)
+  | move_child(Pick, BusyGrade)
+
+type Step =
+  | enter(Applicant)
+  | set_places(BusyGrade, Few)
+  | add_place(BusyGrade)
+  | offer([Bool; 4])  // to each proposed family whose flag is set
+  | answer(Pick, Answer)
+  | withdraw(Pick)
+  | put_back(Pick)
+  | correct(Pick, Correction)
+
+// ## The model
+
+data Pupil { id: ChildId, grade: Grade, status: Status = :waiting }
+data Household { accepts_partial: Bool, pupils: List<Pupil>, authors: List<Text> = [] }
+
+// There's a chair for each place, taken or not.
+data Office { chairs: List<Grade> = [], households: List<Household> = [] }
+
+// `short` is each grade that blocks the family, with how many it needs there and how many are left.
+data Row { number: Int, seated: List<ChildId>, short: List<(Grade, Int, Int)> }
+
+fn Pupil.is_seated(self) -> Bool { @status is :offered | :accepted }
+fn Pupil.is_gone(self) -> Bool { @status is :declined | :withdrawn }
+fn Household.is_listed(self) -> Bool { @pupils.any(it => it.status is :waiting | :offered) }
+
+fn Household.move(edit self, from: [Status], to: Status) {
+  for edit pupil in @pupils {
+    if from.has(pupil.status) { pupil.status = to }
+  }
+}
+
+fn Office.count(self, grade: Grade, status: Status) -> Int {
+  @households.sum(it => it.pupils.count(pupil => pupil.grade == grade and pupil.status == status))
+}
+
+fn Office.empty_chairs(self) -> List<Grade> {
+  var chairs = copy @chairs
+  for pupil in @households.flat_map(it => it.pupils) {
+    if pupil.is_seated() {
+      _ = chairs.remove(chairs.find(pupil.grade) else panic("no chair"))
+    }
+  }
+
+  chairs
+}
+
+fn Office.rows(self) -> List<Row> {
+  var chairs = @empty_chairs(), rows = List<Row>()
+  for i, household in @households {
+    if not household.is_listed() { continue }
+    waiting = household.pupils.filter(it => it.status is :waiting)
+    short = busy_grades
+      .map(
+        grade => (grade, waiting.count(it => it.grade == grade), chairs.count(it => it == grade))
+      )
+      .filter(((_, needed, left)) => needed > left)
+
+    var seated = List<ChildId>()
+    if household.accepts_partial or short.is_empty() {
+      for pupil in waiting {
+        _ = chairs.remove(chairs.find(pupil.grade) else continue)
+        seated.push(pupil.id)
+      }
+    }
+
+    rows.push(Row { number: i + 1, seated, short })
+  }
+
+  rows
+}
+
+// Returns false if the step should be refused.
+fn Office.take_step(edit self, role: Role, step: Step, new_id: ChildId) -> Bool {
+  is_registrar = role is not :officer
+  match step {
+    :enter(applicant) => {
+      pupils = families_of([applicant])[0].children.map(it => Pupil { id: it.id, grade: it.grade })
+      @households.push(Household { accepts_partial: applicant.accepts_partial, pupils })
+      true
+    }
+    :set_places(grade, count) => {
+      @chairs.retain(it => it != grade)
+      @chairs.grow_by(count, grade)
+      is_registrar and count >= @count(grade, :offered) + @count(grade, :accepted)
+    }
+    :add_place(grade) => {
+      @chairs.push(grade)
+      is_registrar
+    }
+    :offer(flags) => {
+      chosen = @rows().filter(row => flags[row.number % 4] and not row.seated.is_empty())
+      for row in chosen {
+        for edit pupil in @households[row.number - 1].pupils {
+          if row.seated.has(pupil.id) { pupil.status = :offered }
+        }
+      }
+
+      is_registrar and not chosen.is_empty()
+    }
+    :answer(pick, given) => is_registrar and @households[pick % @households.size].answer(given)
+    :withdraw(pick) => {
+      edit household = @households[pick % @households.size]
+      is_allowed = household.pupils.any(it => not it.is_gone())
+        and (is_registrar or not household.pupils.any(it => it.is_seated()))
+      household.move([:waiting, :offered, :accepted], :withdrawn)
+      is_allowed
+    }
+    :put_back(pick) => {
+      edit household = @households[pick % @households.size]
+      is_allowed = is_registrar and household.pupils.any(it => it.is_gone())
+      household.move([:declined, :withdrawn], :waiting)
+      is_allowed
+    }
+    :correct(pick, correction) => {
+      edit household = @households[pick % @households.size]
+      household.correct(is_registrar, correction, new_id)
+        and (household.accepts_partial
+          or household.pupils.all(it => it.status == household.pupils[0].status))
+    }
+  }
+}
+
+// Every offer here is overdue by the time that it's answered.
+fn Household.answer(edit self, given: Answer) -> Bool {
+  if not @pupils.any(it => it.status is :offered) { return false }
+  match given {
+    :accepted => @move([:offered], :accepted)
+    :declined | :no_reply => @move([:offered], :declined)
+    :taken_back => @move([:offered], :waiting)
+    :waits_for_all => {
+      if not @pupils.any(it => it.status is :waiting) { return false }
+      @move([:offered], :waiting)
+      @accepts_partial = false
+      return @pupils.all(it => it.status is :waiting)
+    }
+  }
+
+  true
+}
+
+fn Household.correct(
+  edit self,
+  is_registrar: Bool,
+  correction: Correction,
+  new_id: ChildId,
+) -> Bool {
+  match correction {
+    :change_mind => @accepts_partial = not @accepts_partial
+    :add_child(grade) => {
+      if not @is_listed() { return false }
+      @pupils.push(Pupil { id: new_id, grade })
+    }
+    :remove_child(pick) => {
+      pupil = @pupils.remove(pick % @pupils.size)
+      if pupil.is_seated() or (pupil.is_gone() and not is_registrar) { return false }
+    }
+    :move_child(pick, grade) => {
+      edit pupil = @pupils[pick % @pupils.size]
+      if pupil.grade == grade { return true }
+      if pupil.is_seated() or (pupil.is_gone() and not is_registrar) { return false }
+      pupil.grade = grade
+    }
+  }
+
+  1 <= @pupils.size <= 20
+}
+
+// ## The same steps, through the real exports
+
+fn file_of(db: State, pick: Pick) -> FamilyFile {
+  families.one(fake_user("anyone"), db, pick % db.families.size() + 1)
+}
+
+fn version_of(db: State, pick: Pick) -> Seen<Version> {
+  Seen.of(file_of(db, pick).family.version())
+}
+
+fn call(edit db: State, edit tx: Tx, step: Step, new_id: ChildId) {
+  user = fake_user(tx.user_id)
+  match step {
+    :enter(applicant) => enter(edit db, edit tx, applicant)
+    :set_places(grade, count) => {
+      _ = places.set(edit db, edit tx, Edit.of(places.list(user, db), [
+        GradePlaces { grade, places: count },
+      ]))
+    }
+    :add_place(grade) => {
+      opening =
+        openings.Opening(waiting_list.listed_families(db, user), waiting_list.vacancies(db), grade)
+      places.add_one(user, edit db, edit tx, Seen.of(opening))
+    }
+    :offer(flags) => {
+      chosen = waiting_list.lines(user, db)
+        .filter(line => flags[line.family.number % 4] and not line.proposed.is_empty())
+        .map(line => Proposal {
+          number: line.family.number,
+          revision: line.family.revision,
+          children: line.proposed.map(it => it.id),
+        })
+
+      offers.make(user, edit db, edit tx, Seen.of(chosen), time.date(tx.now))
+    }
+    :answer(pick, given) => answers.record(user, edit db, edit tx, version_of(db, pick), given)
+    :withdraw(pick) => leaving.withdraw(user, edit db, edit tx, version_of(db, pick))
+    :put_back(pick) => leaving.put_back(user, edit db, edit tx, version_of(db, pick))
+    :correct(which, correction) => {
+      file = file_of(db, which)
+      var typed = copy file.details, children: List<ChildDetails> = copy file.details.children
+      match correction {
+        :change_mind => typed.accepts_partial = not typed.accepts_partial
+        :add_child(grade) =>
+          children.push(ChildDetails { id: new_id, name: "Child {new_id}", grade })
+        :remove_child(pick) => _ = children.remove(pick % children.size)
+        :move_child(pick, grade) => children[pick % children.size].grade = grade
+      }
+
+      // The server refuses this as it reads the request.
+      typed.children =
+        Children.of(children) else fail calls.invalid("Too few children, or too many.")
+      _ = corrections.save(user, edit db, edit tx, file.family.number, Edit.of(file.details, typed))
+    }
+  }
+}
+
+fn enter(edit db: State, edit tx: Tx, applicant: Applicant) {
+  children = families_of([applicant])[0].children
+  details = details_of(
+    "Family {db.families.size()}",
+    children.map(it => (it.name[..], it.grade)),
+    applicant.accepts_partial,
+  )
+  _ = families.add(fake_user(tx.user_id), edit db, edit tx, details)
+}
+
+// ## Comparing them
+
+fn expect_same(db: State, office: Office) {
+  user = fake_user("anyone")
+  saved = families.all(user, db).map(family => Household {
+    accepts_partial: family.accepts_partial,
+    pupils: family.children.map(it => Pupil { id: it.id, grade: it.grade, status: it.status }),
+    authors: history.of_family(user, db, family.number).map(it => it.author).reversed(),
+  })
+
+  expect saved == office.households
+
+  (lines, rows) = (waiting_list.lines(user, db), office.rows())
+  expect lines.map(it => it.position) == List.filled_by(rows.size, i => i + 1)
+  expect rows == lines.map(line => Row {
+    number: line.family.number,
+    seated: line.proposed.map(it => it.id),
+    short: line.shortages.map(it => (it.grade, it.needed, it.left)),
+  })
+
+  for totals in waiting_list.by_grade(user, db) {
+    grade = totals.grade
+    expect totals.places == office.chairs.count(it => it == grade)
+    expect totals.free == office.empty_chairs().count(it => it == grade)
+    expect [totals.waiting, totals.offered, totals.accepted] == [
+      office.count(grade, :waiting),
+      office.count(grade, :offered),
+      office.count(grade, :accepted),
+    ]
+    expect totals.blocked == rows.count(row => row.short.any(it => it.0 == grade))
+  }
+
+  found = openings.list(user, db)
+    .map(it => (it.grade, ids_of(it.admitted), ids_of(it.displaced), it.gain))
+  expect found == office.openings()
+}
+
+type Moved = List<(Int, List<ChildId>)>
+
+fn ids_of(moved: [Siblings]) -> Moved {
+  moved.map(it => (it.number, it.children.map(child => child.id)))
+}
+
+fn only_in(rows: [Row], others: [Row]) -> Moved {
+  List
+    .filled_by(
+      rows.size,
+      i => (rows[i].number, rows[i].seated.filter(id => not others[i].seated.has(id))),
+    )
+    .filter(it => not it.1.is_empty())
+}
+
+fn Office.openings(self) -> List<(Grade, Moved, Moved, Int)> {
+  var found = List<(Grade, Moved, Moved, Int)>()
+  for grade in busy_grades {
+    (now, then) = (@rows(), Office { ..self, chairs: @chairs + [grade] }.rows())
+    admitted = only_in(then, now)
+    joins_sibling = then.any(
+      row => admitted.any(it => it.0 == row.number)
+        and row.seated.size + @households[row.number - 1].pupils.count(it => it.is_seated()) > 1
+    )
+    gain = then.sum(it => it.seated.size) - now.sum(it => it.seated.size)
+    if joins_sibling { found.push((grade, admitted, only_in(now, then), gain)) }
+  }
+
+  found.sorted_by(it => -it.3)
+}
+
+test "the office agrees with a plain one that hands out chairs" (
+  first: [Applicant; 3],
+  counts: [Few; 3],
+  steps: [(Role, Step); 30],
+) {
+  var script = List<(Role, Step)>()
+  for applicant in first { script.push((:officer, :enter(applicant))) }
+  for i, grade in busy_grades { script.push((:registrar, :set_places(grade, counts[i]))) }
+  script.extend(steps)
+
+  var db = State {}, office = Office {}
+  for role in Role.all { db.names.put(role.name, role.name) }
+  for day, (role, step) in script {
+    var expected = copy office, after = copy db
+    is_allowed = expected.take_step(role, step, u32(100 + day))
+    var tx = saved_state.fake_tx(role.name, Moment.epoch() + 24h * day, role.rank())
+    was_allowed = {
+      call(edit after, edit tx, step, u32(100 + day))
+      true
+    } catch _ {
+      false
+    }
+
+    expect was_allowed == is_allowed
+    if not is_allowed { continue }
+
+    saved_state.run_rules(db, after, edit tx)
+    expect tx.broken_rule is none
+
+    // Each family that has changed gets one line of history, and no other does.
+    for i, edit household in expected.households {
+      if office.households.get(i) != household { household.authors.push(role.name) }
+    }
+
+    (db, office) = (after, expected)
+    expect_same(db, office)
+  }
+}
