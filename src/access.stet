@@ -46,6 +46,13 @@ pub fn check_may_correct(tx: Tx, saved: Family, corrected: Family) {
 pub fn families(db: State, _user: User) -> List<Family> { db.families.all().values() }
 
 pub fn family(db: State, _user: User, number: Int) -> Family {
+  claim succeeds == (db.families.row(number) is not none)
+  claim if succeeds {
+    identical(db.families.row(number), some(result))
+      and result.number == number
+      and not result.is_split()
+  }
+
   saved = db.families.get(number) else fail calls.not_found("There's no application {number}.")
 
   // The rules' proofs start from any stored rows at all, so they rely on this.

@@ -52,6 +52,13 @@ pub spec fn State.room(self, grade: Grade) -> Int {
   (@places.row(Int(grade)) else 0) - @holders(grade)
 }
 
+// For claims: the places and every other family are as they were.
+pub spec fn State.changes_only_family(self, before: State, number: Int) -> Bool {
+  identical(@places, before.places) and every other: Int {
+    other == number or identical(@families.row(other), before.families.row(other))
+  }
+}
+
 // This is counted from the children each time, so there's no total to fall out of step.
 pub fn State.taken_in(self, grade: Grade) -> Int {
   claim result == @holders(grade)
@@ -72,6 +79,11 @@ pub fn State.record(edit self, tx: saved_state.Tx, family: Int?, text: Str) {
 // Saves a family, along with a line of history that says what changed.
 pub fn State.save_family(edit self, tx: saved_state.Tx, family: Family, what_changed: Str) {
   claim @history.size() == (old self).history.size() + 1
+  claim @changes_only_family(old self, family.number)
+  claim identical(
+    @families.row(family.number),
+    some(Family { ..family, revision: family.revision + 1 }),
+  )
   spec previous = (old self).families.row(family.number)
   claim every grade: Grade {
     given_up = if previous is some(it) { places_held(it.children, grade) } else { 0 }
