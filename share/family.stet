@@ -67,6 +67,8 @@ pub fn Family.places(self) -> List<(Int, Grade, Status)> {
     result.count(place => place.1 == grade) == places_held(@children, grade)
   }
 
+  claim result.is_empty() == every child in @children { not child.has_place() }
+
   @children.filter(child => child.has_place()).map(child => (child.id, child.grade, child.status))
 }
 

@@ -47,9 +47,14 @@ fn offer_to(edit db: State, tx: Tx, user: User, chosen: Set<Int>, reply_by: time
   var left = waiting_list.vacancies(db)
   for number in db.families.all().keys() {
     invariant every grade: Grade { left.of(grade) <= db.room(grade) }
-    invariant db.history.size() >= (old db).history.size()
-    invariant identical(db.families, (old db).families)
-      or db.history.size() > (old db).history.size()
+    invariant every line: Int {
+      (old db).history.row(line) is none or db.history.row(line) is not none
+    }
+
+    invariant every other: Int {
+      identical(db.families.row(other), (old db).families.row(other))
+        or db.is_recorded(old db, other)
+    }
 
     family = access.family(db, user, number)
     children = offer_places(family, edit left)

@@ -4,7 +4,7 @@ import server/backend { Tx, User }
 import ../share/grades { Grade, PlaceCount }
 import ./access
 import ./openings { Opening }
-import ./state { State }
+import ./state { State, about_places }
 import ./waiting_list
 
 pub data GradePlaces { key grade: Grade, places: PlaceCount }
@@ -22,10 +22,13 @@ export mutation set(
 ) -> List<GradePlaces> {
   access.check_registrar(tx, :set_places)
   for wanted in change.over(saved_places(db)) {
-    invariant db.history.size() >= (old db).history.size()
-    invariant identical(db.places, (old db).places) or db.history.size() > (old db).history.size()
+    invariant db.history.sum_change((old db).history, about_places) is some(lines)
+      and lines >= db.grades_changed(old db)
+      and (identical(db.places, (old db).places) or lines >= 1)
 
+    spec previous = db
     set_grade(edit db, tx, wanted.grade, wanted.places)
+    proof one_grade_more(old db, previous, db, wanted.grade)
   }
 
   saved_places(db)
@@ -44,6 +47,11 @@ export mutation add_one(user: User, edit db: State, edit tx: Tx, seen: Seen<Open
 }
 
 fn set_grade(edit db: State, tx: Tx, grade: Grade, places: PlaceCount) {
+  claim if succeeds { db.places_in(grade) == places }
+  claim every other: Grade {
+    other == grade or db.places_in(other) == (old db).places_in(other)
+  }
+
   (previous, taken) = (db.places_in(grade), db.taken_in(grade))
   if places == previous { return }
   if places < taken {
@@ -54,4 +62,19 @@ fn set_grade(edit db: State, tx: Tx, grade: Grade, places: PlaceCount) {
 
   db.places.put(Int(grade), places)
   db.record(tx, none, "Changed the places in {grade.label} from {previous} to {places}.")
+}
+
+proof fn one_grade_more(start: State, before: State, after: State, grade: Grade) {
+  require every other: Grade {
+    other == grade or after.places_in(other) == before.places_in(other)
+  }
+
+  claim after.grades_changed(start) <= before.grades_changed(start) + 1
+
+  count_differs_at(
+    Grade.all,
+    Int(grade),
+    it => after.places_in(it) != start.places_in(it),
+    it => before.places_in(it) != start.places_in(it),
+  )
 }

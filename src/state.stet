@@ -78,7 +78,12 @@ pub fn State.record(edit self, tx: saved_state.Tx, family: Int?, text: Str) {
 
 // Saves a family, along with a line of history that says what changed.
 pub fn State.save_family(edit self, tx: saved_state.Tx, family: Family, what_changed: Str) {
-  claim @history.size() == (old self).history.size() + 1
+  spec line = (old self).history.size() + 1
+  claim (old self).history.row(line) is none and @history.differs_only_at((old self).history, line)
+  claim @history.row(line) is some(entry)
+    and entry.family == family.number
+    and entry.author_id == tx.user_id
+    and entry.at == tx.now
   claim @changes_only_family(old self, family.number)
   claim identical(
     @families.row(family.number),
@@ -92,6 +97,30 @@ pub fn State.save_family(edit self, tx: saved_state.Tx, family: Family, what_cha
 
   @families.put(family.number, Family { ..family, revision: family.revision + 1 })
   @record(tx, family.number, what_changed)
+}
+
+fn State.has_new_line_about(self, before: State, number: Int) -> Bool {
+  claim result == @is_recorded(before, number)
+
+  @history.all_with_key(it => it.family, number).keys().any(line => not before.history.has(line))
+}
+
+// For claims: the history has a line about this family that it didn't have before.
+pub spec fn State.is_recorded(self, before: State, number: Int) -> Bool {
+  any line: Int {
+    before.history.row(line) is none
+      and @history.row(line) is some(entry)
+      and entry.family == number
+  }
+}
+
+// This is 1 for a line about the places, so that a sum counts those.
+pub fn about_places(entry: Entry) -> Int {
+  if entry.family is none { 1 } else { 0 }
+}
+
+pub fn State.grades_changed(self, before: State) -> Int {
+  Grade.all.count(grade => @places_in(grade) != before.places_in(grade))
 }
 
 // Every private row belongs to the admissions office as a whole.
@@ -178,12 +207,25 @@ pub State is saved_state.Stored {
     kept_order = tx.keeps_rule("a family keeps its number, and a new one gets the next", in_order)
     proved require kept_order
 
-    same_families = families.all_changes(before.families, (_, _, _) => false)
-    same_contacts = contacts.all_changes(before.contacts, (_, _, _) => false)
-    is_recorded =
-      (same_families and same_contacts and same_places) or history.size() > before.history.size()
-    kept_record = tx.keeps_rule("every change is recorded", is_recorded)
+    families_recorded = families.all_changes(
+      before.families,
+      (number, _, _) => after.has_new_line_about(before, number),
+    )
+    contacts_recorded = contacts.all_changes(
+      before.contacts,
+      (number, _, _) => after.has_new_line_about(before, number),
+    )
+    kept_record = tx.keeps_rule(
+      "each family that changes gets a line of history",
+      families_recorded and contacts_recorded,
+    )
     proved require kept_record
+
+    places_recorded = same_places
+      or history.total_change(before.history, about_places) >= max(1, after.grades_changed(before))
+    kept_places_record =
+      tx.keeps_rule("each grade that changes gets a line of history", places_recorded)
+    proved require kept_places_record
 
     // A proof can't tell that a signed-in user has an id, so this one is only checked.
     tx.guard_rule(
@@ -192,7 +234,10 @@ pub State is saved_state.Stored {
     )
 
     is_honest = history.all_changes(before.history, (_, old_entry, new_entry) => {
-      old_entry is none and new_entry?.author_id == tx.user_id
+      old_entry is none
+        and new_entry is some(entry)
+        and entry.author_id == tx.user_id
+        and entry.at == tx.now
     })
 
     kept_history = tx.keeps_rule("the history is only added to, in one's own name", is_honest)

@@ -2,6 +2,7 @@
 // rule were weakened or removed.
 import time
 import ../share/family { Child, Status, family_of }
+import ./families { details_of }
 
 // Grade 1 has two places, and one is offered. The second family has twins in that grade. The third
 // has declined for one child while another waits, and the fourth has been withdrawn.
@@ -13,12 +14,12 @@ fn school() -> State {
   db.families.put(3, family_of(3, [:g1, :g2], accepts_partial: true))
   set_status(edit db, 3, 0, :declined)
   db.families.put(4, family_of(4, [:g1], accepts_partial: true, status: :withdrawn))
-  db.history.put(1, entry_by("ann"))
+  db.history.put(1, entry_by("ann", family: 1))
   db
 }
 
-fn entry_by(author_id: Str) -> Entry {
-  Entry { at: Moment.epoch(), author_id, family: none, text: "" }
+fn entry_by(author_id: Str, family: Int? = none) -> Entry {
+  Entry { at: Moment.epoch(), author_id, family, text: "" }
 }
 
 fn change(edit db: State, number: Int, make_edit: fn(edit Family)) {
@@ -29,7 +30,8 @@ fn set_status(edit db: State, number: Int, child: Int, status: Status) {
   change(edit db, number, it => { it.children[child].status = status })
 }
 
-// Returns the name of the rule that stops Ann from making this edit, if any does.
+// Returns the name of the rule that stops Ann from making this edit, if any does. Unless a test
+// writes the history itself, each family and grade that has changed gets its line.
 fn broken_rule(
   role: Role,
   user_id: Str = "ann",
@@ -38,8 +40,15 @@ fn broken_rule(
 ) -> Text? {
   before = school()
   var after = copy before, tx = saved_state.fake_tx(user_id, Moment.epoch(), role.rank())
-  if is_recorded { after.record(tx, none, "") }
   make_edit(edit after)
+  if is_recorded {
+    for number in 0..=6 {
+      if after.families.get(number) != before.families.get(number) { after.record(tx, number, "") }
+    }
+
+    for _ in 0..after.grades_changed(before) { after.record(tx, none, "") }
+  }
+
   saved_state.run_rules(before, after, edit tx)
   tx.broken_rule.map(rule => "{rule.text()}")
 }
@@ -98,10 +107,47 @@ test "a family keeps its number, and a new one gets the next" {
   expect broken_rule(:admin, db => db.families.remove(2)) == rule
 }
 
-test "every change is recorded" {
-  rule = "every change is recorded"
-  expect broken_rule(:admin, is_recorded: false, db => db.places.put(0, 5)) == rule
-  expect broken_rule(:admin, is_recorded: false, db => set_status(edit db, 1, 0, :accepted)) == rule
+// The rule that an edit breaks if its lines of history are about these families. None is the
+// places.
+fn broken_with_lines(lines: [Int?], make_edit: fn(edit State)) -> Text? {
+  broken_rule(:admin, is_recorded: false, db => {
+    make_edit(edit db)
+    for i, family in lines { db.history.put(2 + i, entry_by("ann", family: family)) }
+  })
+}
+
+fn rename_two(edit db: State) {
+  for number in 1..=2 {
+    change(edit db, number, it => { it.name = "Other" })
+  }
+}
+
+test "each family that changes gets a line of history" {
+  rule = "each family that changes gets a line of history"
+  too_few: List<List<Int?>> = [[], [1], [2], [1, 1], [1, 3], [2, none]]
+  for lines in too_few {
+    expect broken_with_lines(lines, db => rename_two(edit db)) == rule
+  }
+
+  expect broken_with_lines([2, 1], db => rename_two(edit db)) is none
+
+  contact = details_of("Other", [("Ali", :g1)]).contact()
+  expect broken_with_lines([2], db => db.save_contact(1, contact)) == rule
+  expect broken_with_lines([1], db => db.save_contact(1, contact)) is none
+}
+
+fn open_two_grades(edit db: State) {
+  for grade in [Grade.g2, Grade.g3] { db.places.put(Int(grade), 5) }
+}
+
+test "each grade that changes gets a line of history" {
+  rule = "each grade that changes gets a line of history"
+  too_few: List<List<Int?>> = [[], [none], [none, 1]]
+  for lines in too_few {
+    expect broken_with_lines(lines, db => open_two_grades(edit db)) == rule
+  }
+
+  expect broken_with_lines([none, none], db => open_two_grades(edit db)) is none
 }
 
 test "a visitor changes nothing" {
@@ -115,6 +161,8 @@ test "the history is only added to, in one's own name" {
   expect broken_rule(:admin, db => db.history.put(1, Entry { ..entry_by("ann"), text: "x" }))
     == rule
   expect broken_rule(:admin, db => db.history.put(3, entry_by("bo"))) == rule
+  backdated = Entry { ..entry_by("ann"), at: Moment.epoch() - 1s }
+  expect broken_rule(:admin, db => db.history.put(3, backdated)) == rule
 }
 
 test "a family that stays together is never split" {
