@@ -45,6 +45,8 @@ pub fn check_may_correct(tx: Tx, saved: Family, corrected: Family) {
 // Every family, in the order of the list.
 pub fn families(db: State, _user: User) -> List<Family> { db.families.all().values() }
 
+pub fn listed_families(db: State, _user: User) -> List<Family> { db.listed_families() }
+
 pub fn family(db: State, _user: User, number: Int) -> Family {
   claim succeeds == (db.families.row(number) is not none)
   claim if succeeds {
@@ -54,9 +56,7 @@ pub fn family(db: State, _user: User, number: Int) -> Family {
   }
 
   saved = db.families.get(number) else fail calls.not_found("There's no application {number}.")
-
-  // The rules' proofs start from any stored rows at all, so they rely on this.
-  if saved.number != number or saved.is_split() { panic("a stored family is damaged") }
+  state.check_sound(number, saved)
   saved
 }
 

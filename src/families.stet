@@ -1,6 +1,6 @@
 // Entering families, and looking them up.
 import server/backend { Tx, User }
-import ../share/family { Family, places_held }
+import ../share/family { Child, Family, places_held }
 import ../share/grades { Grade }
 import ./access
 import ./details { Details, check_no_duplicate }
@@ -21,6 +21,23 @@ export query one(user: User, db: State, number: Int) -> FamilyFile {
 
 // Puts a family at the end of the list, and returns its number.
 export mutation add(user: User, edit db: State, edit tx: Tx, entered: Details) -> Int {
+  // It comes after every family that there is, and leaves them as they were.
+  claim if succeeds and (old db).is_numbered() {
+    every other: Int { (old db).families.row(other) is none or other < result }
+  }
+
+  claim if succeeds {
+    db.changes_only_family(old db, result)
+      and db.families.row(result) is some(added)
+      and added.accepts_partial == entered.accepts_partial
+      and added.children == entered.children.map(it => Child {
+        id: it.id,
+        name: it.name,
+        grade: it.grade,
+        status: :waiting,
+      })
+  }
+
   number = db.families.size() + 1
   if db.families.has(number) { panic("families are numbered from 1, with no gaps") }
 

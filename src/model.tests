@@ -20,6 +20,7 @@ import ./roles { Role }
 import ./state { State }
 import ./waiting_list
 import ./walk { Applicant, BusyGrade, families_of }
+import ./access
 
 const busy_grades = [Grade.pre_k, Grade.kg1, Grade.kg2]
 
@@ -221,7 +222,7 @@ fn call(edit db: State, edit tx: Tx, step: Step, new_id: ChildId) {
     }
     :add_place(grade) => {
       opening =
-        openings.Opening(waiting_list.listed_families(db, user), waiting_list.vacancies(db), grade)
+        openings.Opening(access.listed_families(db, user), waiting_list.vacancies(db), grade)
       places.add_one(user, edit db, edit tx, Seen.of(opening))
     }
     :offer(flags) => {

@@ -6,6 +6,7 @@ import ../share/grades { Grade }
 import ./state { State }
 import ./waiting_list
 import ./walk { Turn, Vacancies, walk }
+import ./access
 
 // Some of one family's children. `with_places` is how many of the family would then have a place.
 pub data Siblings { key number: Int, name: Text, children: List<Child>, with_places: Int }
@@ -55,5 +56,5 @@ fn for_siblings(families: [Family], free: Vacancies) -> List<Opening> {
 }
 
 export query list(user: User, db: State) -> List<Opening> {
-  for_siblings(waiting_list.listed_families(db, user), waiting_list.vacancies(db))
+  for_siblings(access.listed_families(db, user), waiting_list.vacancies(db))
 }

@@ -72,6 +72,71 @@ pub fn State.free_in(self, grade: Grade) -> Int {
   @places_in(grade) - @taken_in(grade)
 }
 
+// For claims. `invariants` proves that this is always true.
+pub spec fn State.is_numbered(self) -> Bool {
+  every number: Int {
+    if @families.row(number) is some(family) {
+      family.number == number and 1 <= number <= @families.count_in(:all)
+    }
+  }
+}
+
+pub proof fn new_state_is_numbered() { claim State {}.is_numbered() }
+
+// For claims: this is the waiting list. It has each saved family in which a child is waiting or has
+// an open offer, and no other, in the order of their numbers.
+pub spec fn State.has_list(self, listed: [Family]) -> Bool {
+  (every family in listed {
+    identical(@families.row(family.number), some(family))
+      and any child in family.children { child.status is :waiting | :offered }
+  })
+    and (every number: Int {
+      if @families.row(number) is some(family)
+          and any child in family.children { child.status is :waiting | :offered } {
+        any it in listed { it.number == number }
+      }
+    })
+    and every j in 0..listed.size {
+      every i in 0..j { listed[i].number < listed[j].number }
+    }
+}
+
+pub fn State.listed_families(self) -> List<Family> {
+  claim @has_list(result)
+  claim every family in result { not family.is_split() }
+
+  rows = @families.all().to_list()
+  var listed = List<Family>()
+  for at, (number, family) in rows {
+    invariant every it in listed {
+      identical(@families.row(it.number), some(it)) and it.is_listed() and not it.is_split()
+    }
+
+    invariant every it in listed {
+      every i in at..rows.size { it.number < rows[i].0 }
+    }
+
+    invariant every j in 0..listed.size {
+      every i in 0..j { listed[i].number < listed[j].number }
+    }
+
+    invariant every i in 0..at {
+      not rows[i].1.is_listed() or any it in listed { it.number == rows[i].0 }
+    }
+
+    check_sound(number, family)
+    if family.is_listed() { listed.push(family) }
+  }
+
+  listed
+}
+
+// The invariants keep this true, but a proof starts from any stored rows at all, so it relies on
+// this check.
+pub fn check_sound(number: Int, family: Family) {
+  if family.number != number or family.is_split() { panic("a stored family is damaged") }
+}
+
 pub fn State.record(edit self, tx: saved_state.Tx, family: Int?, text: Str) {
   @history.insert(@history.size() + 1, Entry { at: tx.now, author_id: tx.user_id, family, text })
 }
@@ -245,6 +310,18 @@ pub State is saved_state.Stored {
   }
 
   fn invariants(before: State, after: State, edit checks: saved_state.Checks) {
+    count = after.families.size()
+    no_gaps = count >= before.families.size()
+      and after.families.all_changes(before.families, (number, old_family, new_family) => {
+        new_family?.number == number and (old_family is not none or 1 <= number <= count)
+      })
+
+    kept_numbers = checks.keeps_rule("the families are numbered from 1, with no gaps", no_gaps)
+    proved require kept_numbers
+    proved require if before.is_numbered() and no_gaps and checks.have_passed() {
+      after.is_numbered()
+    }
+
     together =
       after.families.all_changes(before.families, (_, _, family) => { family?.is_split() != true })
     kept_together = checks.keeps_rule("a family that stays together is never split", together)

@@ -165,6 +165,11 @@ test "the history is only added to, in one's own name" {
   expect broken_rule(:admin, db => db.history.put(3, backdated)) == rule
 }
 
+test "the families are numbered from 1, with no gaps" {
+  rule = "the families are numbered from 1, with no gaps"
+  expect broken_rule(:admin, db => change(edit db, 2, it => { it.number = 1 })) == rule
+}
+
 test "a family that stays together is never split" {
   expect broken_rule(:admin, db => set_status(edit db, 2, each(0, 1), :offered))
     == "a family that stays together is never split"

@@ -15,15 +15,16 @@ pub fn vacancies(db: State) -> Vacancies {
   free
 }
 
-pub fn listed_families(db: State, user: User) -> List<Family> {
-  access.families(db, user).filter(family => family.is_listed())
+pub fn turns(db: State, user: User) -> List<Turn> {
+  walk(access.listed_families(db, user), vacancies(db))
 }
-
-pub fn turns(db: State, user: User) -> List<Turn> { walk(listed_families(db, user), vacancies(db)) }
 
 pub data Line { position: Int, family: Family, proposed: List<Child>, shortages: List<Shortage> }
 
 export query lines(user: User, db: State) -> List<Line> {
+  claim succeeds and db.has_list(result.map(line => line.family))
+  claim succeeds and every i, line in result { line.position == i + 1 }
+
   walked = turns(db, user)
   List.filled_by(walked.size, i => {
     turn = walked[i]
