@@ -26,28 +26,66 @@ fn fits_whole(family: Family, free: Vacancies) -> Bool {
   Grade.all.all(grade => places_needed(family.children, grade) <= free.of(grade))
 }
 
-// The rule that the walk follows, for claims to compare it with.
+// ## The rule that the walk follows, for claims to compare it with
+
+spec fn may_take_places(family: Family, free: Vacancies) -> Bool {
+  family.accepts_partial
+    or every grade: Grade { places_needed(family.children, grade) <= free.of(grade) }
+}
+
 spec fn places_due(family: Family, free: Vacancies, grade: Grade) -> Int {
-  all_fit = every other: Grade { places_needed(family.children, other) <= free.of(other) }
-  if family.accepts_partial or all_fit {
+  if may_take_places(family, free) {
     min(places_needed(family.children, grade), free.of(grade))
   } else {
     0
   }
 }
 
-spec fn Turn.places_given(self, grade: Grade) -> Int {
+// A waiting child is offered a place if one is left once its earlier siblings have theirs. Nothing
+// else happens to any child.
+spec fn is_due(children: [Child], family: Family, free: Vacancies) -> Bool {
+  children.size == family.children.size and every i, child in family.children {
+    has_place = child.status is :waiting
+      and may_take_places(family, free)
+      and places_needed(family.children[..i], child.grade) < free.of(child.grade)
+    children[i] == if has_place { Child { ..child, status: :offered } } else { child }
+  }
+}
+
+pub spec fn Turn.places_given(self, grade: Grade) -> Int {
   places_held(@children, grade) - places_held(@family.children, grade)
+}
+
+pub spec fn Turn.gives_its_due(self) -> Bool {
+  is_due(@children, @family, @free) and every grade: Grade {
+    @places_given(grade) == places_due(@family, @free, grade)
+      and places_needed(@children, grade)
+        == places_needed(@family.children, grade) - @places_given(grade)
+  }
 }
 
 // A family is given its due, out of all that the families ahead of it weren't given.
 spec fn Turn.is_fair(self, ahead: [Turn], at_start: Vacancies) -> Bool {
-  every grade: Grade {
+  @gives_its_due() and every grade: Grade {
     @free.of(grade) == at_start.of(grade) - ahead.sum(it => it.places_given(grade))
       and @free.of(grade) <= at_start.of(grade)
-      and @places_given(grade) == places_due(@family, @free, grade)
   }
 }
+
+spec fn Turn.overtakes(self, ahead: Turn) -> Bool {
+  may_take_places(ahead.family, ahead.free) and any grade: Grade {
+    @places_given(grade) > 0 and places_needed(ahead.children, grade) > 0
+  }
+}
+
+// The children who were waiting, and now have an offer.
+pub spec fn newly_offered(was: [Child], now: [Child]) -> [Child] {
+  range_list(0, min(was.size, now.size))
+    .filter(i => was[i].status is :waiting and now[i].status is :offered)
+    .map(i => was[i])
+}
+
+// ## The walk
 
 // Returns the family's children, with an offer for each that can have one, and takes those places
 // out of `free`.
@@ -56,6 +94,12 @@ pub fn offer_places(family: Family, edit free: Vacancies) -> List<Child> {
     places_held(result, grade)
         == places_held(family.children, grade) + places_due(family, old free, grade)
       and free.of(grade) == (old free).of(grade) - places_due(family, old free, grade)
+  }
+
+  claim is_due(result, family, old free)
+  claim every grade: Grade {
+    places_needed(result, grade)
+      == places_needed(family.children, grade) - places_due(family, old free, grade)
   }
 
   // All that can happen to a child is that it goes from waiting to offered.
@@ -77,7 +121,14 @@ pub fn offer_places(family: Family, edit free: Vacancies) -> List<Child> {
     invariant every grade: Grade {
       given = min(places_needed(family.children[..at], grade), (old free).of(grade))
       places_held(children, grade) == places_held(family.children[..at], grade) + given
+        and places_needed(children, grade) == places_needed(family.children[..at], grade) - given
         and free.of(grade) == (old free).of(grade) - given
+    }
+
+    invariant children.size == at and every i, done in family.children[..at] {
+      has_place = done.status is :waiting
+        and places_needed(family.children[..i], done.grade) < (old free).of(done.grade)
+      children[i] == if has_place { Child { ..done, status: :offered } } else { done }
     }
 
     invariant family.accepts_partial or every done in children { done.status is not :waiting }
@@ -108,6 +159,12 @@ pub fn walk(families: [Family], free: Vacancies) -> List<Turn> {
     result.sum(turn => turn.places_given(grade)) <= free.of(grade)
   }
 
+  // Nobody is given a place for which a family ahead is left waiting, unless that family stays
+  // together, and couldn't fit even in all the places that those ahead of it have left.
+  claim every j, turn in result {
+    every i in 0..j { not turn.overtakes(result[i]) }
+  }
+
   var turns = List<Turn>(), left = copy free
   for family in families {
     invariant every grade: Grade {
@@ -116,6 +173,16 @@ pub fn walk(families: [Family], free: Vacancies) -> List<Turn> {
     }
 
     invariant every i, turn in turns { turn.is_fair(turns[..i], free) }
+
+    invariant every j, turn in turns {
+      every i in 0..j { not turn.overtakes(turns[i]) }
+    }
+
+    invariant every turn in turns {
+      every grade: Grade {
+        left.of(grade) <= turn.free.of(grade) - turn.places_given(grade)
+      }
+    }
 
     at_its_turn = copy left
     children = offer_places(family, edit left)
@@ -127,7 +194,14 @@ pub fn walk(families: [Family], free: Vacancies) -> List<Turn> {
 
 // The children who would be offered a place.
 pub fn Turn.proposed(self) -> List<Child> {
-  @family.children.filter(child => not @children.has(child))
+  claim result == newly_offered(@family.children, @children)
+
+  var found = List<Child>()
+  for i, child in @family.children {
+    if child.status is :waiting and @children[i].status is :offered { found.push(child) }
+  }
+
+  found
 }
 
 // The grades that keep some or all of the family waiting.
