@@ -5,6 +5,7 @@ import server/private_rows
 import ../share/family { Family, Version }
 import ./roles { Role }
 import ./state { Contact, State }
+import ./walk { Turn }
 
 // What an admissions officer may not do.
 pub table Duty   | wording: Str {
@@ -46,6 +47,8 @@ pub fn check_may_correct(tx: Tx, saved: Family, corrected: Family) {
 pub fn families(db: State, _user: User) -> List<Family> { db.families.all().values() }
 
 pub fn listed_families(db: State, _user: User) -> List<Family> { db.listed_families() }
+
+pub fn turns(db: State, _user: User) -> List<Turn> { db.turns() }
 
 pub fn family(db: State, _user: User, number: Int) -> Family {
   claim succeeds == (db.families.row(number) is not none)

@@ -221,8 +221,7 @@ fn call(edit db: State, edit tx: Tx, step: Step, new_id: ChildId) {
       ]))
     }
     :add_place(grade) => {
-      opening =
-        openings.Opening(access.listed_families(db, user), waiting_list.vacancies(db), grade)
+      opening = openings.Opening(access.listed_families(db, user), db.vacancies(), grade)
       places.add_one(user, edit db, edit tx, Seen.of(opening))
     }
     :offer(flags) => {

@@ -8,11 +8,18 @@ import ../share/family { ChildId, Family, Version, names_and_grades }
 import ../share/grades { Grade }
 import ./access
 import ./state { State }
-import ./waiting_list
-import ./walk { offer_places }
+import ./walk { Turn, newly_offered }
 
 // What the registrar saw proposed for a family.
 pub data Proposal { key number: Int, revision: Int, children: List<ChildId> }
+
+fn Proposal.new(turn: Turn) -> Proposal {
+  Proposal {
+    number: turn.family.number,
+    revision: turn.family.revision,
+    children: turn.proposed().map(child => child.id),
+  }
+}
 
 // Makes all of these offers, or none of them if any is no longer what the walk proposes.
 export mutation make(
@@ -22,45 +29,105 @@ export mutation make(
   seen: Seen<List<Proposal>>,
   reply_by: time.Date,
 ) {
+  // Each family is offered places for just the children that the registrar saw proposed.
+  claim if succeeds {
+    every proposal in seen.value {
+      (old db).families.row(proposal.number) is some(was)
+        and db.families.row(proposal.number) is some(now)
+        and was.revision == proposal.revision
+        and newly_offered(was.children, now.children).map(child => child.id) == proposal.children
+    }
+  }
+
+  // That's its due in the walk, and nothing else about it changes but the deadline.
+  claim if succeeds and (old db).turns() returns turns {
+    every turn in turns {
+      if seen.value.any(it => it.number == turn.family.number) { has_offer(db, turn, reply_by) }
+    }
+  }
+
+  // Every other family is left as it was, and so are the places.
+  claim identical(db.places, (old db).places)
+  claim every number: Int {
+    seen.value.any(it => it.number == number)
+      or identical(db.families.row(number), (old db).families.row(number))
+  }
+
+  // These are for the proofs of the saved data's rules.
+  claim identical(db.contacts, (old db).contacts)
+    and db.families.count_in(:all) == (old db).families.count_in(:all)
+  claim if succeeds {
+    every grade: Grade { db.room(grade) >= 0 }
+  }
+
+  claim every number: Int {
+    identical(db.families.row(number), (old db).families.row(number))
+      or ((old db).families.row(number) is not none
+        and db.families.row(number) is some(now)
+        and now.number == number
+        and not now.is_split()
+        and db.is_recorded(old db, number))
+  }
+
   access.check_registrar(tx, :make_offers)
   check_deadline(reply_by, tx.now)
   chosen = Set.of(seen.value.map(proposal => proposal.number))
   if chosen.is_empty() { fail calls.invalid("There's nobody to make an offer to.") }
 
-  current = proposals(db, user).filter(proposal => chosen.has(proposal.number))
+  turns = access.turns(db, user)
+  current = turns
+    .filter(turn => chosen.has(turn.family.number) and not turn.proposed().is_empty())
+    .map(turn => Proposal(turn))
   seen.check_unchanged(current, "The list has changed since you saw it, so no offer was made.")
-  offer_to(edit db, tx, user, chosen, reply_by)
+  offer_to(edit db, tx, turns, chosen, reply_by)
 }
 
-fn proposals(db: State, user: User) -> List<Proposal> {
-  waiting_list.turns(db, user)
-    .map(turn => Proposal {
-      number: turn.family.number,
-      revision: turn.family.revision,
-      children: turn.proposed().map(child => child.id),
+spec fn has_offer(db: State, turn: Turn, reply_by: time.Date) -> Bool {
+  db.families.row(turn.family.number) is some(now)
+    and now == Family { ..turn.family, children: turn.children, reply_by, revision: now.revision }
+}
+
+// The chosen families have their offers, each with a line of history, and nothing else has changed.
+spec fn has_offers(
+  db: State,
+  before: State,
+  turns: [Turn],
+  chosen: Set<Int>,
+  reply_by: time.Date,
+) -> Bool {
+  (every turn in turns {
+    not chosen.has(turn.family.number) or has_offer(db, turn, reply_by)
+  })
+    and (every number: Int {
+      identical(db.families.row(number), before.families.row(number))
+        or (chosen.has(number)
+          and db.is_recorded(before, number)
+          and any turn in turns { turn.family.number == number })
     })
-    .filter(proposal => not proposal.children.is_empty())
+    and db.families.count_in(:all) == before.families.count_in(:all)
+    and identical(db.contacts, before.contacts)
+    and identical(db.places, before.places)
+    and every grade: Grade {
+      db.room(grade) >= before.room(grade) - turns.sum(it => it.places_given(grade))
+    }
 }
 
-// The families that weren't chosen have their turn too, so that their places are left for them.
-fn offer_to(edit db: State, tx: Tx, user: User, chosen: Set<Int>, reply_by: time.Date) {
-  var left = waiting_list.vacancies(db)
-  for number in db.families.all().keys() {
-    invariant every grade: Grade { left.of(grade) <= db.room(grade) }
-    invariant every line: Int {
-      (old db).history.row(line) is none or db.history.row(line) is not none
+// The places of the families that weren't chosen are left for them.
+fn offer_to(edit db: State, tx: Tx, turns: [Turn], chosen: Set<Int>, reply_by: time.Date) {
+  proved require db.has_list(turns.map(turn => turn.family))
+  proved require every turn in turns { turn.gives_its_due() }
+  claim has_offers(db, old db, turns, chosen, reply_by) and db.only_adds_lines(old db, tx)
+
+  for at, turn in turns {
+    invariant has_offers(db, old db, turns[..at], chosen, reply_by)
+      and db.only_adds_lines(old db, tx)
+    invariant every i in at..turns.size {
+      identical(db.families.row(turns[i].family.number), some(turns[i].family))
     }
 
-    invariant every other: Int {
-      identical(db.families.row(other), (old db).families.row(other))
-        or db.is_recorded(old db, other)
-    }
+    if not chosen.has(turn.family.number) { continue }
 
-    family = access.family(db, user, number)
-    children = offer_places(family, edit left)
-    if not chosen.has(number) { continue }
-
-    offered = Family { ..family, children, reply_by }
+    offered = Family { ..turn.family, children: turn.children, reply_by }
     who = names_and_grades(offered.children_who(:offered))
     db.save_family(tx, offered, "Made an offer for {who}, to be answered by {in_words(reply_by)}.")
   }

@@ -6,6 +6,7 @@ import ./account
 import ./families
 import ./people
 import ./school { at_school, free_in, listed, set_places, statuses }
+import ./waiting_list
 
 with scenarios
 

@@ -56,5 +56,5 @@ fn for_siblings(families: [Family], free: Vacancies) -> List<Opening> {
 }
 
 export query list(user: User, db: State) -> List<Opening> {
-  for_siblings(access.listed_families(db, user), waiting_list.vacancies(db))
+  for_siblings(access.listed_families(db, user), db.vacancies())
 }

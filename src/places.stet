@@ -38,7 +38,7 @@ export mutation set(
 export mutation add_one(user: User, edit db: State, edit tx: Tx, seen: Seen<Opening>) {
   access.check_registrar(tx, :set_places)
   grade = seen.value.grade
-  seen.check_unchanged(Opening(access.listed_families(db, user), waiting_list.vacancies(db), grade))
+  seen.check_unchanged(Opening(access.listed_families(db, user), db.vacancies(), grade))
   places = PlaceCount.of(db.places_in(grade) + 1)
     else fail calls.invalid("{grade.label} can't have any more places.")
   set_grade(edit db, tx, grade, places)

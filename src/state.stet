@@ -8,6 +8,7 @@ import server/store
 import ../share/family { Family, Name, places_held }
 import ../share/grades { Grade, PlaceCount }
 import ./roles { Role }
+import ./walk { Turn, Vacancies, walk }
 
 // A form shows the message that follows each `where`.
 pub type UserName = Text
@@ -131,6 +132,32 @@ pub fn State.listed_families(self) -> List<Family> {
   listed
 }
 
+pub fn State.vacancies(self) -> Vacancies {
+  claim every grade: Grade { result.of(grade) == @room(grade) }
+
+  var free = Vacancies {}
+  for grade in Grade.all { free.set(grade, @free_in(grade)) }
+  free
+}
+
+// The walk down the saved list.
+pub fn State.turns(self) -> List<Turn> {
+  claim @has_list(result.map(turn => turn.family))
+  claim every grade: Grade { result.sum(turn => turn.places_given(grade)) <= @room(grade) }
+  claim every turn in result { turn.gives_its_due() }
+  claim every turn in result {
+    not Family { ..turn.family, children: turn.children }.is_split()
+  }
+
+  claim every i, turn in result {
+    every grade: Grade {
+      turn.free.of(grade) == @room(grade) - result[..i].sum(it => it.places_given(grade))
+    }
+  }
+
+  walk(@listed_families(), @vacancies())
+}
+
 // The invariants keep this true, but a proof starts from any stored rows at all, so it relies on
 // this check.
 pub fn check_sound(number: Int, family: Family) {
@@ -143,6 +170,8 @@ pub fn State.record(edit self, tx: saved_state.Tx, family: Int?, text: Str) {
 
 // Saves a family, along with a line of history that says what changed.
 pub fn State.save_family(edit self, tx: saved_state.Tx, family: Family, what_changed: Str) {
+  claim identical(@contacts, (old self).contacts)
+    and @families.differs_only_at((old self).families, family.number)
   spec line = (old self).history.size() + 1
   claim (old self).history.row(line) is none and @history.differs_only_at((old self).history, line)
   claim @history.row(line) is some(entry)
@@ -176,6 +205,17 @@ pub spec fn State.is_recorded(self, before: State, number: Int) -> Bool {
     before.history.row(line) is none
       and @history.row(line) is some(entry)
       and entry.family == number
+  }
+}
+
+// For claims: the history is as it was, apart from lines that `tx` has added.
+pub spec fn State.only_adds_lines(self, before: State, tx: saved_state.Tx) -> Bool {
+  every line: Int {
+    identical(@history.row(line), before.history.row(line))
+      or (before.history.row(line) is none
+        and @history.row(line) is some(entry)
+        and entry.author_id == tx.user_id
+        and entry.at == tx.now)
   }
 }
 

@@ -5,27 +5,21 @@ import ../share/family { Child, Family, Status }
 import ../share/grades { Grade }
 import ./access
 import ./state { State }
-import ./walk { Shortage, Turn, Vacancies, walk }
-
-pub fn vacancies(db: State) -> Vacancies {
-  claim every grade: Grade { result.of(grade) == db.room(grade) }
-
-  var free = Vacancies {}
-  for grade in Grade.all { free.set(grade, db.free_in(grade)) }
-  free
-}
-
-pub fn turns(db: State, user: User) -> List<Turn> {
-  walk(access.listed_families(db, user), vacancies(db))
-}
+import ./walk { Shortage, newly_offered }
 
 pub data Line { position: Int, family: Family, proposed: List<Child>, shortages: List<Shortage> }
 
 export query lines(user: User, db: State) -> List<Line> {
   claim succeeds and db.has_list(result.map(line => line.family))
   claim succeeds and every i, line in result { line.position == i + 1 }
+  claim if db.turns() returns turns {
+    succeeds and result.size == turns.size and every i, turn in turns {
+      result[i].family == turn.family
+        and result[i].proposed == newly_offered(turn.family.children, turn.children)
+    }
+  }
 
-  walked = turns(db, user)
+  walked = access.turns(db, user)
   List.filled_by(walked.size, i => {
     turn = walked[i]
     Line {
@@ -50,7 +44,7 @@ pub data GradeTotals {
 
 export query by_grade(user: User, db: State) -> List<GradeTotals> {
   children = access.families(db, user).flat_map(family => family.children)
-  shortages = turns(db, user).flat_map(turn => turn.shortages())
+  shortages = access.turns(db, user).flat_map(turn => turn.shortages())
   Grade.all.map(grade => GradeTotals {
     grade,
     places: db.places_in(grade),
