@@ -41,8 +41,10 @@ export mutation make(
 
   // That's its due in the walk, and nothing else about it changes but the deadline.
   claim if succeeds and (old db).turns() returns turns {
-    every turn in turns {
-      if seen.value.any(it => it.number == turn.family.number) { has_offer(db, turn, reply_by) }
+    every proposal in seen.value {
+      any turn in turns {
+        turn.family.number == proposal.number and has_offer(db, turn, reply_by)
+      }
     }
   }
 

@@ -219,6 +219,23 @@ pub spec fn State.only_adds_lines(self, before: State, tx: saved_state.Tx) -> Bo
   }
 }
 
+fn gains_place(was: Family?, now: Family?) -> Bool {
+  children = now?.children else return false
+  Grade.all.any(
+    grade => places_held(children, grade)
+      > if was is some(it) { places_held(it.children, grade) } else { 0 }
+  )
+}
+
+// Whether each family that has gained a place has just what the walk proposed for it.
+fn State.follows_walk(self, before: State) -> Bool {
+  turns = before.turns()
+  @families.all_changes(before.families, (number, old_family, new_family) => {
+    not gains_place(old_family, new_family)
+      or turns.any(turn => turn.family.number == number and new_family?.children == turn.children)
+  })
+}
+
 // This is 1 for a line about the places, so that a sum counts those.
 pub fn about_places(entry: Entry) -> Int {
   if entry.family is none { 1 } else { 0 }
@@ -311,6 +328,14 @@ pub State is saved_state.Stored {
 
     kept_order = tx.keeps_rule("a family keeps its number, and a new one gets the next", in_order)
     proved require kept_order
+
+    // Most changes give no place, and needn't walk the list.
+    in_turn = families.all_changes(
+      before.families,
+      (_, old_family, new_family) => not gains_place(old_family, new_family),
+    ) or after.follows_walk(before)
+    kept_turns = tx.keeps_rule("a place is only given as the walk proposes", in_turn)
+    proved require kept_turns
 
     families_recorded = families.all_changes(
       before.families,

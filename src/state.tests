@@ -5,10 +5,11 @@ import ../share/family { Child, Status, family_of }
 import ./families { details_of }
 
 // Grade 1 has two places, and one is offered. The second family has twins in that grade. The third
-// has declined for one child while another waits, and the fourth has been withdrawn.
+// has declined for one child, and the other is due Grade 2's one place. The fourth is withdrawn.
 fn school() -> State {
   var db = State {}
   db.places.put(Int(Grade.g1), 2)
+  db.places.put(Int(Grade.g2), 1)
   db.families.put(1, family_of(1, [:g1], status: :offered))
   db.families.put(2, family_of(2, [:g1, :g1]))
   db.families.put(3, family_of(3, [:g1, :g2], accepts_partial: true))
@@ -170,17 +171,44 @@ test "the families are numbered from 1, with no gaps" {
   expect broken_rule(:admin, db => change(edit db, 2, it => { it.number = 1 })) == rule
 }
 
+test "a place is only given as the walk proposes" {
+  rule = "a place is only given as the walk proposes"
+  expect broken_rule(:admin, db => set_status(edit db, 3, 1, :offered)) is none
+  expect broken_rule(:admin, db => set_status(edit db, 3, 1, :accepted)) == rule
+
+  // Each of these takes a place that's free, but isn't that child's due.
+  status = each(Status.offered, Status.accepted)
+  for (number, child) in [(2, 0), (2, 1), (3, 0), (4, 0)] {
+    expect broken_rule(:admin, db => set_status(edit db, number, child, status)) == rule
+  }
+
+  expect broken_rule(:admin, db => db.families.put(5, family_of(5, [:g2], status: status))) == rule
+  expect broken_rule(:admin, db => change(edit db, 1, it => { it.children[0].grade = :g2 })) == rule
+  expect broken_rule(:admin, db => db.families.put(2, family_of(2, [:g1, :g1], status: status)))
+    == rule
+}
+
 test "a family that stays together is never split" {
-  expect broken_rule(:admin, db => set_status(edit db, 2, each(0, 1), :offered))
-    == "a family that stays together is never split"
+  rule = "a family that stays together is never split"
+  expect broken_rule(:admin, db => set_status(edit db, 2, each(0, 1), :withdrawn)) == rule
+  sibling = Child { id: 9, name: "Sibling", grade: :g1 }
+  expect broken_rule(:admin, db => change(edit db, 1, it => it.children.push(sibling))) == rule
+  expect broken_rule(:admin, db => change(edit db, 3, it => { it.accepts_partial = false })) == rule
 }
 
 test "no grade is overfilled" {
   rule = "no grade is overfilled"
   status = each(Status.offered, Status.accepted)
-  expect broken_rule(:admin, db => db.families.put(2, family_of(2, [:g1, :g1], status: status)))
-    == rule
-  expect broken_rule(:admin, db => db.families.put(2, family_of(2, [:g1], status: status))) is none
-  expect broken_rule(:admin, db => db.places.put(Int(Grade.g1), 0)) == rule
-  expect broken_rule(:admin, db => db.places.put(Int(Grade.g1), 1)) is none
+  for places in 0..=1 {
+    expected: Text? = if places == 0 { rule } else { none }
+    expect expected == broken_rule(:admin, db => {
+      set_status(edit db, 1, 0, status)
+      db.places.put(Int(Grade.g1), places)
+    })
+
+    expect expected == broken_rule(:admin, db => {
+      set_status(edit db, 3, 1, :offered)
+      db.places.put(Int(Grade.g2), places)
+    })
+  }
 }
