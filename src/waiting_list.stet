@@ -16,6 +16,7 @@ export query lines(user: User, db: State) -> List<Line> {
     succeeds and result.size == turns.size and every i, turn in turns {
       result[i].family == turn.family
         and result[i].proposed == newly_offered(turn.family.children, turn.children)
+        and turn.is_blocked_by(result[i].shortages)
     }
   }
 
@@ -43,8 +44,19 @@ pub data GradeTotals {
 }
 
 export query by_grade(user: User, db: State) -> List<GradeTotals> {
+  claim succeeds and result.map(it => it.grade) == Grade.all
+  claim succeeds and every it in result {
+    it.places == (db.places.row(Int(it.grade)) else 0) and it.free == db.room(it.grade)
+  }
+
+  claim if db.turns() returns walked {
+    succeeds and every it in result {
+      it.blocked == walked.count(turn => turn.is_short_in(it.grade))
+    }
+  }
+
   children = access.families(db, user).flat_map(family => family.children)
-  shortages = access.turns(db, user).flat_map(turn => turn.shortages())
+  turns = access.turns(db, user)
   Grade.all.map(grade => GradeTotals {
     grade,
     places: db.places_in(grade),
@@ -52,7 +64,7 @@ export query by_grade(user: User, db: State) -> List<GradeTotals> {
     offered: count_in(children, grade, :offered),
     free: db.free_in(grade),
     waiting: count_in(children, grade, :waiting),
-    blocked: shortages.count(shortage => shortage.grade == grade),
+    blocked: turns.count(turn => turn.shortage_in(grade) is not none),
   })
 }
 

@@ -204,13 +204,55 @@ pub fn Turn.proposed(self) -> List<Child> {
   found
 }
 
+// For claims: each grade that's short is named once, with the right figures, and no other is.
+pub spec fn Turn.is_blocked_by(self, shortages: [Shortage]) -> Bool {
+  (every it in shortages {
+    it.needed
+        == @family.children.count(child => child.grade == it.grade and child.status is :waiting)
+      and it.left == @free.of(it.grade)
+  })
+    and every grade: Grade {
+      shortages.count(it => it.grade == grade) == if @is_short_in(grade) { 1 } else { 0 }
+    }
+}
+
+pub spec fn Turn.is_short_in(self, grade: Grade) -> Bool {
+  places_needed(@family.children, grade) > @free.of(grade)
+}
+
+pub fn Turn.shortage_in(self, grade: Grade) -> Shortage? {
+  (needed, left) = (places_needed(@family.children, grade), @free.of(grade))
+  if needed > left { Shortage { grade, needed, left } } else { none }
+}
+
 // The grades that keep some or all of the family waiting.
 pub fn Turn.shortages(self) -> List<Shortage> {
-  Grade.all
-    .map(grade => Shortage {
-      grade,
-      needed: places_needed(@family.children, grade),
-      left: @free.of(grade),
-    })
-    .filter(it => it.needed > it.left)
+  claim @is_blocked_by(result)
+
+  // Nobody is left waiting without a grade to blame, and none is blamed unless a child waits for
+  // it.
+  claim if @gives_its_due() {
+    result.is_empty() == every child in @children { child.status is not :waiting }
+  }
+
+  claim if @gives_its_due() {
+    every it in result { places_needed(@children, it.grade) > 0 }
+  }
+
+  var found = List<Shortage>()
+  for at, grade in Grade.all {
+    invariant every other: Grade {
+      found.count(it => it.grade == other)
+        == if Int(other) < at and @is_short_in(other) { 1 } else { 0 }
+    }
+
+    if @shortage_in(grade) is some(shortage) { found.push(shortage) }
+  }
+
+  prove found.is_empty() == every grade: Grade { not @is_short_in(grade) }
+  prove if @gives_its_due() {
+    found.is_empty() == every grade: Grade { places_needed(@children, grade) == 0 }
+  }
+
+  found
 }
