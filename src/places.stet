@@ -36,6 +36,17 @@ export mutation set(
 
 // Adds the place only if it would still do what the registrar was shown.
 export mutation add_one(user: User, edit db: State, edit tx: Tx, seen: Seen<Opening>) {
+  claim if succeeds {
+    every it: Grade {
+      db.places_in(it) == (old db).places_in(it) + if it == seen.value.grade { 1 } else { 0 }
+    }
+  }
+
+  // The list then changes in just the way that the registrar was shown.
+  claim if succeeds and (old db).turns() returns now and db.turns() returns then {
+    seen.value.compares(now, then)
+  }
+
   access.check_registrar(tx, :set_places)
   grade = seen.value.grade
   seen.check_unchanged(Opening(access.listed_families(db, user), db.vacancies(), grade))

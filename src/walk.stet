@@ -11,6 +11,16 @@ expect Vacancies {}.counts.size == Grade.all.size
 pub fn Vacancies.of(self, grade: Grade) -> Size { @counts[Int(grade)] }
 pub fn Vacancies.set(edit self, grade: Grade, count: Size) { @counts[Int(grade)] = count }
 
+pub fn Vacancies.with_one_more(self, grade: Grade) -> Vacancies {
+  claim every it: Grade {
+    result.of(it) == @of(it) + if it == grade { 1 } else { 0 }
+  }
+
+  var more = copy self
+  more.set(grade, @of(grade) + 1)
+  more
+}
+
 // `free` is what's left when the walk reaches the family, and `children` is how its children would
 // stand once the proposed offer was made.
 pub data Turn { family: Family, free: Vacancies, children: List<Child> }
@@ -193,12 +203,15 @@ pub fn walk(families: [Family], free: Vacancies) -> List<Turn> {
 }
 
 // The children who would be offered a place.
-pub fn Turn.proposed(self) -> List<Child> {
-  claim result == newly_offered(@family.children, @children)
+pub fn Turn.proposed(self) -> List<Child> { offered_since(@family.children, @children) }
+
+// Compares two versions of one family's children.
+pub fn offered_since(was: [Child], now: [Child]) -> List<Child> {
+  claim result == newly_offered(was, now)
 
   var found = List<Child>()
-  for i, child in @family.children {
-    if child.status is :waiting and @children[i].status is :offered { found.push(child) }
+  for i, child in was {
+    if child.status is :waiting and now[i].status is :offered { found.push(child) }
   }
 
   found
