@@ -13,6 +13,11 @@ export mutation save(
   number: Int,
   change: Edit<Details>,
 ) -> Details {
+  claim db.changes_only_family(old db, number)
+
+  // Even the registrar's correction gives, confirms and frees no place.
+  claim db.families.row(number)?.places() == (old db).families.row(number)?.places()
+
   saved = access.family(db, user, number)
   previous = Details(saved, access.contact(db, user, number))
   typed = change.over(previous)

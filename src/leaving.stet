@@ -1,14 +1,30 @@
 // Withdrawing a family, and putting one back after a mistake. No family is ever deleted.
 import calls { Seen }
 import server/backend { Tx, User }
-import ../share/family { Child, Family, Version, names_and_grades, places_held }
+import ../share/family { Child, Family, Status, Version, names_and_grades, places_held }
 import ../share/grades { Grade }
 import ./access
 import ./details { check_no_duplicate }
 import ./state { State }
 
+// The family's children who had a status in `from` now have `to`, and the rest are as they were.
+spec fn has_moved(db: State, before: State, number: Int, from: [Status], to: Status) -> Bool {
+  before.families.row(number) is some(was)
+    and db.families.row(number) is some(now)
+    and now == Family { ..was, children: now.children, revision: now.revision }
+    and now.children.size == was.children.size
+    and every i, child in was.children {
+      now.children[i] == if from.has(child.status) { Child { ..child, status: to } } else { child }
+    }
+}
+
 // This frees every place that the family holds, even one that it has accepted.
 export mutation withdraw(user: User, edit db: State, edit tx: Tx, seen: Seen<Version>) {
+  claim db.changes_only_family(old db, seen.value.number)
+  claim if succeeds {
+    has_moved(db, old db, seen.value.number, [:waiting, :offered, :accepted], :withdrawn)
+  }
+
   family = access.family_as_seen(db, user, seen)
   if access.withdrawal_refusal(tx.role, family) is some(reason) { fail calls.forbidden(reason) }
 
@@ -24,6 +40,11 @@ export mutation withdraw(user: User, edit db: State, edit tx: Tx, seen: Seen<Ver
 
 // The children who declined or were withdrawn wait again, in the family's original turn.
 export mutation put_back(user: User, edit db: State, edit tx: Tx, seen: Seen<Version>) {
+  claim db.changes_only_family(old db, seen.value.number)
+  claim if succeeds {
+    has_moved(db, old db, seen.value.number, [:declined, :withdrawn], :waiting)
+  }
+
   access.check_registrar(tx, :put_back)
   saved = access.family_as_seen(db, user, seen)
   returning = saved.children.filter(child => child.has_left())

@@ -142,6 +142,13 @@ export mutation move_deadline(
   seen: Seen<Version>,
   reply_by: time.Date,
 ) {
+  claim db.changes_only_family(old db, seen.value.number)
+  claim if succeeds {
+    (old db).families.row(seen.value.number) is some(was)
+      and db.families.row(seen.value.number) is some(now)
+      and now == Family { ..was, reply_by, revision: now.revision }
+  }
+
   access.check_registrar(tx, :make_offers)
   family = access.family_as_seen(db, user, seen)
   if not family.has(:offered) { fail calls.invalid("This family has no open offer.") }

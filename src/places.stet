@@ -20,6 +20,8 @@ export mutation set(
   edit tx: Tx,
   change: Edit<List<GradePlaces>>,
 ) -> List<GradePlaces> {
+  claim identical(db.families, (old db).families)
+
   access.check_registrar(tx, :set_places)
   for wanted in change.over(saved_places(db)) {
     invariant db.history.sum_change((old db).history, about_places) is some(lines)
@@ -36,6 +38,7 @@ export mutation set(
 
 // Adds the place only if it would still do what the registrar was shown.
 export mutation add_one(user: User, edit db: State, edit tx: Tx, seen: Seen<Opening>) {
+  claim identical(db.families, (old db).families)
   claim if succeeds {
     every it: Grade {
       db.places_in(it) == (old db).places_in(it) + if it == seen.value.grade { 1 } else { 0 }
