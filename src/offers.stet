@@ -86,7 +86,12 @@ export mutation make(
 
 spec fn has_offer(db: State, turn: Turn, reply_by: time.Date) -> Bool {
   db.families.row(turn.family.number) is some(now)
-    and now == Family { ..turn.family, children: turn.children, reply_by, revision: now.revision }
+    and now == Family {
+      ..turn.family,
+      children: turn.children,
+      reply_by,
+      revision: turn.family.revision + 1,
+    }
 }
 
 // The chosen families have their offers, each with a line of history, and nothing else has changed.

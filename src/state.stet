@@ -337,6 +337,15 @@ pub State is saved_state.Stored {
     kept_turns = tx.keeps_rule("a place is only given as the walk proposes", in_turn)
     proved require kept_turns
 
+    // Otherwise a decision from an outdated screen wouldn't be noticed.
+    is_revised = families.all_changes(before.families, (_, old_family, new_family) => {
+      was = old_family else return true
+      new_family is some(now) and now.revision > was.revision
+    })
+
+    kept_revision = tx.keeps_rule("a change to a family raises its revision", is_revised)
+    proved require kept_revision
+
     families_recorded = families.all_changes(
       before.families,
       (number, _, _) => after.has_new_line_about(before, number),

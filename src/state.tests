@@ -24,7 +24,10 @@ fn entry_by(author_id: Str, family: Int? = none) -> Entry {
 }
 
 fn change(edit db: State, number: Int, make_edit: fn(edit Family)) {
-  _ = db.families.update(number, make_edit)
+  _ = db.families.update(number, it => {
+    make_edit(edit it)
+    it.revision += 1
+  })
 }
 
 fn set_status(edit db: State, number: Int, child: Int, status: Status) {
@@ -106,6 +109,12 @@ test "a family keeps its number, and a new one gets the next" {
   number = each(0, 6)
   expect broken_rule(:admin, db => db.families.put(number, family_of(number, [:g1]))) == rule
   expect broken_rule(:admin, db => db.families.remove(2)) == rule
+}
+
+test "a change to a family raises its revision" {
+  expect broken_rule(:officer, db => change(edit db, 2, it => { it.name = "Other" })) is none
+  expect broken_rule(:officer, db => db.families.put(2, family_of(2, [:g1])))
+    == "a change to a family raises its revision"
 }
 
 // The rule that an edit breaks if its lines of history are about these families. None is the
