@@ -1,0 +1,190 @@
+// The rules that every change to the saved data has to follow.
+part of state
+
+pub State is saved_state.Stored {
+  keeps_members = true
+  keeps_jobs = true
+  staff_role = Role.registrar.rank()  // The lowest rank for an export that takes `Staff`.
+
+  // This runs after every change, whichever mutation, job or sign-up made it. If a rule is broken,
+  // nothing is saved.
+  fn rules(before: State, after: State, edit tx: saved_state.Tx) {
+    State { names, places, families, contacts, history } = after
+    is_registrar = tx.role >= Role.registrar.rank()
+
+    only_own_name = names.all_changes(before.names, (member_id, _, _) => member_id == tx.user_id)
+    tx.guard_rule("an officer can't set someone else's name", only_own_name or is_registrar)
+
+    same_places = places.all_changes(before.places, (_, _, _) => false)
+    kept_places = tx.keeps_rule("only the registrar sets the places", is_registrar or same_places)
+    proved require kept_places
+
+    same_offers = families.all_changes(before.families, (_, old_family, new_family) => {
+      (old_family?.places() else []) == (new_family?.places() else [])
+    })
+
+    kept_offers = tx.keeps_rule(
+      "only the registrar gives, confirms or frees a place",
+      is_registrar or same_offers,
+    )
+    proved require kept_offers
+
+    same_answers = families.all_changes(before.families, (_, old_family, new_family) => {
+      now = new_family else return true
+      was = old_family else return now.reply_by is none and not now.has(:declined)
+      now.reply_by == was.reply_by
+        and now.children.all(
+          child => child.status is not :declined
+            or was.children.any(it => it.id == child.id and it.status is :declined)
+        )
+    })
+
+    kept_answers = tx.keeps_rule(
+      "only the registrar sets a deadline or records a decline",
+      is_registrar or same_answers,
+    )
+    proved require kept_answers
+
+    nobody_returns = families.all_changes(before.families, (_, old_family, new_family) => {
+      was = old_family else return true
+      now = new_family else return true
+      was.children.all(child => not child.has_left() or now.children.has(child))
+        and (was.is_listed() or not now.is_listed())
+    })
+
+    kept_leavers = tx.keeps_rule(
+      "only the registrar undoes a decline or a withdrawal",
+      is_registrar or nobody_returns,
+    )
+    proved require kept_leavers
+
+    in_order = families.all_changes(before.families, (number, old_family, new_family) => {
+      new_family is not none and (old_family is not none or number == before.families.size() + 1)
+    })
+
+    kept_order = tx.keeps_rule("a family keeps its number, and a new one gets the next", in_order)
+    proved require kept_order
+
+    // Most changes give no place, and needn't walk the list.
+    in_turn = families.all_changes(
+      before.families,
+      (_, old_family, new_family) => not gains_place(old_family, new_family),
+    ) or after.follows_walk(before)
+    kept_turns = tx.keeps_rule("a place is only given as the walk proposes", in_turn)
+    proved require kept_turns
+
+    // Otherwise a decision from an outdated screen wouldn't be noticed.
+    is_revised = families.all_changes(before.families, (_, old_family, new_family) => {
+      was = old_family else return true
+      new_family is some(now) and now.revision > was.revision
+    })
+
+    kept_revision = tx.keeps_rule("a change to a family raises its revision", is_revised)
+    proved require kept_revision
+
+    families_recorded = families.all_changes(
+      before.families,
+      (number, _, _) => after.has_new_line_about(before, number),
+    )
+    contacts_recorded = contacts.all_changes(
+      before.contacts,
+      (number, _, _) => after.has_new_line_about(before, number),
+    )
+    kept_record = tx.keeps_rule(
+      "each family that changes gets a line of history",
+      families_recorded and contacts_recorded,
+    )
+    proved require kept_record
+
+    places_recorded = same_places
+      or history.total_change(before.history, about_places) >= max(1, after.grades_changed(before))
+    kept_places_record =
+      tx.keeps_rule("each grade that changes gets a line of history", places_recorded)
+    proved require kept_places_record
+
+    // A proof can't tell that a signed-in user has an id, so this one is only checked.
+    tx.guard_rule(
+      "a visitor changes nothing",
+      tx.user_id != "" or history.size() == before.history.size(),
+    )
+
+    is_honest = history.all_changes(before.history, (_, old_entry, new_entry) => {
+      old_entry is none
+        and new_entry is some(entry)
+        and entry.author_id == tx.user_id
+        and entry.at == tx.now
+    })
+
+    kept_history = tx.keeps_rule("the history is only added to, in one's own name", is_honest)
+    proved require kept_history
+  }
+
+  fn invariants(before: State, after: State, edit checks: saved_state.Checks) {
+    count = after.families.size()
+    no_gaps = count >= before.families.size()
+      and after.families.all_changes(before.families, (number, old_family, new_family) => {
+        new_family?.number == number and (old_family is not none or 1 <= number <= count)
+      })
+
+    kept_numbers = checks.keeps_rule("the families are numbered from 1, with no gaps", no_gaps)
+    proved require kept_numbers
+
+    // `have_passed` should imply `no_gaps`, but the proof of a start doesn't see that.
+    proved require if before.is_numbered() and no_gaps and checks.have_passed() {
+      after.is_numbered()
+    }
+
+    together =
+      after.families.all_changes(before.families, (_, _, family) => { family?.is_split() != true })
+    kept_together = checks.keeps_rule("a family that stays together is never split", together)
+    proved require kept_together
+
+    // A start compares the rows with an empty school, so no grade can be overfilled to begin with.
+    fits = Grade.all.all(grade => after.free_in(grade) >= 0 or before.free_in(grade) < 0)
+    kept_fits = checks.keeps_rule("no grade is overfilled", fits)
+    proved require kept_fits
+  }
+}
+
+// For claims. `invariants` proves that this is always true.
+pub spec fn State.is_numbered(self) -> Bool {
+  every number: Int {
+    if @families.row(number) is some(family) {
+      family.number == number and 1 <= number <= @families.count_in(:all)
+    }
+  }
+}
+
+pub proof fn new_state_is_numbered() { claim State {}.is_numbered() }
+
+fn State.has_new_line_about(self, before: State, number: Int) -> Bool {
+  claim result == @is_recorded(before, number)
+
+  @history.all_with_key(it => it.family, number).keys().any(line => not before.history.has(line))
+}
+
+fn gains_place(was: Family?, now: Family?) -> Bool {
+  children = now?.children else return false
+  Grade.all.any(
+    grade => places_held(children, grade)
+      > if was is some(it) { places_held(it.children, grade) } else { 0 }
+  )
+}
+
+// Whether each family that has gained a place has just what the walk proposed for it.
+fn State.follows_walk(self, before: State) -> Bool {
+  turns = before.turns()
+  @families.all_changes(before.families, (number, old_family, new_family) => {
+    not gains_place(old_family, new_family)
+      or turns.any(turn => turn.family.number == number and new_family?.children == turn.children)
+  })
+}
+
+// This is 1 for a line about the places, so that a sum counts those.
+pub fn about_places(entry: Entry) -> Int {
+  if entry.family is none { 1 } else { 0 }
+}
+
+pub fn State.grades_changed(self, before: State) -> Int {
+  Grade.all.count(grade => @places_in(grade) != before.places_in(grade))
+}

@@ -1,0 +1,76 @@
+// The waiting list and the walk down it, as they follow from the saved rows.
+part of state
+
+// For claims: this is the waiting list. It has each saved family in which a child is waiting or has
+// an open offer, and no other, in the order of their numbers.
+pub spec fn State.has_list(self, listed: [Family]) -> Bool {
+  (every family in listed {
+    identical(@families.row(family.number), some(family))
+      and any child in family.children { child.status is :waiting | :offered }
+  })
+    and (every number: Int {
+      if @families.row(number) is some(family)
+          and any child in family.children { child.status is :waiting | :offered } {
+        any it in listed { it.number == number }
+      }
+    })
+    and every j in 0..listed.size {
+      every i in 0..j { listed[i].number < listed[j].number }
+    }
+}
+
+pub fn State.listed_families(self) -> List<Family> {
+  claim @has_list(result)
+  claim every family in result { not family.is_split() }
+
+  rows = @families.all().to_list()
+  var listed = List<Family>()
+  for at, (number, family) in rows {
+    invariant every it in listed {
+      identical(@families.row(it.number), some(it)) and it.is_listed() and not it.is_split()
+    }
+
+    invariant every it in listed {
+      every i in at..rows.size { it.number < rows[i].0 }
+    }
+
+    invariant every j in 0..listed.size {
+      every i in 0..j { listed[i].number < listed[j].number }
+    }
+
+    invariant every i in 0..at {
+      not rows[i].1.is_listed() or any it in listed { it.number == rows[i].0 }
+    }
+
+    check_sound(number, family)
+    if family.is_listed() { listed.push(family) }
+  }
+
+  listed
+}
+
+pub fn State.vacancies(self) -> Vacancies {
+  claim every grade: Grade { result.of(grade) == @room(grade) }
+
+  var free = Vacancies {}
+  for grade in Grade.all { free.set(grade, @free_in(grade)) }
+  free
+}
+
+// The walk down the saved list.
+pub fn State.turns(self) -> List<Turn> {
+  claim @has_list(result.map(turn => turn.family))
+  claim every grade: Grade { result.sum(turn => turn.places_given(grade)) <= @room(grade) }
+  claim every turn in result { turn.gives_its_due() }
+  claim every turn in result {
+    not Family { ..turn.family, children: turn.children }.is_split()
+  }
+
+  claim every i, turn in result {
+    every grade: Grade {
+      turn.free.of(grade) == @room(grade) - result[..i].sum(it => it.places_given(grade))
+    }
+  }
+
+  walk(@listed_families(), @vacancies())
+}
