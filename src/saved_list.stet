@@ -72,5 +72,9 @@ pub fn State.turns(self) -> List<Turn> {
     }
   }
 
+  claim every j, turn in result {
+    every i in 0..j { not turn.overtakes(result[i]) }
+  }
+
   walk(@listed_families(), @vacancies())
 }

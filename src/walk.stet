@@ -82,7 +82,7 @@ spec fn Turn.is_fair(self, ahead: [Turn], at_start: Vacancies) -> Bool {
   }
 }
 
-spec fn Turn.overtakes(self, ahead: Turn) -> Bool {
+pub spec fn Turn.overtakes(self, ahead: Turn) -> Bool {
   may_take_places(ahead.family, ahead.free) and any grade: Grade {
     @places_given(grade) > 0 and places_needed(ahead.children, grade) > 0
   }
