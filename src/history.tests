@@ -1,7 +1,11 @@
 import test_tabs { css }
-import server/scenarios
+import server/scenarios { TestClient, wait }
+import ../share/answer { Answer }
+import ./answers { record_answer }
 import ./corrections { correct }
-import ./school { at_school, set_places }
+import ./leaving
+import ./offers { march, offer }
+import ./school { at_school, set_places, version_of }
 
 with scenarios, test_tabs
 
@@ -43,5 +47,57 @@ test "the history's second page starts where the first one ends" {
     expect first.last() == "Haddad: Added the family to the waiting list."
     tab.click("Older")
     expect tab.texts(css(".events p"))[0] == "Okafor: Added the family to the waiting list."
+  })
+}
+
+fn latest(client: TestClient, count: Int) -> List<Text> {
+  events = client.send(Server.history.recent(none)).events[..count].reversed()
+  events.map(it => "{it.author}, {it.family?.name else "places"}: {it.text}")
+}
+
+test "each answer's line says what it was, for just the children in the offer" {
+  at_school((rita, _) => {
+    (answer, wording) = each(
+      (Answer.accepted, "Recorded that the family accepted"),
+      (Answer.declined, "Recorded that the family declined"),
+      (Answer.waits_for_all, "Recorded that the family will wait for every place, and declined"),
+      (Answer.no_reply, "Recorded that the family never answered"),
+      (Answer.taken_back, "Took back"),
+    )
+    offer(rita, [3], march(1))
+    wait(11h)
+    record_answer(rita, 3, answer)
+    expect latest(rita, 1) == ["rita, Rossi: {wording} the offer for Gia (Grade 1)."]
+  })
+}
+
+test "each other change has a line that says what it did, to whom" {
+  at_school((rita, omar) => {
+    offer(rita, [1, 3])
+    rita.send(Server.offers.move_deadline(version_of(rita, 3), march(12)))
+    record_answer(rita, 3, :declined)
+    rita.send(Server.leaving.put_back(version_of(rita, 3)))
+    omar.send(Server.leaving.withdraw(version_of(omar, 6)))
+    correct(omar, 3, it => { it.phone = "050 123" })
+    correct(omar, 3, it => {
+      it.name = "Russo"
+      it.accepts_partial = false
+    })
+
+    // Neither a correction nor a grade that changes nothing gets a line.
+    correct(omar, 3, _ => {})
+    set_places(rita, [(:kg1, 3), (:kg2, 1), (:g7, 0)])
+    expect latest(omar, 10) == [
+      "rita, Okafor: Made an offer for Ada (Grade 3), Chidi (KG 1), to be answered by Mar 8, 2027.",
+      "rita, Russo: Made an offer for Gia (Grade 1), to be answered by Mar 8, 2027.",
+      "rita, Russo: Moved the deadline to Mar 12, 2027.",
+      "rita, Russo: Recorded that the family declined the offer for Gia (Grade 1).",
+      "rita, Russo: Put Gia (Grade 1) back on the list.",
+      "omar, Mehta: Withdrew the family's application.",
+      "omar, Russo: Changed the contact details or notes.",
+      "omar, Russo: Changed the name from Rossi to Russo. Noted that the family wouldn't accept a partial offer.",
+      "rita, places: Changed the places in KG 1 from 2 to 3.",
+      "rita, places: Changed the places in Grade 7 from 2 to 0.",
+    ]
   })
 }
