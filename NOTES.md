@@ -25,13 +25,13 @@ Each has the answer that the app gives today.
 | An admin | Do all that, and give out roles. An admin can demote or disable another. |
 
 ## Other rules
-- The registrar enters each grade's places for new pupils. Its free places are those less the ones offered or accepted, so the number can't be set below what's taken.
+- The registrar enters each grade's places for new pupils, up to 999. Its free places are those less the ones offered or accepted, so the number can't be set below what's taken.
 - An application has from 1 to 20 children.
 - A child can't be in two applications under the same email address, unless it has left one of them.
 - If there's one place for two siblings whose family accepts a partial offer, it goes to the one entered first.
 - Positions count the families that are waiting or have an open offer.
 - Several offers that are confirmed together are all made, or none is.
-- An offer has a deadline, from today in Dubai to a year on. The app sends nothing to families, but a family's page drafts the offer in your own mail program.
+- An offer has a deadline, from today in Dubai to 365 days on. The app sends nothing to families, but a family's page drafts the offer in your own mail program.
 - If a place opens for a waiting sibling while a partial offer is open, offering it adds it to that offer, under the new deadline.
 - An overdue offer holds its places until the registrar records an answer, so a late acceptance still counts. "No reply" is a decline, and can only be recorded after the deadline.
 - An offer that's taken back frees its places, and the family waits at the same position.

@@ -24,6 +24,28 @@ test "a family that changes its mind keeps its position" {
   })
 }
 
+test "a correction saves everything that was typed, for that family alone" {
+  at_school((_, omar) => {
+    other = omar.send(Server.families.one(1)).details
+    var typed =
+      families.details_of("Haddadi", [("Leena", :g4), ("Sami", :g6)], accepts_partial: true)
+    typed.phone = "050 123"
+    typed.notes = "Moving in June"
+    correct(omar, 2, it => { it = copy typed })
+    expect omar.send(Server.families.one(2)).details == typed
+    expect omar.send(Server.families.one(1)).details == other
+  })
+}
+
+test "a correction can't put a child in two applications" {
+  at_school((_, omar) => {
+    email = omar.send(Server.families.one(5)).details.email
+    correct(omar, 1, it => { it.email = email })
+    expect correct(omar, 1, it => { it.children[0].name = "Yuki" }) fails e
+      and e.message == "Yuki is already in application 5, with this email address."
+  })
+}
+
 test "a child with a place can be renamed, but not moved or removed" {
   at_school((rita, omar) => {
     offer(rita, [1])

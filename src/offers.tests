@@ -1,11 +1,14 @@
-import calls { ExportCall }
+import calls { Edit, ExportCall }
 import tasks
 import test_tabs { css }
 import server/scenarios { TestClient, anonymous, becomes_true, wait }
 import ./account
 import ./families
 import ./people
-import ./school { at_school, free_in, listed, set_places, statuses }
+import ./school { at_school, free_in, listed, set_places, statuses, version_of }
+import ./corrections
+import ./leaving
+import ../share/family { Status }
 import ./waiting_list
 
 with scenarios
@@ -78,6 +81,29 @@ test "of several offers that race for the last place, one is made" {
   })
 }
 
+test "an offer that races with a withdrawal and a correction is made whole, or not at all" {
+  at_school((rita, omar) => {
+    (call, version) = (offering(rita, [1]), version_of(omar, 1))
+    seen = omar.send(Server.families.one(1)).details
+    var typed = copy seen
+    typed.children[0].grade = :g9
+    simulate(only: [], () => {
+      won = tasks
+        .map_index(3, i => match i {
+          0 => rita.post_call(call)
+          1 => omar.post_call(Server.leaving.withdraw(version))
+          else => omar.post_call(Server.corrections.save(1, Edit.of(seen, typed)))
+        })
+        .map(reply => reply.status() == 200)
+
+      expect won.count(it => it) == 1
+      status: Status = if won[0] { :offered } else if won[1] { :withdrawn } else { :waiting }
+      expect statuses(rita, 1) == [status, status]
+      expect omar.send(Server.families.one(1)).details == if won[2] { typed } else { seen }
+    })
+  })
+}
+
 test "offers are saved whole and once, even if the server crashes or its disk fails" {
   at_school((rita, _) => {
     (same_call, call) = (rita.with_header("idempotency-key", "k1"), offering(rita, [1, 3]))
@@ -94,6 +120,11 @@ test "a deadline has to be from today in Dubai to a year on" {
     expect offer(rita, [3], march(1)) fails e and e.message == "That date has already passed."
     expect offer(rita, [3], time.Date { ..march(8), year: 2072 }) fails e
       and e.message == "Choose a date within a year."
+
+    // That's 365 days, and 2028 is a leap year.
+    expect offer(rita, [3], time.Date { ..march(2), year: 2028 }) fails e
+      and e.message == "Choose a date within a year."
+    offer(rita, [3], time.Date { ..march(1), year: 2028 })
   })
 }
 

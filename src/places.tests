@@ -22,6 +22,16 @@ test "the registrar sets a grade's places, but not to less than none" with test_
   })
 }
 
+test "a grade can have 999 places, and no more" {
+  at_school((rita, _) => {
+    set_places(rita, [(:g12, 999)])
+    expect rita.send(Server.places.list())[Int(Grade.g12)].places == 999
+    opening = Opening { grade: :g12, admitted: [], displaced: [], gain: 0 }
+    expect rita.send(Server.places.add_one(Seen.of(opening))) fails e
+      and e.message == "Grade 12 can't have any more places."
+  })
+}
+
 test "an officer can read the places but not set them, and a visitor can do neither" {
   play(() => {
     officer = joined("omar")
