@@ -1,7 +1,6 @@
 // Entering families, and looking them up.
 import server/backend { Tx, User }
-import ../share/family { Child, Family, places_held }
-import ../share/grades { Grade }
+import ../share/family { Child, Family }
 import ./access
 import ./details { Details, check_no_duplicate }
 import ./state { Contact, State }
@@ -49,7 +48,6 @@ export mutation add(user: User, edit db: State, edit tx: Tx, entered: Details) -
     entered_at: tx.now,
   }
 
-  prove every grade: Grade { places_held(family.children, grade) == 0 }
   check_no_duplicate(db, user, family, entered.contact())
   db.save_family(tx, family, "Added the family to the waiting list.")
   db.save_contact(number, entered.contact())

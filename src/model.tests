@@ -1,5 +1,5 @@
 // A slow, plain admissions office, written from NOTES.md. It calls none of the code that it checks.
-// Generated steps are taken in both, and then everything that the screens are sent is compared.
+// Generated steps are taken in both, and then the families, the list and its figures are compared.
 import calls { Edit, Seen }
 import time
 import server/backend { Tx, fake_user }
@@ -7,6 +7,7 @@ import server/saved_state
 import ../share/answer { Answer }
 import ../share/family { ChildId, Status, Version }
 import ../share/grades { Grade }
+import ./access
 import ./answers
 import ./corrections
 import ./details { ChildDetails, Children }
@@ -20,7 +21,6 @@ import ./roles { Role }
 import ./state { State }
 import ./waiting_list
 import ./walk { Applicant, BusyGrade, families_of }
-import ./access
 
 const busy_grades = [Grade.pre_k, Grade.kg1, Grade.kg2]
 

@@ -81,9 +81,21 @@ export mutation make(
     .filter(turn => chosen.has(turn.family.number) and not turn.proposed().is_empty())
     .map(turn => Proposal(turn))
   seen.check_unchanged(current, "The list has changed since you saw it, so no offer was made.")
+
+  // So each proposal that was seen is one of the walk's.
+  prove every proposal in seen.value {
+    any turn in turns {
+      turn.family.number == proposal.number
+        and turn.family.revision == proposal.revision
+        and newly_offered(turn.family.children, turn.children).map(child => child.id)
+          == proposal.children
+    }
+  }
+
   offer_to(edit db, tx, turns, chosen, reply_by)
 }
 
+// The family is saved with the children that its turn proposed, and the deadline.
 spec fn has_offer(db: State, turn: Turn, reply_by: time.Date) -> Bool {
   db.families.row(turn.family.number) is some(now)
     and now == Family {

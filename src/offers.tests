@@ -2,13 +2,13 @@ import calls { Edit, ExportCall }
 import tasks
 import test_tabs { css }
 import server/scenarios { TestClient, anonymous, becomes_true, wait }
+import ../share/family { Status }
 import ./account
+import ./corrections
 import ./families
+import ./leaving
 import ./people
 import ./school { at_school, free_in, listed, set_places, statuses, version_of }
-import ./corrections
-import ./leaving
-import ../share/family { Status }
 import ./waiting_list
 
 with scenarios

@@ -3,10 +3,9 @@
 import server/backend { User }
 import ../share/family { Child, Family }
 import ../share/grades { Grade }
-import ./state { State }
-import ./waiting_list
-import ./walk { Turn, Vacancies, newly_offered, offered_since, walk }
 import ./access
+import ./state { State }
+import ./walk { Turn, Vacancies, newly_offered, offered_since, walk }
 
 // Some of one family's children. `with_places` is how many of the family would then have a place.
 pub data Siblings { key number: Int, name: Text, children: List<Child>, with_places: Int }

@@ -5,7 +5,6 @@ import ../share/grades { Grade, PlaceCount }
 import ./access
 import ./openings { Opening }
 import ./state { State, about_places }
-import ./waiting_list
 
 pub data GradePlaces { key grade: Grade, places: PlaceCount }
 
