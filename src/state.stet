@@ -55,10 +55,12 @@ pub spec fn State.room(self, grade: Grade) -> Int {
   (@places.row(Int(grade)) else 0) - @holders(grade)
 }
 
-// For claims: the places and every other family are as they were.
+// For claims: the places, and every other family and its contact details, are as they were.
 pub spec fn State.changes_only_family(self, before: State, number: Int) -> Bool {
   identical(@places, before.places) and every other: Int {
-    other == number or identical(@families.row(other), before.families.row(other))
+    other == number
+      or (identical(@families.row(other), before.families.row(other))
+        and identical(@contacts.row(other), before.contacts.row(other)))
   }
 }
 
