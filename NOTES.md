@@ -6,6 +6,7 @@ Each has the answer that the app gives today.
 - **May the registrar offer out of turn?** No. They can offer what the walk proposes, to any of the proposed families and in any order, and nothing else.
 - **Are places saved up for a family that's passed over?** No. They go to the next family that fits, so a large family can be passed over many times.
 - **Does a family that declines stay on the list?** The children in that offer leave it, and any sibling who was still waiting stays. A family that declines a partial offer can instead wait for every place at once, at the same position.
+- **Where does a child who's added later wait?** In the family's original turn, if the family is still on the list. The app knows a child only by its name, so an officer could add one who had declined under another spelling. The history would show who did.
 - **Is there a list for each school year?** No. There's one list, and one number of places for each grade from Pre-K to Grade 12.
 
 ## Rules that must always hold
@@ -21,7 +22,7 @@ Each has the answer that the app gives today.
 |-|-|
 | A visitor | Sign in, and see nothing else. Nobody joins without an invitation, and families have no accounts. |
 | An admissions officer | See every family, offer and grade. Enter and correct families, and withdraw one that holds no place. |
-| The registrar | Do all that, and set the places, make offers, take them back, record answers, withdraw any family, put one back, and invite or disable officers. |
+| The registrar | Do all that, and set the places, make offers, take them back, record answers, withdraw any family, put one back, correct a child who has left, and invite or disable officers. |
 | An admin | Do all that, and give out roles. An admin can demote or disable another. |
 
 ## Other rules

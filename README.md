@@ -9,30 +9,46 @@ Sign in, set the numbers under **Places**, and invite a registrar and some offic
 [NOTES.md](NOTES.md) has the rules, and says who may do what.
 
 ## What's proved
-`stet prove` shows that no mutation can break these. They're also checked on every save.
+`stet prove` shows that no mutation can break these, even one that's added later. They're also checked on every save.
 - No grade has more children offered or accepted than it has places.
 - The children of an all-or-none family always have the same status, so they're offered every place at once, or none.
-- No application is removed or renumbered, and a new one gets the next number.
-- Only a registrar or an admin sets the places, or gives, confirms or frees one.
-- Each change to a family or to the places adds to the history. Lines are only added in the caller's name, and are never altered. What they say is only tested.
+- A family only gains places if the walk proposes them, and then it's offered just those.
+- The applications are numbered from 1 with no gaps, and none is removed or renumbered.
+- Only a registrar or an admin sets the places, gives, confirms or frees one, sets a deadline, or records a decline.
+- Only they can change or remove a child who has declined or been withdrawn, or bring back a family that has left the list. That the same name can't be entered again beside it is only tested.
+- Each family that changes gets a new line of history about that family, and a change to the places gets a line for each grade. A line has the caller's name and the time, and is never altered. What it says is only tested.
+- Each change to a family raises its revision, by which an outdated decision is noticed.
 
-Those proofs trust Stet's store to make one change at a time, and rely on a check, made on every call, that the stored family is sound.
-
-These are proved of the functions that decide. That the server gives them the right rows, and then saves and shows their answers, is only tested.
-- The walk gives each family, in order, what it can take of the places that those ahead have left. Its proposals never add up to more than is free.
-- Any answer but an acceptance frees every place in the offer, and leaves those accepted earlier.
+These are proved of today's queries and mutations, from the saved rows to the reply or to what's saved.
+- **The list** has every family that's waiting or has an open offer, and no other, in the order that they were entered, with positions from 1. A new family comes after all the others.
+- **The walk** gives each family, in order, what it can take of the places that those ahead have left, with its first child first. Nobody is proposed a place for which a family ahead is left waiting, unless that family stays together and doesn't fit.
+- **The blocking grades** are just those with fewer places left than the family needs, with both numbers. A family is left waiting if and only if it has one. Each grade's places, free places and count of blocked families are right.
+- **An offer** is saved for just the children in the proposals that the page sent, at the revision that it sent, and those are the walk's.
+- **An answer** changes just the children in the offer, so a waiting sibling stays waiting. They wait again if it's taken back, and unless it's accepted, all of its places are free again. The registrar is never refused an acceptance, a decline or taking back, for an open offer that they've just seen.
+- **"One more place"** names just the children who would gain or lose a proposal, with the right total. It lists every grade where a family would gain and end up with two places or more, and no other, with the best first. Adding the place changes the list in just that way.
+- **Nobody else is touched.** Entering, correcting, offering, answering, moving a deadline, withdrawing and putting back leave every other family as it was, and setting the places changes no family. A correction gives and frees no place.
 
 The compiler checks that only one function can open a family's saved contact details. It takes a signed-in user.
 
+### Where the proofs stop
+- They trust Stet's store, which makes one change at a time, and its sign-in, which gives the caller's role.
+- They say nothing of a call that panics. They rely on a check, made on every call, that each stored family is under its own number and isn't split.
+- They share a few one-line definitions with the code, such as which statuses hold a place and each role's rank. Those are only tested.
+- They end at the server. That the page draws its answers, and sends back what it drew, is only tested.
+- Apart from those three answers, that a valid change is accepted is only tested.
+
+Two rules are checked on every save, and aren't proved: a visitor changes no family or places, and an officer can't set someone else's name.
+
 ## What's only tested
 `stet test --scripts` covers the rest, including:
-- That an offer has to be just what the walk proposes, and that a family that's passed over keeps its position.
-- The blocking grades, "One more place", deadlines, duplicates, and the figures on the screens.
-- Outdated screens, people acting at once, lost replies, crashes, and that a visitor sees nothing.
+- That the whole office agrees with a plain model, over generated steps by each role. That compares what's refused, the families, the list, each grade's figures, "One more place" and who is in each family's history.
+- Deadlines, duplicates, what a correction and the places' form save, the history's wording, and the screens.
+- Who may invite, disable and give roles, and that nothing a visitor is sent depends on whether a family has applied.
+- Outdated screens, people acting at once, lost replies and crashes.
 - A list of 2,000 families. Each query reads the whole list, so the app suits one school and not a district.
 
 ## Reading the code
-Start with share/family.stet for the data, src/walk.stet for the walk, and src/state.stet for the rules. src/access.stet says who may do what, and the other files in src/ export what the screens in site/src/ call. src/school.tests has the small school that most scenes use.
+Start with share/family.stet for the data, src/walk.stet for the walk, src/state.stet for what's saved, and src/rules.stet for the rules. src/access.stet says who may do what, and the other files in src/ export what the screens in site/src/ call. src/school.tests has the small school that most scenes use, and src/model.tests has the plain model.
 
 The page uses Stet's look, data tables, dialogs, menus, toasts, tooltips and icons. It leaves out extra/sortable, since nobody may reorder the list; the combobox, since 15 grades fit a plain select; and tabs and panes, since each screen has its own address and scrolls as one page.
 
