@@ -58,6 +58,33 @@ test "a child with a place can be renamed, but not moved or removed" {
   })
 }
 
+test "an officer can't pass a place to another child by typing over a name" {
+  at_school((rita, omar) => {
+    families.enter(omar, "Silva", [("Ana", :g7), ("Rui", :g7), ("Leo", :g7)], accepts_partial: true)
+    offer(rita, [1, 7])
+    record_answer(rita, 1, :accepted)
+    refusal = "Only the registrar can rename a child who holds a place."
+
+    // A family that never applied would get the places that the Okafors accepted.
+    stranger = families.details_of("Friend", [("Zed", :g3), ("Zoe", :kg1)])
+    expect correct(omar, 1, it => { it = copy stranger }) fails e and e.message == refusal
+
+    // Leo, who's waiting, would get Ana's offer.
+    expect correct(omar, 7, it => {
+      it.children[0].name = "Leo"
+      it.children[2].name = "Ana"
+    }) fails e and e.message == refusal
+
+    // The rest of the family is still theirs to correct.
+    correct(omar, 7, it => {
+      it.name = "da Silva"
+      it.children[2].name = "Leon"
+    })
+
+    expect statuses(omar, 7) == [:offered, :offered, :waiting]
+  })
+}
+
 test "no correction splits a family that stays together" {
   at_school((rita, omar) => {
     offer(rita, [1, 3])
