@@ -53,6 +53,10 @@ pub fn Family.children_who(self, status: Status) -> List<Child> {
   @children.filter(child => child.status == status)
 }
 
+pub fn Family.children_with_places(self) -> List<Child> {
+  @children.filter(child => child.has_place())
+}
+
 pub fn Family.is_overdue(self, today: time.Date) -> Bool {
   @has(:offered) and @reply_by is some(day) and day < today
 }

@@ -19,8 +19,9 @@ pub State is saved_state.Stored {
     kept_places = tx.keeps_rule("only the registrar sets the places", is_registrar or same_places)
     proved require kept_places
 
+    // This compares names too, since a place that's given another name may be another child's.
     same_offers = families.all_changes(before.families, (_, old_family, new_family) => {
-      (old_family?.places() else []) == (new_family?.places() else [])
+      (old_family?.children_with_places() else []) == (new_family?.children_with_places() else [])
     })
 
     kept_offers = tx.keeps_rule(

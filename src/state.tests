@@ -80,6 +80,10 @@ test "only the registrar gives, confirms or frees a place" {
   expect broken_rule(:registrar, db => set_status(edit db, 1, 0, status)) is none
   expect broken_rule(:officer, db => db.families.put(5, family_of(5, [:g1], status: :offered)))
     == rule
+
+  role = each(Role.officer, Role.registrar)
+  expect broken_rule(role, db => change(edit db, 1, it => { it.children[0].name = "Other" }))
+    == unless_registrar(role, rule)
 }
 
 test "only the registrar sets a deadline or records a decline" {
