@@ -22,7 +22,7 @@ Each has the answer that the app gives today.
 |-|-|
 | A visitor | Sign in, and see nothing else. Nobody joins without an invitation, and families have no accounts. |
 | An admissions officer | See every family, offer and grade. Enter and correct families, and withdraw one that holds no place. |
-| The registrar | Do all that, and set the places, make offers, take them back, record answers, withdraw any family, put one back, correct a child who has left, and invite or disable officers. |
+| The registrar | Do all that, and set the places, make offers, take them back, record answers, withdraw any family, put one back, correct a child who holds a place or has left, and invite or disable officers. |
 | An admin | Do all that, and give out roles. An admin can demote or disable another. |
 
 ## Other rules
@@ -38,6 +38,7 @@ Each has the answer that the app gives today.
 - An offer that's taken back frees its places, and the family waits at the same position.
 - "One more place" lists each grade where one would admit siblings together, or let a child join a sibling. It also names whoever would then be passed over, so the gain can be none, or less.
 - A correction keeps the family's position. It can't move or remove a child who holds a place, or add a child to a family that's no longer on the list.
+- Only the registrar can rename a child who holds a place, since that could pass the place to another child.
 - Only the registrar can change or remove a child who has declined or been withdrawn, since it could then be entered again in the family's original turn.
 - Withdrawing a family frees every place that it holds, even an accepted one. No family is ever deleted.
 - The registrar can undo a decline or a withdrawal. Those children then wait in the family's original turn, so the families behind move down again.

@@ -14,6 +14,7 @@ pub table Duty   | wording: Str {
   record_answers | "record an answer"
   put_back       | "put a family back on the list"
   correct_leaver | "change or remove a child who has declined or been withdrawn"
+  rename_holder  | "rename a child who holds a place"
 }
 
 // An admin can do all that the registrar can.
@@ -32,9 +33,14 @@ pub fn withdrawal_refusal(rank: Int, saved: Family) -> Text? {
   "Only the registrar can withdraw a family that holds a place."
 }
 
-// A child who has left could be entered again, in the family's original turn, once its row had been
-// removed or renamed. That would put it back on the list, which is the registrar's decision.
 pub fn check_may_correct(tx: Tx, saved: Family, corrected: Family) {
+  // The app can't tell a typo that's mended from a place that's passed to another child.
+  if corrected.children_with_places() != saved.children_with_places() {
+    check_registrar(tx, :rename_holder)
+  }
+
+  // A child who has left could be entered again, in the family's original turn, once its row had been
+  // removed or renamed. That would put it back on the list, which is the registrar's decision.
   if saved.children.any(child => child.has_left() and not corrected.children.has(child)) {
     check_registrar(tx, :correct_leaver)
   }

@@ -46,10 +46,10 @@ test "a correction can't put a child in two applications" {
   })
 }
 
-test "a child with a place can be renamed, but not moved or removed" {
+test "the registrar can rename a child with a place, but nobody can move or remove one" {
   at_school((rita, omar) => {
     offer(rita, [1])
-    correct(omar, 1, it => { it.children[0].name = "Adaeze" })
+    correct(rita, 1, it => { it.children[0].name = "Adaeze" })
     expect statuses(omar, 1) == [:offered, :offered]
     expect correct(omar, 1, it => { it.children[0].grade = :g4 }) fails e
       and e.message.starts_with("A child who holds a place")

@@ -33,6 +33,7 @@ type Correction =
   | add_child(BusyGrade)
   | remove_child(Pick)
   | move_child(Pick, BusyGrade)
+  | rename_child(Pick)
 
 type Step =
   | enter(Applicant)
@@ -46,7 +47,7 @@ type Step =
 
 // ## The model
 
-data Pupil { id: ChildId, grade: Grade, status: Status = :waiting }
+data Pupil { id: ChildId, name: Text, grade: Grade, status: Status = :waiting }
 data Household { accepts_partial: Bool, pupils: List<Pupil>, authors: List<Text> = [] }
 
 // There's a chair for each place, taken or not.
@@ -110,7 +111,8 @@ fn Office.take_step(edit self, role: Role, step: Step, new_id: ChildId) -> Bool 
   is_registrar = role is not :officer
   match step {
     :enter(applicant) => {
-      pupils = families_of([applicant])[0].children.map(it => Pupil { id: it.id, grade: it.grade })
+      pupils = families_of([applicant])[0].children
+        .map(it => Pupil { id: it.id, name: it.name, grade: it.grade })
       @households.push(Household { accepts_partial: applicant.accepts_partial, pupils })
       true
     }
@@ -184,7 +186,7 @@ fn Household.correct(
     :change_mind => @accepts_partial = not @accepts_partial
     :add_child(grade) => {
       if not @is_listed() { return false }
-      @pupils.push(Pupil { id: new_id, grade })
+      @pupils.push(Pupil { id: new_id, name: "Child {new_id}", grade })
     }
     :remove_child(pick) => {
       pupil = @pupils.remove(pick % @pupils.size)
@@ -195,6 +197,11 @@ fn Household.correct(
       if pupil.grade == grade { return true }
       if pupil.is_seated() or (pupil.is_gone() and not is_registrar) { return false }
       pupil.grade = grade
+    }
+    :rename_child(pick) => {
+      edit pupil = @pupils[pick % @pupils.size]
+      if pupil.status is not :waiting and not is_registrar { return false }
+      pupil.name = "Child {new_id}"
     }
   }
 
@@ -247,6 +254,7 @@ fn call(edit db: State, edit tx: Tx, step: Step, new_id: ChildId) {
           children.push(ChildDetails { id: new_id, name: "Child {new_id}", grade })
         :remove_child(pick) => _ = children.remove(pick % children.size)
         :move_child(pick, grade) => children[pick % children.size].grade = grade
+        :rename_child(pick) => children[pick % children.size].name = "Child {new_id}"
       }
 
       // The server refuses this as it reads the request.
@@ -273,7 +281,12 @@ fn expect_same(db: State, office: Office) {
   user = fake_user("anyone")
   saved = families.all(user, db).map(family => Household {
     accepts_partial: family.accepts_partial,
-    pupils: family.children.map(it => Pupil { id: it.id, grade: it.grade, status: it.status }),
+    pupils: family.children.map(it => Pupil {
+      id: it.id,
+      name: it.name,
+      grade: it.grade,
+      status: it.status,
+    }),
     authors: history.of_family(user, db, family.number).map(it => it.author).reversed(),
   })
 
