@@ -3,7 +3,7 @@ import server/scenarios
 import ./answers { record_answer }
 import ./families { enter }
 import ./offers { offer }
-import ./school { at_school, free_in, listed, version_of }
+import ./school { at_school, free_in, listed, statuses, version_of }
 
 with scenarios
 
@@ -51,5 +51,21 @@ test "a family that has applied again joins the end, and can't be put back as we
     expect listed(omar)[5] == "6 Tanaka: Yuki"
     expect rita.send(Server.leaving.put_back(version_of(rita, 5))) fails e
       and e.message.starts_with("Yuki is already in application 7")
+  })
+}
+
+test "undoing a withdrawal doesn't undo an earlier decline" with test_tabs {
+  at_school((rita, omar) => {
+    offer(rita, [3])
+    record_answer(rita, 3, :declined)
+    if each(false, true) { enter(omar, "Rossi", [("Gia", :g2)]) }
+    before_the_mistake = listed(rita)
+    omar.send(Server.leaving.withdraw(version_of(omar, 3)))
+
+    tab = rita.open_tab("/families/3")
+    tab.click("Put back on the list")
+    tab.click("Put them back")
+    expect statuses(rita, 3) == [:declined, :waiting]
+    expect listed(rita) == before_the_mistake
   })
 }
