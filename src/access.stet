@@ -39,8 +39,8 @@ pub fn check_may_correct(tx: Tx, saved: Family, corrected: Family) {
     check_registrar(tx, :rename_holder)
   }
 
-  // A child who has left could be entered again, in the family's original turn, once its row had been
-  // removed or renamed. That would put it back on the list, which is the registrar's decision.
+  // A child who has left could be entered again, in the family's original turn, once its row had
+  // been removed or renamed. That would put it back on the list, which is the registrar's decision.
   if saved.children.any(child => child.has_left() and not corrected.children.has(child)) {
     check_registrar(tx, :correct_leaver)
   }

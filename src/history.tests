@@ -76,7 +76,7 @@ test "each other change has a line that says what it did, to whom" {
     offer(rita, [1, 3])
     rita.send(Server.offers.move_deadline(version_of(rita, 3), march(12)))
     record_answer(rita, 3, :declined)
-    rita.send(Server.leaving.put_back(version_of(rita, 3)))
+    rita.send(Server.leaving.put_back(version_of(rita, 3), [0]))
     omar.send(Server.leaving.withdraw(version_of(omar, 6)))
     correct(omar, 3, it => { it.phone = "050 123" })
     correct(omar, 3, it => {

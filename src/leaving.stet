@@ -1,20 +1,27 @@
 // Withdrawing a family, and putting one back after a mistake. No family is ever deleted.
 import calls { Seen }
 import server/backend { Tx, User }
-import ../share/family { Child, Family, Status, Version, names_and_grades, places_held }
+import ../share/family { Child, ChildId, Family, Status, Version, names_and_grades, places_held }
 import ../share/grades { Grade }
 import ./access
 import ./details { check_no_duplicate }
 import ./state { State }
 
-// The family's children who had a status in `from` now have `to`, and the rest are as they were.
-spec fn has_moved(db: State, before: State, number: Int, from: [Status], to: Status) -> Bool {
+// The family's children for whom `moves` is true now have the status `to`, and the rest are as they
+// were.
+spec fn has_moved(
+  db: State,
+  before: State,
+  number: Int,
+  to: Status,
+  moves: fn(Child) -> Bool,
+) -> Bool {
   before.families.row(number) is some(was)
     and db.families.row(number) is some(now)
     and now == Family { ..was, children: now.children, revision: now.revision }
     and now.children.size == was.children.size
     and every i, child in was.children {
-      now.children[i] == if from.has(child.status) { Child { ..child, status: to } } else { child }
+      now.children[i] == if moves(child) { Child { ..child, status: to } } else { child }
     }
 }
 
@@ -22,7 +29,13 @@ spec fn has_moved(db: State, before: State, number: Int, from: [Status], to: Sta
 export mutation withdraw(user: User, edit db: State, edit tx: Tx, seen: Seen<Version>) {
   claim db.changes_only_family(old db, seen.value.number)
   claim if succeeds {
-    has_moved(db, old db, seen.value.number, [:waiting, :offered, :accepted], :withdrawn)
+    has_moved(
+      db,
+      old db,
+      seen.value.number,
+      :withdrawn,
+      it => it.status is :waiting | :offered | :accepted,
+    )
   }
 
   family = access.family_as_seen(db, user, seen)
@@ -38,11 +51,23 @@ export mutation withdraw(user: User, edit db: State, edit tx: Tx, seen: Seen<Ver
   db.save_family(tx, Family { ..family, children }, "Withdrew the family's application.")
 }
 
-// The children who declined or were withdrawn wait again, in the family's original turn.
-export mutation put_back(user: User, edit db: State, edit tx: Tx, seen: Seen<Version>) {
+// The chosen children, who declined or were withdrawn, wait again in the family's original turn.
+export mutation put_back(
+  user: User,
+  edit db: State,
+  edit tx: Tx,
+  seen: Seen<Version>,
+  chosen: List<ChildId>,
+) {
   claim db.changes_only_family(old db, seen.value.number)
   claim if succeeds {
-    has_moved(db, old db, seen.value.number, [:declined, :withdrawn], :waiting)
+    has_moved(
+      db,
+      old db,
+      seen.value.number,
+      :waiting,
+      it => chosen.has(it.id) and it.status is :declined | :withdrawn,
+    )
   }
 
   access.check_registrar(tx, :put_back)

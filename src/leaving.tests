@@ -16,7 +16,8 @@ test "an officer withdraws a waiting family, and only the registrar can put it b
     officers.click("Withdraw them")
     expect listed(omar)[0] == "1 Haddad: Lina Sami Noor"
     expect not officers.is_visible("Put back on the list")
-    expect omar.send(Server.leaving.put_back(version_of(omar, 1))) fails e and e.kind is :forbidden
+    expect omar.send(Server.leaving.put_back(version_of(omar, 1), [0, 1])) fails e
+      and e.kind is :forbidden
     expect rita.send(Server.leaving.withdraw(version_of(rita, 1))) fails e
       and e.message == "This family has already left."
 
@@ -24,7 +25,8 @@ test "an officer withdraws a waiting family, and only the registrar can put it b
     registrars.click("Put back on the list")
     registrars.click("Put them back")
     expect listed(omar) == at_first
-    expect rita.send(Server.leaving.put_back(version_of(rita, 1))) fails e and e.kind is :invalid
+    expect rita.send(Server.leaving.put_back(version_of(rita, 1), [0, 1])) fails e
+      and e.kind is :invalid
   })
 }
 
@@ -49,7 +51,7 @@ test "a family that has applied again joins the end, and can't be put back as we
     omar.send(Server.leaving.withdraw(version_of(omar, 5)))
     enter(omar, "Tanaka", [("Yuki", :g5)])
     expect listed(omar)[5] == "6 Tanaka: Yuki"
-    expect rita.send(Server.leaving.put_back(version_of(rita, 5))) fails e
+    expect rita.send(Server.leaving.put_back(version_of(rita, 5), [0])) fails e
       and e.message.starts_with("Yuki is already in application 7")
   })
 }

@@ -5,7 +5,7 @@ import time
 import server/backend { Tx, fake_user }
 import server/saved_state
 import ../share/answer { Answer }
-import ../share/family { ChildId, Status, Version }
+import ../share/family { Child, ChildId, Status, Version }
 import ../share/grades { Grade }
 import ./access
 import ./answers
@@ -42,7 +42,7 @@ type Step =
   | offer([Bool; 4])  // to each proposed family whose flag is set
   | answer(Pick, Answer)
   | withdraw(Pick)
-  | put_back(Pick)
+  | put_back(Pick, Pick?)  // one child, or else all who have left
   | correct(Pick, Correction)
 
 // ## The model
@@ -143,12 +143,7 @@ fn Office.take_step(edit self, role: Role, step: Step, new_id: ChildId) -> Bool 
       household.move([:waiting, :offered, :accepted], :withdrawn)
       is_allowed
     }
-    :put_back(pick) => {
-      edit household = @households[pick % @households.size]
-      is_allowed = is_registrar and household.pupils.any(it => it.is_gone())
-      household.move([:declined, :withdrawn], :waiting)
-      is_allowed
-    }
+    :put_back(pick, only) => is_registrar and @households[pick % @households.size].put_back(only)
     :correct(pick, correction) => {
       edit household = @households[pick % @households.size]
       household.correct(is_registrar, correction, new_id)
@@ -174,6 +169,20 @@ fn Household.answer(edit self, given: Answer) -> Bool {
   }
 
   true
+}
+
+fn Household.put_back(edit self, only: Pick?) -> Bool {
+  if only is some(pick) {
+    may_part = @accepts_partial or @pupils.size == 1
+    edit pupil = @pupils[pick % @pupils.size]
+    is_allowed = may_part and pupil.is_gone()
+    pupil.status = :waiting
+    return is_allowed
+  }
+
+  is_allowed = @pupils.any(it => it.is_gone())
+  @move([:declined, :withdrawn], :waiting)
+  is_allowed
 }
 
 fn Household.correct(
@@ -244,7 +253,16 @@ fn call(edit db: State, edit tx: Tx, step: Step, new_id: ChildId) {
     }
     :answer(pick, given) => answers.record(user, edit db, edit tx, version_of(db, pick), given)
     :withdraw(pick) => leaving.withdraw(user, edit db, edit tx, version_of(db, pick))
-    :put_back(pick) => leaving.put_back(user, edit db, edit tx, version_of(db, pick))
+    :put_back(which, only) => {
+      children = file_of(db, which).family.children
+      chosen: List<Child> = if only is some(pick) {
+        [children[pick % children.size]]
+      } else {
+        children.filter(it => it.has_left())
+      }
+
+      leaving.put_back(user, edit db, edit tx, version_of(db, which), chosen.map(it => it.id))
+    }
     :correct(which, correction) => {
       file = file_of(db, which)
       var typed = copy file.details, children: List<ChildDetails> = copy file.details.children

@@ -32,7 +32,8 @@ pub view LeavingButtons(family: Family, may_withdraw: Bool, is_registrar: Bool) 
 
     detail = "They go ahead of every family that was entered after them. If they should wait their turn afresh, add them as a new family instead."
     if await dialog.confirm("Put the {family.name} family back?", detail, accept: "Put them back") {
-      await Server.leaving.put_back(@decision.seen)
+      leavers = family.children.filter(child => child.has_left())
+      await Server.leaving.put_back(@decision.seen, leavers.map(child => child.id))
     }
   }
 
