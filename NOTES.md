@@ -41,4 +41,4 @@ Each has the answer that the app gives today.
 - Only the registrar can rename a child who holds a place, since that could pass the place to another child.
 - Only the registrar can change or remove a child who has declined or been withdrawn, since it could then be entered again in the family's original turn.
 - Withdrawing a family frees every place that it holds, even an accepted one. No family is ever deleted.
-- The registrar can undo a decline or a withdrawal. Those children then wait in the family's original turn, so the families behind move down again.
+- The registrar can undo a decline or a withdrawal, for the children that they choose, or for the whole of an all-or-none family. Those children then wait in the family's original turn, so the families behind move down again.

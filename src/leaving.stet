@@ -72,12 +72,12 @@ export mutation put_back(
 
   access.check_registrar(tx, :put_back)
   saved = access.family_as_seen(db, user, seen)
-  returning = saved.children.filter(child => child.has_left())
+  returning = saved.children.filter(child => chosen.has(child.id) and child.has_left())
   if returning.is_empty() {
-    fail calls.invalid("No child in this family has declined or been withdrawn.")
+    fail calls.invalid("Choose a child who has declined or been withdrawn.")
   }
 
-  children = saved.children.map(child => if child.has_left() {
+  children = saved.children.map(child => if chosen.has(child.id) and child.has_left() {
     Child { ..child, status: :waiting }
   } else {
     child
@@ -88,6 +88,10 @@ export mutation put_back(
   }
 
   family = Family { ..saved, children }
+  if family.is_split() {
+    fail calls.invalid("An all-or-none family is put back whole.")
+  }
+
   check_no_duplicate(db, user, family, access.contact(db, user, family.number))
   db.save_family(tx, family, "Put {names_and_grades(returning)} back on the list.")
 }

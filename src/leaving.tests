@@ -3,7 +3,7 @@ import server/scenarios
 import ./answers { record_answer }
 import ./families { enter }
 import ./offers { offer }
-import ./school { at_school, free_in, listed, statuses, version_of }
+import ./school { at_school, free_in, listed, set_places, statuses, version_of }
 
 with scenarios
 
@@ -69,5 +69,39 @@ test "undoing a withdrawal doesn't undo an earlier decline" with test_tabs {
     tab.click("Put them back")
     expect statuses(rita, 3) == [:declined, :waiting]
     expect listed(rita) == before_the_mistake
+  })
+}
+
+test "of two declines, the registrar undoes the one that was a mistake" with test_tabs {
+  at_school((rita, _) => {
+    for places in 0..=1 {
+      set_places(rita, [(:g9, places)])
+      offer(rita, [3])
+      record_answer(rita, 3, :declined)
+    }
+
+    tab = rita.open_tab("/families/3")
+    tab.click("Put back on the list")
+    tab.click("Gia (Grade 1), declined")
+    tab.click("Marco (Grade 9), declined")
+    tab.click("Put them back")
+    expect tab.is_visible("Choose a child who has declined or been withdrawn.")
+    tab.click("Marco (Grade 9), declined")
+    tab.click("Put them back")
+    expect statuses(rita, 3) == [:declined, :waiting]
+    expect tab.texts(css(".events p"))[0] == "Put Marco (Grade 9) back on the list."
+  })
+}
+
+test "a family that stays together can't be put back in part" with test_tabs {
+  at_school((rita, _) => {
+    rita.send(Server.leaving.withdraw(version_of(rita, 1)))
+    expect rita.send(Server.leaving.put_back(version_of(rita, 1), [0])) fails e
+      and e.message == "An all-or-none family is put back whole."
+
+    tab = rita.open_tab("/families/1")
+    tab.click("Put back on the list")
+    expect tab.is_checked("Ada (Grade 3), withdrawn")
+      and tab.is_disabled("Ada (Grade 3), withdrawn")
   })
 }

@@ -6,6 +6,7 @@ import ../../src/leaving
 
 pub view LeavingButtons(family: Family, may_withdraw: Bool, is_registrar: Bool) {
   live decision = calls.deciding_on(family.version())
+  var is_putting_back = false
 
   action withdraw() {
     skip if running
@@ -27,20 +28,49 @@ pub view LeavingButtons(family: Family, may_withdraw: Bool, is_registrar: Bool) 
     }
   }
 
-  action put_back() {
-    skip if running
-
-    detail = "They go ahead of every family that was entered after them. If they should wait their turn afresh, add them as a new family instead."
-    if await dialog.confirm("Put the {family.name} family back?", detail, accept: "Put them back") {
-      leavers = family.children.filter(child => child.has_left())
-      await Server.leaving.put_back(@decision.seen, leavers.map(child => child.id))
-    }
-  }
-
   if is_registrar and family.children.any(child => child.has_left()) {
-    <button on.click={put_back()}>"Put back on the list"</button>
+    <button on.click={@is_putting_back = true}>"Put back on the list"</button>
   }
   if may_withdraw {
     <button class="ghost" on.click={withdraw()}>"Withdraw"</button>
   }
+  if @is_putting_back {
+    <dialog.Dialog aria-label="Put back on the list" on.close={@is_putting_back = false}>
+      <form
+        on.submit={
+          await Server.leaving.put_back(@decision.seen, form)
+          @is_putting_back = false
+        }
+      >
+        <h2>"Put the {family.name} family back?"</h2>
+        <Leavers family={family}/>
+        <p>
+          "They go ahead of every family that was entered after them. If they should wait their turn afresh, add them as a new family instead."
+        </p>
+        <footer>
+          <button class="primary">"Put them back"</button>
+          <button type="button" on.click={@is_putting_back = false}>"Cancel"</button>
+        </footer>
+      </form>
+    </dialog.Dialog>
+  }
+}
+
+// A withdrawal is the last thing to have happened to a family, so it's the likeliest to be undone.
+view Leavers(family: Family) {
+  <fieldset name="chosen">
+    <legend>"Who waits again"</legend>
+    for child in family.children if child.has_left() {
+      <label>
+        <input
+          type="checkbox"
+          name="chosen"
+          value="{child.id}"
+          checked={child.status is :withdrawn or not family.has(:withdrawn)}
+          disabled={not family.accepts_partial}
+        />
+        "{child.name} ({child.grade.label}), {child.status.name}"
+      </label>
+    }
+  </fieldset>
 }
