@@ -119,6 +119,11 @@ test "an officer can't undo a decline by entering the child again" {
       and e.message == "Gia is in this family twice."
     expect correct(omar, 3, it => { it.children[1].name = "Gia" }) fails e
       and e.message == "Gia is in this family twice."
+    expect correct(omar, 3, it => it.children.push(ChildDetails {
+      ..again,
+      name: "Gia\u{200e}",
+    })) fails e and e.message.ends_with("is in this family twice.")
+
     expect statuses(omar, 3) == [:declined, :waiting]
 
     // The rest of the family is still theirs to correct, and the registrar can correct anyone.

@@ -65,6 +65,16 @@ test "a child can't be entered twice, but families may share an agent's address"
   })
 }
 
+test "a pasted name is the same child as a typed one that looks the same" {
+  play(() => {
+    omar = joined("omar")
+    enter(omar, "Haddad", [("Abdul Rahman", :g1)])
+    pasted = each("Abdul  Rahman", "Abdul\u{a0}Rahman", "\u{202a}Abdul Rahman\u{202c}")
+    expect enter(omar, "Haddad", [(pasted, :g1)]) fails e
+      and e.message.ends_with("is already in application 1, with this email address.")
+  })
+}
+
 test "a family is added once, even if it's sent again after a restart" {
   play(() => {
     omar = joined("omar")
