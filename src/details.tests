@@ -1,0 +1,71 @@
+import server/backend { fake_user }
+import ../share/family { family_of }
+import ./families { details_of }
+
+// Each has the forms of one word that a reader can't tell apart, or that differ only in case.
+const words: List<[Text; 3]> = [
+  ["Abdul", "ABDUL", "abdul"],
+  ["Zoe", "ZOE", "\u{ff3a}\u{ff4f}\u{ff45}"],
+  ["Zo\u{eb}", "Zoe\u{308}", "ZO\u{cb}"],
+  ["Sofia", "So\u{fb01}a", "sofia"],
+  ["نور", "\u{fee7}\u{feee}\u{fead}", "نو\u{200d}ر"],
+]
+
+const gaps: List<Text> = [" ", "  ", "\u{a0}", "\t", "\u{202f}", " \u{200f} "]
+
+const unseen: List<Text> = [
+  "",
+  " ",
+  "\u{200b}",
+  "\u{200e}",
+  "\u{61c}",
+  "\u{202b}",
+  "\u{2069}",
+  "\u{ad}",
+]
+
+// One way to write a word, and what's round it. Each number is counted round its list.
+data Spelling { form: u8, gap: u8, before: u8, after: u8 }
+
+fn written(name: [u8], spellings: [Spelling]) -> Text {
+  var text = ""
+  for i, word in name {
+    Spelling { form, gap, before, after } = spellings[i]
+    if i > 0 { text.add(gaps[Int(gap) % gaps.size]) }
+    text.add(unseen[Int(before) % unseen.size])
+    text.add(words[Int(word) % words.size][Int(form) % 3])
+    text.add(unseen[Int(after) % unseen.size])
+  }
+
+  text
+}
+
+// Whether a child with the second name is refused, once one with the first is entered.
+fn is_refused(first: Str, second: Str, are_in_one_application: Bool) -> Bool {
+  var db = State {}, earlier = family_of(1, [:g1]), later = family_of(2, [:g1, :g2])
+  earlier.children[0].name = first
+  later.children[0].name = second
+  contact = details_of("Haddad", [("Lina", :g1)]).contact()
+  if are_in_one_application {
+    later.children[1].name = first
+  } else {
+    db.families.put(1, earlier)
+    db.save_contact(1, contact)
+  }
+
+  check_no_duplicate(db, fake_user("omar"), later, contact) catch _ { return true }
+  false
+}
+
+test "a child is refused as a duplicate just if its name reads the same" (
+  name: [u8; 2],
+  first: [Spelling; 2],
+  second: [Spelling; 2],
+) {
+  are_in_one_application = each(false, true)
+  for last_word in 0..words.size {
+    other = written([name[0], u8(last_word)], second)
+    expect is_refused(written(name, first), other, are_in_one_application)
+      == (last_word == Int(name[1]) % words.size)
+  }
+}
