@@ -28,7 +28,7 @@ Each has the answer that the app gives today.
 ## Other rules
 - The registrar enters each grade's places for new pupils, up to 999. Its free places are those less the ones offered or accepted, so the number can't be set below what's taken.
 - An application has from 1 to 20 children.
-- A child can't be in two applications under the same email address, unless it has left one of them.
+- A child can't be in two applications under the same email address, unless it has left one of them. Two names are the same if they differ only in case, spacing or characters that can't be seen.
 - If there's one place for two siblings whose family accepts a partial offer, it goes to the one entered first.
 - Positions count the families that are waiting or have an open offer.
 - Several offers that are confirmed together are all made, or none is.

@@ -6,6 +6,7 @@ import server/backend { User }
 import ../share/family { Child, ChildId, Family, Name }
 import ../share/grades { Grade }
 import ./access
+import ./names { is_same_name }
 import ./state { Contact, Notes, Phone, State }
 
 pub data ChildDetails { key id: ChildId, name: Name, grade: Grade }
@@ -55,9 +56,7 @@ pub fn check_no_duplicate(db: State, user: User, family: Family, contact: Contac
 
   for other in db.families.all().values() {
     if other.number == family.number { continue }
-    if not is_same_name("{access.contact(db, user, other.number).email}", "{contact.email}") {
-      continue
-    }
+    if not is_same_address(access.contact(db, user, other.number).email, contact.email) { continue }
 
     if child_in_both(family, other) is some(name) {
       fail calls.invalid(
@@ -78,6 +77,6 @@ fn child_in_both(family: Family, other: Family) -> Text? {
   none
 }
 
-fn is_same_name(first: Str, second: Str) -> Bool {
-  unicode.name_key(first) == unicode.name_key(second)
+fn is_same_address(first: Email, second: Email) -> Bool {
+  unicode.equals_no_case("{first}", "{second}")
 }

@@ -69,3 +69,11 @@ test "a child is refused as a duplicate just if its name reads the same" (
       == (last_word == Int(name[1]) % words.size)
   }
 }
+
+test "an email address is the same in any case" {
+  var db = State {}, contact = details_of("Haddad", [("Lina", :g1)]).contact()
+  db.families.put(1, family_of(1, [:g1]))
+  db.save_contact(1, contact)
+  contact.email = Email.read("HADDAD@Example.org") else panic("that's an address")
+  expect check_no_duplicate(db, fake_user("omar"), family_of(2, [:g1]), contact) fails _
+}

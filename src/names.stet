@@ -1,0 +1,15 @@
+// Comparing the names that people type or paste.
+import unicode
+
+// Whether two names read the same. Case and spacing don't count, and nor do the unseen marks and
+// the other forms of letters that come with pasted text. Accents do.
+pub fn is_same_name(first: Str, second: Str) -> Bool { as_read(first) == as_read(second) }
+
+fn as_read(name: Str) -> Text {
+  var seen = ""
+  for c in name.chars {
+    if not unicode.is_default_ignorable(c) { seen.push_char(c) }
+  }
+
+  unicode.name_key(unicode.words(unicode.nfkc(seen)).join(" "))
+}
