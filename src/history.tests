@@ -1,10 +1,12 @@
 import test_tabs { css }
-import server/scenarios { TestClient, wait }
+import server/scenarios { TestClient, kill, start, wait }
 import ../share/answer { Answer }
+import ./account { signed_in }
 import ./answers { record_answer }
 import ./corrections { correct }
 import ./leaving
 import ./offers { march, offer }
+import ./people
 import ./school { at_school, set_places, version_of }
 
 with scenarios, test_tabs
@@ -99,5 +101,32 @@ test "each other change has a line that says what it did, to whom" {
       "rita, places: Changed the places in KG 1 from 2 to 3.",
       "rita, places: Changed the places in Grade 7 from 2 to 0.",
     ]
+  })
+}
+
+test "the history tells apart the admins that the settings have added" {
+  at_school((rita, _) => {
+    for i, name in ["admin", "second", "third"] {
+      kill()
+      start(["ADMIN_EMAIL={name}@example.com"])
+      set_places(signed_in(name), [(:g12, i + 1)])
+    }
+
+    authors = rita.send(Server.history.recent(none)).events[..3].map(it => it.author)
+    expect authors == ["Admin 3", "Admin 2", "Admin"]
+  })
+}
+
+test "nobody can be invited under a name that the history shows for someone else" {
+  at_school((rita, _) => {
+    name = each("omar", "Omar\u{200e}", "Admin")
+    expect rita.send(Server.people.invite(name, "other@example.com", :officer)) fails e
+      and e.kind is :invalid
+      and e.field == "name"
+
+    // An invitation can still be sent again.
+    for _ in 0..2 {
+      rita.send(Server.people.invite("Omar K.", "other@example.com", :officer))
+    }
   })
 }
