@@ -9,6 +9,7 @@ import server/saved_state
 import server/store
 import ../share/family { Family, Name, places_held }
 import ../share/grades { Grade, PlaceCount }
+import ./names { is_same_name }
 import ./roles { Role }
 import ./walk { Turn, Vacancies, walk }
 
@@ -43,6 +44,11 @@ pub type State {
 }
 
 pub State is store.Tables
+
+// Whether anyone but this member has the name.
+pub fn State.is_name_taken(self, name: Str, member_id: Str) -> Bool {
+  @names.all().to_list().any(((id, other)) => id != member_id and is_same_name(other, name))
+}
 
 pub fn State.places_in(self, grade: Grade) -> PlaceCount { @places.get(Int(grade)) else 0 }
 

@@ -68,6 +68,17 @@ test "an officer can't set someone else's name" {
   expect broken_rule(:registrar, db => db.names.put("bo", "Bo")) is none
 }
 
+fn name_two(edit db: State, first: UserName, second: UserName) {
+  db.names.put("bo", first)
+  db.names.put("cy", second)
+}
+
+test "nobody is given a name that someone else has" {
+  expect broken_rule(:admin, db => name_two(edit db, "Sam", "Sam K.")) is none
+  expect broken_rule(:admin, db => name_two(edit db, "Sam", each("Sam", "sam ")))
+    == "nobody is given a name that someone else has"
+}
+
 test "only the registrar sets the places" {
   expect broken_rule(:officer, db => db.places.put(0, 5)) == "only the registrar sets the places"
   expect broken_rule(each(Role.registrar, Role.admin), db => db.places.put(0, 5)) is none
