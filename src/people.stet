@@ -4,6 +4,7 @@
 //
 // Nothing here sets a password or an address, since whoever can do that can sign in as anyone, and
 // read what's private to them. People choose their own passwords, by a link that's mailed to them.
+import calls
 import server/backend { After, Staff, Tx }
 import server/members
 import server/password_reset
@@ -22,8 +23,18 @@ pub fn add_first_admin() {
     "ADMIN_PASSWORD",
     database,
     Role.admin.rank(),
-    (draft, admin) => { draft.state.names.insert(admin.id, "Admin") },
+    (draft, admin) => name_admin(edit draft.state, admin.id),
   )
+}
+
+fn name_admin(edit db: State, id: Str) {
+  var name: UserName = "Admin", count = 1
+  while db.is_name_taken(name, id) {
+    count += 1
+    name = "Admin {count}"
+  }
+
+  db.names.insert(id, name)
 }
 
 pub data Person {
@@ -64,6 +75,13 @@ Invitation is backend.Change {
     if @role is not :officer { roles.check_at_least(staff.role, :admin) }
     member = password_reset.invite(edit tx, @email, members.as_staff(staff), database)
     members.set_role(edit tx, member.id, @role.rank(), members.as_staff(staff), database)
+    if db.is_name_taken(@name, member.id) {
+      fail calls.invalid(
+        "Someone else has that name. Add an initial, to tell them apart.",
+        field: "name",
+      )
+    }
+
     db.names.put(member.id, @name)
   }
 }
