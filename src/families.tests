@@ -1,6 +1,6 @@
 import email { Email }
 import tasks
-import test_tabs { css }
+import test_tabs { BrowserTab, css }
 import server/scenarios { TestClient, anonymous, kill, start }
 import ../share/grades { Grade }
 import ./account { joined }
@@ -127,6 +127,39 @@ test "an officer enters a family once, even if the reply is lost" with test_tabs
     expect tab.texts(css(".contact p")) == ["Rana Haddad", "rana@example.org"]
     expect tab.is_visible("Application 1 · Entered Mar 1, 2027 · Accepts a partial offer")
     expect omar.send(Server.families.all()).size == 1
+  })
+}
+
+fn type_the_khans(tab: BrowserTab) {
+  tab.type("Family name", "Khan")
+  tab.type("Parent or guardian", "Sam Khan")
+  tab.type("Email", "khan@example.org")
+  for i, (name, grade) in [("Ali", "Grade 1"), ("Sara", "KG 2")] {
+    if i > 0 { tab.click("Add a child") }
+    tab.type("Name of child {i + 1}", name)
+    tab.type("Grade of child {i + 1}", grade)
+  }
+}
+
+test "a half-entered family is still there after a reload, or a look at another screen"
+    with test_tabs {
+  play(() => {
+    omar = joined("omar")
+    is_correction = each(false, true)
+    if is_correction { enter(omar, "Kahn", [("Ali", :g1)]) }
+    tab = omar.open_tab(if is_correction { "/families/1/edit" } else { "/families/new" })
+    type_the_khans(tab)
+    if each(false, true) {
+      tab.reload()
+    } else {
+      tab.click("Places")
+      tab.back()
+    }
+
+    expect tab.count(css(".child-fields")) == 2
+    tab.click(if is_correction { "Save" } else { "Add to the list" })
+    expect tab.texts(css(".child")) == ["Ali G1", "Sara KG2"]
+    expect tab.texts(css(".contact p")) == ["Sam Khan", "khan@example.org"]
   })
 }
 
