@@ -43,3 +43,4 @@ Each has the answer that the app gives today.
 - Withdrawing a family frees every place that it holds, even an accepted one. No family is ever deleted.
 - The registrar can undo a decline or a withdrawal, for the children that they choose, or for the whole of an all-or-none family. Those children then wait in the family's original turn, so the families behind move down again.
 - Nobody can be invited under a name that another account has, even a disabled one, since the history shows just names. The admins that the settings add are Admin, Admin 2 and so on.
+- What's typed about a family stays on the device, through a reload, until it's saved or canceled, or the person signs out.

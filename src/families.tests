@@ -3,7 +3,7 @@ import tasks
 import test_tabs { BrowserTab, css }
 import server/scenarios { TestClient, anonymous, kill, start }
 import ../share/grades { Grade }
-import ./account { joined }
+import ./account { joined, sign_in_by_form }
 import ./details { ChildDetails }
 import ./main { play }
 import ./offers { offer }
@@ -160,6 +160,18 @@ test "a half-entered family is still there after a reload, or a look at another 
     tab.click(if is_correction { "Save" } else { "Add to the list" })
     expect tab.texts(css(".child")) == ["Ali G1", "Sara KG2"]
     expect tab.texts(css(".contact p")) == ["Sam Khan", "khan@example.org"]
+  })
+}
+
+test "the form starts empty after a save, Cancel or signing out" with test_tabs {
+  play(() => {
+    tab = joined("omar").open_tab("/families/new")
+    type_the_khans(tab)
+    ending = each("Add to the list", "Cancel", "Sign out")
+    tab.click(ending)
+    if ending == "Sign out" { sign_in_by_form(tab, "omar", "a-password") }
+    tab.visit("/families/new")
+    expect tab.count(css(".child-fields")) == 1 and not tab.screen().contains("Khan")
   })
 }
 

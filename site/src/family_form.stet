@@ -1,4 +1,5 @@
 // The forms in which an officer enters a family, and corrects one.
+import drafts
 import editing { Draft }
 import icons { Icon }
 import router
@@ -26,9 +27,18 @@ view NewFamilyScreen() at "/families/new" in Shell {
     }
   >
     <FamilyFields draft={edit @draft}/>
+    <drafts.Autosave name="new family"/>
     <footer>
       <button class="primary">"Add to the list"</button>
-      <button type="button" on.click={router.push("/")}>"Cancel"</button>
+      <button
+        type="button"
+        on.click={
+          form.reset()
+          router.push("/")
+        }
+      >
+        "Cancel"
+      </button>
     </footer>
   </form>
 }
@@ -52,9 +62,18 @@ view EditFamilyScreen(number: Int) at "/families/{number}/edit" in Shell {
     }
   >
     <FamilyFields draft={edit @draft}/>
+    <drafts.Autosave name="correction"/>
     <footer>
       <button class="primary">"Save"</button>
-      <button type="button" on.click={router.push("/families/{number}")}>"Cancel"</button>
+      <button
+        type="button"
+        on.click={
+          form.reset()
+          router.push("/families/{number}")
+        }
+      >
+        "Cancel"
+      </button>
     </footer>
   </form>
 }
