@@ -5,8 +5,11 @@ Each has the answer that the app gives today.
 - **What orders the list?** The order in which families were entered. There's no priority for staff children or for siblings of pupils, and nobody can move a family.
 - **May the registrar offer out of turn?** No. They can offer what the walk proposes, to any of the proposed families and in any order, and nothing else.
 - **Are places saved up for a family that's passed over?** No. They go to the next family that fits, so a large family can be passed over many times.
-- **Does a family that declines stay on the list?** The children in that offer leave it, and any sibling who was still waiting stays. A family that declines a partial offer can instead wait for every place at once, at the same position.
-- **Where does a child who's added later wait?** In the family's original turn, if the family is still on the list. The app knows a child only by its name, so an officer could add one who had declined under another spelling. The history would show who did.
+- **Does a family that declines stay on the list?** The children in that offer leave it, and any sibling who was still waiting stays. A family that declines a partial offer can instead wait for every place at once, at the same position, unless one of its children has already accepted or left.
+- **Should adding or renaming a waiting child need the registrar?** It doesn't, and the child waits in the family's original turn. The app knows a child only by its name, so an officer could add one who had declined under another spelling, or type a newcomer over a family near the top. The history would show who did, with the old names, though not the old contact details.
+- **May adding a sibling to an open offer move its deadline?** It does, earlier or later, and the dialog doesn't warn of that. The two then get one answer. The alternative is a deadline and an answer for each offer.
+- **Can one child give up an accepted place?** Not alone. The registrar has to withdraw the family and put the others back, and a family ahead may then be proposed their places.
+- **May two families with one agent's email address each have a child of the same name?** No, the second is refused as a duplicate until a surname is added. The alternative is a warning that the officer can dismiss.
 - **Is there a list for each school year?** No. There's one list, and one number of places for each grade from Pre-K to Grade 12.
 
 ## Rules that must always hold

@@ -14,9 +14,9 @@ Sign in, set the numbers under **Places**, and invite a registrar and some offic
 - The children of an all-or-none family always have the same status, so they're offered every place at once, or none.
 - A family only gains places if the walk proposes them, and then it's offered just those.
 - The applications are numbered from 1 with no gaps, and none is removed or renumbered.
-- Only a registrar or an admin sets the places, gives, confirms or frees one, sets a deadline, or records a decline.
+- Only a registrar or an admin sets the places, gives, confirms or frees one, renames a child who holds one, sets a deadline, or records a decline.
 - Only they can change or remove a child who has declined or been withdrawn, or bring back a family that has left the list. That the same name can't be entered again beside it is only tested.
-- Each family that changes gets a new line of history about that family, and a change to the places gets a line for each grade. A line has the caller's name and the time, and is never altered. What it says is only tested.
+- Each family that changes gets a new line of history about that family, and a change to the places gets a line for each grade. A line records the caller's account and the time, and is never altered. What it says, and the name that's shown for that account, are only tested.
 - Each change to a family raises its revision, by which an outdated decision is noticed.
 
 These are proved of today's queries and mutations, from the saved rows to the reply or to what's saved.
@@ -26,6 +26,7 @@ These are proved of today's queries and mutations, from the saved rows to the re
 - **An offer** is saved for just the children in the proposals that the page sent, at the revision that it sent, and those are the walk's.
 - **An answer** changes just the children in the offer, so a waiting sibling stays waiting. They wait again if it's taken back, and unless it's accepted, all of its places are free again. The registrar is never refused an acceptance, a decline or taking back, for an open offer that they've just seen.
 - **"One more place"** names just the children who would gain or lose a proposal, with the right total. It lists every grade where a family would gain and end up with two places or more, and no other, with the best first. Adding the place changes the list in just that way.
+- **Putting back** changes just the children whom the registrar chose, so a sibling's decline stands.
 - **Nobody else is touched.** Entering, correcting, offering, answering, moving a deadline, withdrawing and putting back leave every other family as it was, and setting the places changes no family. A correction gives and frees no place.
 
 The compiler checks that only one function can open a family's saved contact details. It takes a signed-in user.
@@ -34,17 +35,18 @@ The compiler checks that only one function can open a family's saved contact det
 - They trust Stet's store, which makes one change at a time, and its sign-in, which gives the caller's role.
 - They say nothing of a call that panics. They rely on a check, made on every call, that each stored family is under its own number and isn't split.
 - They share a few one-line definitions with the code, such as which statuses hold a place and each role's rank. Those are only tested.
+- They can't tell a mended name from another person's. So they don't stop an officer from typing a different family over one that's waiting, or the registrar from doing that to a child who holds a place.
 - They end at the server. That the page draws its answers, and sends back what it drew, is only tested.
 - Apart from those three answers, that a valid change is accepted is only tested.
 
-Two rules are checked on every save, and aren't proved: a visitor changes no family or places, and an officer can't set someone else's name.
+Three rules are checked on every save, and aren't proved: a visitor changes no family or places, an officer can't set someone else's name, and no account is given a name that another has.
 
 ## What's only tested
 `stet test --scripts` covers the rest, including:
 - That the whole office agrees with a plain model, over generated steps by each role. That compares what's refused, the families, the list, each grade's figures, "One more place" and who is in each family's history.
 - Deadlines, duplicates, what a correction and the places' form save, the history's wording, and the screens.
 - Who may invite, disable and give roles, and that nothing a visitor is sent depends on whether a family has applied.
-- Outdated screens, people acting at once, lost replies and crashes.
+- Outdated screens, half-entered forms, people acting at once, lost replies and crashes.
 - A list of 2,000 families. Each query reads the whole list, so the app suits one school and not a district.
 
 ## Reading the code
