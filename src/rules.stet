@@ -16,12 +16,12 @@ pub State is saved_state.Stored {
     tx.guard_rule("an officer can't set someone else's name", only_own_name or is_registrar)
 
     // The history shows just a name for each author.
-    own_names = names.all_changes(before.names, (member_id, _, new_name) => {
+    names_differ = names.all_changes(before.names, (member_id, _, new_name) => {
       name = new_name else return true
       not after.is_name_taken(name, member_id)
     })
 
-    tx.guard_rule("nobody is given a name that someone else has", own_names)
+    tx.guard_rule("nobody is given a name that someone else has", names_differ)
 
     same_places = places.all_changes(before.places, (_, _, _) => false)
     kept_places = tx.keeps_rule("only the registrar sets the places", is_registrar or same_places)

@@ -56,7 +56,7 @@ pub view LeavingButtons(family: Family, may_withdraw: Bool, is_registrar: Bool) 
   }
 }
 
-// A withdrawal is the last thing to have happened to a family, so it's the likeliest to be undone.
+// A withdrawal usually comes after any decline, so it's the likelier one to be undone.
 view Leavers(family: Family) {
   <fieldset name="chosen">
     <legend>"Who waits again"</legend>
