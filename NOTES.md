@@ -2,15 +2,9 @@
 
 ## Open questions about the spec
 Each has the answer that the app gives today.
-- **What orders the list?** The order in which families were entered. There's no priority for staff children or for siblings of pupils, and nobody can move a family.
-- **May the registrar offer out of turn?** No. They can offer what the walk proposes, to any of the proposed families and in any order, and nothing else.
-- **Are places saved up for a family that's passed over?** No. They go to the next family that fits, so a large family can be passed over many times.
-- **Does a family that declines stay on the list?** The children in that offer leave it, and any sibling who was still waiting stays. A family that declines a partial offer can instead wait for every place at once, at the same position, unless one of its children has already accepted or left.
 - **Should adding or renaming a waiting child need the registrar?** It doesn't, and the child waits in the family's original turn. The app knows a child only by its name, so an officer could add one who had declined under another spelling, or type a newcomer over a family near the top. The history would show who did, with the old names, though not the old contact details.
 - **May adding a sibling to an open offer move its deadline?** It does, earlier or later, and the dialog doesn't warn of that. The two then get one answer. The alternative is a deadline and an answer for each offer.
 - **Can one child give up an accepted place?** Not alone. The registrar has to withdraw the family and put the others back, and a family ahead may then be proposed their places.
-- **May two families with one agent's email address each have a child of the same name?** No, the second is refused as a duplicate until a surname is added. The alternative is a warning that the officer can dismiss.
-- **Is there a list for each school year?** No. There's one list, and one number of places for each grade from Pre-K to Grade 12.
 
 ## Rules that must always hold
 1. A family that wants to stay together is offered every place at once, or none.
@@ -29,15 +23,20 @@ Each has the answer that the app gives today.
 | An admin | Do all that, and give out roles. An admin can demote or disable another. |
 
 ## Other rules
+- There's one list for all school years, and one number of places for each grade from Pre-K to Grade 12.
+- The list is in the order in which families were entered. There's no priority for staff children or for siblings of pupils, and nobody can move a family.
+- Nobody is offered a place out of turn. The registrar can offer what the walk proposes, to any of the proposed families and in any order, and nothing else.
+- Places aren't saved up for a family that's passed over. They go to the next family that fits, so a large family can be passed over many times.
 - The registrar enters each grade's places for new pupils, up to 999. Its free places are those less the ones offered or accepted, so the number can't be set below what's taken.
 - An application has from 1 to 20 children.
-- A child can't be in two applications under the same email address, unless it has left one of them. Two names are the same if they differ only in case, spacing or characters that can't be seen.
+- A child can't be in two applications under the same email address, unless it has left one of them. That goes for two families who share an agent's address too, so the second child of one name is refused until a surname is added. Two names are the same if they differ only in case, spacing or characters that can't be seen.
 - If there's one place for two siblings whose family accepts a partial offer, it goes to the one entered first.
 - Positions count the families that are waiting or have an open offer.
 - Several offers that are confirmed together are all made, or none is.
 - An offer has a deadline, from today in Dubai to 365 days on. The app sends nothing to families, but a family's page drafts the offer in your own mail program.
 - If a place opens for a waiting sibling while a partial offer is open, offering it adds it to that offer, under the new deadline.
 - An overdue offer holds its places until the registrar records an answer, so a late acceptance still counts. "No reply" is a decline, and can only be recorded after the deadline.
+- When a family declines, the children in that offer leave the list, and any sibling who was still waiting stays. A family that declines a partial offer can instead wait for every place at once, at the same position, unless one of its children has already accepted or left.
 - An offer that's taken back frees its places, and the family waits at the same position.
 - "One more place" lists each grade where one would admit siblings together, or let a child join a sibling. It also names whoever would then be passed over, so the gain can be none, or less.
 - A correction keeps the family's position. It can't move or remove a child who holds a place, or add a child to a family that's no longer on the list.

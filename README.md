@@ -8,6 +8,9 @@ Sign in, set the numbers under **Places**, and invite a registrar and some offic
 
 [NOTES.md](NOTES.md) has the rules, and says who may do what.
 
+## Before you rely on it
+- **A family can't be erased.** One that's withdrawn leaves the list, but its application, its contact details and its history stay, and everyone who signs in can read them. A correction can type over the contact details, but not over the names in the history.
+
 ## What's proved
 `stet prove` shows that no mutation can break these, even one that's added later. They're also checked on every save.
 - No grade has more children offered or accepted than it has places.
