@@ -3,7 +3,9 @@ import server/scenarios
 import ./answers { record_answer }
 import ./families { enter }
 import ./offers { offer }
-import ./school { at_school, free_in, listed, set_places, statuses, version_of }
+import ./school {
+  at_empty_school, at_school, enter_rossi, free_in, listed, set_places, statuses, version_of,
+}
 
 with scenarios
 
@@ -103,5 +105,34 @@ test "a family that stays together can't be put back in part" with test_tabs {
     tab.click("Put back on the list")
     expect tab.is_checked("Ada (Grade 3), withdrawn")
       and tab.is_disabled("Ada (Grade 3), withdrawn")
+  })
+}
+
+// ## One child
+
+test "a child gives up an accepted place, and its sister keeps hers" with test_tabs {
+  at_empty_school((rita, omar) => {
+    enter(omar, "Okafor", [("Ada", :g1), ("Chidi", :g3)])
+    enter_rossi(omar)
+    enter(omar, "Mehta", [("Arjun", :g9)])
+    set_places(rita, [(:g1, 1), (:g9, 1)])
+    offer(rita, [2])
+    record_answer(rita, 2, :accepted)
+    set_places(rita, [(:g3, 1)])
+
+    tab = rita.open_tab("/families/2")
+    tab.click("Withdraw Marco")
+    expect tab.has_text(css("dialog"), "That frees a place in Grade 9.")
+    expect statuses(rita, 2) == [:accepted, :accepted]
+    tab.click("Withdraw this child")
+    expect statuses(rita, 2) == [:accepted, :withdrawn]
+    expect tab.texts(css(".events p"))[0] == "Withdrew Marco (Grade 9), who had accepted a place."
+    expect listed(rita) == ["1 Okafor:", "2 Mehta: Arjun"]
+    expect omar.open_tab("/families/1").texts(css(".outcome small")) == ["Grade 1 is full"]
+
+    tab.click("Put back on the list")
+    tab.click("Put them back")
+    expect statuses(rita, 2) == [:accepted, :waiting]
+    expect listed(rita) == ["1 Okafor:", "2 Rossi: Marco", "3 Mehta:"]
   })
 }

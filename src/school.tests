@@ -18,18 +18,28 @@ import ./places { GradePlaces }
 import ./waiting_list
 
 // Runs a scene with Rita, who is the registrar, and Omar, who is an admissions officer.
-pub fn at_school(scene: fn(TestClient, TestClient)) {
+pub fn at_empty_school(scene: fn(TestClient, TestClient)) {
   play(() => {
     ((rita, _), (omar, _)) = (invited("rita", :registrar), invited("omar"))
+    scene(rita, omar)
+  })
+}
+
+pub fn at_school(scene: fn(TestClient, TestClient)) {
+  at_empty_school((rita, omar) => {
     set_places(rita, [(:kg1, 2), (:kg2, 1), (:g1, 2), (:g3, 1), (:g5, 1), (:g7, 2)])
     enter(omar, "Okafor", [("Ada", :g3), ("Chidi", :kg1)])
     enter(omar, "Haddad", [("Lina", :g3), ("Sami", :g5), ("Noor", :kg2)])
-    enter(omar, "Rossi", [("Gia", :g1), ("Marco", :g9)], accepts_partial: true)
+    enter_rossi(omar)
     enter(omar, "Lindqvist", [("Elsa", :g1), ("Nils", :g1)])
     enter(omar, "Tanaka", [("Yuki", :g5)])
     enter(omar, "Mehta", [("Arjun", :g9), ("Diya", :g7)])
     scene(rita, omar)
   })
+}
+
+pub fn enter_rossi(officer: TestClient) {
+  enter(officer, "Rossi", [("Gia", :g1), ("Marco", :g9)], accepts_partial: true)
 }
 
 pub fn set_places(registrar: TestClient, wanted: [(Grade, PlaceCount)]) {
