@@ -42,6 +42,7 @@ type Step =
   | offer([Bool; 4])  // to each proposed family whose flag is set
   | answer(Pick, Answer)
   | withdraw(Pick)
+  | withdraw_child(Pick, Pick)
   | put_back(Pick, Pick?)  // one child, or else all who have left
   | correct(Pick, Correction)
 
@@ -143,6 +144,8 @@ fn Office.take_step(edit self, role: Role, step: Step, new_id: ChildId) -> Bool 
       household.move([:waiting, :offered, :accepted], :withdrawn)
       is_allowed
     }
+    :withdraw_child(pick, child) =>
+      is_registrar and @households[pick % @households.size].withdraw_child(child)
     :put_back(pick, only) => is_registrar and @households[pick % @households.size].put_back(only)
     :correct(pick, correction) => {
       edit household = @households[pick % @households.size]
@@ -169,6 +172,14 @@ fn Household.answer(edit self, given: Answer) -> Bool {
   }
 
   true
+}
+
+fn Household.withdraw_child(edit self, pick: Pick) -> Bool {
+  may_part = @accepts_partial or @pupils.size == 1
+  edit pupil = @pupils[pick % @pupils.size]
+  is_allowed = may_part and pupil.status is :accepted
+  pupil.status = :withdrawn
+  is_allowed
 }
 
 fn Household.put_back(edit self, only: Pick?) -> Bool {
@@ -253,6 +264,17 @@ fn call(edit db: State, edit tx: Tx, step: Step, new_id: ChildId) {
     }
     :answer(pick, given) => answers.record(user, edit db, edit tx, version_of(db, pick), given)
     :withdraw(pick) => leaving.withdraw(user, edit db, edit tx, version_of(db, pick))
+    :withdraw_child(which, pick) => {
+      // The registrar has no other way than to withdraw the family, and put the rest back.
+      children = file_of(db, which).family.children
+      leaver = children[pick % children.size]
+      if leaver.status is not :accepted { fail calls.invalid("That child hasn't accepted.") }
+      leaving.withdraw(user, edit db, edit tx, version_of(db, which))
+      rest = children.filter(it => it.id != leaver.id and not it.has_left()).map(it => it.id)
+      if not rest.is_empty() {
+        leaving.put_back(user, edit db, edit tx, version_of(db, which), rest)
+      }
+    }
     :put_back(which, only) => {
       children = file_of(db, which).family.children
       chosen: List<Child> = if only is some(pick) {
@@ -366,16 +388,16 @@ fn Office.openings(self) -> List<(Grade, Moved, Moved, Int)> {
   found.sorted_by(it => -it.3)
 }
 
-test "the office agrees with a plain one that hands out chairs" (
-  first: [Applicant; 3],
-  counts: [Few; 3],
-  steps: [(Role, Step); 30],
-) {
-  var script = List<(Role, Step)>()
+type Script = List<(Role, Step)>
+
+fn opening_steps(first: [Applicant; 3], counts: [Few; 3]) -> Script {
+  var script = Script()
   for applicant in first { script.push((:officer, :enter(applicant))) }
   for i, grade in busy_grades { script.push((:registrar, :set_places(grade, counts[i]))) }
-  script.extend(steps)
+  script
+}
 
+fn take_in_both(script: Script) {
   var db = State {}, office = Office {}
   for role in Role.all { db.names.put(role.name, role.name) }
   for day, (role, step) in script {
@@ -403,4 +425,37 @@ test "the office agrees with a plain one that hands out chairs" (
     (db, office) = (after, expected)
     expect_same(db, office)
   }
+}
+
+test "the office agrees with a plain one that hands out chairs" (
+  first: [Applicant; 3],
+  counts: [Few; 3],
+  steps: [(Role, Step); 30],
+) {
+  var script = opening_steps(first, counts)
+  script.extend(steps)
+  take_in_both(script)
+}
+
+// Steps that are drawn freely hardly ever get as far as this.
+test "they agree as siblings are offered places in turn, accept them and give them up" (
+  first: [Applicant; 3],
+  counts: [Few; 3],
+  rounds: [([Bool; 3], BusyGrade); 3],
+  leavers: [(Role, Pick, Pick); 6],
+  steps: [(Role, Step); 6],
+) {
+  var script = opening_steps(first, counts)
+  for (accepts, grade) in rounds {
+    script.push((:registrar, :offer([true; 4])))
+    for i in 0..3 {
+      if accepts[i] { script.push((:registrar, :answer(i, :accepted))) }
+    }
+
+    script.push((:registrar, :add_place(grade)))
+  }
+
+  for (role, family, child) in leavers { script.push((role, :withdraw_child(family, child))) }
+  script.extend(steps)
+  take_in_both(script)
 }
