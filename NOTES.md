@@ -4,7 +4,6 @@
 Each has the answer that the app gives today.
 - **Should adding or renaming a waiting child need the registrar?** It doesn't, and the child waits in the family's original turn. The app knows a child only by its name, so an officer could add one who had declined under another spelling, or type a newcomer over a family near the top. The history would show who did, with the old names, though not the old contact details.
 - **May adding a sibling to an open offer move its deadline?** It does, earlier or later, and the dialog doesn't warn of that. The two then get one answer. The alternative is a deadline and an answer for each offer.
-- **Can one child give up an accepted place?** Not alone. The registrar has to withdraw the family and put the others back, and a family ahead may then be proposed their places.
 
 ## Rules that must always hold
 1. A family that wants to stay together is offered every place at once, or none.
@@ -13,13 +12,14 @@ Each has the answer that the app gives today.
 4. A declined offer frees all of its places.
 5. Nobody is offered a place that a family ahead of them could take now.
 6. Every change to a family or to the places is recorded with who made it, and that record is never altered.
-7. Each person does only their own job:
+7. Withdrawing one child frees that child's place, and changes no other child.
+8. Each person does only their own job:
 
 | Who | May |
 |-|-|
 | A visitor | Sign in, and see nothing else. Nobody joins without an invitation, and families have no accounts. |
 | An admissions officer | See every family, offer and grade. Enter and correct families, and withdraw one that holds no place. |
-| The registrar | Do all that, and set the places, make offers, take them back, record answers, withdraw any family, put one back, correct a child who holds a place or has left, and invite or disable officers. |
+| The registrar | Do all that, and set the places, make offers, take them back, record answers, withdraw any family or one child who has accepted, put them back, correct a child who holds a place or has left, and invite or disable officers. |
 | An admin | Do all that, and give out roles. An admin can demote or disable another. |
 
 ## Other rules
@@ -43,6 +43,7 @@ Each has the answer that the app gives today.
 - Only the registrar can rename a child who holds a place, since that could pass the place to another child.
 - Only the registrar can change or remove a child who has declined or been withdrawn, since it could then be entered again in the family's original turn.
 - Withdrawing a family frees every place that it holds, even an accepted one. No family is ever deleted.
+- The registrar can withdraw one child who has accepted, after confirming, unless the family has changed since it was shown. Its siblings, any open offer and the family's turn stay as they were. An all-or-none family of two or more first has to be noted as accepting a partial offer.
 - The registrar can undo a decline or a withdrawal, for the children that they choose, or for the whole of an all-or-none family. Those children then wait in the family's original turn, so the families behind move down again.
 - Nobody can be invited under a name that another account has, even a disabled one, since the history shows just names. The admins that the settings add are Admin, Admin 2 and so on.
 - What's typed about a family stays on the device, through a reload, until it's saved or canceled, or the person signs out.

@@ -29,6 +29,7 @@ These are proved of today's queries and mutations, from the saved rows to the re
 - **An offer** is saved for just the children in the proposals that the page sent, at the revision that it sent, and those are the walk's.
 - **An answer** changes just the children in the offer, so a waiting sibling stays waiting. They wait again if it's taken back, and unless it's accepted, all of its places are free again. The registrar is never refused an acceptance, a decline or taking back, for an open offer that they've just seen.
 - **"One more place"** names just the children who would gain or lose a proposal, with the right total. It lists every grade where a family would gain and end up with two places or more, and no other, with the best first. Adding the place changes the list in just that way.
+- **Withdrawing one child** is only done to a child who has accepted, at the revision that the page sent. It frees that child's place and no other, and changes no sibling and no deadline.
 - **Putting back** changes just the children whom the registrar chose, so a sibling's decline stands.
 - **Nobody else is touched.** Entering, correcting, offering, answering, moving a deadline, withdrawing and putting back leave every other family as it was, and setting the places changes no family. A correction gives and frees no place.
 

@@ -12,6 +12,7 @@ pub table Duty   | wording: Str {
   set_places     | "set the places"
   make_offers    | "make or change an offer"
   record_answers | "record an answer"
+  withdraw_child | "withdraw a child who has accepted"
   put_back       | "put a family back on the list"
   correct_leaver | "change or remove a child who has declined or been withdrawn"
   rename_holder  | "rename a child who holds a place"

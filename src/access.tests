@@ -90,6 +90,7 @@ fn set_up_users(name: Str) -> Customer {
       "/_calls/people/*",
       "/_calls/offers/*",
       "/_calls/leaving/put_back",
+      "/_calls/leaving/withdraw_child",
       "/_calls/answers/* except /_calls/answers/awaited",
       "/_calls/places/* except /_calls/places/list",
     ],

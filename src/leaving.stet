@@ -1,4 +1,5 @@
-// Withdrawing a family, and putting one back after a mistake. No family is ever deleted.
+// Withdrawing a family or one child, and putting them back after a mistake. No family is ever
+// deleted.
 import calls { Seen }
 import server/backend { Tx, User }
 import ../share/family { Child, ChildId, Family, Status, Version, names_and_grades, places_held }
@@ -49,6 +50,52 @@ export mutation withdraw(user: User, edit db: State, edit tx: Tx, seen: Seen<Ver
 
   prove every grade: Grade { places_held(children, grade) == 0 }
   db.save_family(tx, Family { ..family, children }, "Withdrew the family's application.")
+}
+
+// One child gives up a place that it has accepted.
+export mutation withdraw_child(
+  user: User,
+  edit db: State,
+  edit tx: Tx,
+  seen: Seen<Version>,
+  child_id: ChildId,
+) {
+  spec number = seen.value.number
+  claim db.changes_only_family(old db, number)
+
+  // That child is withdrawn and its place is free. Its siblings and any deadline are as they were.
+  claim if succeeds {
+    (old db).families.row(number) is some(was)
+      and db.families.row(number) is some(now)
+      and was.revision == seen.value.revision
+      and now == Family { ..was, children: now.children, revision: now.revision }
+      and now.children.size == was.children.size
+      and any at, leaver in was.children {
+        leaver.id == child_id
+          and leaver.status is :accepted
+          and now.children[at] == Child { ..leaver, status: :withdrawn }
+          and (every i, child in was.children { i == at or now.children[i] == child })
+          and every grade: Grade {
+            db.room(grade) == (old db).room(grade) + if grade == leaver.grade { 1 } else { 0 }
+          }
+      }
+  }
+
+  access.check_registrar(tx, :withdraw_child)
+  saved = access.family_as_seen(db, user, seen)
+  at = saved.children.find_where(child => child.id == child_id and child.status is :accepted)
+    else fail calls.invalid("Only a child who has accepted a place can be withdrawn alone.")
+
+  var family = copy saved
+  family.children[at].status = :withdrawn
+  if family.is_split() {
+    fail calls.invalid(
+      "That would split an all-or-none family. First edit it, and note that the family would accept a partial offer."
+    )
+  }
+
+  who = names_and_grades([saved.children[at]])
+  db.save_family(tx, family, "Withdrew {who}, who had accepted a place.")
 }
 
 // The chosen children, who declined or were withdrawn, wait again in the family's original turn.

@@ -1,8 +1,11 @@
+import tasks
 import test_tabs { css }
-import server/scenarios
+import server/scenarios { TestClient, becomes_true }
+import ./account { signed_in }
 import ./answers { record_answer }
+import ./corrections { correct }
 import ./families { enter }
-import ./offers { offer }
+import ./offers { march, offer }
 import ./school {
   at_empty_school, at_school, enter_rossi, free_in, listed, set_places, statuses, version_of,
 }
@@ -134,5 +137,100 @@ test "a child gives up an accepted place, and its sister keeps hers" with test_t
     tab.click("Put them back")
     expect statuses(rita, 2) == [:accepted, :waiting]
     expect listed(rita) == ["1 Okafor:", "2 Rossi: Marco", "3 Mehta:"]
+  })
+}
+
+fn withdraw_one(client: TestClient, number: Int, child_id: ChildId) {
+  client.send(Server.leaving.withdraw_child(version_of(client, number), child_id))
+}
+
+test "only the registrar withdraws one child, who has to have accepted, and an open offer stands"
+    with test_tabs {
+  at_empty_school((rita, omar) => {
+    enter_rossi(omar)
+    set_places(rita, [(:g1, 1)])
+    offer(rita, [1])
+    record_answer(rita, 1, :accepted)
+    set_places(rita, [(:g9, 1)])
+    offer(rita, [1], march(20))
+    for child_id in [1, 7] {
+      expect withdraw_one(rita, 1, u32(child_id)) fails e
+        and e.message == "Only a child who has accepted a place can be withdrawn alone."
+    }
+
+    expect withdraw_one(omar, 1, 0) fails e
+      and e.message == "Only the registrar can withdraw a child who has accepted."
+    expect not omar.open_tab("/families/1").is_visible("Withdraw Gia")
+
+    tab = rita.open_tab("/families/1")
+    expect not tab.is_visible("Withdraw Marco")
+    tab.click("Withdraw Gia")
+    tab.click("Withdraw this child")
+    expect statuses(rita, 1) == [:withdrawn, :offered] and free_in(rita, [:g1, :g9]) == [1, 0]
+    expect tab.is_visible("Due Mar 20, 2027") and tab.is_visible("Position 1 of 1")
+  })
+}
+
+test "an all-or-none family has to accept a partial offer before one of two children leaves"
+    with test_tabs {
+  at_empty_school((rita, omar) => {
+    enter(omar, "Lindqvist", [("Elsa", :g2), ("Nils", :g2)])
+    set_places(rita, [(:g2, 2)])
+    offer(rita, [1])
+    record_answer(rita, 1, :accepted)
+    at_first = rita.send(Server.families.one(1))
+    tab = rita.open_tab("/families/1")
+    tab.click("Withdraw Nils")
+    tab.click("Withdraw this child")
+    expect tab.has_text(css("body"), "note that the family would accept a partial offer.")
+    expect rita.send(Server.families.one(1)) == at_first
+
+    correct(omar, 1, it => { it.accepts_partial = true })
+    withdraw_one(rita, 1, 1)
+    expect statuses(rita, 1) == [:accepted, :withdrawn] and free_in(rita, [:g2]) == [1]
+  })
+}
+
+test "an only child can be withdrawn from an all-or-none family" {
+  at_school((rita, _) => {
+    offer(rita, [5])
+    record_answer(rita, 5, :accepted)
+    withdraw_one(rita, 5, 0)
+    expect statuses(rita, 5) == [:withdrawn] and free_in(rita, [:g5]) == [1]
+  })
+}
+
+fn admit_the_rossis(registrar: TestClient) {
+  set_places(registrar, [(:g9, 1)])
+  offer(registrar, [3])
+  record_answer(registrar, 3, :accepted)
+}
+
+test "a child isn't withdrawn if the family has changed since the question was asked"
+    with test_tabs {
+  at_school((rita, _) => {
+    admit_the_rossis(rita)
+    tab = rita.open_tab("/families/3")
+    tab.click("Withdraw Marco")
+    withdraw_one(signed_in("admin"), 3, 0)
+    expect becomes_true(15s, () => tab.count(css(".mark-withdrawn")) == 1)
+    tab.click("Withdraw this child")
+    expect tab.has_text(css("body"), "has changed since")
+    expect statuses(rita, 3) == [:withdrawn, :accepted]
+  })
+}
+
+test "of two children who are withdrawn at once, from one view of the family, only one is" {
+  at_school((rita, _) => {
+    admit_the_rossis(rita)
+    (seen, registrars) = (version_of(rita, 3), [copy rita, signed_in("admin")])
+    simulate(only: [], () => {
+      won = tasks
+        .map_index(2, i => registrars[i].post_call(Server.leaving.withdraw_child(seen, u32(i))))
+        .map(reply => reply.status() == 200)
+
+      expect won.count(it => it) == 1
+      expect statuses(rita, 3) == won.map(it => if it { Status.withdrawn } else { Status.accepted })
+    })
   })
 }

@@ -265,15 +265,9 @@ fn call(edit db: State, edit tx: Tx, step: Step, new_id: ChildId) {
     :answer(pick, given) => answers.record(user, edit db, edit tx, version_of(db, pick), given)
     :withdraw(pick) => leaving.withdraw(user, edit db, edit tx, version_of(db, pick))
     :withdraw_child(which, pick) => {
-      // The registrar has no other way than to withdraw the family, and put the rest back.
       children = file_of(db, which).family.children
       leaver = children[pick % children.size]
-      if leaver.status is not :accepted { fail calls.invalid("That child hasn't accepted.") }
-      leaving.withdraw(user, edit db, edit tx, version_of(db, which))
-      rest = children.filter(it => it.id != leaver.id and not it.has_left()).map(it => it.id)
-      if not rest.is_empty() {
-        leaving.put_back(user, edit db, edit tx, version_of(db, which), rest)
-      }
+      leaving.withdraw_child(user, edit db, edit tx, version_of(db, which), leaver.id)
     }
     :put_back(which, only) => {
       children = file_of(db, which).family.children

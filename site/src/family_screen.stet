@@ -10,7 +10,7 @@ import ../../src/waiting_list { GradeTotals, Line }
 import ./children { ChildChips, preference }
 import ./history_screen { Events }
 import ./layout { Shell }
-import ./leaving_buttons { LeavingButtons }
+import ./leaving_buttons { LeavingButtons, WithdrawChildButtons }
 import ./offer_button { OfferButton }
 import ./open_offer { AnswerButtons, Deadline }
 import ./outcome { MarkedChildren, OutcomeNote }
@@ -49,6 +49,7 @@ view FamilyScreen(number: Int) at "/families/{number}" in Shell {
         } else {
           <OffTheList family={@family}/>
         }
+        if @me.is_registrar { <WithdrawChildButtons family={@family}/> }
       </section>
       <section class="card stack">
         <h2>"History"</h2>

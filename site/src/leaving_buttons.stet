@@ -1,7 +1,7 @@
-// The buttons that withdraw a family, and put one back on the list.
+// The buttons that withdraw a family or one child, and put them back on the list.
 import calls
 import widgets/dialog
-import ../../share/family { Family }
+import ../../share/family { Child, Family }
 import ../../src/leaving
 
 pub view LeavingButtons(family: Family, may_withdraw: Bool, is_registrar: Bool) {
@@ -73,4 +73,27 @@ view Leavers(family: Family) {
       </label>
     }
   </fieldset>
+}
+
+pub view WithdrawChildButtons(family: Family) {
+  live decision = calls.deciding_on(family.version())
+
+  action withdraw(child: Child) {
+    skip if running
+
+    if await dialog.confirm(
+      "Withdraw {child.name}?",
+      "That frees a place in {child.grade.label}. The rest of the family stays as it is.",
+      accept: "Withdraw this child",
+      is_destructive: true,
+    ) {
+      await Server.leaving.withdraw_child(@decision.seen, child.id)
+    }
+  }
+
+  <div class="row">
+    for child in family.children_who(:accepted) {
+      <button class="small" on.click={withdraw(child)}>"Withdraw {child.name}"</button>
+    }
+  </div>
 }
