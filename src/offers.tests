@@ -8,7 +8,9 @@ import ./corrections
 import ./families
 import ./leaving
 import ./people
-import ./school { at_school, free_in, listed, set_places, statuses, version_of }
+import ./school {
+  at_empty_school, at_school, enter_rossi, free_in, listed, set_places, statuses, version_of,
+}
 import ./waiting_list
 
 with scenarios
@@ -178,5 +180,38 @@ test "the drafted email says who has an offer, who still waits, and the deadline
     expect link.starts_with("mailto:rossi@example.org?")
     expect link.contains("admission to Gia (Grade 1).") and link.contains("keep Marco (Grade 9) on")
     expect link.ends_with("by Mar 8, 2027.")
+  })
+}
+
+test "a sibling who joins an open offer gets the later of the two deadlines" with test_tabs {
+  at_empty_school((rita, omar) => {
+    (typed, rossis, tanakas) =
+      each(("2027-03-08", "Mar 31", "Mar 8"), ("2027-04-10", "Apr 10", "Apr 10"))
+    enter_rossi(omar)
+    families.enter(omar, "Tanaka", [("Yuki", :g5)])
+    set_places(rita, [(:g1, 1)])
+    offer(rita, [1], march(31))
+    set_places(rita, [(:g5, 1), (:g9, 1)])
+
+    tab = rita.open_tab("/")
+    tab.click("Offer to all who fit")
+    shown = tab.texts(css("dialog li small"))
+    tab.type("Answer by", typed)
+    tab.click("Confirm the offer")
+    tab.visit("/families/2")
+    expect tab.is_visible("Due {tanakas}, 2027")
+    tab.visit("/families/1")
+    expect tab.is_visible("Due {rossis}, 2027")
+    expect tab.texts(css(".events p"))[0]
+      == "Made an offer for Gia (Grade 1), Marco (Grade 9), to be answered by {rossis}, 2027."
+    letter = tab.attribute("Draft the offer email", "href") else ""
+    expect letter.replace("%20", " ").replace("%2C", ",").ends_with("by {rossis}, 2027.")
+    expect shown == [
+      "Their open offer's deadline is Mar 31, 2027. The later of that and the date below will apply.",
+    ]
+
+    rita.send(Server.offers.move_deadline(version_of(rita, 1), march(4)))
+    tab.reload()
+    expect tab.is_visible("Due Mar 4, 2027")
   })
 }
