@@ -28,6 +28,9 @@ const busy_grades = [Grade.pre_k, Grade.kg1, Grade.kg2]
 type Pick = Int where 0 <= it < 12
 type Few = Int where 0 <= it <= 4
 
+// How long there is to answer. Each step is taken a day after the one before.
+type Days = Int where 0 <= it <= 12
+
 type Correction =
   | change_mind
   | add_child(BusyGrade)
@@ -39,7 +42,7 @@ type Step =
   | enter(Applicant)
   | set_places(BusyGrade, Few)
   | add_place(BusyGrade)
-  | offer([Bool; 4])  // to each proposed family whose flag is set
+  | offer([Bool; 4], Days)  // to each proposed family whose flag is set
   | answer(Pick, Answer)
   | withdraw(Pick)
   | withdraw_child(Pick, Pick)
@@ -49,7 +52,14 @@ type Step =
 // ## The model
 
 data Pupil { id: ChildId, name: Text, grade: Grade, status: Status = :waiting }
-data Household { accepts_partial: Bool, pupils: List<Pupil>, authors: List<Text> = [] }
+
+// `due` is the day by which its latest offer has to be answered.
+data Household {
+  accepts_partial: Bool,
+  pupils: List<Pupil>,
+  due: Int? = none,
+  authors: List<Text> = [],
+}
 
 // There's a chair for each place, taken or not.
 data Office { chairs: List<Grade> = [], households: List<Household> = [] }
@@ -108,7 +118,7 @@ fn Office.rows(self) -> List<Row> {
 }
 
 // Returns false if the step should be refused.
-fn Office.take_step(edit self, role: Role, step: Step, new_id: ChildId) -> Bool {
+fn Office.take_step(edit self, role: Role, step: Step, today: Int, new_id: ChildId) -> Bool {
   is_registrar = role is not :officer
   match step {
     :enter(applicant) => {
@@ -126,17 +136,24 @@ fn Office.take_step(edit self, role: Role, step: Step, new_id: ChildId) -> Bool 
       @chairs.push(grade)
       is_registrar
     }
-    :offer(flags) => {
+    :offer(flags, days) => {
       chosen = @rows().filter(row => flags[row.number % 4] and not row.seated.is_empty())
       for row in chosen {
-        for edit pupil in @households[row.number - 1].pupils {
+        edit household = @households[row.number - 1]
+        is_open = household.pupils.any(it => it.status is :offered)
+        if not (is_open and household.due is some(due) and due > today + days) {
+          household.due = today + days
+        }
+
+        for edit pupil in household.pupils {
           if row.seated.has(pupil.id) { pupil.status = :offered }
         }
       }
 
       is_registrar and not chosen.is_empty()
     }
-    :answer(pick, given) => is_registrar and @households[pick % @households.size].answer(given)
+    :answer(pick, given) =>
+      is_registrar and @households[pick % @households.size].answer(given, today)
     :withdraw(pick) => {
       edit household = @households[pick % @households.size]
       is_allowed = household.pupils.any(it => not it.is_gone())
@@ -156,9 +173,9 @@ fn Office.take_step(edit self, role: Role, step: Step, new_id: ChildId) -> Bool 
   }
 }
 
-// Every offer here is overdue by the time that it's answered.
-fn Household.answer(edit self, given: Answer) -> Bool {
+fn Household.answer(edit self, given: Answer, today: Int) -> Bool {
   if not @pupils.any(it => it.status is :offered) { return false }
+  if given is :no_reply and @due is some(due) and today <= due { return false }
   match given {
     :accepted => @move([:offered], :accepted)
     :declined | :no_reply => @move([:offered], :declined)
@@ -251,7 +268,7 @@ fn call(edit db: State, edit tx: Tx, step: Step, new_id: ChildId) {
       opening = openings.Opening(access.listed_families(db, user), db.vacancies(), grade)
       places.add_one(user, edit db, edit tx, Seen.of(opening))
     }
-    :offer(flags) => {
+    :offer(flags, days) => {
       chosen = waiting_list.lines(user, db)
         .filter(line => flags[line.family.number % 4] and not line.proposed.is_empty())
         .map(line => Proposal {
@@ -260,7 +277,7 @@ fn call(edit db: State, edit tx: Tx, step: Step, new_id: ChildId) {
           children: line.proposed.map(it => it.id),
         })
 
-      offers.make(user, edit db, edit tx, Seen.of(chosen), time.date(tx.now))
+      offers.make(user, edit db, edit tx, Seen.of(chosen), time.date(tx.now + 24h * days))
     }
     :answer(pick, given) => answers.record(user, edit db, edit tx, version_of(db, pick), given)
     :withdraw(pick) => leaving.withdraw(user, edit db, edit tx, version_of(db, pick))
@@ -321,6 +338,7 @@ fn expect_same(db: State, office: Office) {
       grade: it.grade,
       status: it.status,
     }),
+    due: family.reply_by?.day_number(),
     authors: history.of_family(user, db, family.number).map(it => it.author).reversed(),
   })
 
@@ -396,7 +414,7 @@ fn take_in_both(script: Script) {
   for role in Role.all { db.names.put(role.name, role.name) }
   for day, (role, step) in script {
     var expected = copy office, after = copy db
-    is_allowed = expected.take_step(role, step, u32(100 + day))
+    is_allowed = expected.take_step(role, step, day, u32(100 + day))
     var tx = saved_state.fake_tx(role.name, Moment.epoch() + 24h * day, role.rank())
     was_allowed = {
       call(edit after, edit tx, step, u32(100 + day))
@@ -435,13 +453,13 @@ test "the office agrees with a plain one that hands out chairs" (
 test "they agree as siblings are offered places in turn, accept them and give them up" (
   first: [Applicant; 3],
   counts: [Few; 3],
-  rounds: [([Bool; 3], BusyGrade); 3],
+  rounds: [(Days, [Bool; 3], BusyGrade); 3],
   leavers: [(Role, Pick, Pick); 6],
   steps: [(Role, Step); 6],
 ) {
   var script = opening_steps(first, counts)
-  for (accepts, grade) in rounds {
-    script.push((:registrar, :offer([true; 4])))
+  for (days, accepts, grade) in rounds {
+    script.push((:registrar, :offer([true; 4], days)))
     for i in 0..3 {
       if accepts[i] { script.push((:registrar, :answer(i, :accepted))) }
     }

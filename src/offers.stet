@@ -7,7 +7,7 @@ import ../share/deadlines { latest_deadline, school_day }
 import ../share/family { ChildId, Family, Version, names_and_grades }
 import ../share/grades { Grade }
 import ./access
-import ./state { State }
+import ./state { State, keeps_time_to_answer }
 import ./walk { Turn, newly_offered }
 
 // What the registrar saw proposed for a family.
@@ -45,6 +45,13 @@ export mutation make(
       any turn in turns {
         turn.family.number == proposal.number and has_offer(db, turn, reply_by)
       }
+    }
+  }
+
+  // No family is left with less time to answer an offer that it already had.
+  claim every number: Int {
+    if (old db).families.row(number) is some(was) and db.families.row(number) is some(now) {
+      keeps_time_to_answer(was, now)
     }
   }
 

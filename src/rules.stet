@@ -82,6 +82,16 @@ pub State is saved_state.Stored {
     kept_turns = tx.keeps_rule("a place is only given as the walk proposes", in_turn)
     proved require kept_turns
 
+    deadlines_stand = families.all_changes(before.families, (_, old_family, new_family) => {
+      was = old_family else return true
+      now = new_family else return true
+      not gains_place(was, now) or keeps_time_to_answer(was, now)
+    })
+
+    kept_deadlines =
+      tx.keeps_rule("an offer never brings an open offer's deadline forward", deadlines_stand)
+    proved require kept_deadlines
+
     // Otherwise a decision from an outdated screen wouldn't be noticed.
     is_revised = families.all_changes(before.families, (_, old_family, new_family) => {
       was = old_family else return true
@@ -178,6 +188,12 @@ fn gains_place(was: Family?, now: Family?) -> Bool {
     grade => places_held(children, grade)
       > if was is some(it) { places_held(it.children, grade) } else { 0 }
   )
+}
+
+// If the family had an open offer, it has at least as long to answer as it had.
+pub fn keeps_time_to_answer(was: Family, now: Family) -> Bool {
+  promised = was.reply_by else return true
+  not was.has(:offered) or (now.reply_by is some(day) and day >= promised)
 }
 
 // Whether each family that has gained a place has just what the walk proposed for it.

@@ -40,9 +40,9 @@ fn broken_rule(
   role: Role,
   user_id: Str = "ann",
   is_recorded: Bool = true,
+  before: State = school(),
   make_edit: fn(edit State),
 ) -> Text? {
-  before = school()
   var after = copy before, tx = saved_state.fake_tx(user_id, Moment.epoch(), role.rank())
   make_edit(edit after)
   if is_recorded {
@@ -210,6 +210,25 @@ test "a place is only given as the walk proposes" {
   expect broken_rule(:admin, db => change(edit db, 1, it => { it.children[0].grade = :g2 })) == rule
   expect broken_rule(:admin, db => db.families.put(2, family_of(2, [:g1, :g1], status: status)))
     == rule
+}
+
+// The rule that's broken if Grade 2's place is offered to the third family, whose earlier offer was
+// due on day 10 and now has the status `earlier`.
+fn broken_by_deadline(earlier: Status, day: time.DayNumber?) -> Text? {
+  var before = school()
+  set_status(edit before, 3, 0, earlier)
+  change(edit before, 3, it => { it.reply_by = time.Date.from_day_number(10) })
+  broken_rule(:admin, before: before, db => change(edit db, 3, it => {
+    it.children[1].status = :offered
+    it.reply_by = day.map(number => time.Date.from_day_number(number))
+  }))
+}
+
+test "an offer never brings an open offer's deadline forward" {
+  rule = "an offer never brings an open offer's deadline forward"
+  expect broken_by_deadline(:offered, 9) == rule and broken_by_deadline(:offered, none) == rule
+  expect broken_by_deadline(:offered, 10) is none and broken_by_deadline(:offered, 11) is none
+  expect broken_by_deadline(:accepted, 9) is none and broken_by_deadline(:declined, 9) is none
 }
 
 test "a family that stays together is never split" {
