@@ -3,7 +3,6 @@
 ## Open questions about the spec
 Each has the answer that the app gives today.
 - **Should adding or renaming a waiting child need the registrar?** It doesn't, and the child waits in the family's original turn. The app knows a child only by its name, so an officer could add one who had declined under another spelling, or type a newcomer over a family near the top. The history would show who did, with the old names, though not the old contact details.
-- **May adding a sibling to an open offer move its deadline?** It does, earlier or later, and the dialog doesn't warn of that. The two then get one answer. The alternative is a deadline and an answer for each offer.
 
 ## Rules that must always hold
 1. A family that wants to stay together is offered every place at once, or none.
@@ -13,7 +12,8 @@ Each has the answer that the app gives today.
 5. Nobody is offered a place that a family ahead of them could take now.
 6. Every change to a family or to the places is recorded with who made it, and that record is never altered.
 7. Withdrawing one child frees that child's place, and changes no other child.
-8. Each person does only their own job:
+8. Making an offer never brings an open offer's deadline forward.
+9. Each person does only their own job:
 
 | Who | May |
 |-|-|
@@ -34,7 +34,8 @@ Each has the answer that the app gives today.
 - Positions count the families that are waiting or have an open offer.
 - Several offers that are confirmed together are all made, or none is.
 - An offer has a deadline, from today in Dubai to 365 days on. The app sends nothing to families, but a family's page drafts the offer in your own mail program.
-- If a place opens for a waiting sibling while a partial offer is open, offering it adds it to that offer, under the new deadline.
+- If a place opens for a waiting sibling while a partial offer is open, offering it adds it to that offer, and the children get one answer. The deadline becomes the later of the old date and the one entered, for each family on its own. The dialog shows the old date first, and the history and the drafted email give the one that applies.
+- "Move the deadline" can bring a date forward, as well as put it off.
 - An overdue offer holds its places until the registrar records an answer, so a late acceptance still counts. "No reply" is a decline, and can only be recorded after the deadline.
 - When a family declines, the children in that offer leave the list, and any sibling who was still waiting stays. A family that declines a partial offer can instead wait for every place at once, at the same position, unless one of its children has already accepted or left.
 - An offer that's taken back frees its places, and the family waits at the same position.

@@ -16,6 +16,7 @@ Sign in, set the numbers under **Places**, and invite a registrar and some offic
 - No grade has more children offered or accepted than it has places.
 - The children of an all-or-none family always have the same status, so they're offered every place at once, or none.
 - A family only gains places if the walk proposes them, and then it's offered just those.
+- A family that gains a place while it has an open offer keeps its deadline, or gets a later one.
 - The applications are numbered from 1 with no gaps, and none is removed or renumbered.
 - Only a registrar or an admin sets the places, gives, confirms or frees one, renames a child who holds one, sets a deadline, or records a decline.
 - Only they can change or remove a child who has declined or been withdrawn, or bring back a family that has left the list. That the same name can't be entered again beside it is only tested.
@@ -26,7 +27,7 @@ These are proved of today's queries and mutations, from the saved rows to the re
 - **The list** has every family that's waiting or has an open offer, and no other, in the order that they were entered, with positions from 1. A new family comes after all the others.
 - **The walk** gives each family, in order, what it can take of the places that those ahead have left, with its first child first. Nobody is proposed a place for which a family ahead is left waiting, unless that family stays together and doesn't fit.
 - **The blocking grades** are just those with fewer places left than the family needs, with both numbers. A family is left waiting if and only if it has one. Each grade's places, free places and count of blocked families are right.
-- **An offer** is saved for just the children in the proposals that the page sent, at the revision that it sent, and those are the walk's.
+- **An offer** is saved for just the children in the proposals that the page sent, at the revision that it sent, and those are the walk's. Its deadline is the date that was entered, unless the family had an open offer with a later one, which then stays.
 - **An answer** changes just the children in the offer, so a waiting sibling stays waiting. They wait again if it's taken back, and unless it's accepted, all of its places are free again. The registrar is never refused an acceptance, a decline or taking back, for an open offer that they've just seen.
 - **"One more place"** names just the children who would gain or lose a proposal, with the right total. It lists every grade where a family would gain and end up with two places or more, and no other, with the best first. Adding the place changes the list in just that way.
 - **Withdrawing one child** is only done to a child who has accepted, at the revision that the page sent. It frees that child's place and no other, and changes no sibling and no deadline.
@@ -47,8 +48,8 @@ Three rules are checked on every save, and aren't proved: a visitor changes no f
 
 ## What's only tested
 `stet test --scripts` covers the rest, including:
-- That the whole office agrees with a plain model, over generated steps by each role. That compares what's refused, the families, the list, each grade's figures, "One more place" and who is in each family's history.
-- Deadlines, duplicates, what a correction and the places' form save, the history's wording, and the screens.
+- That the whole office agrees with a plain model, over generated steps by each role. That compares what's refused, the families, their deadlines, the list, each grade's figures, "One more place" and who is in each family's history.
+- Which dates a deadline may have, duplicates, what a correction and the places' form save, the history's wording, and the screens.
 - Who may invite, disable and give roles, and that nothing a visitor is sent depends on whether a family has applied.
 - Outdated screens, half-entered forms, people acting at once, lost replies and crashes.
 - A list of 2,000 families. Each query reads the whole list, so the app suits one school and not a district.

@@ -57,6 +57,11 @@ pub fn Family.children_with_places(self) -> List<Child> {
   @children.filter(child => child.has_place())
 }
 
+// `reply_by` outlasts its offer, and this is none once that has ended.
+pub fn Family.open_deadline(self) -> time.Date? {
+  if @has(:offered) { @reply_by } else { none }
+}
+
 pub fn Family.is_overdue(self, today: time.Date) -> Bool {
   @has(:offered) and @reply_by is some(day) and day < today
 }

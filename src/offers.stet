@@ -102,13 +102,15 @@ export mutation make(
   offer_to(edit db, tx, turns, chosen, reply_by)
 }
 
-// The family is saved with the children that its turn proposed, and the deadline.
-spec fn has_offer(db: State, turn: Turn, reply_by: time.Date) -> Bool {
+// The family is saved with the children that its turn proposed. Its deadline is the one that was
+// entered, unless it had an open offer with a later one.
+spec fn has_offer(db: State, turn: Turn, entered: time.Date) -> Bool {
+  keeps_its_own = turn.family.has(:offered) and turn.family.reply_by is some(day) and day > entered
   db.families.row(turn.family.number) is some(now)
     and now == Family {
       ..turn.family,
       children: turn.children,
-      reply_by,
+      reply_by: if keeps_its_own { turn.family.reply_by } else { some(entered) },
       revision: turn.family.revision + 1,
     }
 }
@@ -153,9 +155,10 @@ fn offer_to(edit db: State, tx: Tx, turns: [Turn], chosen: Set<Int>, reply_by: t
 
     if not chosen.has(turn.family.number) { continue }
 
-    offered = Family { ..turn.family, children: turn.children, reply_by }
+    due = max(reply_by, turn.family.open_deadline() else reply_by)
+    offered = Family { ..turn.family, children: turn.children, reply_by: due }
     who = names_and_grades(offered.children_who(:offered))
-    db.save_family(tx, offered, "Made an offer for {who}, to be answered by {in_words(reply_by)}.")
+    db.save_family(tx, offered, "Made an offer for {who}, to be answered by {in_words(due)}.")
   }
 }
 

@@ -2,8 +2,10 @@ import calls { Edit, ExportCall }
 import tasks
 import test_tabs { css }
 import server/scenarios { TestClient, anonymous, becomes_true, wait }
+import ../share/answer { Answer }
 import ../share/family { Status }
 import ./account
+import ./answers { record_answer }
 import ./corrections
 import ./families
 import ./leaving
@@ -213,5 +215,19 @@ test "a sibling who joins an open offer gets the later of the two deadlines" wit
     rita.send(Server.offers.move_deadline(version_of(rita, 1), march(4)))
     tab.reload()
     expect tab.is_visible("Due Mar 4, 2027")
+  })
+}
+
+test "the deadline of an offer that has ended isn't shown, and doesn't apply to the next"
+    with test_tabs {
+  at_school((rita, _) => {
+    offer(rita, [3], march(31))
+    record_answer(rita, 3, each(Answer.accepted, Answer.declined, Answer.taken_back))
+    set_places(rita, [(:g9, 1)])
+    tab = rita.open_tab("/families/3")
+    tab.click("Make the offer")
+    expect tab.count(css("dialog .offered")) == 1 and tab.count(css("dialog li small")) == 0
+    tab.click("Confirm the offer")
+    expect tab.is_visible("Due Mar 8, 2027")
   })
 }

@@ -1,5 +1,6 @@
 // The button that makes offers, and the dialog in which the registrar confirms them.
 import calls
+import locale
 import widgets/dialog
 import widgets/toasts
 import ../../share/deadlines { usual_deadline }
@@ -60,7 +61,15 @@ view Offered(lines: [Line]) {
   <ul class="list">
     for line in lines key line.family.number {
       <li>
-        <div class="stack offered"><b>{line.family.name}</b><MarkedChildren line={line}/></div>
+        <div class="stack offered">
+          <b>{line.family.name}</b>
+          <MarkedChildren line={line}/>
+          if line.family.open_deadline() is some(day) {
+            <small>
+              "Their open offer's deadline is {locale.date(day)}. The later of that and the date below will apply."
+            </small>
+          }
+        </div>
       </li>
     }
   </ul>
