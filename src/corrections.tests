@@ -3,8 +3,12 @@ import server/scenarios { TestClient }
 import ./answers { record_answer }
 import ./details { ChildDetails }
 import ./families
+import ./history
+import ./leaving
 import ./offers { offer }
-import ./school { at_school, listed, statuses }
+import ./school {
+  at_empty_school, at_school, enter_rossi, listed, set_places, statuses, version_of,
+}
 
 with scenarios
 
@@ -152,5 +156,58 @@ test "one person's correction doesn't overwrite another's unseen" with test_tabs
     second.click("Save")
     expect second.has_text(css("body"), "This changed to “Yuuki” while you were editing")
     expect listed(omar)[4] == "5 Tanaka: Yuuki"
+  })
+}
+
+// ## A family's turn
+
+const only_in_the_newest = "Only the registrar can add a child or change a child's name once a later application has been entered."
+
+fn enter_okafor_and_rossi(officer: TestClient) {
+  families.enter(officer, "Okafor", [("Ada", :g1), ("Chidi", :g3)])
+  enter_rossi(officer)
+}
+
+type Newcomer = typed_over | added | in_place_of_ada
+
+fn bring_in_tom(edit typed: Details, how: Newcomer) {
+  tom = ChildDetails { id: 9, name: "Tom", grade: :g1 }
+  match how {
+    :typed_over => {
+      typed.children[0].name = "Tom"
+      typed.phone = "050 123"
+    }
+    :added => typed.children.push(tom)
+    :in_place_of_ada => typed.children = [typed.children[1], tom]
+  }
+}
+
+test "an officer can't give a family's turn to a newcomer" {
+  at_empty_school((rita, omar) => {
+    enter_okafor_and_rossi(omar)
+    if each(false, true) { omar.send(Server.leaving.withdraw(version_of(omar, 2))) }
+    how = each(Newcomer.typed_over, Newcomer.added, Newcomer.in_place_of_ada)
+    at_first = omar.send(Server.families.one(1))
+    expect correct(omar, 1, it => bring_in_tom(edit it, how)) fails e
+      and e.message == only_in_the_newest
+    expect omar.send(Server.families.one(1)) == at_first
+    expect omar.send(Server.history.of_family(1)).size == 1
+
+    correct(rita, 1, it => bring_in_tom(edit it, how))
+    expect omar.send(Server.families.one(1)).family.children.any(it => it.name == "Tom")
+  })
+}
+
+test "an officer can't add a child who declined again, under another spelling" {
+  at_empty_school((rita, omar) => {
+    families.enter(omar, "Khan", [("Ali", :g1), ("Sara", :g2)], accepts_partial: true)
+    enter_rossi(omar)
+    set_places(rita, [(:g1, 1)])
+    offer(rita, [1])
+    record_answer(rita, 1, :declined)
+    again = ChildDetails { id: 9, name: "Aly", grade: :g1 }
+    expect correct(omar, 1, it => it.children.push(again)) fails e
+      and e.message == only_in_the_newest
+    expect listed(omar) == ["1 Khan:", "2 Rossi: Gia"]
   })
 }
