@@ -165,6 +165,11 @@ fn Office.take_step(edit self, role: Role, step: Step, today: Int, new_id: Child
       is_registrar and @households[pick % @households.size].withdraw_child(child)
     :put_back(pick, only) => is_registrar and @households[pick % @households.size].put_back(only)
     :correct(pick, correction) => {
+      is_newest = pick % @households.size == @households.size - 1
+      if correction is :add_child(_) | :rename_child(_) and not is_registrar and not is_newest {
+        return false
+      }
+
       edit household = @households[pick % @households.size]
       household.correct(is_registrar, correction, new_id)
         and (household.accepts_partial

@@ -67,6 +67,22 @@ pub State is saved_state.Stored {
     )
     proved require kept_leavers
 
+    // A new name may be another child's, who would go ahead of everyone who has applied since.
+    no_newcomers = families.all_changes(before.families, (number, old_family, new_family) => {
+      was = old_family else return true
+      now = new_family else return true
+      number == families.size()
+        or now.children.all(
+          child => was.children.any(it => it.id == child.id and it.name == child.name)
+        )
+    })
+
+    kept_children = tx.keeps_rule(
+      "an officer only adds or renames a child in the newest application",
+      is_registrar or no_newcomers,
+    )
+    proved require kept_children
+
     in_order = families.all_changes(before.families, (number, old_family, new_family) => {
       new_family is not none and (old_family is not none or number == before.families.size() + 1)
     })

@@ -115,7 +115,40 @@ test "only the registrar undoes a decline or a withdrawal" {
   expect broken_rule(role, db => change(edit db, 3, it => { it.children[0] = again })) == rule
   expect broken_rule(role, db => change(edit db, 3, it => { it.children[0].name = "Old" })) == rule
   expect broken_rule(role, db => change(edit db, 4, it => it.children.push(again))) == rule
-  expect broken_rule(role, db => change(edit db, 3, it => it.children.push(again))) is none
+
+  // A sibling may join a family that's still listed, which is the newest once the fourth is gone.
+  var before = school()
+  before.families.remove(4)
+  expect broken_rule(role, before: before, db => change(edit db, 3, it => it.children.push(again)))
+    is none
+}
+
+test "an officer only adds or renames a child in the newest application" {
+  role = each(Role.officer, Role.registrar)
+  rule = unless_registrar(role, "an officer only adds or renames a child in the newest application")
+  var before = school()
+  before.families.put(5, family_of(5, [:g1, :g1]))
+  twins = family_of(2, [:g1, :g1]).children
+  (first, second) = (twins[0], twins[1])
+  changed: List<List<Child>> = [
+    [first, second, Child { id: 9, name: "Tom", grade: :g1 }],
+    [first, Child { ..second, name: "child 1" }],
+    [first, Child { ..second, id: 9 }],
+    [Child { ..first, name: second.name }, Child { ..second, name: first.name }],
+  ]
+  for children in changed {
+    expect broken_rule(role, before: before, db => change(edit db, 2, it => {
+      it.children = children
+    })) == rule
+
+    expect broken_rule(role, before: before, db => change(edit db, 5, it => {
+      it.children = children
+    })) is none
+  }
+
+  expect broken_rule(role, db => change(edit db, 2, it => {
+    it.children = [Child { ..second, grade: :g2 }]
+  })) is none
 }
 
 test "a family keeps its number, and a new one gets the next" {
