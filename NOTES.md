@@ -1,8 +1,7 @@
 # Notes
 
 ## Open questions about the spec
-Each has the answer that the app gives today.
-- **Should adding or renaming a waiting child need the registrar?** It doesn't, and the child waits in the family's original turn. The app knows a child only by its name, so an officer could add one who had declined under another spelling, or type a newcomer over a family near the top. The history would show who did, with the old names, though not the old contact details.
+None.
 
 ## Rules that must always hold
 1. A family that wants to stay together is offered every place at once, or none.
@@ -13,13 +12,14 @@ Each has the answer that the app gives today.
 6. Every change to a family or to the places is recorded with who made it, and that record is never altered.
 7. Withdrawing one child frees that child's place, and changes no other child.
 8. Making an offer never brings an open offer's deadline forward.
-9. Each person does only their own job:
+9. An officer can't put a new name among the children of any application but the newest.
+10. Each person does only their own job:
 
 | Who | May |
 |-|-|
 | A visitor | Sign in, and see nothing else. Nobody joins without an invitation, and families have no accounts. |
 | An admissions officer | See every family, offer and grade. Enter and correct families, and withdraw one that holds no place. |
-| The registrar | Do all that, and set the places, make offers, take them back, record answers, withdraw any family or one child who has accepted, put them back, correct a child who holds a place or has left, and invite or disable officers. |
+| The registrar | Do all that, and set the places, make offers, take them back, record answers, withdraw any family or one child who has accepted, put them back, correct a child who holds a place or has left, add or rename a child in an application that isn't the newest, and invite or disable officers. |
 | An admin | Do all that, and give out roles. An admin can demote or disable another. |
 
 ## Other rules
@@ -41,6 +41,7 @@ Each has the answer that the app gives today.
 - An offer that's taken back frees its places, and the family waits at the same position.
 - "One more place" lists each grade where one would admit siblings together, or let a child join a sibling. It also names whoever would then be passed over, so the gain can be none, or less.
 - A correction keeps the family's position. It can't move or remove a child who holds a place, or add a child to a family that's no longer on the list.
+- Once a later application has been entered, whatever has become of it, only the registrar can add a child to a family or change a child's name, even its case or spacing. The form tells an officer so before they type, and a refusal saves nothing. An officer can still remove a waiting child.
 - Only the registrar can rename a child who holds a place, since that could pass the place to another child.
 - Only the registrar can change or remove a child who has declined or been withdrawn, since it could then be entered again in the family's original turn.
 - Withdrawing a family frees every place that it holds, even an accepted one. No family is ever deleted.

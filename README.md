@@ -9,6 +9,11 @@ Sign in, set the numbers under **Places**, and invite a registrar and some offic
 [NOTES.md](NOTES.md) has the rules, and says who may do what.
 
 ## Before you rely on it
+- **A child is known only by its name,** so the app can't tell a mended name from another child's. Once a later application has been entered, only the registrar can add a child or change a child's name. That still allows the following, each of which leaves a line in the history.
+  - The registrar can type a newcomer over any child, who then has that child's turn or place.
+  - In the newest application, an officer can type a newcomer over a waiting child. While a sibling is still on the list, they can also add a declined "Ali" again as "Aly".
+  - In any application, an officer can change the family's name, its contact details and a waiting child's grade. So another child with the same name could be given the turn.
+  - A child can be entered in a second application, at the end of the list, under another spelling or another email address.
 - **A family can't be erased.** One that's withdrawn leaves the list, but its application, its contact details and its history stay, and everyone who signs in can read them. A correction can type over the contact details, but not over the names in the history.
 
 ## What's proved
@@ -20,6 +25,7 @@ Sign in, set the numbers under **Places**, and invite a registrar and some offic
 - The applications are numbered from 1 with no gaps, and none is removed or renumbered.
 - Only a registrar or an admin sets the places, gives, confirms or frees one, renames a child who holds one, sets a deadline, or records a decline.
 - Only they can change or remove a child who has declined or been withdrawn, or bring back a family that has left the list. That the same name can't be entered again beside it is only tested.
+- Only they can add or rename a child in any application but the newest. After an officer's change, each child in it has exactly the name that it had before. That an officer can't enter one of those children a second time is only tested.
 - Each family that changes gets a new line of history about that family, and a change to the places gets a line for each grade. A line records the caller's account and the time, and is never altered. What it says, and the name that's shown for that account, are only tested.
 - Each change to a family raises its revision, by which an outdated decision is noticed.
 
@@ -40,7 +46,7 @@ The compiler checks that only one function can open a family's saved contact det
 - They trust Stet's store, which makes one change at a time, and its sign-in, which gives the caller's role.
 - They say nothing of a call that panics. They rely on a check, made on every call, that each stored family is under its own number and isn't split.
 - They share a few one-line definitions with the code, such as which statuses hold a place and each role's rank. Those are only tested.
-- They can't tell a mended name from another person's. So they don't stop an officer from typing a different family over one that's waiting, or the registrar from doing that to a child who holds a place.
+- They can't tell a mended name from another person's. "Before you rely on it" says what that allows.
 - They end at the server. That the page draws its answers, and sends back what it drew, is only tested.
 - Apart from those three answers, that a valid change is accepted is only tested.
 

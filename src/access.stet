@@ -16,6 +16,7 @@ pub table Duty   | wording: Str {
   put_back       | "put a family back on the list"
   correct_leaver | "change or remove a child who has declined or been withdrawn"
   rename_holder  | "rename a child who holds a place"
+  name_children  | "add a child or change a child's name once a later application has been entered"
 }
 
 // An admin can do all that the registrar can.
@@ -34,7 +35,13 @@ pub fn withdrawal_refusal(rank: Int, saved: Family) -> Text? {
   "Only the registrar can withdraw a family that holds a place."
 }
 
-pub fn check_may_correct(tx: Tx, saved: Family, corrected: Family) {
+// Whether someone of this rank may add a child to the application, or change a child's name. In the
+// newest one, that puts nobody ahead of another family.
+pub fn may_name_children(db: State, rank: Int, number: Int) -> Bool {
+  is_registrar(rank) or number == db.families.size()
+}
+
+pub fn check_may_correct(db: State, tx: Tx, saved: Family, corrected: Family) {
   // The app can't tell a typo that's mended from a place that's passed to another child.
   if corrected.children_with_places() != saved.children_with_places() {
     check_registrar(tx, :rename_holder)
@@ -44,6 +51,13 @@ pub fn check_may_correct(tx: Tx, saved: Family, corrected: Family) {
   // been removed or renamed. That would put it back on the list, which is the registrar's decision.
   if saved.children.any(child => child.has_left() and not corrected.children.has(child)) {
     check_registrar(tx, :correct_leaver)
+  }
+
+  has_new_name = corrected.children.any(
+    child => not saved.children.any(it => it.id == child.id and it.name == child.name)
+  )
+  if has_new_name and not may_name_children(db, tx.role, saved.number) {
+    check_registrar(tx, :name_children)
   }
 }
 

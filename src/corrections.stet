@@ -25,7 +25,7 @@ export mutation save(
 
   family = corrected(saved, typed)
   check_correction(saved, family)
-  access.check_may_correct(tx, saved, family)
+  access.check_may_correct(db, tx, saved, family)
   check_no_duplicate(db, user, family, typed.contact())
   db.save_family(
     tx,

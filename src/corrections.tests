@@ -1,5 +1,6 @@
+import tasks
 import test_tabs { css }
-import server/scenarios { TestClient }
+import server/scenarios { TestClient, becomes_true }
 import ./answers { record_answer }
 import ./details { ChildDetails }
 import ./families
@@ -29,14 +30,15 @@ test "a family that changes its mind keeps its position" {
 }
 
 test "a correction saves everything that was typed, for that family alone" {
-  at_school((_, omar) => {
+  at_school((rita, omar) => {
+    (author, number) = if each(false, true) { (rita, 2) } else { (omar, 6) }
     other = omar.send(Server.families.one(1)).details
     var typed =
       families.details_of("Haddadi", [("Leena", :g4), ("Sami", :g6)], accepts_partial: true)
     typed.phone = "050 123"
     typed.notes = "Moving in June"
-    correct(omar, 2, it => { it = copy typed })
-    expect omar.send(Server.families.one(2)).details == typed
+    correct(author, number, it => { it = copy typed })
+    expect omar.send(Server.families.one(number)).details == typed
     expect omar.send(Server.families.one(1)).details == other
   })
 }
@@ -44,8 +46,8 @@ test "a correction saves everything that was typed, for that family alone" {
 test "a correction can't put a child in two applications" {
   at_school((_, omar) => {
     email = omar.send(Server.families.one(5)).details.email
-    correct(omar, 1, it => { it.email = email })
-    expect correct(omar, 1, it => { it.children[0].name = "Yuki" }) fails e
+    correct(omar, 6, it => { it.email = email })
+    expect correct(omar, 6, it => { it.children[0].name = "Yuki" }) fails e
       and e.message == "Yuki is already in application 5, with this email address."
   })
 }
@@ -108,46 +110,50 @@ test "a new child can't take the position of a family that has left the list" {
   })
 }
 
-test "an officer can't undo a decline by entering the child again" {
-  at_school((rita, omar) => {
-    offer(rita, [3])
-    record_answer(rita, 3, :declined)
+test "an officer can't undo a decline by entering the child again, even in the newest application" {
+  at_empty_school((rita, omar) => {
+    enter_rossi(omar)
+    set_places(rita, [(:g1, 2), (:g7, 2)])
+    offer(rita, [1])
+    record_answer(rita, 1, :declined)
     again = ChildDetails { id: 9, name: "Gia", grade: :g1 }
     refusal = "Only the registrar can change or remove a child who has declined or been withdrawn."
-    expect correct(omar, 3, it => { it.children[0] = again }) fails e and e.message == refusal
+    expect correct(omar, 1, it => { it.children[0] = again }) fails e and e.message == refusal
 
     // Nor can they make way for it, so as to add it in a second correction.
-    expect correct(omar, 3, it => { _ = it.children.remove(0) }) fails e and e.message == refusal
-    expect correct(omar, 3, it => { it.children[0].name = "Old" }) fails e and e.message == refusal
-    expect correct(omar, 3, it => it.children.push(again)) fails e
+    expect correct(omar, 1, it => { _ = it.children.remove(0) }) fails e and e.message == refusal
+    expect correct(omar, 1, it => { it.children[0].name = "Old" }) fails e and e.message == refusal
+    expect correct(omar, 1, it => it.children.push(again)) fails e
       and e.message == "Gia is in this family twice."
-    expect correct(omar, 3, it => { it.children[1].name = "Gia" }) fails e
+    expect correct(omar, 1, it => { it.children[1].name = "Gia" }) fails e
       and e.message == "Gia is in this family twice."
-    expect correct(omar, 3, it => it.children.push(ChildDetails {
+    expect correct(omar, 1, it => it.children.push(ChildDetails {
       ..again,
       name: "Gia\u{200e}",
     })) fails e and e.message.ends_with("is in this family twice.")
 
-    expect statuses(omar, 3) == [:declined, :waiting]
+    expect statuses(omar, 1) == [:declined, :waiting]
 
     // The rest of the family is still theirs to correct, and the registrar can correct anyone.
-    correct(omar, 3, it => { it.children[1].grade = :g7 })
-    correct(rita, 3, it => { it.children[0].name = "Giada" })
-    expect listed(omar)[2] == "3 Rossi: Marco" and statuses(omar, 3) == [:declined, :waiting]
+    correct(omar, 1, it => { it.children[1].grade = :g7 })
+    correct(rita, 1, it => { it.children[0].name = "Giada" })
+    expect listed(omar) == ["1 Rossi: Marco"] and statuses(omar, 1) == [:declined, :waiting]
   })
 }
 
 test "a family can't be left with no children, or with two that have the same id" {
   at_school((_, omar) => {
-    expect correct(omar, 1, it => { it.children[1].id = 0 }) fails e and e.kind is :invalid
+    expect correct(omar, 6, it => { it.children[1].id = 0 }) fails e and e.kind is :invalid
     body = `{"entered":{"name":"X","accepts_partial":false,"children":[],"parent":"X","email":"x@example.org","phone":"","notes":""}}`
     expect omar.post("/_calls/families/add", body).contains("Enter from 1 to 20 children.")
   })
 }
 
 test "one person's correction doesn't overwrite another's unseen" with test_tabs {
-  at_school((rita, omar) => {
-    (first, second) = (omar.open_tab("/families/5/edit"), rita.open_tab("/families/5/edit"))
+  at_empty_school((rita, omar) => {
+    families.enter(omar, "Tanaka", [("Yuki", :g5)])
+    set_places(rita, [(:g7, 2)])
+    (first, second) = (omar.open_tab("/families/1/edit"), rita.open_tab("/families/1/edit"))
     first.type("Name of child 1", "Yuuki")
     first.type("Grade of child 1", "Grade 7")
     second.type("Name of child 1", "Yukiko")
@@ -155,7 +161,7 @@ test "one person's correction doesn't overwrite another's unseen" with test_tabs
     expect first.texts(css(".child")) == ["Yuuki G7"]
     second.click("Save")
     expect second.has_text(css("body"), "This changed to “Yuuki” while you were editing")
-    expect listed(omar)[4] == "5 Tanaka: Yuuki"
+    expect listed(omar) == ["1 Tanaka: Yuuki"]
   })
 }
 
@@ -209,5 +215,77 @@ test "an officer can't add a child who declined again, under another spelling" {
     expect correct(omar, 1, it => it.children.push(again)) fails e
       and e.message == only_in_the_newest
     expect listed(omar) == ["1 Khan:", "2 Rossi: Gia"]
+  })
+}
+
+test "an officer can't make the smallest change to an earlier name, but can correct the rest" {
+  at_empty_school((_, omar) => {
+    enter_okafor_and_rossi(omar)
+    for name in ["ada", "Ada ", "Ada\u{200e}"] {
+      expect correct(omar, 1, it => { it.children[0].name = name }) fails e
+        and e.message == only_in_the_newest
+    }
+
+    correct(omar, 1, it => { it.children[0].grade = :g2 })
+    correct(omar, 1, it => { it.phone = "050 123" })
+    correct(omar, 1, it => { _ = it.children.pop() })
+    saved = omar.send(Server.families.one(1)).details
+    expect saved.children == [ChildDetails { id: 0, name: "Ada", grade: :g2 }]
+    expect saved.phone == "050 123"
+  })
+}
+
+test "an officer mends the newest application, until another is entered" with test_tabs {
+  at_empty_school((rita, omar) => {
+    enter_okafor_and_rossi(omar)
+    tab = omar.open_tab("/families/2/edit")
+    tab.type("Name of child 2", "Marko")
+    tab.click("Add a child")
+    tab.type("Name of child 3", "Leo")
+    tab.type("Grade of child 3", "KG 1")
+    tab.click("Save")
+    expect tab.texts(css(".child")) == ["Gia G1", "Marko G9", "Leo KG1"]
+
+    tab.click("Edit")
+    tab.type("Name of child 3", "Leon")
+    families.enter(rita, "Mehta", [("Arjun", :g9)])
+    if each(false, true) {
+      expect becomes_true(15s, () => tab.has_text(css(".names-limit"), "has been entered"))
+    }
+
+    tab.click("Save")
+    expect tab.is_visible(only_in_the_newest)
+    expect omar.send(Server.families.one(2)).family.children[2].name == "Leo"
+  })
+}
+
+test "the form tells an officer of the limit on names before they type" with test_tabs {
+  at_school((rita, omar) => {
+    for_now = "Check the children's names. Once a later application is entered, only the registrar can add a child or change a child's name."
+    already = "A later application has been entered, so only the registrar can add a child here or change a child's name."
+    for (page, notice) in [("new", for_now), ("6/edit", for_now), ("5/edit", already)] {
+      expect omar.open_tab("/families/{page}").texts(css(".names-limit")) == [notice]
+      expect rita.open_tab("/families/{page}").count(css(".names-limit")) == 0
+    }
+  })
+}
+
+test "a new name that races with a later application is only saved if it comes first" {
+  at_school((rita, omar) => {
+    seen = omar.send(Server.families.one(6)).details
+    var typed = copy seen
+    typed.children[0].name = "Tom"
+    simulate(only: [], () => {
+      won = tasks
+        .map_index(2, i => match i {
+          0 => omar.post_call(Server.corrections.save(6, Edit.of(seen, typed)))
+          else => rita.post_call(Server.families.add(families.details_of("Khan", [("Ali", :g1)])))
+        })
+        .map(reply => reply.status() == 200)
+
+      expect won[1]
+        and omar.send(Server.families.one(6)).details == if won[0] { typed } else { seen }
+      expect omar.send(Server.history.recent(none)).events[0].family?.name == "Khan"
+    })
   })
 }

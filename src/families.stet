@@ -5,7 +5,12 @@ import ./access
 import ./details { Details, check_no_duplicate }
 import ./state { Contact, State }
 
-pub data FamilyFile { family: Family, details: Details, may_withdraw: Bool }
+pub data FamilyFile {
+  family: Family,
+  details: Details,
+  may_withdraw: Bool,
+  may_name_children: Bool,
+}
 
 export query all(user: User, db: State) -> List<Family> { access.families(db, user) }
 
@@ -15,6 +20,7 @@ export query one(user: User, db: State, number: Int) -> FamilyFile {
     family,
     details: Details(family, access.contact(db, user, number)),
     may_withdraw: access.withdrawal_refusal(user.role, family) is none,
+    may_name_children: access.may_name_children(db, user.role, number),
   }
 }
 

@@ -4,12 +4,14 @@ import editing { Draft }
 import icons { Icon }
 import router
 import ../../share/grades { Grade }
+import ../../src/account
 import ../../src/corrections
 import ../../src/details { ChildDetails, Details }
 import ../../src/families
 import ./layout { Field, Shell }
 
 view NewFamilyScreen() at "/families/new" in Shell {
+  live me = await Server.account.me()
   var draft = Draft<Details>.blank().preset((edit new) => new.children.add().id.set(0))
 
   <title>"Add a family"</title>
@@ -26,6 +28,7 @@ view NewFamilyScreen() at "/families/new" in Shell {
       router.push("/families/{number}")
     }
   >
+    if not @me.is_registrar { <NamesLimit is_newest={true}/> }
     <FamilyFields draft={edit @draft}/>
     <drafts.Autosave name="new family"/>
     <footer>
@@ -44,6 +47,7 @@ view NewFamilyScreen() at "/families/new" in Shell {
 }
 
 view EditFamilyScreen(number: Int) at "/families/{number}/edit" in Shell {
+  live me = await Server.account.me()
   live file = await Server.families.one(number)
   var draft = Draft.of(@file.details)
 
@@ -61,6 +65,7 @@ view EditFamilyScreen(number: Int) at "/families/{number}/edit" in Shell {
       router.push("/families/{number}")
     }
   >
+    if not @me.is_registrar { <NamesLimit is_newest={@file.may_name_children}/> }
     <FamilyFields draft={edit @draft}/>
     <drafts.Autosave name="correction"/>
     <footer>
@@ -76,6 +81,17 @@ view EditFamilyScreen(number: Int) at "/families/{number}/edit" in Shell {
       </button>
     </footer>
   </form>
+}
+
+// Tells an officer what they can't correct, before they type it.
+view NamesLimit(is_newest: Bool) {
+  <p class="alert names-limit" class.warning={not is_newest}>
+    if is_newest {
+      "Check the children's names. Once a later application is entered, only the registrar can add a child or change a child's name."
+    } else {
+      "A later application has been entered, so only the registrar can add a child here or change a child's name."
+    }
+  </p>
 }
 
 view FamilyFields(edit draft: Draft<Details>) {
