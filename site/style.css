@@ -44,6 +44,7 @@
 .titled { grid-template-columns: auto 1fr; column-gap: .75rem }
 .position { grid-row: span 2; align-self: center; min-width: 1.5rem; font-size: 1.1rem; font-weight: 600; color: var(--muted-foreground) }
 .offered { --gap: .3rem }
+.offered small { white-space: normal }
 td dialog { white-space: normal; text-align: start }
 .titled, .outcome { display: grid; justify-items: start }
 .titled small, .outcome small { color: var(--muted-foreground); font-weight: 400; white-space: nowrap }
@@ -97,6 +98,7 @@ i.free { background: #6fc191 }
 .child-fields { display: grid; grid-template-columns: 1fr minmax(7rem, 25%) auto; gap: .5rem; align-items: start }
 .child-fields :is(input, select) { width: 100% }
 .standing .child { font-size: 1rem; padding: .3rem .8rem }
+.standing button.small { max-width: 100%; white-space: normal; overflow-wrap: anywhere }
 .standing .row:empty { display: none }
 .contact, .events { overflow-wrap: anywhere }
 .notes { white-space: pre-wrap; color: var(--muted-foreground) }

@@ -234,3 +234,16 @@ test "of two children who are withdrawn at once, from one view of the family, on
     })
   })
 }
+
+test "the button for a child with the longest name fits on a phone" with test_tabs {
+  at_empty_school((rita, omar) => {
+    enter(omar, "Long", [("W".repeat(80), :g1)])
+    set_places(rita, [(:g1, 1)])
+    offer(rita, [1])
+    record_answer(rita, 1, :accepted)
+    tab = rita.open_tab("/families/1")
+    tab.resize(390, 800)
+    expect not tab.overflows_horizontally(css(".standing"))
+    expect not tab.overflows_horizontally(css(".standing button"))
+  })
+}

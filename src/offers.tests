@@ -231,3 +231,14 @@ test "the deadline of an offer that has ended isn't shown, and doesn't apply to 
     expect tab.is_visible("Due Mar 8, 2027")
   })
 }
+
+test "on a phone, none of the note about an open offer's deadline is cut off" with test_tabs {
+  at_school((rita, _) => {
+    offer(rita, [3])
+    set_places(rita, [(:g9, 1)])
+    tab = rita.open_tab("/")
+    tab.resize(390, 800)
+    tab.click(each("Offer to Rossi", "Offer to all who fit"))
+    expect not tab.overflows_horizontally(css("dialog li small"))
+  })
+}
