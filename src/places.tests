@@ -72,3 +72,19 @@ test "places that were typed before an offer went out can't overfill the grade" 
     expect tab.is_visible("Grade 3 has 1 place offered or accepted, so it can't go down to 0.")
   })
 }
+
+test "a phone shows each grade's free places without scrolling sideways" with test_tabs {
+  at_school((rita, omar) => {
+    offer(rita, [3])
+    set_places(rita, [(:g12, 999)])
+    tab = (if each(false, true) { rita } else { omar }).open_tab("/places")
+    width = each(390, 320)
+    tab.resize(width, 800)
+    column = tab.texts(css("thead th")).find("Free") else panic("there's such a column")
+    free = tab.texts(css("tbody td:nth-child({column + 1})"))
+    expect free[Int(Grade.g1)] == "1" and free[Int(Grade.g12)] == "999"
+    boxes = tab.bounding_boxes(css("tr > :nth-child({column + 1})"))
+    expect boxes.size == 1 + Grade.all.size
+    expect boxes.all(box => 0.0 <= box.x and box.x + box.width <= F64(width))
+  })
+}
