@@ -28,6 +28,7 @@ None.
 - Nobody is offered a place out of turn. The registrar can offer what the walk proposes, to any of the proposed families and in any order, and nothing else.
 - Places aren't saved up for a family that's passed over. They go to the next family that fits, so a large family can be passed over many times.
 - The registrar enters each grade's places for new pupils, up to 999. Its free places are those less the ones offered or accepted, so the number can't be set below what's taken.
+- On a phone, the Places table shows each grade's free places without scrolling sideways.
 - An application has from 1 to 20 children.
 - A child can't be in two applications under the same email address, unless it has left one of them. That goes for two families who share an agent's address too, so the second child of one name is refused until a surname is added. Two names are the same if they differ only in case, spacing or characters that can't be seen.
 - If there's one place for two siblings whose family accepts a partial offer, it goes to the one entered first.

@@ -51,9 +51,9 @@ test "the screen adds up how each grade's places are used" with test_tabs {
     tab = omar.open_tab("/places")
     expect tab.texts(css(".stats dd")) == ["14", "1", "4", "9", "7"]
     rows = tab.texts(css("td")).chunks(8).map(cells => cells.join("|"))
-    expect rows[3] == "Grade 1|7|1|2|4||0|0"
-    expect rows[5] == "Grade 3|1|0|1|0||1|1"
-    expect rows[7] == "Grade 5|1|0|0|1||2|0"
+    expect rows[3] == "Grade 1|7|4|1|2||0|0"
+    expect rows[5] == "Grade 3|1|0|0|1||1|1"
+    expect rows[7] == "Grade 5|1|1|0|0||2|0"
     for (part, size) in [("accepted", 1), ("on-offer", 2), ("free", 4)] {
       style = tab.attribute(css("tbody tr:nth-child(4) .{part}"), "style") else ""
       expect style.contains("flex-grow: {size}")

@@ -68,9 +68,9 @@ view PlacesTable(rows: List<Row>, edit draft: Draft<List<GradePlaces>>, may_edit
   live columns = [
     column("grade", "Grade"),
     column("places", "Places"),
+    column("free", "Free"),  // A phone only has room for the first few.
     column("accepted", "Accepted"),
     column("offered", "Offered"),
-    column("free", "Free"),
     column("use", "In use", has_data: false),
     column("waiting", "Children waiting"),
     column("blocked", "Families blocked"),
