@@ -57,6 +57,7 @@ Three rules are checked on every save, and aren't proved: a visitor changes no f
 - That the whole office agrees with a plain model, over generated steps by each role. That compares what's refused, the families, their deadlines, the list, each grade's figures, "One more place" and who is in each family's history.
 - Which dates a deadline may have, duplicates, what a correction and the places' form save, the history's wording, and the screens.
 - Who may invite, disable and give roles, and that nothing a visitor is sent depends on whether a family has applied.
+- That a phone shows each grade's free places without scrolling sideways.
 - Outdated screens, half-entered forms, people acting at once, lost replies and crashes.
 - A list of 2,000 families. Each query reads the whole list, so the app suits one school and not a district.
 

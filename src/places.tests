@@ -74,6 +74,7 @@ test "places that were typed before an offer went out can't overfill the grade" 
 }
 
 test "a phone shows each grade's free places without scrolling sideways" with test_tabs {
+  set_time_limit(120s)
   at_school((rita, omar) => {
     offer(rita, [3])
     set_places(rita, [(:g12, 999)])

@@ -1,5 +1,5 @@
 #!/usr/bin/env python3
-"""Runs a list of 2,000 families through the built server, and offers every place in one call."""
+"""Runs a list of 2,000 families through the built server, offering half the places in each call."""
 import http.client
 import json
 import os
@@ -12,6 +12,7 @@ from datetime import date, timedelta
 
 FAMILIES = 2000
 PLACES = 100
+TODAY = date.today()
 GRADES = ["pre_k", "kg1", "kg2"] + [f"g{n}" for n in range(1, 13)]
 ADMIN = {"email": "admin@example.com", "password": "a-long-test-password"}
 headers = {"content-type": "application/json", "origin": os.environ["URL"]}
@@ -57,8 +58,8 @@ def enter_families():
         })
 
 
-def offer_everything():
-    wanted = [{"grade": grade, "places": PLACES} for grade in GRADES]
+def offer_everything(places, days):
+    wanted = [{"grade": grade, "places": places} for grade in GRADES]
     timed("places/set", change={"was": call("places/list"), "now": wanted})
     timed("openings/list")
     proposals = [
@@ -66,7 +67,29 @@ def offer_everything():
          "children": [child["id"] for child in line["proposed"]]}
         for line in timed("waiting_list/lines") if line["proposed"]
     ]
-    timed("offers/make", seen=proposals, reply_by=str(date.today() + timedelta(days=7)))
+    timed("offers/make", seen=proposals, reply_by=due_in(days))
+
+
+def due_in(days):
+    return str(TODAY + timedelta(days=days))
+
+
+def deadlines():
+    return {family["number"]: family["reply_by"] for family in call("answers/awaited")}
+
+
+def correct_and_withdraw_a_child():
+    family = next(
+        it for it in call("answers/awaited")
+        if it["accepts_partial"] and it["children"][0]["status"] == "offered"
+    )
+    number, revision = family["number"], family["revision"]
+    was = timed("families/one", number=number)["details"]
+    renamed = [child | {"name": f"Pupil {child['id']}"} for child in was["children"]]
+    timed("corrections/save", number=number, change={"was": was, "now": was | {"children": renamed}})
+    call("answers/record", seen={"number": number, "revision": revision + 1}, answer="accepted")
+    timed("leaving/withdraw_child", seen={"number": number, "revision": revision + 2}, child_id=0)
+    assert sum(totals["free"] for totals in call("waiting_list/by_grade")) == 1
 
 
 with tempfile.TemporaryDirectory() as folder:
@@ -77,9 +100,14 @@ with tempfile.TemporaryDirectory() as folder:
     try:
         sign_in()
         enter_families()
-        offer_everything()
+        offer_everything(PLACES // 2, days=30)
+        promised = deadlines()
+        offer_everything(PLACES, days=7)
+        for number, day in deadlines().items():
+            assert day == due_in(30 if number in promised else 7), (number, day)
         offered = [totals["offered"] for totals in timed("waiting_list/by_grade")]
         assert offered == [PLACES] * len(GRADES), offered
+        correct_and_withdraw_a_child()
     finally:
         server.terminate()
         server.wait()
