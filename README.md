@@ -25,7 +25,7 @@ Sign in, set the numbers under **Places**, and invite a registrar and some offic
 - The applications are numbered from 1 with no gaps, and none is removed or renumbered.
 - Only a registrar or an admin sets the places, gives, confirms or frees one, renames a child who holds one, sets a deadline, or records a decline.
 - Only they can change or remove a child who has declined or been withdrawn, or bring back a family that has left the list. That the same name can't be entered again beside it is only tested.
-- Only they can add or rename a child in any application but the newest. After an officer's change, each child in it has exactly the name that it had before. That an officer can't enter one of those children a second time is only tested.
+- Only they can add or rename a child in any application but the newest. After an officer changes an earlier one, each of its children has exactly the name that it had before. That an officer can't enter one of those children a second time is only tested.
 - Each family that changes gets a new line of history about that family, and a change to the places gets a line for each grade. A line records the caller's account and the time, and is never altered. What it says, and the name that's shown for that account, are only tested.
 - Each change to a family raises its revision, by which an outdated decision is noticed.
 

@@ -226,6 +226,11 @@ test "an officer can't make the smallest change to an earlier name, but can corr
         and e.message == only_in_the_newest
     }
 
+    // Nor can they add a child under a name and an id that are already there.
+    second_ada = ChildDetails { id: 0, name: "Ada", grade: :g5 }
+    expect correct(omar, 1, it => it.children.push(second_ada)) fails e
+      and e.message == "Ada is in this family twice."
+
     correct(omar, 1, it => { it.children[0].grade = :g2 })
     correct(omar, 1, it => { it.phone = "050 123" })
     correct(omar, 1, it => { _ = it.children.pop() })
