@@ -13,22 +13,25 @@ None.
 7. Withdrawing one child frees that child's place, and changes no other child.
 8. Making an offer never brings an open offer's deadline forward.
 9. An officer can't put a new name among the children of any application but the newest.
-10. Each person does only their own job:
+10. A place that's reserved for a family is never offered to a family behind it.
+11. A reservation never changes what's proposed to a family ahead, or anyone's position, offer or accepted place.
+12. No place is reserved once its reservation has ended or lapsed.
+13. Each person does only their own job:
 
 | Who | May |
 |-|-|
 | A visitor | Sign in, and see nothing else. Nobody joins without an invitation, and families have no accounts. |
-| An admissions officer | See every family, offer and grade. Enter and correct families, and withdraw one that holds no place. |
-| The registrar | Do all that, and set the places, make offers, take them back, record answers, withdraw any family or one child who has accepted, put them back, correct a child who holds a place or has left, add or rename a child in an application that isn't the newest, and invite or disable officers. |
+| An admissions officer | See every family, offer, reservation and grade. Enter and correct families, and withdraw one that holds no place. |
+| The registrar | Do all that, and set the places, make offers, take them back, record answers, start, move or end a reservation, withdraw any family or one child who has accepted, put them back, correct a child who holds a place or has left, add or rename a child in an application that isn't the newest, and invite or disable officers. |
 | An admin | Do all that, and give out roles. An admin can demote or disable another. |
 
 ## Other rules
 - There's one list for all school years, and one number of places for each grade from Pre-K to Grade 12.
 - The list is in the order in which families were entered. There's no priority for staff children or for siblings of pupils, and nobody can move a family.
 - Nobody is offered a place out of turn. The registrar can offer what the walk proposes, to any of the proposed families and in any order, and nothing else.
-- Places aren't saved up for a family that's passed over. They go to the next family that fits, so a large family can be passed over many times.
+- Unless a family that's passed over has a reservation, the places that it can't use go to the next family that fits.
 - The registrar enters each grade's places for new pupils, up to 999. Its free places are those less the ones offered or accepted, so the number can't be set below what's taken.
-- On a phone, the Places table shows each grade's free places without scrolling sideways.
+- On a phone, the Places table shows each grade's free places, and how many of them are proposed and reserved, without scrolling sideways. Each grade's tile has those three figures too.
 - An application has from 1 to 20 children.
 - A child can't be in two applications under the same email address, unless it has left one of them. That goes for two families who share an agent's address too, so the second child of one name is refused until a surname is added. Two names are the same if they differ only in case, spacing or characters that can't be seen.
 - If there's one place for two siblings whose family accepts a partial offer, it goes to the one entered first.
@@ -40,7 +43,7 @@ None.
 - An overdue offer holds its places until the registrar records an answer, so a late acceptance still counts. "No reply" is a decline, and can only be recorded after the deadline.
 - When a family declines, the children in that offer leave the list, and any sibling who was still waiting stays. A family that declines a partial offer can instead wait for every place at once, at the same position, unless one of its children has already accepted or left.
 - An offer that's taken back frees its places, and the family waits at the same position.
-- "One more place" lists each grade where one would admit siblings together, or let a child join a sibling. It also names whoever would then be passed over, so the gain can be none, or less.
+- "One more place" lists each grade where one would admit siblings together, or let a child join a sibling. It also names whoever would then be passed over, so the gain can be none, or less. Both of its walks have the reservations in them, and a place that would only be reserved admits nobody.
 - A correction keeps the family's position. It can't move or remove a child who holds a place, or add a child to a family that's no longer on the list.
 - Once a later application has been entered, whatever has become of it, only the registrar can add a child to a family or change a child's name, even its case or spacing. The form tells an officer so before they type, and a refusal saves nothing. An officer can still remove a waiting child.
 - Only the registrar can rename a child who holds a place, since that could pass the place to another child.
@@ -50,3 +53,15 @@ None.
 - The registrar can undo a decline or a withdrawal, for the children that they choose, or for the whole of an all-or-none family. Those children then wait in the family's original turn, so the families behind move down again.
 - Nobody can be invited under a name that another account has, even a disabled one, since the history shows just names. The admins that the settings add are Admin, Admin 2 and so on.
 - What's typed about a family stays on the device, through a reload, until it's saved or canceled, or the person signs out.
+
+### Reservations
+- The registrar can start one for an all-or-none family of two or more children who are all waiting, even if it fits now. A family has one at a time.
+- Its last day is from today in Dubai to 365 days on, and the form suggests 30. While it's running, the registrar can move that day within the same limits, or end it.
+- Before confirming, the registrar sees which places it would reserve now, and which children would lose or gain a proposal. It's refused if the family or that effect has changed since.
+- A family that fits at its turn is proposed as usual, and reserves nothing. Otherwise it reserves, in each grade, the smaller of what it needs and what those ahead have left, for its children in the order that they were entered. Reservations are served in the list's order.
+- That's worked out on every walk, so it gathers places as they open, and follows a corrected grade or an added child. A reserved place isn't promised: it still counts as free, the registrar can cut it, and a family ahead that comes to fit takes it.
+- A reservation lapses when its last day ends in Dubai, by the server's clock, and open screens catch up by themselves. A lapse has no line in the history.
+- It ends when the family is made an offer, is withdrawn, or is corrected by anyone to accept a partial offer or to have one child. The correction form warns of that, and the change's own line in the history says so. Undoing the change doesn't bring it back.
+- The list and the family's page show its last day, the children who have a place reserved, and the grades that still block the family.
+- A family that's short in a grade where places are reserved ahead of it is blocked by that grade, and its reason names each family that they're reserved for.
+- The Offers screen lists every running reservation, the soonest to lapse first, with ties in the list's order.
