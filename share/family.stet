@@ -24,8 +24,8 @@ pub fn Child.has_place(self) -> Bool { @status is :offered | :accepted }
 pub fn Child.has_left(self) -> Bool { @status is :declined | :withdrawn }
 
 // Applications are numbered from 1 as they're entered, and that's the order of the list. `reply_by`
-// is for the latest offer. `revision` goes up with every change, so that a decision from an
-// outdated screen can be refused.
+// is for the latest offer, and `reserved_until` is the last day of a reservation. `revision` goes
+// up with every change, so that a decision from an outdated screen can be refused.
 pub data Family {
   key number: Int,
   name: Name,
@@ -34,6 +34,7 @@ pub data Family {
   entered_at: Moment,
   reply_by: time.Date? = none,
   revision: Int = 0,
+  reserved_until: time.Date? = none,
 }
 
 // The page is sent a family whole. No mutation takes one.
@@ -64,6 +65,11 @@ pub fn Family.open_deadline(self) -> time.Date? {
 
 pub fn Family.is_overdue(self, today: time.Date) -> Bool {
   @has(:offered) and @reply_by is some(day) and day < today
+}
+
+// Nothing is saved when a reservation lapses, so `reserved_until` may be in the past.
+pub fn Family.has_reservation(self, today: time.Date) -> Bool {
+  @reserved_until is some(last_day) and today <= last_day
 }
 
 pub fn names_and_grades(children: [Child]) -> Text {

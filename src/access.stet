@@ -1,5 +1,6 @@
 // Who may see and do what. Everyone who can sign in works in admissions, and may read everything.
 import calls { Seen }
+import time
 import server/backend { Tx, User }
 import server/private_rows
 import ../share/family { Family, Version }
@@ -69,7 +70,7 @@ pub fn families(db: State, _user: User) -> List<Family> { db.families.all().valu
 
 pub fn listed_families(db: State, _user: User) -> List<Family> { db.listed_families() }
 
-pub fn turns(db: State, _user: User) -> List<Turn> { db.turns() }
+pub fn turns(db: State, _user: User, today: time.Date) -> List<Turn> { db.turns(today) }
 
 pub fn family(db: State, _user: User, number: Int) -> Family {
   claim succeeds == (db.families.row(number) is not none)

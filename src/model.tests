@@ -2,7 +2,7 @@
 // Generated steps are taken in both, and then the families, the list and its figures are compared.
 import calls { Edit, Seen }
 import time
-import server/backend { Tx, fake_user }
+import server/backend { Now, Tx, fake_user }
 import server/saved_state
 import ../share/answer { Answer }
 import ../share/family { Child, ChildId, Status, Version }
@@ -270,11 +270,12 @@ fn call(edit db: State, edit tx: Tx, step: Step, new_id: ChildId) {
       ]))
     }
     :add_place(grade) => {
-      opening = openings.Opening(access.listed_families(db, user), db.vacancies(), grade)
+      opening =
+        openings.Opening(access.listed_families(db, user), db.vacancies(), time.date(tx.now), grade)
       places.add_one(user, edit db, edit tx, Seen.of(opening))
     }
     :offer(flags, days) => {
-      chosen = waiting_list.lines(user, db)
+      chosen = waiting_list.lines(user, tx.now, db)
         .filter(line => flags[line.family.number % 4] and not line.proposed.is_empty())
         .map(line => Proposal {
           number: line.family.number,
@@ -333,7 +334,7 @@ fn enter(edit db: State, edit tx: Tx, applicant: Applicant) {
 
 // ## Comparing them
 
-fn expect_same(db: State, office: Office) {
+fn expect_same(db: State, office: Office, now: Now) {
   user = fake_user("anyone")
   saved = families.all(user, db).map(family => Household {
     accepts_partial: family.accepts_partial,
@@ -349,7 +350,7 @@ fn expect_same(db: State, office: Office) {
 
   expect saved == office.households
 
-  (lines, rows) = (waiting_list.lines(user, db), office.rows())
+  (lines, rows) = (waiting_list.lines(user, now, db), office.rows())
   expect lines.map(it => it.position) == List.filled_by(rows.size, i => i + 1)
   expect rows == lines.map(line => Row {
     number: line.family.number,
@@ -357,7 +358,7 @@ fn expect_same(db: State, office: Office) {
     short: line.shortages.map(it => (it.grade, it.needed, it.left)),
   })
 
-  for totals in waiting_list.by_grade(user, db) {
+  for totals in waiting_list.by_grade(user, now, db) {
     grade = totals.grade
     expect totals.places == office.chairs.count(it => it == grade)
     expect totals.free == office.empty_chairs().count(it => it == grade)
@@ -369,7 +370,7 @@ fn expect_same(db: State, office: Office) {
     expect totals.blocked == rows.count(row => row.short.any(it => it.0 == grade))
   }
 
-  found = openings.list(user, db)
+  found = openings.list(user, now, db)
     .map(it => (it.grade, ids_of(it.admitted), ids_of(it.displaced), it.gain))
   expect found == office.openings()
 }
@@ -440,7 +441,7 @@ fn take_in_both(script: Script) {
     }
 
     (db, office) = (after, expected)
-    expect_same(db, office)
+    expect_same(db, office, tx.now)
   }
 }
 

@@ -40,7 +40,7 @@ export mutation make(
   }
 
   // That's its due in the walk, and nothing else about it changes but the deadline.
-  claim if succeeds and (old db).turns() returns turns {
+  claim if succeeds and (old db).turns(school_day(tx.now)) returns turns {
     every proposal in seen.value {
       any turn in turns {
         turn.family.number == proposal.number and has_offer(db, turn, reply_by)
@@ -83,7 +83,7 @@ export mutation make(
   chosen = Set.of(seen.value.map(proposal => proposal.number))
   if chosen.is_empty() { fail calls.invalid("There's nobody to make an offer to.") }
 
-  turns = access.turns(db, user)
+  turns = access.turns(db, user, school_day(tx.now))
   current = turns
     .filter(turn => chosen.has(turn.family.number) and not turn.proposed().is_empty())
     .map(turn => Proposal(turn))

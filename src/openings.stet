@@ -1,6 +1,8 @@
 // Where one extra place would admit several siblings. That's found by walking the list again with
 // the place added, since a family that it lets in may use places that were going to others.
-import server/backend { User }
+import time
+import server/backend { Now, User }
+import ../share/deadlines { school_day }
 import ../share/family { Child, Family }
 import ../share/grades { Grade }
 import ./access
@@ -44,14 +46,14 @@ spec fn are_gainers(found: [Siblings], from: [Turn], to: [Turn]) -> Bool {
   }
 }
 
-pub fn Opening.new(families: [Family], free: Vacancies, grade: Grade) -> Opening {
+pub fn Opening.new(families: [Family], free: Vacancies, today: time.Date, grade: Grade) -> Opening {
   claim result.grade == grade
-  claim if walk(families, free) returns before
-      and walk(families, free.with_one_more(grade)) returns after {
+  claim if walk(families, free, today) returns before
+      and walk(families, free.with_one_more(grade), today) returns after {
     result.compares(before, after)
   }
 
-  (now, then) = (walk(families, free), walk(families, free.with_one_more(grade)))
+  (now, then) = (walk(families, free, today), walk(families, free.with_one_more(grade), today))
   (admitted, displaced) = (only_proposed_in(then, now), only_proposed_in(now, then))
   gain = then.sum(placed_in) - now.sum(placed_in)
   Opening { grade, admitted, displaced, gain }
@@ -79,12 +81,17 @@ fn only_proposed_in(turns: [Turn], others: [Turn]) -> List<Siblings> {
 }
 
 // Each opening is right, and leaves some family with two places or more. No other grade would.
-spec fn are_openings(found: [Opening], families: [Family], free: Vacancies) -> Bool {
+spec fn are_openings(
+  found: [Opening],
+  families: [Family],
+  free: Vacancies,
+  today: time.Date,
+) -> Bool {
   (every it in found {
-    it == Opening(families, free, it.grade) and helps_siblings(it)
+    it == Opening(families, free, today, it.grade) and helps_siblings(it)
   })
     and (every grade: Grade {
-      if Opening(families, free, grade) returns opening and helps_siblings(opening) {
+      if Opening(families, free, today, grade) returns opening and helps_siblings(opening) {
         found.any(it => it.grade == grade)
       }
     })
@@ -96,12 +103,13 @@ spec fn helps_siblings(opening: Opening) -> Bool {
 }
 
 // The openings that bring siblings in together, or let a child join one, with the best first.
-fn for_siblings(families: [Family], free: Vacancies) -> List<Opening> {
-  claim are_openings(result, families, free)
+fn for_siblings(families: [Family], free: Vacancies, today: time.Date) -> List<Opening> {
+  claim are_openings(result, families, free, today)
 
-  all = Grade.all.map(grade => Opening(families, free, grade))
+  all = Grade.all.map(grade => Opening(families, free, today, grade))
   prove every grade: Grade {
-    all[Int(grade)].grade == grade and identical(all[Int(grade)], Opening(families, free, grade))
+    all[Int(grade)].grade == grade
+      and identical(all[Int(grade)], Opening(families, free, today, grade))
   }
 
   var found = all.filter(opening => opening.admitted.any(it => it.with_places > 1))
@@ -117,10 +125,10 @@ fn for_siblings(families: [Family], free: Vacancies) -> List<Opening> {
   found
 }
 
-export query list(user: User, db: State) -> List<Opening> {
+export query list(user: User, now: Now, db: State) -> List<Opening> {
   claim if db.listed_families() returns listed and db.vacancies() returns free {
-    succeeds and are_openings(result, listed, free)
+    succeeds and are_openings(result, listed, free, school_day(now))
   }
 
-  for_siblings(access.listed_families(db, user), db.vacancies())
+  for_siblings(access.listed_families(db, user), db.vacancies(), school_day(now))
 }

@@ -4,27 +4,35 @@ import server/scenarios
 import ../share/family { family_of }
 import ./places
 import ./school { at_school, free_in }
-import ./walk { vacancies }
+import ./walk { today, vacancies }
 
 test "a place that admits an only child, or that isn't enough, is no opening" {
   families = [family_of(1, [:g1]), family_of(2, [:g2, :g3]), family_of(3, [:g4, :g4])]
-  expect for_siblings(families, vacancies([])).is_empty()
+  expect for_siblings(families, vacancies([]), today).is_empty()
 }
 
 test "a place that would go to someone further ahead doesn't count for the siblings behind" {
-  expect for_siblings([family_of(1, [:g1]), family_of(2, [:g1, :g2])], vacancies([:g2])).is_empty()
+  expect for_siblings([family_of(1, [:g1]), family_of(2, [:g1, :g2])], vacancies([:g2]), today)
+    .is_empty()
 }
 
 test "an opening can admit fewer children than it displaces" {
   families = [family_of(1, [:g1, :g2]), family_of(2, [:g2, :g3, :g4])]
-  found = for_siblings(families, vacancies([:g2, :g3, :g4]))
+  found = for_siblings(families, vacancies([:g2, :g3, :g4]), today)
   expect found.map(it => (it.grade, it.gain)) == [(Grade.g1, -1)]
 }
 
 test "the opening that admits the most comes first" {
   families = [family_of(1, [:g1, :g2]), family_of(2, [:g3, :g4, :g5])]
-  found = for_siblings(families, vacancies([:g2, :g4, :g5]))
+  found = for_siblings(families, vacancies([:g2, :g4, :g5]), today)
   expect found.map(it => (it.grade, it.gain)) == [(Grade.g3, 3), (Grade.g1, 2)]
+}
+
+test "a place that would only be reserved admits nobody" {
+  var families = [family_of(1, [:g1, :g2, :g3]), family_of(2, [:g1, :g4])]
+  expect for_siblings(families, vacancies([:g4]), today).map(it => it.grade) == [Grade.g1]
+  families[0].reserved_until = today
+  expect for_siblings(families, vacancies([:g4]), today).is_empty()
 }
 
 test "only the registrar adds the place, and two presses add just one" with scenarios {

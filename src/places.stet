@@ -1,6 +1,7 @@
 // How many new pupils each grade can take.
 import calls { Edit, Seen }
 import server/backend { Tx, User }
+import ../share/deadlines { school_day }
 import ../share/grades { Grade, PlaceCount }
 import ./access
 import ./openings { Opening }
@@ -45,13 +46,16 @@ export mutation add_one(user: User, edit db: State, edit tx: Tx, seen: Seen<Open
   }
 
   // The list then changes in just the way that the registrar was shown.
-  claim if succeeds and (old db).turns() returns now and db.turns() returns then {
+  spec today = school_day((old tx).now)
+  claim if succeeds and (old db).turns(today) returns now and db.turns(today) returns then {
     seen.value.compares(now, then)
   }
 
   access.check_registrar(tx, :set_places)
   grade = seen.value.grade
-  seen.check_unchanged(Opening(access.listed_families(db, user), db.vacancies(), grade))
+  seen.check_unchanged(
+    Opening(access.listed_families(db, user), db.vacancies(), school_day(tx.now), grade)
+  )
   places = PlaceCount.of(db.places_in(grade) + 1)
     else fail calls.invalid("{grade.label} can't have any more places.")
   set_grade(edit db, tx, grade, places)

@@ -94,7 +94,7 @@ pub State is saved_state.Stored {
     in_turn = families.all_changes(
       before.families,
       (_, old_family, new_family) => not gains_place(old_family, new_family),
-    ) or after.follows_walk(before)
+    ) or after.follows_walk(before, school_day(tx.now))
     kept_turns = tx.keeps_rule("a place is only given as the walk proposes", in_turn)
     proved require kept_turns
 
@@ -213,8 +213,8 @@ pub fn keeps_time_to_answer(was: Family, now: Family) -> Bool {
 }
 
 // Whether each family that has gained a place has just what the walk proposed for it.
-fn State.follows_walk(self, before: State) -> Bool {
-  turns = before.turns()
+fn State.follows_walk(self, before: State, today: time.Date) -> Bool {
+  turns = before.turns(today)
   @families.all_changes(before.families, (number, old_family, new_family) => {
     not gains_place(old_family, new_family)
       or turns.any(turn => turn.family.number == number and new_family?.children == turn.children)

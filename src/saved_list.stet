@@ -58,17 +58,17 @@ pub fn State.vacancies(self) -> Vacancies {
 }
 
 // The walk down the saved list.
-pub fn State.turns(self) -> List<Turn> {
+pub fn State.turns(self, today: time.Date) -> List<Turn> {
   claim @has_list(result.map(turn => turn.family))
-  claim every grade: Grade { result.sum(turn => turn.places_given(grade)) <= @room(grade) }
-  claim every turn in result { turn.gives_its_due() }
+  claim every grade: Grade { result.sum(turn => turn.places_used(grade)) <= @room(grade) }
+  claim every turn in result { turn.gives_its_due() and turn.reserves_when_due(today) }
   claim every turn in result {
     not Family { ..turn.family, children: turn.children }.is_split()
   }
 
   claim every i, turn in result {
     every grade: Grade {
-      turn.free.of(grade) == @room(grade) - result[..i].sum(it => it.places_given(grade))
+      turn.free.of(grade) == @room(grade) - result[..i].sum(it => it.places_used(grade))
     }
   }
 
@@ -76,5 +76,5 @@ pub fn State.turns(self) -> List<Turn> {
     every i in 0..j { not turn.overtakes(result[i]) }
   }
 
-  walk(@listed_families(), @vacancies())
+  walk(@listed_families(), @vacancies(), today)
 }

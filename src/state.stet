@@ -3,10 +3,12 @@
 part rules, saved_list
 
 import email { Email }
+import time
 import server/members
 import server/private_rows { Private }
 import server/saved_state
 import server/store
+import ../share/deadlines { school_day }
 import ../share/family { Family, Name, places_held }
 import ../share/grades { Grade, PlaceCount }
 import ./names { is_same_name }

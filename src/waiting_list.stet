@@ -1,6 +1,8 @@
 // The waiting list, with what the walk proposes for each family. Nothing here is saved, so it can't
-// disagree with the families and the places.
-import server/backend { User }
+// disagree with the families and the places. A query that takes `now` is run again every two
+// seconds for an open screen, which is how that notices a reservation that has lapsed.
+import server/backend { Now, User }
+import ../share/deadlines { school_day }
 import ../share/family { Child, Family, Status }
 import ../share/grades { Grade }
 import ./access
@@ -9,10 +11,10 @@ import ./walk { Shortage, newly_offered }
 
 pub data Line { position: Int, family: Family, proposed: List<Child>, shortages: List<Shortage> }
 
-export query lines(user: User, db: State) -> List<Line> {
+export query lines(user: User, now: Now, db: State) -> List<Line> {
   claim succeeds and db.has_list(result.map(line => line.family))
   claim succeeds and every i, line in result { line.position == i + 1 }
-  claim if db.turns() returns turns {
+  claim if db.turns(school_day(now)) returns turns {
     succeeds and result.size == turns.size and every i, turn in turns {
       result[i].family == turn.family
         and result[i].proposed == newly_offered(turn.family.children, turn.children)
@@ -20,7 +22,7 @@ export query lines(user: User, db: State) -> List<Line> {
     }
   }
 
-  walked = access.turns(db, user)
+  walked = access.turns(db, user, school_day(now))
   List.filled_by(walked.size, i => {
     turn = walked[i]
     Line {
@@ -43,20 +45,20 @@ pub data GradeTotals {
   blocked: Int,
 }
 
-export query by_grade(user: User, db: State) -> List<GradeTotals> {
+export query by_grade(user: User, now: Now, db: State) -> List<GradeTotals> {
   claim succeeds and result.map(it => it.grade) == Grade.all
   claim succeeds and every it in result {
     it.places == (db.places.row(Int(it.grade)) else 0) and it.free == db.room(it.grade)
   }
 
-  claim if db.turns() returns walked {
+  claim if db.turns(school_day(now)) returns walked {
     succeeds and every it in result {
       it.blocked == walked.count(turn => turn.is_short_in(it.grade))
     }
   }
 
   children = access.families(db, user).flat_map(family => family.children)
-  turns = access.turns(db, user)
+  turns = access.turns(db, user, school_day(now))
   Grade.all.map(grade => GradeTotals {
     grade,
     places: db.places_in(grade),

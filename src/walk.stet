@@ -1,5 +1,7 @@
 // The walk down the waiting list. Each family in turn is proposed what it can take of the places
-// that those ahead of it have left.
+// that those ahead of it have left. If it doesn't fit and has a reservation, it keeps the ones that
+// it needs from those behind.
+import time
 import ../share/family { Child, Family, places_held }
 import ../share/grades { Grade }
 
@@ -22,8 +24,9 @@ pub fn Vacancies.with_one_more(self, grade: Grade) -> Vacancies {
 }
 
 // `free` is what's left when the walk reaches the family, and `children` is how its children would
-// stand once the proposed offer was made.
-pub data Turn { family: Family, free: Vacancies, children: List<Child> }
+// stand once the proposed offer was made. `is_reserving` is true if the family has a reservation
+// and doesn't fit, even where there's nothing yet to reserve.
+pub data Turn { family: Family, free: Vacancies, children: List<Child>, is_reserving: Bool }
 
 // A grade that has fewer places left than a family needs in it.
 pub data Shortage { key grade: Grade, needed: Int, left: Int }
@@ -32,8 +35,9 @@ pub fn places_needed(children: [Child], grade: Grade) -> Int {
   children.count(child => child.grade == grade and child.status is :waiting)
 }
 
-fn fits_whole(family: Family, free: Vacancies) -> Bool {
-  Grade.all.all(grade => places_needed(family.children, grade) <= free.of(grade))
+fn may_be_offered(family: Family, free: Vacancies) -> Bool {
+  family.accepts_partial
+    or Grade.all.all(grade => places_needed(family.children, grade) <= free.of(grade))
 }
 
 // ## The rule that the walk follows, for claims to compare it with
@@ -66,6 +70,21 @@ pub spec fn Turn.places_given(self, grade: Grade) -> Int {
   places_held(@children, grade) - places_held(@family.children, grade)
 }
 
+pub spec fn Turn.places_reserved(self, grade: Grade) -> Int {
+  if @is_reserving { min(places_needed(@family.children, grade), @free.of(grade)) } else { 0 }
+}
+
+// The places that the families behind can't have.
+pub spec fn Turn.places_used(self, grade: Grade) -> Int {
+  @places_given(grade) + @places_reserved(grade)
+}
+
+// A family reserves just when it doesn't fit, and has a reservation whose last day isn't over.
+pub spec fn Turn.reserves_when_due(self, today: time.Date) -> Bool {
+  is_running = @family.reserved_until is some(last_day) and not (last_day < today)
+  @is_reserving == (is_running and not may_take_places(@family, @free))
+}
+
 pub spec fn Turn.gives_its_due(self) -> Bool {
   is_due(@children, @family, @free) and every grade: Grade {
     @places_given(grade) == places_due(@family, @free, grade)
@@ -74,17 +93,17 @@ pub spec fn Turn.gives_its_due(self) -> Bool {
   }
 }
 
-// A family is given its due, out of all that the families ahead of it weren't given.
-spec fn Turn.is_fair(self, ahead: [Turn], at_start: Vacancies) -> Bool {
-  @gives_its_due() and every grade: Grade {
-    @free.of(grade) == at_start.of(grade) - ahead.sum(it => it.places_given(grade))
+// A family is given its due, out of all that those ahead of it weren't given and didn't reserve.
+spec fn Turn.is_fair(self, ahead: [Turn], at_start: Vacancies, today: time.Date) -> Bool {
+  @gives_its_due() and @reserves_when_due(today) and every grade: Grade {
+    @free.of(grade) == at_start.of(grade) - ahead.sum(it => it.places_used(grade))
       and @free.of(grade) <= at_start.of(grade)
   }
 }
 
 pub spec fn Turn.overtakes(self, ahead: Turn) -> Bool {
-  may_take_places(ahead.family, ahead.free) and any grade: Grade {
-    @places_given(grade) > 0 and places_needed(ahead.children, grade) > 0
+  (may_take_places(ahead.family, ahead.free) or ahead.is_reserving) and any grade: Grade {
+    @places_used(grade) > 0 and places_needed(ahead.children, grade) > ahead.places_reserved(grade)
   }
 }
 
@@ -124,7 +143,7 @@ pub fn offer_places(family: Family, edit free: Vacancies) -> List<Child> {
     or result == family.children
     or every child in result { child.status is not :waiting }
 
-  if not family.accepts_partial and not fits_whole(family, free) { return family.children }
+  if not may_be_offered(family, free) { return family.children }
 
   var children = List<Child>()
   for at, child in family.children {
@@ -159,18 +178,31 @@ pub fn offer_places(family: Family, edit free: Vacancies) -> List<Child> {
   children
 }
 
-pub fn walk(families: [Family], free: Vacancies) -> List<Turn> {
-  // Every family has one turn, in the order of the list.
-  claim result.size == families.size and every i, turn in result { turn.family == families[i] }
-  claim every i, turn in result { turn.is_fair(result[..i], free) }
-
-  // If every proposal were offered at once, no grade would be overfilled.
+// Takes what the family needs out of `free`, as far as that goes.
+fn reserve_places(family: Family, edit free: Vacancies) {
   claim every grade: Grade {
-    result.sum(turn => turn.places_given(grade)) <= free.of(grade)
+    free.of(grade) == max(0, (old free).of(grade) - places_needed(family.children, grade))
   }
 
-  // Nobody is given a place for which a family ahead is left waiting, unless that family stays
-  // together, and couldn't fit even in all the places that those ahead of it have left.
+  for grade in Grade.all {
+    free.set(grade, free.of(grade) - min(places_needed(family.children, grade), free.of(grade)))
+  }
+}
+
+pub fn walk(families: [Family], free: Vacancies, today: time.Date) -> List<Turn> {
+  // Every family has one turn, in the order of the list.
+  claim result.size == families.size and every i, turn in result { turn.family == families[i] }
+  claim every i, turn in result { turn.is_fair(result[..i], free, today) }
+
+  // If every proposal were offered at once, no grade would be overfilled, and every reserved place
+  // would still be free.
+  claim every grade: Grade {
+    result.sum(turn => turn.places_used(grade)) <= free.of(grade)
+  }
+
+  // Nobody is given or reserves a place for which a family ahead is left waiting, unless that
+  // family stays together, has no reservation, and couldn't fit in all that those ahead of it have
+  // left.
   claim every j, turn in result {
     every i in 0..j { not turn.overtakes(result[i]) }
   }
@@ -178,11 +210,11 @@ pub fn walk(families: [Family], free: Vacancies) -> List<Turn> {
   var turns = List<Turn>(), left = copy free
   for family in families {
     invariant every grade: Grade {
-      left.of(grade) == free.of(grade) - turns.sum(it => it.places_given(grade))
+      left.of(grade) == free.of(grade) - turns.sum(it => it.places_used(grade))
         and left.of(grade) <= free.of(grade)
     }
 
-    invariant every i, turn in turns { turn.is_fair(turns[..i], free) }
+    invariant every i, turn in turns { turn.is_fair(turns[..i], free, today) }
 
     invariant every j, turn in turns {
       every i in 0..j { not turn.overtakes(turns[i]) }
@@ -190,13 +222,15 @@ pub fn walk(families: [Family], free: Vacancies) -> List<Turn> {
 
     invariant every turn in turns {
       every grade: Grade {
-        left.of(grade) <= turn.free.of(grade) - turn.places_given(grade)
+        left.of(grade) <= turn.free.of(grade) - turn.places_used(grade)
       }
     }
 
     at_its_turn = copy left
     children = offer_places(family, edit left)
-    turns.push(Turn { family, free: at_its_turn, children })
+    is_reserving = family.has_reservation(today) and not may_be_offered(family, at_its_turn)
+    if is_reserving { reserve_places(family, edit left) }
+    turns.push(Turn { family, free: at_its_turn, children, is_reserving })
   }
 
   turns
@@ -204,6 +238,36 @@ pub fn walk(families: [Family], free: Vacancies) -> List<Turn> {
 
 // The children who would be offered a place.
 pub fn Turn.proposed(self) -> List<Child> { offered_since(@family.children, @children) }
+
+// For claims: a waiting child has a place reserved if one is left once its earlier siblings have
+// theirs.
+pub spec fn Turn.due_a_reserved_place(self) -> [Child] {
+  range_list(0, @family.children.size)
+    .filter(i => {
+      child = @family.children[i]
+      child.status is :waiting
+        and places_needed(@family.children[..i], child.grade) < @places_reserved(child.grade)
+    })
+    .map(i => @family.children[i])
+}
+
+// The children for whom a place is reserved.
+pub fn Turn.reserved(self) -> List<Child> {
+  claim result == @due_a_reserved_place()
+  claim every grade: Grade {
+    result.count(child => child.grade == grade) == @places_reserved(grade)
+  }
+
+  var found = List<Child>()
+  if not @is_reserving { return found }
+
+  for i, child in @family.children {
+    earlier = places_needed(@family.children[..i], child.grade)
+    if child.status is :waiting and earlier < @free.of(child.grade) { found.push(child) }
+  }
+
+  found
+}
 
 // Compares two versions of one family's children.
 pub fn offered_since(was: [Child], now: [Child]) -> List<Child> {
