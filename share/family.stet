@@ -67,6 +67,11 @@ pub fn Family.is_overdue(self, today: time.Date) -> Bool {
   @has(:offered) and @reply_by is some(day) and day < today
 }
 
+// Only a family like this can have a reservation.
+pub fn Family.may_reserve(self) -> Bool {
+  not @accepts_partial and @children.size >= 2 and @children.all(child => child.status is :waiting)
+}
+
 // Nothing is saved when a reservation lapses, so `reserved_until` may be in the past.
 pub fn Family.has_reservation(self, today: time.Date) -> Bool {
   @reserved_until is some(last_day) and today <= last_day

@@ -12,6 +12,7 @@ import ./walk { Turn }
 pub table Duty   | wording: Str {
   set_places     | "set the places"
   make_offers    | "make or change an offer"
+  reserve_places | "start, move or end a reservation"
   record_answers | "record an answer"
   withdraw_child | "withdraw a child who has accepted"
   put_back       | "put a family back on the list"

@@ -2,6 +2,7 @@ import calls { Edit, Seen }
 import server/access_test { Customer }
 import server/scenarios { TestClient, anonymous }
 import server/two_worlds
+import ../share/family { Version }
 import ./account { joined, signed_in }
 import ./families { details_of, enter }
 import ./main { play }
@@ -9,6 +10,7 @@ import ./offers { Proposal, march }
 import ./openings { Opening }
 import ./people { invited }
 import ./places
+import ./reservations { Effect }
 
 // This fails if a user can see or change what's another's, or use what's only for staff. It finds
 // each export by itself. The whole office works on the same families, so those routes are shared.
@@ -23,6 +25,7 @@ test "each route keeps users apart" with scenarios {
     :shared("/_calls/corrections/save"),
     :shared("/_calls/openings/list"),
     :shared("/_calls/answers/awaited"),
+    :shared("/_calls/reservations/effect"),
     :shared("/_calls/waiting_list/*"),
     :shared("/_calls/families/*"),
   ])
@@ -58,10 +61,18 @@ test "a visitor can't tell that a family has applied" with scenarios {
 fn try_decisions(outsiders: [TestClient]) {
   opening = Opening { grade: :g1, admitted: [], displaced: [], gain: 0 }
   proposal = Proposal { number: 1, revision: 1, children: [0] }
+  effect = Effect {
+    family: Version { number: 1, revision: 1 },
+    reserved: [],
+    losing: [],
+    gaining: [],
+  }
+
   for outsider in outsiders {
     expect outsider.send(Server.places.set(Edit.of([], []))) fails _
     expect outsider.send(Server.places.add_one(Seen.of(opening))) fails _
     expect outsider.send(Server.offers.make(Seen.of([proposal]), march(8))) fails _
+    expect outsider.send(Server.reservations.start(Seen.of(effect), march(8))) fails _
   }
 }
 
@@ -93,6 +104,7 @@ fn set_up_users(name: Str) -> Customer {
       "/_calls/leaving/withdraw_child",
       "/_calls/answers/* except /_calls/answers/awaited",
       "/_calls/places/* except /_calls/places/list",
+      "/_calls/reservations/* except /_calls/reservations/effect",
     ],
     refused: [(signed_out, only_when_signed_in), (clerk, only_for_admins)],
     leavers: [(leaver, admin.new_call(Server.people.set_disabled(leaver_id, true)))],

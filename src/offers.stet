@@ -79,7 +79,7 @@ export mutation make(
   }
 
   access.check_registrar(tx, :make_offers)
-  check_deadline(reply_by, tx.now)
+  check_deadline(reply_by, tx.now, field: "reply_by")
   chosen = Set.of(seen.value.map(proposal => proposal.number))
   if chosen.is_empty() { fail calls.invalid("There's nobody to make an offer to.") }
 
@@ -179,18 +179,18 @@ export mutation move_deadline(
   access.check_registrar(tx, :make_offers)
   family = access.family_as_seen(db, user, seen)
   if not family.has(:offered) { fail calls.invalid("This family has no open offer.") }
-  check_deadline(reply_by, tx.now)
+  check_deadline(reply_by, tx.now, field: "reply_by")
   db.save_family(tx, Family { ..family, reply_by }, "Moved the deadline to {in_words(reply_by)}.")
 }
 
-fn check_deadline(reply_by: time.Date, now: Moment) {
-  if reply_by < school_day(now) {
-    fail calls.invalid("That date has already passed.", field: "reply_by")
+pub fn check_deadline(day: time.Date, now: Moment, field: Str) {
+  if day < school_day(now) {
+    fail calls.invalid("That date has already passed.", field: field)
   }
 
-  if reply_by > latest_deadline(now) {
-    fail calls.invalid("Choose a date within a year.", field: "reply_by")
+  if day > latest_deadline(now) {
+    fail calls.invalid("Choose a date within a year.", field: field)
   }
 }
 
-fn in_words(day: time.Date) -> Text { zone.format("%b %-d, %Y", day.start_of_day()) }
+pub fn in_words(day: time.Date) -> Text { zone.format("%b %-d, %Y", day.start_of_day()) }

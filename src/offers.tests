@@ -20,7 +20,11 @@ with scenarios
 pub fn march(day: Int) -> time.Date { time.Date.of(2027, 3, day) else panic("that's a date") }
 
 // The call that offers these families what the list proposes for them now.
-fn offering(client: TestClient, numbers: [Int], reply_by: time.Date = march(8)) -> ExportCall<()> {
+pub fn offering(
+  client: TestClient,
+  numbers: [Int],
+  reply_by: time.Date = march(8),
+) -> ExportCall<()> {
   lines = client.send(Server.waiting_list.lines()).filter(line => numbers.has(line.family.number))
   seen = lines.map(line => Proposal {
     number: line.family.number,

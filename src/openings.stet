@@ -62,7 +62,7 @@ pub fn Opening.new(families: [Family], free: Vacancies, today: time.Date, grade:
 fn placed_in(turn: Turn) -> Int { turn.children.count(child => child.has_place()) }
 
 // The children that one walk proposes, and another down the same list doesn't.
-fn only_proposed_in(turns: [Turn], others: [Turn]) -> List<Siblings> {
+pub fn only_proposed_in(turns: [Turn], others: [Turn]) -> List<Siblings> {
   claim are_gainers(result, others, turns)
 
   var found = List<Siblings>()

@@ -12,6 +12,7 @@ import ./offers
 import ./openings
 import ./people
 import ./places
+import ./reservations
 import ./reset
 import ./state { database }
 import ./waiting_list
@@ -35,6 +36,7 @@ pub fn add(edit router: backend.Router) {
   openings.add_routes(edit router)
   people.add_routes(edit router)
   places.add_routes(edit router)
+  reservations.add_routes(edit router)
   reset.add_routes(edit router)
   waiting_list.add_routes(edit router)
   backend.add_sign_out(edit router, database)

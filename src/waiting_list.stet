@@ -1,15 +1,25 @@
 // The waiting list, with what the walk proposes for each family. Nothing here is saved, so it can't
 // disagree with the families and the places. A query that takes `now` is run again every two
 // seconds for an open screen, which is how that notices a reservation that has lapsed.
+import time
 import server/backend { Now, User }
 import ../share/deadlines { school_day }
 import ../share/family { Child, Family, Status }
 import ../share/grades { Grade }
 import ./access
 import ./state { State }
-import ./walk { Shortage, newly_offered }
+import ./walk { Shortage, Turn, newly_offered }
 
-pub data Line { position: Int, family: Family, proposed: List<Child>, shortages: List<Shortage> }
+// One that's running. `children` are those who have a place reserved now.
+pub data Reservation { last_day: time.Date, children: List<Child> }
+
+pub data Line {
+  position: Int,
+  family: Family,
+  proposed: List<Child>,
+  shortages: List<Shortage>,
+  reservation: Reservation?,
+}
 
 export query lines(user: User, now: Now, db: State) -> List<Line> {
   claim succeeds and db.has_list(result.map(line => line.family))
@@ -19,6 +29,7 @@ export query lines(user: User, now: Now, db: State) -> List<Line> {
       result[i].family == turn.family
         and result[i].proposed == newly_offered(turn.family.children, turn.children)
         and turn.is_blocked_by(result[i].shortages)
+        and shows_reservation(result[i], turn, school_day(now))
     }
   }
 
@@ -30,8 +41,24 @@ export query lines(user: User, now: Now, db: State) -> List<Line> {
       family: turn.family,
       proposed: turn.proposed(),
       shortages: turn.shortages(),
+      reservation: reservation_in(turn, school_day(now)),
     }
   })
+}
+
+fn reservation_in(turn: Turn, today: time.Date) -> Reservation? {
+  if not turn.family.has_reservation(today) { return none }
+  Reservation { last_day: try turn.family.reserved_until, children: turn.reserved() }
+}
+
+spec fn shows_reservation(line: Line, turn: Turn, today: time.Date) -> Bool {
+  if turn.family.reserved_until is some(last_day) and not (last_day < today) {
+    line.reservation is some(shown)
+      and shown.last_day == last_day
+      and shown.children == turn.due_a_reserved_place()
+  } else {
+    line.reservation is none
+  }
 }
 
 // `blocked` counts the families that are short of a place in this grade.

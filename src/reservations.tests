@@ -1,0 +1,230 @@
+import tasks
+import server/scenarios { TestClient, anonymous, kill, move_clock }
+import ../share/grades { Grade }
+import ./account { signed_in }
+import ./answers { record_answer }
+import ./corrections { correct }
+import ./families { enter }
+import ./history
+import ./offers { march, offer }
+import ./school { at_empty_school, enter_rossi, listed, set_places, version_of }
+import ./waiting_list
+
+with scenarios
+
+pub type Surname = okafor | haddad | lindqvist | tanaka | mehta | rossi
+
+// Runs a scene with these families entered in order, and one place in each of these grades.
+pub fn with_families(surnames: [Surname], places: [Grade], scene: fn(TestClient, TestClient)) {
+  at_empty_school((rita, omar) => {
+    for surname in surnames {
+      match surname {
+        :okafor => enter(omar, "Okafor", [("Ada", :g1), ("Chidi", :g3)])
+        :haddad => enter(omar, "Haddad", [("Lina", :g1), ("Noor", :g5)])
+        :lindqvist => enter(omar, "Lindqvist", [("Elsa", :g1), ("Nils", :g1)])
+        :tanaka => enter(omar, "Tanaka", [("Yuki", :g1)])
+        :mehta => enter(omar, "Mehta", [("Diya", :g5)])
+        :rossi => enter_rossi(omar)
+      }
+    }
+
+    for grade in places { set_places(rita, [(grade, 1)]) }
+    scene(rita, omar)
+  })
+}
+
+// If there's no effect to see, this makes up an empty one, as a page of someone's own could.
+fn effect_of(client: TestClient, number: Int) -> Effect {
+  family = version_of(client, number).value
+  client.send(Server.reservations.effect(number))
+    else Effect { family, reserved: [], losing: [], gaining: [] }
+}
+
+pub fn reserve(registrar: TestClient, number: Int, last_day: time.Date = march(31)) {
+  registrar.send(Server.reservations.start(Seen.of(effect_of(registrar, number)), last_day))
+}
+
+fn move_to(client: TestClient, number: Int, last_day: time.Date) {
+  client.send(Server.reservations.move_last_day(version_of(client, number), last_day))
+}
+
+fn names(children: [Child]) -> Text { children.map(it => it.name).join(" ") }
+
+// Every child who is proposed, in the order of the list.
+fn proposed(client: TestClient) -> Text {
+  names(client.send(Server.waiting_list.lines()).flat_map(line => line.proposed))
+}
+
+// Each running reservation, and the children who have a place in it, as in "Okafor: Ada".
+fn reserved(client: TestClient) -> List<Text> {
+  client.send(Server.waiting_list.lines()).filter_map(line => {
+    line.reservation.map(it => "{line.family.name}: {names(it.children)}")
+  })
+}
+
+// The family's history after it was entered, oldest first.
+fn recorded(client: TestClient, number: Int) -> List<Text> {
+  client.send(Server.history.of_family(number)).reversed()[1..].map(it => "{it.author}: {it.text}")
+}
+
+test "a family ahead that comes to fit takes a reserved place, and a decline brings it back" {
+  with_families([:haddad, :okafor, :tanaka], [:g1], (rita, _) => {
+    reserve(rita, 2)
+    expect reserved(rita) == ["Okafor: Ada"] and proposed(rita) == ""
+    set_places(rita, [(:g5, 1)])
+    expect reserved(rita) == ["Okafor: "] and proposed(rita) == "Lina Noor"
+    offer(rita, [1])
+    record_answer(rita, 1, :declined)
+    expect reserved(rita) == ["Okafor: Ada"] and proposed(rita) == ""
+  })
+}
+
+test "reservations are served in the list's order, and their places can be cut" {
+  with_families([:lindqvist, :okafor, :rossi], [:g1, :g9], (rita, _) => {
+    reserve(rita, 2)
+    reserve(rita, 1)
+    expect reserved(rita) == ["Lindqvist: Elsa", "Okafor: "] and proposed(rita) == "Marco"
+    set_places(rita, [(:g1, 2)])
+    expect reserved(rita) == ["Lindqvist: ", "Okafor: "] and proposed(rita) == "Elsa Nils Marco"
+    set_places(rita, [(:g1, 3)])
+    expect reserved(rita) == ["Lindqvist: ", "Okafor: Ada"] and proposed(rita) == "Elsa Nils Marco"
+    set_places(rita, [(:g1, 4)])
+    expect reserved(rita) == ["Lindqvist: ", "Okafor: Ada"]
+    expect proposed(rita) == "Elsa Nils Gia Marco"
+    set_places(rita, [(:g1, 0)])
+    expect reserved(rita) == ["Lindqvist: ", "Okafor: "] and proposed(rita) == "Marco"
+  })
+}
+
+fn summary(effect: Effect) -> List<Text> {
+  [
+    names(effect.reserved),
+    names(effect.losing.flat_map(it => it.children)),
+    names(effect.gaining.flat_map(it => it.children)),
+  ]
+}
+
+test "a reservation is refused if its effect has changed since it was seen" {
+  with_families([:okafor, :haddad, :mehta], [:g1, :g5], (rita, _) => {
+    seen = effect_of(rita, 1)
+    expect summary(seen) == ["Ada", "Lina Noor", "Diya"]
+    set_places(signed_in("admin"), [(:g1, 2)])
+    expect rita.send(Server.reservations.start(Seen.of(seen), march(31))) fails e
+      and e.code == "changed_elsewhere"
+    expect reserved(rita).is_empty() and recorded(rita, 1).is_empty()
+
+    expect summary(effect_of(rita, 1)) == ["Ada", "", ""]
+    reserve(rita, 1)
+    expect reserved(rita) == ["Okafor: Ada"] and proposed(rita) == "Lina Noor"
+  })
+}
+
+test "it's refused if the family has changed too, but not for a change that leaves both alone" {
+  with_families([:okafor, :rossi], [:g1], (rita, omar) => {
+    outdated = Server.reservations.start(Seen.of(effect_of(rita, 1)), march(31))
+    correct(omar, 1, it => { it.children[1].grade = :g4 })
+    expect rita.send(outdated) fails e and e.code == "changed_elsewhere"
+
+    starting = Server.reservations.start(Seen.of(effect_of(rita, 1)), march(31))
+    set_places(rita, [(:g9, 1)])
+    rita.send(starting)
+    expect reserved(rita) == ["Okafor: Ada"] and proposed(rita) == "Marco"
+  })
+}
+
+// A scene starts just after 13:00 on March 1 in Dubai.
+const until_last_minute = 24h * 9 + 10h + 59m
+
+test "a reservation lapses as its last day ends in Dubai, even if the server is off" {
+  with_families([:okafor, :tanaka], [:g1], (rita, _) => {
+    reserve(rita, 1, march(10))
+    move_clock(until_last_minute)
+    expect reserved(rita) == ["Okafor: Ada"] and proposed(rita) == ""
+    is_off = each(false, true)
+    if is_off { kill() }
+    scenarios.wait(1m)
+    if is_off { scenarios.start([]) }
+
+    expect reserved(rita).is_empty() and proposed(rita) == "Yuki"
+    expect move_to(rita, 1, march(20)) fails e
+      and e.message == "This family has no reservation running."
+    expect rita.send(Server.reservations.end(version_of(rita, 1))) fails e and e.kind is :invalid
+    expect recorded(rita, 1) == ["rita: Started a reservation, to run through Mar 10, 2027."]
+    if each(false, true) {
+      offer(rita, [2], march(20))
+    } else {
+      reserve(rita, 1)
+      expect reserved(rita) == ["Okafor: Ada"]
+    }
+  })
+}
+
+test "a reservation that's moved in time runs on, until the registrar ends it" {
+  with_families([:okafor, :tanaka], [:g1], (rita, _) => {
+    reserve(rita, 1, march(10))
+    outdated = Server.reservations.end(version_of(rita, 1))
+    move_clock(until_last_minute)
+    move_to(signed_in("admin"), 1, march(20))
+    scenarios.wait(1m)
+    expect rita.send(outdated) fails e and e.code == "changed_elsewhere"
+    expect reserved(rita) == ["Okafor: Ada"] and proposed(rita) == ""
+
+    rita.send(Server.reservations.end(version_of(rita, 1)))
+    expect reserved(rita).is_empty() and proposed(rita) == "Yuki"
+    expect recorded(rita, 1)[1..] == [
+      "Admin: Moved the reservation's last day to Mar 20, 2027.",
+      "rita: Ended the reservation.",
+    ]
+  })
+}
+
+test "only the registrar reserves, for siblings who stay together, and for up to 365 days" {
+  with_families([:okafor, :tanaka, :rossi, :haddad], [], (rita, omar) => {
+    // 2028 is a leap year.
+    (yesterday, too_late) =
+      (march(1).plus_days(-1) else march(1), time.Date { ..march(1), year: 2028 })
+    latest = time.Date.of(2028, 2, 29) else march(1)
+    only_registrar = "Only the registrar can start, move or end a reservation."
+    history = rita.send(Server.history.recent(none))
+    for number in [2, 3] {
+      expect reserve(rita, number) fails e and e.message.starts_with("Places can only be reserved")
+    }
+
+    expect reserve(rita, 1, yesterday) fails e and e.message == "That date has already passed."
+    expect reserve(rita, 1, too_late) fails e and e.message == "Choose a date within a year."
+    expect reserve(omar, 1) fails e and e.message == only_registrar
+    expect anonymous().send(Server.reservations.effect(1)) fails e and e.kind is :signed_out
+    expect rita.send(Server.history.recent(none)) == history and reserved(rita).is_empty()
+
+    reserve(rita, 1, latest)
+    reserve(rita, 4, march(1))
+    lines = rita.send(Server.waiting_list.lines())
+    expect reserve(rita, 1) fails e and e.message == "This family already has a reservation."
+    expect move_to(rita, 1, yesterday) fails e and e.message == "That date has already passed."
+    expect move_to(rita, 1, too_late) fails e and e.message == "Choose a date within a year."
+    expect move_to(omar, 1, march(20)) fails e and e.message == only_registrar
+    expect omar.send(Server.reservations.end(version_of(omar, 1))) fails e
+      and e.message == only_registrar
+    expect rita.send(Server.waiting_list.lines()) == lines
+    expect reserved(rita) == ["Okafor: ", "Haddad: "]
+  })
+}
+
+test "of a reservation and an offer that race for one place, just one is saved" {
+  with_families([:okafor, :tanaka], [:g1], (rita, _) => {
+    starting = Server.reservations.start(Seen.of(effect_of(rita, 1)), march(31))
+    (offering, admin) = (offers.offering(rita, [2]), signed_in("admin"))
+    simulate(only: [], () => {
+      won = tasks
+        .map_index(2, i => if i == 0 {
+          rita.post_call(starting)
+        } else {
+          admin.post_call(offering)
+        })
+        .map(reply => reply.status() == 200)
+      expect won[0] != won[1]
+      expect reserved(rita) == if won[0] { ["Okafor: Ada"] } else { [] }
+      expect school.statuses(rita, 2) == if won[0] { [:waiting] } else { [:offered] }
+    })
+  })
+}
