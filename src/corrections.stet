@@ -4,6 +4,7 @@ import server/backend { Tx, User }
 import ../share/family { Child, Family, names_and_grades }
 import ./access
 import ./details { Details, check_no_duplicate }
+import ./reservations { ending_note }
 import ./state { State }
 
 export mutation save(
@@ -18,6 +19,12 @@ export mutation save(
   // Even the registrar's correction gives, confirms and frees no place.
   claim db.families.row(number)?.places() == (old db).families.row(number)?.places()
 
+  // It starts and moves no reservation, and only ends one if the family can no longer have it.
+  claim if (old db).families.row(number) is some(was) and db.families.row(number) is some(now) {
+    now.reserved_until == was.reserved_until
+      or (now.reserved_until is none and not now.may_reserve())
+  }
+
   saved = access.family(db, user, number)
   previous = Details(saved, access.contact(db, user, number))
   typed = change.over(previous)
@@ -27,23 +34,23 @@ export mutation save(
   check_correction(saved, family)
   access.check_may_correct(db, tx, saved, family)
   check_no_duplicate(db, user, family, typed.contact())
-  db.save_family(
-    tx,
-    family,
-    describe(saved, family, is_contact_changed: typed.contact() != previous.contact()),
-  )
+  var line = describe(saved, family, is_contact_changed: typed.contact() != previous.contact())
+  if family.reserved_until is none { line.add(ending_note(saved, tx.now)) }
+  db.save_family(tx, family, line)
   db.save_contact(number, typed.contact())
   typed
 }
 
-// Each child keeps its saved status, and a new one is waiting.
+// Each child keeps its saved status, and a new one is waiting. A reservation ends if the family can
+// no longer have one.
 fn corrected(saved: Family, typed: Details) -> Family {
   children = typed.children.map(child => {
     status = saved.children.first_where(it => it.id == child.id)?.status else :waiting
     Child { ..child.waiting(), status }
   })
 
-  Family { ..saved, name: typed.name, accepts_partial: typed.accepts_partial, children }
+  family = Family { ..saved, name: typed.name, accepts_partial: typed.accepts_partial, children }
+  if family.may_reserve() { family } else { Family { ..family, reserved_until: none } }
 }
 
 fn check_correction(saved: Family, family: Family) {

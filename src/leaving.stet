@@ -6,10 +6,11 @@ import ../share/family { Child, ChildId, Family, Status, Version, names_and_grad
 import ../share/grades { Grade }
 import ./access
 import ./details { check_no_duplicate }
+import ./reservations { ending_note }
 import ./state { State }
 
 // The family's children for whom `moves` is true now have the status `to`, and the rest are as they
-// were.
+// were. Being withdrawn ends a reservation.
 spec fn has_moved(
   db: State,
   before: State,
@@ -19,7 +20,12 @@ spec fn has_moved(
 ) -> Bool {
   before.families.row(number) is some(was)
     and db.families.row(number) is some(now)
-    and now == Family { ..was, children: now.children, revision: now.revision }
+    and now == Family {
+      ..was,
+      children: now.children,
+      revision: now.revision,
+      reserved_until: if to is :withdrawn { none } else { was.reserved_until },
+    }
     and now.children.size == was.children.size
     and every i, child in was.children {
       now.children[i] == if moves(child) { Child { ..child, status: to } } else { child }
@@ -49,7 +55,11 @@ export mutation withdraw(user: User, edit db: State, edit tx: Tx, seen: Seen<Ver
   })
 
   prove every grade: Grade { places_held(children, grade) == 0 }
-  db.save_family(tx, Family { ..family, children }, "Withdrew the family's application.")
+  db.save_family(
+    tx,
+    Family { ..family, children, reserved_until: none },
+    "Withdrew the family's application." + ending_note(family, tx.now),
+  )
 }
 
 // One child gives up a place that it has accepted.

@@ -7,6 +7,7 @@ import ../share/deadlines { latest_deadline, school_day }
 import ../share/family { ChildId, Family, Version, names_and_grades }
 import ../share/grades { Grade }
 import ./access
+import ./reservations { ending_note }
 import ./state { State, keeps_time_to_answer }
 import ./walk { Turn, newly_offered }
 
@@ -39,13 +40,19 @@ export mutation make(
     }
   }
 
-  // That's its due in the walk, and nothing else about it changes but the deadline.
+  // That's its due in the walk, and nothing else about it changes but the deadline, and that any
+  // reservation ends.
   claim if succeeds and (old db).turns(school_day(tx.now)) returns turns {
     every proposal in seen.value {
       any turn in turns {
         turn.family.number == proposal.number and has_offer(db, turn, reply_by)
       }
     }
+  }
+
+  // Every place that was reserved is still free.
+  claim if succeeds and (old db).turns(school_day(tx.now)) returns turns {
+    every grade: Grade { db.room(grade) >= turns.sum(it => it.places_reserved(grade)) }
   }
 
   // No family is left with less time to answer an offer that it already had.
@@ -75,6 +82,7 @@ export mutation make(
         and db.families.row(number) is some(now)
         and now.number == number
         and not now.is_split()
+        and now.reserved_until is none
         and db.is_recorded(old db, number))
   }
 
@@ -112,6 +120,7 @@ spec fn has_offer(db: State, turn: Turn, entered: time.Date) -> Bool {
       children: turn.children,
       reply_by: if keeps_its_own { turn.family.reply_by } else { some(entered) },
       revision: turn.family.revision + 1,
+      reserved_until: none,
     }
 }
 
@@ -156,9 +165,10 @@ fn offer_to(edit db: State, tx: Tx, turns: [Turn], chosen: Set<Int>, reply_by: t
     if not chosen.has(turn.family.number) { continue }
 
     due = max(reply_by, turn.family.open_deadline() else reply_by)
-    offered = Family { ..turn.family, children: turn.children, reply_by: due }
+    offered = Family { ..turn.family, children: turn.children, reply_by: due, reserved_until: none }
     who = names_and_grades(offered.children_who(:offered))
-    db.save_family(tx, offered, "Made an offer for {who}, to be answered by {in_words(due)}.")
+    line = "Made an offer for {who}, to be answered by {in_words(due)}."
+    db.save_family(tx, offered, line + ending_note(turn.family, tx.now))
   }
 }
 

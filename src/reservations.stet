@@ -140,3 +140,9 @@ fn reserving_family(db: State, user: User, tx: Tx, seen: Seen<Version>) -> Famil
 
   family
 }
+
+// What to add to the history's line for another change that ends the family's reservation. There's
+// nothing to add if it had none, or that had lapsed.
+pub fn ending_note(was: Family, now: Moment) -> Text {
+  if was.has_reservation(school_day(now)) { " That ended the reservation." } else { "" }
+}

@@ -6,8 +6,11 @@ import ./answers { record_answer }
 import ./corrections { correct }
 import ./families { enter }
 import ./history
+import ./leaving
 import ./offers { march, offer }
-import ./school { at_empty_school, enter_rossi, listed, set_places, version_of }
+import ./openings
+import ./places
+import ./school { at_empty_school, enter_rossi, set_places, version_of }
 import ./waiting_list
 
 with scenarios
@@ -65,6 +68,30 @@ fn reserved(client: TestClient) -> List<Text> {
 // The family's history after it was entered, oldest first.
 fn recorded(client: TestClient, number: Int) -> List<Text> {
   client.send(Server.history.of_family(number)).reversed()[1..].map(it => "{it.author}: {it.text}")
+}
+
+test "a place is kept from those behind until the family fits, and the offer ends that for good" {
+  with_families([:okafor, :tanaka], [:g1], (rita, _) => {
+    expect proposed(rita) == "Yuki"
+    outdated = offers.offering(rita, [2])
+    reserve(rita, 1)
+    expect reserved(rita) == ["Okafor: Ada"] and proposed(rita) == ""
+    expect rita.send(outdated) fails e and e.code == "changed_elsewhere"
+
+    found = rita.send(Server.openings.list())
+    expect found.map(it => (it.grade, it.gain)) == [(Grade.g3, 2)] and found[0].displaced.is_empty()
+    expect names(found[0].admitted.flat_map(it => it.children)) == "Ada Chidi"
+    rita.send(Server.places.add_one(Seen.of(found[0])))
+    expect reserved(rita) == ["Okafor: "] and proposed(rita) == "Ada Chidi"
+
+    offer(rita, [1])
+    expect reserved(rita).is_empty()
+    expect recorded(rita, 1)[1]
+      == "rita: Made an offer for Ada (Grade 1), Chidi (Grade 3), to be answered by Mar 8, 2027. That ended the reservation."
+    record_answer(rita, 1, :taken_back)
+    set_places(rita, [(:g3, 0)])
+    expect reserved(rita).is_empty() and proposed(rita) == "Yuki"
+  })
 }
 
 test "a family ahead that comes to fit takes a reserved place, and a decline brings it back" {
@@ -175,6 +202,45 @@ test "a reservation that's moved in time runs on, until the registrar ends it" {
       "Admin: Moved the reservation's last day to Mar 20, 2027.",
       "rita: Ended the reservation.",
     ]
+  })
+}
+
+test "a reservation follows a corrected grade, and ends for good if a partial offer would do" {
+  with_families([:okafor, :tanaka], [:g1], (rita, omar) => {
+    reserve(rita, 1)
+    correct(omar, 1, it => { it.children[0].grade = :g2 })
+    expect reserved(rita) == ["Okafor: "] and proposed(rita) == "Yuki"
+    correct(omar, 1, it => { it.children[0].grade = :g1 })
+    expect reserved(rita) == ["Okafor: Ada"] and proposed(rita) == ""
+    correct(omar, 1, it => { it.accepts_partial = true })
+    expect reserved(rita).is_empty() and proposed(rita) == "Ada"
+    correct(omar, 1, it => { it.accepts_partial = false })
+    expect reserved(rita).is_empty() and proposed(rita) == "Yuki"
+    expect recorded(rita, 1).filter(line => line.contains("ended"))
+      == ["omar: Noted that the family would accept a partial offer. That ended the reservation."]
+  })
+}
+
+test "a withdrawal ends a reservation, and putting the family back doesn't revive it" {
+  with_families([:okafor, :tanaka], [:g1], (rita, omar) => {
+    reserve(rita, 1)
+    omar.send(Server.leaving.withdraw(version_of(omar, 1)))
+    rita.send(Server.leaving.put_back(version_of(rita, 1), [0, 1]))
+    expect reserved(rita).is_empty() and proposed(rita) == "Yuki"
+    expect recorded(rita, 1)[1]
+      == "omar: Withdrew the family's application. That ended the reservation."
+  })
+}
+
+test "being left with one child ends a reservation, which the history notes unless it had lapsed" {
+  with_families([:okafor, :tanaka], [:g1], (rita, omar) => {
+    reserve(rita, 1, march(1))
+    (time_passed, note) = each((1h, " That ended the reservation."), (12h, ""))
+    move_clock(time_passed)
+    correct(omar, 1, it => { it.children = [it.children[0]] })
+    expect reserved(rita).is_empty() and proposed(rita) == "Ada"
+    expect recorded(rita, 1)[1]
+      == "omar: Changed the children from Ada (Grade 1), Chidi (Grade 3) to Ada (Grade 1).{note}"
   })
 }
 

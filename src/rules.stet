@@ -83,6 +83,18 @@ pub State is saved_state.Stored {
     )
     proved require kept_children
 
+    same_reservations = families.all_changes(before.families, (_, old_family, new_family) => {
+      now = new_family else return true
+      now.reserved_until == old_family?.reserved_until
+        or (now.reserved_until is none and not now.may_reserve())
+    })
+
+    kept_reservations = tx.keeps_rule(
+      "an officer only ends a reservation by a correction or a withdrawal, and sets none",
+      is_registrar or same_reservations,
+    )
+    proved require kept_reservations
+
     in_order = families.all_changes(before.families, (number, old_family, new_family) => {
       new_family is not none and (old_family is not none or number == before.families.size() + 1)
     })
@@ -174,6 +186,17 @@ pub State is saved_state.Stored {
     kept_together = checks.keeps_rule("a family that stays together is never split", together)
     proved require kept_together
 
+    // So an offer, a withdrawal or such a correction leaves no reservation for an undo to revive.
+    all_may_reserve = after.families.all_changes(before.families, (_, old_family, new_family) => {
+      not has_stray_reservation(new_family) or has_stray_reservation(old_family)
+    })
+
+    kept_reservers = checks.keeps_rule(
+      "a reservation is only for siblings who stay together and are all waiting",
+      all_may_reserve,
+    )
+    proved require kept_reservers
+
     // A start compares the rows with an empty school, so no grade can be overfilled to begin with.
     fits = Grade.all.all(grade => after.free_in(grade) >= 0 or before.free_in(grade) < 0)
     kept_fits = checks.keeps_rule("no grade is overfilled", fits)
@@ -196,6 +219,10 @@ fn State.has_new_line_about(self, before: State, number: Int) -> Bool {
   claim result == @is_recorded(before, number)
 
   @history.all_with_key(it => it.family, number).keys().any(line => not before.history.has(line))
+}
+
+fn has_stray_reservation(family: Family?) -> Bool {
+  family is some(it) and it.reserved_until is not none and not it.may_reserve()
 }
 
 fn gains_place(was: Family?, now: Family?) -> Bool {

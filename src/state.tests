@@ -264,6 +264,66 @@ test "an offer never brings an open offer's deadline forward" {
   expect broken_by_deadline(:accepted, 9) is none and broken_by_deadline(:declined, 9) is none
 }
 
+// The twins have a reservation, for which Grade 1's one free place is kept from a fifth family.
+fn school_reserving(last_day: time.DayNumber = 0) -> State {
+  var db = school()
+  change(edit db, 2, it => { it.reserved_until = time.Date.from_day_number(last_day) })
+  db.families.put(5, family_of(5, [:g1]))
+  db
+}
+
+test "a reserved place isn't given to a family behind, until the reservation has lapsed" {
+  expect broken_rule(:admin, before: school_reserving(), db => set_status(edit db, 5, 0, :offered))
+    == "a place is only given as the walk proposes"
+  expect broken_rule(
+    :admin,
+    before: school_reserving(last_day: -1),
+    db => set_status(edit db, 5, 0, :offered),
+  ) is none
+}
+
+test "an officer only ends a reservation by a correction or a withdrawal, and sets none" {
+  role = each(Role.officer, Role.registrar)
+  rule = unless_registrar(
+    role,
+    "an officer only ends a reservation by a correction or a withdrawal, and sets none",
+  )
+  (before, later) = (school_reserving(), time.Date.from_day_number(9))
+  expect broken_rule(role, db => change(edit db, 2, it => { it.reserved_until = later })) == rule
+  expect broken_rule(role, db => db.families.put(5, Family {
+    ..family_of(5, [:g1, :g1]),
+    reserved_until: later,
+  })) == rule
+
+  for last_day in [some(later), none] {
+    expect broken_rule(role, before: before, db => change(edit db, 2, it => {
+      it.reserved_until = last_day
+    })) == rule
+  }
+
+  expect broken_rule(role, before: before, db => change(edit db, 2, it => {
+    it.accepts_partial = true
+    it.reserved_until = none
+  })) is none
+}
+
+test "a reservation is only for siblings who stay together and are all waiting" {
+  rule = "a reservation is only for siblings who stay together and are all waiting"
+  before = school_reserving()
+  expect broken_rule(:admin, before: before, db => change(edit db, 2, it => {
+    it.accepts_partial = true
+  })) == rule
+
+  expect broken_rule(
+    :admin,
+    before: before,
+    db => change(edit db, 2, it => it.children.truncate(1)),
+  ) == rule
+  expect broken_rule(:admin, before: before, db => {
+    for child in 0..2 { set_status(edit db, 2, child, :withdrawn) }
+  }) == rule
+}
+
 test "a family that stays together is never split" {
   rule = "a family that stays together is never split"
   expect broken_rule(:admin, db => set_status(edit db, 2, each(0, 1), :withdrawn)) == rule
