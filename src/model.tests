@@ -17,6 +17,7 @@ import ./leaving
 import ./offers { Proposal }
 import ./openings { Siblings }
 import ./places { GradePlaces }
+import ./reservations { Affected }
 import ./roles { Role }
 import ./state { State }
 import ./waiting_list
@@ -28,7 +29,8 @@ const busy_grades = [Grade.pre_k, Grade.kg1, Grade.kg2]
 type Pick = Int where 0 <= it < 12
 type Few = Int where 0 <= it <= 4
 
-// How long there is to answer. Each step is taken a day after the one before.
+// How long there is to answer, or a reservation has to run. Each step is taken a day after the one
+// before.
 type Days = Int where 0 <= it <= 12
 
 type Correction =
@@ -48,16 +50,21 @@ type Step =
   | withdraw_child(Pick, Pick)
   | put_back(Pick, Pick?)  // one child, or else all who have left
   | correct(Pick, Correction)
+  | reserve(Pick, Days)
+  | move_reservation(Pick, Days)
+  | end_reservation(Pick)
 
 // ## The model
 
 data Pupil { id: ChildId, name: Text, grade: Grade, status: Status = :waiting }
 
-// `due` is the day by which its latest offer has to be answered.
+// `due` is the day by which its latest offer has to be answered. `nights_left` is how many
+// more its reservation will last through.
 data Household {
   accepts_partial: Bool,
   pupils: List<Pupil>,
   due: Int? = none,
+  nights_left: Int? = none,
   authors: List<Text> = [],
 }
 
@@ -65,7 +72,8 @@ data Household {
 data Office { chairs: List<Grade> = [], households: List<Household> = [] }
 
 // `short` is each grade that blocks the family, with how many it needs there and how many are left.
-data Row { number: Int, seated: List<ChildId>, short: List<(Grade, Int, Int)> }
+// `kept` are the children whose chairs are set aside.
+data Row { number: Int, seated: List<ChildId>, kept: List<ChildId>, short: List<(Grade, Int, Int)> }
 
 fn Pupil.is_seated(self) -> Bool { @status is :offered | :accepted }
 fn Pupil.is_gone(self) -> Bool { @status is :declined | :withdrawn }
@@ -103,18 +111,38 @@ fn Office.rows(self) -> List<Row> {
       )
       .filter(((_, needed, left)) => needed > left)
 
-    var seated = List<ChildId>()
-    if household.accepts_partial or short.is_empty() {
+    var seated = List<ChildId>(), kept = List<ChildId>()
+    may_sit = household.accepts_partial or short.is_empty()
+    if may_sit or household.nights_left is not none {
       for pupil in waiting {
         _ = chairs.remove(chairs.find(pupil.grade) else continue)
-        seated.push(pupil.id)
+        if may_sit { seated.push(pupil.id) } else { kept.push(pupil.id) }
       }
     }
 
-    rows.push(Row { number: i + 1, seated, short })
+    rows.push(Row { number: i + 1, seated, kept, short })
   }
 
   rows
+}
+
+// How many of the row's children with these ids are in the grade.
+fn Office.count_among(self, row: Row, ids: [ChildId], grade: Grade) -> Int {
+  @households[row.number - 1].pupils.count(it => ids.has(it.id) and it.grade == grade)
+}
+
+fn Office.pass_night(edit self) {
+  for edit household in @households {
+    left = household.nights_left else continue
+    household.nights_left = if left > 0 { left - 1 } else { none }
+  }
+}
+
+fn Household.may_start(self) -> Bool {
+  @nights_left is none
+    and not @accepts_partial
+    and @pupils.size > 1
+    and not @pupils.any(it => it.status is not :waiting)
 }
 
 // Returns false if the step should be refused.
@@ -140,6 +168,7 @@ fn Office.take_step(edit self, role: Role, step: Step, today: Int, new_id: Child
       chosen = @rows().filter(row => flags[row.number % 4] and not row.seated.is_empty())
       for row in chosen {
         edit household = @households[row.number - 1]
+        household.nights_left = none
         is_open = household.pupils.any(it => it.status is :offered)
         if not (is_open and household.due is some(due) and due > today + days) {
           household.due = today + days
@@ -159,6 +188,7 @@ fn Office.take_step(edit self, role: Role, step: Step, today: Int, new_id: Child
       is_allowed = household.pupils.any(it => not it.is_gone())
         and (is_registrar or not household.pupils.any(it => it.is_seated()))
       household.move([:waiting, :offered, :accepted], :withdrawn)
+      household.nights_left = none
       is_allowed
     }
     :withdraw_child(pick, child) =>
@@ -175,6 +205,20 @@ fn Office.take_step(edit self, role: Role, step: Step, today: Int, new_id: Child
         and (household.accepts_partial
           or household.pupils.all(it => it.status == household.pupils[0].status))
     }
+    :reserve(pick, days) => {
+      edit household = @households[pick % @households.size]
+      is_allowed = is_registrar and household.may_start()
+      household.nights_left = days
+      is_allowed
+    }
+    :move_reservation(pick, days) => {
+      edit household = @households[pick % @households.size]
+      is_allowed = is_registrar and household.nights_left is not none
+      household.nights_left = days
+      is_allowed
+    }
+    :end_reservation(pick) =>
+      is_registrar and @households[pick % @households.size].nights_left.take() is not none
   }
 }
 
@@ -247,6 +291,7 @@ fn Household.correct(
     }
   }
 
+  if @accepts_partial or @pupils.size == 1 { @nights_left = none }
   1 <= @pupils.size <= 20
 }
 
@@ -319,6 +364,17 @@ fn call(edit db: State, edit tx: Tx, step: Step, new_id: ChildId) {
         Children.of(children) else fail calls.invalid("Too few children, or too many.")
       _ = corrections.save(user, edit db, edit tx, file.family.number, Edit.of(file.details, typed))
     }
+    :reserve(pick, days) => {
+      family = file_of(db, pick).family
+      seen = reservations.effect(user, tx.now, db, family.number)
+        else reservations.Effect { family: family.version(), reserved: [], losing: [], gaining: [] }
+      reservations.start(user, edit db, edit tx, Seen.of(seen), time.date(tx.now + 24h * days))
+    }
+    :move_reservation(pick, days) => {
+      last_day = time.date(tx.now + 24h * days)
+      reservations.move_last_day(user, edit db, edit tx, version_of(db, pick), last_day)
+    }
+    :end_reservation(pick) => reservations.end(user, edit db, edit tx, version_of(db, pick))
   }
 }
 
@@ -336,6 +392,7 @@ fn enter(edit db: State, edit tx: Tx, applicant: Applicant) {
 
 fn expect_same(db: State, office: Office, now: Now) {
   user = fake_user("anyone")
+  lines = waiting_list.lines(user, now, db)
   saved = families.all(user, db).map(family => Household {
     accepts_partial: family.accepts_partial,
     pupils: family.children.map(it => Pupil {
@@ -345,16 +402,20 @@ fn expect_same(db: State, office: Office, now: Now) {
       status: it.status,
     }),
     due: family.reply_by?.day_number(),
+    nights_left: lines
+      .first_where(it => it.family == family)?.reservation
+      .map(it => it.last_day.day_number() - time.date(now).day_number()),
     authors: history.of_family(user, db, family.number).map(it => it.author).reversed(),
   })
 
   expect saved == office.households
 
-  (lines, rows) = (waiting_list.lines(user, now, db), office.rows())
+  rows = office.rows()
   expect lines.map(it => it.position) == List.filled_by(rows.size, i => i + 1)
   expect rows == lines.map(line => Row {
     number: line.family.number,
     seated: line.proposed.map(it => it.id),
+    kept: (line.reservation?.children else []).map(it => it.id),
     short: line.shortages.map(it => (it.grade, it.needed, it.left)),
   })
 
@@ -368,6 +429,16 @@ fn expect_same(db: State, office: Office, now: Now) {
       office.count(grade, :accepted),
     ]
     expect totals.blocked == rows.count(row => row.short.any(it => it.0 == grade))
+    expect totals.proposed == rows.sum(row => office.count_among(row, row.seated, grade))
+    expect totals.reserved == rows.sum(row => office.count_among(row, row.kept, grade))
+    expect totals.reserved_for.map(it => it.number)
+      == rows.filter(row => office.count_among(row, row.kept, grade) > 0).map(row => row.number)
+  }
+
+  for i in 0..office.households.size {
+    effect = reservations.effect(user, now, db, i + 1)
+      .map(it => (it.reserved.map(child => child.id), ids_in(it.losing), ids_in(it.gaining)))
+    expect effect == office.effect_of_reserving(i)
   }
 
   found = openings.list(user, now, db)
@@ -379,6 +450,19 @@ type Moved = List<(Int, List<ChildId>)>
 
 fn ids_of(moved: [Siblings]) -> Moved {
   moved.map(it => (it.number, it.children.map(child => child.id)))
+}
+
+fn ids_in(moved: [Affected]) -> Moved {
+  moved.map(it => (it.number, it.children.map(child => child.id)))
+}
+
+fn Office.effect_of_reserving(self, index: Int) -> (List<ChildId>, Moved, Moved)? {
+  if not @households[index].may_start() { return none }
+  var other = copy self
+  other.households[index].nights_left = 0
+  (now, then) = (@rows(), other.rows())
+  kept = then.filter(row => row.number == index + 1).flat_map(row => row.kept)
+  (kept, only_in(now, then), only_in(then, now))
 }
 
 fn only_in(rows: [Row], others: [Row]) -> Moved {
@@ -408,7 +492,7 @@ fn Office.openings(self) -> List<(Grade, Moved, Moved, Int)> {
 
 type Script = List<(Role, Step)>
 
-fn opening_steps(first: [Applicant; 3], counts: [Few; 3]) -> Script {
+fn opening_steps(first: [Applicant], counts: [Few; 3]) -> Script {
   var script = Script()
   for applicant in first { script.push((:officer, :enter(applicant))) }
   for i, grade in busy_grades { script.push((:registrar, :set_places(grade, counts[i]))) }
@@ -419,6 +503,7 @@ fn take_in_both(script: Script) {
   var db = State {}, office = Office {}
   for role in Role.all { db.names.put(role.name, role.name) }
   for day, (role, step) in script {
+    office.pass_night()
     var expected = copy office, after = copy db
     is_allowed = expected.take_step(role, step, day, u32(100 + day))
     var tx = saved_state.fake_tx(role.name, Moment.epoch() + 24h * day, role.rank())
@@ -430,14 +515,19 @@ fn take_in_both(script: Script) {
     }
 
     expect was_allowed == is_allowed
-    if not is_allowed { continue }
+    if not is_allowed {
+      expect_same(db, office, tx.now)  // A reservation may have lapsed.
+      continue
+    }
 
     saved_state.run_rules(db, after, edit tx)
     expect tx.broken_rule is none
 
-    // Each family that has changed gets one line of history, and no other does.
+    // Each family that has changed gets one line of history, and no other does. So does one whose
+    // reservation is moved to the day that it had.
     for i, edit household in expected.households {
-      if office.households.get(i) != household { household.authors.push(role.name) }
+      is_moved = step is :move_reservation(pick, _) and i == pick % office.households.size
+      if is_moved or office.households.get(i) != household { household.authors.push(role.name) }
     }
 
     (db, office) = (after, expected)
@@ -475,5 +565,27 @@ test "they agree as siblings are offered places in turn, accept them and give th
 
   for (role, family, child) in leavers { script.push((role, :withdraw_child(family, child))) }
   script.extend(steps)
+  take_in_both(script)
+}
+
+// Nor do they often have several reservations running as places open.
+test "they agree as reservations gather places, end and lapse" (
+  first: [Applicant; 3],
+  later: [Applicant; 2],
+  counts: [Few; 3],
+  days: [Days; 4],
+  rounds: [(Pick, Days, BusyGrade, Few, (Role, Step), (Role, Pick, Correction)); 5],
+) {
+  var script = opening_steps(first.map(it => Applicant { ..it, accepts_partial: false }), counts)
+  for applicant in later { script.push((:officer, :enter(applicant))) }
+  for i, length in days { script.push((:registrar, :reserve(3 - i, length))) }
+  for (pick, length, grade, count, any_step, (role, family, correction)) in rounds {
+    script.push((:registrar, :set_places(grade, count)))
+    script.push((:registrar, :move_reservation(pick, length)))
+    script.push(any_step)
+    script.push((role, :correct(family, correction)))
+    script.push((:registrar, :reserve(pick, length)))
+  }
+
   take_in_both(script)
 }

@@ -7,6 +7,7 @@ import ../share/deadlines { school_day }
 import ../share/family { Child, Family, Status }
 import ../share/grades { Grade }
 import ./access
+import ./history { FamilyLink }
 import ./state { State }
 import ./walk { Shortage, Turn, newly_offered }
 
@@ -61,13 +62,17 @@ spec fn shows_reservation(line: Line, turn: Turn, today: time.Date) -> Bool {
   }
 }
 
-// `blocked` counts the families that are short of a place in this grade.
+// The places that are `proposed` or `reserved` are among the `free` ones. `blocked` counts the
+// families that are short of a place in this grade.
 pub data GradeTotals {
   key grade: Grade,
   places: Int,
   accepted: Int,
   offered: Int,
   free: Int,
+  proposed: Int,
+  reserved: Int,
+  reserved_for: List<FamilyLink>,
   waiting: Int,
   blocked: Int,
 }
@@ -81,6 +86,8 @@ export query by_grade(user: User, now: Now, db: State) -> List<GradeTotals> {
   claim if db.turns(school_day(now)) returns walked {
     succeeds and every it in result {
       it.blocked == walked.count(turn => turn.is_short_in(it.grade))
+        and it.proposed == walked.sum(turn => turn.places_given(it.grade))
+        and it.reserved == walked.sum(turn => turn.places_reserved(it.grade))
     }
   }
 
@@ -92,6 +99,11 @@ export query by_grade(user: User, now: Now, db: State) -> List<GradeTotals> {
     accepted: count_in(children, grade, :accepted),
     offered: count_in(children, grade, :offered),
     free: db.free_in(grade),
+    proposed: turns.sum(turn => turn.proposed_in(grade)),
+    reserved: turns.sum(turn => turn.reserved_in(grade)),
+    reserved_for: turns
+      .filter(turn => turn.reserved_in(grade) > 0)
+      .map(turn => FamilyLink { number: turn.family.number, name: turn.family.name }),
     waiting: count_in(children, grade, :waiting),
     blocked: turns.count(turn => turn.shortage_in(grade) is not none),
   })

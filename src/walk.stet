@@ -263,10 +263,22 @@ pub fn Turn.reserved(self) -> List<Child> {
 
   for i, child in @family.children {
     earlier = places_needed(@family.children[..i], child.grade)
-    if child.status is :waiting and earlier < @free.of(child.grade) { found.push(child) }
+    if child.status is :waiting and earlier < @reserved_in(child.grade) { found.push(child) }
   }
 
   found
+}
+
+pub fn Turn.proposed_in(self, grade: Grade) -> Int {
+  claim result == @places_given(grade)
+
+  places_held(@children, grade) - places_held(@family.children, grade)
+}
+
+pub fn Turn.reserved_in(self, grade: Grade) -> Int {
+  claim result == @places_reserved(grade)
+
+  if @is_reserving { min(places_needed(@family.children, grade), @free.of(grade)) } else { 0 }
 }
 
 // Compares two versions of one family's children.
