@@ -11,6 +11,8 @@
   --stop-tint: light-dark(#fde9e5, #3d1a15);
   --pending: light-dark(#7d5200, #f2c667);
   --pending-tint: light-dark(#fdf0cf, #382a0b);
+  --kept: light-dark(#5b3a9e, #c9b3f7);
+  --kept-tint: light-dark(#eee7fb, #2a1f45);
 }
 
 /* The frame */
@@ -48,6 +50,9 @@
 td dialog { white-space: normal; text-align: start }
 .titled, .outcome { display: grid; justify-items: start }
 .titled small, .outcome small { color: var(--muted-foreground); font-weight: 400; white-space: nowrap }
+.outcome small, .reservation { white-space: normal; overflow-wrap: anywhere }
+td .outcome { min-width: min(13.5rem, 40vw) }
+.reservation { display: grid; margin-top: .2rem; font-size: .85rem; color: var(--kept) }
 
 /* Offers */
 .offers { display: grid; grid-template-columns: repeat(auto-fill, minmax(min(21rem, 100%), 1fr)); gap: 1rem }
@@ -72,7 +77,6 @@ i.free { background: #6fc191 }
 
 @media (width < 40rem) {
   .stats { grid-template-columns: repeat(3, 1fr) }
-  .outcome small { white-space: normal }
 }
 
 /* Children */
@@ -85,6 +89,7 @@ i.free { background: #6fc191 }
 .child svg { width: .85rem; height: .85rem }
 .child b { white-space: nowrap }
 .mark-fits { color: var(--go); background: var(--go-tint) }
+.mark-reserved { color: var(--kept); background: var(--kept-tint) }
 .mark-blocked { color: var(--stop); background: var(--stop-tint) }
 .mark-held_back, .mark-waiting { border-color: var(--border); background: var(--card) }
 .mark-offered { color: var(--pending); background: var(--pending-tint) }

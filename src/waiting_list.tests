@@ -3,6 +3,8 @@ import server/scenarios
 import ./account { joined }
 import ./leaving
 import ./main { play }
+import ./offers { march }
+import ./reservations { reserve, with_families }
 import ./school { at_school, listed, set_places, version_of }
 
 with scenarios
@@ -78,5 +80,59 @@ test "a search keeps each family's true position, and its own offer" with test_t
     expect tab.is_visible("Position 4 of 5")
     tab.visit("/?grade=g5")
     expect tab.texts(css("td .family-name")) == ["Haddad"]
+  })
+}
+
+test "the list and the family's page show what's reserved, and whom that blocks" with test_tabs {
+  with_families([:okafor, :tanaka], [:g1], (rita, omar) => {
+    reserve(rita, 1)
+    tab = omar.open_tab("/")
+    expect tab.texts(css(".outcome .status")) == ["Passed over", "Passed over"]
+    expect tab.texts(css(".outcome small")) == ["Grade 3 is full", "Grade 1 is reserved for Okafor"]
+    expect tab.texts(css("td .mark-reserved")) == ["Ada G1"]
+    expect tab.texts(css("td .mark-blocked")) == ["Chidi G3", "Yuki G1"]
+    note: List<Text> = ["Reservation through Mar 31, 2027", "Reserved for Ada (Grade 1)"]
+    expect tab.texts(css(".reservation > *")) == note
+
+    tab.visit("/families/1")
+    expect tab.texts(css(".reservation > *")) == note and tab.is_visible("Grade 3 is full")
+    tab.visit("/families/2")
+    expect tab.is_visible("Grade 1 is reserved for Okafor") and tab.count(css(".reservation")) == 0
+  })
+}
+
+test "a reason names each family ahead that has a place reserved in that grade, and no other"
+    with test_tabs {
+  with_families([:okafor, :haddad, :lindqvist, :tanaka], [], (rita, omar) => {
+    for number in 1..=3 { reserve(rita, number) }
+    (places, lindqvists, tanakas, nothing_yet) = each(
+      (1, "Grade 1 is reserved for Okafor", "Grade 1 is reserved for Okafor", 2),
+      (
+        3,
+        "Grade 1 has only 1 of the 2 places, with more reserved for Okafor, Haddad",
+        "Grade 1 is reserved for Okafor, Haddad, Lindqvist",
+        0,
+      ),
+    )
+    set_places(rita, [(:g1, places)])
+    tab = omar.open_tab("/")
+    expect tab.texts(css(".outcome small")).last() == tanakas
+    expect tab.texts(css("tbody tr:nth-child(3) .outcome small")) == [lindqvists]
+    expect tab.count(css(".reservation span", text: "Nothing reserved yet")) == nothing_yet
+  })
+}
+
+test "an open screen catches up when a reservation lapses" with test_tabs {
+  with_families([:okafor, :tanaka], [:g1], (rita, _) => {
+    reserve(rita, 1, march(1))
+    scenarios.move_clock(10h + 59m)
+    tab = rita.open_tab("/")
+    expect tab.texts(css("td .mark-reserved")) == ["Ada G1"]
+      and not tab.is_visible("Offer to Tanaka")
+    scenarios.wait(1m + 5s)
+    expect tab.count(css(".reservation")) == 0 and tab.texts(css("td .mark-fits")) == ["Yuki G1"]
+    tab.click("Offer to Tanaka")
+    tab.click("Confirm the offer")
+    expect tab.texts(css("td .mark-offered")) == ["Yuki G1"]
   })
 }

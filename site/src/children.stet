@@ -2,9 +2,10 @@
 import icons { Icon }
 import ../../share/family { Child, Status }
 
-// A waiting child has one of the first three wherever the walk's outcome is shown.
+// A waiting child has one of the first four wherever the walk's outcome is shown.
 pub table Mark | meaning: Str {
   fits         | "Can be offered"
+  reserved     | "Place reserved"
   blocked      | "No place left"
   held_back    | "Waits for a sibling"
   waiting      | "Waiting"
@@ -25,6 +26,7 @@ pub table mark_for(status: Status) -> Mark {
 pub view MarkIcon(mark: Mark) {
   match mark {
     :fits => <Icon name={icons.check}/>
+    :reserved => <Icon name={icons.bookmark}/>
     :blocked => <Icon name={icons.ban}/>
     :held_back => <Icon name={icons.link}/>
     :waiting => <Icon name={icons.hourglass}/>
