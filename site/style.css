@@ -32,14 +32,17 @@
 }
 
 /* The waiting list */
-.grades { display: grid; grid-auto-flow: column; grid-auto-columns: minmax(4.4rem, 1fr); gap: .35rem; overflow-x: auto; padding: 2px }
+.grades { display: grid; grid-auto-flow: column; grid-auto-columns: minmax(min-content, 1fr); gap: .35rem; overflow-x: auto; padding: 2px }
 .grade {
-  display: grid; justify-items: center; justify-content: center; gap: 0; padding: .5rem .2rem; font-size: .8rem;
+  display: grid; justify-items: center; justify-content: center; gap: 0; padding: .5rem .3rem; font-size: .8rem;
   color: var(--muted-foreground); border: 1px solid var(--border); border-radius: var(--radius);
 }
 .grade > span:first-child { font-weight: 600; color: var(--foreground) }
 .grade b { font-size: 1.35rem }
 .grade.has-room b { color: var(--go) }
+.grade .share { font-size: .72rem; white-space: nowrap }
+.grade .proposed { color: var(--go); font-weight: 600 }
+.grade .reserved { color: var(--kept); font-weight: 600 }
 .grade.blocks { background: var(--stop-tint); border-color: transparent }
 .grade.blocks small { color: var(--stop); font-weight: 600 }
 .grade[aria-pressed=true] { box-shadow: 0 0 0 2px var(--primary) }
@@ -77,6 +80,13 @@ i.free { background: #6fc191 }
 
 @media (width < 40rem) {
   .stats { grid-template-columns: repeat(3, 1fr) }
+
+  /* The first five columns have to fit. */
+  .places :is(th, td) { padding-inline: .25rem }
+  .places th { font-size: .75rem }
+  .places th:not([aria-sort$=ending]) svg { display: none }
+  .places input { width: 3.2rem; padding-inline: .35rem; appearance: textfield }
+  .places input::-webkit-inner-spin-button { display: none }
 }
 
 /* Children */

@@ -4,6 +4,7 @@ import ./account { joined, signed_in }
 import ./answers { record_answer }
 import ./main { play }
 import ./offers { offer }
+import ./reservations { reserve, with_families }
 import ./school { at_school, set_places }
 
 with scenarios
@@ -50,10 +51,10 @@ test "the screen adds up how each grade's places are used" with test_tabs {
     record_answer(rita, 3, :accepted)
     tab = omar.open_tab("/places")
     expect tab.texts(css(".stats dd")) == ["14", "1", "4", "9", "7"]
-    rows = tab.texts(css("td")).chunks(8).map(cells => cells.join("|"))
-    expect rows[3] == "Grade 1|7|4|1|2||0|0"
-    expect rows[5] == "Grade 3|1|0|0|1||1|1"
-    expect rows[7] == "Grade 5|1|1|0|0||2|0"
+    rows = tab.texts(css("td")).chunks(10).map(cells => cells.join("|"))
+    expect rows[3] == "Grade 1|7|4|0|0|1|2||0|0"
+    expect rows[5] == "Grade 3|1|0|0|0|0|1||1|1"
+    expect rows[7] == "Grade 5|1|1|1|0|0|0||2|0"
     for (part, size) in [("accepted", 1), ("on-offer", 2), ("free", 4)] {
       style = tab.attribute(css("tbody tr:nth-child(4) .{part}"), "style") else ""
       expect style.contains("flex-grow: {size}")
@@ -73,19 +74,38 @@ test "places that were typed before an offer went out can't overfill the grade" 
   })
 }
 
-test "a phone shows each grade's free places without scrolling sideways" with test_tabs {
+test "a phone shows each grade's free, proposed and reserved places without scrolling sideways"
+    with test_tabs {
   set_time_limit(120s)
   at_school((rita, omar) => {
     offer(rita, [3])
     set_places(rita, [(:g12, 999)])
+    reserve(rita, 4)
     tab = (if each(false, true) { rita } else { omar }).open_tab("/places")
     width = each(390, 320)
     tab.resize(width, 800)
-    column = tab.texts(css("thead th")).find("Free") else panic("there's such a column")
-    free = tab.texts(css("tbody td:nth-child({column + 1})"))
-    expect free[Int(Grade.g1)] == "1" and free[Int(Grade.g12)] == "999"
-    boxes = tab.bounding_boxes(css("tr > :nth-child({column + 1})"))
-    expect boxes.size == 1 + Grade.all.size
-    expect boxes.all(box => 0.0 <= box.x and box.x + box.width <= F64(width))
+    for (heading, in_g1, in_g12) in [
+      ("Free", "1", "999"), ("Proposed", "0", "0"), ("Reserved", "1", "0"),
+    ] {
+      column = tab.texts(css("thead th")).find(heading) else panic("there's such a column")
+      figures = tab.texts(css("tbody td:nth-child({column + 1})"))
+      expect figures[Int(Grade.g1)] == in_g1 and figures[Int(Grade.g12)] == in_g12
+      boxes = tab.bounding_boxes(css("tr > :nth-child({column + 1})"))
+      expect boxes.size == 1 + Grade.all.size
+      expect boxes.all(box => 0.0 <= box.x and box.x + box.width <= F64(width))
+    }
+  })
+}
+
+test "a tile and the table say how many of the free places are proposed and reserved"
+    with test_tabs {
+  with_families([:lindqvist, :okafor, :rossi], [:g9], (rita, omar) => {
+    reserve(rita, 2)
+    reserve(rita, 1)
+    set_places(rita, [(:g1, 4)])
+    tab = omar.open_tab("/")
+    expect tab.is_visible("G1 4 free 3 proposed 1 reserved 4 waiting")
+    tab.visit("/places")
+    expect tab.texts(css("tbody tr:nth-child(4) td")).join("|") == "Grade 1|4|4|3|1|0|0||4|0"
   })
 }

@@ -34,9 +34,12 @@ test "the list shows who fits, and which grade blocks the rest" with test_tabs {
 test "each grade shows its free places, and narrows the list when it's chosen" with test_tabs {
   at_school((_, omar) => {
     tab = omar.open_tab("/")
-    expect tab.texts(css(".grade.blocks"))
-      == ["G1 2 free blocks 1", "G3 1 free blocks 1", "G9 0 free blocks 2"]
-    tab.click("G5 1 free 2 waiting")
+    expect tab.texts(css(".grade.blocks")) == [
+      "G1 2 free 1 proposed 0 reserved blocks 1",
+      "G3 1 free 1 proposed 0 reserved blocks 1",
+      "G9 0 free 0 proposed 0 reserved blocks 2",
+    ]
+    tab.click("G5 1 free 1 proposed 0 reserved 2 waiting")
     expect tab.texts(css(".position")) == ["2", "5"]
     tab.click("Waiting for Grade 5")
     expect tab.count(css(".position")) == 6
@@ -91,6 +94,7 @@ test "the list and the family's page show what's reserved, and whom that blocks"
     expect tab.texts(css(".outcome small")) == ["Grade 3 is full", "Grade 1 is reserved for Okafor"]
     expect tab.texts(css("td .mark-reserved")) == ["Ada G1"]
     expect tab.texts(css("td .mark-blocked")) == ["Chidi G3", "Yuki G1"]
+    expect tab.is_visible("G1 1 free 0 proposed 1 reserved blocks 1")
     note: List<Text> = ["Reservation through Mar 31, 2027", "Reserved for Ada (Grade 1)"]
     expect tab.texts(css(".reservation > *")) == note
 

@@ -81,6 +81,8 @@ view GradeTile(totals: GradeTotals, ...button) {
   >
     <span>"{totals.grade.short_label} "</span>
     <span><b>"{totals.free}"</b> " free "</span>
+    <span class="share" class.proposed={totals.proposed > 0}>"{totals.proposed} proposed "</span>
+    <span class="share" class.reserved={totals.reserved > 0}>"{totals.reserved} reserved "</span>
     <small>
       if totals.blocked > 0 { "blocks {totals.blocked}" } else { "{totals.waiting} waiting" }
     </small>

@@ -80,7 +80,14 @@ view FamilyName(line: Line) {
 
 view Legend() {
   <ul class="children" aria-label="What the marks mean">
-    for mark in [Mark.fits, Mark.reserved, Mark.blocked, Mark.held_back, Mark.offered, Mark.accepted] {
+    for mark in [
+      Mark.fits,
+      Mark.reserved,
+      Mark.blocked,
+      Mark.held_back,
+      Mark.offered,
+      Mark.accepted,
+    ] {
       <li class="child mark-{mark.name}"><MarkIcon mark={mark}/>{mark.meaning}</li>
     }
   </ul>

@@ -15,6 +15,8 @@ data Row {
   accepted: Int,
   offered: Int,
   free: Int,
+  proposed: Int,
+  reserved: Int,
   waiting: Int,
   blocked: Int,
 }
@@ -22,8 +24,18 @@ data Row {
 Row is fields.Fields
 
 fn Row.new(totals: GradeTotals) -> Row {
-  GradeTotals { grade, accepted, offered, free, waiting, blocked, .. } = totals
-  Row { grade, places: totals.places, accepted, offered, free, waiting, blocked }
+  GradeTotals { grade, accepted, offered, free, proposed, reserved, waiting, blocked, .. } = totals
+  Row {
+    grade,
+    places: totals.places,
+    accepted,
+    offered,
+    free,
+    proposed,
+    reserved,
+    waiting,
+    blocked,
+  }
 }
 
 view PlacesScreen() at "/places" in Shell {
@@ -35,7 +47,9 @@ view PlacesScreen() at "/places" in Shell {
   <title>"Places"</title>
   <hgroup>
     <h1>"Places"</h1>
-    <p>"How many new pupils each grade can take, including those offered or accepted here."</p>
+    <p>
+      "How many new pupils each grade can take, including those offered or accepted here. Proposed and reserved places still count as free."
+    </p>
   </hgroup>
   <dl class="stats">
     <div><dt>"Places"</dt><dd>"{@totals.sum(it => it.places)}"</dd></div>
@@ -68,7 +82,9 @@ view PlacesTable(rows: List<Row>, edit draft: Draft<List<GradePlaces>>, may_edit
   live columns = [
     column("grade", "Grade"),
     column("places", "Places"),
-    column("free", "Free"),  // A phone only has room for the first few.
+    column("free", "Free"),
+    column("proposed", "Proposed"),
+    column("reserved", "Reserved"),  // A phone only has room for these first few.
     column("accepted", "Accepted"),
     column("offered", "Offered"),
     column("use", "In use", has_data: false),
