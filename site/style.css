@@ -57,10 +57,12 @@ td dialog { white-space: normal; text-align: start }
 td .outcome { min-width: min(13.5rem, 40vw) }
 .reservation { display: grid; margin-top: .2rem; font-size: .85rem; color: var(--kept) }
 
-/* Offers */
+/* Offers and reservations */
 .offers { display: grid; grid-template-columns: repeat(auto-fill, minmax(min(21rem, 100%), 1fr)); gap: 1rem }
 .offers .card { display: flex; flex-direction: column }
 .offers .children { margin-bottom: auto }
+
+.effect { overflow-wrap: anywhere }
 
 /* Places */
 .places { max-width: none; grid-template-columns: minmax(0, 1fr) }

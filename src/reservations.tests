@@ -1,5 +1,6 @@
 import tasks
-import server/scenarios { TestClient, anonymous, kill, move_clock }
+import test_tabs { css }
+import server/scenarios { TestClient, anonymous, becomes_true, kill, move_clock }
 import ../share/grades { Grade }
 import ./account { signed_in }
 import ./answers { record_answer }
@@ -292,5 +293,75 @@ test "of a reservation and an offer that race for one place, just one is saved" 
       expect reserved(rita) == if won[0] { ["Okafor: Ada"] } else { [] }
       expect school.statuses(rita, 2) == if won[0] { [:waiting] } else { [:offered] }
     })
+  })
+}
+
+// ## Through the page
+
+test "the registrar sees what a reservation would do, and has to look again if that changes"
+    with test_tabs {
+  with_families([:okafor, :haddad, :mehta], [:g1, :g5], (rita, _) => {
+    tab = rita.open_tab("/families/1")
+    tab.click("Reserve places")
+    expect tab.texts(css("dialog p, dialog .child")) == [
+      "It would reserve a place now for:",
+      "Ada G1",
+      "Haddad would lose a proposal for:",
+      "Lina G1",
+      "Noor G5",
+      "Mehta would gain a proposal for:",
+      "Diya G5",
+    ]
+    expect tab.has_text(css("dialog"), "isn't promised: a family ahead that comes to fit takes it")
+    expect tab.value("Last day") == "2027-03-31"
+    tab.type("Last day", "2027-03-12")
+
+    set_places(signed_in("admin"), [(:g1, 2)])
+    expect becomes_true(15s, () => tab.is_visible("Nobody's proposal would change."))
+    tab.click("Start the reservation")
+    expect tab.has_text(css("body"), "has changed since") and reserved(rita).is_empty()
+    tab.click("Start the reservation")
+    expect tab.is_visible("Reservation through Mar 12, 2027") and tab.count(css("dialog")) == 0
+    expect reserved(rita) == ["Okafor: Ada"] and not tab.is_visible("Reserve places")
+  })
+}
+
+test "the registrar starts, moves and ends a reservation, and an officer only sees it"
+    with test_tabs {
+  with_families([:okafor, :tanaka, :rossi], [], (rita, omar) => {
+    (tab, watching) = (rita.open_tab("/families/1"), omar.open_tab("/families/1"))
+    expect not watching.is_visible("Reserve places")
+    tab.click("Reserve places")
+    expect tab.is_visible("It would reserve no place now.")
+    tab.type("Last day", "2027-02-28")
+    tab.click("Start the reservation")
+    expect tab.is_visible("That date has already passed.")
+    tab.type("Last day", "2027-03-10")
+    tab.click("Start the reservation")
+
+    tab.click("Move the last day for Okafor")
+    expect tab.value("Last day") == "2027-03-10"
+    tab.type("Last day", "2027-03-20")
+    tab.click("Save")
+    expect becomes_true(15s, () => watching.is_visible("Reservation through Mar 20, 2027"))
+    expect watching.count(css(".standing button")) == 0
+
+    tab.click("End the reservation for Okafor")
+    tab.click("End it")
+    expect reserved(rita).is_empty() and tab.is_visible("Reserve places")
+    for number in [2, 3] {
+      tab.visit("/families/{number}")
+      expect not tab.is_visible("Reserve places")
+    }
+  })
+}
+
+test "the dialog says so if the family can no longer have a reservation" with test_tabs {
+  with_families([:okafor], [], (rita, omar) => {
+    tab = rita.open_tab("/families/1")
+    tab.click("Reserve places")
+    correct(omar, 1, it => { it.accepts_partial = true })
+    expect becomes_true(15s, () => tab.has_text(css("dialog"), "can't be started now"))
+    expect not tab.is_visible("Start the reservation")
   })
 }

@@ -14,6 +14,7 @@ import ./leaving_buttons { LeavingButtons, WithdrawChildButtons }
 import ./offer_button { OfferButton }
 import ./open_offer { AnswerButtons, Deadline }
 import ./outcome { MarkedChildren, OutcomeNote }
+import ./reservation_buttons { ReservationButtons, ReserveButton }
 
 view FamilyScreen(number: Int) at "/families/{number}" in Shell {
   live me = await Server.account.me()
@@ -66,6 +67,10 @@ view OnTheList(line: Line, totals: [GradeTotals], is_registrar: Bool) {
   <div class="row">
     if is_registrar {
       <OfferButton class="primary" lines={[line]} label="Make the offer"/>
+      <ReserveButton line={line}/>
+      if line.reservation is some(it) {
+        <ReservationButtons family={line.family} last_day={it.last_day}/>
+      }
     }
     if line.family.has(:offered) {
       if is_registrar { <AnswerButtons family={line.family}/> }
