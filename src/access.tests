@@ -26,6 +26,7 @@ test "each route keeps users apart" with scenarios {
     :shared("/_calls/openings/list"),
     :shared("/_calls/answers/awaited"),
     :shared("/_calls/reservations/effect"),
+    :shared("/_calls/reservations/running"),
     :shared("/_calls/waiting_list/*"),
     :shared("/_calls/families/*"),
   ])
@@ -104,7 +105,7 @@ fn set_up_users(name: Str) -> Customer {
       "/_calls/leaving/withdraw_child",
       "/_calls/answers/* except /_calls/answers/awaited",
       "/_calls/places/* except /_calls/places/list",
-      "/_calls/reservations/* except /_calls/reservations/effect",
+      "/_calls/reservations/* except /_calls/reservations/effect /_calls/reservations/running",
     ],
     refused: [(signed_out, only_when_signed_in), (clerk, only_for_admins)],
     leavers: [(leaver, admin.new_call(Server.people.set_disabled(leaver_id, true)))],

@@ -9,7 +9,16 @@ import ./access
 import ./offers { check_deadline, in_words }
 import ./openings { Siblings, only_proposed_in }
 import ./state { State }
+import ./waiting_list { Line }
 import ./walk { Turn, walk }
+
+// The lines of the list that have a reservation, with the soonest to lapse first. The sort keeps
+// ties in the list's order.
+export query running(user: User, now: Now, db: State) -> List<Line> {
+  waiting_list.lines(user, now, db)
+    .filter(line => line.reservation is not none)
+    .sorted_by(line => line.reservation?.last_day.day_number() else 0)
+}
 
 // Some of one family's children.
 pub data Affected { key number: Int, name: Text, children: List<Child> }

@@ -174,6 +174,7 @@ test "a reservation lapses as its last day ends in Dubai, even if the server is 
     if is_off { scenarios.start([]) }
 
     expect reserved(rita).is_empty() and proposed(rita) == "Yuki"
+    expect rita.send(Server.reservations.running()).is_empty()
     expect move_to(rita, 1, march(20)) fails e
       and e.message == "This family has no reservation running."
     expect rita.send(Server.reservations.end(version_of(rita, 1))) fails e and e.kind is :invalid
@@ -363,5 +364,32 @@ test "the dialog says so if the family can no longer have a reservation" with te
     correct(omar, 1, it => { it.accepts_partial = true })
     expect becomes_true(15s, () => tab.has_text(css("dialog"), "can't be started now"))
     expect not tab.is_visible("Start the reservation")
+  })
+}
+
+test "the Offers screen lists reservations by last day and then by position, until they lapse"
+    with test_tabs {
+  with_families([:okafor, :tanaka, :rossi, :haddad, :lindqvist], [], (rita, omar) => {
+    (tab, watching) = (rita.open_tab("/offers"), omar.open_tab("/offers"))
+    expect tab.is_visible("No reservation is running.")
+    latest = time.Date.of(2028, 2, 29) else march(1)
+    for (number, last_day) in [(5, latest), (1, latest), (4, march(1))] {
+      reserve(rita, number, last_day)
+    }
+
+    shown = css(".reservations h3")
+    expect becomes_true(15s, () => watching.texts(shown) == ["Haddad", "Okafor", "Lindqvist"])
+    expect watching.texts(css(".reservation b")).map(it => it.replace("Reservation through ", ""))
+      == ["Mar 1, 2027", "Feb 29, 2028", "Feb 29, 2028"]
+    expect watching.texts(css(".reservation span")) == List.filled(3, "Nothing reserved yet")
+    expect watching.count(css(".reservations button")) == 0
+
+    set_places(rita, [(:g1, 1), (:g3, 1)])
+    tab.reload()
+    expect tab.texts(css(".reservation span"))[1] == "Nothing reserved, since everyone fits"
+    tab.click("End the reservation for Okafor")
+    tab.click("End it")
+    move_clock(11h)
+    expect becomes_true(15s, () => watching.texts(shown) == ["Lindqvist"])
   })
 }
