@@ -1,5 +1,6 @@
 // Entering families, and looking them up.
-import server/backend { Tx, User }
+import server/backend { Now, Tx, User }
+import ../share/deadlines { school_day }
 import ../share/family { Child, Family }
 import ./access
 import ./details { Details, check_no_duplicate }
@@ -10,17 +11,19 @@ pub data FamilyFile {
   details: Details,
   may_withdraw: Bool,
   may_name_children: Bool,
+  has_reservation: Bool,
 }
 
 export query all(user: User, db: State) -> List<Family> { access.families(db, user) }
 
-export query one(user: User, db: State, number: Int) -> FamilyFile {
+export query one(user: User, now: Now, db: State, number: Int) -> FamilyFile {
   family = access.family(db, user, number)
   FamilyFile {
     family,
     details: Details(family, access.contact(db, user, number)),
     may_withdraw: access.withdrawal_refusal(user.role, family) is none,
     may_name_children: access.may_name_children(db, user.role, number),
+    has_reservation: family.has_reservation(school_day(now)),
   }
 }
 

@@ -298,7 +298,7 @@ fn Household.correct(
 // ## The same steps, through the real exports
 
 fn file_of(db: State, pick: Pick) -> FamilyFile {
-  families.one(fake_user("anyone"), db, pick % db.families.size() + 1)
+  families.one(fake_user("anyone"), Moment.epoch(), db, pick % db.families.size() + 1)
 }
 
 fn version_of(db: State, pick: Pick) -> Seen<Version> {

@@ -393,3 +393,39 @@ test "the Offers screen lists reservations by last day and then by position, unt
     expect becomes_true(15s, () => watching.texts(shown) == ["Lindqvist"])
   })
 }
+
+test "the form warns of a correction that would end a running reservation, and of no other"
+    with test_tabs {
+  with_families([:okafor, :tanaka], [:g1], (rita, omar) => {
+    (partial, warning) =
+      ("The family would accept a partial offer", "ends the family's reservation")
+    ending = each(partial, "Remove child 2")
+    reserve(rita, 1, march(1))
+    tab = omar.open_tab("/families/1/edit")
+    tab.type("Grade of child 1", "Grade 2")
+    expect not tab.has_text(css("form"), warning)
+    tab.click(ending)
+    expect tab.has_text(css("form"), warning)
+
+    if each(false, true) {
+      move_clock(11h)
+      expect becomes_true(15s, () => not tab.has_text(css("form"), warning))
+    } else {
+      tab.click("Save")
+      expect tab.texts(css(".events p"))[0].ends_with("That ended the reservation.")
+    }
+  })
+}
+
+test "an offer and a withdrawal say that they'd end the reservation" with test_tabs {
+  with_families([:okafor], [:g1, :g3], (rita, _) => {
+    reserve(rita, 1)
+    tab = rita.open_tab("/families/1")
+    (button, warning) = each(
+      ("Make the offer", "This ends their reservation"),
+      ("Withdraw", "their reservation ends"),
+    )
+    tab.click(button)
+    expect tab.has_text(css("dialog"), warning)
+  })
+}

@@ -67,6 +67,12 @@ view EditFamilyScreen(number: Int) at "/families/{number}/edit" in Shell {
   >
     if not @me.is_registrar { <NamesLimit is_newest={@file.may_name_children}/> }
     <FamilyFields draft={edit @draft}/>
+    if @file.has_reservation
+        and (@draft.accepts_partial.value() == true or @draft.children.size == 1) {
+      <p class="alert warning" role="alert">
+        "Saving this ends the family's reservation, which is only for two or more children who stay together. Undoing the change won't bring it back."
+      </p>
+    }
     <drafts.Autosave name="correction"/>
     <footer>
       <button class="primary">"Save"</button>

@@ -36,6 +36,7 @@ view FamilyScreen(number: Int) at "/families/{number}" in Shell {
       <a class="button" href="/families/{number}/edit">"Edit"</a>
       <LeavingButtons
         family={@family}
+        has_reservation={@file.has_reservation}
         may_withdraw={@file.may_withdraw}
         is_registrar={@me.is_registrar}
       />

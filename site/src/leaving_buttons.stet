@@ -4,7 +4,12 @@ import widgets/dialog
 import ../../share/family { Child, Family }
 import ../../src/leaving
 
-pub view LeavingButtons(family: Family, may_withdraw: Bool, is_registrar: Bool) {
+pub view LeavingButtons(
+  family: Family,
+  has_reservation: Bool,
+  may_withdraw: Bool,
+  is_registrar: Bool,
+) {
   live decision = calls.deciding_on(family.version())
   var is_putting_back = false
 
@@ -12,7 +17,9 @@ pub view LeavingButtons(family: Family, may_withdraw: Bool, is_registrar: Bool) 
     skip if running
 
     held = family.places().size
-    detail = if held == 0 {
+    detail = if has_reservation {
+      "They leave the waiting list, and their reservation ends."
+    } else if held == 0 {
       "They leave the waiting list."
     } else {
       "That frees the {held.with_noun("place", "places")} that they hold."

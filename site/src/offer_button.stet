@@ -64,6 +64,9 @@ view Offered(lines: [Line]) {
         <div class="stack offered">
           <b>{line.family.name}</b>
           <MarkedChildren line={line}/>
+          if line.reservation is not none {
+            <small>"This ends their reservation, even if the offer is taken back."</small>
+          }
           if line.family.open_deadline() is some(day) {
             <small>
               "Their open offer's deadline is {locale.date(day)}. The later of that and the date below will apply."
