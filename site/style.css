@@ -34,13 +34,13 @@
 /* The waiting list */
 .grades { display: grid; grid-auto-flow: column; grid-auto-columns: minmax(min-content, 1fr); gap: .35rem; overflow-x: auto; padding: 2px }
 .grade {
-  display: grid; justify-items: center; justify-content: center; gap: 0; padding: .5rem .3rem; font-size: .8rem;
+  display: grid; justify-items: center; justify-content: center; gap: 0; padding: .5rem .3rem; font-size: .8rem; white-space: nowrap;
   color: var(--muted-foreground); border: 1px solid var(--border); border-radius: var(--radius);
 }
 .grade > span:first-child { font-weight: 600; color: var(--foreground) }
 .grade b { font-size: 1.35rem }
 .grade.has-room b { color: var(--go) }
-.grade .share { font-size: .72rem; white-space: nowrap }
+.grade .share { font-size: .72rem }
 .grade .proposed { color: var(--go); font-weight: 600 }
 .grade .reserved { color: var(--kept); font-weight: 600 }
 .grade.blocks { background: var(--stop-tint); border-color: transparent }

@@ -429,3 +429,30 @@ test "an offer and a withdrawal say that they'd end the reservation" with test_t
     expect tab.has_text(css("dialog"), warning)
   })
 }
+
+test "on a phone, nothing about a reservation is cut off, even with the longest names"
+    with test_tabs {
+  set_time_limit(120s)
+  with_families([:okafor, :tanaka], [:g1], (rita, _) => {
+    correct(rita, 1, it => {
+      it.name = "W".repeat(80)
+      it.children[0].name = "M".repeat(80)
+    })
+
+    set_places(rita, [(:g12, 999)])
+    tab = rita.open_tab("/families/1")
+    tab.resize(320, 800)
+    tab.click("Reserve places")
+    expect not tab.overflows_horizontally(css("dialog"))
+    tab.click("Start the reservation")
+    for address in ["/offers", "/families/2", "/"] {
+      tab.visit(address)
+      boxes = tab.bounding_boxes(css(".reservation > *, .outcome small"))
+      expect boxes.size > 0 and boxes.all(box => 0.0 <= box.x and box.x + box.width <= 320.0)
+    }
+
+    for tile in [".grade:nth-child(4)", ".grade:last-child"] {
+      expect not tab.overflows_horizontally(css(tile))
+    }
+  })
+}
