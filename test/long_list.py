@@ -1,5 +1,6 @@
 #!/usr/bin/env python3
-"""Runs a list of 2,000 families through the built server, offering half the places in each call."""
+"""Runs a list of 2,000 families through the built server, offering half the places in each call,
+and then reserving the places that open."""
 import http.client
 import json
 import os
@@ -12,6 +13,7 @@ from datetime import date, timedelta
 
 FAMILIES = 2000
 PLACES = 100
+RESERVATIONS = 100
 TODAY = date.today()
 GRADES = ["pre_k", "kg1", "kg2"] + [f"g{n}" for n in range(1, 13)]
 ADMIN = {"email": "admin@example.com", "password": "a-long-test-password"}
@@ -92,6 +94,32 @@ def correct_and_withdraw_a_child():
     assert sum(totals["free"] for totals in call("waiting_list/by_grade")) == 1
 
 
+def reserve_what_opens():
+    families = [line["family"] for line in call("waiting_list/lines")]
+    together = [
+        it["number"] for it in families
+        if not it["accepts_partial"] and len(it["children"]) > 1 and it["children"][0]["status"] == "waiting"
+    ][:RESERVATIONS]
+    wanted = [{"grade": grade, "places": PLACES + 5 * (i % 2)} for i, grade in enumerate(GRADES)]
+    call("places/set", change={"was": call("places/list"), "now": wanted})
+    for number in together:
+        send = timed if number == together[-1] else call
+        seen = send("reservations/effect", number=number)
+        send("reservations/start", seen=seen, last_day=due_in(30))
+
+    running = timed("reservations/running")
+    assert [line["family"]["number"] for line in running] == together
+    totals = timed("waiting_list/by_grade")
+    reserved = sum(len(line["reservation"]["children"]) for line in running)
+    assert sum(it["reserved"] for it in totals) == reserved > 0
+    assert all(it["proposed"] + it["reserved"] <= it["free"] for it in totals), totals
+    timed("waiting_list/lines")
+    timed("openings/list")
+    number, revision = together[0], running[0]["family"]["revision"]
+    timed("reservations/move_last_day", seen={"number": number, "revision": revision}, last_day=due_in(9))
+    timed("reservations/end", seen={"number": number, "revision": revision + 1})
+
+
 with tempfile.TemporaryDirectory() as folder:
     settings = {"ADMIN_EMAIL": ADMIN["email"], "ADMIN_PASSWORD": ADMIN["password"]}
     server = subprocess.Popen(
@@ -108,6 +136,7 @@ with tempfile.TemporaryDirectory() as folder:
         offered = [totals["offered"] for totals in timed("waiting_list/by_grade")]
         assert offered == [PLACES] * len(GRADES), offered
         correct_and_withdraw_a_child()
+        reserve_what_opens()
     finally:
         server.terminate()
         server.wait()
