@@ -119,9 +119,10 @@ spec fn has_offer(db: State, turn: Turn, entered: time.Date) -> Bool {
       ..turn.family,
       children: turn.children,
       reply_by: if keeps_its_own { turn.family.reply_by } else { some(entered) },
-      revision: turn.family.revision + 1,
+      revision: now.revision,
       reserved_until: none,
     }
+    and now.revision == turn.family.revision + 1
 }
 
 // The chosen families have their offers, each with a line of history, and nothing else has changed.

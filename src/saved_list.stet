@@ -60,7 +60,11 @@ pub fn State.vacancies(self) -> Vacancies {
 // The walk down the saved list.
 pub fn State.turns(self, today: time.Date) -> List<Turn> {
   claim @has_list(result.map(turn => turn.family))
-  claim every grade: Grade { result.sum(turn => turn.places_used(grade)) <= @room(grade) }
+  claim every grade: Grade {
+    reserved = result.sum(turn => turn.places_reserved(grade))
+    0 <= reserved <= @room(grade) - result.sum(turn => turn.places_given(grade))
+  }
+
   claim every turn in result { turn.gives_its_due() and turn.reserves_when_due(today) }
   claim every turn in result {
     not Family { ..turn.family, children: turn.children }.is_split()
@@ -76,5 +80,19 @@ pub fn State.turns(self, today: time.Date) -> List<Turn> {
     every i in 0..j { not turn.overtakes(result[i]) }
   }
 
-  walk(@listed_families(), @vacancies(), today)
+  turns = walk(@listed_families(), @vacancies(), today)
+  prove every turn in turns {
+    not Family { ..turn.family, children: turn.children }.is_split()
+  } by {
+    stays_together(turn)
+  }
+
+  prove every grade: Grade {
+    reserved = turns.sum(turn => turn.places_reserved(grade))
+    0 <= reserved <= @room(grade) - turns.sum(turn => turn.places_given(grade))
+  } by {
+    used_places_add_up(turns, grade)
+  }
+
+  turns
 }

@@ -99,14 +99,32 @@ export query by_grade(user: User, now: Now, db: State) -> List<GradeTotals> {
     accepted: count_in(children, grade, :accepted),
     offered: count_in(children, grade, :offered),
     free: db.free_in(grade),
-    proposed: turns.sum(turn => turn.proposed_in(grade)),
-    reserved: turns.sum(turn => turn.reserved_in(grade)),
+    proposed: total_proposed(turns, grade),
+    reserved: total_reserved(turns, grade),
     reserved_for: turns
       .filter(turn => turn.reserved_in(grade) > 0)
       .map(turn => FamilyLink { number: turn.family.number, name: turn.family.name }),
     waiting: count_in(children, grade, :waiting),
-    blocked: turns.count(turn => turn.shortage_in(grade) is not none),
+    blocked: total_blocked(turns, grade),
   })
+}
+
+fn total_proposed(turns: [Turn], grade: Grade) -> Int {
+  claim result == turns.sum(turn => turn.places_given(grade))
+
+  turns.sum(turn => turn.proposed_in(grade))
+}
+
+fn total_reserved(turns: [Turn], grade: Grade) -> Int {
+  claim result == turns.sum(turn => turn.places_reserved(grade))
+
+  turns.sum(turn => turn.reserved_in(grade))
+}
+
+fn total_blocked(turns: [Turn], grade: Grade) -> Int {
+  claim result == turns.count(turn => turn.is_short_in(grade))
+
+  turns.count(turn => turn.shortage_in(grade) is not none)
 }
 
 fn count_in(children: [Child], grade: Grade, status: Status) -> Int {

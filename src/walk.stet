@@ -236,6 +236,38 @@ pub fn walk(families: [Family], free: Vacancies, today: time.Date) -> List<Turn>
   turns
 }
 
+pub proof fn stays_together(turn: Turn) {
+  require turn.gives_its_due() and not turn.family.is_split()
+  claim not Family { ..turn.family, children: turn.children }.is_split()
+}
+
+pub proof fn used_places_add_up(turns: [Turn], grade: Grade) {
+  claim turns.sum(it => it.places_used(grade))
+    == turns.sum(it => it.places_given(grade)) + turns.sum(it => it.places_reserved(grade))
+  claim turns.sum(it => it.places_reserved(grade)) >= 0
+
+  if turns.size > 0 { used_places_add_up(turns[..turns.size - 1], grade) }
+}
+
+// Nothing about a family, such as its reservation, changes the turn of one that's ahead of it.
+pub proof fn those_ahead_are_unchanged(
+  families: [Family],
+  changed: [Family],
+  free: Vacancies,
+  today: time.Date,
+  ahead: Size,
+) {
+  require ahead <= families.size and ahead <= changed.size
+  require every i in 0..ahead { families[i] == changed[i] }
+  claim if walk(families, free, today) returns now and walk(changed, free, today) returns then {
+    every i in 0..ahead { now[i] == then[i] }
+  }
+
+  if ahead > 0 {
+    those_ahead_are_unchanged(families, changed, free, today, ahead - 1)
+  }
+}
+
 // The children who would be offered a place.
 pub fn Turn.proposed(self) -> List<Child> { offered_since(@family.children, @children) }
 
