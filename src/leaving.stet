@@ -45,6 +45,13 @@ export mutation withdraw(user: User, edit db: State, edit tx: Tx, seen: Seen<Ver
     )
   }
 
+  // These are for the proofs of the saved data's rules.
+  claim if succeeds and db.families.row(seen.value.number) is some(now) {
+    every grade: Grade { places_held(now.children, grade) == 0 }
+  }
+
+  claim every grade: Grade { db.room(grade) >= (old db).room(grade) }
+
   family = access.family_as_seen(db, user, seen)
   if access.withdrawal_refusal(tx.role, family) is some(reason) { fail calls.forbidden(reason) }
 

@@ -90,8 +90,6 @@ pub fn State.turns(self, today: time.Date) -> List<Turn> {
   prove every grade: Grade {
     reserved = turns.sum(turn => turn.places_reserved(grade))
     0 <= reserved <= @room(grade) - turns.sum(turn => turn.places_given(grade))
-  } by {
-    used_places_add_up(turns, grade)
   }
 
   turns

@@ -241,14 +241,6 @@ pub proof fn stays_together(turn: Turn) {
   claim not Family { ..turn.family, children: turn.children }.is_split()
 }
 
-pub proof fn used_places_add_up(turns: [Turn], grade: Grade) {
-  claim turns.sum(it => it.places_used(grade))
-    == turns.sum(it => it.places_given(grade)) + turns.sum(it => it.places_reserved(grade))
-  claim turns.sum(it => it.places_reserved(grade)) >= 0
-
-  if turns.size > 0 { used_places_add_up(turns[..turns.size - 1], grade) }
-}
-
 // Nothing about a family, such as its reservation, changes the turn of one that's ahead of it.
 pub proof fn those_ahead_are_unchanged(
   families: [Family],
