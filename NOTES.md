@@ -61,7 +61,7 @@ None.
 - A family that fits at its turn is proposed as usual, and reserves nothing. Otherwise it reserves, in each grade, the smaller of what it needs and what those ahead have left, for its children in the order that they were entered. Reservations are served in the list's order.
 - That's worked out on every walk, so it gathers places as they open, and follows a corrected grade or an added child. A reserved place isn't promised: it still counts as free, the registrar can cut it, and a family ahead that comes to fit takes it.
 - A reservation lapses when its last day ends in Dubai, by the server's clock, and open screens catch up by themselves. A lapse has no line in the history.
-- It ends when the family is made an offer, is withdrawn, or is corrected by anyone to accept a partial offer or to have one child. The correction form warns of that, and the change's own line in the history says so. Undoing the change doesn't bring it back.
+- It ends when the family is made an offer, is withdrawn, or is corrected by anyone to accept a partial offer or to have one child. The correction form, and the dialogs for an offer and a withdrawal, warn of that first. The change's own line in the history says so. Undoing the change doesn't bring it back.
 - The list and the family's page show its last day, the children who have a place reserved, and the grades that still block the family.
 - A family that's short in a grade where places are reserved ahead of it is blocked by that grade, and its reason names each family that they're reserved for.
 - The Offers screen lists every running reservation, the soonest to lapse first, with ties in the list's order.

@@ -1,6 +1,6 @@
 # All the Children or None
 
-An international school's admissions list that follows whole families. Officers enter each family, its children's grades and whether it would accept a partial offer. The app walks the list in order, and shows who can be offered places, which grade blocks the rest, and where one more place would admit several siblings. The registrar sets the places, makes the offers and records the answers.
+An international school's admissions list that follows whole families. Officers enter each family, its children's grades and whether it would accept a partial offer. The app walks the list in order, and shows who can be offered places, which grade blocks the rest, and where one more place would admit several siblings. The registrar sets the places, makes the offers and records the answers. From a family's page, they can also reserve places for siblings as those open, until all of them fit.
 
     ADMIN_EMAIL=you@example.com ADMIN_PASSWORD=… stet run --watch    # then open http://127.0.0.1:8081
 
@@ -12,8 +12,9 @@ Sign in, set the numbers under **Places**, and invite a registrar and some offic
 - **A child is known only by its name,** so the app can't tell a mended name from another child's. Once a later application has been entered, only the registrar can add a child or change a child's name. That still allows the following, each of which leaves a line in the history.
   - The registrar can type a newcomer over any child, who then has that child's turn or place.
   - In the newest application, an officer can type a newcomer over a waiting child. While a sibling is still on the list, they can also add a declined "Ali" again as "Aly".
-  - In any application, an officer can change the family's name, its contact details and a waiting child's grade. So another child with the same name could be given the turn.
+  - In any application, an officer can change the family's name, its contact details and a waiting child's grade. So another child with the same name could be given the turn, and a reservation follows the new grade.
   - A child can be entered in a second application, at the end of the list, under another spelling or another email address.
+- **A reservation can keep places empty** for up to a year at a time, while the family waits for a grade that may never open. The Offers screen lists them all. An officer can end one by withdrawing or correcting the family, and only the registrar can start it again.
 - **A family can't be erased.** One that's withdrawn leaves the list, but its application, its contact details and its history stay, and everyone who signs in can read them. A correction can type over the contact details, but not over the names in the history.
 
 ## What's proved
@@ -21,6 +22,8 @@ Sign in, set the numbers under **Places**, and invite a registrar and some offic
 - No grade has more children offered or accepted than it has places.
 - The children of an all-or-none family always have the same status, so they're offered every place at once, or none.
 - A family only gains places if the walk proposes them, and then it's offered just those.
+- A family only has a reservation while it's all or none, with two or more children who are all waiting. So an offer, a withdrawal or a correction that changes that leaves none behind.
+- Only a registrar or an admin starts or moves a reservation, or ends one while the family could still have it.
 - A family that gains a place while it has an open offer keeps its deadline, or gets a later one.
 - The applications are numbered from 1 with no gaps, and none is removed or renumbered.
 - Only a registrar or an admin sets the places, gives, confirms or frees one, renames a child who holds one, sets a deadline, or records a decline.
@@ -31,8 +34,11 @@ Sign in, set the numbers under **Places**, and invite a registrar and some offic
 
 These are proved of today's queries and mutations, from the saved rows to the reply or to what's saved.
 - **The list** has every family that's waiting or has an open offer, and no other, in the order that they were entered, with positions from 1. A new family comes after all the others.
-- **The walk** gives each family, in order, what it can take of the places that those ahead have left, with its first child first. Nobody is proposed a place for which a family ahead is left waiting, unless that family stays together and doesn't fit.
-- **The blocking grades** are just those with fewer places left than the family needs, with both numbers. A family is left waiting if and only if it has one. Each grade's places, free places and count of blocked families are right.
+- **The walk** gives each family, in order, what it can take of the places that those ahead weren't proposed and didn't reserve, with its first child first. Nobody is proposed a place for which a family ahead is left waiting, unless that family stays together and doesn't fit.
+- **A family reserves** just when it doesn't fit and its reservation's last day isn't over. It keeps the smaller of what it needs and what's left in each grade, with its first child first, and the list shows those children and that day. Nobody behind is proposed a place in a grade, or reserves one, until that family has all that it needs there. After any offer, each grade still has as many free places as were reserved.
+- **A family ahead is never affected.** Its turn in the walk is the same whatever the families behind it are, and whether or not they have reservations.
+- **Starting, moving or ending a reservation** changes just its last day, at the revision that the page sent, so no position, offer or accepted place changes. One that has ended or lapsed can't be moved. A correction, an answer or putting back starts none. Each start is checked, as it's saved, against the effect that the page sent. Working out that effect is only tested.
+- **The blocking grades** are just those with fewer places left than the family needs, with both numbers. A family is left waiting if and only if it has one. Each grade's places, its free, proposed and reserved places, and its count of blocked families are right.
 - **An offer** is saved for just the children in the proposals that the page sent, at the revision that it sent, and those are the walk's. Its deadline is the date that was entered, unless the family had an open offer with a later one, which then stays.
 - **An answer** changes just the children in the offer, so a waiting sibling stays waiting. They wait again if it's taken back, and unless it's accepted, all of its places are free again. The registrar is never refused an acceptance, a decline or taking back, for an open offer that they've just seen.
 - **"One more place"** names just the children who would gain or lose a proposal, with the right total. It lists every grade where a family would gain and end up with two places or more, and no other, with the best first. Adding the place changes the list in just that way.
@@ -43,9 +49,9 @@ These are proved of today's queries and mutations, from the saved rows to the re
 The compiler checks that only one function can open a family's saved contact details. It takes a signed-in user.
 
 ### Where the proofs stop
-- They trust Stet's store, which makes one change at a time, and its sign-in, which gives the caller's role.
+- They trust Stet's store, which makes one change at a time, and its sign-in, which gives the caller's role. They trust the server's clock too: nothing is saved at a lapse, so setting it back past midnight would revive a reservation.
 - They say nothing of a call that panics. They rely on a check, made on every call, that each stored family is under its own number and isn't split.
-- They share a few one-line definitions with the code, such as which statuses hold a place and each role's rank. Those are only tested.
+- They share a few one-line definitions with the code, such as which statuses hold a place, which families can have a reservation, which day it is in Dubai and each role's rank. Those are only tested.
 - They can't tell a mended name from another person's. "Before you rely on it" says what that allows.
 - They end at the server. That the page draws its answers, and sends back what it drew, is only tested.
 - Apart from those three answers, that a valid change is accepted is only tested.
@@ -54,12 +60,13 @@ Three rules are checked on every save, and aren't proved: a visitor changes no f
 
 ## What's only tested
 `stet test --scripts` covers the rest, including:
-- That the whole office agrees with a plain model, over generated steps by each role. That compares what's refused, the families, their deadlines, the list, each grade's figures, "One more place" and who is in each family's history.
-- Which dates a deadline may have, duplicates, what a correction and the places' form save, the history's wording, and the screens.
+- That the whole office agrees with a plain model, over generated steps by each role. That compares what's refused, the families, their deadlines and reservations, the list, each grade's figures, the effect of starting a reservation, "One more place" and who is in each family's history.
+- Which dates a deadline or a last day may have, duplicates, what a correction and the places' form save, the history's wording, and the screens.
 - Who may invite, disable and give roles, and that nothing a visitor is sent depends on whether a family has applied.
-- That a phone shows each grade's free places without scrolling sideways.
+- Whom a reason names as having places reserved, the order of the reservations on the Offers screen, the warnings before one is ended, and that an open screen catches up with a lapse.
+- That a phone shows each grade's free, proposed and reserved places in the Places table without scrolling sideways, and cuts off nothing about a reservation.
 - Outdated screens, half-entered forms, people acting at once, lost replies and crashes.
-- A list of 2,000 families. Each query reads the whole list, so the app suits one school and not a district.
+- A list of 2,000 families, with 100 reservations. Each query reads the whole list, and an open screen runs its queries every two seconds so as to notice a lapse. So the app suits one school and not a district.
 
 ## Reading the code
 Start with share/family.stet for the data, src/walk.stet for the walk, src/state.stet for what's saved, and src/rules.stet for the rules. src/access.stet says who may do what, and the other files in src/ export what the screens in site/src/ call. src/school.tests has the small school that most scenes use, and src/model.tests has the plain model.
@@ -75,3 +82,5 @@ For a hosting service, run `stet release --verify --target x86_64-linux-gnu` and
 - DATA is the folder that it saves in, which has to be on a disk that lasts. After the first start, set DATA_THERE=1, so that it won't start empty if that disk is missing. Back it up with `out/backup --from FOLDER --to NEW_FOLDER`, and never with cp.
 - ADMIN_EMAIL and ADMIN_PASSWORD add an admin. Use an address that's yours, since its mail can reset the password. If no admin can sign in, a new address adds another.
 - SMTP is the mail relay's HOST:PORT, and SMTP_LOGIN is user:password@HOST if it needs a login. MAIL_FROM is the sender's address, and SITE_URL is where a mail's links lead.
+
+Data from before there were reservations opens with none. A release from before then refuses this one's data, so take a backup before upgrading.
