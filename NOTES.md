@@ -1,7 +1,7 @@
 # Notes
 
 ## Open questions about the spec
-None.
+- **May a placed child be moved ahead of its family's turn?** The ticket says "to any other grade", and doesn't name rules 2, 5 and 10, so those stand. A move is refused if the new grade is full, or if all its free places are proposed to, or reserved for, families ahead. Rules 5 and 10 say "offered", and they're applied to a child who has accepted too, since recording the acceptance first would otherwise get round them.
 
 ## Rules that must always hold
 1. A family that wants to stay together is offered every place at once, or none.
@@ -16,19 +16,21 @@ None.
 10. A place that's reserved for a family is never offered to a family behind it.
 11. A reservation never changes what's proposed to a family ahead, or anyone's position, offer or accepted place.
 12. No place is reserved once its reservation has ended or lapsed.
-13. Each person does only their own job:
+13. A child who is moved to another grade holds exactly one place, before and after.
+14. Moving a child changes no other child, no deadline and no family's position.
+15. Each person does only their own job:
 
 | Who | May |
 |-|-|
 | A visitor | Sign in, and see nothing else. Nobody joins without an invitation, and families have no accounts. |
 | An admissions officer | See every family, offer, reservation and grade. Enter and correct families, and withdraw one that holds no place. |
-| The registrar | Do all that, and set the places, make offers, take them back, record answers, start, move or end a reservation, withdraw any family or one child who has accepted, put them back, correct a child who holds a place or has left, add or rename a child in an application that isn't the newest, and invite or disable officers. |
+| The registrar | Do all that, and set the places, make offers, take them back, record answers, move a child who holds a place to another grade, start, move or end a reservation, withdraw any family or one child who has accepted, put them back, correct a child who holds a place or has left, add or rename a child in an application that isn't the newest, and invite or disable officers. |
 | An admin | Do all that, and give out roles. An admin can demote or disable another. |
 
 ## Other rules
 - There's one list for all school years, and one number of places for each grade from Pre-K to Grade 12.
-- The list is in the order in which families were entered. There's no priority for staff children or for siblings of pupils, and nobody can move a family.
-- Nobody is offered a place out of turn. The registrar can offer what the walk proposes, to any of the proposed families and in any order, and nothing else.
+- The list is in the order in which families were entered. There's no priority for staff children or for siblings of pupils, and nobody can move a family up or down it.
+- Nobody is offered a place out of turn. The registrar can offer what the walk proposes, to any of the proposed families and in any order, and nothing else. The only other way to a place is a move from another grade.
 - Unless a family that's passed over has a reservation, the places that it can't use go to the next family that fits.
 - The registrar enters each grade's places for new pupils, up to 999. Its free places are those less the ones offered or accepted, so the number can't be set below what's taken.
 - On a phone, the Places table shows each grade's free places, and how many of them are proposed and reserved, without scrolling sideways. Each grade's tile has those three figures too.
@@ -44,7 +46,7 @@ None.
 - When a family declines, the children in that offer leave the list, and any sibling who was still waiting stays. A family that declines a partial offer can instead wait for every place at once, at the same position, unless one of its children has already accepted or left.
 - An offer that's taken back frees its places, and the family waits at the same position.
 - "One more place" lists each grade where one would admit siblings together, or let a child join a sibling. It also names whoever would then be passed over, so the gain can be none, or less. Both of its walks have the reservations in them, and a place that would only be reserved admits nobody.
-- A correction keeps the family's position. It can't move or remove a child who holds a place, or add a child to a family that's no longer on the list.
+- A correction keeps the family's position. It can't remove a child who holds a place or change that child's grade, and its refusal points to the move. Nor can it add a child to a family that's no longer on the list.
 - Once a later application has been entered, whatever has become of it, only the registrar can add a child to a family or change a child's name, even its case or spacing. The form tells an officer so before they type, and a refusal saves nothing. An officer can still remove a waiting child.
 - Only the registrar can rename a child who holds a place, since that could pass the place to another child.
 - Only the registrar can change or remove a child who has declined or been withdrawn, since it could then be entered again in the family's original turn.
@@ -53,6 +55,14 @@ None.
 - The registrar can undo a decline or a withdrawal, for the children that they choose, or for the whole of an all-or-none family. Those children then wait in the family's original turn, so the families behind move down again.
 - Nobody can be invited under a name that another account has, even a disabled one, since the history shows just names. The admins that the settings add are Admin, Admin 2 and so on.
 - What's typed about a family stays on the device, through a reload, until it's saved or canceled, or the person signs out.
+
+### Moving a child to another grade
+- From a family's page, the registrar can move one child who has an offer or has accepted, by choosing another grade and confirming. That goes for an all-or-none family too, and for one that's off the list. It's refused if the family has changed since it was shown.
+- The child stays offered or accepted, and an open offer keeps its deadline, even one that has passed. The old place is free at once. If the child later waits again, it's for the new grade.
+- The new grade needs a free place that isn't proposed to, or reserved for, a family ahead. That goes by the list as it stands before the move, while the child still holds its old place. A family that's off the list has its original turn.
+- The move can take a place that's proposed to, or reserved for, a family behind, or proposed to the child's own waiting sibling.
+- A refusal says why, and saves nothing. It names the family ahead that would have lost the place.
+- The history gets one line, with the child and both grades.
 
 ### Reservations
 - The registrar can start one for an all-or-none family of two or more children who are all waiting, even if it fits now. A family has one at a time.
