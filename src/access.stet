@@ -14,6 +14,7 @@ pub table Duty   | wording: Str {
   make_offers    | "make or change an offer"
   reserve_places | "start, move or end a reservation"
   record_answers | "record an answer"
+  move_child     | "move a child to another grade"
   withdraw_child | "withdraw a child who has accepted"
   put_back       | "put a family back on the list"
   correct_leaver | "change or remove a child who has declined or been withdrawn"

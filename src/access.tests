@@ -101,6 +101,7 @@ fn set_up_users(name: Str) -> Customer {
     staff_only: [
       "/_calls/people/*",
       "/_calls/offers/*",
+      "/_calls/moves/*",
       "/_calls/leaving/put_back",
       "/_calls/leaving/withdraw_child",
       "/_calls/answers/* except /_calls/answers/awaited",

@@ -55,19 +55,19 @@ fn move_to(client: TestClient, number: Int, last_day: time.Date) {
 fn names(children: [Child]) -> Text { children.map(it => it.name).join(" ") }
 
 // Every child who is proposed, in the order of the list.
-fn proposed(client: TestClient) -> Text {
+pub fn proposed(client: TestClient) -> Text {
   names(client.send(Server.waiting_list.lines()).flat_map(line => line.proposed))
 }
 
 // Each running reservation, and the children who have a place in it, as in "Okafor: Ada".
-fn reserved(client: TestClient) -> List<Text> {
+pub fn reserved(client: TestClient) -> List<Text> {
   client.send(Server.waiting_list.lines()).filter_map(line => {
     line.reservation.map(it => "{line.family.name}: {names(it.children)}")
   })
 }
 
 // The family's history after it was entered, oldest first.
-fn recorded(client: TestClient, number: Int) -> List<Text> {
+pub fn recorded(client: TestClient, number: Int) -> List<Text> {
   client.send(Server.history.of_family(number)).reversed()[1..].map(it => "{it.author}: {it.text}")
 }
 

@@ -8,6 +8,7 @@ import ./corrections
 import ./families
 import ./history
 import ./leaving
+import ./moves
 import ./offers
 import ./openings
 import ./people
@@ -32,6 +33,7 @@ pub fn add(edit router: backend.Router) {
   families.add_routes(edit router)
   history.add_routes(edit router)
   leaving.add_routes(edit router)
+  moves.add_routes(edit router)
   offers.add_routes(edit router)
   openings.add_routes(edit router)
   people.add_routes(edit router)

@@ -107,7 +107,8 @@ pub State is saved_state.Stored {
       before.families,
       (_, old_family, new_family) => not gains_place(old_family, new_family),
     ) or after.follows_walk(before, school_day(tx.now))
-    kept_turns = tx.keeps_rule("a place is only given as the walk proposes", in_turn)
+    kept_turns =
+      tx.keeps_rule("a place is only given as the walk proposes, or by a move in turn", in_turn)
     proved require kept_turns
 
     deadlines_stand = families.all_changes(before.families, (_, old_family, new_family) => {
@@ -239,13 +240,32 @@ pub fn keeps_time_to_answer(was: Family, now: Family) -> Bool {
   not was.has(:offered) or (now.reply_by is some(day) and day >= promised)
 }
 
-// Whether each family that has gained a place has just what the walk proposed for it.
+// Whether each family that has gained a place has just what the walk proposed for it, or has had
+// one child moved to a place that no family ahead was due.
 fn State.follows_walk(self, before: State, today: time.Date) -> Bool {
   turns = before.turns(today)
   @families.all_changes(before.families, (number, old_family, new_family) => {
     not gains_place(old_family, new_family)
       or turns.any(turn => turn.family.number == number and new_family?.children == turn.children)
+      or (old_family is some(was)
+        and new_family is some(now)
+        and Grade.all.any(
+          grade => is_one_move(was, now, grade)
+            and @free_in(grade) >= used_ahead(turns, number, grade)
+        ))
   })
+}
+
+// Whether one child who holds a place is now in this grade, and the children are otherwise the
+// same.
+fn is_one_move(was: Family, now: Family, grade: Grade) -> Bool {
+  for at, child in was.children {
+    var moved = copy was.children
+    moved[at].grade = grade
+    if child.has_place() and moved == now.children { return true }
+  }
+
+  false
 }
 
 // This is 1 for a line about the places, so that a sum counts those.

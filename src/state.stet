@@ -13,7 +13,7 @@ import ../share/family { Family, Name, places_held }
 import ../share/grades { Grade, PlaceCount }
 import ./names { is_same_name }
 import ./roles { Role }
-import ./walk { Turn, Vacancies, stays_together, walk }
+import ./walk { Turn, Vacancies, stays_together, used_ahead, walk }
 
 // A form shows the message that follows each `where`.
 pub type UserName = Text

@@ -229,7 +229,7 @@ test "the families are numbered from 1, with no gaps" {
 }
 
 test "a place is only given as the walk proposes" {
-  rule = "a place is only given as the walk proposes"
+  rule = "a place is only given as the walk proposes, or by a move in turn"
   expect broken_rule(:admin, db => set_status(edit db, 3, 1, :offered)) is none
   expect broken_rule(:admin, db => set_status(edit db, 3, 1, :accepted)) == rule
 
@@ -240,9 +240,47 @@ test "a place is only given as the walk proposes" {
   }
 
   expect broken_rule(:admin, db => db.families.put(5, family_of(5, [:g2], status: status))) == rule
-  expect broken_rule(:admin, db => change(edit db, 1, it => { it.children[0].grade = :g2 })) == rule
   expect broken_rule(:admin, db => db.families.put(2, family_of(2, [:g1, :g1], status: status)))
     == rule
+}
+
+fn set_grade(edit db: State, number: Int, grade: Grade) {
+  change(edit db, number, it => { it.children[0].grade = grade })
+}
+
+test "a move is of one child who keeps its status, to a place that no family ahead is due" {
+  rule = "a place is only given as the walk proposes, or by a move in turn"
+
+  // Grade 2's place is proposed to the third family, which is behind the first.
+  expect broken_rule(:registrar, db => set_grade(edit db, 1, :g2)) is none
+  expect broken_rule(:officer, db => set_grade(edit db, 1, :g2))
+    == "only the registrar gives, confirms or frees a place"
+  expect broken_rule(:admin, db => {
+    set_grade(edit db, 1, :g2)
+    set_status(edit db, 1, 0, :accepted)
+  }) == rule
+
+  // It's ahead of these two.
+  var before = school()
+  before.places.put(Int(Grade.g5), 4)
+  status = each(Status.offered, Status.accepted)
+  for number in 5..=6 {
+    before.families.put(number, family_of(number, [:g5, :g5], status: status))
+  }
+
+  expect broken_rule(:admin, before: before, db => set_grade(edit db, 5, :g2)) == rule
+
+  // A second place is enough for either of them, but not for both.
+  before.places.put(Int(Grade.g2), 2)
+  expect broken_rule(:admin, before: before, db => set_grade(edit db, each(5, 6), :g2)) is none
+  expect broken_rule(:admin, before: before, db => {
+    for number in 5..=6 { set_grade(edit db, number, :g2) }
+  }) == rule
+
+  before.places.put(Int(Grade.g2), 3)
+  expect broken_rule(:admin, before: before, db => change(edit db, 5, it => {
+    for edit child in it.children { child.grade = :g2 }
+  })) == rule
 }
 
 // The rule that's broken if Grade 2's place is offered to the third family, whose earlier offer was
@@ -274,12 +312,22 @@ fn school_reserving(last_day: time.DayNumber = 0) -> State {
 
 test "a reserved place isn't given to a family behind, until the reservation has lapsed" {
   expect broken_rule(:admin, before: school_reserving(), db => set_status(edit db, 5, 0, :offered))
-    == "a place is only given as the walk proposes"
+    == "a place is only given as the walk proposes, or by a move in turn"
   expect broken_rule(
     :admin,
     before: school_reserving(last_day: -1),
     db => set_status(edit db, 5, 0, :offered),
   ) is none
+}
+
+test "nor is a child from behind moved into it" {
+  last_day = each(0, -1)
+  var before = school_reserving(last_day: last_day)
+  before.places.put(Int(Grade.g5), 1)
+  before.families.put(5, family_of(5, [:g5], status: :accepted))
+  rule = "a place is only given as the walk proposes, or by a move in turn"
+  expected: Text? = if last_day == 0 { rule } else { none }
+  expect broken_rule(:admin, before: before, db => set_grade(edit db, 5, :g1)) == expected
 }
 
 test "an officer only ends a reservation by a correction or a withdrawal, and sets none" {

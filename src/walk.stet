@@ -305,6 +305,18 @@ pub fn Turn.reserved_in(self, grade: Grade) -> Int {
   if @is_reserving { min(places_needed(@family.children, grade), @free.of(grade)) } else { 0 }
 }
 
+// How many of a grade's free places are proposed to, or reserved for, the families ahead of the one
+// with this number, which needn't be on the list.
+pub fn used_ahead(turns: [Turn], number: Int, grade: Grade) -> Int {
+  claim result == turns.sum(it => if it.family.number < number { it.places_used(grade) } else { 0 })
+
+  turns.sum(it => if it.family.number < number {
+    it.proposed_in(grade) + it.reserved_in(grade)
+  } else {
+    0
+  })
+}
+
 // Compares two versions of one family's children.
 pub fn offered_since(was: [Child], now: [Child]) -> List<Child> {
   claim result == newly_offered(was, now)
