@@ -14,6 +14,7 @@ import ./details { ChildDetails, Children }
 import ./families { FamilyFile, details_of }
 import ./history
 import ./leaving
+import ./moves
 import ./offers { Proposal }
 import ./openings { Siblings }
 import ./places { GradePlaces }
@@ -48,6 +49,7 @@ type Step =
   | answer(Pick, Answer)
   | withdraw(Pick)
   | withdraw_child(Pick, Pick)
+  | move_placed(Pick, Pick, BusyGrade)
   | put_back(Pick, Pick?)  // one child, or else all who have left
   | correct(Pick, Correction)
   | reserve(Pick, Days)
@@ -131,6 +133,18 @@ fn Office.count_among(self, row: Row, ids: [ChildId], grade: Grade) -> Int {
   @households[row.number - 1].pupils.count(it => ids.has(it.id) and it.grade == grade)
 }
 
+// Whether the grade has an empty chair that none of the first `ahead` households would miss.
+fn Office.can_spare(self, grade: Grade, ahead: Int) -> Bool {
+  if not @empty_chairs().has(grade) { return false }
+  var fewer = copy self
+  _ = fewer.chairs.remove(@chairs.find(grade) else panic("no chair"))
+  then = fewer.rows()
+  @rows().all(
+    row => row.number > ahead
+      or then.any(it => (it.number, it.seated, it.kept) == (row.number, row.seated, row.kept))
+  )
+}
+
 fn Office.pass_night(edit self) {
   for edit household in @households {
     left = household.nights_left else continue
@@ -193,6 +207,15 @@ fn Office.take_step(edit self, role: Role, step: Step, today: Int, new_id: Child
     }
     :withdraw_child(pick, child) =>
       is_registrar and @households[pick % @households.size].withdraw_child(child)
+    :move_placed(pick, child, grade) => {
+      index = pick % @households.size
+      has_chair = @can_spare(grade, index)
+      edit household = @households[index]
+      edit pupil = household.pupils[child % household.pupils.size]
+      is_allowed = is_registrar and pupil.is_seated() and pupil.grade != grade and has_chair
+      pupil.grade = grade
+      is_allowed
+    }
     :put_back(pick, only) => is_registrar and @households[pick % @households.size].put_back(only)
     :correct(pick, correction) => {
       is_newest = pick % @households.size == @households.size - 1
@@ -336,6 +359,11 @@ fn call(edit db: State, edit tx: Tx, step: Step, new_id: ChildId) {
       children = file_of(db, which).family.children
       leaver = children[pick % children.size]
       leaving.withdraw_child(user, edit db, edit tx, version_of(db, which), leaver.id)
+    }
+    :move_placed(which, pick, grade) => {
+      children = file_of(db, which).family.children
+      mover = children[pick % children.size]
+      moves.move_child(user, edit db, edit tx, version_of(db, which), mover.id, grade)
     }
     :put_back(which, only) => {
       children = file_of(db, which).family.children
@@ -585,6 +613,34 @@ test "they agree as reservations gather places, end and lapse" (
     script.push(any_step)
     script.push((role, :correct(family, correction)))
     script.push((:registrar, :reserve(pick, length)))
+  }
+
+  take_in_both(script)
+}
+
+// Nor do they often move a child whose family is behind others that are due places.
+test "they agree as placed children are moved among proposals and reservations" (
+  ahead: [Applicant; 2],
+  behind: [Applicant; 2],
+  counts: [Few; 3],
+  accepts: [Bool; 2],
+  rounds: [(BusyGrade, Days, [(Pick, BusyGrade); 4], (Role, Step)); 4],
+) {
+  together = ahead.map(it => Applicant { ..it, accepts_partial: false })
+  var script = opening_steps(together + behind[..], counts)
+  script.push((:registrar, :offer([true, false, false, true], 5)))  // to the two behind
+  for i in 0..2 {
+    if accepts[i] { script.push((:registrar, :answer(2 + i, :accepted))) }
+  }
+
+  for (opened, length, tries, any_step) in rounds {
+    script.push((:registrar, :add_place(opened)))
+    for i in 0..2 { script.push((:registrar, :reserve(i, length))) }
+    for i, (child, grade) in tries {
+      script.push((:registrar, :move_placed(2 + i % 2, child, grade)))
+    }
+
+    script.push(any_step)
   }
 
   take_in_both(script)
