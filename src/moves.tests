@@ -1,6 +1,6 @@
 import tasks
-import server/scenarios { TestClient, wait }
-import ../share/answer { Answer }
+import test_tabs { BrowserTab, css }
+import server/scenarios { TestClient, becomes_true, wait }
 import ../share/family { Status }
 import ./account { signed_in }
 import ./answers { record_answer }
@@ -8,10 +8,10 @@ import ./families { enter }
 import ./history
 import ./leaving
 import ./offers { march, offer, offering }
+import ./people
 import ./reservations { proposed, recorded, reserve, reserved, with_families }
 import ./school { at_empty_school, free_in, listed, set_places, version_of }
 import ./waiting_list
-import ./people
 
 with scenarios
 
@@ -221,5 +221,112 @@ test "of two moves and an offer that race for the last place, one is saved" {
       expect [1, 2, 3].map(number => standing(rita, number)[0] == (:g2, :offered)) == won
       expect free_in(rita, [:g1, :g5, :g2]) == [Int(won[0]), Int(won[1]), 0]
     })
+  })
+}
+
+// ## Through the page
+
+fn confirm_move(tab: BrowserTab, grade: Grade) {
+  tab.type("New grade", grade.label)
+  tab.click("Move this child")
+}
+
+test "an open offer follows the child, on the Offers screen and in the drafted email"
+    with test_tabs {
+  with_okafor_offered((rita, _) => {
+    tab = rita.open_tab("/families/1")
+    tab.click("Move Ada to another grade")
+    expect tab.texts(css("dialog h2")) == ["Move Ada from Grade 1"]
+    expect tab.texts(css("dialog option"))[1..]
+      == Grade.all.filter(it => it is not :g1).map(it => "{it.label}")
+    confirm_move(tab, :g2)
+    expect tab.count(css("dialog")) == 0
+    expect tab.texts(css(".mark-offered")) == ["Ada G2", "Chidi G3"]
+    expect tab.is_visible("Due Mar 8, 2027") and tab.is_visible("Position 1 of 2")
+    expect tab.texts(css(".events p"))[0] == "Moved Ada from Grade 1 to Grade 2."
+    letter = tab.attribute("Draft the offer email", "href") else ""
+    expect letter.contains("Ada%20%28Grade%202%29") and not letter.contains("Grade%201")
+    expect listed(rita) == ["1 Okafor:", "2 Tanaka: Yuki"]
+
+    tab.visit("/offers")
+    expect tab.texts(css(".mark-offered")) == ["Ada G2", "Chidi G3"]
+    tab.click("Accepted by Okafor")
+    tab.click("Record it")
+    expect standing(rita, 1) == [(:g2, :accepted), (:g3, :accepted)]
+  })
+}
+
+test "the registrar has a button for each placed child, even off the list, and is told of a refusal"
+    with test_tabs {
+  with_okafor_offered((rita, omar) => {
+    record_answer(rita, 1, :accepted)
+    expect not omar.open_tab("/families/1").is_visible("Move Ada to another grade")
+    expect not rita.open_tab("/families/2").is_visible("Move Yuki to another grade")
+
+    tab = rita.open_tab("/families/1")
+    tab.click("Move Ada to another grade")
+    tab.type("New grade", "Grade 2")
+    tab.click("Cancel")
+    tab.click("Move Chidi to another grade")
+    expect tab.value("New grade") == ""
+    tab.click("Move this child")
+    confirm_move(tab, :g1)
+    expect tab.has_text(css("dialog"), "Grade 1 has no free place.")
+    expect standing(rita, 1) == [(:g1, :accepted), (:g3, :accepted)]
+
+    confirm_move(tab, :g2)
+    expect tab.texts(css(".mark-accepted")) == ["Ada G1", "Chidi G2"] and tab.is_visible("Admitted")
+  })
+}
+
+test "a move that was opened before the deadline was moved is refused" with test_tabs {
+  with_okafor_offered((rita, _) => {
+    (tab, seen) = (rita.open_tab("/families/1"), version_of(rita, 1))
+    tab.click("Move Ada to another grade")
+    signed_in("admin").send(Server.offers.move_deadline(seen, march(20)))
+    earlier = recorded(rita, 1)
+    if each(false, true) {
+      expect becomes_true(15s, () => tab.is_visible("Due Mar 20, 2027"))
+    }
+
+    confirm_move(tab, :g2)
+    expect tab.has_text(css("dialog"), "has changed since")
+    expect rita.send(Server.moves.move_child(seen, 0, :g2)) fails e
+      and e.code == "changed_elsewhere"
+    expect standing(rita, 1) == [(:g1, :offered), (:g3, :offered)] and recorded(rita, 1) == earlier
+  })
+}
+
+test "a dialog that's open when the family declines says why the move is refused" with test_tabs {
+  with_okafor_offered((rita, _) => {
+    tab = rita.open_tab("/families/1")
+    tab.click("Move Ada to another grade")
+    record_answer(signed_in("admin"), 1, :declined)
+    expect becomes_true(15s, () => tab.count(css(".mark-declined")) == 2)
+    confirm_move(tab, :g2)
+    expect tab.has_text(css("dialog"), "has changed since")
+    tab.click("Move this child")
+    expect tab.has_text(
+      css("dialog"),
+      "Only a child who has an offer or has accepted can be moved.",
+    )
+    expect standing(rita, 1) == [(:g1, :declined), (:g3, :declined)]
+  })
+}
+
+test "the button and the dialog fit on a phone, with the longest names" with test_tabs {
+  at_empty_school((rita, omar) => {
+    long = "W".repeat(80)
+    enter(omar, long[..60], [("Ada", :g2)])
+    enter(omar, "Long", [(long, :g1)])
+    set_places(rita, [(:g1, 1), (:g2, 1)])
+    offer(rita, [2])
+    tab = rita.open_tab("/families/2")
+    tab.resize(320, 700)
+    expect not tab.overflows_horizontally(css(".standing"))
+    tab.click("Move {long} to another grade")
+    confirm_move(tab, :g2)
+    expect tab.has_text(css("dialog"), "is proposed to")
+    expect not tab.overflows_horizontally(css("dialog"))
   })
 }

@@ -11,6 +11,7 @@ import ./children { ChildChips, preference }
 import ./history_screen { Events }
 import ./layout { Shell }
 import ./leaving_buttons { LeavingButtons, WithdrawChildButtons }
+import ./move_buttons { MoveChildButtons }
 import ./offer_button { OfferButton }
 import ./open_offer { AnswerButtons, Deadline }
 import ./outcome { MarkedChildren, OutcomeNote }
@@ -51,7 +52,10 @@ view FamilyScreen(number: Int) at "/families/{number}" in Shell {
         } else {
           <OffTheList family={@family}/>
         }
-        if @me.is_registrar { <WithdrawChildButtons family={@family}/> }
+        if @me.is_registrar {
+          <MoveChildButtons family={@family}/>
+          <WithdrawChildButtons family={@family}/>
+        }
       </section>
       <section class="card stack">
         <h2>"History"</h2>
