@@ -56,7 +56,7 @@ fn corrected(saved: Family, typed: Details) -> Family {
 fn check_correction(saved: Family, family: Family) {
   if family.places() != saved.places() {
     fail calls.invalid(
-      "A child who holds a place can't be removed or change grade. Ask the registrar to free the place first."
+      "A child who holds a place can't be removed or change grade here. The registrar can move the child to another grade from the family's page. To remove the child, ask the registrar to free the place first."
     )
   }
 

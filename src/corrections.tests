@@ -52,7 +52,7 @@ test "a correction can't put a child in two applications" {
   })
 }
 
-test "the registrar can rename a child with a place, but nobody can move or remove one" {
+test "the registrar can rename a child with a place, but no correction moves or removes one" {
   at_school((rita, omar) => {
     offer(rita, [1])
     correct(rita, 1, it => { it.children[0].name = "Adaeze" })

@@ -314,6 +314,20 @@ test "a dialog that's open when the family declines says why the move is refused
   })
 }
 
+test "a correction can't change a placed child's grade, and its refusal points to the move"
+    with test_tabs {
+  with_okafor_offered((rita, _) => {
+    tab = rita.open_tab("/families/1/edit")
+    tab.type("Grade of child 1", "Grade 2")
+    tab.click("Save")
+    expect tab.has_text(
+      css("form"),
+      "The registrar can move the child to another grade from the family's page.",
+    )
+    expect standing(rita, 1) == [(:g1, :offered), (:g3, :offered)]
+  })
+}
+
 test "the button and the dialog fit on a phone, with the longest names" with test_tabs {
   at_empty_school((rita, omar) => {
     long = "W".repeat(80)
