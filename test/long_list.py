@@ -1,6 +1,6 @@
 #!/usr/bin/env python3
 """Runs a list of 2,000 families through the built server, offering half the places in each call,
-and then reserving the places that open."""
+and then moving a child and reserving the places that open."""
 import http.client
 import json
 import os
@@ -94,6 +94,18 @@ def correct_and_withdraw_a_child():
     assert sum(totals["free"] for totals in call("waiting_list/by_grade")) == 1
 
 
+def move_a_child_there_and_back():
+    # No family is ahead of the first, so it may have the one free place.
+    family = call("families/one", number=1)["family"]
+    child, totals = family["children"][0], call("waiting_list/by_grade")
+    free = next(it["grade"] for it in totals if it["free"])
+    for step, (grade, freed) in enumerate([(free, child["grade"]), (child["grade"], free)]):
+        seen = {"number": 1, "revision": family["revision"] + step}
+        timed("moves/move_child", seen=seen, child_id=child["id"], grade=grade)
+        assert [it["grade"] for it in call("waiting_list/by_grade") if it["free"]] == [freed]
+    assert call("waiting_list/by_grade") == totals
+
+
 def reserve_what_opens():
     families = [line["family"] for line in call("waiting_list/lines")]
     together = [
@@ -136,6 +148,7 @@ with tempfile.TemporaryDirectory() as folder:
         offered = [totals["offered"] for totals in timed("waiting_list/by_grade")]
         assert offered == [PLACES] * len(GRADES), offered
         correct_and_withdraw_a_child()
+        move_a_child_there_and_back()
         reserve_what_opens()
     finally:
         server.terminate()
