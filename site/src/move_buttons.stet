@@ -25,7 +25,7 @@ pub view MoveChildButtons(family: Family) {
         on.submit={
           await Server.moves.move_child(@decision.seen, child.id, form)
           toasts.show("{child.name} has been moved.", kind: :success)
-          @chosen = none
+          if @chosen?.id == child.id { @chosen = none }
         }
       >
         <h2>"Move {child.name} from {child.grade.label}"</h2>
