@@ -2,11 +2,12 @@
 import calls { Seen }
 import server/backend { Tx, User }
 import ../share/deadlines { school_day }
-import ../share/family { ChildId, Version }
+import ../share/family { Child, ChildId, Family, Version, places_held }
 import ../share/grades { Grade }
 import ./access
+import ./roles { Role }
 import ./state { State }
-import ./walk { Turn, used_ahead }
+import ./walk { Turn, due_ahead, due_ahead_is_a_part, used_ahead }
 
 // The child stays offered or accepted, and gives up its old place for one in the new grade.
 export mutation move_child(
@@ -17,6 +18,50 @@ export mutation move_child(
   child_id: ChildId,
   grade: Grade,
 ) {
+  spec number = seen.value.number
+  claim db.changes_only_family(old db, number)
+
+  // Only that child's grade changes. It held one place, which is now free, and it holds one other.
+  claim if succeeds {
+    (old db).families.row(number) is some(was)
+      and db.families.row(number) is some(now)
+      and was.revision == seen.value.revision
+      and now == Family { ..was, children: now.children, revision: now.revision }
+      and now.children.size == was.children.size
+      and any at, mover in was.children {
+        mover.id == child_id
+          and mover.status is :offered | :accepted
+          and mover.grade != grade
+          and now.children[at] == Child { ..mover, grade }
+          and (every i, child in was.children { i == at or now.children[i] == child })
+          and every it: Grade {
+            change = if it == mover.grade { 1 } else if it == grade { -1 } else { 0 }
+            db.room(it) == (old db).room(it) + change
+          }
+      }
+  }
+
+  // No family joins the list or leaves it, so every position stands.
+  claim every it: Int {
+    db.families.row(it)?.is_listed() == (old db).families.row(it)?.is_listed()
+  }
+
+  // Every place that was proposed to a family ahead, or reserved for one, is still free.
+  claim if succeeds and (old db).turns(school_day(tx.now)) returns turns {
+    every it: Grade { db.room(it) >= due_ahead(turns, number, it) }
+  }
+
+  // If there's a place to spare, the registrar is never refused.
+  claim if (old db).families.row(number) is some(was)
+      and was.revision == seen.value.revision
+      and tx.role >= Role.registrar.rank()
+      and (any it in was.children { it.id == child_id and it.status is :offered | :accepted })
+      and (every it in was.children { it.id != child_id or it.grade != grade })
+      and (old db).turns(school_day(tx.now)) returns turns
+      and (old db).room(grade) > due_ahead(turns, number, grade) {
+    succeeds
+  }
+
   access.check_registrar(tx, :move_child)
   saved = access.family_as_seen(db, user, seen)
   at = saved.children.find_where(child => child.id == child_id and child.has_place())
@@ -28,12 +73,21 @@ export mutation move_child(
   }
 
   turns = access.turns(db, user, school_day(tx.now))
+  prove every it: Grade { 0 <= due_ahead(turns, number, it) <= db.room(it) } by {
+    due_ahead_is_a_part(turns, number, it)
+  }
+
   if db.free_in(grade) <= used_ahead(turns, saved.number, grade) {
     fail calls.invalid(why_no_place(turns, saved.number, grade))
   }
 
   var family = copy saved
   family.children[at].grade = grade
+  prove every it: Grade {
+    change = if it == child.grade { 1 } else if it == grade { -1 } else { 0 }
+    places_held(family.children, it) == places_held(saved.children, it) - change
+  }
+
   db.save_family(tx, family, "Moved {child.name} from {child.grade.label} to {grade.label}.")
 }
 

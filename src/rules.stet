@@ -259,6 +259,13 @@ fn State.follows_walk(self, before: State, today: time.Date) -> Bool {
 // Whether one child who holds a place is now in this grade, and the children are otherwise the
 // same.
 fn is_one_move(was: Family, now: Family, grade: Grade) -> Bool {
+  claim result
+    == (now.children.size == was.children.size and any at, mover in was.children {
+      mover.has_place()
+        and now.children[at] == Child { ..mover, grade }
+        and every i, child in was.children { i == at or now.children[i] == child }
+    })
+
   for at, child in was.children {
     var moved = copy was.children
     moved[at].grade = grade

@@ -9,7 +9,7 @@ import server/private_rows { Private }
 import server/saved_state
 import server/store
 import ../share/deadlines { school_day }
-import ../share/family { Family, Name, places_held }
+import ../share/family { Child, Family, Name, places_held }
 import ../share/grades { Grade, PlaceCount }
 import ./names { is_same_name }
 import ./roles { Role }

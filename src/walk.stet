@@ -305,10 +305,23 @@ pub fn Turn.reserved_in(self, grade: Grade) -> Int {
   if @is_reserving { min(places_needed(@family.children, grade), @free.of(grade)) } else { 0 }
 }
 
+pub spec fn due_ahead(turns: [Turn], number: Int, grade: Grade) -> Int {
+  turns.sum(it => if it.family.number < number { it.places_used(grade) } else { 0 })
+}
+
+pub proof fn due_ahead_is_a_part(turns: [Turn], number: Int, grade: Grade) {
+  require every turn in turns { turn.gives_its_due() }
+  claim 0
+    <= due_ahead(turns, number, grade)
+    <= turns.sum(it => it.places_given(grade)) + turns.sum(it => it.places_reserved(grade))
+
+  if turns.size > 0 { due_ahead_is_a_part(turns[..turns.size - 1], number, grade) }
+}
+
 // How many of a grade's free places are proposed to, or reserved for, the families ahead of the one
 // with this number, which needn't be on the list.
 pub fn used_ahead(turns: [Turn], number: Int, grade: Grade) -> Int {
-  claim result == turns.sum(it => if it.family.number < number { it.places_used(grade) } else { 0 })
+  claim result == due_ahead(turns, number, grade)
 
   turns.sum(it => if it.family.number < number {
     it.proposed_in(grade) + it.reserved_in(grade)
