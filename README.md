@@ -1,6 +1,6 @@
 # All the Children or None
 
-An international school's admissions list that follows whole families. Officers enter each family, its children's grades and whether it would accept a partial offer. The app walks the list in order, and shows who can be offered places, which grade blocks the rest, and where one more place would admit several siblings. The registrar sets the places, makes the offers and records the answers. From a family's page, they can also reserve places for siblings as those open, until all of them fit.
+An international school's admissions list that follows whole families. Officers enter each family, its children's grades and whether it would accept a partial offer. The app walks the list in order, and shows who can be offered places, which grade blocks the rest, and where one more place would admit several siblings. The registrar sets the places, makes the offers and records the answers. From a family's page, they can also reserve places for siblings as those open, until all of them fit, and move a child who holds a place to another grade.
 
     ADMIN_EMAIL=you@example.com ADMIN_PASSWORD=… stet run --watch    # then open http://127.0.0.1:8081
 
@@ -15,18 +15,19 @@ Sign in, set the numbers under **Places**, and invite a registrar and some offic
   - In any application, an officer can change the family's name, its contact details and a waiting child's grade. So another child with the same name could be given the turn, and a reservation follows the new grade.
   - A child can be entered in a second application, at the end of the list, under another spelling or another email address.
 - **A reservation can keep places empty** for up to a year at a time, while the family waits for a grade that may never open. The Offers screen lists them all. An officer can end one by withdrawing or correcting the family, and only the registrar can start it again.
+- **A child can only be moved in its family's turn.** The new grade needs a free place that isn't proposed to, or reserved for, a family ahead. A family behind can lose its proposal or its reserved place to the move, and the dialog doesn't say which.
 - **A family can't be erased.** One that's withdrawn leaves the list, but its application, its contact details and its history stay, and everyone who signs in can read them. A correction can type over the contact details, but not over the names in the history.
 
 ## What's proved
 `stet prove` shows that no mutation can break these, even one that's added later. They're also checked on every save.
 - No grade has more children offered or accepted than it has places.
 - The children of an all-or-none family always have the same status, so they're offered every place at once, or none.
-- A family only gains places if the walk proposes them, and then it's offered just those.
+- A family only gains places in a grade if the walk proposes them, and then it's offered just those, or if one child who holds a place is moved there. That child keeps its status, and the grade still has as many free places as were proposed to, or reserved for, the families ahead.
 - A family only has a reservation while it's all or none, with two or more children who are all waiting. So an offer, a withdrawal or a correction that changes that leaves none behind.
 - Only a registrar or an admin starts or moves a reservation, or ends one while the family could still have it.
 - A family that gains a place while it has an open offer keeps its deadline, or gets a later one.
 - The applications are numbered from 1 with no gaps, and none is removed or renumbered.
-- Only a registrar or an admin sets the places, gives, confirms or frees one, renames a child who holds one, sets a deadline, or records a decline.
+- Only a registrar or an admin sets the places, gives, confirms or frees one, renames or moves a child who holds one, sets a deadline, or records a decline.
 - Only they can change or remove a child who has declined or been withdrawn, or bring back a family that has left the list. That the same name can't be entered again beside it is only tested.
 - Only they can add or rename a child in any application but the newest. After an officer changes an earlier one, each of its children has exactly the name that it had before. That an officer can't enter one of those children a second time is only tested.
 - Each family that changes gets a new line of history about that family, and a change to the places gets a line for each grade. A line records the caller's account and the time, and is never altered. What it says, and the name that's shown for that account, are only tested.
@@ -43,8 +44,9 @@ These are proved of today's queries and mutations, from the saved rows to the re
 - **An answer** changes just the children in the offer, so a waiting sibling stays waiting. They wait again if it's taken back, and unless it's accepted, all of its places are free again. The registrar is never refused an acceptance, a decline or taking back, for an open offer that they've just seen.
 - **"One more place"** names just the children who would gain or lose a proposal, with the right total. It lists every grade where a family would gain and end up with two places or more, and no other, with the best first. Adding the place changes the list in just that way.
 - **Withdrawing one child** is only done to a child who has accepted, at the revision that the page sent. It frees that child's place and no other, and changes no sibling and no deadline.
+- **Moving a child** is only done to one who is offered or accepted, to another grade, at the revision that the page sent. It changes just that child's grade, so no status, sibling or deadline changes, and no family joins or leaves the list. The old grade has one more free place, and the new one has one fewer. Every grade still has as many as were proposed to, or reserved for, the families ahead. If the new grade has one beyond those, the registrar is never refused such a move for a family that they've just seen.
 - **Putting back** changes just the children whom the registrar chose, so a sibling's decline stands.
-- **Nobody else is touched.** Entering, correcting, offering, answering, moving a deadline, withdrawing and putting back leave every other family as it was, and setting the places changes no family. A correction gives and frees no place.
+- **Nobody else is touched.** Entering, correcting, offering, answering, moving a deadline or a child, withdrawing and putting back leave every other family as it was, and setting the places changes no family. A correction gives and frees no place.
 
 The compiler checks that only one function can open a family's saved contact details. It takes a signed-in user.
 
@@ -54,7 +56,7 @@ The compiler checks that only one function can open a family's saved contact det
 - They share a few one-line definitions with the code, such as which statuses hold a place, which families can have a reservation, which day it is in Dubai and each role's rank. Those are only tested.
 - They can't tell a mended name from another person's. "Before you rely on it" says what that allows.
 - They end at the server. That the page draws its answers, and sends back what it drew, is only tested.
-- Apart from those three answers, that a valid change is accepted is only tested.
+- Apart from those three answers and a move, that a valid change is accepted is only tested.
 
 Three rules are checked on every save, and aren't proved: a visitor changes no family or places, an officer can't set someone else's name, and no account is given a name that another has.
 
@@ -63,7 +65,7 @@ Three rules are checked on every save, and aren't proved: a visitor changes no f
 - That the whole office agrees with a plain model, over generated steps by each role. That compares what's refused, the families, their deadlines and reservations, the list, each grade's figures, the effect of starting a reservation, "One more place" and who is in each family's history.
 - Which dates a deadline or a last day may have, duplicates, what a correction and the places' form save, the history's wording, and the screens.
 - Who may invite, disable and give roles, and that nothing a visitor is sent depends on whether a family has applied.
-- Whom a reason names as having places reserved, the order of the reservations on the Offers screen, the warnings before one is ended, and that an open screen catches up with a lapse.
+- Whom a reason names as having places reserved, whom a refused move names, the order of the reservations on the Offers screen, the warnings before one is ended, and that an open screen catches up with a lapse.
 - That a phone shows each grade's free, proposed and reserved places in the Places table without scrolling sideways, and cuts off nothing about a reservation.
 - Outdated screens, half-entered forms, people acting at once, lost replies and crashes.
 - A list of 2,000 families, with 100 reservations. Each query reads the whole list, and an open screen runs its queries every two seconds so as to notice a lapse. So the app suits one school and not a district.
