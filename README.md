@@ -15,48 +15,55 @@ Sign in, set the numbers under **Places**, and invite a registrar and some offic
   - In any application, an officer can change the family's name, its contact details and a waiting child's grade. So another child with the same name could be given the turn, and a reservation follows the new grade.
   - A child can be entered in a second application, at the end of the list, under another spelling or another email address.
 - **A reservation can keep places empty** for up to a year at a time, while the family waits for a grade that may never open. The Offers screen lists them all. An officer can end one by withdrawing or correcting the family, and only the registrar can start it again.
-- **A child can only be moved in its family's turn.** The new grade needs a free place that isn't proposed to, or reserved for, a family ahead. A family behind can lose its proposal or its reserved place to the move, and the dialog doesn't say which.
+- **A child can only be moved in its family's turn.** The new grade needs a free place that isn't proposed to, or reserved for, a family ahead. A family behind can lose its proposal or its reserved place to the move. So can a family ahead, if the old place lets an even earlier family fit. The dialog names neither.
 - **A family can't be erased.** One that's withdrawn leaves the list, but its application, its contact details and its history stay, and everyone who signs in can read them. A correction can type over the contact details, but not over the names in the history.
 
 ## What's proved
-`stet prove` shows that no mutation can break these, even one that's added later. They're also checked on every save.
+Here "the registrar" includes admins. "The walk" is the app's pass down the list, which proposes places to each family in turn.
+
+`stet prove` shows that no change to the saved data can break these rules, even from code that's added later. They're also checked on every save.
 - No grade has more children offered or accepted than it has places.
 - The children of an all-or-none family always have the same status, so they're offered every place at once, or none.
-- A family only gains places in a grade if the walk proposes them, and then it's offered just those, or if one child who holds a place is moved there. That child keeps its status, and the grade still has as many free places as were proposed to, or reserved for, the families ahead.
-- A family only has a reservation while it's all or none, with two or more children who are all waiting. So an offer, a withdrawal or a correction that changes that leaves none behind.
-- Only a registrar or an admin starts or moves a reservation, or ends one while the family could still have it.
+- A family gains a place in a grade in just two ways. It's offered exactly what the walk proposes, or one of its children who holds a place is moved there.
+- A child who is moved there keeps its status, and that grade is left with at least as many free places as were proposed to, or reserved for, the families ahead.
 - A family that gains a place while it has an open offer keeps its deadline, or gets a later one.
+- A family only has a reservation while it's all or none, with two or more children who are all waiting.
+- Only the registrar starts a reservation or changes its last day. An officer can only end one by changing the family so that it can't have one, as a withdrawal does.
+- Only the registrar sets the places, sets a deadline or records a decline.
+- Only the registrar gives, confirms or frees a place, or renames or moves a child who holds one.
+- Only the registrar changes or removes a child who has declined or been withdrawn, or brings back a family that has left the list.
+- Only the registrar adds or renames a child in any application but the newest. That doesn't stop an officer from removing a waiting child, changing its grade or changing the siblings' order.
 - The applications are numbered from 1 with no gaps, and none is removed or renumbered.
-- Only a registrar or an admin sets the places, gives, confirms or frees one, renames or moves a child who holds one, sets a deadline, or records a decline.
-- Only they can change or remove a child who has declined or been withdrawn, or bring back a family that has left the list. That the same name can't be entered again beside it is only tested.
-- Only they can add or rename a child in any application but the newest. After an officer changes an earlier one, each of its children has exactly the name that it had before. That an officer can't enter one of those children a second time is only tested.
-- Each family that changes gets a new line of history about that family, and a change to the places gets a line for each grade. A line records the caller's account and the time, and is never altered. What it says, and the name that's shown for that account, are only tested.
-- Each change to a family raises its revision, by which an outdated decision is noticed.
+- Each family that changes gets a new line of history, and so does each grade whose places change. A line records the account and the time, and is never altered. Its wording, and the name that's shown for the account, are only tested.
+- Each change to a family raises its revision, a number by which the server can tell that a screen is out of date.
 
-These are proved of today's queries and mutations, from the saved rows to the reply or to what's saved.
+These are proved of what the server does today, from the saved data to what it answers or saves.
 - **The list** has every family that's waiting or has an open offer, and no other, in the order that they were entered, with positions from 1. A new family comes after all the others.
-- **The walk** gives each family, in order, what it can take of the places that those ahead weren't proposed and didn't reserve, with its first child first. Nobody is proposed a place for which a family ahead is left waiting, unless that family stays together and doesn't fit.
-- **A family reserves** just when it doesn't fit and its reservation's last day isn't over. It keeps the smaller of what it needs and what's left in each grade, with its first child first, and the list shows those children and that day. Nobody behind is proposed a place in a grade, or reserves one, until that family has all that it needs there. After any offer, each grade still has as many free places as were reserved.
-- **A family ahead is never affected.** Its turn in the walk is the same whatever the families behind it are, and whether or not they have reservations.
-- **Starting, moving or ending a reservation** changes just its last day, at the revision that the page sent, so no position, offer or accepted place changes. One that has ended or lapsed can't be moved. A correction, an answer or putting back starts none. Each start is checked, as it's saved, against the effect that the page sent. Working out that effect is only tested.
-- **The blocking grades** are just those with fewer places left than the family needs, with both numbers. A family is left waiting if and only if it has one. Each grade's places, its free, proposed and reserved places, and its count of blocked families are right.
-- **An offer** is saved for just the children in the proposals that the page sent, at the revision that it sent, and those are the walk's. Its deadline is the date that was entered, unless the family had an open offer with a later one, which then stays.
-- **An answer** changes just the children in the offer, so a waiting sibling stays waiting. They wait again if it's taken back, and unless it's accepted, all of its places are free again. The registrar is never refused an acceptance, a decline or taking back, for an open offer that they've just seen.
-- **"One more place"** names just the children who would gain or lose a proposal, with the right total. It lists every grade where a family would gain and end up with two places or more, and no other, with the best first. Adding the place changes the list in just that way.
-- **Withdrawing one child** is only done to a child who has accepted, at the revision that the page sent. It frees that child's place and no other, and changes no sibling and no deadline.
-- **Moving a child** is only done to one who is offered or accepted, to another grade, at the revision that the page sent. It changes just that child's grade, so no status, sibling or deadline changes, and no family joins or leaves the list. The old grade has one more free place, and the new one has one fewer. Every grade still has as many as were proposed to, or reserved for, the families ahead. If the new grade has one beyond those, the registrar is never refused such a move for a family that they've just seen.
+- **The walk** proposes to each family what it can take of the free places, less those proposed to or reserved for the families ahead. Siblings go in the order that the application lists them. Nobody is proposed a place for which a family ahead is left waiting, unless that family is all or none and doesn't fit.
+- **The families behind** don't change what a family is proposed or reserves, even if they have reservations, so long as the free places stay the same. But a place that's been offered to one of them is no longer free, and that can block a family ahead later.
+- **A reservation** keeps places just when the family doesn't fit and its last day isn't over. In each grade it keeps what the family needs, or what's left if that's less, and the list shows for which children and until when. Nobody behind is proposed or reserves a place in that grade until the family has all that it needs there. An offer never uses up a reserved place.
+- **Starting or ending a reservation, or changing its last day,** changes no position, offer or accepted place. One that has ended or lapsed can't be given a new last day. A correction, an answer or putting back starts none. Each start is checked, as it's saved, against the effect that the registrar was shown. Working out that effect is only tested.
+- **The blocking grades** are just those with fewer places left than the family needs, with both numbers. A child is left waiting just when its family has such a grade.
+- **Each grade's figures** are right for its places, its free, proposed and reserved places, and its blocked families. Its counts of accepted, offered and waiting children are only tested.
+- **An offer** goes to just the children whom the registrar confirmed, and those are the ones that the walk proposes. Its deadline is the date that was entered, unless the family had an open offer with a later one, which then stays.
+- **An answer** changes just the children in the offer, so a waiting sibling stays waiting. If the offer is taken back, they wait again. Unless it's accepted, all of its places are free again. The registrar can always accept, decline or take back an open offer that they've just seen.
+- **"One more place"** lists just the grades where it would give some family a proposal that brings it to two places or more, with the largest gain first. It names just the children who would gain or lose a proposal, with the right total. Adding the place changes the list in just that way.
+- **Withdrawing one child** is only done to a child who has accepted. It frees that child's place and no other, and changes no sibling and no deadline.
+- **Moving a child** changes just the grade of one child who is offered or accepted. No status, sibling, deadline or position changes. The old grade has one more free place, and the new one has one fewer. The registrar can always move such a child, in a family that they've just seen, if the new grade has a free place beyond those proposed to, or reserved for, the families ahead.
 - **Putting back** changes just the children whom the registrar chose, so a sibling's decline stands.
-- **Nobody else is touched.** Entering, correcting, offering, answering, moving a deadline or a child, withdrawing and putting back leave every other family as it was, and setting the places changes no family. A correction gives and frees no place.
+- **A correction** gives and frees no place.
+- **A family that has changed since it was shown** can't be made an offer, or have an answer recorded, a child moved, one child withdrawn or its reservation changed. The same check for withdrawing a whole family, putting back, moving a deadline and correcting isn't proved.
+- **A change to one family** leaves every other family's application, offer and places as they were, and setting the places changes none. What the walk proposes for them can still change. After a move that can happen even to a family ahead, as "Before you rely on it" says.
 
-The compiler checks that only one function can open a family's saved contact details. It takes a signed-in user.
+The compiler checks that only one function can open a family's saved contact details, and that function needs someone who is signed in.
 
 ### Where the proofs stop
 - They trust Stet's store, which makes one change at a time, and its sign-in, which gives the caller's role. They trust the server's clock too: nothing is saved at a lapse, so setting it back past midnight would revive a reservation.
 - They say nothing of a call that panics. They rely on a check, made on every call, that each stored family is under its own number and isn't split.
 - They share a few one-line definitions with the code, such as which statuses hold a place, which families can have a reservation, which day it is in Dubai and each role's rank. Those are only tested.
-- They can't tell a mended name from another person's. "Before you rely on it" says what that allows.
+- They can't tell a mended name from another person's. "Before you rely on it" says what that allows. That one child can't be entered twice, in the same application or another, is only tested, and [REVIEWS.md](REVIEWS.md) has names that get through.
 - They end at the server. That the page draws its answers, and sends back what it drew, is only tested.
-- Apart from those three answers and a move, that a valid change is accepted is only tested.
+- That a valid change is accepted is only tested, apart from accepting, declining or taking back an offer, and moving a child.
 
 Three rules are checked on every save, and aren't proved: a visitor changes no family or places, an officer can't set someone else's name, and no account is given a name that another has.
 
