@@ -36,3 +36,34 @@ I saw each of these. They follow NOTES.md, but could hurt a family.
 5. **Should an officer be able to end a reservation?** Ticking "would accept a partial offer", saving and unticking it leaves the family as it was, but with no reservation, and its place is proposed to a family behind. The form warns of this, and the history records it.
 6. **Should siblings be able to swap grades?** With one in Grade 5, one in Grade 6 and both grades full, the first move is refused, though the swap would overfill nothing.
 7. **Are the other gaps in README.md's "Before you rely on it" acceptable?** The registrar can type a newcomer over an offered child, and an officer over a waiting child in the newest application. A reservation can keep a place empty for 365 days. Every officer can still read a withdrawn family's contact details.
+
+## 2027-01-08, at 16f75d8
+
+No new bug. The code hasn't changed since the review above, so its two bugs and seven questions are still open. This one looked where that didn't.
+
+### What I tried
+In scenes, which run the real page and server on a simulated clock:
+- A deadline on each side of midnight in Dubai, a sibling added to an overdue offer, and the clock set back.
+- A reservation that lapses while a dialog is open to make an offer, move its last day or end it. An offer that's taken back and made again while "Declined?" is being asked.
+- Places and dates that are typed and abandoned, a sorted Places table that someone else changes, and two people who each remove a different sibling.
+- A session that ends during a correction, and what stays on the device after Cancel and after signing out.
+- Searches, a list that loses its last page under an open dialog, made-up addresses, and 200 random steps in Chromium from each of seven screens.
+
+On the built server:
+- Data from before reservations, the older release on today's data, and two servers on one folder.
+- Each data file cut short, emptied, altered or removed after a `kill -9`. It either had every family or refused to start.
+- Two admins who demote each other at once, 150 times. ADMIN_EMAIL set to a disabled admin, a registrar, an invitee and a new address.
+- Invitations while the mail relay is down, through a crash, and with a refused address among good ones.
+- Markup in names and notes, in each first screen that the server sends.
+- 2,000 families, with 15 callers each running the list's queries every two seconds during 388 offers. No round of queries took a second.
+
+I couldn't try `out/backup` or the Dockerfile, since `stet deploy docker` needs a tool that this copy of Stet lacks.
+
+### For the owner to decide
+I saw each of these. None breaks a rule in NOTES.md.
+1. **Should disabling someone end the invitations that they sent?** The registrar invites another address of her own as an officer, and an admin then disables her. Six days later the link still works, and the new account reads a family's contact details and withdraws another family. People lists the invitation, but not who sent it.
+2. **Should a name that only looks like another's be refused?** The registrar can invite "Аdmin", with a Cyrillic А. The history shows just names, so that account's changes read as the admin's.
+3. **Should the registrar be able to enable an officer whom an admin disabled?** She can, and the officer signs in again. NOTES.md only says that she may "invite or disable officers".
+4. **Should the sender be told when an invitation can't be delivered?** When the relay refuses the address, People still says "invited", and only the server's log says that the mail was given up.
+5. **Is it acceptable that setting the clock back revives a reservation?** README.md names this gap. Okafor's reservation lapsed at midnight, and Yuki, who was behind, was offered its place. The clock then went back five minutes, and her offer was taken back. The place was reserved for Okafor again, and Yuki wasn't proposed.
+6. **Should an overdue offer's email still be drafted as it is?** On March 2 it says "Please let us have your answer by Mar 1, 2027".
