@@ -70,6 +70,22 @@ test "a child is refused as a duplicate just if its name reads the same" (
   }
 }
 
+test "spaces and the dot on an i don't make another name, but other accents and spellings do" {
+  (first, second, is_one_name) = each(
+    ("عبد الله", "عبدالله", true),
+    ("王 伟", "王伟", true),
+    ("Işık", "IŞIK", true),
+    ("İpek", "ipek", true),
+    ("Sıla", "Sila", true),
+    ("Zoe", "Zoë", false),
+    ("Abdul-Rahman", "Abdul Rahman", false),
+    ("Ali", "Aly", false),
+    ("Ali", "\u{410}li", false),
+  )
+  are_in_one_application = each(false, true)
+  expect is_refused(first, second, are_in_one_application) == is_one_name
+}
+
 test "an email address is the same in any case" {
   var db = State {}, contact = details_of("Haddad", [("Lina", :g1)]).contact()
   db.families.put(1, family_of(1, [:g1]))

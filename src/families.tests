@@ -7,7 +7,7 @@ import ./account { joined, sign_in_by_form }
 import ./details { ChildDetails }
 import ./main { play }
 import ./offers { offer }
-import ./school { at_school }
+import ./school { at_empty_school, at_school, listed, set_places }
 
 with scenarios
 
@@ -72,6 +72,17 @@ test "a pasted name is the same child as a typed one that looks the same" {
     pasted = each("Abdul  Rahman", "Abdul\u{a0}Rahman", "\u{202a}Abdul Rahman\u{202c}")
     expect enter(omar, "Haddad", [(pasted, :g1)]) fails e
       and e.message.ends_with("is already in application 1, with this email address.")
+  })
+}
+
+test "a child who is entered again without a space doesn't take the next family's place" {
+  at_empty_school((rita, omar) => {
+    set_places(rita, [(:g1, 2)])
+    enter(omar, "Haddad", [("Abdul Rahman", :g1)])
+    expect enter(omar, "Haddad", [("Abdulrahman", :g1)]) fails e
+      and e.message == "Abdulrahman is already in application 1, with this email address."
+    enter(omar, "Tanaka", [("Yuki", :g1)])
+    expect listed(omar) == ["1 Haddad: Abdul Rahman", "2 Tanaka: Yuki"]
   })
 }
 

@@ -78,6 +78,14 @@ test "an invitation can't rename, demote or remove someone who has joined" with 
   })
 }
 
+test "nobody is invited under the admin's name with a space in it" with scenarios {
+  play(() => {
+    inviting = Server.people.invite("Ad min", "ann@example.com", :officer)
+    expect signed_in("admin").send(inviting) fails e
+      and e.message.starts_with("Someone else has that name.")
+  })
+}
+
 test "a registrar can't take over or withdraw the invitation of an equal or an admin"
     with scenarios {
   play(() => {
