@@ -70,6 +70,52 @@ test "a child is refused as a duplicate just if its name reads the same" (
   }
 }
 
+// Each has the ways to write one letter. Any two of them make different names.
+const letters: List<List<Text>> = [
+  ["i", "I", "ı", "İ", "I\u{307}", "i\u{307}", "\u{ff49}"],
+  ["í", "Í", "i\u{301}", "ı\u{301}"],
+  ["y", "Y"],
+  ["s", "S"],
+  ["ş", "Ş", "s\u{327}"],
+  ["a", "A"],
+  ["\u{430}", "\u{410}"],  // Cyrillic
+  ["-"],
+  ["د", "\u{feaa}"],
+  ["王"],
+]
+
+fn spelled(name: [u8], spellings: [Spelling]) -> Text {
+  spaces = gaps + ["", "", "\u{3000}"]
+  var text = ""
+  for i, letter in name {
+    Spelling { form, gap, before, after } = spellings[i]
+    forms = letters[Int(letter) % letters.size]
+    text.add(spaces[Int(gap) % spaces.size])
+    text.add(unseen[Int(before) % unseen.size])
+    text.add(forms[Int(form) % forms.size])
+    text.add(unseen[Int(after) % unseen.size])
+  }
+
+  text
+}
+
+test "two children or two accounts have one name just if it has the same letters" (
+  name: [u8; 3],
+  first: [Spelling; 3],
+  second: [Spelling; 3],
+) {
+  (earlier, at) = (spelled(name, first), each(0..3))
+  var db = State {}, changed = copy name
+  db.names.put("ann", earlier)
+  for letter in 0..letters.size {
+    changed[at] = u8(letter)
+    (later, is_one_name) = (spelled(changed, second), letter == Int(name[at]) % letters.size)
+    expect is_refused(earlier, later, false) == is_one_name
+    expect is_refused(earlier, later, true) == is_one_name
+    expect db.is_name_taken(later, "bo") == is_one_name
+  }
+}
+
 test "spaces and the dot on an i don't make another name, but other accents and spellings do" {
   (first, second, is_one_name) = each(
     ("عبد الله", "عبدالله", true),
