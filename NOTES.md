@@ -35,7 +35,9 @@
 - The registrar enters each grade's places for new pupils, up to 999. Its free places are those less the ones offered or accepted, so the number can't be set below what's taken.
 - On a phone, the Places table shows each grade's free places, and how many of them are proposed and reserved, without scrolling sideways. Each grade's tile has those three figures too.
 - An application has from 1 to 20 children.
-- A child can't be in two applications under the same email address, unless it has left one of them. That goes for two families who share an agent's address too, so the second child of one name is refused until a surname is added. Two names are the same if they differ only in case, spacing or characters that can't be seen.
+- A child can't be in two applications under the same email address, unless it has left one of them. That goes for two families who share an agent's address too, so the second child of one name is refused until a surname is added. Nor can one application have a name twice, even if one of the two has left.
+- Two names are the same, for children and accounts alike, if they differ only in case, spaces or characters that can't be seen. Spaces don't count at all, and I, İ, ı and i are one letter.
+- If saved data already has one name twice, both children or accounts stay as they are, and their families can be corrected, offered places and withdrawn as usual. Neither child can be put back while that would be refused as a duplicate, and neither name can be typed afresh, in a correction or an invitation.
 - If there's one place for two siblings whose family accepts a partial offer, it goes to the one entered first.
 - Positions count the families that are waiting or have an open offer.
 - Several offers that are confirmed together are all made, or none is.

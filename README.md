@@ -14,6 +14,7 @@ Sign in, set the numbers under **Places**, and invite a registrar and some offic
   - In the newest application, an officer can type a newcomer over a waiting child. While a sibling is still on the list, they can also add a declined "Ali" again as "Aly".
   - In any application, an officer can change the family's name, its contact details and a waiting child's grade. So another child with the same name could be given the turn, and a reservation follows the new grade.
   - A child can be entered in a second application, at the end of the list, under another spelling or another email address.
+- **Names are compared by one simple rule,** for children and accounts alike. Case and spaces don't count, and I, İ, ı and i are one letter. Other accents, hyphens and spellings make another name, as do look-alike letters of another alphabet, so "Zoë" isn't "Zoe", and "Аdmin" with a Cyrillic А isn't "Admin". A pair that's already saved isn't pointed out, and that child can hold two places until someone withdraws or mends one of its applications.
 - **A reservation can keep places empty** for up to a year at a time, while the family waits for a grade that may never open. The Offers screen lists them all. An officer can end one by withdrawing or correcting the family, and only the registrar can start it again.
 - **A child can only be moved in its family's turn.** The new grade needs a free place that isn't proposed to, or reserved for, a family ahead. A family behind can lose its proposal or its reserved place to the move. So can a family ahead, if the old place lets an even earlier family fit. The dialog names neither.
 - **A family can't be erased.** One that's withdrawn leaves the list, but its application, its contact details and its history stay, and everyone who signs in can read them. A correction can type over the contact details, but not over the names in the history.
@@ -61,7 +62,7 @@ The compiler checks that only one function can open a family's saved contact det
 - They trust Stet's store, which makes one change at a time, and its sign-in, which gives the caller's role. They trust the server's clock too: nothing is saved at a lapse, so setting it back past midnight would revive a reservation.
 - They say nothing of a call that panics. They rely on a check, made on every call, that each stored family is under its own number and isn't split.
 - They share a few one-line definitions with the code, such as which statuses hold a place, which families can have a reservation, which day it is in Dubai and each role's rank. Those are only tested.
-- They can't tell a mended name from another person's. "Before you rely on it" says what that allows. That one child can't be entered twice, in the same application or another, is only tested, and [REVIEWS.md](REVIEWS.md) has names that get through.
+- They can't tell a mended name from another person's. "Before you rely on it" says what that allows. That one child can't be entered twice, in the same application or another, is only tested.
 - They end at the server. That the page draws its answers, and sends back what it drew, is only tested.
 - That a valid change is accepted is only tested, apart from accepting, declining or taking back an offer, and moving a child.
 

@@ -45,20 +45,29 @@ pub fn ChildDetails.waiting(self) -> Child { Child { id: @id, name: @name, grade
 
 // A child who is entered twice could hold two places. An email address alone doesn't show that two
 // applications are the same, since one relocation agent may write for several families.
+//
+// Saved data may have a pair of names that were once told apart. That only stops a change which
+// enters one of them afresh.
 pub fn check_no_duplicate(db: State, user: User, family: Family, contact: Contact) {
+  saved = db.families.get(family.number)?.children else []
   for i, child in family.children {
     if family.children[..i].any(
-      other => other.id == child.id or is_same_name(other.name, child.name)
+      other => other.id == child.id
+        or ((is_fresh(child, saved) or is_fresh(other, saved))
+          and is_same_name(other.name, child.name))
     ) {
       fail calls.invalid("{child.name} is in this family twice.")
     }
   }
 
+  keeps_address = db.families.has(family.number)
+    and is_same_address(access.contact(db, user, family.number).email, contact.email)
+  arriving = family.children.filter(child => not keeps_address or is_fresh(child, saved))
   for other in db.families.all().values() {
     if other.number == family.number { continue }
     if not is_same_address(access.contact(db, user, other.number).email, contact.email) { continue }
 
-    if child_in_both(family, other) is some(name) {
+    if child_in_both(arriving, other) is some(name) {
       fail calls.invalid(
         "{name} is already in application {other.number}, with this email address."
       )
@@ -66,8 +75,14 @@ pub fn check_no_duplicate(db: State, user: User, family: Family, contact: Contac
   }
 }
 
-fn child_in_both(family: Family, other: Family) -> Text? {
-  for child in family.children {
+// Whether the child is being added, renamed or put back.
+fn is_fresh(child: Child, saved: [Child]) -> Bool {
+  was = saved.first_where(it => it.id == child.id) else return true
+  was.name != child.name or (was.has_left() and not child.has_left())
+}
+
+fn child_in_both(children: [Child], other: Family) -> Text? {
+  for child in children {
     if child.has_left() { continue }
     if other.children.any(it => not it.has_left() and is_same_name(it.name, child.name)) {
       return child.name

@@ -1,6 +1,11 @@
+import calls { Edit, Seen }
 import server/backend { fake_user }
+import server/saved_state
 import ../share/family { family_of }
+import ./corrections
 import ./families { details_of }
+import ./leaving
+import ./roles { Role }
 
 // Each has the forms of one word that a reader can't tell apart, or that differ only in case.
 const words: List<[Text; 3]> = [
@@ -138,4 +143,70 @@ test "an email address is the same in any case" {
   db.save_contact(1, contact)
   contact.email = Email.read("HADDAD@Example.org") else panic("that's an address")
   expect check_no_duplicate(db, fake_user("omar"), family_of(2, [:g1]), contact) fails _
+}
+
+// ## Pairs that are already saved
+
+// Işık is in the first application twice, and Abdul Rahman is in both. They have one address.
+fn saved_with_pairs() -> State {
+  var db = State {}
+  applications: List<List<Text>> = [["Işık", "IŞIK", "Abdul Rahman"], ["Abdulrahman"]]
+  for i, names in applications {
+    var family = family_of(i + 1, names.map(_ => Grade.g1), accepts_partial: true)
+    for at, name in names { family.children[at].name = name }
+    db.families.put(i + 1, family)
+    db.save_contact(i + 1, details_of("Haddad", [("Lina", :g1)]).contact())
+  }
+
+  db
+}
+
+fn registrar_tx() -> saved_state.Tx {
+  saved_state.fake_tx("rita", Moment.epoch(), Role.registrar.rank())
+}
+
+fn mend(edit db: State, number: Int, change: fn(edit Details)) {
+  seen = families.one(fake_user("rita"), Moment.epoch(), db, number).details
+  var typed = copy seen, tx = registrar_tx()
+  change(edit typed)
+  _ = corrections.save(fake_user("rita"), edit db, edit tx, number, Edit.of(seen, typed))
+}
+
+test "applications with a saved pair can be corrected, and mended one name at a time" {
+  var db = saved_with_pairs()
+  for number in 1..=2 {
+    mend(edit db, number, it => { it.phone = "050 123" })
+    mend(edit db, number, it => { it.children[0].grade = :g2 })
+  }
+
+  mend(edit db, 1, it => { _ = it.children.remove(1) })
+  mend(edit db, each(1, 2), it => { it.children[it.children.size - 1].name = "Abdul Karim" })
+  expect db.history.size() == 6
+}
+
+test "a saved pair lets no other in" {
+  var db = saved_with_pairs()
+  expect mend(edit db, 1, it => { it.children[0].name = "Işik" }) fails calls.CallError(e)
+    and e.message == "IŞIK is in this family twice."
+  expect mend(edit db, 2, it => it.children.push(ChildDetails {
+    id: 9,
+    name: "işik",
+    grade: :g1,
+  })) fails calls.CallError(e)
+    and e.message == "işik is already in application 1, with this email address."
+
+  // Once the applications have two addresses, they can't go back to one.
+  (shared, other) = (details_of("Haddad", [("Lina", :g1)]), details_of("Other", [("Lina", :g1)]))
+  mend(edit db, 2, it => { it.email = other.email })
+  expect mend(edit db, 2, it => { it.email = shared.email }) fails calls.CallError(e)
+    and e.message == "Abdulrahman is already in application 1, with this email address."
+}
+
+test "either application of a saved pair can be withdrawn, and that child isn't put back" {
+  var db = saved_with_pairs(), tx = registrar_tx()
+  (rita, (number, child_id)) = (fake_user("rita"), each((1, u32(2)), (2, u32(0))))
+  leaving.withdraw(rita, edit db, edit tx, Seen.of(access.family(db, rita, number).version()))
+  seen = Seen.of(access.family(db, rita, number).version())
+  expect leaving.put_back(rita, edit db, edit tx, seen, [child_id]) fails calls.CallError(e)
+    and e.message.contains("is already in application {3 - number}")
 }
