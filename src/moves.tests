@@ -183,6 +183,46 @@ test "a family ahead that would need both the old place and the new doesn't stop
   })
 }
 
+// Adams (Amy in Grade 1 and Ben, all or none), Baker (Bo) and Chen (Cai) are entered in that order.
+// Ben and Bo are in the same grade, and Cai has been offered the one place in Grade 1.
+fn with_cai_offered(ben_and_bo: Grade, scene: fn(TestClient)) {
+  at_empty_school((rita, omar) => {
+    enter(omar, "Adams", [("Amy", :g1), ("Ben", ben_and_bo)])
+    enter(omar, "Baker", [("Bo", ben_and_bo)])
+    enter(omar, "Chen", [("Cai", :g1)])
+    set_places(rita, [(:g1, 1)])
+    offer(rita, [3])
+    scene(rita)
+  })
+}
+
+test "a move can't take a place that a family ahead would be due once the old one is free" {
+  with_cai_offered(:g2, rita => {
+    set_places(rita, [(:g2, 2)])
+    if each(false, true) { record_answer(rita, 3, :accepted) }
+    expect proposed(rita) == "Bo"
+    expect_refusal(
+      rita,
+      version_of(rita, 3),
+      :g2,
+      "With Cai's place in Grade 1 free, the last free place in Grade 2 would be proposed to the Baker family, which is ahead of this one.",
+    )
+
+    set_places(rita, [(:g2, 3)])
+    move_to(rita, 3, :g2)
+    expect proposed(rita) == "Amy Ben Bo"
+  })
+}
+
+test "the old place goes to the walk, just as if the child had declined" {
+  with_cai_offered(:g3, rita => {
+    set_places(rita, [(:g2, 1), (:g3, 1)])
+    expect proposed(rita) == "Bo"
+    if each(false, true) { move_to(rita, 3, :g2) } else { record_answer(rita, 3, :declined) }
+    expect proposed(rita) == "Amy Ben"
+  })
+}
+
 test "a move can take a place that's proposed to a family behind, or reserved for one" {
   with_families([:mehta, :okafor, :tanaka], [:g1, :g5], (rita, _) => {
     offer(rita, [1])
