@@ -209,7 +209,10 @@ fn Office.take_step(edit self, role: Role, step: Step, today: Int, new_id: Child
       is_registrar and @households[pick % @households.size].withdraw_child(child)
     :move_placed(pick, child, grade) => {
       index = pick % @households.size
-      has_chair = @can_spare(grade, index)
+      var given_up = copy self
+      edit leavers = given_up.households[index].pupils
+      leavers[child % leavers.size].status = :declined
+      has_chair = @can_spare(grade, index) and given_up.can_spare(grade, index)
       edit household = @households[index]
       edit pupil = household.pupils[child % household.pupils.size]
       is_allowed = is_registrar and pupil.is_seated() and pupil.grade != grade and has_chair
@@ -643,5 +646,31 @@ test "they agree as placed children are moved among proposals and reservations" 
     script.push(any_step)
   }
 
+  take_in_both(script)
+}
+
+// Nor is the place that a child leaves often the very one that a family ahead is short of.
+test "they agree as a move frees a place for the families ahead" (
+  ahead: [(BusyGrade, BusyGrade, Bool); 3],
+  counts: [Few; 2],
+) {
+  families_ahead = ahead.map(((first, second, _)) => Applicant {
+    first,
+    siblings: [some(second), none, none],
+    accepts_partial: false,
+  })
+
+  mover = Applicant { first: :pre_k, siblings: [none; 3], accepts_partial: false }
+  var script = opening_steps(families_ahead + [mover], [1, 0, 0])
+  script.push((:registrar, :offer([true; 4], 5)))
+  for i, (_, _, reserves) in ahead {
+    if reserves { script.push((:registrar, :reserve(i, 12))) }
+  }
+
+  for i, count in counts {
+    script.push((:registrar, :set_places(busy_grades[i + 1], count)))
+  }
+
+  script.push((:registrar, :move_placed(3, 0, each(Grade.kg1, Grade.kg2))))
   take_in_both(script)
 }

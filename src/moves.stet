@@ -51,6 +51,19 @@ export mutation move_child(
     every it: Grade { db.room(it) >= due_ahead(turns, number, it) }
   }
 
+  // Every family ahead is proposed, and reserves, just what it would if the child had simply given
+  // up its old place.
+  claim if succeeds and db.turns(school_day(tx.now)) returns now {
+    every left: Grade {
+      if db.room(left) > (old db).room(left)
+          and (old db).turns_with_one_more(left, school_day(tx.now)) returns given_up {
+        every i, turn in given_up {
+          turn.family.number >= number or (i < now.size and now[i].fares_as(turn))
+        }
+      }
+    }
+  }
+
   // If there's a place to spare, the registrar is never refused.
   claim if (old db).families.row(number) is some(was)
       and was.revision == seen.value.revision

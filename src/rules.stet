@@ -241,7 +241,8 @@ pub fn keeps_time_to_answer(was: Family, now: Family) -> Bool {
 }
 
 // Whether each family that has gained a place has just what the walk proposed for it, or has had
-// one child moved to a place that no family ahead was due.
+// one child moved to a place that no family ahead was due, either before or once the old one's
+// free.
 fn State.follows_walk(self, before: State, today: time.Date) -> Bool {
   turns = before.turns(today)
   @families.all_changes(before.families, (number, old_family, new_family) => {
@@ -252,6 +253,11 @@ fn State.follows_walk(self, before: State, today: time.Date) -> Bool {
         and Grade.all.any(
           grade => is_one_move(was, now, grade)
             and @free_in(grade) >= used_ahead(turns, number, grade)
+            and Grade.all.all(
+              left => places_held(now.children, left) >= places_held(was.children, left)
+                or @free_in(grade)
+                  >= used_ahead(before.turns_with_one_more(left, today), number, grade)
+            )
         ))
   })
 }

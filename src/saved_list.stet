@@ -57,6 +57,11 @@ pub fn State.vacancies(self) -> Vacancies {
   free
 }
 
+// The walk as it would be if a child gave up a place in this grade.
+pub fn State.turns_with_one_more(self, grade: Grade, today: time.Date) -> List<Turn> {
+  walk(@listed_families(), @vacancies().with_one_more(grade), today)
+}
+
 // The walk down the saved list.
 pub fn State.turns(self, today: time.Date) -> List<Turn> {
   claim @has_list(result.map(turn => turn.family))

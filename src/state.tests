@@ -283,6 +283,19 @@ test "a move is of one child who keeps its status, to a place that no family ahe
   })) == rule
 }
 
+test "nor is it to a place that a family ahead is due once the old one is free" {
+  // The second family is short of a place in Grade 5, which the fifth family holds.
+  var before = school()
+  before.places.put(Int(Grade.g5), 1)
+  before.families.put(2, family_of(2, [:g5, :g6]))
+  before.families.put(5, family_of(5, [:g5], status: each(Status.offered, Status.accepted)))
+  before.places.put(Int(Grade.g6), 1)
+  expect broken_rule(:admin, before: before, db => set_grade(edit db, 5, :g6))
+    == "a place is only given as the walk proposes, or by a move in turn"
+  before.places.put(Int(Grade.g6), 2)
+  expect broken_rule(:admin, before: before, db => set_grade(edit db, 5, :g6)) is none
+}
+
 // The rule that's broken if Grade 2's place is offered to the third family, whose earlier offer was
 // due on day 10 and now has the status `earlier`.
 fn broken_by_deadline(earlier: Status, day: time.DayNumber?) -> Text? {

@@ -107,6 +107,13 @@ pub spec fn Turn.overtakes(self, ahead: Turn) -> Bool {
   }
 }
 
+// The same family is proposed the same places in both turns, and reserves the same.
+pub spec fn Turn.fares_as(self, other: Turn) -> Bool {
+  @family == other.family and @children == other.children and every grade: Grade {
+    @places_reserved(grade) == other.places_reserved(grade)
+  }
+}
+
 // The children who were waiting, and now have an offer.
 pub spec fn newly_offered(was: [Child], now: [Child]) -> [Child] {
   range_list(0, min(was.size, now.size))
