@@ -1,7 +1,7 @@
 # Notes
 
 ## Open questions about the spec
-- **May a placed child be moved ahead of its family's turn?** The ticket says "to any other grade", and doesn't name rules 2, 5 and 10, so those stand. A move is refused if the new grade is full, or if all its free places are proposed to, or reserved for, families ahead. Rules 5 and 10 say "offered", and they're applied to a child who has accepted too, since recording the acceptance first would otherwise get round them.
+There are none.
 
 ## Rules that must always hold
 1. A family that wants to stay together is offered every place at once, or none.
@@ -18,7 +18,8 @@
 12. No place is reserved once its reservation has ended or lapsed.
 13. A child who is moved to another grade holds exactly one place, before and after.
 14. Moving a child changes no other child, no deadline and no family's position.
-15. Each person does only their own job:
+15. A move leaves every family ahead just what it would be proposed, or would reserve, had the child simply given up its old place.
+16. Each person does only their own job:
 
 | Who | May |
 |-|-|
@@ -61,9 +62,10 @@
 ### Moving a child to another grade
 - From a family's page, the registrar can move one child who has an offer or has accepted, by choosing another grade and confirming. That goes for an all-or-none family too, and for one that's off the list. It's refused if the family has changed since it was shown.
 - The child stays offered or accepted, and an open offer keeps its deadline, even one that has passed. The old place is free at once. If the child later waits again, it's for the new grade.
-- The new grade needs a free place that isn't proposed to, or reserved for, a family ahead. That goes by the list as it stands before the move, while the child still holds its old place. A family that's off the list has its original turn.
+- A child, offered or accepted, is only moved in its family's turn. The new grade needs a free place that isn't proposed to, or reserved for, a family ahead, both as the list stands and with the child's old place counted as free. A family that's off the list has its original turn.
+- The old place goes to the walk as usual. If it lets a family fit, a later one can lose its proposal in another grade, as it would after a decline.
 - The move can take a place that's proposed to, or reserved for, a family behind, or proposed to the child's own waiting sibling.
-- A refusal says why, and saves nothing. It names the family ahead that would have lost the place.
+- A refusal says why, and saves nothing. It names the family ahead that would have lost the place. If the grade has none to spare as the list stands, that's the reason given.
 - The history gets one line, with the child and both grades.
 
 ### Reservations

@@ -16,7 +16,7 @@ Sign in, set the numbers under **Places**, and invite a registrar and some offic
   - A child can be entered in a second application, at the end of the list, under another spelling or another email address.
 - **Names are compared by one simple rule,** for children and accounts alike. Case and spaces don't count, and I, İ, ı and i are one letter. Other accents, hyphens and spellings make another name, as do look-alike letters of another alphabet, so "Zoë" isn't "Zoe", and "Аdmin" with a Cyrillic А isn't "Admin". A pair that's already saved isn't pointed out, and that child can hold two places until someone withdraws or mends one of its applications.
 - **A reservation can keep places empty** for up to a year at a time, while the family waits for a grade that may never open. The Offers screen lists them all. An officer can end one by withdrawing or correcting the family, and only the registrar can start it again.
-- **A child can only be moved in its family's turn.** The new grade needs a free place that isn't proposed to, or reserved for, a family ahead. A family behind can lose its proposal or its reserved place to the move. So can a family ahead, if the old place lets an even earlier family fit. The dialog names neither.
+- **A child can only be moved in its family's turn.** The new grade needs a free place that isn't proposed to, or reserved for, a family ahead, either now or once the old place is free. A family behind can lose its proposal or its reserved place to the move. A family ahead can only lose what it would if the child had declined, when the old place lets an even earlier family fit. The dialog names neither.
 - **A family can't be erased.** One that's withdrawn leaves the list, but its application, its contact details and its history stay, and everyone who signs in can read them. A correction can type over the contact details, but not over the names in the history.
 
 ## What's proved
@@ -26,7 +26,7 @@ Here "the registrar" includes admins. "The walk" is the app's pass down the list
 - No grade has more children offered or accepted than it has places.
 - The children of an all-or-none family always have the same status, so they're offered every place at once, or none.
 - A family gains a place in a grade in just two ways. It's offered exactly what the walk proposes, or one of its children who holds a place is moved there.
-- A child who is moved there keeps its status, and that grade is left with at least as many free places as were proposed to, or reserved for, the families ahead.
+- A child who is moved there keeps its status, and that grade is left with at least as many free places as were proposed to, or reserved for, the families ahead, and as would be with the child's old place free.
 - A family that gains a place while it has an open offer keeps its deadline, or gets a later one.
 - A family only has a reservation while it's all or none, with two or more children who are all waiting.
 - Only the registrar starts a reservation or changes its last day. An officer can only end one by changing the family so that it can't have one, as a withdrawal does.
@@ -50,7 +50,7 @@ These are proved of what the server does today, from the saved data to what it a
 - **An answer** changes just the children in the offer, so a waiting sibling stays waiting. If the offer is taken back, they wait again. Unless it's accepted, all of its places are free again. The registrar can always accept, decline or take back an open offer that they've just seen.
 - **"One more place"** lists just the grades where it would give some family a proposal that brings it to two places or more, with the largest gain first. It names just the children who would gain or lose a proposal, with the right total. Adding the place changes the list in just that way.
 - **Withdrawing one child** is only done to a child who has accepted. It frees that child's place and no other, and changes no sibling and no deadline.
-- **Moving a child** changes just the grade of one child who is offered or accepted. No status, sibling, deadline or position changes. The old grade has one more free place, and the new one has one fewer. The registrar can always move such a child, in a family that they've just seen, if the new grade has a free place beyond those proposed to, or reserved for, the families ahead.
+- **Moving a child** changes just the grade of one child who is offered or accepted. No status, sibling, deadline or position changes. The old grade has one more free place, and the new one has one fewer. Every family ahead is then proposed, and reserves, just what it would had the child simply given up its old place. The registrar can always move such a child, in a family that they've just seen, if the new grade has a free place beyond those proposed to, or reserved for, the families ahead, both now and with the old place free.
 - **Putting back** changes just the children whom the registrar chose, so a sibling's decline stands.
 - **A correction** gives and frees no place.
 - **A family that has changed since it was shown** can't be made an offer, or have an answer recorded, a child moved, one child withdrawn or its reservation changed. The same check for withdrawing a whole family, putting back, moving a deadline and correcting isn't proved.

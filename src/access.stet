@@ -4,6 +4,7 @@ import time
 import server/backend { Tx, User }
 import server/private_rows
 import ../share/family { Family, Version }
+import ../share/grades { Grade }
 import ./roles { Role }
 import ./state { Contact, State }
 import ./walk { Turn }
@@ -73,6 +74,10 @@ pub fn families(db: State, _user: User) -> List<Family> { db.families.all().valu
 pub fn listed_families(db: State, _user: User) -> List<Family> { db.listed_families() }
 
 pub fn turns(db: State, _user: User, today: time.Date) -> List<Turn> { db.turns(today) }
+
+pub fn turns_with_one_more(db: State, _user: User, grade: Grade, today: time.Date) -> List<Turn> {
+  db.turns_with_one_more(grade, today)
+}
 
 pub fn family(db: State, _user: User, number: Int) -> Family {
   claim succeeds == (db.families.row(number) is not none)

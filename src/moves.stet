@@ -6,7 +6,7 @@ import ../share/family { Child, ChildId, Family, Version, places_held }
 import ../share/grades { Grade }
 import ./access
 import ./roles { Role }
-import ./state { State }
+import ./state { State, those_ahead_lose_nothing }
 import ./walk { Turn, due_ahead, due_ahead_is_a_part, used_ahead }
 
 // The child stays offered or accepted, and gives up its old place for one in the new grade.
@@ -64,14 +64,21 @@ export mutation move_child(
     }
   }
 
-  // If there's a place to spare, the registrar is never refused.
+  // If there's a place to spare, both now and once the old one is free, the registrar is never
+  // refused.
   claim if (old db).families.row(number) is some(was)
       and was.revision == seen.value.revision
       and tx.role >= Role.registrar.rank()
       and (any it in was.children { it.id == child_id and it.status is :offered | :accepted })
       and (every it in was.children { it.id != child_id or it.grade != grade })
       and (old db).turns(school_day(tx.now)) returns turns
-      and (old db).room(grade) > due_ahead(turns, number, grade) {
+      and (old db).room(grade) > due_ahead(turns, number, grade)
+      and every it in was.children {
+        if it.id == child_id
+            and (old db).turns_with_one_more(it.grade, school_day(tx.now)) returns given_up {
+          (old db).room(grade) > due_ahead(given_up, number, grade)
+        }
+      } {
     succeeds
   }
 
@@ -90,8 +97,26 @@ export mutation move_child(
     due_ahead_is_a_part(turns, number, it)
   }
 
-  if db.free_in(grade) <= used_ahead(turns, saved.number, grade) {
-    fail calls.invalid(why_no_place(turns, saved.number, grade))
+  free = db.free_in(grade)
+  if free <= used_ahead(turns, saved.number, grade) {
+    due = last_due(turns, saved.number, grade)
+      else fail calls.invalid("{grade.label} has no free place.")
+    fail calls.invalid("The last free place in {grade.label} is {due}.")
+  }
+
+  // The old place may let a family ahead fit, which changes who is due the new grade's places.
+  once_free = access.turns_with_one_more(db, user, child.grade, school_day(tx.now))
+  prove every it: Grade {
+    due_ahead(once_free, number, it) <= db.room(it) + if it == child.grade { 1 } else { 0 }
+  } by {
+    due_ahead_is_a_part(once_free, number, it)
+  }
+
+  if free <= used_ahead(once_free, saved.number, grade) {
+    due = last_due(once_free, saved.number, grade) else panic("a family ahead uses the free places")
+    fail calls.invalid(
+      "With {child.name}'s place in {child.grade.label} free, the last free place in {grade.label} would be {due}."
+    )
   }
 
   var family = copy saved
@@ -102,14 +127,20 @@ export mutation move_child(
   }
 
   db.save_family(tx, family, "Moved {child.name} from {child.grade.label} to {grade.label}.")
+  prove every it: Grade {
+    change = if it == child.grade { 1 } else if it == grade { -1 } else { 0 }
+    db.room(it) == (old db).room(it) + change
+  }
+
+  proof those_ahead_lose_nothing(old db, db, number, child.grade, school_day(tx.now))
 }
 
 // Of the families ahead that are due a place in the grade, the last is the one that would lose it.
-fn why_no_place(turns: [Turn], number: Int, grade: Grade) -> Text {
-  last = turns.last_where(
+fn last_due(turns: [Turn], number: Int, grade: Grade) -> Text? {
+  last = try turns.last_where(
     it => it.family.number < number and it.proposed_in(grade) + it.reserved_in(grade) > 0
-  ) else return "{grade.label} has no free place."
+  )
 
   how = if last.is_reserving { "reserved for" } else { "proposed to" }
-  "The last free place in {grade.label} is {how} the {last.family.name} family, which is ahead of this one."
+  "{how} the {last.family.name} family, which is ahead of this one"
 }

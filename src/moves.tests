@@ -174,12 +174,34 @@ test "a place that a family ahead can't use is only kept from a move while it's 
   })
 }
 
-test "a family ahead that would need both the old place and the new doesn't stop a move" {
+test "a family ahead that would need both the old place and the new stops a move" {
   with_families([:haddad, :mehta], [:g5], (rita, _) => {
     offer(rita, [2])
     set_places(rita, [(:g1, 1)])
-    move_to(rita, 2, :g1)
-    expect listed(rita) == ["1 Haddad:", "2 Mehta:"] and free_in(rita, [:g1, :g5]) == [0, 1]
+    expect_refusal(
+      rita,
+      version_of(rita, 2),
+      :g1,
+      "With Diya's place in Grade 5 free, the last free place in Grade 1 would be proposed to the Haddad family, which is ahead of this one.",
+    )
+  })
+}
+
+test "so does one that would reserve the new place, once the old one had gone to another" {
+  at_empty_school((rita, omar) => {
+    enter(omar, "Adams", [("Amy", :g1), ("Ben", :g2)])
+    enter(omar, "Baker", [("Bo", :g2), ("Bea", :g9)])
+    enter(omar, "Chen", [("Cai", :g1)])
+    set_places(rita, [(:g1, 1)])
+    offer(rita, [3])
+    set_places(rita, [(:g2, 2)])
+    reserve(rita, 2)
+    expect_refusal(
+      rita,
+      version_of(rita, 3),
+      :g2,
+      "With Cai's place in Grade 1 free, the last free place in Grade 2 would be reserved for the Baker family, which is ahead of this one.",
+    )
   })
 }
 

@@ -19,6 +19,29 @@ pub spec fn State.has_list(self, listed: [Family]) -> Bool {
     }
 }
 
+// A change to one family leaves the list ahead of it as it was, here as far as `was[last]`.
+pub proof fn list_ahead_is_unchanged(
+  before: State,
+  after: State,
+  was: [Family],
+  now: [Family],
+  number: Int,
+  last: Size,
+) {
+  require before.has_list(was) and after.has_list(now) and after.changes_only_family(before, number)
+  require last < was.size and was[last].number < number
+  claim last < now.size and every i in 0..=last { identical(now[i], was[i]) }
+
+  if last > 0 {
+    list_ahead_is_unchanged(before, after, was, now, number, last - 1)
+  }
+
+  prove any it in now { it.number == was[last].number }
+  prove last < now.size and now[last].number <= was[last].number
+  prove any it in was { it.number == now[last].number }
+  prove now[last].number == was[last].number
+}
+
 pub fn State.listed_families(self) -> List<Family> {
   claim @has_list(result)
   claim every family in result { not family.is_split() }
@@ -59,7 +82,72 @@ pub fn State.vacancies(self) -> Vacancies {
 
 // The walk as it would be if a child gave up a place in this grade.
 pub fn State.turns_with_one_more(self, grade: Grade, today: time.Date) -> List<Turn> {
+  claim @has_list(result.map(turn => turn.family))
+  claim every turn in result { turn.gives_its_due() and turn.reserves_when_due(today) }
+  claim every it: Grade {
+    result.sum(turn => turn.places_used(it)) <= @room(it) + if it == grade { 1 } else { 0 }
+  }
+
+  claim every i, turn in result {
+    every it: Grade {
+      extra = if it == grade { 1 } else { 0 }
+      turn.free.of(it) == @room(it) + extra - result[..i].sum(ahead => ahead.places_used(it))
+    }
+  }
+
   walk(@listed_families(), @vacancies().with_one_more(grade), today)
+}
+
+// If one family has given up a place in the grade `left`, and taken only what those ahead can
+// spare, they fare as if it had taken nothing.
+pub proof fn those_ahead_lose_nothing(
+  before: State,
+  after: State,
+  number: Int,
+  left: Grade,
+  today: time.Date,
+) {
+  require after.changes_only_family(before, number)
+  require if before.turns_with_one_more(left, today) returns given_up {
+    every grade: Grade {
+      due_ahead(given_up, number, grade)
+        <= after.room(grade)
+        <= before.room(grade) + if grade == left { 1 } else { 0 }
+    }
+  }
+
+  claim if before.turns_with_one_more(left, today) returns given_up
+      and after.turns(today) returns now {
+    every i, turn in given_up {
+      turn.family.number >= number or (i < now.size and now[i].fares_as(turn))
+    }
+  }
+
+  if before.turns_with_one_more(left, today) returns given_up and after.turns(today) returns now {
+    prove every i, turn in given_up {
+      turn.family.number >= number or (i < now.size and now[i].fares_as(turn))
+    } by {
+      if turn.family.number < number {
+        list_ahead_is_unchanged(
+          before,
+          after,
+          before.listed_families(),
+          after.listed_families(),
+          number,
+          i,
+        )
+        those_ahead_fare_the_same(
+          given_up,
+          now,
+          before.vacancies().with_one_more(left),
+          after.vacancies(),
+          today,
+          number,
+          i + 1,
+        )
+      }
+    }
+  }
 }
 
 // The walk down the saved list.

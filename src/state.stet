@@ -13,7 +13,9 @@ import ../share/family { Child, Family, Name, places_held }
 import ../share/grades { Grade, PlaceCount }
 import ./names { is_same_name }
 import ./roles { Role }
-import ./walk { Turn, Vacancies, stays_together, used_ahead, walk }
+import ./walk {
+  Turn, Vacancies, due_ahead, stays_together, those_ahead_fare_the_same, used_ahead, walk,
+}
 
 // A form shows the message that follows each `where`.
 pub type UserName = Text

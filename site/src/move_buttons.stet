@@ -44,7 +44,7 @@ pub view MoveChildButtons(family: Family) {
           "The family doesn't have to answer again, and any deadline stays. The old place is free at once."
         </p>
         <small class="muted">
-          "The new grade needs a free place that isn't proposed to, or reserved for, a family ahead. One further down the list may lose it."
+          "The new grade needs a free place that isn't proposed to, or reserved for, a family ahead, either now or once the old place is free. One further down the list may lose it."
         </small>
         <footer>
           <button class="primary">"Move this child"</button>
