@@ -7,6 +7,7 @@ import ./families
 import ./history
 import ./leaving
 import ./offers { offer }
+import ./reservations { recorded }
 import ./school {
   at_empty_school, at_school, enter_rossi, listed, set_places, statuses, version_of,
 }
@@ -237,6 +238,28 @@ test "an officer can't make the smallest change to an earlier name, but can corr
     saved = omar.send(Server.families.one(1)).details
     expect saved.children == [ChildDetails { id: 0, name: "Ada", grade: :g2 }]
     expect saved.phone == "050 123"
+  })
+}
+
+test "a correction that lists twins in the other order leaves the place with the first" {
+  at_empty_school((rita, omar) => {
+    set_places(rita, [(:g7, 1)])
+    families.enter(omar, "Silva", [("Tia", :g7), ("Tom", :g7)], accepts_partial: true)
+    enter_rossi(omar)
+    correct(omar, 1, it => {
+      it.children.swap(0, 1)
+      it.phone = "050 123"
+    })
+
+    saved = omar.send(Server.families.one(1)).details
+    expect saved.children.map(it => it.name) == ["Tia", "Tom"] and saved.phone == "050 123"
+    expect listed(omar)[0] == "1 Silva: Tia"
+    expect recorded(omar, 1) == ["omar: Changed the contact details or notes."]
+
+    correct(rita, 1, it => it.children.insert(0, ChildDetails { id: 9, name: "Tess", grade: :g7 }))
+    expect omar.send(Server.families.one(1)).details.children.map(it => it.name)
+      == ["Tia", "Tom", "Tess"]
+    expect listed(omar)[0] == "1 Silva: Tia"
   })
 }
 
