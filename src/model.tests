@@ -36,7 +36,8 @@ type Days = Int where 0 <= it <= 12
 
 type Correction =
   | change_mind
-  | add_child(BusyGrade)
+  | add_child(Pick, BusyGrade)  // listed in any position
+  | swap_children(Pick, Pick)
   | remove_child(Pick)
   | move_child(Pick, BusyGrade)
   | rename_child(Pick)
@@ -222,7 +223,7 @@ fn Office.take_step(edit self, role: Role, step: Step, today: Int, new_id: Child
     :put_back(pick, only) => is_registrar and @households[pick % @households.size].put_back(only)
     :correct(pick, correction) => {
       is_newest = pick % @households.size == @households.size - 1
-      if correction is :add_child(_) | :rename_child(_) and not is_registrar and not is_newest {
+      if correction is :add_child(_, _) | :rename_child(_) and not is_registrar and not is_newest {
         return false
       }
 
@@ -296,7 +297,8 @@ fn Household.correct(
 ) -> Bool {
   match correction {
     :change_mind => @accepts_partial = not @accepts_partial
-    :add_child(grade) => {
+    :swap_children(_, _) => return true
+    :add_child(_, grade) => {
       if not @is_listed() { return false }
       @pupils.push(Pupil { id: new_id, name: "Child {new_id}", grade })
     }
@@ -383,8 +385,12 @@ fn call(edit db: State, edit tx: Tx, step: Step, new_id: ChildId) {
       var typed = copy file.details, children: List<ChildDetails> = copy file.details.children
       match correction {
         :change_mind => typed.accepts_partial = not typed.accepts_partial
-        :add_child(grade) =>
-          children.push(ChildDetails { id: new_id, name: "Child {new_id}", grade })
+        :swap_children(first, second) =>
+          children.swap(first % children.size, second % children.size)
+        :add_child(at, grade) => {
+          child = ChildDetails { id: new_id, name: "Child {new_id}", grade }
+          children.insert(at % (children.size + 1), child)
+        }
         :remove_child(pick) => _ = children.remove(pick % children.size)
         :move_child(pick, grade) => children[pick % children.size].grade = grade
         :rename_child(pick) => children[pick % children.size].name = "Child {new_id}"

@@ -83,6 +83,17 @@ pub State is saved_state.Stored {
     )
     proved require kept_children
 
+    // If there's one place for two siblings, it goes to the first.
+    siblings_in_order = families.all_changes(before.families, (_, old_family, new_family) => {
+      was = old_family else return true
+      now = new_family else return true
+      keeps_order(was.children, now.children)
+    })
+
+    kept_siblings =
+      tx.keeps_rule("siblings keep their order, and a new one comes last", siblings_in_order)
+    proved require kept_siblings
+
     same_reservations = families.all_changes(before.families, (_, old_family, new_family) => {
       now = new_family else return true
       now.reserved_until == old_family?.reserved_until
@@ -220,6 +231,24 @@ fn State.has_new_line_about(self, before: State, number: Int) -> Bool {
   claim result == @is_recorded(before, number)
 
   @history.all_with_key(it => it.family, number).keys().any(line => not before.history.has(line))
+}
+
+// Whether every child who was there before has only those ahead of it who already were.
+fn keeps_order(was: [Child], now: [Child]) -> Bool {
+  claim result == every j, child in now {
+    every i in 0..j {
+      not was.any(it => it.id == child.id) or any b, later in was {
+        later.id == child.id and any a in 0..b { was[a].id == now[i].id }
+      }
+    }
+  }
+
+  for i, child in now {
+    at = was.find_last_where(it => it.id == child.id) else continue
+    if not now[..i].all(ahead => was[..at].any(it => it.id == ahead.id)) { return false }
+  }
+
+  true
 }
 
 fn has_stray_reservation(family: Family?) -> Bool {

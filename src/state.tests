@@ -112,7 +112,10 @@ test "only the registrar undoes a decline or a withdrawal" {
   rule = unless_registrar(role, "only the registrar undoes a decline or a withdrawal")
   again = Child { id: 9, name: "Again", grade: :g1 }
   expect broken_rule(role, db => set_status(edit db, each(3, 4), 0, :waiting)) == rule
-  expect broken_rule(role, db => change(edit db, 3, it => { it.children[0] = again })) == rule
+  expect broken_rule(role, db => change(edit db, 3, it => {
+    it.children = [it.children[1], again]
+  })) == rule
+
   expect broken_rule(role, db => change(edit db, 3, it => { it.children[0].name = "Old" })) == rule
   expect broken_rule(role, db => change(edit db, 4, it => it.children.push(again))) == rule
 
@@ -149,6 +152,32 @@ test "an officer only adds or renames a child in the newest application" {
   expect broken_rule(role, db => change(edit db, 2, it => {
     it.children = [Child { ..second, grade: :g2 }]
   })) is none
+}
+
+test "siblings keep their order, and a new one comes last" {
+  var before = school()
+  before.families.put(2, family_of(2, [:g1, :g1, :g1]))
+  children = family_of(2, [:g1, :g1, :g1, :g1]).children  // The last is new.
+  rows: List<(List<Int>, Bool)> = [
+    ([0, 1, 2, 3], true),
+    ([0, 2], true),
+    ([1, 3], true),
+    ([1, 0, 2], false),
+    ([2, 0], false),
+    ([0, 1, 3, 2], false),
+    ([3, 1], false),
+  ]
+  for (order, is_kept) in rows {
+    expected: Text? = if is_kept {
+      none
+    } else {
+      "siblings keep their order, and a new one comes last"
+    }
+
+    expect expected == broken_rule(:admin, before: before, db => change(edit db, 2, it => {
+      it.children = order.map(at => children[at])
+    }))
+  }
 }
 
 test "a family keeps its number, and a new one gets the next" {
