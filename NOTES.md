@@ -19,7 +19,8 @@ There are none.
 13. A child who is moved to another grade holds exactly one place, before and after.
 14. Moving a child changes no other child, no deadline and no family's position.
 15. A move leaves every family ahead just what it would be proposed, or would reserve, had the child simply given up its old place.
-16. Each person does only their own job:
+16. A correction never reorders siblings.
+17. Each person does only their own job:
 
 | Who | May |
 |-|-|
@@ -49,7 +50,7 @@ There are none.
 - When a family declines, the children in that offer leave the list, and any sibling who was still waiting stays. A family that declines a partial offer can instead wait for every place at once, at the same position, unless one of its children has already accepted or left.
 - An offer that's taken back frees its places, and the family waits at the same position.
 - "One more place" lists each grade where one would admit siblings together, or let a child join a sibling. It also names whoever would then be passed over, so the gain can be none, or less. Both of its walks have the reservations in them, and a place that would only be reserved admits nobody.
-- A correction keeps the family's position. It can't remove a child who holds a place or change that child's grade, and its refusal points to the move. Nor can it add a child to a family that's no longer on the list.
+- A correction keeps the family's position, and the children's order, with new ones last. If it only lists them in another order, nothing is saved. It can't remove a child who holds a place or change that child's grade, and its refusal points to the move. Nor can it add a child to a family that's no longer on the list.
 - Once a later application has been entered, whatever has become of it, only the registrar can add a child to a family or change a child's name, even its case or spacing. The form tells an officer so before they type, and a refusal saves nothing. An officer can still remove a waiting child.
 - Only the registrar can rename a child who holds a place, since that could pass the place to another child.
 - Only the registrar can change or remove a child who has declined or been withdrawn, since it could then be entered again in the family's original turn.

@@ -33,7 +33,7 @@ Here "the registrar" includes admins. "The walk" is the app's pass down the list
 - Only the registrar sets the places, sets a deadline or records a decline.
 - Only the registrar gives, confirms or frees a place, or renames or moves a child who holds one.
 - Only the registrar changes or removes a child who has declined or been withdrawn, or brings back a family that has left the list.
-- Only the registrar adds or renames a child in any application but the newest. That doesn't stop an officer from removing a waiting child, changing its grade or changing the siblings' order.
+- Only the registrar adds or renames a child in any application but the newest. That doesn't stop an officer from removing a waiting child or changing its grade.
 - The applications are numbered from 1 with no gaps, and none is removed or renumbered.
 - Each family that changes gets a new line of history, and so does each grade whose places change. A line records the account and the time, and is never altered. Its wording, and the name that's shown for the account, are only tested.
 - Each change to a family raises its revision, a number by which the server can tell that a screen is out of date.

@@ -5,7 +5,7 @@ import ../share/family { Child, Family, names_and_grades }
 import ./access
 import ./details { Details, check_no_duplicate }
 import ./reservations { ending_note }
-import ./state { State }
+import ./state { State, keeps_order }
 
 export mutation save(
   user: User,
@@ -28,9 +28,11 @@ export mutation save(
   saved = access.family(db, user, number)
   previous = Details(saved, access.contact(db, user, number))
   typed = change.over(previous)
-  if typed == previous { return typed }
-
+  typed.check_ids_differ()
   family = corrected(saved, typed)
+  current = Details(family, typed.contact())
+  if current == previous { return current }
+
   check_correction(saved, family)
   access.check_may_correct(db, tx, saved, family)
   check_no_duplicate(db, user, family, typed.contact())
@@ -38,16 +40,23 @@ export mutation save(
   if family.reserved_until is none { line.add(ending_note(saved, tx.now)) }
   db.save_family(tx, family, line)
   db.save_contact(number, typed.contact())
-  typed
+  current
 }
 
-// Each child keeps its saved status, and a new one is waiting. A reservation ends if the family can
-// no longer have one.
+// The children keep their saved order and status, however they're listed, and new ones wait after
+// them. A reservation ends if the family can no longer have one.
 fn corrected(saved: Family, typed: Details) -> Family {
-  children = typed.children.map(child => {
-    status = saved.children.first_where(it => it.id == child.id)?.status else :waiting
-    Child { ..child.waiting(), status }
-  })
+  claim keeps_order(saved.children, result.children)
+
+  var children = List<Child>()
+  for child in saved.children {
+    row = typed.children.first_where(it => it.id == child.id) else continue
+    children.push(Child { ..child, name: row.name, grade: row.grade })
+  }
+
+  for row in typed.children {
+    if not saved.children.any(it => it.id == row.id) { children.push(row.waiting()) }
+  }
 
   family = Family { ..saved, name: typed.name, accepts_partial: typed.accepts_partial, children }
   if family.may_reserve() { family } else { Family { ..family, reserved_until: none } }

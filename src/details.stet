@@ -43,6 +43,14 @@ pub fn Details.contact(self) -> Contact {
 
 pub fn ChildDetails.waiting(self) -> Child { Child { id: @id, name: @name, grade: @grade } }
 
+pub fn Details.check_ids_differ(self) {
+  for i, child in @children {
+    if @children[..i].any(other => other.id == child.id) {
+      fail calls.invalid("{child.name} is in this family twice.")
+    }
+  }
+}
+
 // A child who is entered twice could hold two places. An email address alone doesn't show that two
 // applications are the same, since one relocation agent may write for several families.
 //
@@ -52,9 +60,8 @@ pub fn check_no_duplicate(db: State, user: User, family: Family, contact: Contac
   saved = db.families.get(family.number)?.children else []
   for i, child in family.children {
     if family.children[..i].any(
-      other => other.id == child.id
-        or ((is_fresh(child, saved) or is_fresh(other, saved))
-          and is_same_name(other.name, child.name))
+      other => (is_fresh(child, saved) or is_fresh(other, saved))
+        and is_same_name(other.name, child.name)
     ) {
       fail calls.invalid("{child.name} is in this family twice.")
     }

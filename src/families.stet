@@ -57,6 +57,7 @@ export mutation add(user: User, edit db: State, edit tx: Tx, entered: Details) -
     entered_at: tx.now,
   }
 
+  entered.check_ids_differ()
   check_no_duplicate(db, user, family, entered.contact())
   db.save_family(tx, family, "Added the family to the waiting list.")
   db.save_contact(number, entered.contact())

@@ -60,6 +60,9 @@ test "a child can't be entered twice, but families may share an agent's address"
       and e.message == " lina is already in application 1, with this email address."
     expect enter(omar, "Rossi", [("Gia", :g2), ("GIA", :g3)]) fails e
       and e.message == "GIA is in this family twice."
+    var one_id = details_of("Rossi", [("Gia", :g2), ("Marco", :g3)])
+    one_id.children[1].id = 0
+    expect omar.send(Server.families.add(one_id)) fails e and e.kind is :invalid
     enter(omar, "Haddad", [("Sami", :g2)])
     enter(omar, "Rossi", [("Lina", :g1)])
   })

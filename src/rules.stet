@@ -234,7 +234,7 @@ fn State.has_new_line_about(self, before: State, number: Int) -> Bool {
 }
 
 // Whether every child who was there before has only those ahead of it who already were.
-fn keeps_order(was: [Child], now: [Child]) -> Bool {
+pub fn keeps_order(was: [Child], now: [Child]) -> Bool {
   claim result == every j, child in now {
     every i in 0..j {
       not was.any(it => it.id == child.id) or any b, later in was {
