@@ -1,6 +1,7 @@
 import tasks
 import test_tabs { css }
 import server/scenarios { TestClient, becomes_true }
+import ../share/family { Status }
 import ./answers { record_answer }
 import ./details { ChildDetails }
 import ./families
@@ -315,5 +316,69 @@ test "a new name that races with a later application is only saved if it comes f
         and omar.send(Server.families.one(6)).details == if won[0] { typed } else { seen }
       expect omar.send(Server.history.recent(none)).events[0].family?.name == "Khan"
     })
+  })
+}
+
+// ## A correction that takes a family off the list
+
+// Rossi (Gia in Grade 1 and Marco in Grade 2) accepts a partial offer, and Tanaka (Yuki in Grade 2)
+// is behind. Grade 1 has one place, and Gia has this status.
+fn with_gia(status: Status, scene: fn(TestClient, TestClient)) {
+  at_empty_school((rita, omar) => {
+    families.enter(omar, "Rossi", [("Gia", :g1), ("Marco", :g2)], accepts_partial: true)
+    families.enter(omar, "Tanaka", [("Yuki", :g2)])
+    set_places(rita, [(:g1, 1)])
+    if status is not :waiting { offer(rita, [1]) }
+    if status is :accepted | :withdrawn { record_answer(rita, 1, :accepted) }
+    if status is :declined { record_answer(rita, 1, :declined) }
+    if status is :withdrawn {
+      rita.send(Server.leaving.withdraw_child(version_of(rita, 1), 0))
+    }
+
+    scene(rita, omar)
+  })
+}
+
+const leaving_warning = "Saving this takes the family off the waiting list. Marco (Grade 2) will stay in the application as withdrawn, and only the registrar can undo that."
+
+test "removing the last waiting child is warned of, and can be undone" with test_tabs {
+  with_gia(:accepted, (rita, omar) => {
+    tab = omar.open_tab("/families/1/edit")
+    tab.click("Remove child 2")
+    warnings = tab.texts(css("form [role=alert]"))
+    tab.click("Save")
+    expect statuses(omar, 1) == [:accepted, :withdrawn] and listed(omar) == ["1 Tanaka:"]
+    expect warnings == [leaving_warning]
+    expect recorded(omar, 1).last()
+      == "omar: Withdrew Marco (Grade 2), which took the family off the list."
+
+    desk = rita.open_tab("/families/1")
+    desk.click("Put back on the list")
+    desk.click("Put them back")
+    set_places(rita, [(:g2, 1)])
+    expect listed(rita) == ["1 Rossi: Marco", "2 Tanaka:"]
+  })
+}
+
+test "a child is simply removed while its family stays on the list" with test_tabs {
+  status = each(Status.waiting, Status.offered)
+  with_gia(status, (_, omar) => {
+    tab = omar.open_tab("/families/1/edit")
+    tab.click("Remove child 2")
+    expect tab.count(css("form [role=alert]")) == 0
+    tab.click("Save")
+    expect statuses(omar, 1) == [status] and listed(omar)[0].starts_with("1 Rossi:")
+  })
+}
+
+test "a correction can't both take a family off the list and make it all or none" {
+  status = each(Status.accepted, Status.declined, Status.withdrawn)
+  with_gia(status, (_, omar) => {
+    expect correct(omar, 1, it => {
+      _ = it.children.pop()
+      it.accepts_partial = false
+    }) fails e and e.message.starts_with("That would split")
+
+    expect statuses(omar, 1) == [status, :waiting]
   })
 }
