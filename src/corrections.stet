@@ -25,6 +25,16 @@ export mutation save(
       or (now.reserved_until is none and not now.may_reserve())
   }
 
+  // If it takes the family off the list, each child who was waiting is withdrawn, and is otherwise as
+  // it was.
+  claim if (old db).families.row(number) is some(was)
+      and db.families.row(number) is some(now)
+      and not now.is_listed() {
+    every child in was.children {
+      child.status is not :waiting or now.children.has(Child { ..child, status: :withdrawn })
+    }
+  }
+
   saved = access.family(db, user, number)
   previous = Details(saved, access.contact(db, user, number))
   typed = change.over(previous)

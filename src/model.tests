@@ -303,8 +303,12 @@ fn Household.correct(
       @pupils.push(Pupil { id: new_id, name: "Child {new_id}", grade })
     }
     :remove_child(pick) => {
-      pupil = @pupils.remove(pick % @pupils.size)
+      at = pick % @pupils.size
+      pupil = @pupils.remove(at)
       if pupil.is_seated() or (pupil.is_gone() and not is_registrar) { return false }
+      if pupil.status is :waiting and not @pupils.is_empty() and not @is_listed() {
+        @pupils.insert(at, Pupil { ..pupil, status: :withdrawn })
+      }
     }
     :move_child(pick, grade) => {
       edit pupil = @pupils[pick % @pupils.size]
@@ -678,5 +682,23 @@ test "they agree as a move frees a place for the families ahead" (
   }
 
   script.push((:registrar, :move_placed(3, 0, each(Grade.kg1, Grade.kg2))))
+  take_in_both(script)
+}
+
+// Nor do they often remove the last child who keeps a family on the list.
+test "they agree as the siblings of children who have answered are removed and put back" (
+  first: [Applicant; 2],
+  counts: [Few; 3],
+  given: [Answer; 2],
+  rounds: [(Role, Pick, Pick, Bool); 8],
+) {
+  var script = opening_steps(first.map(it => Applicant { ..it, accepts_partial: true }), counts)
+  script.push((:registrar, :offer([true; 4], 0)))
+  for i, answer in given { script.push((:registrar, :answer(i, answer))) }
+  for (role, family, child, is_undone) in rounds {
+    script.push((role, :correct(family, :remove_child(child))))
+    if is_undone { script.push((:registrar, :put_back(family, child))) }
+  }
+
   take_in_both(script)
 }

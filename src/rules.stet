@@ -67,6 +67,22 @@ pub State is saved_state.Stored {
     )
     proved require kept_leavers
 
+    // So that the registrar can put them back, in the family's original turn.
+    leavers_stay = families.all_changes(before.families, (_, old_family, new_family) => {
+      was = old_family else return true
+      now = new_family else return true
+      now.is_listed()
+        or was.children.all(
+          child => child.status is not :waiting or now.children.any(it => it.id == child.id)
+        )
+    })
+
+    kept_waiters = tx.keeps_rule(
+      "a family that leaves the list keeps the children who were waiting",
+      leavers_stay,
+    )
+    proved require kept_waiters
+
     // A new name may be another child's, who would go ahead of everyone who has applied since.
     no_newcomers = families.all_changes(before.families, (number, old_family, new_family) => {
       was = old_family else return true

@@ -126,6 +126,19 @@ test "only the registrar undoes a decline or a withdrawal" {
     is none
 }
 
+test "a family that leaves the list keeps the children who were waiting" {
+  (role, rule) = (
+    each(Role.officer, Role.admin),
+    "a family that leaves the list keeps the children who were waiting",
+  )
+  expect broken_rule(role, db => change(edit db, 3, it => it.children.truncate(1))) == rule
+  expect broken_rule(role, db => set_status(edit db, 3, 1, :withdrawn)) is none
+  expect broken_rule(role, db => change(edit db, 2, it => it.children.truncate(1))) is none
+  expect broken_rule(role, db => change(edit db, 2, it => {
+    it.children = [Child { ..it.children[0], status: :withdrawn }]
+  })) == rule
+}
+
 test "an officer only adds or renames a child in the newest application" {
   role = each(Role.officer, Role.registrar)
   rule = unless_registrar(role, "an officer only adds or renames a child in the newest application")
