@@ -19,7 +19,7 @@ There are none.
 13. A child who is moved to another grade holds exactly one place, before and after.
 14. Moving a child changes no other child, no deadline and no family's position.
 15. A move leaves every family ahead just what it would be proposed, or would reserve, had the child simply given up its old place.
-16. A correction never reorders siblings.
+16. A correction never reorders siblings, or erases a waiting child in taking its family off the list.
 17. Each person does only their own job:
 
 | Who | May |
@@ -51,6 +51,7 @@ There are none.
 - An offer that's taken back frees its places, and the family waits at the same position.
 - "One more place" lists each grade where one would admit siblings together, or let a child join a sibling. It also names whoever would then be passed over, so the gain can be none, or less. Both of its walks have the reservations in them, and a place that would only be reserved admits nobody.
 - A correction keeps the family's position, and the children's order, with new ones last. If it only lists them in another order, nothing is saved. It can't remove a child who holds a place or change that child's grade, and its refusal points to the move. Nor can it add a child to a family that's no longer on the list.
+- When a correction takes a family off the list, the waiting children that it removes stay in the application as withdrawn, with the names and grades that they had. The form warns of that first, and the history names them. The registrar can then put them back, or remove them for good. If that correction also makes the family all or none, it's refused as a split, even where the other children are withdrawn too.
 - Once a later application has been entered, whatever has become of it, only the registrar can add a child to a family or change a child's name, even its case or spacing. The form tells an officer so before they type, and a refusal saves nothing. An officer can still remove a waiting child.
 - Only the registrar can rename a child who holds a place, since that could pass the place to another child.
 - Only the registrar can change or remove a child who has declined or been withdrawn, since it could then be entered again in the family's original turn.

@@ -50,6 +50,13 @@ pub fn Family.has(self, status: Status) -> Bool { @children.any(child => child.s
 // A family with an open offer is still on the list, since the offer may be taken back.
 pub fn Family.is_listed(self) -> Bool { @has(:waiting) or @has(:offered) }
 
+// Whether a correction that keeps just these children would remove all who are waiting, and so take
+// the family off the list. An id that the family doesn't have is a new child's.
+pub fn Family.leaves_list_keeping(self, kept: [ChildId]) -> Bool {
+  @has(:waiting)
+    and kept.all(id => @children.any(it => it.id == id and it.status is not :waiting | :offered))
+}
+
 pub fn Family.children_who(self, status: Status) -> List<Child> {
   @children.filter(child => child.status == status)
 }

@@ -3,7 +3,7 @@ import calls { Edit }
 import server/backend { Tx, User }
 import ../share/family { Child, Family, names_and_grades }
 import ./access
-import ./details { Details, check_no_duplicate }
+import ./details { ChildDetails, Details, check_no_duplicate }
 import ./reservations { ending_note }
 import ./state { State, keeps_order }
 
@@ -25,8 +25,8 @@ export mutation save(
       or (now.reserved_until is none and not now.may_reserve())
   }
 
-  // If it takes the family off the list, each child who was waiting is withdrawn, and is otherwise as
-  // it was.
+  // If it takes the family off the list, each child who was waiting is withdrawn, and is otherwise
+  // as it was.
   claim if (old db).families.row(number) is some(was)
       and db.families.row(number) is some(now)
       and not now.is_listed() {
@@ -41,7 +41,7 @@ export mutation save(
   typed.check_ids_differ()
   family = corrected(saved, typed)
   current = Details(family, typed.contact())
-  if current == previous { return current }
+  if family == saved and current == previous { return current }
 
   check_correction(saved, family)
   access.check_may_correct(db, tx, saved, family)
@@ -54,14 +54,19 @@ export mutation save(
 }
 
 // The children keep their saved order and status, however they're listed, and new ones wait after
-// them. A reservation ends if the family can no longer have one.
+// them. If removing those who are waiting takes the family off the list, they stay as withdrawn, so
+// that it can be undone. A reservation ends if the family can no longer have one.
 fn corrected(saved: Family, typed: Details) -> Family {
   claim keeps_order(saved.children, result.children)
 
+  is_leaving = saved.leaves_list_keeping(typed.children.map(it => it.id))
   var children = List<Child>()
   for child in saved.children {
-    row = typed.children.first_where(it => it.id == child.id) else continue
-    children.push(Child { ..child, name: row.name, grade: row.grade })
+    if typed.children.first_where(it => it.id == child.id) is some(row) {
+      children.push(Child { ..child, name: row.name, grade: row.grade })
+    } else if is_leaving and child.status is :waiting {
+      children.push(Child { ..child, status: :withdrawn })
+    }
   }
 
   for row in typed.children {
@@ -86,7 +91,9 @@ fn check_correction(saved: Family, family: Family) {
     )
   }
 
-  if family.is_split() {
+  // Even if its other children are withdrawn too, since they'd then have to be put back together.
+  has_left_list = saved.is_listed() and not family.is_listed()
+  if family.is_split() or (has_left_list and not family.accepts_partial) {
     fail calls.invalid(
       "That would split an all-or-none family, since its children wouldn't all stand alike. Ask the registrar to return them to waiting first."
     )
@@ -99,9 +106,15 @@ fn describe(saved: Family, family: Family, is_contact_changed: Bool) -> Text {
     changes.push("Changed the name from {saved.name} to {family.name}.")
   }
 
-  if family.children != saved.children {
+  if family.children.map(ChildDetails.new) != saved.children.map(ChildDetails.new) {
     (previous, current) = (names_and_grades(saved.children), names_and_grades(family.children))
     changes.push("Changed the children from {previous} to {current}.")
+  }
+
+  if saved.is_listed() and not family.is_listed() {
+    changes.push(
+      "Withdrew {names_and_grades(saved.children_who(:waiting))}, which took the family off the list."
+    )
   }
 
   if family.accepts_partial != saved.accepts_partial {

@@ -1,7 +1,10 @@
 import tasks
 import test_tabs { css }
 import server/scenarios { TestClient, becomes_true }
+import ../share/answer { Answer }
 import ../share/family { Status }
+import ../share/grades { Grade }
+import ./account { signed_in }
 import ./answers { record_answer }
 import ./details { ChildDetails }
 import ./families
@@ -380,5 +383,65 @@ test "a correction can't both take a family off the list and make it all or none
     }) fails e and e.message.starts_with("That would split")
 
     expect statuses(omar, 1) == [status, :waiting]
+  })
+}
+
+test "only the registrar removes the withdrawn child for good" with test_tabs {
+  status = each(Status.accepted, Status.declined)
+  with_gia(status, (rita, omar) => {
+    tab = rita.open_tab("/families/1/edit")
+    tab.click("Remove child 2")
+    tab.click("Save")
+    expect correct(omar, 1, it => { _ = it.children.pop() }) fails e and e.kind is :forbidden
+
+    // The form starts from what was saved, so an unrelated correction leaves him there.
+    tab.click("Edit")
+    tab.type("Phone", "050 123")
+    tab.click("Save")
+    expect statuses(rita, 1) == [status, :withdrawn]
+
+    tab.click("Edit")
+    tab.click("Remove child 2")
+    expect tab.count(css("form [role=alert]")) == 0
+    tab.click("Save")
+    expect statuses(rita, 1) == [status]
+  })
+}
+
+test "the warning follows the form and the family" with test_tabs {
+  with_gia(:offered, (rita, _) => {
+    tab = rita.open_tab("/families/1/edit")
+    tab.click("Remove child 2")
+    record_answer(signed_in("admin"), 1, :accepted)
+    expect becomes_true(15s, () => tab.is_visible(leaving_warning))
+
+    // A new child keeps the family on the list.
+    tab.click("Add a child")
+    expect not tab.is_visible(leaving_warning)
+    tab.type("Name of child 2", "Leo")
+    tab.type("Grade of child 2", "KG 1")
+    tab.click("Save")
+    expect tab.texts(css(".child")) == ["Gia G1", "Leo KG1"]
+  })
+}
+
+test "every waiting child is withdrawn in its own position, and the rest of the correction is saved" {
+  at_empty_school((rita, omar) => {
+    children: List<(Str, Grade)> = [("Ana", :g2), ("Rui", :g1), ("Leo", :g3), ("Eva", :g4)]
+    families.enter(omar, "Silva", children, accepts_partial: true)
+    for (grade, answer) in [(Grade.g1, Answer.accepted), (Grade.g4, Answer.declined)] {
+      set_places(rita, [(grade, 1)])
+      offer(rita, [1])
+      record_answer(rita, 1, answer)
+    }
+
+    seen = rita.send(Server.families.one(1)).details
+    typed = Details { ..seen, children: [seen.children[1]], phone: "050 123" }
+    saved = rita.send(Server.corrections.save(1, Edit.of(seen, typed)))
+    expect saved == Details { ..typed, children: seen.children[..3] }
+    expect rita.send(Server.families.one(1)).details == saved
+    expect statuses(rita, 1) == [:withdrawn, :accepted, :withdrawn]
+    expect recorded(rita, 1).last()
+      == "rita: Changed the children from Ana (Grade 2), Rui (Grade 1), Leo (Grade 3), Eva (Grade 4) to Ana (Grade 2), Rui (Grade 1), Leo (Grade 3). Withdrew Ana (Grade 2), Leo (Grade 3), which took the family off the list. Changed the contact details or notes."
   })
 }

@@ -25,7 +25,7 @@ pub data Details {
 
 pub fn Details.new(family: Family, contact: Contact) -> Details {
   Contact { parent, email, phone, notes } = contact
-  children = family.children.map(it => ChildDetails { id: it.id, name: it.name, grade: it.grade })
+  children = family.children.map(ChildDetails.new)
   Details {
     name: family.name,
     accepts_partial: family.accepts_partial,
@@ -39,6 +39,10 @@ pub fn Details.new(family: Family, contact: Contact) -> Details {
 
 pub fn Details.contact(self) -> Contact {
   Contact { parent: @parent, email: @email, phone: @phone, notes: @notes }
+}
+
+pub fn ChildDetails.new(child: Child) -> ChildDetails {
+  ChildDetails { id: child.id, name: child.name, grade: child.grade }
 }
 
 pub fn ChildDetails.waiting(self) -> Child { Child { id: @id, name: @name, grade: @grade } }

@@ -184,6 +184,14 @@ test "applications with a saved pair can be corrected, and mended one name at a 
   expect db.history.size() == 6
 }
 
+test "the waiting one of a saved pair can be removed once the other has accepted" {
+  var db = saved_with_pairs()
+  mend(edit db, 1, it => { _ = it.children.pop() })
+  _ = db.families.update(1, it => { it.children[0].status = :accepted })
+  mend(edit db, 1, it => { _ = it.children.pop() })
+  expect db.families.get(1)?.children.map(it => it.status) == some([:accepted, :withdrawn])
+}
+
 test "a saved pair lets no other in" {
   var db = saved_with_pairs()
   expect mend(edit db, 1, it => { it.children[0].name = "Işik" }) fails calls.CallError(e)

@@ -3,6 +3,7 @@ import drafts
 import editing { Draft }
 import icons { Icon }
 import router
+import ../../share/family { names_and_grades }
 import ../../share/grades { Grade }
 import ../../src/account
 import ../../src/corrections
@@ -71,6 +72,11 @@ view EditFamilyScreen(number: Int) at "/families/{number}/edit" in Shell {
         and (@draft.accepts_partial.value() == true or @draft.children.size == 1) {
       <p class="alert warning" role="alert">
         "Saving this ends the family's reservation, which is only for two or more children who stay together. Undoing the change won't bring it back."
+      </p>
+    }
+    if @file.family.leaves_list_keeping(@draft.children.filter_map(child => child.id.value())) {
+      <p class="alert warning" role="alert">
+        "Saving this takes the family off the waiting list. {names_and_grades(@file.family.children_who(:waiting))} will stay in the application as withdrawn, and only the registrar can undo that."
       </p>
     }
     <drafts.Autosave name="correction"/>
