@@ -34,6 +34,8 @@ Here "the registrar" includes admins. "The walk" is the app's pass down the list
 - Only the registrar gives, confirms or frees a place, or renames or moves a child who holds one.
 - Only the registrar changes or removes a child who has declined or been withdrawn, or brings back a family that has left the list.
 - Only the registrar adds or renames a child in any application but the newest. That doesn't stop an officer from removing a waiting child or changing its grade.
+- Siblings keep their order, and a new one comes after them.
+- A change that takes a family off the list removes none of the children who were waiting.
 - The applications are numbered from 1 with no gaps, and none is removed or renumbered.
 - Each family that changes gets a new line of history, and so does each grade whose places change. A line records the account and the time, and is never altered. Its wording, and the name that's shown for the account, are only tested.
 - Each change to a family raises its revision, a number by which the server can tell that a screen is out of date.
@@ -52,7 +54,7 @@ These are proved of what the server does today, from the saved data to what it a
 - **Withdrawing one child** is only done to a child who has accepted. It frees that child's place and no other, and changes no sibling and no deadline.
 - **Moving a child** changes just the grade of one child who is offered or accepted. No status, sibling, deadline or position changes. The old grade has one more free place, and the new one has one fewer. Every family ahead is then proposed, and reserves, just what it would had the child simply given up its old place. The registrar can always move such a child, in a family that they've just seen, if the new grade has a free place beyond those proposed to, or reserved for, the families ahead, both now and with the old place free.
 - **Putting back** changes just the children whom the registrar chose, so a sibling's decline stands.
-- **A correction** gives and frees no place.
+- **A correction** gives and frees no place. If it takes the family off the list, each child who was waiting is withdrawn, with the same name and grade. The form's warning of that is only tested.
 - **A family that has changed since it was shown** can't be made an offer, or have an answer recorded, a child moved, one child withdrawn or its reservation changed. The same check for withdrawing a whole family, putting back, moving a deadline and correcting isn't proved.
 - **A change to one family** leaves every other family's application, offer and places as they were, and setting the places changes none. What the walk proposes for them can still change. After a move that can happen even to a family ahead, as "Before you rely on it" says.
 

@@ -1,7 +1,8 @@
 // Correcting a family that's already entered. It keeps its position.
 import calls { Edit }
 import server/backend { Tx, User }
-import ../share/family { Child, Family, names_and_grades }
+import ../share/family { Child, Family, names_and_grades, places_held }
+import ../share/grades { Grade }
 import ./access
 import ./details { ChildDetails, Details, check_no_duplicate }
 import ./reservations { ending_note }
@@ -48,6 +49,10 @@ export mutation save(
   check_no_duplicate(db, user, family, typed.contact())
   var line = describe(saved, family, is_contact_changed: typed.contact() != previous.contact())
   if family.reserved_until is none { line.add(ending_note(saved, tx.now)) }
+  prove every grade: Grade {
+    places_held(family.children, grade) == places_held(saved.children, grade)
+  }
+
   db.save_family(tx, family, line)
   db.save_contact(number, typed.contact())
   current
@@ -57,11 +62,34 @@ export mutation save(
 // them. If removing those who are waiting takes the family off the list, they stay as withdrawn, so
 // that it can be undone. A reservation ends if the family can no longer have one.
 fn corrected(saved: Family, typed: Details) -> Family {
+  claim (result.number, result.revision, result.reply_by)
+    == (saved.number, saved.revision, saved.reply_by)
+  claim result.reserved_until == if result.may_reserve() { saved.reserved_until } else { none }
   claim keeps_order(saved.children, result.children)
+  claim result.is_listed() or every child in saved.children {
+    child.status is not :waiting or result.children.has(Child { ..child, status: :withdrawn })
+  }
+
+  // Only a new child can bring a family back to the list.
+  claim saved.is_listed() or every child in result.children {
+    child.status is not :waiting | :offered or not saved.children.any(it => it.id == child.id)
+  }
 
   is_leaving = saved.leaves_list_keeping(typed.children.map(it => it.id))
   var children = List<Child>()
-  for child in saved.children {
+  for at, child in saved.children {
+    invariant keeps_order(saved.children, children)
+    invariant every kept in children { saved.children[..at].any(it => it.id == kept.id) }
+    invariant every done in saved.children[..at] {
+      if typed.children.any(it => it.id == done.id) {
+        any it in children { it.status == done.status }
+      } else {
+        not is_leaving
+          or done.status is not :waiting
+          or children.has(Child { ..done, status: :withdrawn })
+      }
+    }
+
     if typed.children.first_where(it => it.id == child.id) is some(row) {
       children.push(Child { ..child, name: row.name, grade: row.grade })
     } else if is_leaving and child.status is :waiting {
@@ -69,7 +97,13 @@ fn corrected(saved: Family, typed: Details) -> Family {
     }
   }
 
-  for row in typed.children {
+  spec earlier = children
+  for at, row in typed.children {
+    invariant keeps_order(saved.children, children)
+    invariant every it in earlier { children.has(it) }
+    invariant (every done in typed.children[..at] { saved.children.any(it => it.id == done.id) })
+      or children.any(it => it.status is :waiting)
+
     if not saved.children.any(it => it.id == row.id) { children.push(row.waiting()) }
   }
 

@@ -86,6 +86,25 @@ export mutation make(
         and db.is_recorded(old db, number))
   }
 
+  claim every number: Int {
+    if (old db).families.row(number) is some(was) and db.families.row(number) is some(now) {
+      now.children.size == was.children.size
+        and every i, child in was.children { now.children[i].id == child.id }
+    }
+  }
+
+  claim if succeeds and (old db).turns(school_day(tx.now)) returns turns {
+    every number: Int {
+      identical(db.families.row(number), (old db).families.row(number))
+        or ((old db).families.row(number) is some(was)
+          and db.families.row(number) is some(now)
+          and now.revision > was.revision
+          and any turn in turns {
+            turn.family.number == number and now.children == turn.children
+          })
+    }
+  }
+
   access.check_registrar(tx, :make_offers)
   check_deadline(reply_by, tx.now, field: "reply_by")
   chosen = Set.of(seen.value.map(proposal => proposal.number))
