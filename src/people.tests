@@ -1,5 +1,5 @@
 import test_tabs { open_tab }
-import server/scenarios { TestClient, anonymous, checkpoint }
+import server/scenarios { TestClient, anonymous, checkpoint, wait }
 import ./account { mailed_code, signed_in }
 import ./families
 import ./main { play }
@@ -106,5 +106,64 @@ test "a registrar invites an officer, and disables them" with scenarios {
     ann.send(Server.people.set_disabled(bo_id, true))
     expect ann.send(Server.people.list()).any(it => it.name == "cy" and it.is_invited)
     expect bo.send(Server.families.all()) fails e and e.kind is :signed_out
+  })
+}
+
+// ## Invitations whose sender is disabled or demoted
+
+// Returns the code in the link.
+fn send_invitation(staff: TestClient, name: Str, role: Role = :officer) -> Text {
+  since = checkpoint()
+  staff.send(Server.people.invite(name, "{name}@example.com", role))
+  mailed_code(name, since)
+}
+
+fn joins_by(code: Str) -> Bool {
+  status = anonymous().post_call(Server.reset.set_password(code, "a-password")).status()
+  expect status is 200 | 403
+  status == 200
+}
+
+fn names_in_people(staff: TestClient) -> List<Text> {
+  staff.send(Server.people.list()).map(it => it.name).sorted()
+}
+
+test "disabling the registrar ends her unused invitations, and no other" with scenarios, test_tabs {
+  play(() => {
+    ((rita, _), admin) = (invited("rita", :registrar), signed_in("admin"))
+    (ann, bea, cy) =
+      (send_invitation(rita, "ann"), send_invitation(rita, "bea"), send_invitation(admin, "cy"))
+    expect joins_by(bea)
+    tab = admin.open_tab("/people")
+    tab.click("Disable rita@example.com")
+    expect not joins_by(ann)
+    expect not tab.screen().contains("ann@example.com")
+
+    wait(1h)
+    since = checkpoint()
+    anonymous().send(Server.reset.send_link("ann@example.com"))
+    wait(1m)
+    expect since.outgoing_calls("MAIL ann@example.com").is_empty()
+    expect signed_in("bea").send(Server.account.me()).name == "bea" and joins_by(cy)
+
+    tab.click("Enable rita@example.com")
+    expect not joins_by(ann) and names_in_people(admin) == ["Admin", "bea", "cy", "rita"]
+    expect joins_by(send_invitation(admin, "ann"))
+  })
+}
+
+test "a demotion ends them too, whatever role they give, and a promotion doesn't" with scenarios {
+  play(() => {
+    (was, now, given, stays) = each(
+      (Role.registrar, Role.officer, Role.officer, false),
+      (Role.admin, Role.registrar, Role.officer, false),
+      (Role.admin, Role.registrar, Role.admin, false),
+      (Role.registrar, Role.registrar, Role.officer, true),
+      (Role.registrar, Role.admin, Role.officer, true),
+    )
+    ((rita, rita_id), admin) = (invited("rita", was), signed_in("admin"))
+    code = send_invitation(rita, "ann", role: given)
+    admin.send(Server.people.set_role(rita_id, now))
+    expect names_in_people(admin).has("ann") == stays and joins_by(code) == stays
   })
 }
