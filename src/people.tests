@@ -167,3 +167,84 @@ test "a demotion ends them too, whatever role they give, and a promotion doesn't
     expect names_in_people(admin).has("ann") == stays and joins_by(code) == stays
   })
 }
+
+// Which of two senders, or which of two invitees.
+type Either = Int where 0 <= it <= 1
+
+type AccountStep =
+  | invite(Either, Either, Role)
+  | join(Either)
+  | set_role(Either, Role)
+  | set_disabled(Either, Bool)
+  | promote_invitee(Either)
+
+data Sender { id: Text, name: Text, role: Role, is_disabled: Bool = false }
+
+// `sender` is who last sent the link, for as long as that should work.
+data Invitee { name: Text, code: Text = "none", sender: Int? = none, has_joined: Bool = false }
+
+fn take_step(step: AccountStep, edit senders: List<Sender>, edit invitees: List<Invitee>) {
+  admin = signed_in("admin")
+  var loses_rights: Int? = none
+  match step {
+    :invite(from, to, role) => {
+      if senders[from].is_disabled { return }
+      staff = signed_in(senders[from].name)
+      invitees[to].code = send_invitation(
+        staff,
+        invitees[to].name,
+        role: role,
+      ) catch calls.CallError(e) {
+        expect e.status is 403 | 409
+        return
+      }
+
+      invitees[to].sender = from
+    }
+    :join(who) => {
+      edit invitee = invitees[who]
+      expect joins_by(invitee.code) == (invitee.sender is not none)
+      if invitee.sender.take() is not none { invitee.has_joined = true }
+    }
+    :set_role(who, role) => {
+      admin.send(Server.people.set_role(senders[who].id, role))
+      if Int(role) < Int(senders[who].role) { loses_rights = who }
+      senders[who].role = role
+    }
+    :set_disabled(who, is_disabled) => {
+      admin.send(Server.people.set_disabled(senders[who].id, is_disabled))
+      if is_disabled { loses_rights = who }
+      senders[who].is_disabled = is_disabled
+    }
+    :promote_invitee(who) => if invitees[who].sender is not none {
+      admin.send(Server.people.set_role(id_of(admin, invitees[who].name), :admin))
+    }
+  }
+
+  for edit invitee in invitees {
+    if invitee.sender == loses_rights { invitee.sender = none }
+  }
+
+  expect names_in_people(admin).filter(name => invitees.any(it => it.name == name))
+    == invitees.filter(it => it.has_joined or it.sender is not none).map(it => it.name)
+}
+
+test "a link works just while its last sender hasn't been disabled or demoted" (
+  steps: [AccountStep; 6],
+) with scenarios {
+  set_time_limit(2m)
+  play(() => {
+    var senders = List<Sender>()
+    for (name, role) in [("rita", Role.registrar), ("ravi", Role.admin)] {
+      senders.push(Sender { id: invited(name, role).1, name, role })
+    }
+
+    var invitees: List<Invitee> = [Invitee { name: "ann" }, Invitee { name: "bea" }]
+    for who in 0..2 {
+      take_step(:invite(who, who, :officer), edit senders, edit invitees)
+    }
+
+    for step in steps { take_step(step, edit senders, edit invitees) }
+    for who in 0..2 { take_step(:join(who), edit senders, edit invitees) }
+  })
+}
