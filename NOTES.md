@@ -20,7 +20,8 @@ There are none.
 14. Moving a child changes no other child, no deadline and no family's position.
 15. A move leaves every family ahead just what it would be proposed, or would reserve, had the child simply given up its old place.
 16. A correction never reorders siblings, or erases a waiting child in taking its family off the list.
-17. Each person does only their own job:
+17. Nobody joins by an invitation whose sender has since been disabled or demoted, unless it's from before senders were saved.
+18. Each person does only their own job:
 
 | Who | May |
 |-|-|
@@ -59,6 +60,7 @@ There are none.
 - The registrar can withdraw one child who has accepted, after confirming, unless the family has changed since it was shown. Its siblings, any open offer and the family's turn stay as they were. An all-or-none family of two or more first has to be noted as accepting a partial offer.
 - The registrar can undo a decline or a withdrawal, for the children that they choose, or for the whole of an all-or-none family. Those children then wait in the family's original turn, so the families behind move down again.
 - Nobody can be invited under a name that another account has, even a disabled one, since the history shows just names. The admins that the settings add are Admin, Admin 2 and so on.
+- Disabling or demoting someone ends every unused invitation that they were the last to send, whatever role it gives. It goes from People, and its address and name can be invited again. Undoing the change doesn't bring it back. An invitee who asks for a new link keeps the same sender.
 - What's typed about a family stays on the device, through a reload, until it's saved or canceled, or the person signs out.
 
 ### Moving a child to another grade

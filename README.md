@@ -17,6 +17,7 @@ Sign in, set the numbers under **Places**, and invite a registrar and some offic
 - **Names are compared by one simple rule,** for children and accounts alike. Case and spaces don't count, and I, İ, ı and i are one letter. Other accents, hyphens and spellings make another name, as do look-alike letters of another alphabet, so "Zoë" isn't "Zoe", and "Аdmin" with a Cyrillic А isn't "Admin". A pair that's already saved isn't pointed out, and that child can hold two places until someone withdraws or mends one of its applications.
 - **A reservation can keep places empty** for up to a year at a time, while the family waits for a grade that may never open. The Offers screen lists them all. An officer can end one by withdrawing or correcting the family, and only the registrar can start it again.
 - **A child can only be moved in its family's turn.** The new grade needs a free place that isn't proposed to, or reserved for, a family ahead, either now or once the old place is free. A family behind can lose its proposal or its reserved place to the move. A family ahead can only lose what it would if the child had declined, when the old place lets an even earlier family fit. The dialog names neither.
+- **Disabling or demoting someone only ends their unused invitations,** which are those that they were the last to send. People who have already joined stay. So do invitations from before the app saved who sent them. So look through People when someone leaves.
 - **A family can't be erased.** One that's withdrawn leaves the list, but its application, its contact details and its history stay, and everyone who signs in can read them. A correction can type over the contact details, but not over the names in the history.
 
 ## What's proved
@@ -74,7 +75,7 @@ Three rules are checked on every save, and aren't proved: a visitor changes no f
 `stet test --scripts` covers the rest, including:
 - That the whole office agrees with a plain model, over generated steps by each role. That compares what's refused, the families, their deadlines and reservations, the list, each grade's figures, the effect of starting a reservation, "One more place" and who is in each family's history.
 - Which dates a deadline or a last day may have, duplicates, what a correction and the places' form save, the history's wording, and the screens.
-- Who may invite, disable and give roles, and that nothing a visitor is sent depends on whether a family has applied.
+- Who may invite, disable and give roles, that an unused invitation ends when its sender is disabled or demoted, and that nothing a visitor is sent depends on whether a family has applied.
 - Whom a reason names as having places reserved, whom a refused move names, the order of the reservations on the Offers screen, the warnings before one is ended, and that an open screen catches up with a lapse.
 - That a phone shows each grade's free, proposed and reserved places in the Places table without scrolling sideways, and cuts off nothing about a reservation.
 - Outdated screens, half-entered forms, people acting at once, lost replies and crashes.
@@ -95,4 +96,4 @@ For a hosting service, run `stet release --verify --target x86_64-linux-gnu` and
 - ADMIN_EMAIL and ADMIN_PASSWORD add an admin. Use an address that's yours, since its mail can reset the password. If no admin can sign in, a new address adds another.
 - SMTP is the mail relay's HOST:PORT, and SMTP_LOGIN is user:password@HOST if it needs a login. MAIL_FROM is the sender's address, and SITE_URL is where a mail's links lead.
 
-Data from before there were reservations opens with none. A release from before then refuses this one's data, so take a backup before upgrading.
+Data from before there were reservations opens with none, and older invitations have no sender. A release from before either refuses this one's data, so take a backup before upgrading.

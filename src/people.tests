@@ -1,5 +1,6 @@
+import tasks
 import test_tabs { open_tab }
-import server/scenarios { TestClient, anonymous, checkpoint, wait }
+import server/scenarios { TestClient, anonymous, checkpoint, kill, start, wait }
 import ./account { mailed_code, signed_in }
 import ./families
 import ./main { play }
@@ -119,9 +120,9 @@ fn send_invitation(staff: TestClient, name: Str, role: Role = :officer) -> Text 
 }
 
 fn joins_by(code: Str) -> Bool {
-  status = anonymous().post_call(Server.reset.set_password(code, "a-password")).status()
-  expect status is 200 | 403
-  status == 200
+  reply = anonymous().post_call(Server.reset.set_password(code, "a-password"))
+  expect reply.status() == 200 or reply.contains("This link has been used or has expired.")
+  reply.status() == 200
 }
 
 fn names_in_people(staff: TestClient) -> List<Text> {
@@ -134,12 +135,12 @@ test "disabling the registrar ends her unused invitations, and no other" with sc
     (ann, bea, cy) =
       (send_invitation(rita, "ann"), send_invitation(rita, "bea"), send_invitation(admin, "cy"))
     expect joins_by(bea)
+    wait(1h)  // so that Ann is due another link if she asks
     tab = admin.open_tab("/people")
     tab.click("Disable rita@example.com")
     expect not joins_by(ann)
     expect not tab.screen().contains("ann@example.com")
 
-    wait(1h)
     since = checkpoint()
     anonymous().send(Server.reset.send_link("ann@example.com"))
     wait(1m)
@@ -165,6 +166,44 @@ test "a demotion ends them too, whatever role they give, and a promotion doesn't
     code = send_invitation(rita, "ann", role: given)
     admin.send(Server.people.set_role(rita_id, now))
     expect names_in_people(admin).has("ann") == stays and joins_by(code) == stays
+  })
+}
+
+test "so does disabling after a restart, even if the invitee is disabled or has asked for a new link"
+    with scenarios {
+  play(() => {
+    ((rita, rita_id), admin) = (invited("rita", :registrar), signed_in("admin"))
+    _ = (send_invitation(rita, "ann"), send_invitation(rita, "bea"))
+    rita.send(Server.people.set_disabled(id_of(rita, "bea"), true))
+    wait(1h)
+    since = checkpoint()
+    anonymous().send(Server.reset.send_link("ann@example.com"))
+    code = mailed_code("ann", since)
+    kill()
+    start([])
+    admin.send(Server.people.set_disabled(rita_id, true))
+    expect not joins_by(code) and names_in_people(admin) == ["Admin", "rita"]
+  })
+}
+
+test "an invitation that's sent or used as its sender loses her rights is never left open"
+    with scenarios {
+  play(() => {
+    ((rita, rita_id), admin) = (invited("rita", :registrar), signed_in("admin"))
+    (code, is_demoted) = (send_invitation(rita, "ann"), each(false, true))
+    simulate(only: [], () => {
+      won = tasks
+        .map_index(3, i => match i {
+          0 if is_demoted => admin.post_call(Server.people.set_role(rita_id, :officer))
+          0 => admin.post_call(Server.people.set_disabled(rita_id, true))
+          1 => anonymous().post_call(Server.reset.set_password(code, "a-password"))
+          else => rita.post_call(Server.people.invite("bea", "bea@example.com", :officer))
+        })
+        .map(reply => reply.status() == 200)
+
+      expect won[0] and not admin.send(Server.people.list()).any(it => it.is_invited)
+      expect names_in_people(admin).has("ann") == won[1]
+    })
   })
 }
 

@@ -40,6 +40,8 @@ pub EntryIndexes is store.Indexes<Int, Entry> {
 pub type State {
   // By user id. Show these to others, and not email addresses.
   pub names: store.Table<Text, UserName> = store.Table(),
+  // By user id, the id of whoever last invited them. Older invitations have no row.
+  pub inviters: store.Table<Text, Text> = store.Table(),
   // Each grade's places for new pupils, taken or not, by its position in `Grade.all`.
   pub places: store.Table<Int, PlaceCount> = store.Table(),
   pub families: store.Table<Int, Family> = store.Table(),                              // by number
