@@ -35,11 +35,6 @@ pub proof fn list_ahead_is_unchanged(
   if last > 0 {
     list_ahead_is_unchanged(before, after, was, now, number, last - 1)
   }
-
-  prove any it in now { it.number == was[last].number }
-  prove last < now.size and now[last].number <= was[last].number
-  prove any it in was { it.number == now[last].number }
-  prove now[last].number == was[last].number
 }
 
 pub fn State.listed_families(self) -> List<Family> {

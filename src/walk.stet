@@ -281,10 +281,6 @@ proof fn fares_the_same_in_fewer(more: Turn, fewer: Turn, today: time.Date) {
 
   children = more.family.children
   prove may_take_places(fewer.family, fewer.free) == may_take_places(more.family, more.free)
-  prove every i, child in children {
-    child.status is not :waiting
-      or places_needed(children[..i], child.grade) < places_needed(children, child.grade)
-  }
 
   prove every i in 0..children.size { fewer.children[i] == more.children[i] }
 }
