@@ -101,11 +101,9 @@ fn remove_invitee(staff: Staff, edit db: State, edit tx: Tx, id: Str) {
 // Otherwise someone could keep their rights by having invited another address of their own.
 fn end_invitations_from(staff: Staff, edit db: State, edit tx: Tx, sender_id: Str) {
   for (id, inviter) in db.inviters.all().to_list() {
-    if inviter != sender_id or tx.members.get(id)?.invited != true { continue }
-
-    // An admin can only remove another once they've been demoted.
-    members.set_role(edit tx, id, Role.officer.rank(), members.as_staff(staff), database)
-    remove_invitee(staff, edit db, edit tx, id)
+    if inviter == sender_id and tx.members.get(id)?.invited == true {
+      remove_invitee(staff, edit db, edit tx, id)
+    }
   }
 }
 
