@@ -6,7 +6,7 @@ import server/backend { User }
 import ../share/family { Child, ChildId, Family, Name }
 import ../share/grades { Grade }
 import ./access
-import ./names { is_same_name }
+import ./names { as_read, is_same_name }
 import ./state { Contact, Notes, Phone, State }
 
 pub data ChildDetails { key id: ChildId, name: Name, grade: Grade }
@@ -93,11 +93,9 @@ fn is_fresh(child: Child, saved: [Child]) -> Bool {
 }
 
 fn child_in_both(children: [Child], other: Family) -> Text? {
+  taken = other.children.filter(it => not it.has_left()).map(it => as_read(it.name))
   for child in children {
-    if child.has_left() { continue }
-    if other.children.any(it => not it.has_left() and is_same_name(it.name, child.name)) {
-      return child.name
-    }
+    if not child.has_left() and taken.has(as_read(child.name)) { return child.name }
   }
 
   none

@@ -5,7 +5,8 @@ import unicode
 // other forms of letters that come with pasted text. Accents do, but I, İ, ı and i are one letter.
 pub fn is_same_name(first: Str, second: Str) -> Bool { as_read(first) == as_read(second) }
 
-fn as_read(name: Str) -> Text {
+// This is equal just for names that are the same, for comparing many.
+pub fn as_read(name: Str) -> Text {
   var seen = ""
   for c in name.chars {
     if not unicode.is_default_ignorable(c) { seen.push_char(c) }
