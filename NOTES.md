@@ -40,7 +40,7 @@ There are none.
 - An application has from 1 to 20 children.
 - A child can't be in two applications under the same email address, unless it has left one of them. That goes for two families who share an agent's address too, so the second child of one name is refused until a surname is added. Nor can one application have a name twice, even if one of the two has left.
 - Two names are the same, for children and accounts alike, if they differ only in case, spaces or characters that can't be seen. Spaces don't count at all, and I, İ, ı and i are one letter.
-- If saved data already has one name twice, both children or accounts stay as they are, and their families can be corrected, offered places and withdrawn as usual. Neither child can be put back while that would be refused as a duplicate, and neither name can be typed afresh, in a correction or an invitation.
+- If saved data already has one name twice, both children or accounts stay as they are, and their families can be corrected, offered places and withdrawn as usual. A change that adds, renames or puts back one of the two, or invites one again, is refused unless it mends the pair.
 - If there's one place for two siblings whose family accepts a partial offer, it goes to the one entered first.
 - Positions count the families that are waiting or have an open offer.
 - Several offers that are confirmed together are all made, or none is.

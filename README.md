@@ -65,7 +65,7 @@ The compiler checks that only one function can open a family's saved contact det
 - They trust Stet's store, which makes one change at a time, and its sign-in, which gives the caller's role. They trust the server's clock too: nothing is saved at a lapse, so setting it back past midnight would revive a reservation.
 - They say nothing of a call that panics. They rely on a check, made on every call, that each stored family is under its own number and isn't split.
 - They share a few one-line definitions with the code, such as which statuses hold a place, which families can have a reservation, which day it is in Dubai and each role's rank. Those are only tested.
-- They can't tell a mended name from another person's. "Before you rely on it" says what that allows. That one child can't be entered twice, in the same application or another, is only tested.
+- They can't tell a mended name from another person's. "Before you rely on it" says what that allows. That one child can't be entered twice, in the same application or another, is only tested, and so is which names count as the same.
 - They end at the server. That the page draws its answers, and sends back what it drew, is only tested.
 - That a valid change is accepted is only tested, apart from accepting, declining or taking back an offer, and moving a child.
 

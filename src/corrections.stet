@@ -125,7 +125,8 @@ fn check_correction(saved: Family, family: Family) {
     )
   }
 
-  // Even if its other children are withdrawn too, since they'd then have to be put back together.
+  // Leaving the list as all or none is a split even if the other children are withdrawn too, since
+  // those who were waiting couldn't then be put back alone.
   has_left_list = saved.is_listed() and not family.is_listed()
   if family.is_split() or (has_left_list and not family.accepts_partial) {
     fail calls.invalid(

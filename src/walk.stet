@@ -279,10 +279,8 @@ proof fn fares_the_same_in_fewer(more: Turn, fewer: Turn, today: time.Date) {
   claim fewer.fares_as(more)
   claim every grade: Grade { fewer.places_used(grade) == more.places_used(grade) }
 
-  children = more.family.children
   prove may_take_places(fewer.family, fewer.free) == may_take_places(more.family, more.free)
-
-  prove every i in 0..children.size { fewer.children[i] == more.children[i] }
+  prove every i in 0..more.children.size { fewer.children[i] == more.children[i] }
 }
 
 // Nor do the first `count` families, if they're all ahead of the one with this number, and there
