@@ -10,7 +10,7 @@ import ./details { ChildDetails }
 import ./families
 import ./history
 import ./leaving
-import ./offers { offer }
+import ./offers { offer, offering }
 import ./reservations { recorded }
 import ./school {
   at_empty_school, at_school, enter_rossi, listed, set_places, statuses, version_of,
@@ -267,6 +267,18 @@ test "a correction that lists twins in the other order leaves the place with the
   })
 }
 
+test "a correction that only reorders the children saves nothing, and spoils no offer" {
+  at_empty_school((rita, omar) => {
+    set_places(rita, [(:g7, 1)])
+    families.enter(omar, "Silva", [("Tia", :g7), ("Tom", :g7)], accepts_partial: true)
+    seen_before = offering(rita, [1])
+    correct(omar, 1, it => it.children.swap(0, 1))
+    expect recorded(omar, 1).is_empty()
+    rita.send(seen_before)
+    expect statuses(rita, 1) == [:offered, :waiting]
+  })
+}
+
 test "an officer mends the newest application, until another is entered" with test_tabs {
   at_empty_school((rita, omar) => {
     enter_okafor_and_rossi(omar)
@@ -326,7 +338,7 @@ test "a new name that races with a later application is only saved if it comes f
 
 // Rossi (Gia in Grade 1 and Marco in Grade 2) accepts a partial offer, and Tanaka (Yuki in Grade 2)
 // is behind. Grade 1 has one place, and Gia has this status.
-fn with_gia(status: Status, scene: fn(TestClient, TestClient)) {
+pub fn with_gia(status: Status, scene: fn(TestClient, TestClient)) {
   at_empty_school((rita, omar) => {
     families.enter(omar, "Rossi", [("Gia", :g1), ("Marco", :g2)], accepts_partial: true)
     families.enter(omar, "Tanaka", [("Yuki", :g2)])
@@ -408,6 +420,18 @@ test "only the registrar removes the withdrawn child for good" with test_tabs {
   })
 }
 
+test "the registrar's save removes a child for good, even one withdrawn since she removed the row"
+    with test_tabs {
+  with_gia(:accepted, (rita, omar) => {
+    tab = rita.open_tab("/families/1/edit")
+    tab.click("Remove child 2")
+    correct(omar, 1, it => { _ = it.children.pop() })
+    expect becomes_true(15s, () => not tab.is_visible(leaving_warning))
+    tab.click("Save")
+    expect statuses(rita, 1) == [:accepted]
+  })
+}
+
 test "the warning follows the form and the family" with test_tabs {
   with_gia(:offered, (rita, _) => {
     tab = rita.open_tab("/families/1/edit")
@@ -443,5 +467,55 @@ test "every waiting child is withdrawn in its own position, and the rest of the 
     expect statuses(rita, 1) == [:withdrawn, :accepted, :withdrawn]
     expect recorded(rita, 1).last()
       == "rita: Changed the children from Ana (Grade 2), Rui (Grade 1), Leo (Grade 3), Eva (Grade 4) to Ana (Grade 2), Rui (Grade 1), Leo (Grade 3). Withdrew Ana (Grade 2), Leo (Grade 3), which took the family off the list. Changed the contact details or notes."
+  })
+}
+
+// ## The order of the refusals
+
+// The correction to the first family is refused with a message that starts so, and saves nothing.
+fn expect_refused(client: TestClient, reason: Str, change: fn(edit Details)) {
+  saved = (client.send(Server.families.one(1)), recorded(client, 1))
+  expect correct(client, 1, change) fails e and e.message.starts_with(reason)
+  expect (client.send(Server.families.one(1)), recorded(client, 1)) == saved
+}
+
+test "a correction with two things wrong gets just the first refusal, and saves nothing" {
+  with_gia(:offered, (rita, omar) => {
+    expect_refused(omar, "A child who holds a place can't be removed or change grade here.", it => {
+      it.children[0].grade = :g3
+      it.accepts_partial = false
+    })
+
+    expect_refused(omar, "That would split an all-or-none family", it => {
+      it.children[0].name = "Giada"
+      it.accepts_partial = false
+    })
+
+    expect_refused(omar, "Only the registrar can rename a child who holds a place.", it => {
+      it.children[0].name = "Giada"
+      it.children.push(ChildDetails { id: 9, name: "Leo", grade: :g1 })
+    })
+
+    again = ChildDetails { id: 9, name: "MARCO", grade: :g2 }
+    expect_refused(omar, only_in_the_newest, it => it.children.push(again))
+    expect_refused(rita, "MARCO is in this family twice.", it => it.children.push(again))
+  })
+}
+
+test "an officer who renames a child who has left is refused for that, and not for the later application" {
+  with_gia(:declined, (_, omar) => {
+    expect_refused(omar, "Only the registrar can change or remove a child who has declined", it => {
+      it.children[0].name = "Giada"
+    })
+  })
+}
+
+test "adding a child to an all-or-none family that's off the list is refused for that, and not as a split" {
+  with_gia(:waiting, (rita, _) => {
+    rita.send(Server.leaving.withdraw(version_of(rita, 1)))
+    expect_refused(rita, "This family is no longer on the list", it => {
+      it.children.push(baby)
+      it.accepts_partial = false
+    })
   })
 }

@@ -128,6 +128,16 @@ test "only the registrar moves a child, who has to hold a place in another grade
   })
 }
 
+test "an application that doesn't exist is only mentioned to someone who could have changed it" {
+  at_empty_school((rita, omar) => {
+    (missing, not_found) =
+      (Seen.of(Version { number: 99, revision: 1 }), "There's no application 99.")
+    expect_refusal(rita, missing, :g2, not_found)
+    expect omar.send(Server.leaving.withdraw(missing)) fails e and e.message == not_found
+    expect_refusal(omar, missing, :g2, "Only the registrar can move a child to another grade.")
+  })
+}
+
 // ## Whose place it is
 
 test "a child isn't moved to a grade that has no free place" {

@@ -2,8 +2,9 @@ import calls { Seen }
 import test_tabs { css }
 import server/scenarios
 import ../share/family { family_of }
+import ./families { enter }
 import ./places
-import ./school { at_school, free_in }
+import ./school { at_empty_school, at_school, free_in, set_places }
 import ./walk { today, vacancies }
 
 test "a place that admits an only child, or that isn't enough, is no opening" {
@@ -62,5 +63,34 @@ test "the list shows what one more place would do, and adding it does that"
     tab.click("Add it")
     expect tab.texts(css("td .mark-fits"))
       == ["Ada G3", "Chidi KG1", "Lina G3", "Sami G5", "Noor KG2", "Gia G1"]
+  })
+}
+
+test "openings with the same gain are listed by grade, three at first" with scenarios, test_tabs {
+  at_empty_school((rita, omar) => {
+    set_places(rita, [(:g1, 1)])
+    for (name, grade) in [
+      ("Adams", Grade.g9),
+      ("Baker", Grade.g7),
+      ("Chen", Grade.g5),
+      ("Diaz", Grade.g3),
+    ] {
+      enter(omar, name, [("Younger", :g1), ("Elder", grade)])
+    }
+
+    (tab, headings) = (rita.open_tab("/"), [3, 5, 7, 9].map(grade => "+1 in Grade {grade}"))
+    expect tab.texts(css(".opening h3")) == headings[..3]
+    expect tab.texts(css(".opening .badge")) == List.filled(3, "2 more children")
+    tab.click("Show all 4")
+    expect tab.texts(css(".opening h3")) == headings
+
+    enter(omar, "Evans", [("Younger", :g1), ("Elder", :g2)])
+    set_places(rita, [(:g2, 1)])
+    tab.reload()
+    tab.click("Show all 4")
+    expect tab.texts(css(".opening h3")) == headings
+    expect tab.texts(css(".opening .badge")) == List.filled(4, "no more children")
+    expect tab.texts(css(".opening p"))
+      == ["Diaz", "Chen", "Baker", "Adams"].flat_map(name => ["Admits {name}", "Passes over Evans"])
   })
 }

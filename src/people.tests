@@ -110,12 +110,29 @@ test "a registrar invites an officer, and disables them" with scenarios {
   })
 }
 
+test "deleting an invitation ends its link, and frees its name and its address"
+    with scenarios, test_tabs {
+  play(() => {
+    (rita, _) = invited("rita", :registrar)
+    (code, tab) = (send_invitation(rita, "Ann"), rita.open_tab("/people"))
+    tab.click("Delete ann@example.com")
+    expect not tab.screen().contains("Ann") and not joins_by(code)
+
+    for (name, mailbox) in [("Ann", "other"), ("Amy", "ann")] {
+      since = checkpoint()
+      rita.send(Server.people.invite(name, "{mailbox}@example.com", :officer))
+      expect joins_by(mailed_code(mailbox, since))
+      expect signed_in(mailbox).send(Server.account.me()).name == name
+    }
+  })
+}
+
 // ## Invitations whose sender is disabled or demoted
 
 // Returns the code in the link.
 fn send_invitation(staff: TestClient, name: Str, role: Role = :officer) -> Text {
   since = checkpoint()
-  staff.send(Server.people.invite(name, "{name}@example.com", role))
+  staff.send(Server.people.invite(name, "{name.lower_ascii()}@example.com", role))
   mailed_code(name, since)
 }
 

@@ -4,7 +4,7 @@ import server/scenarios { TestClient, anonymous, becomes_true, kill, move_clock 
 import ../share/grades { Grade }
 import ./account { signed_in }
 import ./answers { record_answer }
-import ./corrections { correct }
+import ./corrections { correct, with_gia }
 import ./families { enter }
 import ./history
 import ./leaving
@@ -278,6 +278,21 @@ test "only the registrar reserves, for siblings who stay together, and for up to
   })
 }
 
+test "a date that has passed is only refused once the family could have been given one" {
+  with_gia(:offered, (rita, _) => {
+    yesterday = march(1).plus_days(-1) else panic("that's a date")
+    expect reserve(rita, 1, yesterday) fails e
+      and e.message
+        == "Places can only be reserved for an all-or-none family of two or more children, who are all waiting."
+    expect move_to(rita, 1, yesterday) fails e
+      and e.message == "This family has no reservation running."
+    expect rita.send(Server.offers.move_deadline(version_of(rita, 2), yesterday)) fails e
+      and e.message == "This family has no open offer."
+    expect rita.send(Server.offers.move_deadline(version_of(rita, 1), yesterday)) fails e
+      and e.message == "That date has already passed."
+  })
+}
+
 test "of a reservation and an offer that race for one place, just one is saved" {
   with_families([:okafor, :tanaka], [:g1], (rita, _) => {
     starting = Server.reservations.start(Seen.of(effect_of(rita, 1)), march(31))
@@ -354,6 +369,32 @@ test "the registrar starts, moves and ends a reservation, and an officer only se
       tab.visit("/families/{number}")
       expect not tab.is_visible("Reserve places")
     }
+  })
+}
+
+test "the dialogs for a deadline and a last day open with the saved date, even after Cancel"
+    with test_tabs {
+  with_families([:okafor], [:g2], (rita, omar) => {
+    enter(omar, "Tanaka", [("Yuki", :g2)])
+    reserve(rita, 1, march(20))
+    offer(rita, [2], march(12))
+    (tab, saved) = (rita.open_tab("/offers"), rita.send(Server.families.all()))
+    for _ in 0..2 {
+      tab.click("More for Tanaka")
+      tab.click("Move the deadline")
+      expect tab.texts(css("dialog h2")) == ["A new deadline for Tanaka"]
+      expect tab.value("Answer by") == "2027-03-12"
+      tab.type("Answer by", "2027-03-25")
+      tab.click("Cancel")
+
+      tab.click("Move the last day for Okafor")
+      expect tab.texts(css("dialog h2")) == ["A new last day for Okafor"]
+      expect tab.value("Last day") == "2027-03-20"
+      tab.type("Last day", "2027-03-26")
+      tab.click("Cancel")
+    }
+
+    expect tab.count(css("dialog")) == 0 and rita.send(Server.families.all()) == saved
   })
 }
 
