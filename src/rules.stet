@@ -6,194 +6,120 @@ pub State is saved_state.Stored {
   keeps_jobs = true
   staff_role = Role.registrar.rank()  // The lowest rank for an export that takes `Staff`.
 
-  // This runs after every change, whichever mutation, job or sign-up made it. If a rule is broken,
-  // nothing is saved.
+  // This runs after every change, whichever mutation or job made it. If a rule is broken, nothing
+  // is saved. What each rule tests is a function below, under the same heading. The prover needs
+  // each `proved require` to be here.
   fn rules(before: State, after: State, edit tx: saved_state.Tx) {
-    State { names, inviters: _, places, families, contacts, history } = after
+    // A new table won't compile until it's listed here, as a reminder to give it rules.
+    State { names: _, inviters: _, places: _, families: _, contacts: _, history: _ } = after
     is_registrar = tx.role >= Role.registrar.rank()
 
-    only_own_name = names.all_changes(before.names, (member_id, _, _) => member_id == tx.user_id)
-    tx.guard_rule("an officer can't set someone else's name", only_own_name or is_registrar)
+    // ## Accounts
+    tx.guard_rule(
+      "an officer can't set someone else's name",
+      is_registrar or sets_only_own_name(before, after, tx.user_id),
+    )
+    tx.guard_rule("nobody is given a name that someone else has", new_names_are_free(before, after))
 
-    // The history shows just a name for each author.
-    names_differ = names.all_changes(before.names, (member_id, _, new_name) => {
-      name = new_name else return true
-      not after.is_name_taken(name, member_id)
-    })
+    // ## The registrar's jobs
+    var kept = tx.keeps_rule(
+      "only the registrar sets the places",
+      is_registrar or same_place_counts(before, after),
+    )
+    proved require kept
 
-    tx.guard_rule("nobody is given a name that someone else has", names_differ)
-
-    same_places = places.all_changes(before.places, (_, _, _) => false)
-    kept_places = tx.keeps_rule("only the registrar sets the places", is_registrar or same_places)
-    proved require kept_places
-
-    // This compares names too, since a place that's given another name may be another child's.
-    same_offers = families.all_changes(before.families, (_, old_family, new_family) => {
-      (old_family?.children_with_places() else []) == (new_family?.children_with_places() else [])
-    })
-
-    kept_offers = tx.keeps_rule(
+    kept = tx.keeps_rule(
       "only the registrar gives, confirms or frees a place",
-      is_registrar or same_offers,
+      is_registrar or same_place_holders(before, after),
     )
-    proved require kept_offers
+    proved require kept
 
-    same_answers = families.all_changes(before.families, (_, old_family, new_family) => {
-      now = new_family else return true
-      was = old_family else return now.reply_by is none and not now.has(:declined)
-      now.reply_by == was.reply_by
-        and now.children.all(
-          child => child.status is not :declined
-            or was.children.any(it => it.id == child.id and it.status is :declined)
-        )
-    })
-
-    kept_answers = tx.keeps_rule(
+    kept = tx.keeps_rule(
       "only the registrar sets a deadline or records a decline",
-      is_registrar or same_answers,
+      is_registrar or no_new_deadline_or_decline(before, after),
     )
-    proved require kept_answers
+    proved require kept
 
-    nobody_returns = families.all_changes(before.families, (_, old_family, new_family) => {
-      was = old_family else return true
-      now = new_family else return true
-      was.children.all(child => not child.has_left() or now.children.has(child))
-        and (was.is_listed() or not now.is_listed())
-    })
-
-    kept_leavers = tx.keeps_rule(
+    kept = tx.keeps_rule(
       "only the registrar undoes a decline or a withdrawal",
-      is_registrar or nobody_returns,
+      is_registrar or nobody_returns(before, after),
     )
-    proved require kept_leavers
+    proved require kept
 
-    // So that the registrar can put them back, in the family's original turn.
-    leavers_stay = families.all_changes(before.families, (_, old_family, new_family) => {
-      was = old_family else return true
-      now = new_family else return true
-      now.is_listed()
-        or was.children.all(
-          child => child.status is not :waiting or now.children.any(it => it.id == child.id)
-        )
-    })
-
-    kept_waiters = tx.keeps_rule(
-      "a family that leaves the list keeps the children who were waiting",
-      leavers_stay,
-    )
-    proved require kept_waiters
-
-    // A new name may be another child's, who would go ahead of everyone who has applied since.
-    no_newcomers = families.all_changes(before.families, (number, old_family, new_family) => {
-      was = old_family else return true
-      now = new_family else return true
-      number == families.size()
-        or now.children.all(
-          child => was.children.any(it => it.id == child.id and it.name == child.name)
-        )
-    })
-
-    kept_children = tx.keeps_rule(
+    kept = tx.keeps_rule(
       "an officer only adds or renames a child in the newest application",
-      is_registrar or no_newcomers,
+      is_registrar or names_children_only_in_newest(before, after),
     )
-    proved require kept_children
+    proved require kept
 
-    // If there's one place for two siblings, it goes to the first.
-    siblings_in_order = families.all_changes(before.families, (_, old_family, new_family) => {
-      was = old_family else return true
-      now = new_family else return true
-      keeps_order(was.children, now.children)
-    })
-
-    kept_siblings =
-      tx.keeps_rule("siblings keep their order, and a new one comes last", siblings_in_order)
-    proved require kept_siblings
-
-    same_reservations = families.all_changes(before.families, (_, old_family, new_family) => {
-      now = new_family else return true
-      now.reserved_until == old_family?.reserved_until
-        or (now.reserved_until is none and not now.may_reserve())
-    })
-
-    kept_reservations = tx.keeps_rule(
+    kept = tx.keeps_rule(
       "an officer only ends a reservation by a correction or a withdrawal, and sets none",
-      is_registrar or same_reservations,
+      is_registrar or reservations_only_end_when_forced(before, after),
     )
-    proved require kept_reservations
+    proved require kept
 
-    in_order = families.all_changes(before.families, (number, old_family, new_family) => {
-      new_family is not none and (old_family is not none or number == before.families.size() + 1)
-    })
-
-    kept_order = tx.keeps_rule("a family keeps its number, and a new one gets the next", in_order)
-    proved require kept_order
-
-    // Most changes give no place, and needn't walk the list.
-    in_turn = families.all_changes(
-      before.families,
-      (_, old_family, new_family) => not gains_place(old_family, new_family),
-    ) or after.follows_walk(before, school_day(tx.now))
-    kept_turns =
-      tx.keeps_rule("a place is only given as the walk proposes, or by a move in turn", in_turn)
-    proved require kept_turns
-
-    deadlines_stand = families.all_changes(before.families, (_, old_family, new_family) => {
-      was = old_family else return true
-      now = new_family else return true
-      not gains_place(was, now) or keeps_time_to_answer(was, now)
-    })
-
-    kept_deadlines =
-      tx.keeps_rule("an offer never brings an open offer's deadline forward", deadlines_stand)
-    proved require kept_deadlines
-
-    // Otherwise a decision from an outdated screen wouldn't be noticed.
-    is_revised = families.all_changes(before.families, (_, old_family, new_family) => {
-      was = old_family else return true
-      new_family is some(now) and now.revision > was.revision
-    })
-
-    kept_revision = tx.keeps_rule("a change to a family raises its revision", is_revised)
-    proved require kept_revision
-
-    families_recorded = families.all_changes(
-      before.families,
-      (number, _, _) => after.has_new_line_about(before, number),
+    // ## A family's turn
+    kept = tx.keeps_rule(
+      "a family keeps its number, and a new one gets the next",
+      families_keep_numbers(before, after),
     )
-    contacts_recorded = contacts.all_changes(
-      before.contacts,
-      (number, _, _) => after.has_new_line_about(before, number),
+    proved require kept
+
+    kept = tx.keeps_rule(
+      "a family that leaves the list keeps the children who were waiting",
+      leaving_keeps_waiting_children(before, after),
     )
-    kept_record = tx.keeps_rule(
+    proved require kept
+
+    kept = tx.keeps_rule(
+      "siblings keep their order, and a new one comes last",
+      siblings_keep_order(before, after),
+    )
+    proved require kept
+
+    // ## Giving a place
+    kept = tx.keeps_rule(
+      "a place is only given as the walk proposes, or by a move in turn",
+      places_are_given_in_turn(before, after, school_day(tx.now)),
+    )
+    proved require kept
+
+    kept = tx.keeps_rule(
+      "an offer never brings an open offer's deadline forward",
+      offers_keep_time_to_answer(before, after),
+    )
+    proved require kept
+
+    // ## The record of changes
+    kept = tx.keeps_rule("a change to a family raises its revision", revisions_rise(before, after))
+    proved require kept
+
+    kept = tx.keeps_rule(
       "each family that changes gets a line of history",
-      families_recorded and contacts_recorded,
+      changed_families_are_recorded(before, after),
     )
-    proved require kept_record
+    proved require kept
 
-    places_recorded = same_places
-      or history.total_change(before.history, about_places) >= max(1, after.grades_changed(before))
-    kept_places_record =
-      tx.keeps_rule("each grade that changes gets a line of history", places_recorded)
-    proved require kept_places_record
+    kept = tx.keeps_rule(
+      "each grade that changes gets a line of history",
+      changed_grades_are_recorded(before, after),
+    )
+    proved require kept
 
     // A proof can't tell that a signed-in user has an id, so this one is only checked.
     tx.guard_rule(
       "a visitor changes nothing",
-      tx.user_id != "" or history.size() == before.history.size(),
+      tx.user_id != "" or after.history.size() == before.history.size(),
     )
 
-    is_honest = history.all_changes(before.history, (_, old_entry, new_entry) => {
-      old_entry is none
-        and new_entry is some(entry)
-        and entry.author_id == tx.user_id
-        and entry.at == tx.now
-    })
-
-    kept_history = tx.keeps_rule("the history is only added to, in one's own name", is_honest)
-    proved require kept_history
+    kept = tx.keeps_rule(
+      "the history is only added to, in one's own name",
+      history_is_only_added_to(before, after, tx.user_id, tx.now),
+    )
+    proved require kept
   }
 
+  // These are about all the rows at once, so a start tests them too.
   fn invariants(before: State, after: State, edit checks: saved_state.Checks) {
     count = after.families.size()
     no_gaps = count >= before.families.size()
@@ -232,21 +158,112 @@ pub State is saved_state.Stored {
   }
 }
 
-// For claims. `invariants` proves that this is always true.
-pub spec fn State.is_numbered(self) -> Bool {
-  every number: Int {
-    if @families.row(number) is some(family) {
-      family.number == number and 1 <= number <= @families.count_in(:all)
-    }
-  }
+// Whether this holds of each family that was already there, and has changed.
+fn all_edits(before: State, after: State, holds: fn(Family, Family) -> Bool) -> Bool {
+  after.families.all_changes(before.families, (_, old_family, new_family) => {
+    was = old_family else return true
+    now = new_family else return true
+    holds(was, now)
+  })
 }
 
-pub proof fn new_state_is_numbered() { claim State {}.is_numbered() }
+// The same, but of each new family too, for which the first argument is none. Neither of these sees
+// a family that's removed, which `families_keep_numbers` refuses.
+fn all_saves(before: State, after: State, holds: fn(Family?, Family) -> Bool) -> Bool {
+  after.families.all_changes(before.families, (_, was, new_family) => {
+    now = new_family else return true
+    holds(was, now)
+  })
+}
 
-fn State.has_new_line_about(self, before: State, number: Int) -> Bool {
-  claim result == @is_recorded(before, number)
+// ## Accounts
 
-  @history.all_with_key(it => it.family, number).keys().any(line => not before.history.has(line))
+fn sets_only_own_name(before: State, after: State, user_id: Str) -> Bool {
+  after.names.all_changes(before.names, (member_id, _, _) => member_id == user_id)
+}
+
+// The history shows just a name for each author.
+fn new_names_are_free(before: State, after: State) -> Bool {
+  after.names.all_changes(before.names, (member_id, _, new_name) => {
+    name = new_name else return true
+    not after.is_name_taken(name, member_id)
+  })
+}
+
+// ## The registrar's jobs
+// Each of these is true of any change that an officer may make.
+
+fn same_place_counts(before: State, after: State) -> Bool {
+  after.places.all_changes(before.places, (_, _, _) => false)
+}
+
+// This compares names too, since a place that's given another name may be another child's.
+fn same_place_holders(before: State, after: State) -> Bool {
+  all_saves(
+    before,
+    after,
+    (was, now) => now.children_with_places() == (was?.children_with_places() else []),
+  )
+}
+
+fn no_new_deadline_or_decline(before: State, after: State) -> Bool {
+  all_saves(before, after, (old_family, now) => {
+    was = old_family else return now.reply_by is none and not now.has(:declined)
+    now.reply_by == was.reply_by
+      and now.children.all(
+        child => child.status is not :declined
+          or was.children.any(it => it.id == child.id and it.status is :declined)
+      )
+  })
+}
+
+// Each child who had left is as it was, and no family is back on the list.
+fn nobody_returns(before: State, after: State) -> Bool {
+  all_edits(before, after, (was, now) => {
+    was.children.all(child => not child.has_left() or now.children.has(child))
+      and (was.is_listed() or not now.is_listed())
+  })
+}
+
+// A new name may be another child's, who would go ahead of everyone who has applied since.
+fn names_children_only_in_newest(before: State, after: State) -> Bool {
+  all_edits(before, after, (was, now) => {
+    now.number == after.families.size()
+      or now.children.all(
+        child => was.children.any(it => it.id == child.id and it.name == child.name)
+      )
+  })
+}
+
+// No reservation starts or gets a new last day, and one only ends if its family can't have one.
+fn reservations_only_end_when_forced(before: State, after: State) -> Bool {
+  all_saves(before, after, (was, now) => {
+    now.reserved_until == was?.reserved_until
+      or (now.reserved_until is none and not now.may_reserve())
+  })
+}
+
+// ## A family's turn
+
+fn families_keep_numbers(before: State, after: State) -> Bool {
+  after.families.all_changes(before.families, (number, was, now) => {
+    now is not none and (was is not none or number == before.families.size() + 1)
+  })
+}
+
+// So that the registrar can put them back, in the family's original turn.
+fn leaving_keeps_waiting_children(before: State, after: State) -> Bool {
+  all_edits(before, after, (was, now) => {
+    now.is_listed()
+      or was.children.all(
+        child => child.status is not :waiting or now.children.any(it => it.id == child.id)
+      )
+  })
+}
+
+// If there's one place for two siblings, it goes to the first.
+fn siblings_keep_order(before: State, after: State) -> Bool {
+  all_edits(before, after, (was, now) => keeps_order(was.children, now.children))
 }
 
 // Whether every child who was there before has only those ahead of it who already were.
@@ -267,44 +284,59 @@ pub fn keeps_order(was: [Child], now: [Child]) -> Bool {
   true
 }
 
-fn has_stray_reservation(family: Family?) -> Bool {
-  family is some(it) and it.reserved_until is not none and not it.may_reserve()
+// ## Giving a place
+
+fn places_are_given_in_turn(before: State, after: State, today: time.Date) -> Bool {
+  // Most changes give no place, and needn't walk the list.
+  if all_saves(before, after, (was, now) => not gains_place(was, now)) { return true }
+
+  turns = before.turns(today)
+  all_saves(before, after, (old_family, now) => {
+    not gains_place(old_family, now)
+      or is_as_proposed(turns, now)
+      or (old_family is some(was) and is_move_in_turn(before, after, turns, was, now, today))
+  })
 }
 
-fn gains_place(was: Family?, now: Family?) -> Bool {
-  children = now?.children else return false
+fn gains_place(was: Family?, now: Family) -> Bool {
   Grade.all.any(
-    grade => places_held(children, grade)
+    grade => places_held(now.children, grade)
       > if was is some(it) { places_held(it.children, grade) } else { 0 }
   )
 }
 
-// If the family had an open offer, it has at least as long to answer as it had.
-pub fn keeps_time_to_answer(was: Family, now: Family) -> Bool {
-  promised = was.reply_by else return true
-  not was.has(:offered) or (now.reply_by is some(day) and day >= promised)
+fn is_as_proposed(turns: [Turn], now: Family) -> Bool {
+  turns.any(turn => turn.family.number == now.number and turn.children == now.children)
 }
 
-// Whether each family that has gained a place has just what the walk proposed for it, or has had
-// one child moved to a place that no family ahead was due, either before or once the old one's
-// free.
-fn State.follows_walk(self, before: State, today: time.Date) -> Bool {
-  turns = before.turns(today)
-  @families.all_changes(before.families, (number, old_family, new_family) => {
-    not gains_place(old_family, new_family)
-      or turns.any(turn => turn.family.number == number and new_family?.children == turn.children)
-      or (old_family is some(was)
-        and new_family is some(now)
-        and Grade.all.any(
-          grade => is_one_move(was, now, grade)
-            and @free_in(grade) >= used_ahead(turns, number, grade)
-            and Grade.all.all(
-              left => places_held(now.children, left) >= places_held(was.children, left)
-                or @free_in(grade)
-                  >= used_ahead(before.turns_with_one_more(left, today), number, grade)
-            )
-        ))
+// Whether one child has been moved, and its new grade still has the places that the families ahead
+// are due, both in the walk as it was (`turns`) and once the child's old place is free.
+fn is_move_in_turn(
+  before: State,
+  after: State,
+  turns: [Turn],
+  was: Family,
+  now: Family,
+  today: time.Date,
+) -> Bool {
+  Grade.all.any(new_grade => {
+    is_one_move(was, now, new_grade)
+      and after.spares_those_ahead(turns, now.number, new_grade)
+      and Grade.all.all(old_grade => {
+        places_held(now.children, old_grade) >= places_held(was.children, old_grade)
+          or after.spares_those_ahead(
+            before.turns_with_one_more(old_grade, today),
+            now.number,
+            new_grade,
+          )
+      })
   })
+}
+
+// Whether the grade has all the free places that this walk gives to, or reserves for, the families
+// ahead of the one with this number.
+fn State.spares_those_ahead(self, turns: [Turn], number: Int, grade: Grade) -> Bool {
+  @free_in(grade) >= used_ahead(turns, number, grade)
 }
 
 // Whether one child who holds a place is now in this grade, and the children are otherwise the
@@ -326,6 +358,50 @@ fn is_one_move(was: Family, now: Family, grade: Grade) -> Bool {
   false
 }
 
+fn offers_keep_time_to_answer(before: State, after: State) -> Bool {
+  all_edits(
+    before,
+    after,
+    (was, now) => not gains_place(was, now) or keeps_time_to_answer(was, now),
+  )
+}
+
+// If the family had an open offer, it has at least as long to answer as it had.
+pub fn keeps_time_to_answer(was: Family, now: Family) -> Bool {
+  promised = was.reply_by else return true
+  not was.has(:offered) or (now.reply_by is some(day) and day >= promised)
+}
+
+// ## The record of changes
+
+// Otherwise a decision from an outdated screen wouldn't be noticed.
+fn revisions_rise(before: State, after: State) -> Bool {
+  all_edits(before, after, (was, now) => now.revision > was.revision)
+}
+
+fn changed_families_are_recorded(before: State, after: State) -> Bool {
+  after.families.all_changes(
+    before.families,
+    (number, _, _) => after.has_new_line_about(before, number),
+  )
+    and after.contacts.all_changes(
+      before.contacts,
+      (number, _, _) => after.has_new_line_about(before, number),
+    )
+}
+
+fn State.has_new_line_about(self, before: State, number: Int) -> Bool {
+  claim result == @is_recorded(before, number)
+
+  @history.all_with_key(it => it.family, number).keys().any(line => not before.history.has(line))
+}
+
+fn changed_grades_are_recorded(before: State, after: State) -> Bool {
+  same_place_counts(before, after)
+    or after.history.total_change(before.history, about_places)
+      >= max(1, after.grades_changed(before))
+}
+
 // This is 1 for a line about the places, so that a sum counts those.
 pub fn about_places(entry: Entry) -> Int {
   if entry.family is none { 1 } else { 0 }
@@ -333,4 +409,30 @@ pub fn about_places(entry: Entry) -> Int {
 
 pub fn State.grades_changed(self, before: State) -> Int {
   Grade.all.count(grade => @places_in(grade) != before.places_in(grade))
+}
+
+fn history_is_only_added_to(before: State, after: State, user_id: Str, now: Moment) -> Bool {
+  after.history.all_changes(before.history, (_, old_entry, new_entry) => {
+    old_entry is none
+      and new_entry is some(entry)
+      and entry.author_id == user_id
+      and entry.at == now
+  })
+}
+
+// ## For the invariants
+
+// For claims. `invariants` proves that this is always true.
+pub spec fn State.is_numbered(self) -> Bool {
+  every number: Int {
+    if @families.row(number) is some(family) {
+      family.number == number and 1 <= number <= @families.count_in(:all)
+    }
+  }
+}
+
+pub proof fn new_state_is_numbered() { claim State {}.is_numbered() }
+
+fn has_stray_reservation(family: Family?) -> Bool {
+  family is some(it) and it.reserved_until is not none and not it.may_reserve()
 }
