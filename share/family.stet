@@ -90,6 +90,7 @@ pub fn names_and_grades(children: [Child]) -> Text {
 
 // Which child has which place, and whether it's accepted. Correcting a name doesn't change this.
 pub fn Family.places(self) -> List<(Int, Grade, Status)> {
+  claim result == places_of(@children)
   claim every grade: Grade {
     result.count(place => place.1 == grade) == places_held(@children, grade)
   }
@@ -97,6 +98,12 @@ pub fn Family.places(self) -> List<(Int, Grade, Status)> {
   claim result.is_empty() == every child in @children { not child.has_place() }
 
   @children.filter(child => child.has_place()).map(child => (child.id, child.grade, child.status))
+}
+
+pub spec fn places_of(children: [Child]) -> [(Int, Grade, Status)] {
+  children
+    .filter(child => child.has_place())
+    .map(child => (Int(child.id), child.grade, child.status))
 }
 
 pub fn places_held(children: [Child], grade: Grade) -> Int {

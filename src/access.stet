@@ -5,6 +5,7 @@ import server/backend { Tx, User }
 import server/private_rows
 import ../share/family { Family, Version }
 import ../share/grades { Grade }
+import ./child_change { ChildChange }
 import ./roles { Role }
 import ./state { Contact, State }
 import ./walk { Turn }
@@ -45,22 +46,16 @@ pub fn may_name_children(db: State, rank: Int, number: Int) -> Bool {
   is_registrar(rank) or number == db.families.size()
 }
 
-pub fn check_may_correct(db: State, tx: Tx, saved: Family, corrected: Family) {
+// Refuses an officer the corrections that are the registrar's, in this order.
+pub fn check_may_correct(db: State, tx: Tx, number: Int, changes: [ChildChange]) {
   // The app can't tell a typo that's mended from a place that's passed to another child.
-  if corrected.children_with_places() != saved.children_with_places() {
-    check_registrar(tx, :rename_holder)
-  }
+  if changes.any(it => it.renames_holder()) { check_registrar(tx, :rename_holder) }
 
   // A child who has left could be entered again, in the family's original turn, once its row had
   // been removed or renamed. That would put it back on the list, which is the registrar's decision.
-  if saved.children.any(child => child.has_left() and not corrected.children.has(child)) {
-    check_registrar(tx, :correct_leaver)
-  }
+  if changes.any(it => it.alters_leaver()) { check_registrar(tx, :correct_leaver) }
 
-  has_new_name = corrected.children.any(
-    child => not saved.children.any(it => it.id == child.id and it.name == child.name)
-  )
-  if has_new_name and not may_name_children(db, tx.role, saved.number) {
+  if changes.any(it => it.is_new_name()) and not may_name_children(db, tx.role, number) {
     check_registrar(tx, :name_children)
   }
 }

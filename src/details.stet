@@ -59,13 +59,17 @@ pub fn Details.check_ids_differ(self) {
 // applications are the same, since one relocation agent may write for several families.
 //
 // Saved data may have a pair of names that were once told apart. That only stops a change which
-// enters one of them afresh.
-pub fn check_no_duplicate(db: State, user: User, family: Family, contact: Contact) {
-  saved = db.families.get(family.number)?.children else []
+// enters one of them afresh, so `fresh` has the children who are being added, renamed or put back.
+pub fn check_no_duplicate(
+  db: State,
+  user: User,
+  family: Family,
+  contact: Contact,
+  fresh: [ChildId],
+) {
   for i, child in family.children {
     if family.children[..i].any(
-      other => (is_fresh(child, saved) or is_fresh(other, saved))
-        and is_same_name(other.name, child.name)
+      other => (fresh.has(child.id) or fresh.has(other.id)) and is_same_name(other.name, child.name)
     ) {
       fail calls.invalid("{child.name} is in this family twice.")
     }
@@ -73,7 +77,7 @@ pub fn check_no_duplicate(db: State, user: User, family: Family, contact: Contac
 
   keeps_address = db.families.has(family.number)
     and is_same_address(access.contact(db, user, family.number).email, contact.email)
-  arriving = family.children.filter(child => not keeps_address or is_fresh(child, saved))
+  arriving = family.children.filter(child => not keeps_address or fresh.has(child.id))
   for other in db.families.all().values() {
     if other.number == family.number { continue }
     if not is_same_address(access.contact(db, user, other.number).email, contact.email) { continue }
@@ -84,12 +88,6 @@ pub fn check_no_duplicate(db: State, user: User, family: Family, contact: Contac
       )
     }
   }
-}
-
-// Whether the child is being added, renamed or put back.
-fn is_fresh(child: Child, saved: [Child]) -> Bool {
-  was = saved.first_where(it => it.id == child.id) else return true
-  was.name != child.name or (was.has_left() and not child.has_left())
 }
 
 fn child_in_both(children: [Child], other: Family) -> Text? {

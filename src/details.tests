@@ -58,7 +58,7 @@ fn is_refused(first: Str, second: Str, are_in_one_application: Bool) -> Bool {
     db.save_contact(1, contact)
   }
 
-  check_no_duplicate(db, fake_user("omar"), later, contact) catch _ { return true }
+  check_no_duplicate(db, fake_user("omar"), later, contact, fresh: [0, 1]) catch _ { return true }
   false
 }
 
@@ -142,7 +142,7 @@ test "an email address is the same in any case" {
   db.families.put(1, family_of(1, [:g1]))
   db.save_contact(1, contact)
   contact.email = Email.read("HADDAD@Example.org") else panic("that's an address")
-  expect check_no_duplicate(db, fake_user("omar"), family_of(2, [:g1]), contact) fails _
+  expect check_no_duplicate(db, fake_user("omar"), family_of(2, [:g1]), contact, fresh: [0]) fails _
 }
 
 // ## Pairs that are already saved

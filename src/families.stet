@@ -58,7 +58,7 @@ export mutation add(user: User, edit db: State, edit tx: Tx, entered: Details) -
   }
 
   entered.check_ids_differ()
-  check_no_duplicate(db, user, family, entered.contact())
+  check_no_duplicate(db, user, family, entered.contact(), fresh: family.children.map(it => it.id))
   db.save_family(tx, family, "Added the family to the waiting list.")
   db.save_contact(number, entered.contact())
   number

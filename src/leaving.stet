@@ -156,6 +156,7 @@ export mutation put_back(
     fail calls.invalid("An all-or-none family is put back whole.")
   }
 
-  check_no_duplicate(db, user, family, access.contact(db, user, family.number))
+  contact = access.contact(db, user, family.number)
+  check_no_duplicate(db, user, family, contact, fresh: returning.map(it => it.id))
   db.save_family(tx, family, "Put {names_and_grades(returning)} back on the list.")
 }

@@ -72,6 +72,7 @@ export mutation make(
   // These are for the proofs of the saved data's rules.
   claim identical(db.contacts, (old db).contacts)
     and db.families.count_in(:all) == (old db).families.count_in(:all)
+  claim db.only_adds_lines(old db, tx)
   claim if succeeds {
     every grade: Grade { db.room(grade) >= 0 }
   }

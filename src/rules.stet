@@ -114,7 +114,7 @@ pub State is saved_state.Stored {
 
     kept = tx.keeps_rule(
       "the history is only added to, in one's own name",
-      history_is_only_added_to(before, after, tx.user_id, tx.now),
+      history_is_only_added_to(before, after, tx),
     )
     proved require kept
   }
@@ -199,11 +199,9 @@ fn same_place_counts(before: State, after: State) -> Bool {
 
 // This compares names too, since a place that's given another name may be another child's.
 fn same_place_holders(before: State, after: State) -> Bool {
-  all_saves(
-    before,
-    after,
-    (was, now) => now.children_with_places() == (was?.children_with_places() else []),
-  )
+  after.families.all_changes(before.families, (_, was, now) => {
+    (was?.children_with_places() else []) == (now?.children_with_places() else [])
+  })
 }
 
 fn no_new_deadline_or_decline(before: State, after: State) -> Bool {
@@ -319,43 +317,38 @@ fn is_move_in_turn(
   now: Family,
   today: time.Date,
 ) -> Bool {
-  Grade.all.any(new_grade => {
-    is_one_move(was, now, new_grade)
-      and after.spares_those_ahead(turns, now.number, new_grade)
-      and Grade.all.all(old_grade => {
-        places_held(now.children, old_grade) >= places_held(was.children, old_grade)
-          or after.spares_those_ahead(
-            before.turns_with_one_more(old_grade, today),
-            now.number,
-            new_grade,
-          )
-      })
-  })
+  (from, to) = one_move(was.children, now.children) else return false
+  free = after.free_in(to)
+  free >= used_ahead(turns, now.number, to)
+    and free >= used_ahead(before.turns_with_one_more(from, today), now.number, to)
 }
 
-// Whether the grade has all the free places that this walk gives to, or reserves for, the families
-// ahead of the one with this number.
-fn State.spares_those_ahead(self, turns: [Turn], number: Int, grade: Grade) -> Bool {
-  @free_in(grade) >= used_ahead(turns, number, grade)
-}
-
-// Whether one child who holds a place is now in this grade, and the children are otherwise the
-// same.
-fn is_one_move(was: Family, now: Family, grade: Grade) -> Bool {
-  claim result
-    == (now.children.size == was.children.size and any at, mover in was.children {
-      mover.has_place()
-        and now.children[at] == Child { ..mover, grade }
-        and every i, child in was.children { i == at or now.children[i] == child }
-    })
-
-  for at, child in was.children {
-    var moved = copy was.children
-    moved[at].grade = grade
-    if child.has_place() and moved == now.children { return true }
+// The old grade and the new, if the only difference is the grade of one child who holds a place.
+fn one_move(was: [Child], now: [Child]) -> (Grade, Grade)? {
+  claim result is none or any at in 0..was.size { is_move_of(was, now, at) }
+  claim every at in 0..was.size {
+    if is_move_of(was, now, at) { result == some((was[at].grade, now[at].grade)) }
   }
 
-  false
+  if now.size != was.size { return none }
+  for at, child in was {
+    grade = now[at].grade
+    if grade == child.grade { continue }
+
+    var moved: List<Child> = copy was
+    moved[at].grade = grade
+    return if child.has_place() and moved == now { (child.grade, grade) } else { none }
+  }
+
+  none
+}
+
+spec fn is_move_of(was: [Child], now: [Child], at: Int) -> Bool {
+  now.size == was.size
+    and was[at].has_place()
+    and now[at].grade != was[at].grade
+    and now[at] == Child { ..was[at], grade: now[at].grade }
+    and every i, child in was { i == at or now[i] == child }
 }
 
 fn offers_keep_time_to_answer(before: State, after: State) -> Bool {
@@ -411,12 +404,12 @@ pub fn State.grades_changed(self, before: State) -> Int {
   Grade.all.count(grade => @places_in(grade) != before.places_in(grade))
 }
 
-fn history_is_only_added_to(before: State, after: State, user_id: Str, now: Moment) -> Bool {
+fn history_is_only_added_to(before: State, after: State, tx: saved_state.Tx) -> Bool {
   after.history.all_changes(before.history, (_, old_entry, new_entry) => {
     old_entry is none
       and new_entry is some(entry)
-      and entry.author_id == user_id
-      and entry.at == now
+      and entry.author_id == tx.user_id
+      and entry.at == tx.now
   })
 }
 
