@@ -3,14 +3,17 @@ import server/access_test { Customer }
 import server/scenarios { TestClient, anonymous }
 import server/two_worlds
 import ../share/family { Version }
-import ./account { joined, signed_in }
-import ./families { details_of, enter }
+import ./account { joined }
+import ./families
 import ./main { play }
-import ./offers { Proposal, march }
+import ./offers { Proposal }
 import ./openings { Opening }
-import ./people { invited }
+import ./people
 import ./places
 import ./reservations { Effect }
+import ./samples { details_of, march }
+import ./sessions { invited, signed_in }
+import ./steps { enter }
 
 // This fails if a user can see or change what's another's, or use what's only for staff. It finds
 // each export by itself. The whole office works on the same families, so those routes are shared.

@@ -1,15 +1,13 @@
 import tasks
 import test_tabs { css }
-import server/scenarios { TestClient, kill, start, wait }
-import ./account { signed_in }
-import ./offers { march, offer }
-import ./school { at_school, free_in, listed, set_places, statuses, version_of }
+import server/scenarios { kill, start, wait }
+import ./offers
+import ./samples { march }
+import ./school { at_school }
+import ./sessions { signed_in }
+import ./steps { free_in, listed, offer, record_answer, set_places, statuses, version_of }
 
 with scenarios
-
-pub fn record_answer(registrar: TestClient, number: Int, answer: Answer) {
-  registrar.send(Server.answers.record(version_of(registrar, number), answer))
-}
 
 test "a declined offer frees all of its places, for the family that was passed over" {
   at_school((rita, _) => {

@@ -4,26 +4,19 @@ import server/scenarios { TestClient, becomes_true }
 import ../share/answer { Answer }
 import ../share/family { Status }
 import ../share/grades { Grade }
-import ./account { signed_in }
-import ./answers { record_answer }
 import ./details { ChildDetails }
 import ./families
 import ./history
 import ./leaving
-import ./offers { offer, offering }
-import ./reservations { recorded }
-import ./school {
-  at_empty_school, at_school, enter_rossi, listed, set_places, statuses, version_of,
+import ./samples { details_of }
+import ./school { at_empty_school, at_school, enter_rossi, with_gia }
+import ./sessions { signed_in }
+import ./steps {
+  correct, enter, listed, offer, offering, record_answer, recorded, set_places, statuses,
+  version_of,
 }
 
 with scenarios
-
-pub fn correct(officer: TestClient, number: Int, change: fn(edit Details)) {
-  seen = officer.send(Server.families.one(number)).details
-  var typed = copy seen
-  change(edit typed)
-  _ = officer.send(Server.corrections.save(number, Edit.of(seen, typed)))
-}
 
 const baby = ChildDetails { id: 9, name: "Baby", grade: :pre_k }
 
@@ -38,8 +31,7 @@ test "a correction saves everything that was typed, for that family alone" {
   at_school((rita, omar) => {
     (author, number) = if each(false, true) { (rita, 2) } else { (omar, 6) }
     other = omar.send(Server.families.one(1)).details
-    var typed =
-      families.details_of("Haddadi", [("Leena", :g4), ("Sami", :g6)], accepts_partial: true)
+    var typed = details_of("Haddadi", [("Leena", :g4), ("Sami", :g6)], accepts_partial: true)
     typed.phone = "050 123"
     typed.notes = "Moving in June"
     correct(author, number, it => { it = copy typed })
@@ -71,13 +63,13 @@ test "the registrar can rename a child with a place, but no correction moves or 
 
 test "an officer can't pass a place to another child by typing over a name" {
   at_school((rita, omar) => {
-    families.enter(omar, "Silva", [("Ana", :g7), ("Rui", :g7), ("Leo", :g7)], accepts_partial: true)
+    enter(omar, "Silva", [("Ana", :g7), ("Rui", :g7), ("Leo", :g7)], accepts_partial: true)
     offer(rita, [1, 7])
     record_answer(rita, 1, :accepted)
     refusal = "Only the registrar can rename a child who holds a place."
 
     // A family that never applied would get the places that the Okafors accepted.
-    stranger = families.details_of("Friend", [("Zed", :g3), ("Zoe", :kg1)])
+    stranger = details_of("Friend", [("Zed", :g3), ("Zoe", :kg1)])
     expect correct(omar, 1, it => { it = copy stranger }) fails e and e.message == refusal
 
     // Leo, who's waiting, would get Ana's offer.
@@ -156,7 +148,7 @@ test "a family can't be left with no children, or with two that have the same id
 
 test "one person's correction doesn't overwrite another's unseen" with test_tabs {
   at_empty_school((rita, omar) => {
-    families.enter(omar, "Tanaka", [("Yuki", :g5)])
+    enter(omar, "Tanaka", [("Yuki", :g5)])
     set_places(rita, [(:g7, 2)])
     (first, second) = (omar.open_tab("/families/1/edit"), rita.open_tab("/families/1/edit"))
     first.type("Name of child 1", "Yuuki")
@@ -175,7 +167,7 @@ test "one person's correction doesn't overwrite another's unseen" with test_tabs
 const only_in_the_newest = "Only the registrar can add a child or change a child's name once a later application has been entered."
 
 fn enter_okafor_and_rossi(officer: TestClient) {
-  families.enter(officer, "Okafor", [("Ada", :g1), ("Chidi", :g3)])
+  enter(officer, "Okafor", [("Ada", :g1), ("Chidi", :g3)])
   enter_rossi(officer)
 }
 
@@ -211,7 +203,7 @@ test "an officer can't give a family's turn to a newcomer" {
 
 test "an officer can't add a child who declined again, under another spelling" {
   at_empty_school((rita, omar) => {
-    families.enter(omar, "Khan", [("Ali", :g1), ("Sara", :g2)], accepts_partial: true)
+    enter(omar, "Khan", [("Ali", :g1), ("Sara", :g2)], accepts_partial: true)
     enter_rossi(omar)
     set_places(rita, [(:g1, 1)])
     offer(rita, [1])
@@ -248,7 +240,7 @@ test "an officer can't make the smallest change to an earlier name, but can corr
 test "a correction that lists twins in the other order leaves the place with the first" {
   at_empty_school((rita, omar) => {
     set_places(rita, [(:g7, 1)])
-    families.enter(omar, "Silva", [("Tia", :g7), ("Tom", :g7)], accepts_partial: true)
+    enter(omar, "Silva", [("Tia", :g7), ("Tom", :g7)], accepts_partial: true)
     enter_rossi(omar)
     correct(omar, 1, it => {
       it.children.swap(0, 1)
@@ -270,7 +262,7 @@ test "a correction that lists twins in the other order leaves the place with the
 test "a correction that only reorders the children saves nothing, and spoils no offer" {
   at_empty_school((rita, omar) => {
     set_places(rita, [(:g7, 1)])
-    families.enter(omar, "Silva", [("Tia", :g7), ("Tom", :g7)], accepts_partial: true)
+    enter(omar, "Silva", [("Tia", :g7), ("Tom", :g7)], accepts_partial: true)
     seen_before = offering(rita, [1])
     correct(omar, 1, it => it.children.swap(0, 1))
     expect recorded(omar, 1).is_empty()
@@ -292,7 +284,7 @@ test "an officer mends the newest application, until another is entered" with te
 
     tab.click("Edit")
     tab.type("Name of child 3", "Leon")
-    families.enter(rita, "Mehta", [("Arjun", :g9)])
+    enter(rita, "Mehta", [("Arjun", :g9)])
     if each(false, true) {
       expect becomes_true(15s, () => tab.has_text(css(".names-limit"), "has been entered"))
     }
@@ -323,7 +315,7 @@ test "a new name that races with a later application is only saved if it comes f
       won = tasks
         .map_index(2, i => match i {
           0 => omar.post_call(Server.corrections.save(6, Edit.of(seen, typed)))
-          else => rita.post_call(Server.families.add(families.details_of("Khan", [("Ali", :g1)])))
+          else => rita.post_call(Server.families.add(details_of("Khan", [("Ali", :g1)])))
         })
         .map(reply => reply.status() == 200)
 
@@ -335,24 +327,6 @@ test "a new name that races with a later application is only saved if it comes f
 }
 
 // ## A correction that takes a family off the list
-
-// Rossi (Gia in Grade 1 and Marco in Grade 2) accepts a partial offer, and Tanaka (Yuki in Grade 2)
-// is behind. Grade 1 has one place, and Gia has this status.
-pub fn with_gia(status: Status, scene: fn(TestClient, TestClient)) {
-  at_empty_school((rita, omar) => {
-    families.enter(omar, "Rossi", [("Gia", :g1), ("Marco", :g2)], accepts_partial: true)
-    families.enter(omar, "Tanaka", [("Yuki", :g2)])
-    set_places(rita, [(:g1, 1)])
-    if status is not :waiting { offer(rita, [1]) }
-    if status is :accepted | :withdrawn { record_answer(rita, 1, :accepted) }
-    if status is :declined { record_answer(rita, 1, :declined) }
-    if status is :withdrawn {
-      rita.send(Server.leaving.withdraw_child(version_of(rita, 1), 0))
-    }
-
-    scene(rita, omar)
-  })
-}
 
 const leaving_warning = "Saving this takes the family off the waiting list. Marco (Grade 2) will stay in the application as withdrawn, and only the registrar can undo that."
 
@@ -452,7 +426,7 @@ test "the warning follows the form and the family" with test_tabs {
 test "every waiting child is withdrawn in its own position, and the rest of the correction is saved" {
   at_empty_school((rita, omar) => {
     children: List<(Str, Grade)> = [("Ana", :g2), ("Rui", :g1), ("Leo", :g3), ("Eva", :g4)]
-    families.enter(omar, "Silva", children, accepts_partial: true)
+    enter(omar, "Silva", children, accepts_partial: true)
     for (grade, answer) in [(Grade.g1, Answer.accepted), (Grade.g4, Answer.declined)] {
       set_places(rita, [(grade, 1)])
       offer(rita, [1])

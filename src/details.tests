@@ -3,9 +3,10 @@ import server/backend { fake_user }
 import server/saved_state
 import ../share/family { family_of }
 import ./corrections
-import ./families { details_of }
+import ./families
 import ./leaving
 import ./roles { Role }
+import ./samples { details_of }
 
 // Each has the forms of one word that a reader can't tell apart, or that differ only in case.
 const words: List<[Text; 3]> = [

@@ -1,42 +1,14 @@
-import email { Email }
 import tasks
 import test_tabs { BrowserTab, css }
-import server/scenarios { TestClient, anonymous, kill, start }
-import ../share/grades { Grade }
-import ./account { joined, sign_in_by_form }
-import ./details { ChildDetails }
+import server/scenarios { anonymous, kill, start }
+import ./account { joined }
 import ./main { play }
-import ./offers { offer }
-import ./school { at_empty_school, at_school, listed, set_places }
+import ./samples { details_of }
+import ./school { at_empty_school, at_school }
+import ./sessions { sign_in_by_form }
+import ./steps { enter, listed, offer, set_places }
 
 with scenarios
-
-pub fn details_of(name: Str, children: [(Str, Grade)], accepts_partial: Bool = false) -> Details {
-  address =
-    Email.read("{name.lower_ascii().replace(" ", "")}@example.org") else panic("that's an address")
-  Details {
-    name,
-    accepts_partial,
-    children: List.filled_by(children.size, id => ChildDetails {
-      id: u32(id),
-      name: children[id].0,
-      grade: children[id].1,
-    }),
-    parent: "Sam {name}",
-    email: address,
-    phone: "",
-    notes: "",
-  }
-}
-
-pub fn enter(
-  officer: TestClient,
-  name: Str,
-  children: [(Str, Grade)],
-  accepts_partial: Bool = false,
-) {
-  _ = officer.send(Server.families.add(details_of(name, children, accepts_partial)))
-}
 
 test "families that are entered at the same moment each get a number of their own" {
   play(() => {

@@ -1,13 +1,13 @@
 import test_tabs { css }
 import server/scenarios { TestClient, kill, start, wait }
 import ../share/answer { Answer }
-import ./account { signed_in }
-import ./answers { record_answer }
-import ./corrections { correct }
 import ./leaving
-import ./offers { march, offer }
+import ./offers
 import ./people
-import ./school { at_school, set_places, version_of }
+import ./samples { march }
+import ./school { at_school }
+import ./sessions { signed_in }
+import ./steps { correct, offer, record_answer, set_places, version_of }
 
 with scenarios, test_tabs
 

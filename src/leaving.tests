@@ -1,13 +1,12 @@
 import tasks
 import test_tabs { css }
 import server/scenarios { TestClient, becomes_true }
-import ./account { signed_in }
-import ./answers { record_answer }
-import ./corrections { correct }
-import ./families { enter }
-import ./offers { march, offer }
-import ./school {
-  at_empty_school, at_school, enter_rossi, free_in, listed, set_places, statuses, version_of,
+import ./families
+import ./samples { march }
+import ./school { at_empty_school, at_school, enter_rossi }
+import ./sessions { signed_in }
+import ./steps {
+  correct, enter, free_in, listed, offer, record_answer, set_places, statuses, version_of,
 }
 
 with scenarios

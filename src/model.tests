@@ -11,7 +11,7 @@ import ./access
 import ./answers
 import ./corrections
 import ./details { ChildDetails, Children }
-import ./families { FamilyFile, details_of }
+import ./families { FamilyFile }
 import ./history
 import ./leaving
 import ./moves
@@ -20,9 +20,9 @@ import ./openings { Siblings }
 import ./places { GradePlaces }
 import ./reservations { Affected }
 import ./roles { Role }
+import ./samples { Applicant, BusyGrade, details_of, families_of }
 import ./state { State }
 import ./waiting_list
-import ./walk { Applicant, BusyGrade, families_of }
 
 const busy_grades = [Grade.pre_k, Grade.kg1, Grade.kg2]
 

@@ -2,15 +2,18 @@ import tasks
 import test_tabs { BrowserTab, css }
 import server/scenarios { TestClient, becomes_true, wait }
 import ../share/family { Status }
-import ./account { signed_in }
-import ./answers { record_answer }
-import ./families { enter }
+import ./answers
+import ./families
 import ./history
 import ./leaving
-import ./offers { march, offer, offering }
-import ./people
-import ./reservations { proposed, recorded, reserve, reserved, with_families }
-import ./school { at_empty_school, free_in, listed, set_places, version_of }
+import ./offers
+import ./samples { march }
+import ./school { at_empty_school, with_families }
+import ./sessions { invited, signed_in }
+import ./steps {
+  enter, free_in, listed, offer, offering, proposed, record_answer, recorded, reserve, reserved,
+  set_places, version_of,
+}
 import ./waiting_list
 
 with scenarios
@@ -25,7 +28,7 @@ fn with_okafor_offered(scene: fn(TestClient, TestClient)) {
 }
 
 // Moves the family's first child.
-fn move_to(client: TestClient, number: Int, grade: Grade) {
+fn move_child_to(client: TestClient, number: Int, grade: Grade) {
   client.send(Server.moves.move_child(version_of(client, number), 0, grade))
 }
 
@@ -44,7 +47,7 @@ test "a child who has accepted is moved, and its old place is proposed to the ne
   with_okafor_offered((rita, _) => {
     record_answer(rita, 1, :accepted)
     earlier = recorded(rita, 1)
-    move_to(rita, 1, :g2)
+    move_child_to(rita, 1, :g2)
     expect standing(rita, 1) == [(:g2, :accepted), (:g3, :accepted)]
     totals = rita.send(Server.waiting_list.by_grade())
     expect [Grade.g1, Grade.g2]
@@ -58,7 +61,7 @@ test "a child who has accepted is moved, and its old place is proposed to the ne
 
 test "a later decline, taking back or withdrawal frees the place in the new grade" {
   with_okafor_offered((rita, _) => {
-    move_to(rita, 1, :g2)
+    move_child_to(rita, 1, :g2)
     expect free_in(rita, [:g1, :g2, :g3]) == [1, 0, 0]
     status = each(Status.declined, Status.waiting, Status.withdrawn)
     match status {
@@ -76,7 +79,7 @@ test "a later decline, taking back or withdrawal frees the place in the new grad
 test "an overdue offer is still overdue after a move" {
   with_okafor_offered((rita, _) => {
     wait(24h * 8)
-    move_to(rita, 1, :g2)
+    move_child_to(rita, 1, :g2)
     expect rita.send(Server.answers.awaited()).map(it => it.reply_by) == [some(march(8))]
     record_answer(rita, 1, :no_reply)
     expect standing(rita, 1) == [(:g2, :declined), (:g3, :declined)]
@@ -89,7 +92,7 @@ test "an admin moves a twin, and the other is proposed the place that she leaves
     set_places(rita, [(:kg2, 1), (:g1, 1)])
     offer(rita, [1])
     record_answer(rita, 1, :accepted)
-    move_to(signed_in("admin"), 1, :kg2)
+    move_child_to(signed_in("admin"), 1, :kg2)
     expect standing(rita, 1) == [(:kg2, :accepted), (:g1, :waiting)]
     expect listed(rita) == ["1 Rossi: Marco"]
   })
@@ -100,8 +103,8 @@ test "moving a child there and back leaves every figure as it was, and two lines
     offer(rita, [1])
     record_answer(rita, 1, :accepted)
     (totals, earlier) = (rita.send(Server.waiting_list.by_grade()), recorded(rita, 1))
-    move_to(rita, 1, :g2)
-    move_to(rita, 1, :g1)
+    move_child_to(rita, 1, :g2)
+    move_child_to(rita, 1, :g1)
     expect rita.send(Server.waiting_list.by_grade()) == totals
     expect recorded(rita, 1)
       == earlier
@@ -161,7 +164,7 @@ test "a move leaves the families ahead the places that they're proposed" {
     )
 
     set_places(rita, [(:g1, 3)])
-    move_to(rita, 3, :g1)
+    move_child_to(rita, 3, :g1)
     expect proposed(rita) == "Ada Chidi Yuki"
   })
 }
@@ -179,7 +182,7 @@ test "a place that a family ahead can't use is only kept from a move while it's 
     )
 
     wait(11h)  // It's now past midnight in Dubai, though not in UTC.
-    move_to(rita, 2, :g1)
+    move_child_to(rita, 2, :g1)
     expect free_in(rita, [:g1, :g5]) == [0, 1]
   })
 }
@@ -241,7 +244,7 @@ test "a move can't take a place that a family ahead would be due once the old on
     )
 
     set_places(rita, [(:g2, 3)])
-    move_to(rita, 3, :g2)
+    move_child_to(rita, 3, :g2)
     expect proposed(rita) == "Amy Ben Bo"
   })
 }
@@ -250,7 +253,7 @@ test "the old place goes to the walk, just as if the child had declined" {
   with_cai_offered(:g3, rita => {
     set_places(rita, [(:g2, 1), (:g3, 1)])
     expect proposed(rita) == "Bo"
-    if each(false, true) { move_to(rita, 3, :g2) } else { record_answer(rita, 3, :declined) }
+    if each(false, true) { move_child_to(rita, 3, :g2) } else { record_answer(rita, 3, :declined) }
     expect proposed(rita) == "Amy Ben"
   })
 }
@@ -262,7 +265,7 @@ test "a move can take a place that's proposed to a family behind, or reserved fo
     is_reserved = each(false, true)
     if is_reserved { reserve(rita, 2) }
     expect proposed(rita) == if is_reserved { "" } else { "Yuki" }
-    move_to(rita, 1, :g1)
+    move_child_to(rita, 1, :g1)
     expect listed(rita) == ["1 Okafor:", "2 Tanaka:"]
     expect reserved(rita) == if is_reserved { ["Okafor: "] } else { [] }
   })
@@ -272,7 +275,7 @@ test "a move can take the place that's proposed to a sibling, who goes on waitin
   with_families([:rossi], [:g1], (rita, _) => {
     offer(rita, [1])
     set_places(rita, [(:g9, 1)])
-    move_to(rita, 1, :g9)
+    move_child_to(rita, 1, :g9)
     expect standing(rita, 1) == [(:g9, :offered), (:g9, :waiting)] and listed(rita) == ["1 Rossi:"]
   })
 }
@@ -283,7 +286,7 @@ test "of two moves and an offer that race for the last place, one is saved" {
     enter(omar, "Silva", [("Ana", :g2)])
     moving = [1, 2].map(number => Server.moves.move_child(version_of(rita, number), 0, :g2))
     racing = moving + [offering(rita, [3])]
-    registrars = [copy rita, signed_in("admin"), people.invited("ravi", :registrar).0]
+    registrars = [copy rita, signed_in("admin"), invited("ravi", :registrar).0]
     simulate(only: [], () => {
       won = tasks
         .map_index(3, i => registrars[i].post_call(racing[i]))

@@ -1,47 +1,24 @@
-import calls { Edit, ExportCall }
+import calls { Edit }
 import tasks
 import test_tabs { css }
-import server/scenarios { TestClient, anonymous, becomes_true, wait }
+import server/scenarios { anonymous, becomes_true, wait }
 import ../share/answer { Answer }
 import ../share/family { Status }
-import ./account
-import ./answers { record_answer }
 import ./corrections
 import ./families
 import ./leaving
-import ./people
-import ./school {
-  at_empty_school, at_school, enter_rossi, free_in, listed, set_places, statuses, version_of,
+import ./samples { march }
+import ./school { at_empty_school, at_school, enter_rossi }
+import ./sessions { invited, signed_in }
+import ./steps {
+  enter, free_in, listed, offer, offering, record_answer, set_places, statuses, version_of,
 }
-import ./waiting_list
 
 with scenarios
 
-pub fn march(day: Int) -> time.Date { time.Date.of(2027, 3, day) else panic("that's a date") }
-
-// The call that offers these families what the list proposes for them now.
-pub fn offering(
-  client: TestClient,
-  numbers: [Int],
-  reply_by: time.Date = march(8),
-) -> ExportCall<()> {
-  lines = client.send(Server.waiting_list.lines()).filter(line => numbers.has(line.family.number))
-  seen = lines.map(line => Proposal {
-    number: line.family.number,
-    revision: line.family.revision,
-    children: line.proposed.map(it => it.id),
-  })
-
-  Server.offers.make(Seen.of(seen), reply_by)
-}
-
-pub fn offer(registrar: TestClient, numbers: [Int], reply_by: time.Date = march(8)) {
-  registrar.send(offering(registrar, numbers, reply_by))
-}
-
 test "an offer further down the list leaves the places of those ahead" {
   at_school((rita, omar) => {
-    families.enter(omar, "Silva", [("Ana", :g3), ("Rui", :g7)], accepts_partial: true)
+    enter(omar, "Silva", [("Ana", :g3), ("Rui", :g7)], accepts_partial: true)
     offer(rita, [7])
     expect statuses(rita, 7) == [:waiting, :offered]
     expect listed(rita)[0] == "1 Okafor: Ada Chidi"
@@ -79,7 +56,7 @@ test "of several offers that race for the last place, one is made" {
     to_tanaka = offering(rita, [5])
     set_places(rita, [(:g3, 2)])
     racing = [to_tanaka, offering(rita, [2]), offering(rita, [1, 2])]
-    registrars = [copy rita, account.signed_in("admin"), people.invited("ravi", :registrar).0]
+    registrars = [copy rita, signed_in("admin"), invited("ravi", :registrar).0]
     simulate(only: [], () => {
       replies = tasks.map_index(3, i => registrars[i].post_call(racing[i]))
       expect replies.count(reply => reply.status() == 200) == 1
@@ -164,7 +141,7 @@ test "an offer that has grown while its dialog was open has to be confirmed agai
   at_school((rita, _) => {
     tab = rita.open_tab("/")
     tab.click("Offer to Rossi")
-    set_places(account.signed_in("admin"), [(:g9, 1)])
+    set_places(signed_in("admin"), [(:g9, 1)])
     expect becomes_true(15s, () => tab.is_visible("Offer 2 places"))
     tab.click("Confirm the offer")
     expect tab.has_text(css("body"), "has changed since")
@@ -194,7 +171,7 @@ test "a sibling who joins an open offer gets the later of the two deadlines" wit
     (typed, rossis, tanakas) =
       each(("2027-03-08", "Mar 31", "Mar 8"), ("2027-04-10", "Apr 10", "Apr 10"))
     enter_rossi(omar)
-    families.enter(omar, "Tanaka", [("Yuki", :g5)])
+    enter(omar, "Tanaka", [("Yuki", :g5)])
     set_places(rita, [(:g1, 1)])
     offer(rita, [1], march(31))
     set_places(rita, [(:g5, 1), (:g9, 1)])

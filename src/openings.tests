@@ -2,10 +2,10 @@ import calls { Seen }
 import test_tabs { css }
 import server/scenarios
 import ../share/family { family_of }
-import ./families { enter }
 import ./places
-import ./school { at_empty_school, at_school, free_in, set_places }
-import ./walk { today, vacancies }
+import ./samples { today, vacancies }
+import ./school { at_empty_school, at_school }
+import ./steps { enter, free_in, set_places }
 
 test "a place that admits an only child, or that isn't enough, is no opening" {
   families = [family_of(1, [:g1]), family_of(2, [:g2, :g3]), family_of(3, [:g4, :g4])]

@@ -1,11 +1,10 @@
 import test_tabs { css }
 import server/scenarios { anonymous }
-import ./account { joined, signed_in }
-import ./answers { record_answer }
+import ./account { joined }
 import ./main { play }
-import ./offers { offer }
-import ./reservations { reserve, with_families }
-import ./school { at_school, set_places }
+import ./school { at_school, with_families }
+import ./sessions { signed_in }
+import ./steps { offer, record_answer, reserve, set_places }
 
 with scenarios
 

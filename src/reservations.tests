@@ -2,86 +2,38 @@ import tasks
 import test_tabs { css }
 import server/scenarios { TestClient, anonymous, becomes_true, kill, move_clock }
 import ../share/grades { Grade }
-import ./account { signed_in }
-import ./answers { record_answer }
-import ./corrections { correct, with_gia }
-import ./families { enter }
+import ./families
 import ./history
 import ./leaving
-import ./offers { march, offer }
+import ./offers
 import ./openings
 import ./places
-import ./school { at_empty_school, enter_rossi, set_places, version_of }
+import ./samples { march }
+import ./school { with_families, with_gia }
+import ./sessions { signed_in }
+import ./steps {
+  correct, effect_of, enter, names_of, offer, offering, proposed, record_answer, recorded, reserve,
+  reserved, set_places, statuses, version_of,
+}
 import ./waiting_list
 
 with scenarios
 
-pub type Surname = okafor | haddad | lindqvist | tanaka | mehta | rossi
-
-// Runs a scene with these families entered in order, and one place in each of these grades.
-pub fn with_families(surnames: [Surname], places: [Grade], scene: fn(TestClient, TestClient)) {
-  at_empty_school((rita, omar) => {
-    for surname in surnames {
-      match surname {
-        :okafor => enter(omar, "Okafor", [("Ada", :g1), ("Chidi", :g3)])
-        :haddad => enter(omar, "Haddad", [("Lina", :g1), ("Noor", :g5)])
-        :lindqvist => enter(omar, "Lindqvist", [("Elsa", :g1), ("Nils", :g1)])
-        :tanaka => enter(omar, "Tanaka", [("Yuki", :g1)])
-        :mehta => enter(omar, "Mehta", [("Diya", :g5)])
-        :rossi => enter_rossi(omar)
-      }
-    }
-
-    for grade in places { set_places(rita, [(grade, 1)]) }
-    scene(rita, omar)
-  })
-}
-
-// If there's no effect to see, this makes up an empty one, as a page of someone's own could.
-fn effect_of(client: TestClient, number: Int) -> Effect {
-  family = version_of(client, number).value
-  client.send(Server.reservations.effect(number))
-    else Effect { family, reserved: [], losing: [], gaining: [] }
-}
-
-pub fn reserve(registrar: TestClient, number: Int, last_day: time.Date = march(31)) {
-  registrar.send(Server.reservations.start(Seen.of(effect_of(registrar, number)), last_day))
-}
-
-fn move_to(client: TestClient, number: Int, last_day: time.Date) {
+fn move_last_day_to(client: TestClient, number: Int, last_day: time.Date) {
   client.send(Server.reservations.move_last_day(version_of(client, number), last_day))
-}
-
-fn names(children: [Child]) -> Text { children.map(it => it.name).join(" ") }
-
-// Every child who is proposed, in the order of the list.
-pub fn proposed(client: TestClient) -> Text {
-  names(client.send(Server.waiting_list.lines()).flat_map(line => line.proposed))
-}
-
-// Each running reservation, and the children who have a place in it, as in "Okafor: Ada".
-pub fn reserved(client: TestClient) -> List<Text> {
-  client.send(Server.waiting_list.lines()).filter_map(line => {
-    line.reservation.map(it => "{line.family.name}: {names(it.children)}")
-  })
-}
-
-// The family's history after it was entered, oldest first.
-pub fn recorded(client: TestClient, number: Int) -> List<Text> {
-  client.send(Server.history.of_family(number)).reversed()[1..].map(it => "{it.author}: {it.text}")
 }
 
 test "a place is kept from those behind until the family fits, and the offer ends that for good" {
   with_families([:okafor, :tanaka], [:g1], (rita, _) => {
     expect proposed(rita) == "Yuki"
-    outdated = offers.offering(rita, [2])
+    outdated = offering(rita, [2])
     reserve(rita, 1)
     expect reserved(rita) == ["Okafor: Ada"] and proposed(rita) == ""
     expect rita.send(outdated) fails e and e.code == "changed_elsewhere"
 
     found = rita.send(Server.openings.list())
     expect found.map(it => (it.grade, it.gain)) == [(Grade.g3, 2)] and found[0].displaced.is_empty()
-    expect names(found[0].admitted.flat_map(it => it.children)) == "Ada Chidi"
+    expect names_of(found[0].admitted.flat_map(it => it.children)) == "Ada Chidi"
     rita.send(Server.places.add_one(Seen.of(found[0])))
     expect reserved(rita) == ["Okafor: "] and proposed(rita) == "Ada Chidi"
 
@@ -126,9 +78,9 @@ test "reservations are served in the list's order, and their places can be cut" 
 
 fn summary(effect: Effect) -> List<Text> {
   [
-    names(effect.reserved),
-    names(effect.losing.flat_map(it => it.children)),
-    names(effect.gaining.flat_map(it => it.children)),
+    names_of(effect.reserved),
+    names_of(effect.losing.flat_map(it => it.children)),
+    names_of(effect.gaining.flat_map(it => it.children)),
   ]
 }
 
@@ -175,7 +127,7 @@ test "a reservation lapses as its last day ends in Dubai, even if the server is 
 
     expect reserved(rita).is_empty() and proposed(rita) == "Yuki"
     expect rita.send(Server.reservations.running()).is_empty()
-    expect move_to(rita, 1, march(20)) fails e
+    expect move_last_day_to(rita, 1, march(20)) fails e
       and e.message == "This family has no reservation running."
     expect rita.send(Server.reservations.end(version_of(rita, 1))) fails e and e.kind is :invalid
     expect recorded(rita, 1) == ["rita: Started a reservation, to run through Mar 10, 2027."]
@@ -193,7 +145,7 @@ test "a reservation that's moved in time runs on, until the registrar ends it" {
     reserve(rita, 1, march(10))
     outdated = Server.reservations.end(version_of(rita, 1))
     move_clock(until_last_minute)
-    move_to(signed_in("admin"), 1, march(20))
+    move_last_day_to(signed_in("admin"), 1, march(20))
     scenarios.wait(1m)
     expect rita.send(outdated) fails e and e.code == "changed_elsewhere"
     expect reserved(rita) == ["Okafor: Ada"] and proposed(rita) == ""
@@ -268,9 +220,11 @@ test "only the registrar reserves, for siblings who stay together, and for up to
     reserve(rita, 4, march(1))
     lines = rita.send(Server.waiting_list.lines())
     expect reserve(rita, 1) fails e and e.message == "This family already has a reservation."
-    expect move_to(rita, 1, yesterday) fails e and e.message == "That date has already passed."
-    expect move_to(rita, 1, too_late) fails e and e.message == "Choose a date within a year."
-    expect move_to(omar, 1, march(20)) fails e and e.message == only_registrar
+    expect move_last_day_to(rita, 1, yesterday) fails e
+      and e.message == "That date has already passed."
+    expect move_last_day_to(rita, 1, too_late) fails e
+      and e.message == "Choose a date within a year."
+    expect move_last_day_to(omar, 1, march(20)) fails e and e.message == only_registrar
     expect omar.send(Server.reservations.end(version_of(omar, 1))) fails e
       and e.message == only_registrar
     expect rita.send(Server.waiting_list.lines()) == lines
@@ -284,7 +238,7 @@ test "a date that has passed is only refused once the family could have been giv
     expect reserve(rita, 1, yesterday) fails e
       and e.message
         == "Places can only be reserved for an all-or-none family of two or more children, who are all waiting."
-    expect move_to(rita, 1, yesterday) fails e
+    expect move_last_day_to(rita, 1, yesterday) fails e
       and e.message == "This family has no reservation running."
     expect rita.send(Server.offers.move_deadline(version_of(rita, 2), yesterday)) fails e
       and e.message == "This family has no open offer."
@@ -296,7 +250,7 @@ test "a date that has passed is only refused once the family could have been giv
 test "of a reservation and an offer that race for one place, just one is saved" {
   with_families([:okafor, :tanaka], [:g1], (rita, _) => {
     starting = Server.reservations.start(Seen.of(effect_of(rita, 1)), march(31))
-    (offering, admin) = (offers.offering(rita, [2]), signed_in("admin"))
+    (offering, admin) = (offering(rita, [2]), signed_in("admin"))
     simulate(only: [], () => {
       won = tasks
         .map_index(2, i => if i == 0 {
@@ -307,7 +261,7 @@ test "of a reservation and an offer that race for one place, just one is saved" 
         .map(reply => reply.status() == 200)
       expect won[0] != won[1]
       expect reserved(rita) == if won[0] { ["Okafor: Ada"] } else { [] }
-      expect school.statuses(rita, 2) == if won[0] { [:waiting] } else { [:offered] }
+      expect statuses(rita, 2) == if won[0] { [:waiting] } else { [:offered] }
     })
   })
 }

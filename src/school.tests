@@ -7,15 +7,13 @@
 //   4 Lindqvist    G1, G1          Passed over, since the Rossis leave only one place.
 //   5 Tanaka       G5              Fits, in the place that the Haddads can't use.
 //   6 Mehta        G9, G7          Passed over, since Grade 9 has no places.
-import calls { Edit, Seen }
 import server/scenarios { TestClient }
-import ../share/family { Status, Version }
-import ../share/grades { Grade, PlaceCount }
-import ./families { enter }
+import ../share/family { Status }
+import ../share/grades { Grade }
+import ./leaving
 import ./main { play }
-import ./people { invited }
-import ./places { GradePlaces }
-import ./waiting_list
+import ./sessions { invited }
+import ./steps { enter, offer, record_answer, set_places, version_of }
 
 // Runs a scene with Rita, who is the registrar, and Omar, who is an admissions officer.
 pub fn at_empty_school(scene: fn(TestClient, TestClient)) {
@@ -42,27 +40,41 @@ pub fn enter_rossi(officer: TestClient) {
   enter(officer, "Rossi", [("Gia", :g1), ("Marco", :g9)], accepts_partial: true)
 }
 
-pub fn set_places(registrar: TestClient, wanted: [(Grade, PlaceCount)]) {
-  typed = wanted.map(((grade, count)) => GradePlaces { grade, places: count })
-  _ = registrar.send(Server.places.set(Edit.of(registrar.send(Server.places.list()), typed)))
-}
+pub type Surname = okafor | haddad | lindqvist | tanaka | mehta | rossi
 
-// Each line of the list and the children that it proposes, as in "1 Okafor: Ada Chidi".
-pub fn listed(client: TestClient) -> List<Text> {
-  client.send(Server.waiting_list.lines()).map(line => {
-    "{line.position} {line.family.name}:{line.proposed.map(it => " {it.name}").join("")}"
+// Runs a scene with these families entered in order, and one place in each of these grades.
+pub fn with_families(surnames: [Surname], places: [Grade], scene: fn(TestClient, TestClient)) {
+  at_empty_school((rita, omar) => {
+    for surname in surnames {
+      match surname {
+        :okafor => enter(omar, "Okafor", [("Ada", :g1), ("Chidi", :g3)])
+        :haddad => enter(omar, "Haddad", [("Lina", :g1), ("Noor", :g5)])
+        :lindqvist => enter(omar, "Lindqvist", [("Elsa", :g1), ("Nils", :g1)])
+        :tanaka => enter(omar, "Tanaka", [("Yuki", :g1)])
+        :mehta => enter(omar, "Mehta", [("Diya", :g5)])
+        :rossi => enter_rossi(omar)
+      }
+    }
+
+    for grade in places { set_places(rita, [(grade, 1)]) }
+    scene(rita, omar)
   })
 }
 
-pub fn statuses(client: TestClient, number: Int) -> List<Status> {
-  client.send(Server.families.one(number)).family.children.map(child => child.status)
-}
+// Rossi (Gia in Grade 1 and Marco in Grade 2) accepts a partial offer, and Tanaka (Yuki in Grade 2)
+// is behind. Grade 1 has one place, and Gia has this status.
+pub fn with_gia(status: Status, scene: fn(TestClient, TestClient)) {
+  at_empty_school((rita, omar) => {
+    enter(omar, "Rossi", [("Gia", :g1), ("Marco", :g2)], accepts_partial: true)
+    enter(omar, "Tanaka", [("Yuki", :g2)])
+    set_places(rita, [(:g1, 1)])
+    if status is not :waiting { offer(rita, [1]) }
+    if status is :accepted | :withdrawn { record_answer(rita, 1, :accepted) }
+    if status is :declined { record_answer(rita, 1, :declined) }
+    if status is :withdrawn {
+      rita.send(Server.leaving.withdraw_child(version_of(rita, 1), 0))
+    }
 
-pub fn free_in(client: TestClient, asked: [Grade]) -> List<Int> {
-  totals = client.send(Server.waiting_list.by_grade())
-  asked.map(grade => totals[Int(grade)].free)
-}
-
-pub fn version_of(client: TestClient, number: Int) -> Seen<Version> {
-  Seen.of(client.send(Server.families.one(number)).family.version())
+    scene(rita, omar)
+  })
 }

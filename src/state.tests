@@ -2,7 +2,7 @@
 // rule were weakened or removed.
 import time
 import ../share/family { Child, Status, family_of }
-import ./families { details_of }
+import ./samples { details_of }
 
 // Grade 1 has two places, and one is offered. The second family has twins in that grade. The third
 // has declined for one child, and the other is due Grade 2's one place. The fourth is withdrawn.

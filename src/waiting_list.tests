@@ -3,9 +3,9 @@ import server/scenarios
 import ./account { joined }
 import ./leaving
 import ./main { play }
-import ./offers { march }
-import ./reservations { reserve, with_families }
-import ./school { at_school, listed, set_places, version_of }
+import ./samples { march }
+import ./school { at_school, with_families }
+import ./steps { listed, reserve, set_places, version_of }
 
 with scenarios
 

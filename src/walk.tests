@@ -1,13 +1,5 @@
 import ../share/family { family_of }
-
-pub const today = time.Date.from_day_number(100)
-
-// One free place for each time that a grade is listed.
-pub fn vacancies(places: [Grade]) -> Vacancies {
-  var free = Vacancies {}
-  for grade in places { free.set(grade, free.of(grade) + 1) }
-  free
-}
+import ./samples { Applicant, BusyGrade, families_of, today, vacancies }
 
 // The ids of the children who are proposed in each family, as in "0 1".
 fn proposals(families: [Family], places: [Grade]) -> List<Text> {
@@ -79,18 +71,6 @@ test "a reservation counts on its last day, and not on the next" {
 }
 
 // ## Generated lists
-// These use only three grades, so that families compete for them.
-
-pub type BusyGrade = Grade where Int(it) < 3
-pub data Applicant { first: BusyGrade, siblings: [BusyGrade?; 3], accepts_partial: Bool }
-
-pub fn families_of(applicants: [Applicant]) -> List<Family> {
-  List.filled_by(applicants.size, i => {
-    var wanted: List<Grade> = [applicants[i].first]
-    for sibling in applicants[i].siblings { wanted.push(sibling else continue) }
-    family_of(i + 1, wanted, accepts_partial: applicants[i].accepts_partial)
-  })
-}
 
 test "the walk agrees with handing out chairs one at a time" (
   applicants: List<Applicant>,
