@@ -55,7 +55,7 @@ test "a visitor can't tell that a family has applied" with scenarios {
   set_time_limit(5m)
   two_worlds.run(play, worlds => {
     omar = joined("omar")
-    adding = Server.families.add(details_of("Haddad", [("Lina", :g1)]))
+    adding = Server.families.add(details_of("Farouk", [("Rima", :g1)]))
     _ = worlds.secretly(owner: omar, outsiders: [anonymous()], () => omar.post_call(adding))
     try_decisions([anonymous()])
   })

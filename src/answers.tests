@@ -37,7 +37,7 @@ test "after a partial offer, a sibling waits at the same position, and may decli
     offer(rita, [3])
     record_answer(rita, 3, :accepted)
     set_places(rita, [(:g9, 1)])
-    expect listed(rita)[2] == "3 Rossi: Marco"
+    expect listed(rita)[2] == "3 Costa: Luis"
     offer(rita, [3])
     expect record_answer(rita, 3, :waits_for_all) fails e and e.kind is :invalid
     record_answer(rita, 3, :declined)
@@ -50,7 +50,7 @@ test "a family can turn down a partial offer, and wait for every place" {
     offer(rita, [1, 3])
     expect record_answer(rita, 1, :waits_for_all) fails e and e.kind is :invalid
     record_answer(rita, 3, :waits_for_all)
-    expect listed(rita)[2..4] == ["3 Rossi:", "4 Lindqvist: Elsa Nils"]
+    expect listed(rita)[2..4] == ["3 Costa:", "4 Lindqvist: Elsa Nils"]
   })
 }
 
@@ -59,7 +59,7 @@ test "an answer to an offer that was taken back doesn't count for the next one" 
     offer(rita, [1])
     late = Server.answers.record(version_of(rita, 1), :declined)
     record_answer(rita, 1, :taken_back)
-    expect listed(rita)[0] == "1 Okafor: Ada Chidi"
+    expect listed(rita)[0] == "1 Boateng: Ama Kofi"
     expect record_answer(rita, 1, :accepted) fails e
       and e.message == "This family has no open offer."
     offer(rita, [1])
@@ -115,14 +115,14 @@ test "offers are listed by deadline, and the registrar records their answers" wi
     offer(rita, [3], march(4))
     tab = rita.open_tab("/offers")
     expect tab.is_visible("2 offers are open, holding 3 places.")
-    expect tab.texts(css(".family-name")) == ["Rossi", "Okafor"]
+    expect tab.texts(css(".family-name")) == ["Costa", "Boateng"]
     expect tab.texts(css(".deadline")) == ["Due Mar 4, 2027", "Due Mar 9, 2027"]
-    expect not omar.open_tab("/offers").is_visible("Accepted by Rossi")
+    expect not omar.open_tab("/offers").is_visible("Accepted by Costa")
 
-    tab.click("Accepted by Rossi")
+    tab.click("Accepted by Costa")
     tab.click("Record it")
-    tab.click("Declined by Okafor")
-    expect tab.has_text(css("dialog"), "The offer is for Ada (Grade 3), Chidi (KG 1).")
+    tab.click("Declined by Boateng")
+    expect tab.has_text(css("dialog"), "The offer is for Ama (Grade 3), Kofi (KG 1).")
     tab.click("Record it")
     expect tab.is_visible("No family owes you an answer.")
     expect statuses(rita, 1) == [:declined, :declined]
@@ -138,7 +138,7 @@ test "an open screen notices a deadline pass, and the registrar moves it" with t
     expect tab.is_visible("Due today")
     wait(7m)
     expect tab.is_visible("Was due Mar 1, 2027")
-    tab.click("More for Okafor")
+    tab.click("More for Boateng")
     expect tab.texts(css("[role=menuitem]"))
       == ["Move the deadline", "No reply", "Take the offer back"]
     tab.click("Move the deadline")

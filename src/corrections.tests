@@ -9,7 +9,7 @@ import ./families
 import ./history
 import ./leaving
 import ./samples { details_of }
-import ./school { at_empty_school, at_school, enter_rossi, with_gia }
+import ./school { at_empty_school, at_school, enter_families, with_families, with_gia }
 import ./sessions { signed_in }
 import ./steps {
   correct, enter, listed, offer, offering, record_answer, recorded, set_places, statuses,
@@ -44,15 +44,15 @@ test "a correction can't put a child in two applications" {
   at_school((_, omar) => {
     email = omar.send(Server.families.one(5)).details.email
     correct(omar, 6, it => { it.email = email })
-    expect correct(omar, 6, it => { it.children[0].name = "Yuki" }) fails e
-      and e.message == "Yuki is already in application 5, with this email address."
+    expect correct(omar, 6, it => { it.children[0].name = "Hana" }) fails e
+      and e.message == "Hana is already in application 5, with this email address."
   })
 }
 
 test "the registrar can rename a child with a place, but no correction moves or removes one" {
   at_school((rita, omar) => {
     offer(rita, [1])
-    correct(rita, 1, it => { it.children[0].name = "Adaeze" })
+    correct(rita, 1, it => { it.children[0].name = "Amara" })
     expect statuses(omar, 1) == [:offered, :offered]
     expect correct(omar, 1, it => { it.children[0].grade = :g4 }) fails e
       and e.message.starts_with("A child who holds a place")
@@ -63,12 +63,12 @@ test "the registrar can rename a child with a place, but no correction moves or 
 
 test "an officer can't pass a place to another child by typing over a name" {
   at_school((rita, omar) => {
-    enter(omar, "Silva", [("Ana", :g7), ("Rui", :g7), ("Leo", :g7)], accepts_partial: true)
+    enter(omar, "Duarte", [("Ana", :g7), ("Rui", :g7), ("Leo", :g7)], accepts_partial: true)
     offer(rita, [1, 7])
     record_answer(rita, 1, :accepted)
     refusal = "Only the registrar can rename a child who holds a place."
 
-    // A family that never applied would get the places that the Okafors accepted.
+    // A family that never applied would get the places that the Boatengs accepted.
     stranger = details_of("Friend", [("Zed", :g3), ("Zoe", :kg1)])
     expect correct(omar, 1, it => { it = copy stranger }) fails e and e.message == refusal
 
@@ -80,7 +80,7 @@ test "an officer can't pass a place to another child by typing over a name" {
 
     // The rest of the family is still theirs to correct.
     correct(omar, 7, it => {
-      it.name = "da Silva"
+      it.name = "da Duarte"
       it.children[2].name = "Leon"
     })
 
@@ -109,11 +109,11 @@ test "a new child can't take the position of a family that has left the list" {
 
 test "an officer can't undo a decline by entering the child again, even in the newest application" {
   at_empty_school((rita, omar) => {
-    enter_rossi(omar)
+    enter_families(omar, [:costa])
     set_places(rita, [(:g1, 2), (:g7, 2)])
     offer(rita, [1])
     record_answer(rita, 1, :declined)
-    again = ChildDetails { id: 9, name: "Gia", grade: :g1 }
+    again = ChildDetails { id: 9, name: "Ines", grade: :g1 }
     refusal = "Only the registrar can change or remove a child who has declined or been withdrawn."
     expect correct(omar, 1, it => { it.children[0] = again }) fails e and e.message == refusal
 
@@ -121,20 +121,20 @@ test "an officer can't undo a decline by entering the child again, even in the n
     expect correct(omar, 1, it => { _ = it.children.remove(0) }) fails e and e.message == refusal
     expect correct(omar, 1, it => { it.children[0].name = "Old" }) fails e and e.message == refusal
     expect correct(omar, 1, it => it.children.push(again)) fails e
-      and e.message == "Gia is in this family twice."
-    expect correct(omar, 1, it => { it.children[1].name = "Gia" }) fails e
-      and e.message == "Gia is in this family twice."
+      and e.message == "Ines is in this family twice."
+    expect correct(omar, 1, it => { it.children[1].name = "Ines" }) fails e
+      and e.message == "Ines is in this family twice."
     expect correct(omar, 1, it => it.children.push(ChildDetails {
       ..again,
-      name: "Gia\u{200e}",
+      name: "Ines\u{200e}",
     })) fails e and e.message.ends_with("is in this family twice.")
 
     expect statuses(omar, 1) == [:declined, :waiting]
 
     // The rest of the family is still theirs to correct, and the registrar can correct anyone.
     correct(omar, 1, it => { it.children[1].grade = :g7 })
-    correct(rita, 1, it => { it.children[0].name = "Giada" })
-    expect listed(omar) == ["1 Rossi: Marco"] and statuses(omar, 1) == [:declined, :waiting]
+    correct(rita, 1, it => { it.children[0].name = "Inez" })
+    expect listed(omar) == ["1 Costa: Luis"] and statuses(omar, 1) == [:declined, :waiting]
   })
 }
 
@@ -148,28 +148,23 @@ test "a family can't be left with no children, or with two that have the same id
 
 test "one person's correction doesn't overwrite another's unseen" with test_tabs {
   at_empty_school((rita, omar) => {
-    enter(omar, "Tanaka", [("Yuki", :g5)])
+    enter_families(omar, [:sato])
     set_places(rita, [(:g7, 2)])
     (first, second) = (omar.open_tab("/families/1/edit"), rita.open_tab("/families/1/edit"))
-    first.type("Name of child 1", "Yuuki")
+    first.type("Name of child 1", "Hanna")
     first.type("Grade of child 1", "Grade 7")
-    second.type("Name of child 1", "Yukiko")
+    second.type("Name of child 1", "Hanako")
     first.click("Save")
-    expect first.texts(css(".child")) == ["Yuuki G7"]
+    expect first.texts(css(".child")) == ["Hanna G7"]
     second.click("Save")
-    expect second.has_text(css("body"), "This changed to “Yuuki” while you were editing")
-    expect listed(omar) == ["1 Tanaka: Yuuki"]
+    expect second.has_text(css("body"), "This changed to “Hanna” while you were editing")
+    expect listed(omar) == ["1 Sato: Hanna"]
   })
 }
 
 // ## A family's turn
 
 const only_in_the_newest = "Only the registrar can add a child or change a child's name once a later application has been entered."
-
-fn enter_okafor_and_rossi(officer: TestClient) {
-  enter(officer, "Okafor", [("Ada", :g1), ("Chidi", :g3)])
-  enter_rossi(officer)
-}
 
 type Newcomer = typed_over | added | in_place_of_ada
 
@@ -186,8 +181,7 @@ fn bring_in_tom(edit typed: Details, how: Newcomer) {
 }
 
 test "an officer can't give a family's turn to a newcomer" {
-  at_empty_school((rita, omar) => {
-    enter_okafor_and_rossi(omar)
+  with_families([:okafor, :costa], [], (rita, omar) => {
     if each(false, true) { omar.send(Server.leaving.withdraw(version_of(omar, 2))) }
     how = each(Newcomer.typed_over, Newcomer.added, Newcomer.in_place_of_ada)
     at_first = omar.send(Server.families.one(1))
@@ -204,20 +198,19 @@ test "an officer can't give a family's turn to a newcomer" {
 test "an officer can't add a child who declined again, under another spelling" {
   at_empty_school((rita, omar) => {
     enter(omar, "Khan", [("Ali", :g1), ("Sara", :g2)], accepts_partial: true)
-    enter_rossi(omar)
+    enter_families(omar, [:costa])
     set_places(rita, [(:g1, 1)])
     offer(rita, [1])
     record_answer(rita, 1, :declined)
     again = ChildDetails { id: 9, name: "Aly", grade: :g1 }
     expect correct(omar, 1, it => it.children.push(again)) fails e
       and e.message == only_in_the_newest
-    expect listed(omar) == ["1 Khan:", "2 Rossi: Gia"]
+    expect listed(omar) == ["1 Khan:", "2 Costa: Ines"]
   })
 }
 
 test "an officer can't make the smallest change to an earlier name, but can correct the rest" {
-  at_empty_school((_, omar) => {
-    enter_okafor_and_rossi(omar)
+  with_families([:okafor, :costa], [], (_, omar) => {
     for name in ["ada", "Ada ", "Ada\u{200e}"] {
       expect correct(omar, 1, it => { it.children[0].name = name }) fails e
         and e.message == only_in_the_newest
@@ -240,8 +233,7 @@ test "an officer can't make the smallest change to an earlier name, but can corr
 test "a correction that lists twins in the other order leaves the place with the first" {
   at_empty_school((rita, omar) => {
     set_places(rita, [(:g7, 1)])
-    enter(omar, "Silva", [("Tia", :g7), ("Tom", :g7)], accepts_partial: true)
-    enter_rossi(omar)
+    enter_families(omar, [:silva, :costa])
     correct(omar, 1, it => {
       it.children.swap(0, 1)
       it.phone = "050 123"
@@ -262,7 +254,7 @@ test "a correction that lists twins in the other order leaves the place with the
 test "a correction that only reorders the children saves nothing, and spoils no offer" {
   at_empty_school((rita, omar) => {
     set_places(rita, [(:g7, 1)])
-    enter(omar, "Silva", [("Tia", :g7), ("Tom", :g7)], accepts_partial: true)
+    enter_families(omar, [:silva])
     seen_before = offering(rita, [1])
     correct(omar, 1, it => it.children.swap(0, 1))
     expect recorded(omar, 1).is_empty()
@@ -272,19 +264,18 @@ test "a correction that only reorders the children saves nothing, and spoils no 
 }
 
 test "an officer mends the newest application, until another is entered" with test_tabs {
-  at_empty_school((rita, omar) => {
-    enter_okafor_and_rossi(omar)
+  with_families([:okafor, :costa], [], (rita, omar) => {
     tab = omar.open_tab("/families/2/edit")
-    tab.type("Name of child 2", "Marko")
+    tab.type("Name of child 2", "Luiz")
     tab.click("Add a child")
     tab.type("Name of child 3", "Leo")
     tab.type("Grade of child 3", "KG 1")
     tab.click("Save")
-    expect tab.texts(css(".child")) == ["Gia G1", "Marko G9", "Leo KG1"]
+    expect tab.texts(css(".child")) == ["Ines G1", "Luiz G9", "Leo KG1"]
 
     tab.click("Edit")
     tab.type("Name of child 3", "Leon")
-    enter(rita, "Mehta", [("Arjun", :g9)])
+    enter(rita, "Patel", [("Nila", :g9)])
     if each(false, true) {
       expect becomes_true(15s, () => tab.has_text(css(".names-limit"), "has been entered"))
     }
@@ -426,7 +417,7 @@ test "the warning follows the form and the family" with test_tabs {
 test "every waiting child is withdrawn in its own position, and the rest of the correction is saved" {
   at_empty_school((rita, omar) => {
     children: List<(Str, Grade)> = [("Ana", :g2), ("Rui", :g1), ("Leo", :g3), ("Eva", :g4)]
-    enter(omar, "Silva", children, accepts_partial: true)
+    enter(omar, "Duarte", children, accepts_partial: true)
     for (grade, answer) in [(Grade.g1, Answer.accepted), (Grade.g4, Answer.declined)] {
       set_places(rita, [(grade, 1)])
       offer(rita, [1])

@@ -51,7 +51,7 @@ fn is_refused(first: Str, second: Str, are_in_one_application: Bool) -> Bool {
   var db = State {}, earlier = family_of(1, [:g1]), later = family_of(2, [:g1, :g2])
   earlier.children[0].name = first
   later.children[0].name = second
-  contact = details_of("Haddad", [("Lina", :g1)]).contact()
+  contact = details_of("Farouk", [("Rima", :g1)]).contact()
   if are_in_one_application {
     later.children[1].name = first
   } else {
@@ -139,10 +139,10 @@ test "spaces and the dot on an i don't make another name, but other accents and 
 }
 
 test "an email address is the same in any case" {
-  var db = State {}, contact = details_of("Haddad", [("Lina", :g1)]).contact()
+  var db = State {}, contact = details_of("Farouk", [("Rima", :g1)]).contact()
   db.families.put(1, family_of(1, [:g1]))
   db.save_contact(1, contact)
-  contact.email = Email.read("HADDAD@Example.org") else panic("that's an address")
+  contact.email = Email.read("FAROUK@Example.org") else panic("that's an address")
   expect check_no_duplicate(db, fake_user("omar"), family_of(2, [:g1]), contact, fresh: [0]) fails _
 }
 
@@ -156,7 +156,7 @@ fn saved_with_pairs() -> State {
     var family = family_of(i + 1, names.map(_ => Grade.g1), accepts_partial: true)
     for at, name in names { family.children[at].name = name }
     db.families.put(i + 1, family)
-    db.save_contact(i + 1, details_of("Haddad", [("Lina", :g1)]).contact())
+    db.save_contact(i + 1, details_of("Farouk", [("Rima", :g1)]).contact())
   }
 
   db
@@ -205,7 +205,7 @@ test "a saved pair lets no other in" {
     and e.message == "işik is already in application 1, with this email address."
 
   // Once the applications have two addresses, they can't go back to one.
-  (shared, other) = (details_of("Haddad", [("Lina", :g1)]), details_of("Other", [("Lina", :g1)]))
+  (shared, other) = (details_of("Farouk", [("Rima", :g1)]), details_of("Other", [("Rima", :g1)]))
   mend(edit db, 2, it => { it.email = other.email })
   expect mend(edit db, 2, it => { it.email = shared.email }) fails calls.CallError(e)
     and e.message == "Abdulrahman is already in application 1, with this email address."

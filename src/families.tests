@@ -4,7 +4,7 @@ import server/scenarios { anonymous, kill, start }
 import ./account { joined }
 import ./main { play }
 import ./samples { details_of }
-import ./school { at_empty_school, at_school }
+import ./school { at_empty_school, at_school, enter_families }
 import ./sessions { sign_in_by_form }
 import ./steps { enter, listed, offer, set_places }
 
@@ -27,25 +27,25 @@ test "families that are entered at the same moment each get a number of their ow
 test "a child can't be entered twice, but families may share an agent's address" {
   play(() => {
     omar = joined("omar")
-    enter(omar, "Haddad", [("Lina", :g1)])
-    expect enter(omar, "HADDAD", [("Sami", :g2), (" lina", :g3)]) fails e
-      and e.message == " lina is already in application 1, with this email address."
-    expect enter(omar, "Rossi", [("Gia", :g2), ("GIA", :g3)]) fails e
-      and e.message == "GIA is in this family twice."
-    var one_id = details_of("Rossi", [("Gia", :g2), ("Marco", :g3)])
+    enter(omar, "Farouk", [("Rima", :g1)])
+    expect enter(omar, "FAROUK", [("Tariq", :g2), (" rima", :g3)]) fails e
+      and e.message == " rima is already in application 1, with this email address."
+    expect enter(omar, "Weber", [("Lotte", :g2), ("LOTTE", :g3)]) fails e
+      and e.message == "LOTTE is in this family twice."
+    var one_id = details_of("Weber", [("Lotte", :g2), ("Max", :g3)])
     one_id.children[1].id = 0
     expect omar.send(Server.families.add(one_id)) fails e and e.kind is :invalid
-    enter(omar, "Haddad", [("Sami", :g2)])
-    enter(omar, "Rossi", [("Lina", :g1)])
+    enter(omar, "Farouk", [("Tariq", :g2)])
+    enter(omar, "Weber", [("Rima", :g1)])
   })
 }
 
 test "a pasted name is the same child as a typed one that looks the same" {
   play(() => {
     omar = joined("omar")
-    enter(omar, "Haddad", [("Abdul Rahman", :g1)])
+    enter(omar, "Farouk", [("Abdul Rahman", :g1)])
     pasted = each("Abdul  Rahman", "Abdul\u{a0}Rahman", "\u{202a}Abdul Rahman\u{202c}")
-    expect enter(omar, "Haddad", [(pasted, :g1)]) fails e
+    expect enter(omar, "Farouk", [(pasted, :g1)]) fails e
       and e.message.ends_with("is already in application 1, with this email address.")
   })
 }
@@ -53,11 +53,11 @@ test "a pasted name is the same child as a typed one that looks the same" {
 test "a child who is entered again without a space doesn't take the next family's place" {
   at_empty_school((rita, omar) => {
     set_places(rita, [(:g1, 2)])
-    enter(omar, "Haddad", [("Abdul Rahman", :g1)])
-    expect enter(omar, "Haddad", [("Abdulrahman", :g1)]) fails e
+    enter(omar, "Farouk", [("Abdul Rahman", :g1)])
+    expect enter(omar, "Farouk", [("Abdulrahman", :g1)]) fails e
       and e.message == "Abdulrahman is already in application 1, with this email address."
-    enter(omar, "Tanaka", [("Yuki", :g1)])
-    expect listed(omar) == ["1 Haddad: Abdul Rahman", "2 Tanaka: Yuki"]
+    enter_families(omar, [:kim])
+    expect listed(omar) == ["1 Farouk: Abdul Rahman", "2 Kim: Jin"]
   })
 }
 
@@ -65,21 +65,21 @@ test "a family is added once, even if it's sent again after a restart" {
   play(() => {
     omar = joined("omar")
     same_call = omar.with_header("idempotency-key", "k1")
-    enter(same_call, "Haddad", [("Lina", :g1)])
+    enter(same_call, "Farouk", [("Rima", :g1)])
     kill()
     start([])
-    enter(same_call, "Haddad", [("Lina", :g1)])
-    expect omar.send(Server.families.all()).map(it => it.name) == ["Haddad"]
-    expect omar.send(Server.families.one(1)).details.parent == "Sam Haddad"
+    enter(same_call, "Farouk", [("Rima", :g1)])
+    expect omar.send(Server.families.all()).map(it => it.name) == ["Farouk"]
+    expect omar.send(Server.families.one(1)).details.parent == "Sam Farouk"
   })
 }
 
 test "a visitor can't read or enter a family" {
   play(() => {
-    enter(joined("omar"), "Haddad", [("Lina", :g1)])
+    enter(joined("omar"), "Farouk", [("Rima", :g1)])
     expect anonymous().send(Server.families.all()) fails e and e.kind is :signed_out
     expect anonymous().send(Server.families.one(1)) fails e and e.kind is :signed_out
-    expect enter(anonymous(), "Rossi", [("Gia", :g1)]) fails e and e.kind is :signed_out
+    expect enter(anonymous(), "Weber", [("Lotte", :g1)]) fails e and e.kind is :signed_out
   })
 }
 
@@ -91,10 +91,10 @@ test "an officer enters a family once, even if the reply is lost" with test_tabs
     tab = omar.open_tab("/families")
     expect tab.is_visible("No family has been entered yet.")
     tab.click("Add a family")
-    tab.type("Family name", "Haddad")
-    tab.type("Parent or guardian", "Rana Haddad")
+    tab.type("Family name", "Farouk")
+    tab.type("Parent or guardian", "Rana Farouk")
     tab.type("Email", "rana@example.org")
-    for i, (name, grade) in [(" ", "Grade 3"), ("Oops", "KG 1"), ("Sami", "KG 2")] {
+    for i, (name, grade) in [(" ", "Grade 3"), ("Oops", "KG 1"), ("Tariq", "KG 2")] {
       if i > 0 { tab.click("Add a child") }
       tab.type("Name of child {i + 1}", name)
       tab.type("Grade of child {i + 1}", grade)
@@ -104,13 +104,13 @@ test "an officer enters a family once, even if the reply is lost" with test_tabs
     tab.click("The family would accept a partial offer")
     tab.click("Add to the list")
     expect tab.is_visible("Enter a name of up to 80 characters.")
-    tab.type("Name of child 1", "Lina")
+    tab.type("Name of child 1", "Rima")
     tab.set_network(:lost_reply(1))
     tab.click("Add to the list")
     scenarios.wait(45s)
     expect tab.address() == "/families/1"
-    expect tab.texts(css(".child")) == ["Lina G3", "Sami KG2"]
-    expect tab.texts(css(".contact p")) == ["Rana Haddad", "rana@example.org"]
+    expect tab.texts(css(".child")) == ["Rima G3", "Tariq KG2"]
+    expect tab.texts(css(".contact p")) == ["Rana Farouk", "rana@example.org"]
     expect tab.is_visible("Application 1 · Entered Mar 1, 2027 · Accepts a partial offer")
     expect omar.send(Server.families.all()).size == 1
   })
@@ -164,13 +164,13 @@ test "the form starts empty after a save, Cancel or signing out" with test_tabs 
 test "a family can be found by a child's name" with test_tabs {
   play(() => {
     omar = joined("omar")
-    enter(omar, "Rossi", [("Gia", :g1)])
-    enter(omar, "Haddad", [("Lina", :g1)])
+    enter(omar, "Weber", [("Lotte", :g1)])
+    enter(omar, "Farouk", [("Rima", :g1)])
     tab = omar.open_tab("/families")
-    expect tab.texts(css(".family-name")) == ["Haddad", "Rossi"]
-    tab.type(css("input[type=search]"), "gia")
+    expect tab.texts(css(".family-name")) == ["Farouk", "Weber"]
+    tab.type(css("input[type=search]"), "lotte")
     scenarios.wait(1s)
-    expect tab.texts(css(".family-name")) == ["Rossi"]
+    expect tab.texts(css(".family-name")) == ["Weber"]
     tab.visit("/families/3")
     expect tab.is_visible("There's no application 3.")
   })
@@ -183,6 +183,6 @@ test "a family whose children stand differently is found under each status" with
     expect tab.is_visible("Waiting, Offered")
     tab.click("Filter by Status")
     tab.click(css("input[aria-label=Offered]"))
-    expect tab.texts(css(".family-name")) == ["Okafor", "Rossi"]
+    expect tab.texts(css(".family-name")) == ["Boateng", "Costa"]
   })
 }

@@ -48,7 +48,7 @@ test "the history's second page starts where the first one ends" {
     expect first[0] == "Changed the places in Grade 12 from 44 to 45."
     expect first.last() == "Haddad: Added the family to the waiting list."
     tab.click("Older")
-    expect tab.texts(css(".events p"))[0] == "Okafor: Added the family to the waiting list."
+    expect tab.texts(css(".events p"))[0] == "Boateng: Added the family to the waiting list."
   })
 }
 
@@ -69,7 +69,7 @@ test "each answer's line says what it was, for just the children in the offer" {
     offer(rita, [3], march(1))
     wait(11h)
     record_answer(rita, 3, answer)
-    expect latest(rita, 1) == ["rita, Rossi: {wording} the offer for Gia (Grade 1)."]
+    expect latest(rita, 1) == ["rita, Costa: {wording} the offer for Ines (Grade 1)."]
   })
 }
 
@@ -90,14 +90,14 @@ test "each other change has a line that says what it did, to whom" {
     correct(omar, 3, _ => {})
     set_places(rita, [(:kg1, 3), (:kg2, 1), (:g7, 0)])
     expect latest(omar, 10) == [
-      "rita, Okafor: Made an offer for Ada (Grade 3), Chidi (KG 1), to be answered by Mar 8, 2027.",
-      "rita, Russo: Made an offer for Gia (Grade 1), to be answered by Mar 8, 2027.",
+      "rita, Boateng: Made an offer for Ama (Grade 3), Kofi (KG 1), to be answered by Mar 8, 2027.",
+      "rita, Russo: Made an offer for Ines (Grade 1), to be answered by Mar 8, 2027.",
       "rita, Russo: Moved the deadline to Mar 12, 2027.",
-      "rita, Russo: Recorded that the family declined the offer for Gia (Grade 1).",
-      "rita, Russo: Put Gia (Grade 1) back on the list.",
+      "rita, Russo: Recorded that the family declined the offer for Ines (Grade 1).",
+      "rita, Russo: Put Ines (Grade 1) back on the list.",
       "omar, Mehta: Withdrew the family's application.",
       "omar, Russo: Changed the contact details or notes.",
-      "omar, Russo: Changed the name from Rossi to Russo. Noted that the family wouldn't accept a partial offer.",
+      "omar, Russo: Changed the name from Costa to Russo. Noted that the family wouldn't accept a partial offer.",
       "rita, places: Changed the places in KG 1 from 2 to 3.",
       "rita, places: Changed the places in Grade 7 from 2 to 0.",
     ]

@@ -3,7 +3,7 @@ import test_tabs { css }
 import server/scenarios { TestClient, becomes_true }
 import ./families
 import ./samples { march }
-import ./school { at_empty_school, at_school, enter_rossi }
+import ./school { at_empty_school, at_school, enter_families }
 import ./sessions { signed_in }
 import ./steps {
   correct, enter, free_in, listed, offer, record_answer, set_places, statuses, version_of,
@@ -53,10 +53,10 @@ test "only the registrar withdraws a family that holds places, which frees them"
 test "a family that has applied again joins the end, and can't be put back as well" {
   at_school((rita, omar) => {
     omar.send(Server.leaving.withdraw(version_of(omar, 5)))
-    enter(omar, "Tanaka", [("Yuki", :g5)])
-    expect listed(omar)[5] == "6 Tanaka: Yuki"
+    enter_families(omar, [:sato])
+    expect listed(omar)[5] == "6 Sato: Hana"
     expect rita.send(Server.leaving.put_back(version_of(rita, 5), [0])) fails e
-      and e.message.starts_with("Yuki is already in application 7")
+      and e.message.starts_with("Hana is already in application 7")
   })
 }
 
@@ -64,7 +64,7 @@ test "undoing a withdrawal doesn't undo an earlier decline" with test_tabs {
   at_school((rita, omar) => {
     offer(rita, [3])
     record_answer(rita, 3, :declined)
-    if each(false, true) { enter(omar, "Rossi", [("Gia", :g2)]) }
+    if each(false, true) { enter(omar, "Costa", [("Ines", :g2)]) }
     before_the_mistake = listed(rita)
     omar.send(Server.leaving.withdraw(version_of(omar, 3)))
 
@@ -86,14 +86,14 @@ test "of two declines, the registrar undoes the one that was a mistake" with tes
 
     tab = rita.open_tab("/families/3")
     tab.click("Put back on the list")
-    tab.click("Gia (Grade 1), declined")
-    tab.click("Marco (Grade 9), declined")
+    tab.click("Ines (Grade 1), declined")
+    tab.click("Luis (Grade 9), declined")
     tab.click("Put them back")
     expect tab.is_visible("Choose a child who has declined or been withdrawn.")
-    tab.click("Marco (Grade 9), declined")
+    tab.click("Luis (Grade 9), declined")
     tab.click("Put them back")
     expect statuses(rita, 3) == [:declined, :waiting]
-    expect tab.texts(css(".events p"))[0] == "Put Marco (Grade 9) back on the list."
+    expect tab.texts(css(".events p"))[0] == "Put Luis (Grade 9) back on the list."
   })
 }
 
@@ -105,8 +105,8 @@ test "a family that stays together can't be put back in part" with test_tabs {
 
     tab = rita.open_tab("/families/1")
     tab.click("Put back on the list")
-    expect tab.is_checked("Ada (Grade 3), withdrawn")
-      and tab.is_disabled("Ada (Grade 3), withdrawn")
+    expect tab.is_checked("Ama (Grade 3), withdrawn")
+      and tab.is_disabled("Ama (Grade 3), withdrawn")
   })
 }
 
@@ -114,28 +114,27 @@ test "a family that stays together can't be put back in part" with test_tabs {
 
 test "a child gives up an accepted place, and its sister keeps hers" with test_tabs {
   at_empty_school((rita, omar) => {
-    enter(omar, "Okafor", [("Ada", :g1), ("Chidi", :g3)])
-    enter_rossi(omar)
-    enter(omar, "Mehta", [("Arjun", :g9)])
+    enter_families(omar, [:okafor, :costa])
+    enter(omar, "Patel", [("Nila", :g9)])
     set_places(rita, [(:g1, 1), (:g9, 1)])
     offer(rita, [2])
     record_answer(rita, 2, :accepted)
     set_places(rita, [(:g3, 1)])
 
     tab = rita.open_tab("/families/2")
-    tab.click("Withdraw Marco")
+    tab.click("Withdraw Luis")
     expect tab.has_text(css("dialog"), "That frees a place in Grade 9.")
     expect statuses(rita, 2) == [:accepted, :accepted]
     tab.click("Withdraw this child")
     expect statuses(rita, 2) == [:accepted, :withdrawn]
-    expect tab.texts(css(".events p"))[0] == "Withdrew Marco (Grade 9), who had accepted a place."
-    expect listed(rita) == ["1 Okafor:", "2 Mehta: Arjun"]
+    expect tab.texts(css(".events p"))[0] == "Withdrew Luis (Grade 9), who had accepted a place."
+    expect listed(rita) == ["1 Okafor:", "2 Patel: Nila"]
     expect omar.open_tab("/families/1").texts(css(".outcome small")) == ["Grade 1 is full"]
 
     tab.click("Put back on the list")
     tab.click("Put them back")
     expect statuses(rita, 2) == [:accepted, :waiting]
-    expect listed(rita) == ["1 Okafor:", "2 Rossi: Marco", "3 Mehta:"]
+    expect listed(rita) == ["1 Okafor:", "2 Costa: Luis", "3 Patel:"]
   })
 }
 
@@ -146,7 +145,7 @@ fn withdraw_one(client: TestClient, number: Int, child_id: ChildId) {
 test "only the registrar withdraws one child, who has to have accepted, and an open offer stands"
     with test_tabs {
   at_empty_school((rita, omar) => {
-    enter_rossi(omar)
+    enter_families(omar, [:costa])
     set_places(rita, [(:g1, 1)])
     offer(rita, [1])
     record_answer(rita, 1, :accepted)
@@ -159,11 +158,11 @@ test "only the registrar withdraws one child, who has to have accepted, and an o
 
     expect withdraw_one(omar, 1, 0) fails e
       and e.message == "Only the registrar can withdraw a child who has accepted."
-    expect not omar.open_tab("/families/1").is_visible("Withdraw Gia")
+    expect not omar.open_tab("/families/1").is_visible("Withdraw Ines")
 
     tab = rita.open_tab("/families/1")
-    expect not tab.is_visible("Withdraw Marco")
-    tab.click("Withdraw Gia")
+    expect not tab.is_visible("Withdraw Luis")
+    tab.click("Withdraw Ines")
     tab.click("Withdraw this child")
     expect statuses(rita, 1) == [:withdrawn, :offered] and free_in(rita, [:g1, :g9]) == [1, 0]
     expect tab.is_visible("Due Mar 20, 2027") and tab.is_visible("Position 1 of 1")
@@ -173,13 +172,13 @@ test "only the registrar withdraws one child, who has to have accepted, and an o
 test "an all-or-none family has to accept a partial offer before one of two children leaves"
     with test_tabs {
   at_empty_school((rita, omar) => {
-    enter(omar, "Lindqvist", [("Elsa", :g2), ("Nils", :g2)])
+    enter(omar, "Berg", [("Elin", :g2), ("Olle", :g2)])
     set_places(rita, [(:g2, 2)])
     offer(rita, [1])
     record_answer(rita, 1, :accepted)
     at_first = rita.send(Server.families.one(1))
     tab = rita.open_tab("/families/1")
-    tab.click("Withdraw Nils")
+    tab.click("Withdraw Olle")
     tab.click("Withdraw this child")
     expect tab.has_text(css("body"), "note that the family would accept a partial offer.")
     expect rita.send(Server.families.one(1)) == at_first
@@ -199,7 +198,7 @@ test "an only child can be withdrawn from an all-or-none family" {
   })
 }
 
-fn admit_the_rossis(registrar: TestClient) {
+fn admit_the_costas(registrar: TestClient) {
   set_places(registrar, [(:g9, 1)])
   offer(registrar, [3])
   record_answer(registrar, 3, :accepted)
@@ -208,9 +207,9 @@ fn admit_the_rossis(registrar: TestClient) {
 test "a child isn't withdrawn if the family has changed since the question was asked"
     with test_tabs {
   at_school((rita, _) => {
-    admit_the_rossis(rita)
+    admit_the_costas(rita)
     tab = rita.open_tab("/families/3")
-    tab.click("Withdraw Marco")
+    tab.click("Withdraw Luis")
     withdraw_one(signed_in("admin"), 3, 0)
     expect becomes_true(15s, () => tab.count(css(".mark-withdrawn")) == 1)
     tab.click("Withdraw this child")
@@ -221,7 +220,7 @@ test "a child isn't withdrawn if the family has changed since the question was a
 
 test "of two children who are withdrawn at once, from one view of the family, only one is" {
   at_school((rita, _) => {
-    admit_the_rossis(rita)
+    admit_the_costas(rita)
     (seen, registrars) = (version_of(rita, 3), [copy rita, signed_in("admin")])
     simulate(only: [], () => {
       won = tasks

@@ -18,10 +18,10 @@ import ./waiting_list
 
 with scenarios
 
-// Okafor (Ada in Grade 1, Chidi in Grade 3) has an offer that's due on March 8, and Tanaka (Yuki in
+// Okafor (Ada in Grade 1, Chidi in Grade 3) has an offer that's due on March 8, and Kim (Jin in
 // Grade 1) is waiting. Grades 1, 2 and 3 have one place each.
 fn with_okafor_offered(scene: fn(TestClient, TestClient)) {
-  with_families([:okafor, :tanaka], [:g1, :g2, :g3], (rita, omar) => {
+  with_families([:okafor, :kim], [:g1, :g2, :g3], (rita, omar) => {
     offer(rita, [1])
     scene(rita, omar)
   })
@@ -54,7 +54,7 @@ test "a child who has accepted is moved, and its old place is proposed to the ne
         .map(grade => totals[Int(grade)])
         .map(it => (it.accepted, it.free, it.proposed))
       == [(0, 1, 1), (1, 0, 0)]
-    expect listed(rita) == ["1 Tanaka: Yuki"]
+    expect listed(rita) == ["1 Kim: Jin"]
     expect recorded(rita, 1) == earlier + ["rita: Moved Ada from Grade 1 to Grade 2."]
   })
 }
@@ -72,7 +72,7 @@ test "a later decline, taking back or withdrawal frees the place in the new grad
 
     expect free_in(rita, [:g1, :g2, :g3]) == [1, 1, 1]
     expect standing(rita, 1) == [(:g2, status), (:g3, status)]
-    expect proposed(rita) == if status is :waiting { "Ada Chidi Yuki" } else { "Yuki" }
+    expect proposed(rita) == if status is :waiting { "Ada Chidi Jin" } else { "Jin" }
   })
 }
 
@@ -88,13 +88,13 @@ test "an overdue offer is still overdue after a move" {
 
 test "an admin moves a twin, and the other is proposed the place that she leaves" {
   at_empty_school((rita, omar) => {
-    enter(omar, "Rossi", [("Gia", :g1), ("Marco", :g1)], accepts_partial: true)
+    enter(omar, "Novak", [("Mila", :g1), ("Jan", :g1)], accepts_partial: true)
     set_places(rita, [(:kg2, 1), (:g1, 1)])
     offer(rita, [1])
     record_answer(rita, 1, :accepted)
     move_child_to(signed_in("admin"), 1, :kg2)
     expect standing(rita, 1) == [(:kg2, :accepted), (:g1, :waiting)]
-    expect listed(rita) == ["1 Rossi: Marco"]
+    expect listed(rita) == ["1 Novak: Jan"]
   })
 }
 
@@ -152,7 +152,7 @@ test "a child isn't moved to a grade that has no free place" {
 }
 
 test "a move leaves the families ahead the places that they're proposed" {
-  with_families([:okafor, :tanaka, :mehta], [:g3, :g5], (rita, _) => {
+  with_families([:okafor, :kim, :sato], [:g3, :g5], (rita, _) => {
     set_places(rita, [(:g1, 2)])
     offer(rita, [3])
     if each(false, true) { record_answer(rita, 3, :accepted) }
@@ -160,17 +160,17 @@ test "a move leaves the families ahead the places that they're proposed" {
       rita,
       version_of(rita, 3),
       :g1,
-      "The last free place in Grade 1 is proposed to the Tanaka family, which is ahead of this one.",
+      "The last free place in Grade 1 is proposed to the Kim family, which is ahead of this one.",
     )
 
     set_places(rita, [(:g1, 3)])
     move_child_to(rita, 3, :g1)
-    expect proposed(rita) == "Ada Chidi Yuki"
+    expect proposed(rita) == "Ada Chidi Jin"
   })
 }
 
 test "a place that a family ahead can't use is only kept from a move while it's reserved" {
-  with_families([:okafor, :mehta], [:g1, :g5], (rita, _) => {
+  with_families([:okafor, :sato], [:g1, :g5], (rita, _) => {
     offer(rita, [2])
     if each(false, true) { record_answer(rita, 2, :accepted) }
     reserve(rita, 1, march(1))
@@ -188,14 +188,14 @@ test "a place that a family ahead can't use is only kept from a move while it's 
 }
 
 test "a family ahead that would need both the old place and the new stops a move" {
-  with_families([:haddad, :mehta], [:g5], (rita, _) => {
+  with_families([:nasser, :sato], [:g5], (rita, _) => {
     offer(rita, [2])
     set_places(rita, [(:g1, 1)])
     expect_refusal(
       rita,
       version_of(rita, 2),
       :g1,
-      "With Diya's place in Grade 5 free, the last free place in Grade 1 would be proposed to the Haddad family, which is ahead of this one.",
+      "With Hana's place in Grade 5 free, the last free place in Grade 1 would be proposed to the Nasser family, which is ahead of this one.",
     )
   })
 }
@@ -259,31 +259,31 @@ test "the old place goes to the walk, just as if the child had declined" {
 }
 
 test "a move can take a place that's proposed to a family behind, or reserved for one" {
-  with_families([:mehta, :okafor, :tanaka], [:g1, :g5], (rita, _) => {
+  with_families([:sato, :okafor, :kim], [:g1, :g5], (rita, _) => {
     offer(rita, [1])
     record_answer(rita, 1, :accepted)
     is_reserved = each(false, true)
     if is_reserved { reserve(rita, 2) }
-    expect proposed(rita) == if is_reserved { "" } else { "Yuki" }
+    expect proposed(rita) == if is_reserved { "" } else { "Jin" }
     move_child_to(rita, 1, :g1)
-    expect listed(rita) == ["1 Okafor:", "2 Tanaka:"]
+    expect listed(rita) == ["1 Okafor:", "2 Kim:"]
     expect reserved(rita) == if is_reserved { ["Okafor: "] } else { [] }
   })
 }
 
 test "a move can take the place that's proposed to a sibling, who goes on waiting" {
-  with_families([:rossi], [:g1], (rita, _) => {
+  with_families([:costa], [:g1], (rita, _) => {
     offer(rita, [1])
     set_places(rita, [(:g9, 1)])
     move_child_to(rita, 1, :g9)
-    expect standing(rita, 1) == [(:g9, :offered), (:g9, :waiting)] and listed(rita) == ["1 Rossi:"]
+    expect standing(rita, 1) == [(:g9, :offered), (:g9, :waiting)] and listed(rita) == ["1 Costa:"]
   })
 }
 
 test "of two moves and an offer that race for the last place, one is saved" {
-  with_families([:okafor, :mehta], [:g1, :g2, :g3, :g5], (rita, omar) => {
+  with_families([:okafor, :sato], [:g1, :g2, :g3, :g5], (rita, omar) => {
     offer(rita, [1, 2])
-    enter(omar, "Silva", [("Ana", :g2)])
+    enter(omar, "Duarte", [("Ana", :g2)])
     moving = [1, 2].map(number => Server.moves.move_child(version_of(rita, number), 0, :g2))
     racing = moving + [offering(rita, [3])]
     registrars = [copy rita, signed_in("admin"), invited("ravi", :registrar).0]
@@ -321,7 +321,7 @@ test "an open offer follows the child, on the Offers screen and in the drafted e
     expect tab.texts(css(".events p"))[0] == "Moved Ada from Grade 1 to Grade 2."
     letter = tab.attribute("Draft the offer email", "href") else ""
     expect letter.contains("Ada%20%28Grade%202%29") and not letter.contains("Grade%201")
-    expect listed(rita) == ["1 Okafor:", "2 Tanaka: Yuki"]
+    expect listed(rita) == ["1 Okafor:", "2 Kim: Jin"]
 
     tab.visit("/offers")
     expect tab.texts(css(".mark-offered")) == ["Ada G2", "Chidi G3"]
@@ -336,7 +336,7 @@ test "the registrar has a button for each placed child, even off the list, and i
   with_okafor_offered((rita, omar) => {
     record_answer(rita, 1, :accepted)
     expect not omar.open_tab("/families/1").is_visible("Move Ada to another grade")
-    expect not rita.open_tab("/families/2").is_visible("Move Yuki to another grade")
+    expect not rita.open_tab("/families/2").is_visible("Move Jin to another grade")
 
     tab = rita.open_tab("/families/1")
     tab.click("Move Ada to another grade")

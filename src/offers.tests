@@ -8,7 +8,7 @@ import ./corrections
 import ./families
 import ./leaving
 import ./samples { march }
-import ./school { at_empty_school, at_school, enter_rossi }
+import ./school { at_empty_school, at_school, enter_families }
 import ./sessions { invited, signed_in }
 import ./steps {
   enter, free_in, listed, offer, offering, record_answer, set_places, statuses, version_of,
@@ -18,10 +18,10 @@ with scenarios
 
 test "an offer further down the list leaves the places of those ahead" {
   at_school((rita, omar) => {
-    enter(omar, "Silva", [("Ana", :g3), ("Rui", :g7)], accepts_partial: true)
+    enter(omar, "Duarte", [("Ana", :g3), ("Rui", :g7)], accepts_partial: true)
     offer(rita, [7])
     expect statuses(rita, 7) == [:waiting, :offered]
-    expect listed(rita)[0] == "1 Okafor: Ada Chidi"
+    expect listed(rita)[0] == "1 Boateng: Ama Kofi"
   })
 }
 
@@ -53,9 +53,9 @@ test "only the registrar can make an offer" {
 test "of several offers that race for the last place, one is made" {
   at_school((rita, _) => {
     // Each of these was proposed when it was seen, and each needs the one place in Grade 5.
-    to_tanaka = offering(rita, [5])
+    to_sato = offering(rita, [5])
     set_places(rita, [(:g3, 2)])
-    racing = [to_tanaka, offering(rita, [2]), offering(rita, [1, 2])]
+    racing = [to_sato, offering(rita, [2]), offering(rita, [1, 2])]
     registrars = [copy rita, signed_in("admin"), invited("ravi", :registrar).0]
     simulate(only: [], () => {
       replies = tasks.map_index(3, i => registrars[i].post_call(racing[i]))
@@ -119,16 +119,16 @@ test "the registrar offers to one family and then to the rest, as an officer wat
     with test_tabs {
   at_school((rita, omar) => {
     (tab, watching) = (rita.open_tab("/"), omar.open_tab("/"))
-    expect not watching.is_visible("Offer to Okafor")
+    expect not watching.is_visible("Offer to Boateng")
       and not watching.is_visible("Offer to all who fit")
-    tab.click("Offer to Okafor")
+    tab.click("Offer to Boateng")
     expect tab.is_visible("Offer 2 places") and tab.value("Answer by") == "2027-03-08"
     tab.click("Confirm the offer")
-    expect tab.texts(css("td .mark-offered")) == ["Ada G3", "Chidi KG1"]
+    expect tab.texts(css("td .mark-offered")) == ["Ama G3", "Kofi KG1"]
     expect tab.is_visible("Grade 3 is full")
 
     tab.click("Offer to all who fit")
-    expect tab.texts(css("dialog .mark-fits")) == ["Gia G1", "Yuki G5"]
+    expect tab.texts(css("dialog .mark-fits")) == ["Ines G1", "Hana G5"]
     tab.click("Confirm the offer")
     expect becomes_true(
       15s,
@@ -140,7 +140,7 @@ test "the registrar offers to one family and then to the rest, as an officer wat
 test "an offer that has grown while its dialog was open has to be confirmed again" with test_tabs {
   at_school((rita, _) => {
     tab = rita.open_tab("/")
-    tab.click("Offer to Rossi")
+    tab.click("Offer to Costa")
     set_places(signed_in("admin"), [(:g9, 1)])
     expect becomes_true(15s, () => tab.is_visible("Offer 2 places"))
     tab.click("Confirm the offer")
@@ -160,18 +160,17 @@ test "the drafted email says who has an offer, who still waits, and the deadline
       link = link.replace(code, plain)
     }
 
-    expect link.starts_with("mailto:rossi@example.org?")
-    expect link.contains("admission to Gia (Grade 1).") and link.contains("keep Marco (Grade 9) on")
+    expect link.starts_with("mailto:costa@example.org?")
+    expect link.contains("admission to Ines (Grade 1).") and link.contains("keep Luis (Grade 9) on")
     expect link.ends_with("by Mar 8, 2027.")
   })
 }
 
 test "a sibling who joins an open offer gets the later of the two deadlines" with test_tabs {
   at_empty_school((rita, omar) => {
-    (typed, rossis, tanakas) =
+    (typed, costas, satos) =
       each(("2027-03-08", "Mar 31", "Mar 8"), ("2027-04-10", "Apr 10", "Apr 10"))
-    enter_rossi(omar)
-    enter(omar, "Tanaka", [("Yuki", :g5)])
+    enter_families(omar, [:costa, :sato])
     set_places(rita, [(:g1, 1)])
     offer(rita, [1], march(31))
     set_places(rita, [(:g5, 1), (:g9, 1)])
@@ -182,13 +181,13 @@ test "a sibling who joins an open offer gets the later of the two deadlines" wit
     tab.type("Answer by", typed)
     tab.click("Confirm the offer")
     tab.visit("/families/2")
-    expect tab.is_visible("Due {tanakas}, 2027")
+    expect tab.is_visible("Due {satos}, 2027")
     tab.visit("/families/1")
-    expect tab.is_visible("Due {rossis}, 2027")
+    expect tab.is_visible("Due {costas}, 2027")
     expect tab.texts(css(".events p"))[0]
-      == "Made an offer for Gia (Grade 1), Marco (Grade 9), to be answered by {rossis}, 2027."
+      == "Made an offer for Ines (Grade 1), Luis (Grade 9), to be answered by {costas}, 2027."
     letter = tab.attribute("Draft the offer email", "href") else ""
-    expect letter.replace("%20", " ").replace("%2C", ",").ends_with("by {rossis}, 2027.")
+    expect letter.replace("%20", " ").replace("%2C", ",").ends_with("by {costas}, 2027.")
     expect shown == [
       "Their open offer's deadline is Mar 31, 2027. The later of that and the date below will apply.",
     ]
@@ -219,7 +218,7 @@ test "on a phone, none of the note about an open offer's deadline is cut off" wi
     set_places(rita, [(:g9, 1)])
     tab = rita.open_tab("/")
     tab.resize(390, 800)
-    tab.click(each("Offer to Rossi", "Offer to all who fit"))
+    tab.click(each("Offer to Costa", "Offer to all who fit"))
     expect not tab.overflows_horizontally(css("dialog li small"))
   })
 }

@@ -54,15 +54,15 @@ test "the list shows what one more place would do, and adding it does that"
     expect tab.texts(css(".opening .badge"))
       == ["2 more children", "2 more children", "1 more child"]
     expect tab.texts(css(".opening p"))
-      == ["Admits Lindqvist", "Admits Haddad", "Passes over Tanaka", "Admits Rossi"]
+      == ["Admits Lindqvist", "Admits Haddad", "Passes over Sato", "Admits Costa"]
     expect tab.texts(css(".opening .mark-fits"))
-      == ["Elsa G1", "Nils G1", "Lina G3", "Sami G5", "Noor KG2", "Marco G9"]
+      == ["Elsa G1", "Nils G1", "Lina G3", "Sami G5", "Noor KG2", "Luis G9"]
     expect not omar.open_tab("/").is_visible("Add the place to Grade 3")
 
     tab.click("Add the place to Grade 3")
     tab.click("Add it")
     expect tab.texts(css("td .mark-fits"))
-      == ["Ada G3", "Chidi KG1", "Lina G3", "Sami G5", "Noor KG2", "Gia G1"]
+      == ["Ama G3", "Kofi KG1", "Lina G3", "Sami G5", "Noor KG2", "Ines G1"]
   })
 }
 

@@ -98,7 +98,7 @@ test "a phone shows each grade's free, proposed and reserved places without scro
 
 test "a tile and the table say how many of the free places are proposed and reserved"
     with test_tabs {
-  with_families([:lindqvist, :okafor, :rossi], [:g9], (rita, omar) => {
+  with_families([:lindqvist, :okafor, :costa], [:g9], (rita, omar) => {
     reserve(rita, 2)
     reserve(rita, 1)
     set_places(rita, [(:g1, 4)])

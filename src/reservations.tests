@@ -12,7 +12,7 @@ import ./samples { march }
 import ./school { with_families, with_gia }
 import ./sessions { signed_in }
 import ./steps {
-  correct, effect_of, enter, names_of, offer, offering, proposed, record_answer, recorded, reserve,
+  correct, effect_of, names_of, offer, offering, proposed, record_answer, recorded, reserve,
   reserved, set_places, statuses, version_of,
 }
 import ./waiting_list
@@ -24,8 +24,8 @@ fn move_last_day_to(client: TestClient, number: Int, last_day: time.Date) {
 }
 
 test "a place is kept from those behind until the family fits, and the offer ends that for good" {
-  with_families([:okafor, :tanaka], [:g1], (rita, _) => {
-    expect proposed(rita) == "Yuki"
+  with_families([:okafor, :kim], [:g1], (rita, _) => {
+    expect proposed(rita) == "Jin"
     outdated = offering(rita, [2])
     reserve(rita, 1)
     expect reserved(rita) == ["Okafor: Ada"] and proposed(rita) == ""
@@ -43,16 +43,16 @@ test "a place is kept from those behind until the family fits, and the offer end
       == "rita: Made an offer for Ada (Grade 1), Chidi (Grade 3), to be answered by Mar 8, 2027. That ended the reservation."
     record_answer(rita, 1, :taken_back)
     set_places(rita, [(:g3, 0)])
-    expect reserved(rita).is_empty() and proposed(rita) == "Yuki"
+    expect reserved(rita).is_empty() and proposed(rita) == "Jin"
   })
 }
 
 test "a family ahead that comes to fit takes a reserved place, and a decline brings it back" {
-  with_families([:haddad, :okafor, :tanaka], [:g1], (rita, _) => {
+  with_families([:nasser, :okafor, :kim], [:g1], (rita, _) => {
     reserve(rita, 2)
     expect reserved(rita) == ["Okafor: Ada"] and proposed(rita) == ""
     set_places(rita, [(:g5, 1)])
-    expect reserved(rita) == ["Okafor: "] and proposed(rita) == "Lina Noor"
+    expect reserved(rita) == ["Okafor: "] and proposed(rita) == "Dana Zaid"
     offer(rita, [1])
     record_answer(rita, 1, :declined)
     expect reserved(rita) == ["Okafor: Ada"] and proposed(rita) == ""
@@ -60,19 +60,19 @@ test "a family ahead that comes to fit takes a reserved place, and a decline bri
 }
 
 test "reservations are served in the list's order, and their places can be cut" {
-  with_families([:lindqvist, :okafor, :rossi], [:g1, :g9], (rita, _) => {
+  with_families([:lindqvist, :okafor, :costa], [:g1, :g9], (rita, _) => {
     reserve(rita, 2)
     reserve(rita, 1)
-    expect reserved(rita) == ["Lindqvist: Elsa", "Okafor: "] and proposed(rita) == "Marco"
+    expect reserved(rita) == ["Lindqvist: Elsa", "Okafor: "] and proposed(rita) == "Luis"
     set_places(rita, [(:g1, 2)])
-    expect reserved(rita) == ["Lindqvist: ", "Okafor: "] and proposed(rita) == "Elsa Nils Marco"
+    expect reserved(rita) == ["Lindqvist: ", "Okafor: "] and proposed(rita) == "Elsa Nils Luis"
     set_places(rita, [(:g1, 3)])
-    expect reserved(rita) == ["Lindqvist: ", "Okafor: Ada"] and proposed(rita) == "Elsa Nils Marco"
+    expect reserved(rita) == ["Lindqvist: ", "Okafor: Ada"] and proposed(rita) == "Elsa Nils Luis"
     set_places(rita, [(:g1, 4)])
     expect reserved(rita) == ["Lindqvist: ", "Okafor: Ada"]
-    expect proposed(rita) == "Elsa Nils Gia Marco"
+    expect proposed(rita) == "Elsa Nils Ines Luis"
     set_places(rita, [(:g1, 0)])
-    expect reserved(rita) == ["Lindqvist: ", "Okafor: "] and proposed(rita) == "Marco"
+    expect reserved(rita) == ["Lindqvist: ", "Okafor: "] and proposed(rita) == "Luis"
   })
 }
 
@@ -85,9 +85,9 @@ fn summary(effect: Effect) -> List<Text> {
 }
 
 test "a reservation is refused if its effect has changed since it was seen" {
-  with_families([:okafor, :haddad, :mehta], [:g1, :g5], (rita, _) => {
+  with_families([:okafor, :nasser, :sato], [:g1, :g5], (rita, _) => {
     seen = effect_of(rita, 1)
-    expect summary(seen) == ["Ada", "Lina Noor", "Diya"]
+    expect summary(seen) == ["Ada", "Dana Zaid", "Hana"]
     set_places(signed_in("admin"), [(:g1, 2)])
     expect rita.send(Server.reservations.start(Seen.of(seen), march(31))) fails e
       and e.code == "changed_elsewhere"
@@ -95,12 +95,12 @@ test "a reservation is refused if its effect has changed since it was seen" {
 
     expect summary(effect_of(rita, 1)) == ["Ada", "", ""]
     reserve(rita, 1)
-    expect reserved(rita) == ["Okafor: Ada"] and proposed(rita) == "Lina Noor"
+    expect reserved(rita) == ["Okafor: Ada"] and proposed(rita) == "Dana Zaid"
   })
 }
 
 test "it's refused if the family has changed too, but not for a change that leaves both alone" {
-  with_families([:okafor, :rossi], [:g1], (rita, omar) => {
+  with_families([:okafor, :costa], [:g1], (rita, omar) => {
     outdated = Server.reservations.start(Seen.of(effect_of(rita, 1)), march(31))
     correct(omar, 1, it => { it.children[1].grade = :g4 })
     expect rita.send(outdated) fails e and e.code == "changed_elsewhere"
@@ -108,7 +108,7 @@ test "it's refused if the family has changed too, but not for a change that leav
     starting = Server.reservations.start(Seen.of(effect_of(rita, 1)), march(31))
     set_places(rita, [(:g9, 1)])
     rita.send(starting)
-    expect reserved(rita) == ["Okafor: Ada"] and proposed(rita) == "Marco"
+    expect reserved(rita) == ["Okafor: Ada"] and proposed(rita) == "Luis"
   })
 }
 
@@ -116,7 +116,7 @@ test "it's refused if the family has changed too, but not for a change that leav
 const until_last_minute = 24h * 9 + 10h + 59m
 
 test "a reservation lapses as its last day ends in Dubai, even if the server is off" {
-  with_families([:okafor, :tanaka], [:g1], (rita, _) => {
+  with_families([:okafor, :kim], [:g1], (rita, _) => {
     reserve(rita, 1, march(10))
     move_clock(until_last_minute)
     expect reserved(rita) == ["Okafor: Ada"] and proposed(rita) == ""
@@ -125,7 +125,7 @@ test "a reservation lapses as its last day ends in Dubai, even if the server is 
     scenarios.wait(1m)
     if is_off { scenarios.start([]) }
 
-    expect reserved(rita).is_empty() and proposed(rita) == "Yuki"
+    expect reserved(rita).is_empty() and proposed(rita) == "Jin"
     expect rita.send(Server.reservations.running()).is_empty()
     expect move_last_day_to(rita, 1, march(20)) fails e
       and e.message == "This family has no reservation running."
@@ -141,7 +141,7 @@ test "a reservation lapses as its last day ends in Dubai, even if the server is 
 }
 
 test "a reservation that's moved in time runs on, until the registrar ends it" {
-  with_families([:okafor, :tanaka], [:g1], (rita, _) => {
+  with_families([:okafor, :kim], [:g1], (rita, _) => {
     reserve(rita, 1, march(10))
     outdated = Server.reservations.end(version_of(rita, 1))
     move_clock(until_last_minute)
@@ -151,7 +151,7 @@ test "a reservation that's moved in time runs on, until the registrar ends it" {
     expect reserved(rita) == ["Okafor: Ada"] and proposed(rita) == ""
 
     rita.send(Server.reservations.end(version_of(rita, 1)))
-    expect reserved(rita).is_empty() and proposed(rita) == "Yuki"
+    expect reserved(rita).is_empty() and proposed(rita) == "Jin"
     expect recorded(rita, 1)[1..] == [
       "Admin: Moved the reservation's last day to Mar 20, 2027.",
       "rita: Ended the reservation.",
@@ -160,34 +160,34 @@ test "a reservation that's moved in time runs on, until the registrar ends it" {
 }
 
 test "a reservation follows a corrected grade, and ends for good if a partial offer would do" {
-  with_families([:okafor, :tanaka], [:g1], (rita, omar) => {
+  with_families([:okafor, :kim], [:g1], (rita, omar) => {
     reserve(rita, 1)
     correct(omar, 1, it => { it.children[0].grade = :g2 })
-    expect reserved(rita) == ["Okafor: "] and proposed(rita) == "Yuki"
+    expect reserved(rita) == ["Okafor: "] and proposed(rita) == "Jin"
     correct(omar, 1, it => { it.children[0].grade = :g1 })
     expect reserved(rita) == ["Okafor: Ada"] and proposed(rita) == ""
     correct(omar, 1, it => { it.accepts_partial = true })
     expect reserved(rita).is_empty() and proposed(rita) == "Ada"
     correct(omar, 1, it => { it.accepts_partial = false })
-    expect reserved(rita).is_empty() and proposed(rita) == "Yuki"
+    expect reserved(rita).is_empty() and proposed(rita) == "Jin"
     expect recorded(rita, 1).filter(line => line.contains("ended"))
       == ["omar: Noted that the family would accept a partial offer. That ended the reservation."]
   })
 }
 
 test "a withdrawal ends a reservation, and putting the family back doesn't revive it" {
-  with_families([:okafor, :tanaka], [:g1], (rita, omar) => {
+  with_families([:okafor, :kim], [:g1], (rita, omar) => {
     reserve(rita, 1)
     omar.send(Server.leaving.withdraw(version_of(omar, 1)))
     rita.send(Server.leaving.put_back(version_of(rita, 1), [0, 1]))
-    expect reserved(rita).is_empty() and proposed(rita) == "Yuki"
+    expect reserved(rita).is_empty() and proposed(rita) == "Jin"
     expect recorded(rita, 1)[1]
       == "omar: Withdrew the family's application. That ended the reservation."
   })
 }
 
 test "being left with one child ends a reservation, which the history notes unless it had lapsed" {
-  with_families([:okafor, :tanaka], [:g1], (rita, omar) => {
+  with_families([:okafor, :kim], [:g1], (rita, omar) => {
     reserve(rita, 1, march(1))
     (time_passed, note) = each((1h, " That ended the reservation."), (12h, ""))
     move_clock(time_passed)
@@ -199,7 +199,7 @@ test "being left with one child ends a reservation, which the history notes unle
 }
 
 test "only the registrar reserves, for siblings who stay together, and for up to 365 days" {
-  with_families([:okafor, :tanaka, :rossi, :haddad], [], (rita, omar) => {
+  with_families([:okafor, :kim, :costa, :nasser], [], (rita, omar) => {
     // 2028 is a leap year.
     (yesterday, too_late) =
       (march(1).plus_days(-1) else march(1), time.Date { ..march(1), year: 2028 })
@@ -228,7 +228,7 @@ test "only the registrar reserves, for siblings who stay together, and for up to
     expect omar.send(Server.reservations.end(version_of(omar, 1))) fails e
       and e.message == only_registrar
     expect rita.send(Server.waiting_list.lines()) == lines
-    expect reserved(rita) == ["Okafor: ", "Haddad: "]
+    expect reserved(rita) == ["Okafor: ", "Nasser: "]
   })
 }
 
@@ -248,7 +248,7 @@ test "a date that has passed is only refused once the family could have been giv
 }
 
 test "of a reservation and an offer that race for one place, just one is saved" {
-  with_families([:okafor, :tanaka], [:g1], (rita, _) => {
+  with_families([:okafor, :kim], [:g1], (rita, _) => {
     starting = Server.reservations.start(Seen.of(effect_of(rita, 1)), march(31))
     (offering, admin) = (offering(rita, [2]), signed_in("admin"))
     simulate(only: [], () => {
@@ -270,17 +270,17 @@ test "of a reservation and an offer that race for one place, just one is saved" 
 
 test "the registrar sees what a reservation would do, and has to look again if that changes"
     with test_tabs {
-  with_families([:okafor, :haddad, :mehta], [:g1, :g5], (rita, _) => {
+  with_families([:okafor, :nasser, :sato], [:g1, :g5], (rita, _) => {
     tab = rita.open_tab("/families/1")
     tab.click("Reserve places")
     expect tab.texts(css("dialog p, dialog .child")) == [
       "It would reserve a place now for:",
       "Ada G1",
-      "Haddad would lose a proposal for:",
-      "Lina G1",
-      "Noor G5",
-      "Mehta would gain a proposal for:",
-      "Diya G5",
+      "Nasser would lose a proposal for:",
+      "Dana G1",
+      "Zaid G5",
+      "Sato would gain a proposal for:",
+      "Hana G5",
     ]
     expect tab.has_text(css("dialog"), "isn't promised: a family ahead that comes to fit takes it")
     expect tab.value("Last day") == "2027-03-31"
@@ -298,7 +298,7 @@ test "the registrar sees what a reservation would do, and has to look again if t
 
 test "the registrar starts, moves and ends a reservation, and an officer only sees it"
     with test_tabs {
-  with_families([:okafor, :tanaka, :rossi], [], (rita, omar) => {
+  with_families([:okafor, :kim, :costa], [], (rita, omar) => {
     (tab, watching) = (rita.open_tab("/families/1"), omar.open_tab("/families/1"))
     expect not watching.is_visible("Reserve places")
     tab.click("Reserve places")
@@ -328,8 +328,7 @@ test "the registrar starts, moves and ends a reservation, and an officer only se
 
 test "the dialogs for a deadline and a last day open with the saved date, even after Cancel"
     with test_tabs {
-  with_families([:okafor], [:g2], (rita, omar) => {
-    enter(omar, "Tanaka", [("Yuki", :g2)])
+  with_families([:okafor, :tanaka], [:g2], (rita, _) => {
     reserve(rita, 1, march(20))
     offer(rita, [2], march(12))
     (tab, saved) = (rita.open_tab("/offers"), rita.send(Server.families.all()))
@@ -364,7 +363,7 @@ test "the dialog says so if the family can no longer have a reservation" with te
 
 test "the Offers screen lists reservations by last day and then by position, until they lapse"
     with test_tabs {
-  with_families([:okafor, :tanaka, :rossi, :haddad, :lindqvist], [], (rita, omar) => {
+  with_families([:okafor, :kim, :costa, :nasser, :lindqvist], [], (rita, omar) => {
     (tab, watching) = (rita.open_tab("/offers"), omar.open_tab("/offers"))
     expect tab.is_visible("No reservation is running.")
     latest = time.Date.of(2028, 2, 29) else march(1)
@@ -373,7 +372,7 @@ test "the Offers screen lists reservations by last day and then by position, unt
     }
 
     shown = css(".reservations h3")
-    expect becomes_true(15s, () => watching.texts(shown) == ["Haddad", "Okafor", "Lindqvist"])
+    expect becomes_true(15s, () => watching.texts(shown) == ["Nasser", "Okafor", "Lindqvist"])
     expect watching.texts(css(".reservation b")).map(it => it.replace("Reservation through ", ""))
       == ["Mar 1, 2027", "Feb 29, 2028", "Feb 29, 2028"]
     expect watching.texts(css(".reservation span")) == List.filled(3, "Nothing reserved yet")
@@ -391,7 +390,7 @@ test "the Offers screen lists reservations by last day and then by position, unt
 
 test "the form warns of a correction that would end a running reservation, and of no other"
     with test_tabs {
-  with_families([:okafor, :tanaka], [:g1], (rita, omar) => {
+  with_families([:okafor, :kim], [:g1], (rita, omar) => {
     (partial, warning) =
       ("The family would accept a partial offer", "ends the family's reservation")
     ending = each(partial, "Remove child 2")
@@ -428,7 +427,7 @@ test "an offer and a withdrawal say that they'd end the reservation" with test_t
 test "on a phone, nothing about a reservation is cut off, even with the longest names"
     with test_tabs {
   set_time_limit(120s)
-  with_families([:okafor, :tanaka], [:g1], (rita, _) => {
+  with_families([:okafor, :kim], [:g1], (rita, _) => {
     correct(rita, 1, it => {
       it.name = "W".repeat(80)
       it.children[0].name = "M".repeat(80)

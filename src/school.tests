@@ -1,12 +1,4 @@
-// A small school for the scenes. Its walk has been worked out by hand:
-//
-//   Free places    KG 1: 2   KG 2: 1   G1: 2   G3: 1   G5: 1   G7: 2
-//   1 Okafor       G3, KG 1        Both fit.
-//   2 Haddad       G3, G5, KG 2    Passed over, since the Okafors take Grade 3.
-//   3 Rossi        G1, G9          Accepts a partial offer, and gets Grade 1.
-//   4 Lindqvist    G1, G1          Passed over, since the Rossis leave only one place.
-//   5 Tanaka       G5              Fits, in the place that the Haddads can't use.
-//   6 Mehta        G9, G7          Passed over, since Grade 9 has no places.
+// The families that the scenes share, and the schools that they start from.
 import server/scenarios { TestClient }
 import ../share/family { Status }
 import ../share/grades { Grade }
@@ -14,6 +6,41 @@ import ./leaving
 import ./main { play }
 import ./sessions { invited }
 import ./steps { enter, offer, record_answer, set_places, version_of }
+
+// Each of these surnames has the same children in every test. A test that needs another family
+// enters its own, under another name.
+pub type Surname =
+  | boateng
+  | costa
+  | haddad
+  | kim
+  | lindqvist
+  | mehta
+  | nasser
+  | okafor
+  | rossi
+  | sato
+  | silva
+  | tanaka
+
+pub fn enter_families(officer: TestClient, surnames: [Surname]) {
+  for surname in surnames {
+    match surname {
+      :boateng => enter(officer, "Boateng", [("Ama", :g3), ("Kofi", :kg1)])
+      :costa => enter(officer, "Costa", [("Ines", :g1), ("Luis", :g9)], accepts_partial: true)
+      :haddad => enter(officer, "Haddad", [("Lina", :g3), ("Sami", :g5), ("Noor", :kg2)])
+      :kim => enter(officer, "Kim", [("Jin", :g1)])
+      :lindqvist => enter(officer, "Lindqvist", [("Elsa", :g1), ("Nils", :g1)])
+      :mehta => enter(officer, "Mehta", [("Arjun", :g9), ("Diya", :g7)])
+      :nasser => enter(officer, "Nasser", [("Dana", :g1), ("Zaid", :g5)])
+      :okafor => enter(officer, "Okafor", [("Ada", :g1), ("Chidi", :g3)])
+      :rossi => enter(officer, "Rossi", [("Gia", :g1), ("Marco", :g2)], accepts_partial: true)
+      :sato => enter(officer, "Sato", [("Hana", :g5)])
+      :silva => enter(officer, "Silva", [("Tia", :g7), ("Tom", :g7)], accepts_partial: true)
+      :tanaka => enter(officer, "Tanaka", [("Yuki", :g2)])
+    }
+  }
+}
 
 // Runs a scene with Rita, who is the registrar, and Omar, who is an admissions officer.
 pub fn at_empty_school(scene: fn(TestClient, TestClient)) {
@@ -23,51 +50,35 @@ pub fn at_empty_school(scene: fn(TestClient, TestClient)) {
   })
 }
 
-pub fn at_school(scene: fn(TestClient, TestClient)) {
-  at_empty_school((rita, omar) => {
-    set_places(rita, [(:kg1, 2), (:kg2, 1), (:g1, 2), (:g3, 1), (:g5, 1), (:g7, 2)])
-    enter(omar, "Okafor", [("Ada", :g3), ("Chidi", :kg1)])
-    enter(omar, "Haddad", [("Lina", :g3), ("Sami", :g5), ("Noor", :kg2)])
-    enter_rossi(omar)
-    enter(omar, "Lindqvist", [("Elsa", :g1), ("Nils", :g1)])
-    enter(omar, "Tanaka", [("Yuki", :g5)])
-    enter(omar, "Mehta", [("Arjun", :g9), ("Diya", :g7)])
-    scene(rita, omar)
-  })
-}
-
-pub fn enter_rossi(officer: TestClient) {
-  enter(officer, "Rossi", [("Gia", :g1), ("Marco", :g9)], accepts_partial: true)
-}
-
-pub type Surname = okafor | haddad | lindqvist | tanaka | mehta | rossi
-
 // Runs a scene with these families entered in order, and one place in each of these grades.
 pub fn with_families(surnames: [Surname], places: [Grade], scene: fn(TestClient, TestClient)) {
   at_empty_school((rita, omar) => {
-    for surname in surnames {
-      match surname {
-        :okafor => enter(omar, "Okafor", [("Ada", :g1), ("Chidi", :g3)])
-        :haddad => enter(omar, "Haddad", [("Lina", :g1), ("Noor", :g5)])
-        :lindqvist => enter(omar, "Lindqvist", [("Elsa", :g1), ("Nils", :g1)])
-        :tanaka => enter(omar, "Tanaka", [("Yuki", :g1)])
-        :mehta => enter(omar, "Mehta", [("Diya", :g5)])
-        :rossi => enter_rossi(omar)
-      }
-    }
-
+    enter_families(omar, surnames)
     for grade in places { set_places(rita, [(grade, 1)]) }
     scene(rita, omar)
   })
 }
 
-// Rossi (Gia in Grade 1 and Marco in Grade 2) accepts a partial offer, and Tanaka (Yuki in Grade 2)
-// is behind. Grade 1 has one place, and Gia has this status.
-pub fn with_gia(status: Status, scene: fn(TestClient, TestClient)) {
+// A small school, whose walk has been worked out by hand:
+//
+//   Free places    KG 1: 2   KG 2: 1   G1: 2   G3: 1   G5: 1   G7: 2
+//   1 Boateng      G3, KG 1        Both fit.
+//   2 Haddad       G3, G5, KG 2    Passed over, since the Boatengs take Grade 3.
+//   3 Costa        G1, G9          Accepts a partial offer, and gets Grade 1.
+//   4 Lindqvist    G1, G1          Passed over, since the Costas leave only one place.
+//   5 Sato         G5              Fits, in the place that the Haddads can't use.
+//   6 Mehta        G9, G7          Passed over, since Grade 9 has no places.
+pub fn at_school(scene: fn(TestClient, TestClient)) {
   at_empty_school((rita, omar) => {
-    enter(omar, "Rossi", [("Gia", :g1), ("Marco", :g2)], accepts_partial: true)
-    enter(omar, "Tanaka", [("Yuki", :g2)])
-    set_places(rita, [(:g1, 1)])
+    set_places(rita, [(:kg1, 2), (:kg2, 1), (:g1, 2), (:g3, 1), (:g5, 1), (:g7, 2)])
+    enter_families(omar, [:boateng, :haddad, :costa, :lindqvist, :sato, :mehta])
+    scene(rita, omar)
+  })
+}
+
+// Rossi and then Tanaka are entered. Grade 1 has one place, and Gia Rossi has this status.
+pub fn with_gia(status: Status, scene: fn(TestClient, TestClient)) {
+  with_families([:rossi, :tanaka], [:g1], (rita, omar) => {
     if status is not :waiting { offer(rita, [1]) }
     if status is :accepted | :withdrawn { record_answer(rita, 1, :accepted) }
     if status is :declined { record_answer(rita, 1, :declined) }

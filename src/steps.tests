@@ -89,7 +89,7 @@ pub fn free_in(client: TestClient, asked: [Grade]) -> List<Int> {
   asked.map(grade => totals[Int(grade)].free)
 }
 
-// Each line of the list and the children that it proposes, as in "1 Okafor: Ada Chidi".
+// Each line of the list and the children that it proposes, as in "1 Boateng: Ama Kofi".
 pub fn listed(client: TestClient) -> List<Text> {
   client.send(Server.waiting_list.lines()).map(line => {
     "{line.position} {line.family.name}:{line.proposed.map(it => " {it.name}").join("")}"
