@@ -340,7 +340,8 @@ test "removing the last waiting child is warned of, and can be undone" with test
   })
 }
 
-test "a child is simply removed while its family stays on the list" with test_tabs {
+test "a correction simply removes a waiting child while its family stays on the list"
+    with test_tabs {
   status = each(Status.waiting, Status.offered)
   with_gia(status, (_, omar) => {
     tab = omar.open_tab("/families/1/edit")
@@ -363,7 +364,7 @@ test "a correction can't both take a family off the list and make it all or none
   })
 }
 
-test "only the registrar removes the withdrawn child for good" with test_tabs {
+test "only the registrar removes for good a child whom a correction withdrew" with test_tabs {
   status = each(Status.accepted, Status.declined)
   with_gia(status, (rita, omar) => {
     tab = rita.open_tab("/families/1/edit")
@@ -397,7 +398,8 @@ test "the registrar's save removes a child for good, even one withdrawn since sh
   })
 }
 
-test "the warning follows the form and the family" with test_tabs {
+test "the warning that a family will leave the list follows the form and the saved family"
+    with test_tabs {
   with_gia(:offered, (rita, _) => {
     tab = rita.open_tab("/families/1/edit")
     tab.click("Remove child 2")
@@ -414,7 +416,7 @@ test "the warning follows the form and the family" with test_tabs {
   })
 }
 
-test "every waiting child is withdrawn in its own position, and the rest of the correction is saved" {
+test "a correction that takes a family off the list withdraws each waiting child, and saves the rest" {
   at_empty_school((rita, omar) => {
     children: List<(Str, Grade)> = [("Ana", :g2), ("Rui", :g1), ("Leo", :g3), ("Eva", :g4)]
     enter(omar, "Duarte", children, accepts_partial: true)

@@ -173,7 +173,7 @@ fn mend(edit db: State, number: Int, change: fn(edit Details)) {
   _ = corrections.save(fake_user("rita"), edit db, edit tx, number, Edit.of(seen, typed))
 }
 
-test "applications with a saved pair can be corrected, and mended one name at a time" {
+test "applications with a saved duplicate can be corrected, and mended one name at a time" {
   var db = saved_with_pairs()
   for number in 1..=2 {
     mend(edit db, number, it => { it.phone = "050 123" })
@@ -185,7 +185,7 @@ test "applications with a saved pair can be corrected, and mended one name at a 
   expect db.history.size() == 6
 }
 
-test "the waiting one of a saved pair can be removed once the other has accepted" {
+test "a saved duplicate who is waiting can be removed once the other entry has accepted" {
   var db = saved_with_pairs()
   mend(edit db, 1, it => { _ = it.children.pop() })
   _ = db.families.update(1, it => { it.children[0].status = :accepted })
@@ -193,7 +193,7 @@ test "the waiting one of a saved pair can be removed once the other has accepted
   expect db.families.get(1)?.children.map(it => it.status) == some([:accepted, :withdrawn])
 }
 
-test "a saved pair lets no other in" {
+test "a saved duplicate doesn't let a new duplicate in" {
   var db = saved_with_pairs()
   expect mend(edit db, 1, it => { it.children[0].name = "Işik" }) fails calls.CallError(e)
     and e.message == "IŞIK is in this family twice."
@@ -211,7 +211,7 @@ test "a saved pair lets no other in" {
     and e.message == "Abdulrahman is already in application 1, with this email address."
 }
 
-test "either application of a saved pair can be withdrawn, and that child isn't put back" {
+test "either application with a saved duplicate can be withdrawn, and that child isn't put back" {
   var db = saved_with_pairs(), tx = registrar_tx()
   (rita, (number, child_id)) = (fake_user("rita"), each((1, u32(2)), (2, u32(0))))
   leaving.withdraw(rita, edit db, edit tx, Seen.of(access.family(db, rita, number).version()))

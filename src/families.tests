@@ -149,7 +149,7 @@ test "a half-entered family is still there after a reload, or a look at another 
   })
 }
 
-test "the form starts empty after a save, Cancel or signing out" with test_tabs {
+test "the form for a new family starts empty after a save, Cancel or signing out" with test_tabs {
   play(() => {
     tab = joined("omar").open_tab("/families/new")
     type_the_khans(tab)

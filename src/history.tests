@@ -57,7 +57,7 @@ fn latest(client: TestClient, count: Int) -> List<Text> {
   events.map(it => "{it.author}, {it.family?.name else "places"}: {it.text}")
 }
 
-test "each answer's line says what it was, for just the children in the offer" {
+test "an answer's line of history says what it was, for just the children in the offer" {
   at_school((rita, _) => {
     (answer, wording) = each(
       (Answer.accepted, "Recorded that the family accepted"),
@@ -73,7 +73,7 @@ test "each answer's line says what it was, for just the children in the offer" {
   })
 }
 
-test "each other change has a line that says what it did, to whom" {
+test "offers, corrections, withdrawals and changes to the places each get their line of history" {
   at_school((rita, omar) => {
     offer(rita, [1, 3])
     rita.send(Server.offers.move_deadline(version_of(rita, 3), march(12)))

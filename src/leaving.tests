@@ -204,7 +204,7 @@ fn admit_the_costas(registrar: TestClient) {
   record_answer(registrar, 3, :accepted)
 }
 
-test "a child isn't withdrawn if the family has changed since the question was asked"
+test "a child isn't withdrawn if the family changes while the registrar is confirming"
     with test_tabs {
   at_school((rita, _) => {
     admit_the_costas(rita)
@@ -233,7 +233,7 @@ test "of two children who are withdrawn at once, from one view of the family, on
   })
 }
 
-test "the button for a child with the longest name fits on a phone" with test_tabs {
+test "the button to withdraw a child with the longest name fits on a phone" with test_tabs {
   at_empty_school((rita, omar) => {
     enter(omar, "Long", [("W".repeat(80), :g1)])
     set_places(rita, [(:g1, 1)])

@@ -576,7 +576,7 @@ fn take_in_both(script: Script) {
   }
 }
 
-test "the office agrees with a plain one that hands out chairs" (
+test "the app agrees with the plain model over any steps" (
   first: [Applicant; 3],
   counts: [Few; 3],
   steps: [(Role, Step); 30],
@@ -587,7 +587,7 @@ test "the office agrees with a plain one that hands out chairs" (
 }
 
 // Steps that are drawn freely hardly ever get as far as this.
-test "they agree as siblings are offered places in turn, accept them and give them up" (
+test "the app agrees with the model as siblings are offered places in turn, accept them and give them up" (
   first: [Applicant; 3],
   counts: [Few; 3],
   rounds: [(Days, [Bool; 3], BusyGrade); 3],
@@ -609,8 +609,8 @@ test "they agree as siblings are offered places in turn, accept them and give th
   take_in_both(script)
 }
 
-// Nor do they often have several reservations running as places open.
-test "they agree as reservations gather places, end and lapse" (
+// Free steps seldom have several reservations running as places open.
+test "the app agrees with the model as reservations gather places, end and lapse" (
   first: [Applicant; 3],
   later: [Applicant; 2],
   counts: [Few; 3],
@@ -631,8 +631,8 @@ test "they agree as reservations gather places, end and lapse" (
   take_in_both(script)
 }
 
-// Nor do they often move a child whose family is behind others that are due places.
-test "they agree as placed children are moved among proposals and reservations" (
+// Free steps seldom move a child whose family is behind others that are due places.
+test "the app agrees with the model as placed children are moved among proposals and reservations" (
   ahead: [Applicant; 2],
   behind: [Applicant; 2],
   counts: [Few; 3],
@@ -659,8 +659,8 @@ test "they agree as placed children are moved among proposals and reservations" 
   take_in_both(script)
 }
 
-// Nor is the place that a child leaves often the very one that a family ahead is short of.
-test "they agree as a move frees a place for the families ahead" (
+// In free steps, the place that a child leaves is seldom the one that a family ahead is short of.
+test "the app agrees with the model as a move frees a place for the families ahead" (
   ahead: [(BusyGrade, BusyGrade, Bool); 3],
   counts: [Few; 2],
 ) {
@@ -685,8 +685,8 @@ test "they agree as a move frees a place for the families ahead" (
   take_in_both(script)
 }
 
-// Nor do they often remove the last child who keeps a family on the list.
-test "they agree as the siblings of children who have answered are removed and put back" (
+// Free steps seldom remove the last child who keeps a family on the list.
+test "the app agrees with the model as a family's last waiting child is removed and put back" (
   first: [Applicant; 2],
   counts: [Few; 3],
   given: [Answer; 2],

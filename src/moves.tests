@@ -59,7 +59,7 @@ test "a child who has accepted is moved, and its old place is proposed to the ne
   })
 }
 
-test "a later decline, taking back or withdrawal frees the place in the new grade" {
+test "after a move, a decline, taking back or withdrawal frees the place in the new grade" {
   with_okafor_offered((rita, _) => {
     move_child_to(rita, 1, :g2)
     expect free_in(rita, [:g1, :g2, :g3]) == [1, 0, 0]
@@ -200,7 +200,7 @@ test "a family ahead that would need both the old place and the new stops a move
   })
 }
 
-test "so does one that would reserve the new place, once the old one had gone to another" {
+test "a move can't take a place that a family ahead would reserve once the old one had gone to another" {
   at_empty_school((rita, omar) => {
     enter(omar, "Adams", [("Amy", :g1), ("Ben", :g2)])
     enter(omar, "Baker", [("Bo", :g2), ("Bea", :g9)])
@@ -249,7 +249,7 @@ test "a move can't take a place that a family ahead would be due once the old on
   })
 }
 
-test "the old place goes to the walk, just as if the child had declined" {
+test "a moved child's old place goes to the walk, just as if the child had declined" {
   with_cai_offered(:g3, rita => {
     set_places(rita, [(:g2, 1), (:g3, 1)])
     expect proposed(rita) == "Bo"
@@ -306,7 +306,7 @@ fn confirm_move(tab: BrowserTab, grade: Grade) {
   tab.click("Move this child")
 }
 
-test "an open offer follows the child, on the Offers screen and in the drafted email"
+test "an open offer follows a moved child, on the Offers screen and in the drafted email"
     with test_tabs {
   with_okafor_offered((rita, _) => {
     tab = rita.open_tab("/families/1")
@@ -331,7 +331,7 @@ test "an open offer follows the child, on the Offers screen and in the drafted e
   })
 }
 
-test "the registrar has a button for each placed child, even off the list, and is told of a refusal"
+test "the registrar has a button to move each placed child, even off the list, and is told of a refusal"
     with test_tabs {
   with_okafor_offered((rita, omar) => {
     record_answer(rita, 1, :accepted)
@@ -403,7 +403,7 @@ test "a correction can't change a placed child's grade, and its refusal points t
   })
 }
 
-test "the button and the dialog fit on a phone, with the longest names" with test_tabs {
+test "the button and the dialog for a move fit on a phone, with the longest names" with test_tabs {
   at_empty_school((rita, omar) => {
     long = "W".repeat(80)
     enter(omar, long[..60], [("Ada", :g2)])

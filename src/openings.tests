@@ -36,7 +36,7 @@ test "a place that would only be reserved admits nobody" {
   expect for_siblings(families, vacancies([:g4]), today).is_empty()
 }
 
-test "only the registrar adds the place, and two presses add just one" with scenarios {
+test "only the registrar adds an opening's place, and two presses add just one" with scenarios {
   at_school((rita, omar) => {
     adding = Server.places.add_one(Seen.of(omar.send(Server.openings.list())[0]))
     expect omar.send(adding) fails e and e.kind is :forbidden

@@ -157,7 +157,8 @@ test "disabling the registrar ends her unused invitations, and no other" with sc
   })
 }
 
-test "a demotion ends them too, whatever role they give, and a promotion doesn't" with scenarios {
+test "a demotion ends the sender's invitations, whatever role they give, and a promotion doesn't"
+    with scenarios {
   play(() => {
     (was, now, given, stays) = each(
       (Role.registrar, Role.officer, Role.officer, false),
@@ -173,7 +174,7 @@ test "a demotion ends them too, whatever role they give, and a promotion doesn't
   })
 }
 
-test "so does disabling after a restart, even if the invitee is disabled or has asked for a new link"
+test "disabling a sender ends an invitation even after a restart, a new link or disabling the invitee"
     with scenarios {
   play(() => {
     ((rita, rita_id), admin) = (invited("rita", :registrar), signed_in("admin"))
@@ -272,7 +273,7 @@ fn take_step(step: AccountStep, edit senders: List<Sender>, edit invitees: List<
     == invitees.filter(it => it.has_joined or it.sender is not none).map(it => it.name)
 }
 
-test "a link works just while its last sender hasn't been disabled or demoted" (
+test "an invitation works just while its last sender hasn't been disabled or demoted" (
   steps: [AccountStep; 6],
 ) with scenarios {
   set_time_limit(2m)

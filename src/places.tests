@@ -43,7 +43,7 @@ test "an officer can read the places but not set them, and a visitor can do neit
   })
 }
 
-test "the screen adds up how each grade's places are used" with test_tabs {
+test "the Places screen adds up how each grade's places are used" with test_tabs {
   at_school((rita, omar) => {
     set_places(rita, [(:g1, 7)])
     offer(rita, [1, 3, 4])

@@ -23,7 +23,7 @@ fn move_last_day_to(client: TestClient, number: Int, last_day: time.Date) {
   client.send(Server.reservations.move_last_day(version_of(client, number), last_day))
 }
 
-test "a place is kept from those behind until the family fits, and the offer ends that for good" {
+test "a reservation keeps a place from those behind until the family fits, and its offer ends it" {
   with_families([:okafor, :kim], [:g1], (rita, _) => {
     expect proposed(rita) == "Jin"
     outdated = offering(rita, [2])
@@ -99,7 +99,7 @@ test "a reservation is refused if its effect has changed since it was seen" {
   })
 }
 
-test "it's refused if the family has changed too, but not for a change that leaves both alone" {
+test "a reservation is refused if its family has changed, but not for a change that leaves its effect alone" {
   with_families([:okafor, :costa], [:g1], (rita, omar) => {
     outdated = Server.reservations.start(Seen.of(effect_of(rita, 1)), march(31))
     correct(omar, 1, it => { it.children[1].grade = :g4 })
@@ -232,7 +232,7 @@ test "only the registrar reserves, for siblings who stay together, and for up to
   })
 }
 
-test "a date that has passed is only refused once the family could have been given one" {
+test "a family that can't have a deadline or a last day is refused for that, before its date is" {
   with_gia(:offered, (rita, _) => {
     yesterday = march(1).plus_days(-1) else panic("that's a date")
     expect reserve(rita, 1, yesterday) fails e
@@ -351,7 +351,8 @@ test "the dialogs for a deadline and a last day open with the saved date, even a
   })
 }
 
-test "the dialog says so if the family can no longer have a reservation" with test_tabs {
+test "the dialog to reserve places says so if the family can no longer have a reservation"
+    with test_tabs {
   with_families([:okafor], [], (rita, omar) => {
     tab = rita.open_tab("/families/1")
     tab.click("Reserve places")

@@ -325,7 +325,7 @@ test "a move is of one child who keeps its status, to a place that no family ahe
   })) == rule
 }
 
-test "nor is it to a place that a family ahead is due once the old one is free" {
+test "a move can't be to a place that a family ahead is due once the old one is free" {
   // The second family is short of a place in Grade 5, which the fifth family holds.
   var before = school()
   before.places.put(Int(Grade.g5), 1)
@@ -375,7 +375,7 @@ test "a reserved place isn't given to a family behind, until the reservation has
   ) is none
 }
 
-test "nor is a child from behind moved into it" {
+test "a child from behind isn't moved into a reserved place, until the reservation has lapsed" {
   last_day = each(0, -1)
   var before = school_reserving(last_day: last_day)
   before.places.put(Int(Grade.g5), 1)
