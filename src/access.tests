@@ -3,7 +3,6 @@ import server/access_test { Customer }
 import server/scenarios { TestClient, anonymous }
 import server/two_worlds
 import ../share/family { Version }
-import ./account { joined }
 import ./families
 import ./main { play }
 import ./offers { Proposal }
@@ -12,7 +11,7 @@ import ./people
 import ./places
 import ./reservations { Effect }
 import ./samples { details_of, march }
-import ./sessions { invited, signed_in }
+import ./sessions { id_of, invited, signed_in }
 import ./steps { enter }
 
 // This fails if a user can see or change what's another's, or use what's only for staff. It finds
@@ -40,7 +39,7 @@ test "each route keeps users apart" with scenarios {
 test "only staff can tell what a member's email address is" with scenarios {
   set_time_limit(5m)
   two_worlds.run(play, worlds => {
-    (admin, (bo, _)) = (signed_in("admin"), invited("bo"))
+    (admin, bo) = (signed_in("admin"), invited("bo"))
     _ = worlds.secretly_either(
       owner: admin,
       outsiders: [bo, anonymous()],
@@ -54,7 +53,7 @@ test "only staff can tell what a member's email address is" with scenarios {
 test "a visitor can't tell that a family has applied" with scenarios {
   set_time_limit(5m)
   two_worlds.run(play, worlds => {
-    omar = joined("omar")
+    omar = invited("omar")
     adding = Server.families.add(details_of("Farouk", [("Rima", :g1)]))
     _ = worlds.secretly(owner: omar, outsiders: [anonymous()], () => omar.post_call(adding))
     try_decisions([anonymous()])
@@ -93,10 +92,9 @@ const only_when_signed_in = """
 // This is called for each of two users, on one server. If the test can't make an export work, it
 // prints a line to add here, and a release waits for that.
 fn set_up_users(name: Str) -> Customer {
-  (user, signed_out, admin) = (joined(name), joined("old-{name}"), signed_in("admin"))
+  (user, signed_out, admin) = (invited(name), invited("old-{name}"), signed_in("admin"))
   expect signed_out.post("/_calls/sign_out", "").status() == 204
-  ((clerk, _), (leaver, leaver_id)) =
-    (invited("clerk-{name}", :registrar), invited("left-{name}", :registrar))
+  (clerk, leaver) = (invited("clerk-{name}", :registrar), invited("left-{name}", :registrar))
   enter(user, name, [(name, :g1)])
   Customer {
     people: [user],
@@ -112,6 +110,8 @@ fn set_up_users(name: Str) -> Customer {
       "/_calls/reservations/* except /_calls/reservations/effect /_calls/reservations/running",
     ],
     refused: [(signed_out, only_when_signed_in), (clerk, only_for_admins)],
-    leavers: [(leaver, admin.new_call(Server.people.set_disabled(leaver_id, true)))],
+    leavers: [
+      (leaver, admin.new_call(Server.people.set_disabled(id_of(admin, "left-{name}"), true))),
+    ],
   }
 }

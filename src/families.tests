@@ -1,18 +1,17 @@
 import tasks
 import test_tabs { BrowserTab, css }
 import server/scenarios { anonymous, kill, start }
-import ./account { joined }
 import ./main { play }
 import ./samples { details_of }
 import ./school { at_empty_school, at_school, enter_families }
-import ./sessions { sign_in_by_form }
+import ./sessions { invited, sign_in_by_form }
 import ./steps { enter, listed, offer, set_places }
 
 with scenarios
 
 test "families that are entered at the same moment each get a number of their own" {
   play(() => {
-    officers = [joined("omar"), joined("olga"), joined("otto")]
+    officers = [invited("omar"), invited("olga"), invited("otto")]
     simulate(only: [], () => {
       numbers = tasks.map_index(
         3,
@@ -26,7 +25,7 @@ test "families that are entered at the same moment each get a number of their ow
 
 test "a child can't be entered twice, but families may share an agent's address" {
   play(() => {
-    omar = joined("omar")
+    omar = invited("omar")
     enter(omar, "Farouk", [("Rima", :g1)])
     expect enter(omar, "FAROUK", [("Tariq", :g2), (" rima", :g3)]) fails e
       and e.message == " rima is already in application 1, with this email address."
@@ -42,7 +41,7 @@ test "a child can't be entered twice, but families may share an agent's address"
 
 test "a pasted name is the same child as a typed one that looks the same" {
   play(() => {
-    omar = joined("omar")
+    omar = invited("omar")
     enter(omar, "Farouk", [("Abdul Rahman", :g1)])
     pasted = each("Abdul  Rahman", "Abdul\u{a0}Rahman", "\u{202a}Abdul Rahman\u{202c}")
     expect enter(omar, "Farouk", [(pasted, :g1)]) fails e
@@ -63,7 +62,7 @@ test "a child who is entered again without a space doesn't take the next family'
 
 test "a family is added once, even if it's sent again after a restart" {
   play(() => {
-    omar = joined("omar")
+    omar = invited("omar")
     same_call = omar.with_header("idempotency-key", "k1")
     enter(same_call, "Farouk", [("Rima", :g1)])
     kill()
@@ -76,7 +75,7 @@ test "a family is added once, even if it's sent again after a restart" {
 
 test "a visitor can't read or enter a family" {
   play(() => {
-    enter(joined("omar"), "Farouk", [("Rima", :g1)])
+    enter(invited("omar"), "Farouk", [("Rima", :g1)])
     expect anonymous().send(Server.families.all()) fails e and e.kind is :signed_out
     expect anonymous().send(Server.families.one(1)) fails e and e.kind is :signed_out
     expect enter(anonymous(), "Weber", [("Lotte", :g1)]) fails e and e.kind is :signed_out
@@ -87,7 +86,7 @@ test "a visitor can't read or enter a family" {
 
 test "an officer enters a family once, even if the reply is lost" with test_tabs {
   play(() => {
-    omar = joined("omar")
+    omar = invited("omar")
     tab = omar.open_tab("/families")
     expect tab.is_visible("No family has been entered yet.")
     tab.click("Add a family")
@@ -130,7 +129,7 @@ fn type_the_khans(tab: BrowserTab) {
 test "a half-entered family is still there after a reload, or a look at another screen"
     with test_tabs {
   play(() => {
-    omar = joined("omar")
+    omar = invited("omar")
     is_correction = each(false, true)
     if is_correction { enter(omar, "Kahn", [("Ali", :g1)]) }
     tab = omar.open_tab(if is_correction { "/families/1/edit" } else { "/families/new" })
@@ -151,7 +150,7 @@ test "a half-entered family is still there after a reload, or a look at another 
 
 test "the form for a new family starts empty after a save, Cancel or signing out" with test_tabs {
   play(() => {
-    tab = joined("omar").open_tab("/families/new")
+    tab = invited("omar").open_tab("/families/new")
     type_the_khans(tab)
     ending = each("Add to the list", "Cancel", "Sign out")
     tab.click(ending)
@@ -163,7 +162,7 @@ test "the form for a new family starts empty after a save, Cancel or signing out
 
 test "a family can be found by a child's name" with test_tabs {
   play(() => {
-    omar = joined("omar")
+    omar = invited("omar")
     enter(omar, "Weber", [("Lotte", :g1)])
     enter(omar, "Farouk", [("Rima", :g1)])
     tab = omar.open_tab("/families")

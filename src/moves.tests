@@ -286,7 +286,7 @@ test "of two moves and an offer that race for the last place, one is saved" {
     enter(omar, "Duarte", [("Ana", :g2)])
     moving = [1, 2].map(number => Server.moves.move_child(version_of(rita, number), 0, :g2))
     racing = moving + [offering(rita, [3])]
-    registrars = [copy rita, signed_in("admin"), invited("ravi", :registrar).0]
+    registrars = [copy rita, signed_in("admin"), invited("ravi", :registrar)]
     simulate(only: [], () => {
       won = tasks
         .map_index(3, i => registrars[i].post_call(racing[i]))

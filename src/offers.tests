@@ -56,7 +56,7 @@ test "of several offers that race for the last place, one is made" {
     to_sato = offering(rita, [5])
     set_places(rita, [(:g3, 2)])
     racing = [to_sato, offering(rita, [2]), offering(rita, [1, 2])]
-    registrars = [copy rita, signed_in("admin"), invited("ravi", :registrar).0]
+    registrars = [copy rita, signed_in("admin"), invited("ravi", :registrar)]
     simulate(only: [], () => {
       replies = tasks.map_index(3, i => registrars[i].post_call(racing[i]))
       expect replies.count(reply => reply.status() == 200) == 1

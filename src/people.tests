@@ -30,7 +30,7 @@ test "an admin invites someone as a registrar, demotes them, and disables them"
 
 test "a registrar can't give a role, or change their equals or an admin" with scenarios {
   play(() => {
-    ((ann, _), _) = (invited("ann", :registrar), invited("bo", :registrar))
+    (ann, _) = (invited("ann", :registrar), invited("bo", :registrar))
     inviting = Server.people.invite("cy", "cy@example.com", :registrar)
     expect ann.send(inviting) fails e and e.kind is :forbidden
     for person in ann.send(Server.people.list()) {
@@ -41,7 +41,8 @@ test "a registrar can't give a role, or change their equals or an admin" with sc
 
 test "an admin can disable another, even the first, but not themselves" with scenarios {
   play(() => {
-    ((ann, ann_id), first) = (invited("ann", :admin), signed_in("admin"))
+    (ann, first) = (invited("ann", :admin), signed_in("admin"))
+    ann_id = id_of(ann, "ann")
     ann.send(Server.people.set_disabled(id_of(ann, "admin"), true))
     expect first.send(Server.people.list()) fails e and e.kind is :signed_out
     expect ann.send(Server.people.set_disabled(ann_id, true)) fails e and e.kind is :forbidden
@@ -51,7 +52,7 @@ test "an admin can disable another, even the first, but not themselves" with sce
 // The history shows each author's current name, so a new one would alter who did what.
 test "an invitation can't rename, demote or remove someone who has joined" with scenarios {
   play(() => {
-    ((ann, _), (_, bo_id), admin) = (invited("ann", :registrar), invited("bo"), signed_in("admin"))
+    (ann, _, admin) = (invited("ann", :registrar), invited("bo"), signed_in("admin"))
     everyone = admin.send(Server.people.list())
     for staff in [ann, copy admin] {
       for email in ["bo@example.com", "BO@example.com", "ann@example.com", "admin@example.com"] {
@@ -59,7 +60,7 @@ test "an invitation can't rename, demote or remove someone who has joined" with 
           and e.status == 409
       }
 
-      expect staff.send(Server.people.withdraw(bo_id)) fails e and e.status == 409
+      expect staff.send(Server.people.withdraw(id_of(ann, "bo"))) fails e and e.status == 409
     }
 
     expect admin.send(Server.people.list()) == everyone
@@ -77,7 +78,7 @@ test "nobody is invited under the admin's name with a space in it" with scenario
 test "a registrar can't take over or withdraw the invitation of an equal or an admin"
     with scenarios {
   play(() => {
-    ((ann, _), admin) = (invited("ann", :registrar), signed_in("admin"))
+    (ann, admin) = (invited("ann", :registrar), signed_in("admin"))
     admin.send(Server.people.invite("cy", "cy@example.com", each(Role.registrar, Role.admin)))
     everyone = admin.send(Server.people.list())
     expect ann.send(Server.people.invite("Other", "cy@example.com", :officer)) fails e
@@ -89,9 +90,9 @@ test "a registrar can't take over or withdraw the invitation of an equal or an a
 
 test "a registrar invites an officer, and disables them" with scenarios {
   play(() => {
-    ((ann, _), (bo, bo_id)) = (invited("ann", :registrar), invited("bo"))
+    (ann, bo) = (invited("ann", :registrar), invited("bo"))
     ann.send(Server.people.invite("cy", "cy@example.com", :officer))
-    ann.send(Server.people.set_disabled(bo_id, true))
+    ann.send(Server.people.set_disabled(id_of(ann, "bo"), true))
     expect ann.send(Server.people.list()).any(it => it.name == "cy" and it.is_invited)
     expect bo.send(Server.families.all()) fails e and e.kind is :signed_out
   })
@@ -100,7 +101,7 @@ test "a registrar invites an officer, and disables them" with scenarios {
 test "deleting an invitation ends its link, and frees its name and its address"
     with scenarios, test_tabs {
   play(() => {
-    (rita, _) = invited("rita", :registrar)
+    rita = invited("rita", :registrar)
     (code, tab) = (send_invitation(rita, "Ann"), rita.open_tab("/people"))
     tab.click("Delete ann@example.com")
     expect not tab.screen().contains("Ann") and not joins_by(code)
@@ -135,7 +136,7 @@ fn names_in_people(staff: TestClient) -> List<Text> {
 
 test "disabling the registrar ends her unused invitations, and no other" with scenarios, test_tabs {
   play(() => {
-    ((rita, _), admin) = (invited("rita", :registrar), signed_in("admin"))
+    (rita, admin) = (invited("rita", :registrar), signed_in("admin"))
     (ann, bea, cy) =
       (send_invitation(rita, "ann"), send_invitation(rita, "bea"), send_invitation(admin, "cy"))
     expect joins_by(bea)
@@ -167,7 +168,8 @@ test "a demotion ends the sender's invitations, whatever role they give, and a p
       (Role.registrar, Role.registrar, Role.officer, true),
       (Role.registrar, Role.admin, Role.officer, true),
     )
-    ((rita, rita_id), admin) = (invited("rita", was), signed_in("admin"))
+    (rita, admin) = (invited("rita", was), signed_in("admin"))
+    rita_id = id_of(admin, "rita")
     code = send_invitation(rita, "ann", role: given)
     admin.send(Server.people.set_role(rita_id, now))
     expect names_in_people(admin).has("ann") == stays and joins_by(code) == stays
@@ -177,7 +179,8 @@ test "a demotion ends the sender's invitations, whatever role they give, and a p
 test "disabling a sender ends an invitation even after a restart, a new link or disabling the invitee"
     with scenarios {
   play(() => {
-    ((rita, rita_id), admin) = (invited("rita", :registrar), signed_in("admin"))
+    (rita, admin) = (invited("rita", :registrar), signed_in("admin"))
+    rita_id = id_of(admin, "rita")
     _ = (send_invitation(rita, "ann"), send_invitation(rita, "bea"))
     rita.send(Server.people.set_disabled(id_of(rita, "bea"), true))
     wait(1h)
@@ -194,7 +197,8 @@ test "disabling a sender ends an invitation even after a restart, a new link or 
 test "an invitation that's sent or used as its sender loses her rights is never left open"
     with scenarios {
   play(() => {
-    ((rita, rita_id), admin) = (invited("rita", :registrar), signed_in("admin"))
+    (rita, admin) = (invited("rita", :registrar), signed_in("admin"))
+    rita_id = id_of(admin, "rita")
     (code, is_demoted) = (send_invitation(rita, "ann"), each(false, true))
     simulate(only: [], () => {
       won = tasks
@@ -280,7 +284,7 @@ test "an invitation works just while its last sender hasn't been disabled or dem
   play(() => {
     var senders = List<Sender>()
     for (name, role) in [("rita", Role.registrar), ("ravi", Role.admin)] {
-      senders.push(Sender { id: invited(name, role).1, name, role })
+      senders.push(Sender { id: id_of(invited(name, role), name), name, role })
     }
 
     var invitees: List<Invitee> = [Invitee { name: "ann" }, Invitee { name: "bea" }]

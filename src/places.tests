@@ -1,9 +1,8 @@
 import test_tabs { css }
 import server/scenarios { anonymous }
-import ./account { joined }
 import ./main { play }
 import ./school { at_school, with_families }
-import ./sessions { signed_in }
+import ./sessions { invited, signed_in }
 import ./steps { offer, record_answer, reserve, set_places }
 
 with scenarios
@@ -34,7 +33,7 @@ test "a grade can have 999 places, and no more" {
 
 test "an officer can read the places but not set them, and a visitor can do neither" {
   play(() => {
-    officer = joined("omar")
+    officer = invited("omar")
     seen = officer.send(Server.places.list())
     setting = Server.places.set(Edit.of(seen, [GradePlaces { grade: :g1, places: 9 }]))
     expect officer.send(setting) fails e and e.message == "Only the registrar can set the places."

@@ -45,7 +45,7 @@ pub fn enter_families(officer: TestClient, surnames: [Surname]) {
 // Runs a scene with Rita, who is the registrar, and Omar, who is an admissions officer.
 pub fn at_empty_school(scene: fn(TestClient, TestClient)) {
   play(() => {
-    ((rita, _), (omar, _)) = (invited("rita", :registrar), invited("omar"))
+    (rita, omar) = (invited("rita", :registrar), invited("omar"))
     scene(rita, omar)
   })
 }

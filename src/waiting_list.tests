@@ -1,10 +1,10 @@
 import test_tabs { css }
 import server/scenarios
-import ./account { joined }
 import ./leaving
 import ./main { play }
 import ./samples { march }
 import ./school { at_school, with_families }
+import ./sessions { invited }
 import ./steps { listed, reserve, set_places, version_of }
 
 with scenarios
@@ -48,7 +48,7 @@ test "each grade shows its free places, and narrows the list when it's chosen" w
 
 test "a new school's list says how to begin" with test_tabs {
   play(() => {
-    tab = joined("omar").open_tab("/")
+    tab = invited("omar").open_tab("/")
     expect tab.is_visible("No family is waiting.") and tab.is_visible("set the places")
   })
 }
