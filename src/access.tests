@@ -79,7 +79,7 @@ fn try_decisions(outsiders: [TestClient]) {
   }
 }
 
-// List what a lower role may use after `except`, so that a route that's added later is refused too.
+// What a lower role may use comes after `except`, so that a route that's added later is refused.
 const only_for_admins = """
   /_calls/people/* except /_calls/people/list /_calls/people/invite /_calls/people/withdraw
   /_calls/people/set_disabled
