@@ -90,7 +90,7 @@ pub fn names_and_grades(children: [Child]) -> Text {
 
 // Which child has which place, and whether it's accepted. Correcting a name doesn't change this.
 pub fn Family.places(self) -> List<(Int, Grade, Status)> {
-  claim result == places_of(@children)
+  claim result == spec_places(@children)
   claim every grade: Grade {
     result.count(place => place.1 == grade) == places_held(@children, grade)
   }
@@ -100,7 +100,7 @@ pub fn Family.places(self) -> List<(Int, Grade, Status)> {
   @children.filter(child => child.has_place()).map(child => (child.id, child.grade, child.status))
 }
 
-pub spec fn places_of(children: [Child]) -> [(Int, Grade, Status)] {
+pub spec fn spec_places(children: [Child]) -> [(Int, Grade, Status)] {
   children
     .filter(child => child.has_place())
     .map(child => (Int(child.id), child.grade, child.status))

@@ -55,7 +55,7 @@ proof fn children_follow_changes(
   spec done = saved[..min(changes.size, saved.size)]
   claim keeps_order(saved, children)
   claim changes.size > saved.size or every child in children { done.any(it => it.id == child.id) }
-  claim changes.any(it => it.gives_up_place()) or places_of(children) == places_of(done)
+  claim changes.any(it => it.gives_up_place()) or spec_places(children) == spec_places(done)
   claim changes.any(it => it.gives_up_place() or it.renames_holder())
     or holders(children) == holders(done)
   claim every change in changes {

@@ -3,7 +3,7 @@ part correction_proofs
 
 import calls { Edit }
 import server/backend { Tx, User }
-import ../share/family { Child, ChildId, Family, names_and_grades, places_held, places_of }
+import ../share/family { Child, ChildId, Family, names_and_grades, places_held, spec_places }
 import ../share/grades { Grade }
 import ./access
 import ./child_change { ChildChange }

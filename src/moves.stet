@@ -7,7 +7,7 @@ import ../share/grades { Grade }
 import ./access
 import ./roles { Role }
 import ./state { State, those_ahead_lose_nothing }
-import ./walk { Turn, due_ahead, due_ahead_is_a_part, used_ahead }
+import ./walk { Turn, spec_used_ahead, used_ahead_is_a_part, used_ahead }
 
 // The child stays offered or accepted, and gives up its old place for one in the new grade.
 export mutation move_child(
@@ -48,7 +48,7 @@ export mutation move_child(
 
   // Every place that was proposed to a family ahead, or reserved for one, is still free.
   claim if succeeds and (old db).turns(school_day(tx.now)) returns turns {
-    every it: Grade { db.room(it) >= due_ahead(turns, number, it) }
+    every it: Grade { db.room(it) >= spec_used_ahead(turns, number, it) }
   }
 
   // Every family ahead is proposed, and reserves, just what it would if the child had simply given
@@ -72,11 +72,11 @@ export mutation move_child(
       and (any it in was.children { it.id == child_id and it.status is :offered | :accepted })
       and (every it in was.children { it.id != child_id or it.grade != grade })
       and (old db).turns(school_day(tx.now)) returns turns
-      and (old db).room(grade) > due_ahead(turns, number, grade)
+      and (old db).room(grade) > spec_used_ahead(turns, number, grade)
       and every it in was.children {
         if it.id == child_id
             and (old db).turns_with_one_more(it.grade, school_day(tx.now)) returns given_up {
-          (old db).room(grade) > due_ahead(given_up, number, grade)
+          (old db).room(grade) > spec_used_ahead(given_up, number, grade)
         }
       } {
     succeeds
@@ -93,8 +93,8 @@ export mutation move_child(
   }
 
   turns = access.turns(db, user, school_day(tx.now))
-  prove every it: Grade { 0 <= due_ahead(turns, number, it) <= db.room(it) } by {
-    due_ahead_is_a_part(turns, number, it)
+  prove every it: Grade { 0 <= spec_used_ahead(turns, number, it) <= db.room(it) } by {
+    used_ahead_is_a_part(turns, number, it)
   }
 
   free = db.free_in(grade)
@@ -107,9 +107,9 @@ export mutation move_child(
   // The old place may let a family ahead fit, which changes who is due the new grade's places.
   once_free = access.turns_with_one_more(db, user, child.grade, school_day(tx.now))
   prove every it: Grade {
-    due_ahead(once_free, number, it) <= db.room(it) + if it == child.grade { 1 } else { 0 }
+    spec_used_ahead(once_free, number, it) <= db.room(it) + if it == child.grade { 1 } else { 0 }
   } by {
-    due_ahead_is_a_part(once_free, number, it)
+    used_ahead_is_a_part(once_free, number, it)
   }
 
   if free <= used_ahead(once_free, saved.number, grade) {

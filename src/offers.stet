@@ -9,7 +9,7 @@ import ../share/grades { Grade }
 import ./access
 import ./reservations { ending_note }
 import ./state { State, keeps_time_to_answer }
-import ./walk { Turn, newly_offered }
+import ./walk { Turn, spec_offered_since }
 
 // What the registrar saw proposed for a family.
 pub data Proposal { key number: Int, revision: Int, children: List<ChildId> }
@@ -36,7 +36,8 @@ export mutation make(
       (old db).families.row(proposal.number) is some(was)
         and db.families.row(proposal.number) is some(now)
         and was.revision == proposal.revision
-        and newly_offered(was.children, now.children).map(child => child.id) == proposal.children
+        and spec_offered_since(was.children, now.children).map(child => child.id)
+          == proposal.children
     }
   }
 
@@ -52,7 +53,9 @@ export mutation make(
 
   // Every place that was reserved is still free.
   claim if succeeds and (old db).turns(school_day(tx.now)) returns turns {
-    every grade: Grade { db.room(grade) >= turns.sum(it => it.places_reserved(grade)) }
+    every grade: Grade {
+      db.room(grade) >= turns.sum(it => it.spec_reserved_in(grade))
+    }
   }
 
   // No family is left with less time to answer an offer that it already had.
@@ -122,7 +125,7 @@ export mutation make(
     any turn in turns {
       turn.family.number == proposal.number
         and turn.family.revision == proposal.revision
-        and newly_offered(turn.family.children, turn.children).map(child => child.id)
+        and spec_offered_since(turn.family.children, turn.children).map(child => child.id)
           == proposal.children
     }
   }
@@ -166,7 +169,7 @@ spec fn has_offers(
     and identical(db.contacts, before.contacts)
     and identical(db.places, before.places)
     and every grade: Grade {
-      db.room(grade) >= before.room(grade) - turns.sum(it => it.places_given(grade))
+      db.room(grade) >= before.room(grade) - turns.sum(it => it.spec_proposed_in(grade))
     }
 }
 

@@ -7,7 +7,7 @@ import ../share/family { Child, Family }
 import ../share/grades { Grade }
 import ./access
 import ./state { State }
-import ./walk { Turn, Vacancies, newly_offered, offered_since, walk }
+import ./walk { Turn, Vacancies, spec_offered_since, offered_since, walk }
 
 // Some of one family's children. `with_places` is how many of the family would then have a place.
 pub data Siblings { key number: Int, name: Text, children: List<Child>, with_places: Int }
@@ -37,11 +37,11 @@ spec fn with_places(turn: Turn) -> Int {
 // those children.
 spec fn are_gainers(found: [Siblings], from: [Turn], to: [Turn]) -> Bool {
   gaining = range_list(0, min(from.size, to.size))
-    .filter(i => newly_offered(from[i].children, to[i].children).size > 0)
+    .filter(i => spec_offered_since(from[i].children, to[i].children).size > 0)
   found.size == gaining.size and every at, i in gaining {
     found[at].number == to[i].family.number
       and found[at].name == to[i].family.name
-      and found[at].children == newly_offered(from[i].children, to[i].children)
+      and found[at].children == spec_offered_since(from[i].children, to[i].children)
       and found[at].with_places == with_places(to[i])
   }
 }

@@ -105,7 +105,7 @@ pub proof fn those_ahead_lose_nothing(
   require after.changes_only_family(before, number)
   require if before.turns_with_one_more(left, today) returns given_up {
     every grade: Grade {
-      due_ahead(given_up, number, grade)
+      spec_used_ahead(given_up, number, grade)
         <= after.room(grade)
         <= before.room(grade) + if grade == left { 1 } else { 0 }
     }
@@ -149,8 +149,8 @@ pub proof fn those_ahead_lose_nothing(
 pub fn State.turns(self, today: time.Date) -> List<Turn> {
   claim @has_list(result.map(turn => turn.family))
   claim every grade: Grade {
-    reserved = result.sum(turn => turn.places_reserved(grade))
-    0 <= reserved <= @room(grade) - result.sum(turn => turn.places_given(grade))
+    reserved = result.sum(turn => turn.spec_reserved_in(grade))
+    0 <= reserved <= @room(grade) - result.sum(turn => turn.spec_proposed_in(grade))
   }
 
   claim every turn in result { turn.gives_its_due() and turn.reserves_when_due(today) }
@@ -176,8 +176,8 @@ pub fn State.turns(self, today: time.Date) -> List<Turn> {
   }
 
   prove every grade: Grade {
-    reserved = turns.sum(turn => turn.places_reserved(grade))
-    0 <= reserved <= @room(grade) - turns.sum(turn => turn.places_given(grade))
+    reserved = turns.sum(turn => turn.spec_reserved_in(grade))
+    0 <= reserved <= @room(grade) - turns.sum(turn => turn.spec_proposed_in(grade))
   }
 
   turns

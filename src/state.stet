@@ -14,7 +14,7 @@ import ../share/grades { Grade, PlaceCount }
 import ./names { is_same_name }
 import ./roles { Role }
 import ./walk {
-  Turn, Vacancies, due_ahead, stays_together, those_ahead_fare_the_same, used_ahead, walk,
+  Turn, Vacancies, spec_used_ahead, stays_together, those_ahead_fare_the_same, used_ahead, walk,
 }
 
 // A form shows the message that follows each `where`.

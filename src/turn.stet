@@ -8,7 +8,7 @@ pub fn Turn.proposed(self) -> List<Child> { offered_since(@family.children, @chi
 
 // Compares two versions of one family's children.
 pub fn offered_since(was: [Child], now: [Child]) -> List<Child> {
-  claim result == newly_offered(was, now)
+  claim result == spec_offered_since(was, now)
 
   var found = List<Child>()
   for i, child in was {
@@ -20,9 +20,9 @@ pub fn offered_since(was: [Child], now: [Child]) -> List<Child> {
 
 // The children for whom a place is reserved.
 pub fn Turn.reserved(self) -> List<Child> {
-  claim result == @due_a_reserved_place()
+  claim result == @spec_reserved()
   claim every grade: Grade {
-    result.count(child => child.grade == grade) == @places_reserved(grade)
+    result.count(child => child.grade == grade) == @spec_reserved_in(grade)
   }
 
   var found = List<Child>()
@@ -37,13 +37,13 @@ pub fn Turn.reserved(self) -> List<Child> {
 }
 
 pub fn Turn.proposed_in(self, grade: Grade) -> Int {
-  claim result == @places_given(grade)
+  claim result == @spec_proposed_in(grade)
 
   places_held(@children, grade) - places_held(@family.children, grade)
 }
 
 pub fn Turn.reserved_in(self, grade: Grade) -> Int {
-  claim result == @places_reserved(grade)
+  claim result == @spec_reserved_in(grade)
 
   if @is_reserving { min(places_needed(@family.children, grade), @free.of(grade)) } else { 0 }
 }
@@ -51,7 +51,7 @@ pub fn Turn.reserved_in(self, grade: Grade) -> Int {
 // How many of a grade's free places are proposed to, or reserved for, the families ahead of the one
 // with this number, which needn't be on the list.
 pub fn used_ahead(turns: [Turn], number: Int, grade: Grade) -> Int {
-  claim result == due_ahead(turns, number, grade)
+  claim result == spec_used_ahead(turns, number, grade)
 
   turns.sum(it => if it.family.number < number {
     it.proposed_in(grade) + it.reserved_in(grade)

@@ -9,7 +9,7 @@ import ../share/grades { Grade }
 import ./access
 import ./history { FamilyLink }
 import ./state { State }
-import ./walk { Shortage, Turn, newly_offered }
+import ./walk { Shortage, Turn, spec_offered_since }
 
 // One that's running. `children` are those who have a place reserved now.
 pub data Reservation { last_day: time.Date, children: List<Child> }
@@ -28,7 +28,7 @@ export query lines(user: User, now: Now, db: State) -> List<Line> {
   claim if db.turns(school_day(now)) returns turns {
     succeeds and result.size == turns.size and every i, turn in turns {
       result[i].family == turn.family
-        and result[i].proposed == newly_offered(turn.family.children, turn.children)
+        and result[i].proposed == spec_offered_since(turn.family.children, turn.children)
         and turn.is_blocked_by(result[i].shortages)
         and shows_reservation(result[i], turn, school_day(now))
     }
@@ -56,7 +56,7 @@ spec fn shows_reservation(line: Line, turn: Turn, today: time.Date) -> Bool {
   if turn.family.reserved_until is some(last_day) and not (last_day < today) {
     line.reservation is some(shown)
       and shown.last_day == last_day
-      and shown.children == turn.due_a_reserved_place()
+      and shown.children == turn.spec_reserved()
   } else {
     line.reservation is none
   }
@@ -86,8 +86,8 @@ export query by_grade(user: User, now: Now, db: State) -> List<GradeTotals> {
   claim if db.turns(school_day(now)) returns walked {
     succeeds and every it in result {
       it.blocked == walked.count(turn => turn.is_short_in(it.grade))
-        and it.proposed == walked.sum(turn => turn.places_given(it.grade))
-        and it.reserved == walked.sum(turn => turn.places_reserved(it.grade))
+        and it.proposed == walked.sum(turn => turn.spec_proposed_in(it.grade))
+        and it.reserved == walked.sum(turn => turn.spec_reserved_in(it.grade))
     }
   }
 
@@ -110,13 +110,13 @@ export query by_grade(user: User, now: Now, db: State) -> List<GradeTotals> {
 }
 
 fn total_proposed(turns: [Turn], grade: Grade) -> Int {
-  claim result == turns.sum(turn => turn.places_given(grade))
+  claim result == turns.sum(turn => turn.spec_proposed_in(grade))
 
   turns.sum(turn => turn.proposed_in(grade))
 }
 
 fn total_reserved(turns: [Turn], grade: Grade) -> Int {
-  claim result == turns.sum(turn => turn.places_reserved(grade))
+  claim result == turns.sum(turn => turn.spec_reserved_in(grade))
 
   turns.sum(turn => turn.reserved_in(grade))
 }

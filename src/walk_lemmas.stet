@@ -42,7 +42,7 @@ proof fn fares_the_same_in_fewer(more: Turn, fewer: Turn, today: time.Date) {
   claim fewer.fares_as(more)
   claim every grade: Grade { fewer.places_used(grade) == more.places_used(grade) }
 
-  prove may_take_places(fewer.family, fewer.free) == may_take_places(more.family, more.free)
+  prove spec_may_be_offered(fewer.family, fewer.free) == spec_may_be_offered(more.family, more.free)
   prove every i in 0..more.children.size { fewer.children[i] == more.children[i] }
 }
 
@@ -65,7 +65,7 @@ pub proof fn those_ahead_fare_the_same(
   require every i, turn in more { turn.is_fair(more[..i], more_free, today) }
   require every i, turn in fewer { turn.is_fair(fewer[..i], fewer_free, today) }
   require every grade: Grade {
-    due_ahead(more, number, grade) <= fewer_free.of(grade) <= more_free.of(grade)
+    spec_used_ahead(more, number, grade) <= fewer_free.of(grade) <= more_free.of(grade)
   }
 
   claim count == 0 or fewer[count - 1].fares_as(more[count - 1])
@@ -77,32 +77,32 @@ pub proof fn those_ahead_fare_the_same(
   if count > 0 {
     those_ahead_fare_the_same(more, fewer, more_free, fewer_free, today, number, count - 1)
     prove every grade: Grade {
-      more[..count].sum(it => it.places_used(grade)) <= due_ahead(more, number, grade)
+      more[..count].sum(it => it.places_used(grade)) <= spec_used_ahead(more, number, grade)
     } by {
-      first_are_due_ahead(more, number, grade, count)
+      first_are_used_ahead(more, number, grade, count)
     }
 
     fares_the_same_in_fewer(more[count - 1], fewer[count - 1], today)
   }
 }
 
-proof fn first_are_due_ahead(turns: [Turn], number: Int, grade: Grade, count: Size) {
+proof fn first_are_used_ahead(turns: [Turn], number: Int, grade: Grade, count: Size) {
   require count <= turns.size and every i in 0..count { turns[i].family.number < number }
   require every turn in turns { turn.gives_its_due() }
-  claim turns[..count].sum(it => it.places_used(grade)) <= due_ahead(turns, number, grade)
+  claim turns[..count].sum(it => it.places_used(grade)) <= spec_used_ahead(turns, number, grade)
 
   if turns.size > 0 {
-    first_are_due_ahead(turns[..turns.size - 1], number, grade, min(count, turns.size - 1))
+    first_are_used_ahead(turns[..turns.size - 1], number, grade, min(count, turns.size - 1))
   }
 }
 
 // The families ahead use no more than the whole list does.
-pub proof fn due_ahead_is_a_part(turns: [Turn], number: Int, grade: Grade) {
+pub proof fn used_ahead_is_a_part(turns: [Turn], number: Int, grade: Grade) {
   require every turn in turns { turn.gives_its_due() }
   claim 0
-    <= due_ahead(turns, number, grade)
-    <= turns.sum(it => it.places_given(grade)) + turns.sum(it => it.places_reserved(grade))
-  claim due_ahead(turns, number, grade) <= turns.sum(it => it.places_used(grade))
+    <= spec_used_ahead(turns, number, grade)
+    <= turns.sum(it => it.spec_proposed_in(grade)) + turns.sum(it => it.spec_reserved_in(grade))
+  claim spec_used_ahead(turns, number, grade) <= turns.sum(it => it.places_used(grade))
 
-  if turns.size > 0 { due_ahead_is_a_part(turns[..turns.size - 1], number, grade) }
+  if turns.size > 0 { used_ahead_is_a_part(turns[..turns.size - 1], number, grade) }
 }
