@@ -2,7 +2,7 @@
 import calls { Seen }
 import server/backend { Tx, User }
 import ../share/answer { Answer }
-import ../share/deadlines { school_day }
+import ../share/calendar { school_day }
 import ../share/family { Child, Family, Status, Version, names_and_grades, places_held }
 import ../share/grades { Grade }
 import ./access

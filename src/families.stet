@@ -1,6 +1,6 @@
 // Entering families, and looking them up.
 import server/backend { Now, Tx, User }
-import ../share/deadlines { school_day }
+import ../share/calendar { school_day }
 import ../share/family { Child, Family }
 import ./access
 import ./details { Details, check_no_duplicate }

@@ -1,7 +1,7 @@
 // Moving a child who holds a place to another grade.
 import calls { Seen }
 import server/backend { Tx, User }
-import ../share/deadlines { school_day }
+import ../share/calendar { school_day }
 import ../share/family { Child, ChildId, Family, Version, places_held }
 import ../share/grades { Grade }
 import ./access

@@ -1,12 +1,12 @@
 // Making the offers that the walk proposes.
 import calls { Seen }
 import time
-import zone
 import server/backend { Tx, User }
-import ../share/deadlines { latest_deadline, school_day }
+import ../share/calendar { school_day }
 import ../share/family { ChildId, Family, Version, names_and_grades }
 import ../share/grades { Grade }
 import ./access
+import ./dates { check_within_a_year, in_words }
 import ./reservations { ending_note }
 import ./state { State, keeps_time_to_answer }
 import ./walk { Turn, spec_offered_since }
@@ -110,7 +110,7 @@ export mutation make(
   }
 
   access.check_registrar(tx, :make_offers)
-  check_deadline(reply_by, tx.now, field: "reply_by")
+  check_within_a_year(reply_by, tx.now, field: "reply_by")
   chosen = Set.of(seen.value.map(proposal => proposal.number))
   if chosen.is_empty() { fail calls.invalid("There's nobody to make an offer to.") }
 
@@ -213,18 +213,6 @@ export mutation move_deadline(
   access.check_registrar(tx, :make_offers)
   family = access.family_as_seen(db, user, seen)
   if not family.has(:offered) { fail calls.invalid("This family has no open offer.") }
-  check_deadline(reply_by, tx.now, field: "reply_by")
+  check_within_a_year(reply_by, tx.now, field: "reply_by")
   db.save_family(tx, Family { ..family, reply_by }, "Moved the deadline to {in_words(reply_by)}.")
 }
-
-pub fn check_deadline(day: time.Date, now: Moment, field: Str) {
-  if day < school_day(now) {
-    fail calls.invalid("That date has already passed.", field: field)
-  }
-
-  if day > latest_deadline(now) {
-    fail calls.invalid("Choose a date within a year.", field: field)
-  }
-}
-
-pub fn in_words(day: time.Date) -> Text { zone.format("%b %-d, %Y", day.start_of_day()) }

@@ -2,7 +2,7 @@
 // the place added, since a family that it lets in may use places that were going to others.
 import time
 import server/backend { Now, User }
-import ../share/deadlines { school_day }
+import ../share/calendar { school_day }
 import ../share/family { Child, Family }
 import ../share/grades { Grade }
 import ./access

@@ -1,7 +1,7 @@
 // How many new pupils each grade can take.
 import calls { Edit, Seen }
 import server/backend { Tx, User }
-import ../share/deadlines { school_day }
+import ../share/calendar { school_day }
 import ../share/grades { Grade, PlaceCount }
 import ./access
 import ./openings { Opening }

@@ -3,10 +3,10 @@
 import calls { Seen }
 import time
 import server/backend { Now, Tx, User }
-import ../share/deadlines { school_day }
+import ../share/calendar { school_day }
 import ../share/family { Child, Family, Version }
 import ./access
-import ./offers { check_deadline, in_words }
+import ./dates { check_within_a_year, in_words }
 import ./openings { Siblings, only_proposed_in }
 import ./state { State }
 import ./waiting_list { Line }
@@ -20,7 +20,9 @@ export query running(user: User, now: Now, db: State) -> List<Line> {
     .sorted_by(line => line.reservation?.last_day.day_number() else 0)
 }
 
-// Some of one family's children.
+// Some of one family's children. This leaves out `Siblings.with_places`, which the dialog doesn't
+// show. A start is refused if any part of its Effect has changed, and that count changes whenever
+// another of the family's children is proposed a place.
 pub data Affected { key number: Int, name: Text, children: List<Child> }
 
 fn affected(siblings: Siblings) -> Affected {
@@ -91,7 +93,7 @@ export mutation start(
     )
   }
 
-  check_deadline(last_day, tx.now, field: "last_day")
+  check_within_a_year(last_day, tx.now, field: "last_day")
 
   // What was shown is compared with what really happens. A refusal undoes the save.
   before = access.turns(db, user, day)
@@ -123,7 +125,7 @@ export mutation move_last_day(
   }
 
   family = reserving_family(db, user, tx, seen)
-  check_deadline(last_day, tx.now, field: "last_day")
+  check_within_a_year(last_day, tx.now, field: "last_day")
   db.save_family(
     tx,
     Family { ..family, reserved_until: last_day },

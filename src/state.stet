@@ -8,7 +8,7 @@ import server/members
 import server/private_rows { Private }
 import server/saved_state
 import server/store
-import ../share/deadlines { school_day }
+import ../share/calendar { school_day }
 import ../share/family { Child, Family, Name, places_held }
 import ../share/grades { Grade, PlaceCount }
 import ./names { is_same_name }

@@ -3,7 +3,7 @@
 // seconds for an open screen, which is how that notices a reservation that has lapsed.
 import time
 import server/backend { Now, User }
-import ../share/deadlines { school_day }
+import ../share/calendar { school_day }
 import ../share/family { Child, Family, Status }
 import ../share/grades { Grade }
 import ./access

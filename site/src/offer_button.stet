@@ -3,7 +3,7 @@ import calls
 import locale
 import widgets/dialog
 import widgets/toasts
-import ../../share/deadlines { usual_deadline }
+import ../../share/calendar { usual_deadline }
 import ../../src/offers { Proposal }
 import ../../src/waiting_list { Line }
 import ./layout { Field }

@@ -6,7 +6,7 @@ import widgets/dialog
 import widgets/menus
 import widgets/toasts
 import ../../share/answer { Answer }
-import ../../share/deadlines { school_day }
+import ../../share/calendar { school_day }
 import ../../share/family { Family, names_and_grades }
 import ../../src/answers
 import ../../src/offers

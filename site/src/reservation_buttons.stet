@@ -3,7 +3,7 @@ import calls
 import time
 import widgets/dialog
 import widgets/toasts
-import ../../share/deadlines { usual_last_day }
+import ../../share/calendar { usual_last_day }
 import ../../share/family { Family }
 import ../../src/reservations { Affected, Effect }
 import ../../src/waiting_list { Line }

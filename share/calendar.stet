@@ -9,4 +9,4 @@ pub fn usual_deadline(now: Moment) -> time.Date { school_day(now + 24h * 7) }
 pub fn usual_last_day(now: Moment) -> time.Date { school_day(now + 24h * 30) }
 
 // A later date than this is taken for a slip in typing the year.
-pub fn latest_deadline(now: Moment) -> time.Date { school_day(now + 24h * 365) }
+pub fn latest_date(now: Moment) -> time.Date { school_day(now + 24h * 365) }
