@@ -10,7 +10,7 @@ import ../../share/calendar { school_day }
 import ../../share/family { Family, names_and_grades }
 import ../../src/answers
 import ../../src/offers
-import ./layout { Field }
+import ./date_dialog { NewDateDialog }
 
 var today = school_day(Clock.now())
 
@@ -54,7 +54,7 @@ pub view AnswerButtons(family: Family) {
   live others = [Answer.waits_for_all, Answer.no_reply, Answer.taken_back].filter(
     it => it.refusal(family, @today) is none
   )
-  var is_moving = false
+  var is_choosing_date = false
 
   action record(answer: Answer) {
     skip if running
@@ -82,33 +82,24 @@ pub view AnswerButtons(family: Family) {
     }
     <menus.Menu class="ghost icon" aria-label="More for {family.name}">
       view label() { <Icon name={icons.ellipsis}/> }
-      <menus.MenuItem on.click={@is_moving = true}>"Move the deadline"</menus.MenuItem>
+      <menus.MenuItem on.click={@is_choosing_date = true}>"Move the deadline"</menus.MenuItem>
       for answer in @others {
         <menus.MenuItem on.click={record(answer)}>{button_text(answer)}</menus.MenuItem>
       }
     </menus.Menu>
   </div>
-  if @is_moving {
-    <dialog.Dialog aria-label="Move the deadline" on.close={@is_moving = false}>
-      <form
-        on.submit={
-          await Server.offers.move_deadline(@decision.seen, form)
-          @is_moving = false
-        }
-      >
-        <h2>"A new deadline for {family.name}"</h2>
-        <Field
-          label="Answer by"
-          name="reply_by"
-          type="date"
-          value="{family.reply_by else @today}"
-          required
-        />
-        <footer>
-          <button class="primary">"Save"</button>
-          <button type="button" on.click={@is_moving = false}>"Cancel"</button>
-        </footer>
-      </form>
-    </dialog.Dialog>
+  if @is_choosing_date {
+    <NewDateDialog
+      noun="deadline"
+      family_name={family.name}
+      label="Answer by"
+      name="reply_by"
+      saved={family.reply_by else @today}
+      on.submit={
+        await Server.offers.move_deadline(@decision.seen, form)
+        @is_choosing_date = false
+      }
+      on.close={@is_choosing_date = false}
+    />
   }
 }

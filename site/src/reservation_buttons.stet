@@ -8,6 +8,7 @@ import ../../share/family { Family }
 import ../../src/reservations { Affected, Effect }
 import ../../src/waiting_list { Line }
 import ./children { ChildChip, Mark }
+import ./date_dialog { NewDateDialog }
 import ./layout { Field }
 
 // A dialog that's already open stays if the family can no longer reserve, to say so.
@@ -91,7 +92,7 @@ view Changed(affected: Affected, verb: Str, mark: Mark) {
 
 pub view ReservationButtons(family: Family, last_day: time.Date) {
   live decision = calls.deciding_on(family.version())
-  var is_moving = false
+  var is_choosing_date = false
 
   action end() {
     skip if running
@@ -107,29 +108,26 @@ pub view ReservationButtons(family: Family, last_day: time.Date) {
   }
 
   <div class="row">
-    <button aria-label="Move the last day for {family.name}" on.click={@is_moving = true}>
+    <button aria-label="Move the last day for {family.name}" on.click={@is_choosing_date = true}>
       "Move the last day"
     </button>
     <button class="ghost" aria-label="End the reservation for {family.name}" on.click={end()}>
       "End the reservation"
     </button>
   </div>
-  if @is_moving {
-    <dialog.Dialog aria-label="Move the last day" on.close={@is_moving = false}>
-      <form
-        class="effect"
-        on.submit={
-          await Server.reservations.move_last_day(@decision.seen, form)
-          @is_moving = false
-        }
-      >
-        <h2>"A new last day for {family.name}"</h2>
-        <Field label="Last day" name="last_day" type="date" value="{last_day}" required/>
-        <footer>
-          <button class="primary">"Save"</button>
-          <button type="button" on.click={@is_moving = false}>"Cancel"</button>
-        </footer>
-      </form>
-    </dialog.Dialog>
+  if @is_choosing_date {
+    <NewDateDialog
+      class="effect"
+      noun="last day"
+      family_name={family.name}
+      label="Last day"
+      name="last_day"
+      saved={last_day}
+      on.submit={
+        await Server.reservations.move_last_day(@decision.seen, form)
+        @is_choosing_date = false
+      }
+      on.close={@is_choosing_date = false}
+    />
   }
 }
