@@ -487,17 +487,17 @@ fn expect_same(db: State, office: Office, now: Now) {
   expect found == office.openings()
 }
 
-type Moved = List<(Int, List<ChildId>)>
+type IdsByFamily = List<(Int, List<ChildId>)>
 
-fn ids_of(moved: [Siblings]) -> Moved {
-  moved.map(it => (it.number, it.children.map(child => child.id)))
+fn ids_of(listed: [Siblings]) -> IdsByFamily {
+  listed.map(it => (it.number, it.children.map(child => child.id)))
 }
 
-fn ids_in(moved: [Affected]) -> Moved {
-  moved.map(it => (it.number, it.children.map(child => child.id)))
+fn ids_in(listed: [Affected]) -> IdsByFamily {
+  listed.map(it => (it.number, it.children.map(child => child.id)))
 }
 
-fn Office.effect_of_reserving(self, index: Int) -> (List<ChildId>, Moved, Moved)? {
+fn Office.effect_of_reserving(self, index: Int) -> (List<ChildId>, IdsByFamily, IdsByFamily)? {
   if not @households[index].may_start() { return none }
   var other = copy self
   other.households[index].nights_left = 0
@@ -506,7 +506,7 @@ fn Office.effect_of_reserving(self, index: Int) -> (List<ChildId>, Moved, Moved)
   (kept, only_in(now, then), only_in(then, now))
 }
 
-fn only_in(rows: [Row], others: [Row]) -> Moved {
+fn only_in(rows: [Row], others: [Row]) -> IdsByFamily {
   List
     .filled_by(
       rows.size,
@@ -515,8 +515,8 @@ fn only_in(rows: [Row], others: [Row]) -> Moved {
     .filter(it => not it.1.is_empty())
 }
 
-fn Office.openings(self) -> List<(Grade, Moved, Moved, Int)> {
-  var found = List<(Grade, Moved, Moved, Int)>()
+fn Office.openings(self) -> List<(Grade, IdsByFamily, IdsByFamily, Int)> {
+  var found = List<(Grade, IdsByFamily, IdsByFamily, Int)>()
   for grade in busy_grades {
     (now, then) = (@rows(), Office { ..self, chairs: @chairs + [grade] }.rows())
     admitted = only_in(then, now)

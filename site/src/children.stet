@@ -49,6 +49,16 @@ pub view ChildChips(shown: [Child]) {
   </ul>
 }
 
+// A line of text, and under it some children who all have one mark.
+pub view ChildGroup(shown: [Child], mark: Mark, children: view(), ...div) {
+  <div ...>
+    <p>children()</p>
+    <ul class="children">
+      for child in shown { <ChildChip child={child} mark={mark}/> }
+    </ul>
+  </div>
+}
+
 pub fn preference(accepts_partial: Bool) -> Text {
   if accepts_partial { "Accepts a partial offer" } else { "All or none" }
 }

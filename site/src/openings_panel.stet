@@ -5,7 +5,7 @@ import widgets/dialog
 import widgets/toasts
 import ../../src/openings { Opening, Siblings }
 import ../../src/places
-import ./children { ChildChip, Mark }
+import ./children { ChildGroup }
 
 const shown_at_first = 3
 
@@ -48,9 +48,15 @@ view OpeningCard(opening: Opening, may_add: Bool) {
       <h3>"+1 in {@grade.label}"</h3>
       <span class="badge end" class.success={opening.gain > 0}>{overall(opening.gain)}</span>
     </div>
-    for siblings in opening.admitted { <Moved verb="Admits" siblings={siblings} mark={:fits}/> }
-    for siblings in opening.displaced {
-      <Moved verb="Passes over" siblings={siblings} mark={:waiting}/>
+    for it in opening.admitted {
+      <ChildGroup shown={it.children} mark={:fits}>
+        "Admits " <FamilyLink siblings={it}/>
+      </ChildGroup>
+    }
+    for it in opening.displaced {
+      <ChildGroup shown={it.children} mark={:waiting}>
+        "Passes over " <FamilyLink siblings={it}/>
+      </ChildGroup>
     }
     if may_add {
       <button class="small" aria-label="Add the place to {@grade.label}" on.click={add_place()}>
@@ -60,13 +66,8 @@ view OpeningCard(opening: Opening, may_add: Bool) {
   </article>
 }
 
-view Moved(verb: Str, siblings: Siblings, mark: Mark) {
-  <div>
-    <p>"{verb} " <a class="family-name" href="/families/{siblings.number}">{siblings.name}</a></p>
-    <ul class="children">
-      for child in siblings.children { <ChildChip child={child} mark={mark}/> }
-    </ul>
-  </div>
+view FamilyLink(siblings: Siblings) {
+  <a class="family-name" href="/families/{siblings.number}">{siblings.name}</a>
 }
 
 fn overall(gain: Int) -> Text {

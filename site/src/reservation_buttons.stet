@@ -5,9 +5,9 @@ import widgets/dialog
 import widgets/toasts
 import ../../share/calendar { usual_last_day }
 import ../../share/family { Family }
-import ../../src/reservations { Affected, Effect }
+import ../../src/reservations { Effect }
 import ../../src/waiting_list { Line }
-import ./children { ChildChip, Mark }
+import ./children { ChildGroup }
 import ./date_dialog { NewDateDialog }
 import ./layout { Field }
 
@@ -55,21 +55,26 @@ view ReserveForm(name: Str, effect: Effect, on.close) {
     }
   >
     <h2>"Reserve places for {name}"</h2>
-    <div class="stack offered">
-      if effect.reserved.is_empty() {
-        <p>"It would reserve no place now."</p>
-      } else {
-        <p>"It would reserve a place now for:"</p>
-        <ul class="children">
-          for child in effect.reserved { <ChildChip child={child} mark={:reserved}/> }
-        </ul>
-      }
-    </div>
+    if effect.reserved.is_empty() {
+      <div class="stack offered"><p>"It would reserve no place now."</p></div>
+    } else {
+      <ChildGroup class="stack offered" shown={effect.reserved} mark={:reserved}>
+        "It would reserve a place now for:"
+      </ChildGroup>
+    }
     if effect.losing.is_empty() and effect.gaining.is_empty() {
       <p>"Nobody's proposal would change."</p>
     }
-    for it in effect.losing { <Changed affected={it} verb="lose" mark={:waiting}/> }
-    for it in effect.gaining { <Changed affected={it} verb="gain" mark={:fits}/> }
+    for it in effect.losing {
+      <ChildGroup class="stack offered" shown={it.children} mark={:waiting}>
+        <b>{it.name}</b> " would lose a proposal for:"
+      </ChildGroup>
+    }
+    for it in effect.gaining {
+      <ChildGroup class="stack offered" shown={it.children} mark={:fits}>
+        <b>{it.name}</b> " would gain a proposal for:"
+      </ChildGroup>
+    }
     <Field label="Last day" name="last_day" type="date" value="{@usual}" required/>
     <small class="muted">
       "It gathers places as they open, until that day ends in Dubai. A reserved place isn't promised: a family ahead that comes to fit takes it."
@@ -79,15 +84,6 @@ view ReserveForm(name: Str, effect: Effect, on.close) {
       <button type="button" on.click={on.close()}>"Cancel"</button>
     </footer>
   </form>
-}
-
-view Changed(affected: Affected, verb: Str, mark: Mark) {
-  <div class="stack offered">
-    <p><b>{affected.name}</b> " would {verb} a proposal for:"</p>
-    <ul class="children">
-      for child in affected.children { <ChildChip child={child} mark={mark}/> }
-    </ul>
-  </div>
 }
 
 pub view ReservationButtons(family: Family, last_day: time.Date) {
