@@ -11,6 +11,9 @@ spec fn Correction.is_sound(self) -> Bool {
       child.status is not :waiting or now.children.has(Child { ..child, status: :withdrawn })
     })
     // Only a new child can bring it back.
+    and (was.is_listed() or every child in now.children {
+      child.status is not :waiting | :offered or not was.children.any(it => it.id == child.id)
+    })
     and (was.is_listed() or not now.is_listed() or @changes.any(it => it is :added(_)))
     and (every child in now.children {
       child.status is not :declined
