@@ -34,7 +34,7 @@ There are none.
 
 ### The list and the places
 - There's one list for all school years, with no priority for anyone, and nobody can reorder it. Positions count the families that are waiting or have an open offer.
-- Each grade from Pre-K to Grade 12 has up to 999 places for new pupils. Its free places are those that aren't offered or accepted.
+- Each grade from Pre-K to Grade 12 has up to 999 places for new pupils. Its free places are those that aren't offered or accepted, and its number can't be set below what's taken.
 - If there's one place for two siblings whose family accepts a partial offer, it goes to the one entered first.
 - "One more place" lists each grade where one would admit siblings together, or let a child join a sibling, with the largest gain first and ties in the grades' order. It names whoever would then be passed over, so the gain can be none, or less. A place that would only be reserved admits nobody.
 - Each grade's tile shows its free, proposed and reserved places. So does the Places table, even on a phone, without scrolling sideways.
@@ -45,7 +45,7 @@ There are none.
 - A child can't be in two applications under one email address, unless it has left one of them. That goes for two families who share an agent's address too.
 - A pair of names that's already saved, for children or accounts, only stops a change that adds, renames, puts back or re-invites one of the two without mending the pair.
 - A correction can't remove a child who holds a place or change that child's grade, add a child to a family that has left the list, or split an all-or-none family. Taking a family off the list and making it all or none in one save always counts as a split.
-- If a correction has several things wrong, it's refused for the first of these: the line above in its order, then rule 14 in its order, then a duplicate.
+- If a correction has several things wrong, it's refused for the first. Those three come first, in that order, then rule 14's three, and then a duplicate. The refusal about a held place points to the move.
 - A correction that only lists the children in another order saves nothing.
 - The form warns an officer of the limit on names, and warns anyone whose save would take the family off the list. The history names the children who are then withdrawn.
 - If the registrar's form removes a child who is withdrawn, her save removes that child for good, even if someone else withdrew the child while the form was open.
